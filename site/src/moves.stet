@@ -1,0 +1,92 @@
+// A move shifts one sewing line. Every figure on the page is added up from moves.
+import json { Json }
+import ./inches
+import ./seams { Girth, Place, Seam, Side }
+
+pub table Sides | label: Str {
+  left          | "left"
+  right         | "right"
+  both          | "both sides"
+}
+
+pub table Sides.has(self, side: Side) -> Bool {
+  :both  | _      => true
+  :left  | :left  => true
+  :right | :right => true
+  _      | _      => false
+}
+
+// A positive amount lets out, and a negative one takes in.
+pub type Amount = Int where -inches.longest <= it <= inches.longest
+
+// The amount applies in full to each of the sides.
+pub data Move { seam: Seam, sides: Sides, amount: Amount }
+  where sides == :both or not seam.is_center()
+
+Sides is Json
+Move is Json
+
+// How much spare cloth this uses at a place. Taking in gives cloth back, so that's negative.
+pub fn Move.used_at(self, place: Place) -> Int {
+  if @seam == place.seam and @sides.has(place.side) { @amount } else { 0 }
+}
+
+pub fn used_at(moves: [Move], place: Place) -> Int { moves.sum(move => move.used_at(place)) }
+
+pub fn Move.gain(self, girth: Girth, side: Side) -> Int {
+  // The garment gains exactly the cloth that comes out of the seam.
+  claim result == if @seam.girth == girth { @used_at(Place { seam: @seam, side }) } else { 0 }
+
+  if @seam.girth == girth and @sides.has(side) { @amount } else { 0 }
+}
+
+// The change in one half of a girth of the body, or in the whole girth of one limb.
+pub fn gain(moves: [Move], girth: Girth, side: Side) -> Int {
+  moves.sum(move => move.gain(girth, side))
+}
+
+// The change all the way around the body.
+pub fn gain_around(moves: [Move], girth: Girth) -> Int {
+  // A move on both sides counts twice, and a move on one side counts once.
+  claim result == moves.sum(move => counted_around(move, girth))
+
+  moves.sum(move => move.gain(girth, :left) + move.gain(girth, :right))
+}
+
+spec fn counted_around(move: Move, girth: Girth) -> Int {
+  if move.seam.girth != girth { return 0 }
+  if move.sides == :both or move.seam.is_center() { 2 * move.amount } else { move.amount }
+}
+
+pub fn Move.mirrored(self) -> Move {
+  claim every seam: Seam {
+    result.used_at(Place { seam, side: :left }) == @used_at(Place { seam, side: :right })
+      and result.used_at(Place { seam, side: :right }) == @used_at(Place { seam, side: :left })
+  }
+
+  sides: Sides = match @sides {
+    :left => :right
+    :right => :left
+    :both => :both
+  }
+
+  Move { ..self, sides }
+}
+
+// Such as "Side seam, left".
+pub fn Move.where_text(self) -> Text { "{@seam.label}, {@sides.label}" }
+
+// Such as "let out ¼ each".
+pub fn Move.what_text(self) -> Text {
+  each_side = if @sides == :both { " each" } else { "" }
+  "{verb(@seam.is_hem(), @amount > 0)} {inches.show(@amount.abs())}{each_side}"
+}
+
+pub fn Move.describe(self) -> Text { "{@where_text()}: {@what_text()}" }
+
+table verb(is_hem: Bool, is_out: Bool) -> Str {
+  false | true  => "let out"
+  false | false => "take in"
+  true  | true  => "let down"
+  true  | false => "take up"
+}
