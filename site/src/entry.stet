@@ -1,0 +1,61 @@
+// An entry is one thing that the cutter called, with its own history.
+import json { Json }
+import ./moves { Move }
+import ./seams { Place }
+
+// What an entry is taken to mean.
+pub type Reading = alteration(List<Move>) | note(Text) | unread(Text) | struck
+
+pub fn Reading.moves(self) -> List<Move> {
+  if self is :alteration(listed) { listed } else { [] }
+}
+
+pub fn Reading.used_at(self, place: Place) -> Int { moves.used_at(@moves(), place) }
+
+// `called` is the line as it was first typed, and `earlier` has the readings that Undo goes back
+// through.
+pub type Entry { pub readonly called: Text, pub readonly now: Reading, earlier: List<Reading> }
+  // Whatever is done to an entry, its first words are kept.
+  claim every method { @called == old @called }
+
+Reading is Json
+pub Entry is Json
+
+pub fn Entry.new(called: Str, take reading: Reading) -> Entry {
+  claim result.called == called and result.now == reading
+
+  Entry { called, now: reading, earlier: [:struck] }
+}
+
+pub fn Entry.revise(edit self, take reading: Reading) {
+  claim @now == reading
+
+  // A change to the same reading would leave a step that Undo seems to ignore.
+  if reading != @now { @earlier.push(replace(edit @now, reading)) }
+}
+
+pub fn Entry.can_undo(self) -> Bool { not @earlier.is_empty() }
+
+pub fn Entry.undo(edit self) { @now = @earlier.pop() else return }
+
+pub proof fn undo_reverses_a_revision(entry: Entry, reading: Reading) {
+  require reading != entry.now
+  claim revised_and_undone(entry, reading) == entry
+}
+
+fn revised_and_undone(take entry: Entry, reading: Reading) -> Entry {
+  entry.revise(reading)
+  entry.undo()
+  entry
+}
+
+test "undo steps back through an entry's readings, and last of all strikes it out" {
+  var entry = Entry("ease it", :unread("ease it"))
+  entry.revise(:note("ease it"))
+  entry.revise(:note("ease it"))
+  entry.undo()
+  expect entry.now == :unread("ease it")
+  entry.undo()
+  entry.undo()
+  expect entry.now == :struck and not entry.can_undo() and entry.called == "ease it"
+}

@@ -1,0 +1,66 @@
+fn one(seam: Seam, sides: Sides, amount: moves.Amount) -> Reading {
+  :alteration([Move { seam, sides, amount }])
+}
+
+test "an alteration can be typed tersely or as it's spoken" {
+  line = each(
+    "ssloq",
+    "ss l o 1/4",
+    " SS L+.25 ",
+    "side seam left let out 1/4",
+    "Left side seam out ¼\"",
+  )
+  expect read(line) == one(:side_seam, :left, 4)
+}
+
+test "with no side, both are meant" {
+  expect read(each("ss i 3e", "ss b i 3/8", "ss take in 3/8", "ss-3/8"))
+    == one(:side_seam, :both, -6)
+  expect read("ss let out h") == one(:side_seam, :both, 8)
+  expect read("shoulder o e") == one(:shoulder, :both, 2)
+}
+
+test "only a hem goes up and down" {
+  expect read("th r u 1 1/2") == one(:trouser_hem, :right, -24)
+  expect read("cuff let down h") == one(:cuff, :both, 8)
+  expect stumble_in("ss u h") == :no_direction(:side_seam, :both)
+}
+
+test "a line with anything doubtful in it is kept whole, and isn't half obeyed" {
+  line = each(
+    "  A touch off the Blade  ",
+    "ss l o 1/4 maybe",
+    "ss l o 1/4, and the rest",
+    "ss l o 1/4,",
+    "cb l o 1/4",
+    "left ss r o 1/4",
+    "ss l o 0",
+    "ss l 1/4",
+    "note",
+    "notes on ss",
+  )
+  expect read(line) == :unread(line)
+}
+
+expect read("Note  Drop the right shoulder ") == :note("Drop the right shoulder")
+expect stumble_in("zz") == :no_seam and stumble_in("ssloq") is none
+expect stumble_in("ss r o") == :no_amount(:side_seam, :right)
+expect stumble_in("cb l") == :one_sided_center(:center_back)
+
+test "every seam, side and direction reads back from its shorthand" {
+  (seam, sides) = (each(Seam.all), each(Sides.all))
+  if seam.is_center() and sides != :both { return }
+  reading = one(seam, sides, each(-19, 4))
+  expect read(spell(reading)) == reading
+}
+
+test "several moves read back from one line" (generated: List<Move>) {
+  listed = generated.filter(move => move.amount != 0)
+  if not listed.is_empty() {
+    expect read(spell(:alteration(listed))) == :alteration(listed)
+  }
+}
+
+test "no typing can stop the reader" (start: Seam, rest: Text) {
+  expect read("{start.code} o {rest}") is not :struck and read(rest) is not :struck
+}
