@@ -1,0 +1,137 @@
+// The account of one suit's cloth. Spare cloth is never stored. It's always worked out from what
+// was cut and the entries since, so the two can't drift apart.
+import json { Json }
+import time
+import ./entry { Entry, Reading }
+import ./inches { Length }
+import ./moves { Move }
+import ./seams { Place, Seam, Side }
+import ./shorthand
+
+// A fitting is dated by its first entry.
+pub data Fitting { day: time.Date? = none, entries: List<Entry> = [] }
+
+pub fn Fitting.used_at(self, place: Place) -> Int {
+  claim result == let_out(self, place)
+
+  @entries.sum(entry => entry.now.used_at(place))
+}
+
+pub fn Fitting.moves(self) -> List<Move> { @entries.flat_map(entry => entry.now.moves()) }
+
+// Past fittings have gone to the bench and been sewn, so only the current one can be changed.
+pub type Ledger {
+  cut: Map<Place, Length>,
+  pub readonly past: List<Fitting>,
+  pub readonly current: Fitting,
+}
+
+Fitting is Json
+pub Ledger is Json
+
+pub fn Ledger.new() -> Ledger {
+  var cut = Map<Place, Length>()
+  for seam in Seam.all {
+    for side in Side.all { cut[Place { seam, side }] = seam.usual }
+  }
+
+  Ledger { cut, past: [], current: Fitting {} }
+}
+
+pub fn Ledger.cut_at(self, place: Place) -> Length { @cut.get(place) else 0 }
+
+// The spare cloth that the suit came to this fitting with.
+pub fn Ledger.spare_before(self, place: Place) -> Int {
+  @cut_at(place) - @past.sum(fitting => fitting.used_at(place))
+}
+
+// This is negative where more has been called for than there is.
+pub fn Ledger.spare(self, place: Place) -> Int {
+  claim result == @cut_at(place) - (@past + [@current]).sum(fitting => let_out(fitting, place))
+
+  @spare_before(place) - @current.used_at(place)
+}
+
+spec fn let_out(fitting: Fitting, place: Place) -> Int {
+  fitting.entries.sum(entry => match entry.now {
+    :alteration(listed) => listed.sum(move => if reaches(move, place) { move.amount } else { 0 })
+    else => 0
+  })
+}
+
+spec fn reaches(move: Move, place: Place) -> Bool {
+  move.seam == place.seam and move.sides != if place.side == :left { :right } else { :left }
+}
+
+pub fn Ledger.set_cut(edit self, place: Place, length: Length) {
+  claim every other: Place {
+    @cut_at(other) == if other == place { length } else { (old self).cut_at(other) }
+  }
+
+  claim identical(self, Ledger { ..old self, cut: @cut })
+
+  @cut[place] = length
+}
+
+// Returns the new entry's position, which it keeps for good.
+pub fn Ledger.take_down(edit self, line: Str, today: time.Date?) -> Int {
+  claim @current.entries.size == result + 1 and @current.entries[result].called == line
+  claim identical(@current.entries[..result], old @current.entries[..])
+  claim identical(self, Ledger { ..old self, current: @current })
+
+  if @current.entries.is_empty() { @current.day = today }
+  @current.entries.push(Entry(line, shorthand.read(line)))
+  @current.entries.size - 1
+}
+
+pub fn Ledger.revise(edit self, at: Int, take reading: Reading) {
+  require 0 <= at < @current.entries.size
+  claim @current.entries[at].now == reading
+  claim differs_only_at(old self, self, at)
+
+  @current.entries[at].revise(reading)
+}
+
+pub fn Ledger.undo(edit self, at: Int) {
+  require 0 <= at < @current.entries.size
+  claim differs_only_at(old self, self, at)
+
+  // Each seam gets back just the cloth that this entry had taken from it.
+  claim every place: Place {
+    @spare(place) + @current.entries[at].now.used_at(place)
+      == (old self).spare(place) + (old self).current.entries[at].now.used_at(place)
+  }
+
+  @current.entries[at].undo()
+}
+
+spec fn differs_only_at(was: Ledger, now: Ledger, at: Int) -> Bool {
+  identical(now.cut, was.cut)
+    and identical(now.past, was.past)
+    and now.current.entries.size == was.current.entries.size
+    and every i, entry in was.current.entries {
+      i == at or identical(now.current.entries[i], entry)
+    }
+}
+
+pub fn Ledger.close_fitting(edit self) {
+  claim every place: Place { @spare(place) == (old self).spare(place) }
+  claim @past == old @past + [old @current] and @current.entries.is_empty()
+
+  @past.push(replace(edit @current, Fitting {}))
+}
+
+pub fn Ledger.can_reopen(self) -> Bool { @current.entries.is_empty() and not @past.is_empty() }
+
+// Takes back the closing of a fitting, so long as the next one hasn't begun.
+pub fn Ledger.reopen_fitting(edit self) {
+  claim every place: Place { @spare(place) == (old self).spare(place) }
+
+  if @can_reopen() { @current = @past.pop() else return }
+}
+
+// The ledger as it stood at the end of a fitting, counting from 0.
+pub fn Ledger.as_of(self, fitting: Int) -> Ledger {
+  current = @past.get(fitting) else return self
+  Ledger { cut: @cut, past: @past[..fitting], current }
+}

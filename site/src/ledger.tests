@@ -1,0 +1,39 @@
+import ./helpers { ledger_of }
+
+// The side seam is cut with 12 sixteenths on each side.
+fn side_seams(ledger: Ledger) -> List<Int> {
+  Side.all.map(side => ledger.spare(Place { seam: :side_seam, side }))
+}
+
+test "letting out uses spare cloth, and taking in gives it back" {
+  expect side_seams(ledger_of([])) == [12, 12]
+  expect side_seams(ledger_of(["ss o q", "ss r i h", "cb o e", "ss l oops"])) == [8, 16]
+}
+
+test "spare cloth carries over from one fitting to the next" {
+  var ledger = ledger_of(["ss l o h"])
+  ledger.close_fitting()
+  expect ledger.take_down("ss o 3e", none) == 0
+  expect side_seams(ledger) == [-2, 6] and side_seams(ledger.as_of(0)) == [4, 12]
+}
+
+test "undoing an early entry leaves the later ones standing" {
+  var ledger = ledger_of(["ss l o q", "ss l o e"])
+  ledger.revise(0, shorthand.read("ss r o h"))
+  expect side_seams(ledger) == [10, 4]
+  ledger.undo(0)
+  expect side_seams(ledger) == [6, 12]
+  ledger.undo(0)
+  expect side_seams(ledger) == [10, 12] and ledger.current.entries.size == 2
+}
+
+test "a fitting can be reopened only until the next one begins" {
+  var ledger = ledger_of(["ss l o q"])
+  ledger.close_fitting()
+  ledger.reopen_fitting()
+  expect ledger == ledger_of(["ss l o q"])
+  ledger.close_fitting()
+  _ = ledger.take_down("hm", none)
+  ledger.reopen_fitting()
+  expect ledger.past.size == 1 and ledger.current.entries[0].called == "hm"
+}
