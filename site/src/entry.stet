@@ -12,19 +12,22 @@ pub fn Reading.moves(self) -> List<Move> {
 
 pub fn Reading.used_at(self, place: Place) -> Int { moves.used_at(@moves(), place) }
 
-// `called` is the line as it was first typed, and `earlier` has the readings that Undo goes back
-// through.
-pub type Entry { pub readonly called: Text, pub readonly now: Reading, earlier: List<Reading> }
+pub type Entry {
+  pub readonly called: Text,  // This is the line as it was first typed.
+  pub readonly now: Reading,
+  pub readonly mirrors: Int?,  // This is the position of the entry that it was mirrored from.
+  earlier: List<Reading>,      // Undo goes back through these.
+}
   // Whatever is done to an entry, its first words are kept.
   claim every method { @called == old @called }
 
 Reading is Json
 pub Entry is Json
 
-pub fn Entry.new(called: Str, take reading: Reading) -> Entry {
+pub fn Entry.new(called: Str, take reading: Reading, mirrors: Int? = none) -> Entry {
   claim result.called == called and result.now == reading
 
-  Entry { called, now: reading, earlier: [:struck] }
+  Entry { called, now: reading, mirrors, earlier: [:struck] }
 }
 
 pub fn Entry.revise(edit self, take reading: Reading) {

@@ -74,13 +74,13 @@ pub fn Ledger.set_cut(edit self, place: Place, length: Length) {
 }
 
 // Returns the new entry's position, which it keeps for good.
-pub fn Ledger.take_down(edit self, line: Str, today: time.Date?) -> Int {
+pub fn Ledger.take_down(edit self, line: Str, today: time.Date?, mirrors: Int? = none) -> Int {
   claim @current.entries.size == result + 1 and @current.entries[result].called == line
   claim identical(@current.entries[..result], old @current.entries[..])
   claim identical(self, Ledger { ..old self, current: @current })
 
   if @current.entries.is_empty() { @current.day = today }
-  @current.entries.push(Entry(line, shorthand.read(line)))
+  @current.entries.push(Entry(line, shorthand.read(line), mirrors: mirrors))
   @current.entries.size - 1
 }
 
