@@ -1,0 +1,92 @@
+// The bench sheet has each seam once, with all that was called for it added up, in the order that
+// a tailor would work.
+import ./inches
+import ./ledger { Fitting }
+import ./moves { Sides }
+import ./seams { Garment, Girth, Place, Seam, Side }
+
+// The body sets the shoulders, the shoulders set the sleeves, and lengths are only true at the end.
+pub table Stage     | garment: Garment | label: Str           | advice: Str {
+  coat_body         | :coat            | "Body"               | "Work from the back to the front."
+  coat_top          | :coat            | "Shoulders and neck" | "Take off the collar and the sleeves first."
+  sleeves           | :coat            | "Sleeves"            | "Alter them flat, then baste them in."
+  coat_lengths      | :coat            | "Lengths"            | "Mark these last, with the coat on the stand."
+  waistcoat_body    | :waistcoat       | "Body"               | "Work from the back to the front."
+  waistcoat_lengths | :waistcoat       | "Top and hem"        | "Set the shoulders before the hem."
+  trouser_top       | :trousers        | "Waist and seat"     | "Free the waistband first."
+  legs              | :trousers        | "Legs"               | "Run the new line out to nothing at the fork."
+  trouser_lengths   | :trousers        | "Lengths"            | "Mark these last, with the waist finished."
+}
+
+table stage_of(seam: Seam) -> Stage {
+  :blades or :center_back or :side_seam   => :coat_body
+  :underarm or :front_seam or :front_edge => :coat_body
+  :shoulder or :neck                      => :coat_top
+  :hindarm or :forearm                    => :sleeves
+  :cuff or :coat_hem                      => :coat_lengths
+  :waistcoat_back or :waistcoat_side      => :waistcoat_body
+  :waistcoat_front                        => :waistcoat_body
+  :waistcoat_top or :waistcoat_hem        => :waistcoat_lengths
+  :trouser_back or :trouser_side          => :trouser_top
+  :seat_seam or :hip                      => :trouser_top
+  :inside_leg or :outside_leg             => :legs
+  :trouser_hem                            => :trouser_lengths
+}
+
+claim every seam: Seam { stage_of(seam).garment == seam.garment }
+
+// `numbers` are those of the entries that it comes from. If they cancel out, the amount is 0.
+pub data Step { seam: Seam, sides: Sides, amount: Int, numbers: List<Int> }
+
+pub fn steps(fitting: Fitting, stage: Stage) -> List<Step> {
+  Seam.all.filter(seam => stage_of(seam) == stage).flat_map(seam => steps_at(fitting, seam))
+}
+
+fn steps_at(fitting: Fitting, seam: Seam) -> List<Step> {
+  // The bench moves each side of the seam by just what was called.
+  claim every side: Side {
+    result.sum(step => if step.sides.has(side) { step.amount } else { 0 })
+      == fitting.used_at(Place { seam, side })
+  }
+
+  left = fitting.used_at(Place { seam, side: :left })
+  right = fitting.used_at(Place { seam, side: :right })
+  if left == right { return step_if_called(fitting, seam, :both, left) }
+  step_if_called(fitting, seam, :left, left) + step_if_called(fitting, seam, :right, right)
+}
+
+fn step_if_called(fitting: Fitting, seam: Seam, sides: Sides, amount: Int) -> List<Step> {
+  numbers = numbers_at(fitting, seam, sides)
+  if amount == 0 and numbers.is_empty() { [] } else { [Step { seam, sides, amount, numbers }] }
+}
+
+fn numbers_at(fitting: Fitting, seam: Seam, sides: Sides) -> List<Int> {
+  places = Side.all.filter(side => sides.has(side)).map(side => Place { seam, side })
+  var numbers = List<Int>()
+  for at, entry in fitting.entries {
+    if places.any(place => entry.now.used_at(place) != 0) { numbers.push(at + 1) }
+  }
+
+  numbers
+}
+
+pub data GirthChange { key label: Text, amount: Int }
+
+// What a fitting does to each of a garment's girths. Two sleeves or two legs are never added up.
+pub fn girth_changes(fitting: Fitting, garment: Garment) -> List<GirthChange> {
+  called = fitting.moves()
+  Girth.all.filter(girth => girth.garment == garment).flat_map(girth => changes_in(called, girth))
+}
+
+pub fn changes_in(called: [moves.Move], girth: Girth) -> List<GirthChange> {
+  if not girth.is_limb {
+    return [GirthChange { label: girth.label, amount: moves.gain_around(called, girth) }]
+  }
+
+  Side.all.map(side => GirthChange {
+    label: "{girth.label}, {side.name}",
+    amount: moves.gain(called, girth, side),
+  })
+}
+
+pub fn GirthChange.text(self) -> Text { "{@label} {inches.show_signed(@amount)}" }

@@ -1,0 +1,32 @@
+import ./helpers { ledger_of }
+
+fn sheet(lines: [Str]) -> List<Text> {
+  fitting = ledger_of(lines).current
+  Stage.all.flat_map(stage => steps(fitting, stage)).map(step => {
+    numbers = step.numbers.map(number => "{number}").join(" ")
+    "{step.seam.code} {step.sides.name} {step.amount} from {numbers}"
+  })
+}
+
+test "the steps are in working order, whatever order they were called in" {
+  expect sheet(["thih", "cuih", "shlie", "hm", "ssoq", "cbie"]) == [
+    "cb both -2 from 6",
+    "ss both 4 from 5",
+    "sh left -2 from 3",
+    "cu both -8 from 2",
+    "th both -8 from 1",
+  ]
+}
+
+test "entries on one seam are added up, and its sides are joined only if they agree" {
+  expect sheet(["ssloq", "ssroq"]) == ["ss both 4 from 1 2"]
+  expect sheet(["ssoq", "ssroe"]) == ["ss left 4 from 1", "ss right 6 from 1 2"]
+  expect sheet(["ssloq", "ssliq"]) == ["ss both 0 from 1 2"]
+  expect sheet([]) == []
+}
+
+test "the body's girths add both sides, and each sleeve stands alone" {
+  fitting = ledger_of(["ssoq", "cboe", "fslie", "uarih", "haoq", "faloe", "tboh"]).current
+  expect girth_changes(fitting, :coat).map(change => change.text())
+    == ["Chest −½", "Waist +⅝", "Sleeve, left +⅜", "Sleeve, right +¼"]
+}
