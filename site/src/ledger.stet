@@ -79,7 +79,7 @@ pub fn Ledger.take_down(edit self, line: Str, today: time.Date?, mirrors: Int? =
   claim identical(@current.entries[..result], old @current.entries[..])
   claim identical(self, Ledger { ..old self, current: @current })
 
-  if @current.entries.is_empty() { @current.day = today }
+  if @current.day is none { @current.day = today }
   @current.entries.push(Entry(line, shorthand.read(line), mirrors: mirrors))
   @current.entries.size - 1
 }

@@ -1,0 +1,41 @@
+// The order book has a job for each customer, and is all that the page saves.
+import json { Json }
+import time
+import ./ledger { Ledger }
+
+pub data Job { key id: Int, customer: Text, cloth: Text, ledger: Ledger }
+pub data Book { jobs: List<Job>, next_id: Int } where not jobs.is_empty()
+
+Job is Json
+Book is Json
+
+// Another tab may have removed the job, and then the first one stands in.
+pub fn Book.position_of(self, id: Int) -> Int { @jobs.find_where(job => job.id == id) else 0 }
+
+// A first visit opens in the middle of a fitting, so that there's something to try each key on.
+pub fn samples() -> Book {
+  var suit = Ledger()
+  first_day = time.Date.parse("2026-12-11")
+  for line in ["ss o 3/8", "sh r i 1/4", "cu i 1/2", "ws o 1/4", "tb o 1/2", "th i 3/4"] {
+    _ = suit.take_down(line, first_day)
+  }
+
+  suit.close_fitting()
+  for line in [
+    "nk i 1/4",
+    "ha r o 1/8",
+    "st o 1/4",
+    "shade off the left lapel",
+    "ua i 1/8",
+    "ss o 5/8",
+  ] {
+    _ = suit.take_down(line, none)
+  }
+
+  jobs: List<Job> = [
+    Job { id: 1, customer: "Mr. Ashworth", cloth: "Gray flannel, 13 oz", ledger: suit },
+    Job { id: 2, customer: "Dr. Okafor", cloth: "Navy hopsack, 11 oz", ledger: Ledger() },
+  ]
+
+  Book { jobs, next_id: 3 }
+}

@@ -1,0 +1,70 @@
+// The entries of a fitting, in the order that they were called.
+import ./desk
+import ./entry { Entry }
+import ./inches
+import ./shortage
+import ./shorthand
+
+pub view EntryList() {
+  live entries = desk.shown.current.entries
+
+  task keep_selection_in_view {
+    restart on desk.selected, @entries
+
+    // On a phone the list is part of the page, and scrolling to it would hide the plate.
+    if Window.matches_media("(width >= 60rem)") { Window.scroll_into_view("selected-entry") }
+  }
+
+  <aside aria-label="Entries">
+    <header><h2>"As called"</h2></header>
+    if @entries.is_empty() {
+      <p class="invitation">
+        "Nothing has been called yet. Type a seam, a side, "
+        <code>"o"</code>
+        " or "
+        <code>"i"</code>
+        " and an amount, such as " <code>"ss l o 1/4"</code> ", then press Enter."
+      </p>
+    }
+    <ol>
+      for at, entry in @entries key at { <EntryRow at={at} entry={entry}/> }
+    </ol>
+  </aside>
+}
+
+view EntryRow(at: Int, entry: Entry) {
+  live is_selected = desk.selected == at
+  live short = shortage.find(desk.shown, at)
+
+  <li
+    id={if @is_selected { "selected-entry" } else { none }}
+    class="entry"
+    class.selected={@is_selected}
+    class.short={@short is not none}
+    class.unread={entry.now is :unread(_)}
+  >
+    <button class="plain" type="button" aria-pressed={@is_selected} on.click={desk.select(at)}>
+      <span class="balloon">"{at + 1}"</span>
+      <span class="words"><Words entry={entry}/></span>
+      if @short is some(short) {
+        <span class="flag">"{inches.show(short.lacking)} short"</span>
+      }
+      if entry.now is :unread(_) { <span class="flag">"to settle"</span> }
+    </button>
+  </li>
+}
+
+view Words(entry: Entry) {
+  match entry.now {
+    :alteration(listed) => for i, move in listed key i {
+      <span>
+        <b>{move.seam.label}</b>
+        ", {move.sides.label}: "
+        <span class="what">{move.what_text()}</span>
+      </span>
+    }
+    :note(words) => <span><b>"Note"</b>": {words}"</span>
+    :unread(words) => <q>{words}</q>
+    :struck => <del>{entry.called}</del>
+  }
+}

@@ -1,0 +1,32 @@
+.line-bar {
+  grid-area: line;
+  display: grid;
+  grid-template-columns: minmax(0, 30rem) minmax(0, 1fr);
+  gap: 0.5rem 1.25rem;
+  align-items: center;
+  padding: 0.75rem 1.25rem 0.5rem;
+  background: #16202e;
+  color: #f1ead9;
+}
+
+form { display: flex; flex-flow: row nowrap; align-items: center; gap: 0.75rem }
+label { flex: none; font: italic 1.15rem var(--font-heading) }
+
+input {
+  flex: 1;
+  min-width: 0;
+  height: 2.9rem;
+  background: #0c131d;
+  color: #fff;
+  font: 1.35rem var(--font-code);
+}
+
+input::placeholder { color: #76839a }
+
+@media (width < 60rem) {
+  .line-bar { position: sticky; top: 0; z-index: 5; grid-template-columns: minmax(0, 1fr); padding-inline: 0.75rem }
+}
+
+@media print {
+  .line-bar { display: none }
+}
