@@ -1,8 +1,10 @@
 // What the apprentice is typing and looking at.
 import locale
+import ./seams { Garment }
 import ./shop
 
 pub var line = ""
+pub var garment = Garment.coat
 var chosen: Int? = none
 
 // The ledger that's on the screen.
@@ -17,7 +19,12 @@ pub live selected: Int? = if @shown.current.entries.is_empty() {
 
 pub fn set_line(text: Str) { @line = text }
 
-pub fn select(at: Int) { @chosen = at }
+pub fn show_plate(garment: Garment) { @garment = garment }
+
+pub fn select(at: Int) {
+  @chosen = at
+  if @shown.current.entries[at].now.moves().first() is some(move) { show_plate(move.seam.garment) }
+}
 
 pub fn enter() {
   typed = replace(edit @line, "")

@@ -10,6 +10,7 @@
 }
 
 form { display: flex; flex-flow: row nowrap; align-items: center; gap: 0.75rem }
+form button { align-self: center; margin: 0 }
 label { flex: none; font: italic 1.15rem var(--font-heading) }
 
 input {

@@ -1,0 +1,44 @@
+.plate {
+  display: grid;
+  grid-template: minmax(0, 1fr) auto / minmax(0, 1fr);
+  min-height: 0;
+  margin: 0;
+  padding: 0.5rem 0.75rem;
+  border: 3px double var(--ink);
+  background: var(--sheet);
+  break-inside: avoid;
+}
+
+svg { width: 100%; height: 100%; stroke-linejoin: round; stroke-linecap: round }
+text { fill: var(--tone); font-family: var(--font-heading); text-anchor: middle }
+
+figcaption {
+  display: flex;
+  justify-content: space-between;
+  align-items: baseline;
+  gap: 0.5rem;
+  margin: 0;
+  color: var(--faint);
+  font: italic 0.95rem var(--font-heading);
+  text-align: center;
+}
+
+figcaption b { color: var(--ink); font: small-caps 1.15rem var(--font-heading); letter-spacing: 0.08em }
+
+.out { --tone: var(--out) }
+.in { --tone: var(--in) }
+.short { --tone: var(--short) }
+
+.center-line { stroke: var(--faint); stroke-width: 0.8; stroke-dasharray: 18 5 2 5 }
+.level { stroke: var(--rule) }
+.piece { fill: var(--piece); stroke: var(--ink); stroke-width: 1.7 }
+.marks { fill: none; stroke: var(--faint); stroke-width: 0.9 }
+.piece-name { fill: var(--faint); font-size: 16px; font-style: italic }
+
+.inlay { fill: var(--query); fill-opacity: 0.25; stroke: var(--faint); stroke-width: 0.7 }
+.moved { fill: var(--tone); fill-opacity: 0.35 }
+.chalk { fill: none; stroke: var(--tone); stroke-width: 2.2; stroke-dasharray: 8 5 }
+
+.seam-label text { stroke: var(--piece); stroke-width: 5; paint-order: stroke }
+.code { font: 700 16px var(--font-code) }
+.spare { font-size: 20px }

@@ -1,0 +1,87 @@
+// A garment's pieces, laid open as if seen from behind, so the wearer's left is on the left.
+import ./curves { Point }
+import ./inches
+import ./ledger { Ledger }
+import ./patterns
+import ./seams { Garment, Place, Seam, Side }
+
+pub view Plate(ledger: Ledger, garment: Garment) {
+  live seams = Seam.all.filter(seam => seam.garment == garment)
+
+  <figure class="plate">
+    <svg viewBox="-620 0 1240 604" role="img" aria-label="{garment.label} pieces">
+      <Rulings garment={garment}/>
+      for side in Side.all {
+        <g class="half-{side.name}">
+          <g class="pieces" transform="scale({if side == :left { -1 } else { 1 }} 1)">
+            for piece in patterns.pieces(garment) key piece.name {
+              <path class="piece" d={piece.outline()}/>
+              <path class="marks" d={piece.marks}/>
+            }
+            for seam in @seams { <Inlay ledger={ledger} place={Place { seam, side }}/> }
+          </g>
+          for piece in patterns.pieces(garment) key piece.name {
+            at = Point { x: F64(piece.name_at.0), y: F64(piece.name_at.1) }.on(side)
+            <text class="piece-name" x={at.x} y={at.y}>{piece.name}</text>
+          }
+          for seam in @seams {
+            <SeamLabel ledger={ledger} place={Place { seam, side }}/>
+          }
+        </g>
+      }
+    </svg>
+    <figcaption>
+      <span>"← Wearer’s left"</span>
+      <b>"Plate {garment.plate}. The {garment.label}"</b>
+      <span>"Wearer’s right →"</span>
+    </figcaption>
+  </figure>
+}
+
+view Rulings(garment: Garment) {
+  <line class="center-line" x1="0" x2="0" y1="10" y2="594"/>
+  for y in patterns.levels(garment) {
+    <line class="level" x1="-610" x2="610" y1={y} y2={y}/>
+  }
+}
+
+// Seams are drawn far wider than life, so that a sixteenth shows, but not so wide that they would
+// cover the next piece.
+fn drawn_width(sixteenths: Int) -> F64 { 1.2 * F64(sixteenths.clamp(-32, 32)) }
+
+// The spare cloth that a seam came with, and the chalk line that it's to be moved to.
+view Inlay(ledger: Ledger, place: Place) {
+  live came_with = drawn_width(max(0, ledger.spare_before(place)))
+  live moved = ledger.current.used_at(place)
+
+  <g
+    class="seam-{place.seam.name}"
+    class.out={@moved > 0}
+    class.in={@moved < 0}
+    class.short={ledger.spare(place) < 0}
+  >
+    for i, curve in patterns.curves_of(place.seam) key i {
+      <polygon class="inlay" points={curve.band(0.0, @came_with)}/>
+      if @moved != 0 {
+        <polygon class="moved" points={curve.band(0.0, drawn_width(@moved))}/>
+        <polyline class="chalk" points={curve.line(drawn_width(@moved))}/>
+      }
+    }
+  </g>
+}
+
+// A seam's code, over the spare cloth that it has left.
+view SeamLabel(ledger: Ledger, place: Place) {
+  live at = patterns.curves_of(place.seam)[0].beside(0.5, -24.0).on(place.side)
+  live spare = ledger.spare(place)
+
+  <g
+    class="seam-label label-{place.seam.name}"
+    class.short={@spare < 0}
+    transform="translate({@at.text()})"
+  >
+    <title>{place.seam.label}</title>
+    <text class="code" y="-3">{place.seam.code}</text>
+    <text class="spare" y="16">{inches.show(@spare)}</text>
+  </g>
+}

@@ -1,0 +1,31 @@
+import test_tabs { BrowserTab, css }
+import ./driving { call, open_fresh }
+
+with test_tabs
+
+fn middle_x(tab: BrowserTab, selector: Str) -> F64 {
+  points = tab.attribute(css(selector), "points") else panic("it has points")
+  points.split(' ').list()[8].cut(',').0.to_float() else panic("it's a number")
+}
+
+test "each seam shows the spare cloth left on its own side" {
+  tab = open_fresh()
+  call(tab, ["ss l o 1/4", "ss r i 1/8", "cb o 5/8"])
+  expect tab.texts(css(".label-side_seam .spare")) == ["½", "⅞"]
+  expect tab.texts(css(".seam-label.short .spare")) == ["−⅛", "−⅛"]
+}
+
+test "the chalk line is outside the piece for letting out, inside for taking in, and left is left" {
+  tab = open_fresh()
+  call(tab, ["ss l o 1/2", "ss r i 1/2"])
+  sewn_at = middle_x(tab, ".half-right .seam-side_seam .inlay")
+  expect tab.attribute(css(".half-left .pieces"), "transform") == "scale(-1 1)"
+  expect middle_x(tab, ".half-left .chalk") > sewn_at + 9.0
+  expect 0.0 < middle_x(tab, ".half-right .chalk") < sewn_at - 9.0
+}
+
+test "the plate turns to the garment that was called" {
+  tab = open_fresh()
+  call(tab, ["tb o 1/4"])
+  expect tab.texts(css("figcaption b")) == ["Plate III. The Trousers"]
+}

@@ -1,0 +1,22 @@
+// The middle of the screen, where the plates lie.
+import widgets/tabs
+import ./desk
+import ./plate { Plate }
+import ./seams { Garment }
+
+pub view Worktable() {
+  <main>
+    <tabs.Tabs
+      id="leaves"
+      aria-label="Plates and sheets"
+      items={Garment.all}
+      selected={desk.garment}
+      on.select={desk.show_plate(value)}
+    >
+      view label(garment) { {garment.label} }
+    </tabs.Tabs>
+    <tabs.Panel id="leaves" class="leaf">
+      <Plate ledger={desk.shown} garment={desk.garment}/>
+    </tabs.Panel>
+  </main>
+}
