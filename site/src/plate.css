@@ -1,6 +1,6 @@
 .plate {
   display: grid;
-  grid-template: minmax(0, 1fr) auto / minmax(0, 1fr);
+  grid-template: minmax(0, 1fr) / minmax(0, 1fr);
   min-height: 0;
   margin: 0;
   padding: 0.5rem 0.75rem;
@@ -42,3 +42,26 @@ figcaption b { color: var(--ink); font: small-caps 1.15rem var(--font-heading); 
 .seam-label text { stroke: var(--piece); stroke-width: 5; paint-order: stroke }
 .code { font: 700 16px var(--font-code) }
 .spare { font-size: 20px }
+
+.callout { cursor: pointer }
+.leader { fill: none; stroke: var(--tone); stroke-width: 0.9 }
+.tip { fill: var(--tone) }
+.ring { fill: var(--sheet); stroke: var(--tone); stroke-width: 1.8 }
+.numeral { font-size: 19px; font-weight: 700 }
+.amount { font-size: 22px; font-weight: 700 }
+.selected .leader { stroke-width: 1.8 }
+.selected .ring { fill: var(--tone) }
+.selected .numeral { fill: var(--sheet) }
+
+.unplaced { display: flex; flex-wrap: wrap; justify-content: center; gap: 0.15rem 1.25rem; margin: 0 0 0.25rem }
+.unplaced > span { max-width: 16rem; overflow: hidden; color: var(--tone); font: italic 1rem var(--font-heading); text-overflow: ellipsis; white-space: nowrap }
+.unplaced .balloon { min-width: 1.3rem; height: 1.3rem; font-size: 0.85rem }
+.unread { --tone: var(--query) }
+
+@media screen and (prefers-reduced-motion: no-preference) {
+  .selected .ring { animation: land 0.25s ease-out }
+}
+
+@keyframes land {
+  from { scale: 1.7 }
+}

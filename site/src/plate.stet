@@ -1,15 +1,16 @@
 // A garment's pieces, laid open as if seen from behind, so the wearer's left is on the left.
+import ./callouts { Callout }
 import ./curves { Point }
 import ./inches
 import ./ledger { Ledger }
 import ./patterns
 import ./seams { Garment, Place, Seam, Side }
 
-pub view Plate(ledger: Ledger, garment: Garment) {
+pub view Plate(ledger: Ledger, garment: Garment, selected: Int? = none, on.select: Int) {
   live seams = Seam.all.filter(seam => seam.garment == garment)
 
   <figure class="plate">
-    <svg viewBox="-620 0 1240 604" role="img" aria-label="{garment.label} pieces">
+    <svg viewBox="-620 0 1240 616" role="img" aria-label="{garment.label} pieces">
       <Rulings garment={garment}/>
       for side in Side.all {
         <g class="half-{side.name}">
@@ -27,9 +28,18 @@ pub view Plate(ledger: Ledger, garment: Garment) {
           for seam in @seams {
             <SeamLabel ledger={ledger} place={Place { seam, side }}/>
           }
+          for callout in callouts.lay_out(ledger, garment, side) key (callout.at, callout.seam) {
+            <Balloon
+              callout={callout}
+              side={side}
+              is_selected={selected == callout.at}
+              on.click={on.select(callout.at)}
+            />
+          }
         </g>
       }
     </svg>
+    <Unplaced ledger={ledger}/>
     <figcaption>
       <span>"← Wearer’s left"</span>
       <b>"Plate {garment.plate}. The {garment.label}"</b>
@@ -84,4 +94,44 @@ view SeamLabel(ledger: Ledger, place: Place) {
     <text class="code" y="-3">{place.seam.code}</text>
     <text class="spare" y="16">{inches.show(@spare)}</text>
   </g>
+}
+
+view Balloon(callout: Callout, side: Side, is_selected: Bool, on.click) {
+  live tip = callout.tip.on(side)
+  live center = callout.balloon.on(side)
+
+  <g
+    class="callout"
+    class.out={callout.amount > 0}
+    class.in={callout.amount < 0}
+    class.short={callout.is_short}
+    class.selected={is_selected}
+    on.click={on.click()}
+  >
+    <polyline
+      class="leader"
+      points="{@tip.text()} {callout.elbow.on(side).text()} {@center.text()}"
+    />
+    <circle class="tip" cx={@tip.x} cy={@tip.y} r="3.5"/>
+    <g transform="translate({@center.text()})">
+      <circle class="ring" r="15"/>
+      <text class="numeral" y="6.5">"{callout.at + 1}"</text>
+      <text class="amount" y={if @center.y < @tip.y { -22 } else { 37 }}>
+        {inches.show_signed(callout.amount)}
+      </text>
+    </g>
+  </g>
+}
+
+// Notes and unread lines have no seam to point at, so they're footnotes on every plate.
+view Unplaced(ledger: Ledger) {
+  <p class="unplaced">
+    for at, entry in ledger.current.entries key at {
+      if entry.now is :unread(words) | :note(words) {
+        <span class.unread={entry.now is :unread(_)}>
+          <span class="balloon">"{at + 1}"</span>" {words}"
+        </span>
+      }
+    }
+  </p>
 }

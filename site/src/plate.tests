@@ -29,3 +29,22 @@ test "the plate turns to the garment that was called" {
   call(tab, ["tb o 1/4"])
   expect tab.texts(css("figcaption b")) == ["Plate III. The Trousers"]
 }
+
+test "an entry is a numbered callout on each side that it moves, and a click on one selects it" {
+  tab = open_fresh()
+  call(tab, ["tboq", "hm", "ss l o 1", "sh i e"])
+  expect tab.texts(css(".half-left .callout text")) == ["4", "−⅛", "3", "+1"]
+  expect tab.texts(css(".half-right .callout text")) == ["4", "−⅛"]
+  expect tab.texts(css(".callout.short .numeral")) == ["3"]
+  expect tab.texts(css(".unplaced > span")) == ["2 hm"]
+  expect tab.attribute(css(".callout.short .tip"), "cx")?.starts_with("-") == true
+  tab.click(css(".callout.short .numeral"))
+  expect tab.texts(css(".entry.selected .balloon")) == ["3"]
+}
+
+test "the girths under a plate count both sides of the body, and each leg by itself" {
+  tab = open_fresh()
+  call(tab, ["ssoq", "tb o 1/4", "ts l o 1/8", "il i 1/4", "ol r i 1/8"])
+  expect tab.texts(css(".girths li"))
+    == ["Waist +⅝", "Seat as it is", "Knee, left −¼", "Knee, right −⅜"]
+}

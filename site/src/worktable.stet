@@ -1,6 +1,7 @@
 // The middle of the screen, where the plates lie.
 import widgets/tabs
 import ./desk
+import ./girths { Girths }
 import ./plate { Plate }
 import ./seams { Garment }
 
@@ -16,7 +17,13 @@ pub view Worktable() {
       view label(garment) { {garment.label} }
     </tabs.Tabs>
     <tabs.Panel id="leaves" class="leaf">
-      <Plate ledger={desk.shown} garment={desk.garment}/>
+      <Plate
+        ledger={desk.shown}
+        garment={desk.garment}
+        selected={desk.selected}
+        on.select={desk.select(value)}
+      />
+      <Girths fitting={desk.shown.current} garment={desk.garment}/>
     </tabs.Panel>
   </main>
 }
