@@ -1,34 +1,39 @@
-// What the apprentice is typing and looking at.
-import locale
+// What the apprentice is looking at.
 import ./seams { Garment }
 import ./shop
 
-pub var line = ""
 pub var garment = Garment.coat
+pub var message = ""
 var chosen: Int? = none
 
 // The ledger that's on the screen.
 pub live shown = shop.job.ledger
+pub live entries = @shown.current.entries
 
 // The newest entry is selected until another is chosen.
-pub live selected: Int? = if @shown.current.entries.is_empty() {
+pub live selected: Int? = if @entries.is_empty() {
   none
 } else {
-  min(@chosen else Int.max_value(), @shown.current.entries.size - 1)
+  min(@chosen else Int.max_value(), @entries.size - 1)
 }
 
-pub fn set_line(text: Str) { @line = text }
+pub fn say(text: Str) { @message = text }
 
 pub fn show_plate(garment: Garment) { @garment = garment }
 
 pub fn select(at: Int) {
   @chosen = at
-  if @shown.current.entries[at].now.moves().first() is some(move) { show_plate(move.seam.garment) }
+  @message = ""
+  if @entries[at].now.moves().first() is some(move) { show_plate(move.seam.garment) }
 }
 
-pub fn enter() {
-  typed = replace(edit @line, "")
-  if typed.is_blank() { return }
-  today = locale.local_date(Clock.now())
-  select(shop.change_ledger(ledger => ledger.take_down(typed, today)))
+pub fn move_selection(step: Int) {
+  at = @selected else return
+  select((at + step).clamp(0, @entries.size - 1))
+}
+
+// Selects an entry that has just been made or changed, and reads it back.
+pub fn report(at: Int) {
+  select(at)
+  say("No. {at + 1}. {@entries[at].now.describe()}")
 }

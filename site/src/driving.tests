@@ -20,3 +20,12 @@ pub fn call(tab: BrowserTab, lines: [Str]) {
 }
 
 pub fn entries(tab: BrowserTab) -> List<Text> { tab.texts(css(".entry .words")) }
+
+// Presses a key for each character, wherever the focus is.
+pub fn press_each(tab: BrowserTab, text: Str) {
+  for char in text.chars {
+    tab.press(if char == ' ' { "space" } else { "{char}" })
+  }
+}
+
+pub fn status(tab: BrowserTab) -> Text { tab.texts(css(".line-bar [role=status]")).join("") }

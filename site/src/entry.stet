@@ -12,6 +12,15 @@ pub fn Reading.moves(self) -> List<Move> {
 
 pub fn Reading.used_at(self, place: Place) -> Int { moves.used_at(@moves(), place) }
 
+pub fn Reading.describe(self) -> Text {
+  match self {
+    :alteration(listed) => listed.map(move => "{move.describe()}.").join(" ")
+    :note(_) => "Noted for the bench."
+    :unread(_) => "Kept word for word, to settle afterward."
+    :struck => "Struck out."
+  }
+}
+
 pub type Entry {
   pub readonly called: Text,  // This is the line as it was first typed.
   pub readonly now: Reading,

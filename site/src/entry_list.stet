@@ -3,13 +3,10 @@ import ./desk
 import ./entry { Entry }
 import ./inches
 import ./shortage
-import ./shorthand
 
 pub view EntryList() {
-  live entries = desk.shown.current.entries
-
   task keep_selection_in_view {
-    restart on desk.selected, @entries
+    restart on desk.selected, desk.entries
 
     // On a phone the list is part of the page, and scrolling to it would hide the plate.
     if Window.matches_media("(width >= 60rem)") { Window.scroll_into_view("selected-entry") }
@@ -17,7 +14,7 @@ pub view EntryList() {
 
   <aside aria-label="Entries">
     <header><h2>"As called"</h2></header>
-    if @entries.is_empty() {
+    if desk.entries.is_empty() {
       <p class="invitation">
         "Nothing has been called yet. Type a seam, a side, "
         <code>"o"</code>
@@ -27,7 +24,7 @@ pub view EntryList() {
       </p>
     }
     <ol>
-      for at, entry in @entries key at { <EntryRow at={at} entry={entry}/> }
+      for at, entry in desk.entries key at { <EntryRow at={at} entry={entry}/> }
     </ol>
   </aside>
 }

@@ -1,10 +1,30 @@
 // The one line where everything is typed.
+import widgets/shortcuts { KeyCaps }
 import ./desk
+import ./keys { Key }
+import ./typing
+
+const buttons: List<Key> = [:mirror, :correct, :undo, :strike]
 
 pub view LineBar() {
-  <section class="line-bar dark" aria-label="Typing">
-    <form on.submit={desk.enter()}>
-      <label for="line">"No. {desk.shown.current.entries.size + 1}"</label>
+  <section
+    class="line-bar dark"
+    class.correcting={typing.correction is not none}
+    aria-label="Typing"
+  >
+    <form
+      on.submit={
+        typing.enter()
+        typing.focus()
+      }
+    >
+      <label for="line">
+        if typing.correction is some(correction) {
+          "Correcting {correction.at + 1}"
+        } else {
+          "No. {desk.entries.size + 1}"
+        }
+      </label>
       <input
         id="line"
         aria-label="Alteration"
@@ -13,10 +33,30 @@ pub view LineBar() {
         autocomplete="off"
         autocapitalize="off"
         spellcheck="false"
-        value={desk.line}
-        on.input={desk.set_line(value)}
+        value={typing.line}
+        on.input={typing.set_line(value)}
+        on.keydown={keys.press_in_line(event)}
       />
       <button class="primary">"Enter"</button>
     </form>
+    <p role="status">{desk.message}</p>
+    <div class="keys">
+      if typing.correction is none {
+        for button in buttons {
+          <button class="ghost small" aria-label={button.label} on.click={keys.run(button)}>
+            <KeyCaps keys={button.keys}/>{button.label}
+          </button>
+        }
+        <span><KeyCaps keys="up"/><KeyCaps keys="down"/>"Choose an entry"</span>
+      } else {
+        <button
+          class="ghost small"
+          aria-label="Leave it as it was"
+          on.click={typing.end_correction()}
+        >
+          <KeyCaps keys="escape"/>"Leave it as it was"
+        </button>
+      }
+    </div>
   </section>
 }

@@ -1,0 +1,85 @@
+// The single keys. They're all punctuation, since a letter may be the start of an alteration.
+import widgets/shortcuts
+import ./desk
+import ./entry { Reading }
+import ./mirror
+import ./shop
+import ./typing
+
+pub table Key | keys: Str | label: Str   | help: Str {
+  mirror      | "="       | "Mirror"     | "Mirror the entry to the other side"
+  correct     | "/"       | "Correct"    | "Correct the entry"
+  undo        | "\\"      | "Undo"       | "Undo the last thing done to the entry"
+  strike      | "|"       | "Strike out" | "Strike the entry out"
+  previous    | "up"      | "Previous"   | "Select the entry before"
+  next        | "down"    | "Next"       | "Select the entry after"
+}
+
+pub const commands = Key.all.map(id => shortcuts.Command { id, label: id.help, keys: id.keys })
+
+var listener = shortcuts.Listener()
+
+pub fn press_in_line(event: KeyEvent) {
+  if event.key == "Escape" { return typing.end_correction() }
+
+  // The listener leaves a text field its keys, but an empty line has no use for them.
+  _ = ran_command(KeyEvent { ..event, in_text_field: false })
+}
+
+// A click may have taken the focus from the line, but what's typed next still belongs there.
+pub fn press_elsewhere(event: KeyEvent) {
+  if event.in_text_field or ran_command(event) { return }
+  if event.key.char_count() != 1 or event.ctrl or event.meta { return }
+
+  // No line starts with a space, so that's left to press whichever button has the focus.
+  if event.key == " " and typing.is_idle { return }
+  event.prevent_default()
+  typing.set_line(typing.line + event.key)
+  typing.focus()
+}
+
+fn ran_command(event: KeyEvent) -> Bool {
+  if not typing.is_idle { return false }
+  pressed = @listener.press(event, commands) else return false
+
+  // A key that's held a moment too long mustn't undo a second step.
+  if not event.repeat or pressed is :previous | :next { run(pressed) }
+  true
+}
+
+pub fn run(pressed: Key) {
+  match pressed {
+    :mirror => with_selected(mirror_entry)
+    :correct => with_selected(typing.begin_correction)
+    :undo => with_selected(undo)
+    :strike => with_selected(at => revise(at, :struck))
+    :previous => desk.move_selection(-1)
+    :next => desk.move_selection(1)
+  }
+
+  typing.focus()
+}
+
+fn with_selected(act: fn(Int)) {
+  at = desk.selected else return desk.say("Nothing has been called yet.")
+  act(at)
+}
+
+fn mirror_entry(at: Int) {
+  match mirror.of(desk.shown.current, at) {
+    :line(line) => typing.take_down(line, mirrors: at)
+    :has_no_side => desk.say("No. {at + 1} isn’t on one side, so there’s nothing to mirror.")
+    :has_twin(other) => desk.say("No. {at + 1} already has its mirror, no. {other + 1}.")
+  }
+}
+
+fn revise(at: Int, reading: Reading) {
+  shop.change_ledger(ledger => ledger.revise(at, reading))
+  desk.report(at)
+}
+
+fn undo(at: Int) {
+  if not desk.entries[at].can_undo() { return desk.say("No. {at + 1} has nothing left to undo.") }
+  shop.change_ledger(ledger => ledger.undo(at))
+  desk.report(at)
+}

@@ -1,0 +1,75 @@
+import test_tabs { css }
+import ./driving { call, entries, open_fresh, press_each, status }
+
+with test_tabs
+
+test "mirroring makes an entry for the other side, and a second press makes no more" {
+  tab = open_fresh()
+  call(tab, ["ssloq"])
+  press_each(tab, "==")
+  expect entries(tab) == ["Side seam, left: let out ¼", "Side seam, right: let out ¼"]
+  expect status(tab) == "No. 2 already has its mirror, no. 1." and tab.value("Alteration") == ""
+}
+
+test "an early entry is corrected and undone without touching those after it" {
+  tab = open_fresh()
+  call(tab, ["ssloq", "ssloe"])
+  tab.press("up")
+  tab.press("/")
+  expect tab.value("Alteration") == "ss l o 1/4"
+  call(tab, ["ss l o 1/2", "hm"])
+  expect entries(tab) == ["Side seam, left: let out ½", "Side seam, left: let out ⅛", "hm"]
+  tab.reload()
+  tab.press("up")
+  tab.press("up")
+  tab.press("\\")
+  expect entries(tab) == ["Side seam, left: let out ¼", "Side seam, left: let out ⅛", "hm"]
+  press_each(tab, "\\\\")
+  expect tab.texts(css(".entry del")) == ["ssloq"]
+  expect status(tab) == "No. 1 has nothing left to undo."
+  expect tab.texts(css(".callout .numeral")) == ["2"]
+  expect tab.texts(css(".label-side_seam .spare")) == ["⅝", "¾"]
+}
+
+test "striking out can be undone, and a held key acts once" {
+  tab = open_fresh()
+  call(tab, ["ssloq"])
+  tab.press("|")
+  expect tab.count(css(".entry del")) == 1
+  tab.key_down("\\")
+  tab.key_repeat("\\")
+  tab.key_up("\\")
+  expect entries(tab) == ["Side seam, left: let out ¼"]
+}
+
+test "inside a line, the single keys are only characters" {
+  tab = open_fresh()
+  call(tab, ["ssloq"])
+  press_each(tab, "a=b/c\\|")
+  tab.press("enter")
+  expect entries(tab) == ["Side seam, left: let out ¼", "a=b/c\\|"]
+}
+
+test "a half-typed line comes back after a correction, whether that's finished or dropped" {
+  tab = open_fresh()
+  call(tab, ["ssloq"])
+  tab.type("Alteration", "cb o")
+  tab.click("Correct")
+  tab.press(each("escape", "enter"))
+  expect tab.value("Alteration") == "cb o" and entries(tab) == ["Side seam, left: let out ¼"]
+}
+
+test "typing reaches the line after a click elsewhere" {
+  tab = open_fresh()
+  press_each(tab, "ss")
+  tab.click("Trousers")
+  press_each(tab, " loq")
+  expect tab.value("Alteration") == "ss loq" and tab.is_focused("Alteration")
+}
+
+test "the keys do no harm before anything is called" {
+  tab = open_fresh()
+  tab.press("up")
+  press_each(tab, "=/\\|")
+  expect status(tab) == "Nothing has been called yet." and entries(tab) == []
+}

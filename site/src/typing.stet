@@ -1,0 +1,65 @@
+// The line that's being typed. Enter always takes it, whatever it says.
+import locale
+import ./desk
+import ./shop
+import ./shorthand
+
+// `set_aside` is whatever was half typed when the correction began.
+pub data Correction { job: Int, fitting: Int, at: Int, set_aside: Text }
+
+pub var line = ""
+pub var correction: Correction? = none
+
+// The single keys only work while there's nothing that they could be a part of.
+pub live is_idle = @line.is_empty() and @correction is none
+
+pub fn set_line(text: Str) { @line = text }
+
+pub fn focus() {
+  Window.focus("line")
+  Window.place_caret("line", @line)
+}
+
+pub fn enter() {
+  typed = replace(edit @line, "")
+  if not typed.is_blank() {
+    if @correction is some(correction) { correct(correction, typed) } else { take_down(typed) }
+  }
+
+  end_correction()
+}
+
+pub fn take_down(typed: Str, mirrors: Int? = none) {
+  today = locale.local_date(Clock.now())
+  desk.report(shop.change_ledger(ledger => ledger.take_down(typed, today, mirrors: mirrors)))
+}
+
+fn correct(correction: Correction, typed: Str) {
+  at = correction.at
+
+  // The fitting has been closed meanwhile, perhaps in another tab. The words are kept, in a form
+  // that won't be read as a second alteration on top of the first.
+  if correction.job != shop.job.id or correction.fitting != shop.job.ledger.past.size {
+    return take_down("Late correction to no. {at + 1}: {typed}")
+  }
+
+  shop.change_ledger(ledger => ledger.revise(at, shorthand.read(typed)))
+  desk.report(at)
+}
+
+pub fn begin_correction(at: Int) {
+  end_correction()
+  entry = desk.entries[at]
+  @correction = Correction {
+    job: shop.job.id,
+    fitting: shop.job.ledger.past.size,
+    at,
+    set_aside: @line,
+  }
+
+  @line = if entry.now is :struck { entry.called } else { shorthand.spell(entry.now) }
+}
+
+pub fn end_correction() {
+  if @correction.take() is some(ended) { @line = ended.set_aside }
+}
