@@ -26,6 +26,8 @@ body { background: var(--paper); color: var(--ink) }
 /* What couldn't be read is shown exactly as it was typed, spaces and all. */
 q { font: italic 1.1em var(--font-heading); white-space: pre-wrap; overflow-wrap: anywhere }
 
+kbd.shortcut kbd { font: 700 0.85rem/1.4 var(--font-code) }
+
 .balloon {
   display: inline-grid;
   flex: none;

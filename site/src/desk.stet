@@ -1,10 +1,13 @@
 // What the apprentice is looking at.
 import ./seams { Garment }
+import ./sharing { Offer }
 import ./shop
+import ./shortage { Shortage }
 
 pub var garment = Garment.coat
 pub var message = ""
 var chosen: Int? = none
+var chosen_offer = 0
 
 // The ledger that's on the screen.
 pub live shown = shop.job.ledger
@@ -17,12 +20,28 @@ pub live selected: Int? = if @entries.is_empty() {
   min(@chosen else Int.max_value(), @entries.size - 1)
 }
 
+pub live unsettled = shortage.unsettled(@shown)
+
+// These three are about the selected entry.
+pub live short: Shortage? = if @selected is some(at) { shortage.find(@shown, at) } else { none }
+
+pub live offers: List<Offer> = if @short is some(short) {
+  sharing.offers(@shown, short)
+} else {
+  []
+}
+
+pub live offer_index = @chosen_offer.floor_mod(max(1, @offers.size))
+
+pub fn choose_offer(index: Int) { @chosen_offer = index }
+
 pub fn say(text: Str) { @message = text }
 
 pub fn show_plate(garment: Garment) { @garment = garment }
 
 pub fn select(at: Int) {
   @chosen = at
+  @chosen_offer = 0
   @message = ""
   if @entries[at].now.moves().first() is some(move) { show_plate(move.seam.garment) }
 }
@@ -30,6 +49,12 @@ pub fn select(at: Int) {
 pub fn move_selection(step: Int) {
   at = @selected else return
   select((at + step).clamp(0, @entries.size - 1))
+}
+
+pub fn select_unsettled() {
+  after = @selected else -1
+  next = @unsettled.first_where(at => at > after) else @unsettled.first()
+  select(next else return say("There’s nothing to settle."))
 }
 
 // Selects an entry that has just been made or changed, and reads it back.

@@ -2,6 +2,7 @@
 import ./desk
 import ./entry { Entry }
 import ./inches
+import ./settling
 import ./shortage
 
 pub view EntryList() {
@@ -13,7 +14,12 @@ pub view EntryList() {
   }
 
   <aside aria-label="Entries">
-    <header><h2>"As called"</h2></header>
+    <header>
+      <h2>"As called"</h2>
+      if not desk.unsettled.is_empty() {
+        <span class="badge warning">"{desk.unsettled.size} to settle"</span>
+      }
+    </header>
     if desk.entries.is_empty() {
       <p class="invitation">
         "Nothing has been called yet. Type a seam, a side, "
@@ -48,6 +54,8 @@ view EntryRow(at: Int, entry: Entry) {
       }
       if entry.now is :unread(_) { <span class="flag">"to settle"</span> }
     </button>
+    if @is_selected and @short is some(short) { <settling.Offers short={short}/> }
+    if @is_selected and entry.now is :unread(words) { <settling.Unread words={words}/> }
   </li>
 }
 

@@ -6,13 +6,17 @@ import ./mirror
 import ./shop
 import ./typing
 
-pub table Key | keys: Str | label: Str   | help: Str {
-  mirror      | "="       | "Mirror"     | "Mirror the entry to the other side"
-  correct     | "/"       | "Correct"    | "Correct the entry"
-  undo        | "\\"      | "Undo"       | "Undo the last thing done to the entry"
-  strike      | "|"       | "Strike out" | "Strike the entry out"
-  previous    | "up"      | "Previous"   | "Select the entry before"
-  next        | "down"    | "Next"       | "Select the entry after"
+pub table Key    | keys: Str | label: Str       | help: Str {
+  mirror         | "="       | "Mirror"         | "Mirror the entry to the other side"
+  correct        | "/"       | "Correct"        | "Correct the entry"
+  undo           | "\\"      | "Undo"           | "Undo the last thing done to the entry"
+  strike         | "|"       | "Strike out"     | "Strike the entry out"
+  accept         | ";"       | "Accept"         | "Take the chosen share, or keep unread words as a note"
+  unsettled      | "."       | "Next to settle" | "Go to the next entry that’s short or unread"
+  previous_offer | "left"    | "Previous share" | "Choose the share before"
+  next_offer     | "right"   | "Next share"     | "Choose the share after"
+  previous       | "up"      | "Previous"       | "Select the entry before"
+  next           | "down"    | "Next"           | "Select the entry after"
 }
 
 pub const commands = Key.all.map(id => shortcuts.Command { id, label: id.help, keys: id.keys })
@@ -28,7 +32,9 @@ pub fn press_in_line(event: KeyEvent) {
 
 // A click may have taken the focus from the line, but what's typed next still belongs there.
 pub fn press_elsewhere(event: KeyEvent) {
-  if event.in_text_field or ran_command(event) { return }
+  // Outside the line, the left and right arrows belong to the tabs.
+  if event.in_text_field or event.key is "ArrowLeft" | "ArrowRight" { return }
+  if ran_command(event) { return }
   if event.key.char_count() != 1 or event.ctrl or event.meta { return }
 
   // No line starts with a space, so that's left to press whichever button has the focus.
@@ -53,6 +59,10 @@ pub fn run(pressed: Key) {
     :correct => with_selected(typing.begin_correction)
     :undo => with_selected(undo)
     :strike => with_selected(at => revise(at, :struck))
+    :accept => with_selected(accept)
+    :unsettled => desk.select_unsettled()
+    :previous_offer => desk.choose_offer(desk.offer_index - 1)
+    :next_offer => desk.choose_offer(desk.offer_index + 1)
     :previous => desk.move_selection(-1)
     :next => desk.move_selection(1)
   }
@@ -71,6 +81,14 @@ fn mirror_entry(at: Int) {
     :has_no_side => desk.say("No. {at + 1} isn’t on one side, so there’s nothing to mirror.")
     :has_twin(other) => desk.say("No. {at + 1} already has its mirror, no. {other + 1}.")
   }
+}
+
+fn accept(at: Int) {
+  reading = desk.entries[at].now
+  if reading is :unread(words) { return revise(at, :note(words)) }
+  short = desk.short else return desk.say("No. {at + 1} has nothing to settle.")
+  offer = desk.offers.get(desk.offer_index) else return desk.say("No. {at + 1} can’t be shared.")
+  revise(at, :alteration(offer.applied_to(reading.moves(), short)))
 }
 
 fn revise(at: Int, reading: Reading) {

@@ -4,7 +4,7 @@ import ./desk
 import ./keys { Key }
 import ./typing
 
-const buttons: List<Key> = [:mirror, :correct, :undo, :strike]
+const buttons: List<Key> = [:mirror, :correct, :undo, :strike, :unsettled]
 
 pub view LineBar() {
   <section
@@ -39,7 +39,10 @@ pub view LineBar() {
       />
       <button class="primary">"Enter"</button>
     </form>
-    <p role="status">{desk.message}</p>
+    <div class="readout">
+      <p role="status">{desk.message}</p>
+      <Warning/>
+    </div>
     <div class="keys">
       if typing.correction is none {
         for button in buttons {
@@ -59,4 +62,15 @@ pub view LineBar() {
       }
     </div>
   </section>
+}
+
+// This stays up for as long as any entry is short, however much is typed after it.
+view Warning() {
+  live short = desk.unsettled.filter(at => desk.entries[at].now is :alteration(_))
+
+  <p role="alert">
+    if not @short.is_empty() {
+      <b class="too-little">"Too little cloth for no. {@short.map(at => "{at + 1}").join(", ")}"</b>
+    }
+  </p>
 }

@@ -1,0 +1,15 @@
+.settling { display: grid; gap: 0.35rem; padding: 0 1rem 0.75rem }
+p { margin: 0; color: var(--tone) }
+.hint { display: flex; align-items: center; gap: 0.3rem; color: var(--faint); font-size: 0.85rem }
+
+button {
+  justify-content: space-between;
+  height: auto;
+  min-height: 2.2rem;
+  padding: 0.3rem 0.6rem;
+  font-weight: 400;
+  text-align: left;
+  white-space: normal;
+}
+
+.chosen { border-color: var(--out); box-shadow: inset 0 0 0 1px var(--out); color: var(--out) }

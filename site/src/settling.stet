@@ -1,0 +1,60 @@
+// What can be done about the selected entry, if it's short of cloth or couldn't be read.
+import widgets/shortcuts { KeyCaps }
+import ./desk
+import ./inches
+import ./keys
+import ./sharing { Offer }
+import ./shortage { Shortage }
+import ./shorthand
+
+pub view Offers(short: Shortage) {
+  <div class="settling">
+    <p>{why_short(short)}</p>
+    for index, offer in desk.offers key index {
+      <button
+        class="offer"
+        class.chosen={index == desk.offer_index}
+        on.click={
+          desk.choose_offer(index)
+          keys.run(:accept)
+        }
+      >
+        <span class="parts">{describe(offer)}</span>
+        if index == desk.offer_index { <KeyCaps keys={keys.Key.accept.keys}/> }
+      </button>
+    }
+    if desk.offers.size > 1 {
+      <p class="hint">
+        <KeyCaps keys="left"/><KeyCaps keys="right"/>"Choose. Each gives the same girth."
+      </p>
+    }
+  </div>
+}
+
+fn why_short(short: Shortage) -> Text {
+  has = if short.available() == 0 { "nothing" } else { "only {inches.show(short.available())}" }
+  "{short.move.seam.label} has {has} to give. {what_next(short)}"
+}
+
+fn what_next(short: Shortage) -> Text {
+  if not desk.offers.is_empty() { return "Share it:" }
+  most = sharing.most_between_them(desk.shown, short)
+  if most == short.available() { return "No other seam can help, so tell the cutter now." }
+  "Even with its neighbors there’s only {inches.show(most)}, so tell the cutter now."
+}
+
+fn describe(offer: Offer) -> Text {
+  offer.parts.map(part => "{inches.show(part.amount)} {part.seam.label.lower_ascii()}").join(" + ")
+}
+
+pub view Unread(words: Str) {
+  <div class="settling">
+    if shorthand.stumble_in(words) is some(stumble) { <p>{stumble.explain()}</p> }
+    <button on.click={keys.run(:correct)}>
+      "Retype it"<KeyCaps keys={keys.Key.correct.keys}/>
+    </button>
+    <button on.click={keys.run(:accept)}>
+      "Keep it as a note for the bench"<KeyCaps keys={keys.Key.accept.keys}/>
+    </button>
+  </div>
+}

@@ -1,0 +1,45 @@
+import test_tabs { css }
+import ./driving { call, entries, open_fresh, press_each, status }
+
+with test_tabs
+
+test "a share keeps the entry's number and the girth, and undo takes all of it back" {
+  tab = open_fresh()
+  call(tab, ["ss o 1"])
+  expect tab.texts(css(".too-little")) == ["Too little cloth for no. 1"]
+  expect tab.is_visible("Side seam has only ¾ to give. Share it:")
+  expect tab.texts(css(".offer .parts"))[..2]
+    == ["¾ side seam + ¼ center back", "¾ side seam + ¼ front seam"]
+  tab.press("right")
+  press_each(tab, ";;")
+  expect tab.texts(css(".words > span"))
+    == ["Side seam, both sides: let out ¾ each", "Front seam, both sides: let out ¼ each"]
+  expect tab.texts(css(".girths .out")) == ["Waist +2"] and tab.count(css(".too-little")) == 0
+  tab.press("\\")
+  expect entries(tab) == ["Side seam, both sides: let out 1 each"]
+  expect tab.texts(css(".label-front_seam .spare")) == ["⅜", "⅜"]
+}
+
+test "a click takes the share that was clicked" {
+  tab = open_fresh()
+  call(tab, ["ss l o 1"])
+  tab.click(css(".parts", text: "⅝ side seam + ⅜ front seam"))
+  expect tab.texts(css(".label-front_seam .spare")) == ["0", "⅜"]
+}
+
+test "when the neighbors can't make it up, the page says how much there is" {
+  tab = open_fresh()
+  call(tab, ["ss o 2"])
+  expect tab.has_text(css(".settling"), "Even with its neighbors there’s only 1⅝,")
+  tab.press(";")
+  expect status(tab) == "No. 1 can’t be shared."
+}
+
+test "what's left to settle can be visited in turn, once the calling is over" {
+  tab = open_fresh()
+  call(tab, ["ease the collar", "fa o 1/2", "ssloq"])
+  expect tab.is_visible("2 to settle") and tab.is_visible("Too little cloth for no. 2")
+  press_each(tab, ".;.;.")
+  expect entries(tab)[0] == "Note: ease the collar"
+  expect status(tab) == "There’s nothing to settle."
+}
