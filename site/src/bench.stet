@@ -61,7 +61,7 @@ fn step_if_called(fitting: Fitting, seam: Seam, sides: Sides, amount: Int) -> Li
 }
 
 fn numbers_at(fitting: Fitting, seam: Seam, sides: Sides) -> List<Int> {
-  places = Side.all.filter(side => sides.has(side)).map(side => Place { seam, side })
+  places = sides.places(seam)
   var numbers = List<Int>()
   for at, entry in fitting.entries {
     if places.any(place => entry.now.used_at(place) != 0) { numbers.push(at + 1) }

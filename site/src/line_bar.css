@@ -19,6 +19,7 @@ input {
   height: 2.9rem;
   background: #0c131d;
   color: #fff;
+  caret-color: #fff;
   font: 1.35rem var(--font-code);
 }
 
@@ -27,13 +28,19 @@ input::placeholder { color: #76839a }
 .readout { display: flex; align-items: center; gap: 0 1rem; min-height: 2.9rem; line-height: 1.35 }
 .readout p { margin: 0 }
 .readout [role="alert"] { flex: none; max-width: 50%; margin-left: auto }
+/* Each of these keeps to one row, so that the screen doesn't jump as someone types. */
+.preview { display: grid }
+.preview > * { overflow: hidden; text-overflow: ellipsis; white-space: nowrap }
+.preview span { color: #b9c3d3 }
+.preview.short span { color: #ff9d94; font-weight: 700 }
+
 .too-little { display: block; padding: 0.4rem 0.8rem; border-radius: var(--radius); background: #b7271c; color: #fff }
 
 .correcting { background: #45330f }
 .keys { grid-column: 1 / -1; display: flex; align-items: center; gap: 0.5rem; overflow-x: auto }
 .keys > * { position: relative; flex: none; color: #cfd5df; font-size: 0.875rem; font-weight: 400 }
 .keys > span { display: flex; align-items: center; gap: 0.3rem; margin-left: auto }
-.keys :global(kbd kbd) { color: #fff }
+.keys :global(kbd kbd) { border-color: #56657c; color: #fff }
 
 @media (width < 60rem) {
   .line-bar { position: sticky; top: 0; z-index: 5; grid-template-columns: minmax(0, 1fr); padding-inline: 0.75rem }

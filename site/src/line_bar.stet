@@ -40,7 +40,12 @@ pub view LineBar() {
       <button class="primary">"Enter"</button>
     </form>
     <div class="readout">
-      <p role="status">{desk.message}</p>
+      if typing.foreseen is some(foreseen) {
+        <p class="preview" class.short={foreseen.is_short}>
+          <b>{foreseen.headline}</b><span>{foreseen.detail}</span>
+        </p>
+      }
+      <p role="status" class.sr-only={typing.foreseen is not none}>{desk.message}</p>
       <Warning/>
     </div>
     <div class="keys">

@@ -16,6 +16,10 @@ pub table Sides.has(self, side: Side) -> Bool {
   _      | _      => false
 }
 
+pub fn Sides.places(self, seam: Seam) -> List<Place> {
+  Side.all.filter(side => @has(side)).map(side => Place { seam, side })
+}
+
 // A positive amount lets out, and a negative one takes in.
 pub type Amount = Int where -inches.longest <= it <= inches.longest
 

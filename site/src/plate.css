@@ -37,13 +37,14 @@ figcaption b { color: var(--ink); font: small-caps 1.15rem var(--font-heading); 
 
 .inlay { fill: var(--query); fill-opacity: 0.25; stroke: var(--faint); stroke-width: 0.7 }
 .moved { fill: var(--tone); fill-opacity: 0.35 }
+.named { fill: none; stroke: #f2b705; stroke-width: 14; stroke-opacity: 0.6 }
 .chalk { fill: none; stroke: var(--tone); stroke-width: 2.2; stroke-dasharray: 8 5 }
 
 .seam-label text { stroke: var(--piece); stroke-width: 5; paint-order: stroke }
 .code { font: 700 16px var(--font-code) }
 .spare { font-size: 20px }
 
-.callout { cursor: pointer }
+.callout, .seam-label { cursor: pointer }
 .leader { fill: none; stroke: var(--tone); stroke-width: 0.9 }
 .tip { fill: var(--tone) }
 .ring { fill: var(--sheet); stroke: var(--tone); stroke-width: 1.8 }

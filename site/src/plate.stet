@@ -6,7 +6,15 @@ import ./ledger { Ledger }
 import ./patterns
 import ./seams { Garment, Place, Seam, Side }
 
-pub view Plate(ledger: Ledger, garment: Garment, selected: Int? = none, on.select: Int) {
+// `named` are the places in the line that's being typed.
+pub view Plate(
+  ledger: Ledger,
+  garment: Garment,
+  selected: Int? = none,
+  named: [Place] = [],
+  on.select: Int,
+  on.point: Place,
+) {
   live seams = Seam.all.filter(seam => seam.garment == garment)
 
   <figure class="plate">
@@ -19,14 +27,24 @@ pub view Plate(ledger: Ledger, garment: Garment, selected: Int? = none, on.selec
               <path class="piece" d={piece.outline()}/>
               <path class="marks" d={piece.marks}/>
             }
-            for seam in @seams { <Inlay ledger={ledger} place={Place { seam, side }}/> }
+            for seam in @seams {
+              <Inlay
+                ledger={ledger}
+                place={Place { seam, side }}
+                is_named={named.has(Place { seam, side })}
+              />
+            }
           </g>
           for piece in patterns.pieces(garment) key piece.name {
             at = Point { x: F64(piece.name_at.0), y: F64(piece.name_at.1) }.on(side)
             <text class="piece-name" x={at.x} y={at.y}>{piece.name}</text>
           }
           for seam in @seams {
-            <SeamLabel ledger={ledger} place={Place { seam, side }}/>
+            <SeamLabel
+              ledger={ledger}
+              place={Place { seam, side }}
+              on.click={on.point(Place { seam, side })}
+            />
           }
           for callout in callouts.lay_out(ledger, garment, side) key (callout.at, callout.seam) {
             <Balloon
@@ -60,7 +78,7 @@ view Rulings(garment: Garment) {
 fn drawn_width(sixteenths: Int) -> F64 { 1.2 * F64(sixteenths.clamp(-32, 32)) }
 
 // The spare cloth that a seam came with, and the chalk line that it's to be moved to.
-view Inlay(ledger: Ledger, place: Place) {
+view Inlay(ledger: Ledger, place: Place, is_named: Bool) {
   live came_with = drawn_width(max(0, ledger.spare_before(place)))
   live moved = ledger.current.used_at(place)
 
@@ -72,6 +90,7 @@ view Inlay(ledger: Ledger, place: Place) {
   >
     for i, curve in patterns.curves_of(place.seam) key i {
       <polygon class="inlay" points={curve.band(0.0, @came_with)}/>
+      if is_named { <polyline class="named" points={curve.line(0.0)}/> }
       if @moved != 0 {
         <polygon class="moved" points={curve.band(0.0, drawn_width(@moved))}/>
         <polyline class="chalk" points={curve.line(drawn_width(@moved))}/>
@@ -81,7 +100,7 @@ view Inlay(ledger: Ledger, place: Place) {
 }
 
 // A seam's code, over the spare cloth that it has left.
-view SeamLabel(ledger: Ledger, place: Place) {
+view SeamLabel(ledger: Ledger, place: Place, on.click) {
   live at = patterns.curves_of(place.seam)[0].beside(0.5, -24.0).on(place.side)
   live spare = ledger.spare(place)
 
@@ -89,6 +108,7 @@ view SeamLabel(ledger: Ledger, place: Place) {
     class="seam-label label-{place.seam.name}"
     class.short={@spare < 0}
     transform="translate({@at.text()})"
+    on.click={on.click()}
   >
     <title>{place.seam.label}</title>
     <text class="code" y="-3">{place.seam.code}</text>

@@ -10,8 +10,8 @@ pub table Garment | label: Str  | plate: Str {
 
 // These are the wearer's left and right.
 pub table Side | letter: Str {
-  left         | "L"
-  right        | "R"
+  left         | "l"
+  right        | "r"
 }
 
 // A girth of the body goes around both sides together, while each limb has a girth of its own.

@@ -7,9 +7,13 @@ button {
   height: auto;
   min-height: 2.2rem;
   padding: 0.3rem 0.6rem;
+  border: 1px solid var(--rule);
+  background: var(--paper);
   font-weight: 400;
   text-align: left;
   white-space: normal;
 }
 
+button:hover { border-color: var(--faint) }
+.settling :global(kbd kbd) { border-color: var(--faint); background: var(--sheet); color: var(--ink) }
 .chosen { border-color: var(--out); box-shadow: inset 0 0 0 1px var(--out); color: var(--out) }

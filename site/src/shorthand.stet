@@ -100,7 +100,7 @@ fn spell_move(move: Move) -> Text {
   "{spell_place(move.seam, move.sides)} {direction} {inches.spell(move.amount.abs())}"
 }
 
-pub fn spell_place(seam: Seam, sides: Sides) -> Text {
+fn spell_place(seam: Seam, sides: Sides) -> Text {
   match sides {
     :left => "{seam.code} l"
     :right => "{seam.code} r"

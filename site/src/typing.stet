@@ -1,6 +1,9 @@
 // The line that's being typed. Enter always takes it, whatever it says.
 import locale
 import ./desk
+import ./ledger { Ledger }
+import ./preview
+import ./seams { Place }
 import ./shop
 import ./shorthand
 
@@ -13,7 +16,34 @@ pub var correction: Correction? = none
 // The single keys only work while there's nothing that they could be a part of.
 pub live is_idle = @line.is_empty() and @correction is none
 
-pub fn set_line(text: Str) { @line = text }
+pub live foreseen = preview.of(without_corrected(), @line)
+
+// The cloth that an entry has taken is free again for its correction.
+fn without_corrected() -> Ledger {
+  var ledger = shop.job.ledger
+  if @correction is some(correction) and correction.is_in_time() {
+    ledger.revise(correction.at, :struck)
+  }
+
+  ledger
+}
+
+// The fitting may have been closed meanwhile, perhaps in another tab.
+fn Correction.is_in_time(self) -> Bool {
+  @job == shop.job.id and @fitting == shop.job.ledger.past.size
+}
+
+pub fn set_line(text: Str) {
+  @line = text
+  if @foreseen?.places.last() is some(place) { desk.show_plate(place.seam.garment) }
+}
+
+// Starts the line for someone who points at a seam, unless they've already started one.
+pub fn begin_at(place: Place) {
+  side = if place.seam.is_center() { "" } else { "{place.side.letter} " }
+  if @is_idle { set_line("{place.seam.code} {side}") }
+  focus()
+}
 
 pub fn focus() {
   Window.focus("line")
@@ -37,11 +67,8 @@ pub fn take_down(typed: Str, mirrors: Int? = none) {
 fn correct(correction: Correction, typed: Str) {
   at = correction.at
 
-  // The fitting has been closed meanwhile, perhaps in another tab. The words are kept, in a form
-  // that won't be read as a second alteration on top of the first.
-  if correction.job != shop.job.id or correction.fitting != shop.job.ledger.past.size {
-    return take_down("Late correction to no. {at + 1}: {typed}")
-  }
+  // The words are kept, in a form that won't be read as a second alteration on top of the first.
+  if not correction.is_in_time() { return take_down("Late correction to no. {at + 1}: {typed}") }
 
   shop.change_ledger(ledger => ledger.revise(at, shorthand.read(typed)))
   desk.report(at)

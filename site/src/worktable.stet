@@ -4,6 +4,7 @@ import ./desk
 import ./girths { Girths }
 import ./plate { Plate }
 import ./seams { Garment }
+import ./typing
 
 pub view Worktable() {
   <main>
@@ -21,7 +22,9 @@ pub view Worktable() {
         ledger={desk.shown}
         garment={desk.garment}
         selected={desk.selected}
+        named={typing.foreseen?.places else []}
         on.select={desk.select(value)}
+        on.point={typing.begin_at(value)}
       />
       <Girths fitting={desk.shown.current} garment={desk.garment}/>
     </tabs.Panel>

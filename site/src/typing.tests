@@ -1,0 +1,40 @@
+import test_tabs { BrowserTab, css }
+import ./driving { call, open_fresh }
+
+with test_tabs
+
+fn preview_of(tab: BrowserTab, typed: Str) -> Text {
+  tab.type("Alteration", typed)
+  tab.texts(css(".preview > *")).join(" | ")
+}
+
+test "the line is read back as it's typed" {
+  tab = open_fresh()
+  call(tab, ["ssloq"])
+  expect preview_of(tab, "h") == "Which seam? | ha hindarm · hp hip"
+  expect preview_of(tab, "ssl")
+    == "Side seam, left | Has ½ spare · Next: o to let out, or i to take in"
+  expect preview_of(tab, "ssoe")
+    == "Side seam, both sides: let out ⅛ each | Leaves ⅜ spare on the left, ⅝ on the right · Waist +¼"
+  expect preview_of(tab, "sslo5e") == "Side seam, left: let out ⅝ | ⅛ short · Waist +⅝"
+  expect preview_of(tab, "zz") == "No seam could be made out. | Enter keeps it word for word."
+}
+
+test "a correction isn't counted on top of the entry that it replaces" {
+  tab = open_fresh()
+  call(tab, ["ssloh"])
+  tab.press("/")
+  expect preview_of(tab, "sslo5e") == "Side seam, left: let out ⅝ | Leaves ⅛ spare · Waist +⅝"
+}
+
+test "naming a seam lights it up on its plate, and pointing at one starts the line" {
+  tab = open_fresh()
+  tab.type("Alteration", "wsr")
+  expect tab.count(css(".named")) == 1
+  expect tab.count(css(".half-right .seam-waistcoat_side .named")) == 1
+  tab.click(css(".half-left .label-waistcoat_front .code"))
+  expect tab.value("Alteration") == "wsr"
+  tab.type("Alteration", "")
+  tab.click(css(".half-left .label-waistcoat_front .code"))
+  expect tab.value("Alteration") == "wf l "
+}
