@@ -38,6 +38,10 @@ claim every seam: Seam { stage_of(seam).garment == seam.garment }
 // `numbers` are those of the entries that it comes from. If they cancel out, the amount is 0.
 pub data Step { seam: Seam, sides: Sides, amount: Int, numbers: List<Int> }
 
+pub fn Step.what_text(self) -> Text {
+  if @amount == 0 { "leave as it is" } else { moves.what_text(@seam, @sides, @amount) }
+}
+
 pub fn steps(fitting: Fitting, stage: Stage) -> List<Step> {
   Seam.all.filter(seam => stage_of(seam) == stage).flat_map(seam => steps_at(fitting, seam))
 }

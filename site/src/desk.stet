@@ -1,10 +1,14 @@
 // What the apprentice is looking at.
+import locale
 import ./seams { Garment }
 import ./sharing { Offer }
 import ./shop
 import ./shortage { Shortage }
 
-pub var garment = Garment.coat
+// One of the sheets of paper that can lie on the worktable.
+pub type Leaf = plate(Garment) | bench
+
+pub var leaf = Leaf.plate(:coat)
 pub var message = ""
 var chosen: Int? = none
 var chosen_offer = 0
@@ -12,6 +16,9 @@ var chosen_offer = 0
 // The ledger that's on the screen.
 pub live shown = shop.job.ledger
 pub live entries = @shown.current.entries
+
+live date = if @shown.current.day is some(day) { ", {locale.date(day)}" } else { "" }
+pub live fitting_name = "Fitting {@shown.past.size + 1}{@date}"
 
 // The newest entry is selected until another is chosen.
 pub live selected: Int? = if @entries.is_empty() {
@@ -37,13 +44,18 @@ pub fn choose_offer(index: Int) { @chosen_offer = index }
 
 pub fn say(text: Str) { @message = text }
 
-pub fn show_plate(garment: Garment) { @garment = garment }
+pub fn turn_to(leaf: Leaf) { @leaf = leaf }
+
+// The plates follow the calling, but someone who's reading another leaf is left on it.
+pub fn follow(garment: Garment) {
+  if @leaf is :plate(_) { @leaf = :plate(garment) }
+}
 
 pub fn select(at: Int) {
   @chosen = at
   @chosen_offer = 0
   @message = ""
-  if @entries[at].now.moves().first() is some(move) { show_plate(move.seam.garment) }
+  if @entries[at].now.moves().first() is some(move) { follow(move.seam.garment) }
 }
 
 pub fn move_selection(step: Int) {

@@ -4,7 +4,7 @@ import json { Json }
 import time
 import ./entry { Entry, Reading }
 import ./inches { Length }
-import ./moves { Move }
+import ./moves { Move, Sides }
 import ./seams { Place, Seam, Side }
 import ./shorthand
 
@@ -61,6 +61,15 @@ spec fn let_out(fitting: Fitting, place: Place) -> Int {
 
 spec fn reaches(move: Move, place: Place) -> Bool {
   move.seam == place.seam and move.sides != if place.side == :left { :right } else { :left }
+}
+
+pub fn Ledger.spare_text(self, seam: Seam, sides: Sides) -> Text {
+  figures = sides.places(seam).map(place => inches.show(@spare(place)))
+  if figures is [left, right] and left != right {
+    return "{left} spare on the left, {right} on the right"
+  }
+
+  "{figures[0]} spare"
 }
 
 pub fn Ledger.set_cut(edit self, place: Place, length: Length) {

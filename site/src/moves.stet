@@ -77,16 +77,15 @@ pub fn Move.mirrored(self) -> Move {
   Move { ..self, sides }
 }
 
-// Such as "Side seam, left".
-pub fn Move.where_text(self) -> Text { "{@seam.label}, {@sides.label}" }
-
 // Such as "let out ¼ each".
-pub fn Move.what_text(self) -> Text {
-  each_side = if @sides == :both { " each" } else { "" }
-  "{verb(@seam.is_hem(), @amount > 0)} {inches.show(@amount.abs())}{each_side}"
+pub fn what_text(seam: Seam, sides: Sides, amount: Int) -> Text {
+  each_side = if sides == :both { " each" } else { "" }
+  "{verb(seam.is_hem(), amount > 0)} {inches.show(amount.abs())}{each_side}"
 }
 
-pub fn Move.describe(self) -> Text { "{@where_text()}: {@what_text()}" }
+pub fn Move.what_text(self) -> Text { what_text(@seam, @sides, @amount) }
+
+pub fn Move.describe(self) -> Text { "{@seam.label}, {@sides.label}: {@what_text()}" }
 
 table verb(is_hem: Bool, is_out: Bool) -> Str {
   false | true  => "let out"

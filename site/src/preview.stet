@@ -27,7 +27,7 @@ fn of_alteration(take ledger: Ledger, line: Str, listed: [Move]) -> Preview {
   short = shortage.find(ledger, at)
   cloth = match (short, listed) {
     (some(found), _) => "{inches.show(found.lacking)} short"
-    (none, [only]) => "Leaves {spare_text(ledger, only.seam, only.sides)}"
+    (none, [only]) => "Leaves {ledger.spare_text(only.seam, only.sides)}"
     else => "There’s cloth for it"
   }
 
@@ -52,7 +52,7 @@ fn of_unfinished(ledger: Ledger, line: Str) -> Preview? {
 
     return Preview {
       headline: "{seam.label}, {sides.label}",
-      detail: "Has {spare_text(ledger, seam, sides)} · Next: {next}",
+      detail: "Has {ledger.spare_text(seam, sides)} · Next: {next}",
       places: sides.places(seam),
     }
   }
@@ -72,13 +72,4 @@ fn seams_beginning(start: Str) -> List<Seam> {
   Seam.all.filter(
     seam => seam.code.starts_with(start) or seam.label.lower_ascii().starts_with(start)
   )
-}
-
-fn spare_text(ledger: Ledger, seam: Seam, sides: Sides) -> Text {
-  figures = sides.places(seam).map(place => inches.show(ledger.spare(place)))
-  if figures is [left, right] and left != right {
-    return "{left} spare on the left, {right} on the right"
-  }
-
-  "{figures[0]} spare"
 }

@@ -35,7 +35,7 @@ fn Correction.is_in_time(self) -> Bool {
 
 pub fn set_line(text: Str) {
   @line = text
-  if @foreseen?.places.last() is some(place) { desk.show_plate(place.seam.garment) }
+  if @foreseen?.places.last() is some(place) { desk.follow(place.seam.garment) }
 }
 
 // Starts the line for someone who points at a seam, unless they've already started one.

@@ -1,32 +1,49 @@
-// The middle of the screen, where the plates lie.
+// The middle of the screen, where the plates and sheets lie.
 import widgets/tabs
-import ./desk
+import ./bench_sheet { BenchSheet }
+import ./desk { Leaf }
 import ./girths { Girths }
 import ./plate { Plate }
 import ./seams { Garment }
 import ./typing
+
+const leaves: List<Leaf> = [:plate(:coat), :plate(:waistcoat), :plate(:trousers), :bench]
+
+fn title(leaf: Leaf) -> Text {
+  match leaf {
+    :plate(garment) => garment.label
+    :bench => "Bench sheet"
+  }
+}
 
 pub view Worktable() {
   <main>
     <tabs.Tabs
       id="leaves"
       aria-label="Plates and sheets"
-      items={Garment.all}
-      selected={desk.garment}
-      on.select={desk.show_plate(value)}
+      items={leaves}
+      selected={desk.leaf}
+      on.select={desk.turn_to(value)}
     >
-      view label(garment) { {garment.label} }
+      view label(leaf) { {title(leaf)} }
     </tabs.Tabs>
     <tabs.Panel id="leaves" class="leaf">
-      <Plate
-        ledger={desk.shown}
-        garment={desk.garment}
-        selected={desk.selected}
-        named={typing.foreseen?.places else []}
-        on.select={desk.select(value)}
-        on.point={typing.begin_at(value)}
-      />
-      <Girths fitting={desk.shown.current} garment={desk.garment}/>
+      match desk.leaf {
+        :plate(garment) => <WorkingPlate garment={garment}/>
+        :bench => <BenchSheet/>
+      }
     </tabs.Panel>
   </main>
+}
+
+view WorkingPlate(garment: Garment) {
+  <Plate
+    ledger={desk.shown}
+    garment={garment}
+    selected={desk.selected}
+    named={typing.foreseen?.places else []}
+    on.select={desk.select(value)}
+    on.point={typing.begin_at(value)}
+  />
+  <Girths fitting={desk.shown.current} garment={garment}/>
 }

@@ -1,0 +1,30 @@
+import test_tabs { css }
+import ./driving { call, open_fresh }
+
+with test_tabs
+
+test "the sheet has the standing work added up, in working order, with what each seam is left" {
+  tab = open_fresh()
+  call(tab, ["th i 1", "cu l o q", "ssloq", "note pad the chest", "ssroq", "cb i e", "nk o q"])
+  tab.press("\\")
+  tab.click("Bench sheet")
+  expect tab.texts(css(".step .where"))
+    == ["Center back, both sides", "Side seam, both sides", "Cuff, left", "Trouser hem, both sides"]
+  expect tab.texts(css(".step .what"))
+    == ["take in ⅛ each", "let out ¼ each", "let down ¼", "take up 1 each"]
+  expect tab.texts(css(".step .leaves"))
+    == ["leaves ⅝ spare", "leaves ½ spare", "leaves 1¼ spare", "leaves 3 spare"]
+  expect tab.texts(css(".step .balloon")) == ["6", "3", "5", "2", "1"]
+  expect tab.texts(css(".bench-sheet h3")) == ["Notes", "Coat", "Trousers"]
+  expect tab.texts(css(".notes p")) == ["4 pad the chest"]
+}
+
+test "whatever isn't settled heads the sheet" {
+  tab = open_fresh()
+  tab.click("Bench sheet")
+  expect tab.has_text(css(".bench-sheet"), "There’s no work yet.")
+  call(tab, ["ss l o 1", "a hair more"])
+  expect tab.texts(css(".queries p"))
+    == ["1 Side seam, left: let out 1. There’s too little cloth.", "2 a hair more"]
+  expect tab.texts(css(".step .leaves")) == ["¼ short"]
+}
