@@ -41,6 +41,8 @@ kbd.shortcut kbd { font: 700 0.85rem/1.4 var(--font-code) }
 }
 
 @media screen {
+  /* An earlier fitting is on yellowed paper, so that it isn't mistaken for today's. */
+  .recalling { --sheet: light-dark(#f0e2bf, #2e2a22); --piece: light-dark(#e9d8ad, #3b352a) }
   .room { display: grid; grid-template: "top" "line" "table" "entries" / minmax(0, 1fr) }
 }
 

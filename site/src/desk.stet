@@ -10,11 +10,13 @@ pub type Leaf = plate(Garment) | bench
 
 pub var leaf = Leaf.plate(:coat)
 pub var message = ""
+var recalled: Int? = none
 var chosen: Int? = none
 var chosen_offer = 0
 
-// The ledger that's on the screen.
-pub live shown = shop.job.ledger
+// The ledger as of the fitting that's on the screen.
+pub live shown = shop.job.ledger.as_of(@recalled else shop.job.ledger.past.size)
+pub live is_recalling = @shown.past.size < shop.job.ledger.past.size
 pub live entries = @shown.current.entries
 
 live date = if @shown.current.day is some(day) { ", {locale.date(day)}" } else { "" }
@@ -51,6 +53,13 @@ pub fn follow(garment: Garment) {
   if @leaf is :plate(_) { @leaf = :plate(garment) }
 }
 
+pub fn recall(fitting: Int) {
+  if fitting < 0 { return say("This is the first fitting.") }
+  @recalled = if fitting < shop.job.ledger.past.size { fitting } else { none }
+  @chosen = none
+  say(if @is_recalling { "{@fitting_name}, as it went to the bench." } else { "" })
+}
+
 pub fn select(at: Int) {
   @chosen = at
   @chosen_offer = 0
@@ -71,6 +80,7 @@ pub fn select_unsettled() {
 
 // Selects an entry that has just been made or changed, and reads it back.
 pub fn report(at: Int) {
+  @recalled = none
   select(at)
   say("No. {at + 1}. {@entries[at].now.describe()}")
 }

@@ -15,8 +15,10 @@ pub view EntryList() {
 
   <aside aria-label="Entries">
     <header>
-      <h2>"As called"</h2>
-      if not desk.unsettled.is_empty() {
+      <h2>{desk.fitting_name}</h2>
+      if desk.is_recalling {
+        <span class="badge">"Sewn"</span>
+      } else if not desk.unsettled.is_empty() {
         <span class="badge warning">"{desk.unsettled.size} to settle"</span>
       }
     </header>
@@ -54,7 +56,9 @@ view EntryRow(at: Int, entry: Entry) {
       }
       if entry.now is :unread(_) { <span class="flag">"to settle"</span> }
     </button>
-    if @is_selected and @short is some(short) { <settling.Offers short={short}/> }
+    if @is_selected and not desk.is_recalling and @short is some(short) {
+      <settling.Offers short={short}/>
+    }
     if @is_selected and entry.now is :unread(words) { <settling.Unread words={words}/> }
   </li>
 }

@@ -4,19 +4,22 @@ import ./desk
 import ./entry { Reading }
 import ./mirror
 import ./shop
+import ./shorthand
 import ./typing
 
-pub table Key    | keys: Str | label: Str       | help: Str {
-  mirror         | "="       | "Mirror"         | "Mirror the entry to the other side"
-  correct        | "/"       | "Correct"        | "Correct the entry"
-  undo           | "\\"      | "Undo"           | "Undo the last thing done to the entry"
-  strike         | "|"       | "Strike out"     | "Strike the entry out"
-  accept         | ";"       | "Accept"         | "Take the chosen share, or keep unread words as a note"
-  unsettled      | "."       | "Next to settle" | "Go to the next entry that’s short or unread"
-  previous_offer | "left"    | "Previous share" | "Choose the share before"
-  next_offer     | "right"   | "Next share"     | "Choose the share after"
-  previous       | "up"      | "Previous"       | "Select the entry before"
-  next           | "down"    | "Next"           | "Select the entry after"
+pub table Key    | keys: Str | label: Str         | help: Str {
+  mirror         | "="       | "Mirror"           | "Mirror the entry to the other side"
+  correct        | "/"       | "Correct"          | "Correct the entry"
+  undo           | "\\"      | "Undo"             | "Undo the last thing done to the entry"
+  strike         | "|"       | "Strike out"       | "Strike the entry out"
+  recall         | "["       | "Previous fitting" | "Recall the previous fitting"
+  forward        | "]"       | "Next fitting"     | "Come forward again"
+  accept         | ";"       | "Accept"           | "Take the chosen share, or keep unread words as a note"
+  unsettled      | "."       | "Next to settle"   | "Go to the next entry that’s short or unread"
+  previous_offer | "left"    | "Previous share"   | "Choose the share before"
+  next_offer     | "right"   | "Next share"       | "Choose the share after"
+  previous       | "up"      | "Previous"         | "Select the entry before"
+  next           | "down"    | "Next"             | "Select the entry after"
 }
 
 pub const commands = Key.all.map(id => shortcuts.Command { id, label: id.help, keys: id.keys })
@@ -56,9 +59,12 @@ fn ran_command(event: KeyEvent) -> Bool {
 pub fn run(pressed: Key) {
   match pressed {
     :mirror => with_selected(mirror_entry)
+    :correct if desk.is_recalling => call_again()
     :correct => with_selected(typing.begin_correction)
     :undo => with_selected(undo)
     :strike => with_selected(at => revise(at, :struck))
+    :recall => desk.recall(desk.shown.past.size - 1)
+    :forward => if desk.is_recalling { desk.recall(desk.shown.past.size + 1) }
     :accept => with_selected(accept)
     :unsettled => desk.select_unsettled()
     :previous_offer => desk.choose_offer(desk.offer_index - 1)
@@ -72,7 +78,17 @@ pub fn run(pressed: Key) {
 
 fn with_selected(act: fn(Int)) {
   at = desk.selected else return desk.say("Nothing has been called yet.")
+  if desk.is_recalling {
+    return desk.say("That fitting has gone to the bench, so it stays as it was.")
+  }
+
   act(at)
+}
+
+// An entry that's been sewn can't be corrected, but it can be the start of a new one.
+fn call_again() {
+  at = desk.selected else return
+  if typing.is_idle { typing.set_line(shorthand.spell(desk.entries[at].now)) }
 }
 
 fn mirror_entry(at: Int) {

@@ -2,9 +2,15 @@
 import widgets/shortcuts { KeyCaps }
 import ./desk
 import ./keys { Key }
+import ./shop
+import ./shortage
 import ./typing
 
-const buttons: List<Key> = [:mirror, :correct, :undo, :strike, :unsettled]
+live buttons: List<Key> = if desk.is_recalling {
+  [:recall, :forward, :correct]
+} else {
+  [:mirror, :correct, :undo, :strike, :unsettled, :recall]
+}
 
 pub view LineBar() {
   <section
@@ -22,7 +28,7 @@ pub view LineBar() {
         if typing.correction is some(correction) {
           "Correcting {correction.at + 1}"
         } else {
-          "No. {desk.entries.size + 1}"
+          "No. {shop.job.ledger.current.entries.size + 1}"
         }
       </label>
       <input
@@ -50,9 +56,14 @@ pub view LineBar() {
     </div>
     <div class="keys">
       if typing.correction is none {
-        for button in buttons {
-          <button class="ghost small" aria-label={button.label} on.click={keys.run(button)}>
-            <KeyCaps keys={button.keys}/>{button.label}
+        for button in @buttons {
+          label = if button == :correct and desk.is_recalling {
+            "Call it again"
+          } else {
+            button.label
+          }
+          <button class="ghost small" aria-label={label} on.click={keys.run(button)}>
+            <KeyCaps keys={button.keys}/>{label}
           </button>
         }
         <span><KeyCaps keys="up"/><KeyCaps keys="down"/>"Choose an entry"</span>
@@ -71,7 +82,8 @@ pub view LineBar() {
 
 // This stays up for as long as any entry is short, however much is typed after it.
 view Warning() {
-  live short = desk.unsettled.filter(at => desk.entries[at].now is :alteration(_))
+  live ledger = shop.job.ledger
+  live short = shortage.unsettled(@ledger).filter(at => shortage.find(@ledger, at) is not none)
 
   <p role="alert">
     if not @short.is_empty() {

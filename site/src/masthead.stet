@@ -1,0 +1,55 @@
+// The top of the screen says whose fitting this is, and which.
+import widgets/dialog
+import ./desk
+import ./shop
+import ./typing
+
+pub view Masthead() {
+  <header class="masthead">
+    <h1>"Fitting Room Shorthand"</h1>
+    <p class="cloth">{shop.job.cloth}</p>
+    <div class="segmented" role="group" aria-label="Fittings">
+      for index in 0..=shop.job.ledger.past.size {
+        <button aria-pressed={index == desk.shown.past.size} on.click={desk.recall(index)}>
+          "Fitting {index + 1}"
+        </button>
+      }
+    </div>
+    if shop.job.ledger.can_reopen() {
+      <button on.click={reopen()}>"Reopen fitting {shop.job.ledger.past.size}"</button>
+    } else {
+      <button disabled={desk.is_recalling or desk.entries.is_empty()} on.click={finish()}>
+        "Finish fitting"
+      </button>
+    }
+  </header>
+}
+
+action finish() {
+  skip if running
+
+  (job, index) = (shop.job.id, shop.job.ledger.past.size)
+  if desk.unsettled.is_empty() {
+    detail = "Its alterations then count as sewn, and whatever is typed next begins a new fitting."
+    if not await dialog.confirm("Finish this fitting?", detail: detail, accept: "Finish") { return }
+  }
+
+  // Another tab may have changed the book while the question was up.
+  if shop.job.id != job or shop.job.ledger.past.size != index { return }
+  if desk.unsettled.first() is some(at) {
+    desk.select(at)
+    desk.say("Settle no. {at + 1} before the fitting is finished.")
+  } else {
+    shop.change_ledger(ledger => ledger.close_fitting())
+    desk.recall(index)
+    desk.turn_to(:bench)
+  }
+
+  typing.focus()
+}
+
+fn reopen() {
+  shop.change_ledger(ledger => ledger.reopen_fitting())
+  desk.recall(shop.job.ledger.past.size)
+  typing.focus()
+}

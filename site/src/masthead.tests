@@ -1,0 +1,61 @@
+import test_tabs { BrowserTab, css, open_tab }
+import ./driving { call, entries, open_fresh, press_each, status }
+
+with test_tabs
+
+fn finish_fitting(tab: BrowserTab) {
+  tab.click("Finish fitting")
+  tab.click("Finish")
+}
+
+test "the next fitting starts from the cloth that the last one left, which can be recalled" {
+  tab = open_fresh()
+  call(tab, ["ssloh"])
+  finish_fitting(tab)
+  expect tab.texts(css(".step .what")) == ["let out ½"]
+  tab.click(css("[role=tab]", text: "Coat"))
+  call(tab, ["sso3e"])
+  expect tab.texts(css(".label-side_seam .spare")) == ["−⅛", "⅜"]
+  tab.press("[")
+  expect entries(tab) == ["Side seam, left: let out ½"]
+  expect tab.texts(css(".label-side_seam .spare")) == ["¼", "¾"]
+  tab.press("]")
+  expect entries(tab) == ["Side seam, both sides: let out ⅜ each"]
+}
+
+test "a recalled fitting can't be changed, and typing over it lands in today's" {
+  tab = open_fresh()
+  call(tab, ["ssloq"])
+  finish_fitting(tab)
+  call(tab, ["cboe"])
+  press_each(tab, "[\\|=/")
+  expect entries(tab) == ["Side seam, left: let out ¼"]
+  tab.press("enter")
+  expect entries(tab) == ["Center back, both sides: let out ⅛ each", "Side seam, left: let out ¼"]
+}
+
+test "a fitting isn't finished while an entry is short or unread" {
+  tab = open_fresh()
+  call(tab, [each("ss o 1", "hm"), "cboe"])
+  tab.click("Finish fitting")
+  expect status(tab) == "Settle no. 1 before the fitting is finished."
+  expect tab.texts(css(".segmented button")) == ["Fitting 1"]
+}
+
+test "a fitting that was finished too soon can be reopened" {
+  tab = open_fresh()
+  call(tab, ["ssloq"])
+  finish_fitting(tab)
+  tab.click("Reopen fitting 1")
+  tab.press("=")
+  expect entries(tab).size == 2
+}
+
+test "a correction to a fitting that another tab has finished is kept, but not obeyed" {
+  (tab, other) = (open_fresh(), open_tab("/"))
+  call(tab, ["ssloq"])
+  tab.press("/")
+  finish_fitting(other)
+  call(tab, ["ssloh"])
+  expect entries(tab) == ["Late correction to no. 1: ssloh"]
+}
