@@ -6,7 +6,7 @@ import ./shop
 import ./shortage { Shortage }
 
 // One of the sheets of paper that can lie on the worktable.
-pub type Leaf = plate(Garment) | bench
+pub type Leaf = plate(Garment) | bench | cloth
 
 pub var leaf = Leaf.plate(:coat)
 pub var message = ""

@@ -1,18 +1,20 @@
 // The middle of the screen, where the plates and sheets lie.
 import widgets/tabs
 import ./bench_sheet { BenchSheet }
+import ./cloth_table { ClothTable }
 import ./desk { Leaf }
 import ./girths { Girths }
 import ./plate { Plate }
 import ./seams { Garment }
 import ./typing
 
-const leaves: List<Leaf> = [:plate(:coat), :plate(:waistcoat), :plate(:trousers), :bench]
+const leaves: List<Leaf> = [:plate(:coat), :plate(:waistcoat), :plate(:trousers), :bench, :cloth]
 
 fn title(leaf: Leaf) -> Text {
   match leaf {
     :plate(garment) => garment.label
     :bench => "Bench sheet"
+    :cloth => "Spare cloth"
   }
 }
 
@@ -31,6 +33,7 @@ pub view Worktable() {
       match desk.leaf {
         :plate(garment) => <WorkingPlate garment={garment}/>
         :bench => <BenchSheet/>
+        :cloth => <ClothTable/>
       }
     </tabs.Panel>
   </main>

@@ -1,0 +1,104 @@
+// The account of every seam's spare cloth, where what was cut can be set right.
+import fields
+import extra/data_table { column }
+import ./desk
+import ./inches
+import ./ledger { Ledger }
+import ./moves { Sides }
+import ./seams { Seam }
+import ./shop
+
+data Row {
+  garment: Text,
+  name: Text,
+  seam: Seam,
+  sides: Sides,
+  cut: inches.Length,
+  earlier: Int,
+  now: Int,
+  spare: Int,
+}
+
+pub Row is fields.Fields
+
+// A center seam has one row, since its two sides are cut together and move together.
+fn rows(ledger: Ledger) -> List<Row> {
+  Seam.all.flat_map(seam => {
+    sides: List<Sides> = if seam.is_center() { [:both] } else { [:left, :right] }
+    sides.map(it => row_for(ledger, seam, it))
+  })
+}
+
+fn row_for(ledger: Ledger, seam: Seam, sides: Sides) -> Row {
+  place = sides.places(seam)[0]
+  Row {
+    garment: seam.garment.label,
+    name: "{seam.label}, {sides.label}",
+    seam,
+    sides,
+    cut: ledger.cut_at(place),
+    earlier: ledger.spare_before(place) - ledger.cut_at(place),
+    now: -ledger.current.used_at(place),
+    spare: ledger.spare(place),
+  }
+}
+
+pub view ClothTable() {
+  live columns = [
+    column("name", "Seam"),
+    column("garment", "Garment"),
+    column("cut", "As cut", searchable: false),
+    column("earlier", "Earlier fittings", searchable: false),
+    column("now", "This fitting", searchable: false),
+    column("spare", "Spare", searchable: false),
+  ]
+  live all_rows = rows(desk.shown)
+  live table = data_table.table(@all_rows, it => it.name, @columns, is_paged: false)
+
+  <div class="cloth-table">
+    <header>
+      <p>
+        "Each suit starts with the usual inlays. Where this one was cut differently, type the inches."
+      </p>
+      <data_table.Search table={@table} label="Find a seam"/>
+    </header>
+    <data_table.Table table={@table} label="Spare cloth" cards={false} class="rows">
+      view cell(it, field) {
+        match field {
+          "name" => <span><code>{it.seam.code}</code>" {it.name}"</span>
+          "garment" => "{it.garment}"
+          "cut" => <CutField key={shop.job.id} row={it}/>
+          "earlier" => <Change amount={it.earlier}/>
+          "now" => <Change amount={it.now}/>
+          else => <b class="figure" class.danger={it.spare < 0}>{inches.show(it.spare)}</b>
+        }
+      }
+    </data_table.Table>
+  </div>
+}
+
+view Change(amount: Int) {
+  <span class="figure">
+    if amount == 0 { "·" } else { {inches.show_signed(amount)} }
+  </span>
+}
+
+view CutField(row: Row) {
+  <input
+    aria-label="{row.name}, as cut"
+    value={inches.spell(row.cut)}
+    on.change={set_cut(row, value)}
+  />
+}
+
+fn set_cut(row: Row, typed: Str) {
+  length = inches.read(typed)
+    else return desk.say("“{typed}” isn’t a length from 0 to 4 inches, so the figure is unchanged.")
+
+  places = row.sides.places(row.seam)
+  shop.change_ledger(ledger => {
+    for place in places { ledger.set_cut(place, length) }
+  })
+
+  desk.say("{row.name}: cut with {inches.show(length)} spare.")
+}
