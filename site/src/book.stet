@@ -12,6 +12,24 @@ Book is Json
 // Another tab may have removed the job, and then the first one stands in.
 pub fn Book.position_of(self, id: Int) -> Int { @jobs.find_where(job => job.id == id) else 0 }
 
+pub fn Book.add(edit self, customer: Str, cloth: Str) -> Int {
+  @jobs.push(Job { id: @next_id, customer, cloth, ledger: Ledger() })
+  @next_id += 1
+  @next_id - 1
+}
+
+pub fn Book.rename(edit self, id: Int, customer: Str, cloth: Str) {
+  edit job = @jobs[@jobs.find_where(it => it.id == id) else return]
+  job.customer = customer
+  job.cloth = cloth
+}
+
+// The last job stays, so that there's always somewhere for a line to land.
+pub fn Book.remove(edit self, id: Int) {
+  at = @jobs.find_where(job => job.id == id) else return
+  if @jobs.size > 1 { _ = @jobs.remove(at) }
+}
+
 // A first visit opens in the middle of a fitting, so that there's something to try each key on.
 pub fn samples() -> Book {
   var suit = Ledger()

@@ -1,5 +1,6 @@
 // The top of the screen says whose fitting this is, and which.
 import widgets/dialog
+import ./customers { CustomerMenu }
 import ./desk
 import ./shop
 import ./typing
@@ -7,6 +8,7 @@ import ./typing
 pub view Masthead() {
   <header class="masthead">
     <h1>"Fitting Room Shorthand"</h1>
+    <CustomerMenu/>
     <p class="cloth">{shop.job.cloth}</p>
     <div class="segmented" role="group" aria-label="Fittings">
       for index in 0..=shop.job.ledger.past.size {

@@ -6,11 +6,28 @@ import ./ledger { Ledger }
 // A fitting can't be called again once the customer has left, so it has to outlast a crash.
 live saved = storage.slot("book", book.samples(), area: :unsent)
 
-var open_id = 1
+// Each tab has its own job open, so that one can't send another's typing to the wrong customer.
+// Only a tab that's starting goes by the one that was opened last.
+live last_opened = storage.slot("last opened", 1)
+var open_id = @last_opened.value
 
-pub live job = @saved.value.jobs[@saved.value.position_of(@open_id)]
+pub live jobs = @saved.value.jobs
+pub live job = @jobs[@saved.value.position_of(@open_id)]
 
 pub fn change_ledger<R: Owned>(change: pure fn(edit Ledger) -> R) -> R {
   id = @job.id
   @saved.change(it => change(edit it.jobs[it.position_of(id)].ledger))
 }
+
+pub fn open(id: Int) {
+  @open_id = id
+  @last_opened.set(id)
+}
+
+pub fn add(customer: Str, cloth: Str) -> Int { @saved.change(it => it.add(customer, cloth)) }
+
+pub fn rename(id: Int, customer: Str, cloth: Str) {
+  @saved.change(it => it.rename(id, customer, cloth))
+}
+
+pub fn remove(id: Int) { @saved.change(it => it.remove(id)) }

@@ -1,0 +1,2 @@
+.customer { max-width: 16rem; font-weight: 700 }
+span { overflow: hidden; text-overflow: ellipsis; white-space: nowrap }

@@ -1,0 +1,84 @@
+// Choosing, adding, renaming and removing customers.
+import icons { Icon }
+import widgets/dialog
+import widgets/menus { Menu, MenuItem, RadioItem }
+import ./book { Job }
+import ./desk
+import ./shop
+import ./typing
+
+// The form is for a new customer if `id` is none.
+data Details { id: Int? = none, customer: Text = "", cloth: Text = "" }
+
+var form: Details? = none
+
+pub view CustomerMenu() {
+  <Menu id="customers" class="customer" popup_label="Customers">
+    view label() {
+      <span>{shop.job.customer}</span><Icon name={icons.chevron_down}/>
+    }
+    for job in shop.jobs {
+      <RadioItem checked={job.id == shop.job.id} on.click={open(job.id)}>{job.customer}</RadioItem>
+    }
+    <hr/>
+    <MenuItem on.click={@form = Details {}}>"New customer…"</MenuItem>
+    <MenuItem on.click={@form = details_of(shop.job)}>"Change name or cloth…"</MenuItem>
+    <MenuItem disabled={shop.jobs.size == 1} on.click={remove(shop.job)}>
+      "Remove this customer…"
+    </MenuItem>
+  </Menu>
+  if @form is some(details) { <DetailsDialog first={details}/> }
+}
+
+view DetailsDialog(first: Details) {
+  var draft = first
+  live title = if first.id is none { "New customer" } else { "Change name or cloth" }
+
+  <dialog.AlertDialog aria-label={@title} on.close={@form = none}>
+    <h2>{@title}</h2>
+    <form on.submit={save(@draft)}>
+      <label>"Name" <input autofocus value={edit @draft.customer}/></label>
+      <label>"Cloth" <input placeholder="Brown tweed, 14 oz" value={edit @draft.cloth}/></label>
+      <footer>
+        <button type="button" on.click={@form = none}>"Cancel"</button>
+        <button class="primary" disabled={@draft.customer.is_blank()}>"Save"</button>
+      </footer>
+    </form>
+  </dialog.AlertDialog>
+}
+
+fn details_of(job: Job) -> Details {
+  Details { id: job.id, customer: job.customer, cloth: job.cloth }
+}
+
+fn open(id: Int) {
+  typing.end_correction()
+  shop.open(id)
+  desk.recall(shop.job.ledger.past.size)
+  typing.focus()
+}
+
+fn save(details: Details) {
+  @form = none
+  (customer, cloth) = (details.customer.trim(), details.cloth.trim())
+  if details.id is some(id) {
+    shop.rename(id, customer, cloth)
+  } else {
+    open(shop.add(customer, cloth))
+  }
+}
+
+action remove(job: Job) {
+  skip if running
+
+  detail = "Every fitting of this suit goes too, and that can’t be undone."
+  if await dialog.confirm(
+    "Remove {job.customer}?",
+    detail: detail,
+    accept: "Remove",
+    is_destructive: true,
+  ) {
+    shop.remove(job.id)
+    open(shop.jobs[0].id)
+  }
+}

@@ -1,0 +1,54 @@
+import test_tabs { BrowserTab, css, open_tab }
+import ./driving { call, entries, open_fresh, press_each }
+
+with test_tabs
+
+fn choose(tab: BrowserTab, item: Str) {
+  tab.click(css("#customers"))
+  tab.click(item)
+}
+
+fn add_customer(tab: BrowserTab, name: Str) {
+  choose(tab, "New customer…")
+  tab.type("Name", name)
+  tab.press("enter")
+}
+
+test "each customer has their own cloth, and the page reopens on the last one" {
+  tab = open_fresh()
+  call(tab, ["ssloh"])
+  add_customer(tab, "Mr. Quill")
+  expect entries(tab) == [] and tab.is_focused("Alteration")
+  call(tab, ["ssroq"])
+  tab.reload()
+  expect tab.texts(css(".label-side_seam .spare")) == ["¾", "½"]
+  choose(tab, "Ms. Vane")
+  expect tab.texts(css(".label-side_seam .spare")) == ["¼", "¾"]
+}
+
+test "a customer can be renamed and removed" {
+  tab = open_tab("/")
+  choose(tab, "Change name or cloth…")
+  tab.type("Name", "Lord Ashworth")
+  tab.click("Save")
+  expect tab.texts(css("#customers")) == ["Lord Ashworth"] and entries(tab).size == 6
+  choose(tab, "Remove this customer…")
+  tab.click("Remove")
+  expect tab.texts(css("#customers")) == ["Dr. Okafor"] and entries(tab) == []
+}
+
+test "opening a customer in one tab doesn't move another" {
+  (tab, other) = (open_fresh(), open_tab("/"))
+  add_customer(other, "Mr. Quill")
+  call(tab, ["ssloq"])
+  expect tab.texts(css("#customers")) == ["Ms. Vane"] and entries(other) == []
+}
+
+test "the menu keeps its own keys while it's open" {
+  tab = open_tab("/")
+  tab.click(css("#customers"))
+  tab.press("down")
+  press_each(tab, "dr")
+  tab.press("enter")
+  expect tab.texts(css("#customers")) == ["Dr. Okafor"] and tab.value("Alteration") == ""
+}
