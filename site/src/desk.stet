@@ -6,10 +6,14 @@ import ./shop
 import ./shortage { Shortage }
 
 // One of the sheets of paper that can lie on the worktable.
-pub type Leaf = plate(Garment) | bench | cloth
+pub type Leaf = plate(Garment) | bench | cloth | crib
+
+pub const leaves: List<Leaf> = [
+  :plate(:coat), :plate(:waistcoat), :plate(:trousers), :bench, :cloth, :crib,
+]
 
 pub var leaf = Leaf.plate(:coat)
-pub var message = ""
+pub var message = "Type a seam’s two letters, l or r, o or i for out or in, and the inches."
 var recalled: Int? = none
 var chosen: Int? = none
 var chosen_offer = 0
@@ -47,6 +51,11 @@ pub fn choose_offer(index: Int) { @chosen_offer = index }
 pub fn say(text: Str) { @message = text }
 
 pub fn turn_to(leaf: Leaf) { @leaf = leaf }
+
+pub fn turn_by(step: Int) {
+  at = leaves.find(@leaf) else panic("every leaf is listed")
+  @leaf = leaves[(at + step).floor_mod(leaves.size)]
+}
 
 // The plates follow the calling, but someone who's reading another leaf is left on it.
 pub fn follow(garment: Garment) {

@@ -20,6 +20,9 @@ pub table Key    | keys: Str | label: Str         | help: Str {
   next_offer     | "right"   | "Next share"       | "Choose the share after"
   previous       | "up"      | "Previous"         | "Select the entry before"
   next           | "down"    | "Next"             | "Select the entry after"
+  turn           | ","       | "Turn the page"    | "Turn to the next plate or sheet"
+  turn_back      | "<"       | "Turn back"        | "Turn to the one before"
+  crib           | "?"       | "Help"             | "Open or close this crib"
 }
 
 pub const commands = Key.all.map(id => shortcuts.Command { id, label: id.help, keys: id.keys })
@@ -71,6 +74,9 @@ pub fn run(pressed: Key) {
     :next_offer => desk.choose_offer(desk.offer_index + 1)
     :previous => desk.move_selection(-1)
     :next => desk.move_selection(1)
+    :turn => desk.turn_by(1)
+    :turn_back => desk.turn_by(-1)
+    :crib => desk.turn_to(if desk.leaf == :crib { :plate(:coat) } else { :crib })
   }
 
   typing.focus()

@@ -73,3 +73,13 @@ test "the keys do no harm before anything is called" {
   press_each(tab, "=/\\|")
   expect status(tab) == "Nothing has been called yet." and entries(tab) == []
 }
+
+test "the crib and the other leaves can be reached without leaving the line" {
+  tab = open_fresh()
+  tab.press("?")
+  expect tab.texts(css(".examples dd"))[2..4]
+    == ["Side seam, left: let out ¼.", "Trouser hem, both sides: take up 1½ each."]
+  expect tab.count(css(".codes li")) == 24
+  press_each(tab, "?,,<")
+  expect tab.is_visible("Plate II. The Waistcoat") and tab.is_focused("Alteration")
+}

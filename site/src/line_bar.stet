@@ -7,9 +7,9 @@ import ./shortage
 import ./typing
 
 live buttons: List<Key> = if desk.is_recalling {
-  [:recall, :forward, :correct]
+  [:recall, :forward, :correct, :turn, :crib]
 } else {
-  [:mirror, :correct, :undo, :strike, :unsettled, :recall]
+  [:mirror, :correct, :undo, :strike, :unsettled, :recall, :turn, :crib]
 }
 
 pub view LineBar() {

@@ -2,19 +2,19 @@
 import widgets/tabs
 import ./bench_sheet { BenchSheet }
 import ./cloth_table { ClothTable }
+import ./crib { Crib }
 import ./desk { Leaf }
 import ./girths { Girths }
 import ./plate { Plate }
 import ./seams { Garment }
 import ./typing
 
-const leaves: List<Leaf> = [:plate(:coat), :plate(:waistcoat), :plate(:trousers), :bench, :cloth]
-
 fn title(leaf: Leaf) -> Text {
   match leaf {
     :plate(garment) => garment.label
     :bench => "Bench sheet"
     :cloth => "Spare cloth"
+    :crib => "Shorthand"
   }
 }
 
@@ -23,7 +23,7 @@ pub view Worktable() {
     <tabs.Tabs
       id="leaves"
       aria-label="Plates and sheets"
-      items={leaves}
+      items={desk.leaves}
       selected={desk.leaf}
       on.select={desk.turn_to(value)}
     >
@@ -34,6 +34,7 @@ pub view Worktable() {
         :plate(garment) => <WorkingPlate garment={garment}/>
         :bench => <BenchSheet/>
         :cloth => <ClothTable/>
+        :crib => <Crib/>
       }
     </tabs.Panel>
   </main>
