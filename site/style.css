@@ -50,6 +50,10 @@ kbd.shortcut kbd { font: 700 0.85rem/1.4 var(--font-code) }
   .room {
     height: 100dvh;
     min-height: 34rem;
-    grid-template: "top top" auto "table entries" minmax(0, 1fr) "line line" auto / minmax(0, 1fr) 24rem;
+    grid-template: "top top" auto "table entries" minmax(0, 1fr) "line line" auto / minmax(0, 1fr) clamp(19rem, 28vw, 26rem);
   }
+}
+
+@media print {
+  :root { --paper: #fff; --sheet: #fff }
 }

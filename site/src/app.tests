@@ -27,3 +27,18 @@ test "entries outlast a reload, and two tabs add to one fitting" {
   other.reload()
   expect entries(tab) == ["first", "second"] and entries(other) == ["first", "second"]
 }
+
+test "every leaf fits a phone, and a printed bench sheet has none of the controls" {
+  tab = open_tab("/")
+  tab.resize(390, 800)
+  for _ in 0..6 {
+    tab.press(",")
+    expect not tab.overflows_horizontally(css("html"))
+  }
+
+  tab.click("Bench sheet")
+  expect tab.is_visible("Print") and tab.is_visible("Mirror")
+  tab.set_printing(true)
+  expect tab.is_visible("Bench sheet for Mr. Ashworth")
+  expect not tab.is_visible("Print") and not tab.is_visible("Mirror")
+}

@@ -1,5 +1,10 @@
 @media screen {
-  .bench-sheet { align-self: start; padding: 1.25rem clamp(0.75rem, 3vw, 2rem); border: 1px solid var(--rule); background: var(--sheet) }
+  .bench-sheet {
+    align-self: start;
+    padding: 1.25rem clamp(0.75rem, 3vw, 2rem);
+    border: 1px solid var(--rule);
+    background: var(--sheet);
+  }
 }
 
 header { display: flex; flex-wrap: wrap; align-items: center; gap: 0.5rem }

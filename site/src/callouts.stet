@@ -11,7 +11,7 @@ const bottom_row = 572.0
 const divide = 290.0  // A seam that's higher than this has its balloon in the top row.
 const first_x = 26.0
 const last_x = 594.0
-const usual_pitch = 52.0
+const usual_pitch = 56.0
 
 // `at` is the entry's position. The leader runs from `tip`, out to `elbow`, and on to `balloon`.
 pub data Callout {
@@ -26,8 +26,7 @@ pub data Callout {
 
 // The points are those for the right half of the plate, whichever side is asked for.
 pub fn lay_out(ledger: Ledger, garment: Garment, side: Side) -> List<Callout> {
-  seams = Seam.all.filter(seam => seam.garment == garment)
-  wanted = seams.flat_map(seam => at_place(ledger, Place { seam, side }))
+  wanted = garment.seams().flat_map(seam => at_place(ledger, Place { seam, side }))
   [top_row, bottom_row].flat_map(y => spread(wanted.filter(callout => callout.balloon.y == y)))
 }
 

@@ -45,12 +45,12 @@ fn row_for(ledger: Ledger, seam: Seam, sides: Sides) -> Row {
 
 pub view ClothTable() {
   live columns = [
-    column("name", "Seam"),
-    column("garment", "Garment"),
-    column("cut", "As cut", searchable: false),
-    column("earlier", "Earlier fittings", searchable: false),
-    column("now", "This fitting", searchable: false),
-    column("spare", "Spare", searchable: false),
+    column("name", "Seam", width: 280),
+    column("garment", "Garment", width: 100),
+    column("cut", "As cut", width: 120, searchable: false),
+    column("earlier", "Earlier fittings", width: 130, searchable: false),
+    column("now", "This fitting", width: 110, searchable: false),
+    column("spare", "Spare", width: 90, searchable: false),
   ]
   live all_rows = rows(desk.shown)
   live table = data_table.table(@all_rows, it => it.name, @columns, is_paged: false)

@@ -67,7 +67,7 @@ view Codes(garment: Garment) {
   <div class="codes-{garment.name}">
     <h3>{garment.label}</h3>
     <ul>
-      for seam in Seam.all.filter(it => it.garment == garment) {
+      for seam in garment.seams() {
         <li>
           <code>{seam.code}</code>" {seam.label} "
           if seam.girth is some(girth) { <i>{girth.label.lower_ascii()}</i> }

@@ -1,7 +1,7 @@
 .line-bar {
   grid-area: line;
   display: grid;
-  grid-template-columns: minmax(0, 30rem) minmax(0, 1fr);
+  grid-template-columns: min(30rem, 36vw) minmax(0, 1fr);
   gap: 0.5rem 1.25rem;
   align-items: center;
   padding: 0.75rem 1.25rem 0.5rem;
@@ -34,7 +34,13 @@ input::placeholder { color: #76839a }
 .preview span { color: #b9c3d3 }
 .preview.short span { color: #ff9d94; font-weight: 700 }
 
-.too-little { display: block; padding: 0.4rem 0.8rem; border-radius: var(--radius); background: #b7271c; color: #fff }
+.too-little {
+  display: block;
+  padding: 0.4rem 0.8rem;
+  border-radius: var(--radius);
+  background: #b7271c;
+  color: #fff;
+}
 
 .correcting { background: #45330f }
 .keys { grid-column: 1 / -1; display: flex; align-items: center; gap: 0.5rem; overflow-x: auto }
@@ -42,8 +48,18 @@ input::placeholder { color: #76839a }
 .keys > span { display: flex; align-items: center; gap: 0.3rem; margin-left: auto }
 .keys :global(kbd kbd) { border-color: #56657c; color: #fff }
 
+@media (width < 75rem) {
+  .keys > span { display: none }
+}
+
 @media (width < 60rem) {
-  .line-bar { position: sticky; top: 0; z-index: 5; grid-template-columns: minmax(0, 1fr); padding-inline: 0.75rem }
+  .line-bar {
+    position: sticky;
+    top: 0;
+    z-index: 5;
+    grid-template-columns: minmax(0, 1fr);
+    padding-inline: 0.75rem;
+  }
 }
 
 @media print {

@@ -15,7 +15,17 @@
 }
 
 h1 { margin: 0 0.75rem 0 0; font: small-caps 1.45rem var(--font-heading); letter-spacing: 0.04em }
-.cloth { flex: 1 1 5rem; margin: 0; overflow: hidden; color: var(--faint); font: italic 1.05rem var(--font-heading); text-overflow: ellipsis; white-space: nowrap }
+
+.cloth {
+  flex: 1 1 5rem;
+  margin: 0;
+  overflow: hidden;
+  color: var(--faint);
+  font: italic 1.05rem var(--font-heading);
+  text-overflow: ellipsis;
+  white-space: nowrap;
+}
+
 .segmented { flex-wrap: wrap }
 
 @media print {

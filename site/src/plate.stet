@@ -15,55 +15,61 @@ pub view Plate(
   on.select: Int,
   on.point: Place,
 ) {
-  live seams = Seam.all.filter(seam => seam.garment == garment)
-
   <figure class="plate">
-    <svg viewBox="-620 0 1240 616" role="img" aria-label="{garment.label} pieces">
-      <Rulings garment={garment}/>
-      for side in Side.all {
-        <g class="half-{side.name}">
-          <g class="pieces" transform="scale({if side == :left { -1 } else { 1 }} 1)">
-            for piece in patterns.pieces(garment) key piece.name {
-              <path class="piece" d={piece.outline()}/>
-              <path class="marks" d={piece.marks}/>
-            }
-            for seam in @seams {
-              <Inlay
-                ledger={ledger}
-                place={Place { seam, side }}
-                is_named={named.has(Place { seam, side })}
+    <div class="drawing">
+      <span class="hand left">"Wearer’s left"</span>
+      <svg viewBox="-620 0 1240 616" role="img" aria-label="{garment.label} pieces">
+        <Rulings garment={garment}/>
+        for side in Side.all {
+          <g class="half-{side.name}">
+            <Pieces
+              ledger={ledger}
+              garment={garment}
+              side={side}
+              named={named}
+              on.point={on.point(value)}
+            />
+            for callout in callouts.lay_out(ledger, garment, side) key (callout.at, callout.seam) {
+              <Balloon
+                callout={callout}
+                side={side}
+                is_selected={selected == callout.at}
+                on.click={on.select(callout.at)}
               />
             }
           </g>
-          for piece in patterns.pieces(garment) key piece.name {
-            at = Point { x: F64(piece.name_at.0), y: F64(piece.name_at.1) }.on(side)
-            <text class="piece-name" x={at.x} y={at.y}>{piece.name}</text>
-          }
-          for seam in @seams {
-            <SeamLabel
-              ledger={ledger}
-              place={Place { seam, side }}
-              on.click={on.point(Place { seam, side })}
-            />
-          }
-          for callout in callouts.lay_out(ledger, garment, side) key (callout.at, callout.seam) {
-            <Balloon
-              callout={callout}
-              side={side}
-              is_selected={selected == callout.at}
-              on.click={on.select(callout.at)}
-            />
-          }
-        </g>
-      }
-    </svg>
-    <Unplaced ledger={ledger}/>
+        }
+      </svg>
+      <span class="hand">"Wearer’s right"</span>
+    </div>
     <figcaption>
-      <span>"← Wearer’s left"</span>
       <b>"Plate {garment.plate}. The {garment.label}"</b>
-      <span>"Wearer’s right →"</span>
+      <span>"Under each code, the inches to spare."</span>
+      <Unplaced ledger={ledger}/>
     </figcaption>
   </figure>
+}
+
+// The shapes are reflected for the left half, but the lettering is only moved there.
+view Pieces(ledger: Ledger, garment: Garment, side: Side, named: [Place], on.point: Place) {
+  live places = garment.seams().map(seam => Place { seam, side })
+
+  <g class="pieces" transform="scale({if side == :left { -1 } else { 1 }} 1)">
+    for piece in patterns.pieces(garment) key piece.name {
+      <path class="piece" d={piece.outline()}/>
+      <path class="marks" d={piece.marks}/>
+    }
+    for place in @places key place.seam {
+      <Inlay ledger={ledger} place={place} is_named={named.has(place)}/>
+    }
+  </g>
+  for piece in patterns.pieces(garment) key piece.name {
+    at = Point { x: F64(piece.name_at.0), y: F64(piece.name_at.1) }.on(side)
+    <text class="piece-name" x={at.x} y={at.y}>{piece.name}</text>
+  }
+  for place in @places key place.seam {
+    <SeamLabel ledger={ledger} place={place} on.click={on.point(place)}/>
+  }
 }
 
 view Rulings(garment: Garment) {
@@ -101,7 +107,7 @@ view Inlay(ledger: Ledger, place: Place, is_named: Bool) {
 
 // A seam's code, over the spare cloth that it has left.
 view SeamLabel(ledger: Ledger, place: Place, on.click) {
-  live at = patterns.curves_of(place.seam)[0].beside(0.5, -24.0).on(place.side)
+  live at = patterns.curves_of(place.seam)[0].beside(0.5, -25.0).on(place.side)
   live spare = ledger.spare(place)
 
   <g
@@ -111,8 +117,8 @@ view SeamLabel(ledger: Ledger, place: Place, on.click) {
     on.click={on.click()}
   >
     <title>{place.seam.label}</title>
-    <text class="code" y="-3">{place.seam.code}</text>
-    <text class="spare" y="16">{inches.show(@spare)}</text>
+    <text class="code" y="-5">{place.seam.code}</text>
+    <text class="spare" y="17">{inches.show(@spare)}</text>
   </g>
 }
 

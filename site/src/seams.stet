@@ -53,6 +53,8 @@ pub table Seam    | code: Str | label: Str        | garment: Garment | girth: Gi
   trouser_hem     | "th"      | "Trouser hem"     | :trousers        | none             | 32
 }
 
+pub fn Garment.seams(self) -> List<Seam> { Seam.all.filter(seam => seam.garment == self) }
+
 // A center seam joins the two halves of a garment, so it only ever moves on both sides at once.
 pub fn Seam.is_center(self) -> Bool {
   self is :blades | :center_back | :neck | :waistcoat_back | :trouser_back | :seat_seam

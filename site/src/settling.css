@@ -15,5 +15,11 @@ button {
 }
 
 button:hover { border-color: var(--faint) }
-.settling :global(kbd kbd) { border-color: var(--faint); background: var(--sheet); color: var(--ink) }
+
+.settling :global(kbd kbd) {
+  border-color: var(--faint);
+  background: var(--sheet);
+  color: var(--ink);
+}
+
 .chosen { border-color: var(--out); box-shadow: inset 0 0 0 1px var(--out); color: var(--out) }

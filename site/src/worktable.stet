@@ -29,7 +29,7 @@ pub view Worktable() {
     >
       view label(leaf) { {title(leaf)} }
     </tabs.Tabs>
-    <tabs.Panel id="leaves" class="leaf">
+    <tabs.Panel id="leaves" class="leaf" key={desk.leaf}>
       match desk.leaf {
         :plate(garment) => <WorkingPlate garment={garment}/>
         :bench => <BenchSheet/>
