@@ -1,3 +1,4 @@
+import random
 import test_tabs { css, open_tab }
 import ./driving { call, entries, open_fresh }
 
@@ -41,4 +42,42 @@ test "every leaf fits a phone, and a printed bench sheet has none of the control
   tab.set_printing(true)
   expect tab.is_visible("Bench sheet for Mr. Ashworth")
   expect not tab.is_visible("Print") and not tab.is_visible("Mirror")
+}
+
+test "typing goes on when the browser's storage is full, and is saved once there's room" {
+  tab = open_fresh()
+  tab.set_storage_full(true)
+  call(tab, ["one", "two"])
+  expect entries(tab) == ["one", "two"] and tab.is_focused("Alteration")
+  tab.set_storage_full(false)
+  call(tab, ["three"])
+  tab.reload()
+  expect entries(tab) == ["one", "two", "three"]
+}
+
+test "a damaged book isn't passed off as the samples" {
+  tab = open_tab("/")
+  tab.store(:unsent, "book", `{"jobs":[],"next_id":1}`)
+  tab.reload()
+  expect tab.is_visible("The saved order book couldn’t be read, so these are the samples.")
+}
+
+test "a jumble of keys and lines doesn't break the page" {
+  set_time_limit(120s)
+  tab = open_tab("/")
+  presses = ["=", "/", "\\", "|", ";", ".", "[", "]", "up", "down", "right", "escape", "enter"]
+  lines = ["ssloh", "cb o 1", "fs r i q", "hm", "ss o 1, tb o 2"]
+  var dice = random.new(each(1, 2, 3))
+  for _ in 0..60 {
+    choice = dice.below(presses.size + lines.size)
+    if choice < lines.size {
+      call(tab, [lines[choice]])
+    } else {
+      tab.press(presses[choice - lines.size])
+    }
+  }
+
+  tab.press("escape")
+  call(tab, ["the last word"])
+  expect entries(tab).last() == "the last word"
 }

@@ -40,14 +40,23 @@ pub fn press_in_line(event: KeyEvent) {
 pub fn press_elsewhere(event: KeyEvent) {
   // Outside the line, the left and right arrows belong to the tabs.
   if event.in_text_field or event.key is "ArrowLeft" | "ArrowRight" { return }
-  if ran_command(event) { return }
-  if event.key.char_count() != 1 or event.ctrl or event.meta { return }
-
-  // No line starts with a space, so that's left to press whichever button has the focus.
-  if event.key == " " and typing.is_idle { return }
+  if ran_command(event) or event.ctrl or event.meta or not typed_in_line(event.key) { return }
   event.prevent_default()
-  typing.set_line(typing.line + event.key)
   typing.focus()
+}
+
+fn typed_in_line(name: Str) -> Bool {
+  match name {
+    // Until a line has been started, these are left to whichever button has the focus.
+    " " | "Enter" | "Escape" if typing.is_idle => return false
+    "Enter" => typing.enter()
+    "Escape" => typing.end_correction()
+    "Backspace" => typing.delete_last()
+    _ if name.char_count() == 1 => typing.set_line(typing.line + name)
+    else => return false
+  }
+
+  true
 }
 
 fn ran_command(event: KeyEvent) -> Bool {
@@ -101,7 +110,7 @@ fn mirror_entry(at: Int) {
   match mirror.of(desk.shown.current, at) {
     :line(line) => typing.take_down(line, mirrors: at)
     :has_no_side => desk.say("No. {at + 1} isn’t on one side, so there’s nothing to mirror.")
-    :has_twin(other) => desk.say("No. {at + 1} already has its mirror, no. {other + 1}.")
+    :has_twin(other) => desk.say("No. {at + 1} is already paired with no. {other + 1}.")
   }
 }
 

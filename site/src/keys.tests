@@ -8,7 +8,7 @@ test "mirroring makes an entry for the other side, and a second press makes no m
   call(tab, ["ssloq"])
   press_each(tab, "==")
   expect entries(tab) == ["Side seam, left: let out ¼", "Side seam, right: let out ¼"]
-  expect status(tab) == "No. 2 already has its mirror, no. 1." and tab.value("Alteration") == ""
+  expect status(tab) == "No. 2 is already paired with no. 1." and tab.value("Alteration") == ""
 }
 
 test "an early entry is corrected and undone without touching those after it" {
@@ -82,4 +82,14 @@ test "the crib and the other leaves can be reached without leaving the line" {
   expect tab.count(css(".codes li")) == 24
   press_each(tab, "?,,<")
   expect tab.is_visible("Plate II. The Waistcoat") and tab.is_focused("Alteration")
+}
+
+test "a half-typed line can be mended and entered after a click elsewhere" {
+  tab = open_fresh()
+  tab.type("Alteration", "ssloq½")
+  tab.click("Trousers")
+  tab.press("backspace")
+  tab.click("Trousers")
+  tab.press("enter")
+  expect entries(tab) == ["Side seam, left: let out ¼"] and tab.is_focused("Alteration")
 }

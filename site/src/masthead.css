@@ -26,6 +26,7 @@ h1 { margin: 0 0.75rem 0 0; font: small-caps 1.45rem var(--font-heading); letter
   white-space: nowrap;
 }
 
+.alert { flex-basis: 100%; margin: 0 }
 .segmented { flex-wrap: wrap }
 
 @media print {

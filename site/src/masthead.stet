@@ -24,6 +24,9 @@ pub view Masthead() {
         "Finish fitting"
       </button>
     }
+    if shop.is_unreadable {
+      <p class="alert danger">"The saved order book couldn’t be read, so these are the samples."</p>
+    }
   </header>
 }
 

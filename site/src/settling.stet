@@ -33,7 +33,9 @@ pub view Offers(short: Shortage) {
 
 fn why_short(short: Shortage) -> Text {
   has = if short.available() == 0 { "nothing" } else { "only {inches.show(short.available())}" }
-  "{short.move.seam.label} has {has} to give. {what_next(short)}"
+  spare = short.move.sides.places(short.move.seam).map(place => desk.shown.spare(place))
+  side = if spare.min() == spare.max() { "" } else { " on the {short.side.name}" }
+  "{short.move.seam.label} has {has} to give{side}. {what_next(short)}"
 }
 
 fn what_next(short: Shortage) -> Text {

@@ -43,3 +43,9 @@ test "what's left to settle can be visited in turn, once the calling is over" {
   expect entries(tab)[0] == "Note: ease the collar"
   expect status(tab) == "There’s nothing to settle."
 }
+
+test "if only one side is short, the warning names it" {
+  tab = open_fresh()
+  call(tab, ["ssroh", "ssoh"])
+  expect tab.is_visible("Side seam has only ¼ to give on the right. Share it:")
+}

@@ -11,6 +11,7 @@ live saved = storage.slot("book", book.samples(), area: :unsent)
 live last_opened = storage.slot("last opened", 1)
 var open_id = @last_opened.value
 
+pub live is_unreadable = @saved.is_unreadable
 pub live jobs = @saved.value.jobs
 pub live job = @jobs[@saved.value.position_of(@open_id)]
 

@@ -38,6 +38,8 @@ pub fn set_line(text: Str) {
   if @foreseen?.places.last() is some(place) { desk.follow(place.seam.garment) }
 }
 
+pub fn delete_last() { _ = @line.pop() }
+
 // Starts the line for someone who points at a seam, unless they've already started one.
 pub fn begin_at(place: Place) {
   side = if place.seam.is_center() { "" } else { "{place.side.letter} " }
@@ -47,7 +49,7 @@ pub fn begin_at(place: Place) {
 
 pub fn focus() {
   Window.focus("line")
-  Window.place_caret("line", @line)
+  if not @line.is_empty() { Window.place_caret("line", @line) }
 }
 
 pub fn enter() {
