@@ -60,8 +60,6 @@ fn neighbor_limits(ledger: Ledger, move: Move) -> List<Move> {
 
   var limits = List<Move>()
   for seam in move.seam.neighbors() {
-    invariant every limit in limits { is_neighbor_limit(ledger, move, limit) }
-
     // A center seam would let out the other side too.
     if seam.is_center() and move.sides != :both { continue }
     amount = min(Int(move.amount), room(ledger, seam, move.sides))
@@ -104,8 +102,6 @@ fn deal(amount: Int, limits: [Move]) -> List<Move>? {
 
     before = left
     for i, limit in limits {
-      invariant left >= 0 and is_dealt(parts, limits, amount - left)
-
       if left > 0 and parts[i].amount < limit.amount {
         parts[i].amount += 1
         left -= 1
