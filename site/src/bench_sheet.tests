@@ -1,5 +1,5 @@
 import test_tabs { css }
-import ./driving { call, open_fresh }
+import ./driving { call, finish_fitting, open_fresh }
 
 with test_tabs
 
@@ -27,4 +27,12 @@ test "whatever isn't settled heads the sheet" {
   expect tab.texts(css(".queries p"))
     == ["1 Side seam, left: let out 1. There’s too little cloth.", "2 a hair more"]
   expect tab.texts(css(".step .leaves")) == ["¼ short"]
+}
+
+test "a step on both sides is short if either side is" {
+  tab = open_fresh()
+  call(tab, ["ssroh"])
+  finish_fitting(tab)
+  call(tab, ["sso3e"])
+  expect tab.texts(css(".step .leaves")) == ["⅛ short"]
 }

@@ -52,3 +52,10 @@ test "the menu keeps its own keys while it's open" {
   tab.press("enter")
   expect tab.texts(css("#customers")) == ["Dr. Okafor"] and tab.value("Alteration") == ""
 }
+
+test "a correction doesn't follow the apprentice to another customer" {
+  tab = open_tab("/")
+  tab.press("/")
+  choose(tab, "Dr. Okafor")
+  expect tab.value("Alteration") == "" and tab.is_visible("No. 1")
+}

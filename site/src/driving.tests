@@ -29,3 +29,8 @@ pub fn press_each(tab: BrowserTab, text: Str) {
 }
 
 pub fn status(tab: BrowserTab) -> Text { tab.texts(css(".line-bar [role=status]")).join("") }
+
+pub fn finish_fitting(tab: BrowserTab) {
+  tab.click("Finish fitting")
+  tab.click("Finish")
+}

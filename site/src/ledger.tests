@@ -37,3 +37,9 @@ test "a fitting can be reopened only until the next one begins" {
   ledger.reopen_fitting()
   expect ledger.past.size == 1 and ledger.current.entries[0].called == "hm"
 }
+
+test "a fitting keeps the date of its first entry" {
+  var ledger = Ledger()
+  for day in ["2027-01-08", "2027-01-09"] { _ = ledger.take_down("hm", time.Date.parse(day)) }
+  expect ledger.current.day?.day == 8
+}

@@ -1,12 +1,7 @@
-import test_tabs { BrowserTab, css, open_tab }
-import ./driving { call, entries, open_fresh, press_each, status }
+import test_tabs { css, open_tab }
+import ./driving { call, entries, finish_fitting, open_fresh, press_each, status }
 
 with test_tabs
-
-fn finish_fitting(tab: BrowserTab) {
-  tab.click("Finish fitting")
-  tab.click("Finish")
-}
 
 test "the next fitting starts from the cloth that the last one left, which can be recalled" {
   tab = open_fresh()
@@ -19,6 +14,7 @@ test "the next fitting starts from the cloth that the last one left, which can b
   tab.press("[")
   expect entries(tab) == ["Side seam, left: let out ½"]
   expect tab.texts(css(".label-side_seam .spare")) == ["¼", "¾"]
+  expect tab.is_visible("Too little cloth for no. 1")
   tab.press("]")
   expect entries(tab) == ["Side seam, both sides: let out ⅜ each"]
 }

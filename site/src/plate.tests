@@ -1,4 +1,4 @@
-import test_tabs { BrowserTab, css }
+import test_tabs { BrowserTab, css, open_tab }
 import ./driving { call, open_fresh }
 
 with test_tabs
@@ -47,4 +47,11 @@ test "the girths under a plate count both sides of the body, and each leg by its
   call(tab, ["ssoq", "tb o 1/4", "ts l o 1/8", "il i 1/4", "ol r i 1/8"])
   expect tab.texts(css(".girths li"))
     == ["Waist +⅝", "Seat as it is", "Knee, left −¼", "Knee, right −⅜"]
+}
+
+test "the band along a seam is as wide as the cloth that the earlier fittings left in it" {
+  // The sample's side seam was cut with 3/4, and has been let out by 3/8.
+  tab = open_tab("/")
+  edge = patterns.curves_of(:side_seam)[0]
+  expect tab.attribute(css(".half-left .seam-side_seam .inlay"), "points") == edge.band(0.0, 7.2)
 }

@@ -49,3 +49,17 @@ test "if only one side is short, the warning names it" {
   call(tab, ["ssroh", "ssoh"])
   expect tab.is_visible("Side seam has only ¼ to give on the right. Share it:")
 }
+
+test "each short move of an entry is shared in turn, starting from its first offer" {
+  tab = open_fresh()
+  call(tab, ["shlie, ss l o 1, ua l o 5/8"])
+  tab.press("right")
+  press_each(tab, ";;")
+  expect tab.texts(css(".words > span")) == [
+    "Shoulder, left: take in ⅛",
+    "Side seam, left: let out ⅝",
+    "Front seam, left: let out ⅜",
+    "Underarm, left: let out ½",
+    "Front edge, left: let out ⅛",
+  ]
+}
