@@ -6,7 +6,8 @@ import ./ledger { Ledger }
 import ./patterns
 import ./seams { Garment, Place, Seam, Side }
 
-// `named` are the places in the line that's being typed.
+// `named` are the places in the line that's being typed. Clicks on the drawing only repeat what the
+// keys do, so it stays one picture to a screen reader.
 pub view Plate(
   ledger: Ledger,
   garment: Garment,
@@ -111,6 +112,7 @@ view SeamLabel(ledger: Ledger, place: Place, on.click) {
   live spare = ledger.spare(place)
 
   <g
+    role="presentation"
     class="seam-label label-{place.seam.name}"
     class.short={@spare < 0}
     transform="translate({@at.text()})"
@@ -127,6 +129,7 @@ view Balloon(callout: Callout, side: Side, is_selected: Bool, on.click) {
   live center = callout.balloon.on(side)
 
   <g
+    role="presentation"
     class="callout"
     class.out={callout.amount > 0}
     class.in={callout.amount < 0}
