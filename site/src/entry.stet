@@ -52,11 +52,16 @@ pub fn Entry.undo(edit self) { @now = @earlier.pop() else return }
 
 pub proof fn undo_reverses_a_revision(entry: Entry, reading: Reading) {
   require reading != entry.now
-  claim revised_and_undone(entry, reading) == entry
+  claim undone(revised(entry, reading)) == entry
 }
 
-fn revised_and_undone(take entry: Entry, reading: Reading) -> Entry {
+// These two let a claim name an entry as it would be afterward.
+pub fn revised(take entry: Entry, reading: Reading) -> Entry {
   entry.revise(reading)
+  entry
+}
+
+pub fn undone(take entry: Entry) -> Entry {
   entry.undo()
   entry
 }

@@ -2,7 +2,7 @@
 // was cut and the entries since, so the two can't drift apart.
 import json { Json }
 import time
-import ./entry { Entry, Reading }
+import ./entry { Entry, Reading, revised, undone }
 import ./inches { Length }
 import ./moves { Move, Sides }
 import ./seams { Place, Seam, Side }
@@ -85,6 +85,7 @@ pub fn Ledger.set_cut(edit self, place: Place, length: Length) {
 // Returns the new entry's position, which it keeps for good.
 pub fn Ledger.take_down(edit self, line: Str, today: time.Date?, mirrors: Int? = none) -> Int {
   claim @current.entries.size == result + 1 and @current.entries[result].called == line
+  claim @current.entries[result].now == shorthand.read(line)
   claim identical(@current.entries[..result], old @current.entries[..])
   claim identical(self, Ledger { ..old self, current: @current })
 
@@ -96,6 +97,7 @@ pub fn Ledger.take_down(edit self, line: Str, today: time.Date?, mirrors: Int? =
 pub fn Ledger.revise(edit self, at: Int, take reading: Reading) {
   require 0 <= at < @current.entries.size
   claim @current.entries[at].now == reading
+  claim @current.entries[at] == revised((old self).current.entries[at], reading)
   claim differs_only_at(old self, self, at)
 
   @current.entries[at].revise(reading)
@@ -103,6 +105,7 @@ pub fn Ledger.revise(edit self, at: Int, take reading: Reading) {
 
 pub fn Ledger.undo(edit self, at: Int) {
   require 0 <= at < @current.entries.size
+  claim @current.entries[at] == undone((old self).current.entries[at])
   claim differs_only_at(old self, self, at)
 
   // Each seam gets back just the cloth that this entry had taken from it.
