@@ -42,6 +42,8 @@ pub fn Ledger.cut_at(self, place: Place) -> Length { @cut.get(place) else 0 }
 
 // The spare cloth that the suit came to this fitting with.
 pub fn Ledger.spare_before(self, place: Place) -> Int {
+  claim result == left_after(self, @past.size, place)
+
   @cut_at(place) - @past.sum(fitting => fitting.used_at(place))
 }
 
@@ -144,6 +146,29 @@ pub fn Ledger.reopen_fitting(edit self) {
 
 // The ledger as it stood at the end of a fitting, counting from 0.
 pub fn Ledger.as_of(self, fitting: Int) -> Ledger {
+  spec is_past = 0 <= fitting < @past.size
+  claim if not is_past { identical(result, self) }
+  claim if is_past {
+    result.current == @past[fitting] and result.past == @past[..fitting]
+  }
+
+  claim every place: Place { result.cut_at(place) == @cut_at(place) }
+
+  // A recalled fitting's figures count it and those before it, and nothing that was called since.
+  claim every place: Place {
+    if is_past {
+      result.spare_before(place) == left_after(self, fitting, place)
+        and result.spare(place) == left_after(self, fitting + 1, place)
+    }
+  }
+
   current = @past.get(fitting) else return self
   Ledger { cut: @cut, past: @past[..fitting], current }
+}
+
+// The spare cloth once the first `count` fittings had been sewn.
+spec fn left_after(ledger: Ledger, count: Int, place: Place) -> Int {
+  require 0 <= count <= ledger.past.size
+
+  ledger.cut_at(place) - ledger.past[..count].sum(fitting => let_out(fitting, place))
 }

@@ -43,3 +43,15 @@ test "a fitting keeps the date of its first entry" {
   for day in ["2027-01-08", "2027-01-09"] { _ = ledger.take_down("hm", time.Date.parse(day)) }
   expect ledger.current.day?.day == 8
 }
+
+test "each of three fittings is recalled with the cloth that it came with and left" {
+  var ledger = ledger_of(["ss l o q"])
+  for line in ["ss o e", "ss r i h"] {
+    ledger.close_fitting()
+    _ = ledger.take_down(line, none)
+  }
+
+  expect [0, 1, 2].map(fitting => side_seams(ledger.as_of(fitting))) == [[8, 12], [6, 10], [6, 18]]
+  expect ledger.as_of(1).spare_before(Place { seam: :side_seam, side: :left }) == 8
+  expect ledger.as_of(each(-1, 2, 3)) == ledger
+}
