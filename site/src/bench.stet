@@ -1,7 +1,7 @@
 // The bench sheet has each seam once, with all that was called for it added up, in the order that
 // a tailor would work.
 import ./inches
-import ./ledger { Fitting }
+import ./ledger { Fitting, let_out }
 import ./moves { Sides }
 import ./seams { Garment, Girth, Place, Seam, Side }
 
@@ -74,23 +74,76 @@ fn numbers_at(fitting: Fitting, seam: Seam, sides: Sides) -> List<Int> {
   numbers
 }
 
-pub data GirthChange { key label: Text, amount: Int }
+pub data GirthChange { girth: Girth, sides: Sides, amount: Int }
 
-// What a fitting does to each of a garment's girths. Two sleeves or two legs are never added up.
+// What a fitting does to each of a garment's girths.
 pub fn girth_changes(fitting: Fitting, garment: Garment) -> List<GirthChange> {
+  // A girth grows by exactly the cloth that leaves its seams.
+  claim every change in result { is_from_cloth(change, fitting) }
+
+  // The two sides of the body are always added up, and two sleeves or two legs never are.
+  claim every change in result {
+    change.girth.garment == garment and change.girth.is_limb == (change.sides != :both)
+  }
+
+  // Neither side of any girth is left out.
+  claim every girth in Girth.all {
+    every side in Side.all {
+      if girth.garment == garment {
+        any change in result { change.girth == girth and change.sides.has(side) }
+      }
+    }
+  }
+
   called = fitting.moves()
-  Girth.all.filter(girth => girth.garment == garment).flat_map(girth => changes_in(called, girth))
+  var changes = List<GirthChange>()
+  for at, girth in Girth.all {
+    invariant every change in changes { is_from_cloth(change, fitting) }
+    invariant every done in Girth.all[..at] {
+      every side in Side.all {
+        if done.garment == garment {
+          any change in changes { change.girth == done and change.sides.has(side) }
+        }
+      }
+    }
+
+    prove every side: Side {
+      moves.used_in(called, girth, side) == cloth_out(fitting, girth, side)
+    }
+
+    if girth.garment == garment { changes.append(changes_in(called, girth)) }
+  }
+
+  changes
+}
+
+spec fn is_from_cloth(change: GirthChange, fitting: Fitting) -> Bool {
+  (left, right) =
+    (cloth_out(fitting, change.girth, :left), cloth_out(fitting, change.girth, :right))
+  change.amount == match change.sides {
+    :left => left
+    :right => right
+    :both => left + right
+  }
+}
+
+spec fn cloth_out(fitting: Fitting, girth: Girth, side: Side) -> Int {
+  Seam.all.sum(seam => if seam.girth == girth { let_out(fitting, Place { seam, side }) } else { 0 })
 }
 
 pub fn changes_in(called: [moves.Move], girth: Girth) -> List<GirthChange> {
   if not girth.is_limb {
-    return [GirthChange { label: girth.label, amount: moves.gain_around(called, girth) }]
+    return [GirthChange { girth, sides: :both, amount: moves.gain_around(called, girth) }]
   }
 
-  Side.all.map(side => GirthChange {
-    label: "{girth.label}, {side.name}",
-    amount: moves.gain(called, girth, side),
-  })
+  [
+    GirthChange { girth, sides: :left, amount: moves.gain(called, girth, :left) },
+    GirthChange { girth, sides: :right, amount: moves.gain(called, girth, :right) },
+  ]
 }
 
-pub fn GirthChange.text(self) -> Text { "{@label} {inches.show_signed(@amount)}" }
+pub fn GirthChange.label(self) -> Text {
+  if @sides == :both { @girth.label } else { "{@girth.label}, {@sides.label}" }
+}
+
+pub fn GirthChange.text(self) -> Text { "{@label()} {inches.show_signed(@amount)}" }

@@ -30,3 +30,24 @@ test "the body's girths add both sides, and each sleeve stands alone" {
   expect girth_changes(fitting, :coat).map(change => change.text())
     == ["Chest −½", "Waist +⅝", "Sleeve, left +⅜", "Sleeve, right +¼"]
 }
+
+// The claims take the table of seams on trust, so this says again which seam is in which girth.
+test "each seam changes its own girth, and a hem, a shoulder or the neck changes none" {
+  (codes, expected) = each(
+    ("bl ua fe", "Coat Chest +½"),
+    ("cb ss fs", "Coat Waist +½"),
+    ("ha fa", "Coat Sleeve, left +¼; Coat Sleeve, right +¼"),
+    ("wb ws wf", "Waistcoat Waist +½"),
+    ("tb ts", "Trousers Waist +½"),
+    ("st hp", "Trousers Seat +½"),
+    ("il ol", "Trousers Knee, left +¼; Trousers Knee, right +¼"),
+    ("sh nk cu ch wt wh th", ""),
+  )
+
+  for code in codes.split(' ') {
+    fitting = ledger_of(["{code} o q"]).current
+    changes =
+      Garment.all.flat_map(garment => girth_changes(fitting, garment)).filter(it => it.amount != 0)
+    expect changes.map(it => "{it.girth.garment.label} {it.text()}").join("; ") == expected
+  }
+}

@@ -6,9 +6,9 @@ import ./seams { Garment }
 
 pub view Girths(fitting: Fitting, garment: Garment) {
   <ul class="girths" aria-label="Changes in girth">
-    for change in bench.girth_changes(fitting, garment) {
+    for change in bench.girth_changes(fitting, garment) key change.label() {
       <li class.out={change.amount > 0} class.in={change.amount < 0}>
-        "{change.label} "
+        "{change.label()} "
         if change.amount == 0 {
           <i>"as it is"</i>
         } else {

@@ -7,6 +7,7 @@ import ./inches { Length }
 import ./moves { Move, Sides }
 import ./seams { Place, Seam, Side }
 import ./shorthand
+import ./sums
 
 // A fitting is dated by its first entry.
 pub data Fitting { day: time.Date? = none, entries: List<Entry> = [] }
@@ -17,7 +18,16 @@ pub fn Fitting.used_at(self, place: Place) -> Int {
   @entries.sum(entry => entry.now.used_at(place))
 }
 
-pub fn Fitting.moves(self) -> List<Move> { @entries.flat_map(entry => entry.now.moves()) }
+pub fn Fitting.moves(self) -> List<Move> {
+  claim every place: Place { moves.used_at(result, place) == let_out(self, place) }
+
+  called = @entries.flat_map(entry => entry.now.moves())
+  prove every place: Place { moves.used_at(called, place) == let_out(self, place) } by {
+    sums.of_pieces(@entries, entry => entry.now.moves(), move => move.used_at(place))
+  }
+
+  called
+}
 
 // Past fittings have gone to the bench and been sewn, so only the current one can be changed.
 pub type Ledger {
@@ -54,7 +64,7 @@ pub fn Ledger.spare(self, place: Place) -> Int {
   @spare_before(place) - @current.used_at(place)
 }
 
-spec fn let_out(fitting: Fitting, place: Place) -> Int {
+pub spec fn let_out(fitting: Fitting, place: Place) -> Int {
   fitting.entries.sum(entry => match entry.now {
     :alteration(listed) => listed.sum(move => if reaches(move, place) { move.amount } else { 0 })
     else => 0

@@ -2,6 +2,7 @@
 import json { Json }
 import ./inches
 import ./seams { Girth, Place, Seam, Side }
+import ./sums
 
 pub table Sides | label: Str {
   left          | "left"
@@ -46,14 +47,42 @@ pub fn Move.gain(self, girth: Girth, side: Side) -> Int {
 
 // The change in one half of a girth of the body, or in the whole girth of one limb.
 pub fn gain(moves: [Move], girth: Girth, side: Side) -> Int {
+  claim result == used_in(moves, girth, side)
+
+  proof gains_add_up(moves, girth, side)
   moves.sum(move => move.gain(girth, side))
+}
+
+// The cloth that comes out of all of a girth's seams, on one side.
+pub spec fn used_in(moves: [Move], girth: Girth, side: Side) -> Int {
+  Seam.all.sum(seam => if seam.girth == girth { used_at(moves, Place { seam, side }) } else { 0 })
+}
+
+proof fn gains_add_up(moves: [Move], girth: Girth, side: Side) {
+  claim moves.sum(move => move.gain(girth, side)) == used_in(moves, girth, side)
+
+  last = moves.last() else return
+  rest = moves[..moves.size - 1]
+  gains_add_up(rest, girth, side)
+  prove every place: Place {
+    used_at(moves, place) == used_at(rest, place) + last.used_at(place)
+  }
+
+  sums.differ_at(
+    last.seam,
+    seam => if seam.girth == girth { used_at(moves, Place { seam, side }) } else { 0 },
+    seam => if seam.girth == girth { used_at(rest, Place { seam, side }) } else { 0 },
+  )
 }
 
 // The change all the way around the body.
 pub fn gain_around(moves: [Move], girth: Girth) -> Int {
   // A move on both sides counts twice, and a move on one side counts once.
   claim result == moves.sum(move => counted_around(move, girth))
+  claim result == used_in(moves, girth, :left) + used_in(moves, girth, :right)
 
+  proof gains_add_up(moves, girth, :left)
+  proof gains_add_up(moves, girth, :right)
   moves.sum(move => move.gain(girth, :left) + move.gain(girth, :right))
 }
 
