@@ -35,6 +35,22 @@ table stage_of(seam: Seam) -> Stage {
 
 claim every seam: Seam { stage_of(seam).garment == seam.garment }
 
+// Going through the stages in turn never takes a seam out of its working order.
+claim every first: Seam {
+  every second: Seam {
+    if Int(first) <= Int(second) { Int(stage_of(first)) <= Int(stage_of(second)) }
+  }
+}
+
+// No length is marked while another seam of its garment is still to be moved.
+claim every hem: Seam {
+  every other: Seam {
+    if hem.is_hem() and not other.is_hem() and hem.garment == other.garment {
+      Int(other) < Int(hem)
+    }
+  }
+}
+
 // `numbers` are those of the entries that it comes from. If they cancel out, the amount is 0.
 pub data Step { seam: Seam, sides: Sides, amount: Int, numbers: List<Int> }
 
@@ -42,8 +58,67 @@ pub fn Step.what_text(self) -> Text {
   if @amount == 0 { "leave as it is" } else { moves.what_text(@seam, @sides, @amount) }
 }
 
+// The stages of a garment that have work in them.
+pub fn stages(fitting: Fitting, garment: Garment) -> List<Stage> {
+  claim every stage in result { stage.garment == garment }
+  claim every i in 1..result.size { Int(result[i - 1]) < Int(result[i]) }
+  claim every place: Place {
+    if place.seam.garment == garment and let_out(fitting, place) != 0 {
+      result.has(stage_of(place.seam))
+    }
+  }
+
+  var found = List<Stage>()
+  for at, stage in Stage.all {
+    invariant every done in found { Int(done) < at }
+    invariant every place: Place {
+      if Int(stage_of(place.seam)) < at
+          and place.seam.garment == garment
+          and let_out(fitting, place) != 0 {
+        found.has(stage_of(place.seam))
+      }
+    }
+
+    if stage.garment == garment and not steps(fitting, stage).is_empty() { found.push(stage) }
+  }
+
+  found
+}
+
 pub fn steps(fitting: Fitting, stage: Stage) -> List<Step> {
-  Seam.all.filter(seam => stage_of(seam) == stage).flat_map(seam => steps_at(fitting, seam))
+  // All that was called for the stage's seams is there once, and no other seam is moved.
+  claim every place: Place {
+    moved_at(result, place)
+      == if stage_of(place.seam) == stage { let_out(fitting, place) } else { 0 }
+  }
+
+  claim every i in 1..result.size { Int(result[i - 1].seam) <= Int(result[i].seam) }
+
+  var found = List<Step>()
+  for at, seam in Seam.all {
+    invariant every step in found { Int(step.seam) < at }
+    invariant every place: Place {
+      moved_at(found, place)
+        == if Int(place.seam) < at and stage_of(place.seam) == stage {
+          let_out(fitting, place)
+        } else {
+          0
+        }
+    }
+
+    prove Int(seam) == at
+    if stage_of(seam) == stage { found.append(steps_at(fitting, seam)) }
+  }
+
+  found
+}
+
+spec fn moved_at(listed: [Step], place: Place) -> Int {
+  listed.sum(step => if step.seam == place.seam and step.sides.has(place.side) {
+    step.amount
+  } else {
+    0
+  })
 }
 
 fn steps_at(fitting: Fitting, seam: Seam) -> List<Step> {
@@ -51,6 +126,11 @@ fn steps_at(fitting: Fitting, seam: Seam) -> List<Step> {
   claim every side: Side {
     result.sum(step => if step.sides.has(side) { step.amount } else { 0 })
       == fitting.used_at(Place { seam, side })
+  }
+
+  claim every step in result { step.seam == seam }
+  claim every place: Place {
+    moved_at(result, place) == if place.seam == seam { let_out(fitting, place) } else { 0 }
   }
 
   left = fitting.used_at(Place { seam, side: :left })

@@ -18,6 +18,17 @@ test "the steps are in working order, whatever order they were called in" {
   ]
 }
 
+test "a whole suit is worked from the coat's back to the trouser hems" {
+  fitting = ledger_of([Seam.all.reversed().map(seam => "{seam.code} i e").join(", ")]).current
+  in_turn = Garment.all.flat_map(garment => stages(fitting, garment))
+  expect in_turn.map(stage => steps(fitting, stage).map(step => step.seam.code).join(" ")) == [
+    "bl cb ss ua fs fe", "sh nk", "ha fa", "cu ch", "wb ws wf", "wt wh", "tb ts st hp", "il ol",
+    "th",
+  ]
+}
+
+expect stages(ledger_of(["cuih", "tboq", "ssoq"]).current, :coat) == [:coat_body, :coat_lengths]
+
 test "entries on one seam are added up, and its sides are joined only if they agree" {
   expect sheet(["ssloq", "ssroq"]) == ["ss both 4 from 1 2"]
   expect sheet(["ssoq", "ssroe"]) == ["ss left 4 from 1", "ss right 6 from 1 2"]

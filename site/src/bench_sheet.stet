@@ -1,6 +1,6 @@
 // The sheet that goes to the workroom with the garments.
 import icons { Icon }
-import ./bench { Stage, Step }
+import ./bench { Step }
 import ./desk
 import ./girths { Girths }
 import ./inches
@@ -58,8 +58,7 @@ view Notes() {
 
 view Work(garment: Garment) {
   live fitting = desk.shown.current
-  live stages =
-    Stage.all.filter(it => it.garment == garment and not bench.steps(@fitting, it).is_empty())
+  live stages = bench.stages(@fitting, garment)
 
   if not @stages.is_empty() {
     <section class="work">
