@@ -60,8 +60,13 @@ pub fn Ledger.spare_before(self, place: Place) -> Int {
 // This is negative where more has been called for than there is.
 pub fn Ledger.spare(self, place: Place) -> Int {
   claim result == @cut_at(place) - (@past + [@current]).sum(fitting => let_out(fitting, place))
+  claim result == cloth_left(self, place)
 
   @spare_before(place) - @current.used_at(place)
+}
+
+pub spec fn cloth_left(ledger: Ledger, place: Place) -> Int {
+  left_after(ledger, ledger.past.size, place) - let_out(ledger.current, place)
 }
 
 pub spec fn let_out(fitting: Fitting, place: Place) -> Int {

@@ -82,8 +82,7 @@ pub view LineBar() {
 
 // This stays up for as long as any entry is short, however much is typed after it.
 view Warning() {
-  live ledger = shop.job.ledger
-  live short = shortage.unsettled(@ledger).filter(at => shortage.find(@ledger, at) is not none)
+  live short = shortage.short_entries(shop.job.ledger)
 
   <p role="alert">
     if not @short.is_empty() {

@@ -1,5 +1,6 @@
 // Which entries ask for more cloth than their seams have.
-import ./ledger { Ledger }
+import ./entry { Entry }
+import ./ledger { Ledger, cloth_left, let_out }
 import ./moves { Amount, Move }
 import ./seams { Place, Side }
 
@@ -14,11 +15,23 @@ pub fn short_at(ledger: Ledger, at: Int, place: Place) -> Int {
   // A seam that's let out too far never goes without a warning, and no other seam gets one.
   claim if ledger.spare(place) < 0 and is_last_to_let_out { result > 0 }
   claim result >= 0 and if result > 0 { result <= -ledger.spare(place) }
+  claim result == shortfall(ledger, at, place)
 
   entries = ledger.current.entries
   wanted_later = entries[at + 1..].sum(later => max(0, later.now.used_at(place)))
   max(0, min(entries[at].now.used_at(place), -ledger.spare(place) - wanted_later))
 }
+
+// Whatever a seam lacks falls on the latest entries first, each up to what it lets out.
+pub spec fn shortfall(ledger: Ledger, at: Int, place: Place) -> Int {
+  require 0 <= at < ledger.current.entries.size
+
+  entries = ledger.current.entries
+  uncovered = -cloth_left(ledger, place) - entries[at + 1..].sum(later => wanted(later, place))
+  if uncovered <= 0 { 0 } else { min(uncovered, wanted(entries[at], place)) }
+}
+
+spec fn wanted(entry: Entry, place: Place) -> Int { max(0, entry.now.used_at(place)) }
 
 // `index` is the move's position in its entry, and `side` is the side that lacks the most.
 pub data Shortage { index: Int, move: Move, side: Side, lacking: Amount }
@@ -27,8 +40,28 @@ pub data Shortage { index: Int, move: Move, side: Side, lacking: Amount }
 // The first move of an entry that there's too little cloth for.
 pub fn find(ledger: Ledger, at: Int) -> Shortage? {
   require 0 <= at < ledger.current.entries.size
+  spec listed = ledger.current.entries[at].now.moves()
+  claim (result is none) == has_its_cloth(ledger, at)
+
+  // It names a move of this entry, with what that lacks on its poorer side.
+  claim if result is some(short) {
+    listed.get(short.index) == short.move
+      and short.lacking == move_shortfall(ledger, at, short.move, short.side)
+      and every side: Side {
+        move_shortfall(ledger, at, short.move, side) <= short.lacking
+      }
+  }
+
+  // The cutter is never told that more is missing than really is.
+  claim if result is some(short) {
+    short.lacking <= -cloth_left(ledger, Place { seam: short.move.seam, side: short.side })
+  }
 
   for index, move in ledger.current.entries[at].now.moves() {
+    invariant every place: Place {
+      if shortfall(ledger, at, place) > 0 { listed[..index].sum(done => done.used_at(place)) <= 0 }
+    }
+
     (left, right) = (lacking_on(ledger, at, move, :left), lacking_on(ledger, at, move, :right))
     if right > left {
       return Shortage { index, move, side: :right, lacking: right }
@@ -40,7 +73,23 @@ pub fn find(ledger: Ledger, at: Int) -> Shortage? {
   none
 }
 
+pub spec fn has_its_cloth(ledger: Ledger, at: Int) -> Bool {
+  require 0 <= at < ledger.current.entries.size
+
+  every place: Place { shortfall(ledger, at, place) == 0 }
+}
+
+pub spec fn move_shortfall(ledger: Ledger, at: Int, move: Move, side: Side) -> Int {
+  require 0 <= at < ledger.current.entries.size
+
+  if move.amount <= 0 or not move.sides.has(side) { return 0 }
+  min(Int(move.amount), shortfall(ledger, at, Place { seam: move.seam, side }))
+}
+
 fn lacking_on(ledger: Ledger, at: Int, move: Move, side: Side) -> Int {
+  require 0 <= at < ledger.current.entries.size
+  claim result == move_shortfall(ledger, at, move, side)
+
   place = Place { seam: move.seam, side }
   max(0, min(move.used_at(place), short_at(ledger, at, place)))
 }
@@ -48,12 +97,87 @@ fn lacking_on(ledger: Ledger, at: Int, move: Move, side: Side) -> Int {
 // What the seam itself can give.
 pub fn Shortage.available(self) -> Int { @move.amount - @lacking }
 
+// The positions of the entries that the page warns of.
+pub fn short_entries(ledger: Ledger) -> List<Int> {
+  claim every at: Int {
+    result.has(at) == (0 <= at < ledger.current.entries.size and not has_its_cloth(ledger, at))
+  }
+
+  // There's a warning if this fitting lets any seam out too far, and none if every seam has enough.
+  claim if result.is_empty() { stays_within_cloth(ledger) }
+  claim if every place: Place { cloth_left(ledger, place) >= 0 } { result.is_empty() }
+
+  proof overdraft_is_noticed(ledger)
+  var found = List<Int>()
+  for at in 0..ledger.current.entries.size {
+    invariant every i: Int {
+      found.has(i) == (0 <= i < at and not has_its_cloth(ledger, i))
+    }
+
+    if find(ledger, at) is not none { found.push(at) }
+  }
+
+  found
+}
+
 // The positions of the entries that can't go to the bench as they stand.
 pub fn unsettled(ledger: Ledger) -> List<Int> {
+  claim every at: Int { result.has(at) == needs_settling(ledger, at) }
+  claim every i in 1..result.size { result[i - 1] < result[i] }
+  claim if result.is_empty() { stays_within_cloth(ledger) }
+
+  proof overdraft_is_noticed(ledger)
   var found = List<Int>()
   for at, entry in ledger.current.entries {
+    invariant every i: Int { found.has(i) == (i < at and needs_settling(ledger, i)) }
+
     if entry.now is :unread(_) or find(ledger, at) is not none { found.push(at) }
   }
 
   found
+}
+
+pub spec fn needs_settling(ledger: Ledger, at: Int) -> Bool {
+  0 <= at < ledger.current.entries.size
+    and (ledger.current.entries[at].now is :unread(_) or not has_its_cloth(ledger, at))
+}
+
+// The current fitting lets no seam out by more than it came with.
+pub spec fn stays_within_cloth(ledger: Ledger) -> Bool {
+  every place: Place {
+    let_out(ledger.current, place) <= 0 or cloth_left(ledger, place) >= 0
+  }
+}
+
+proof fn overdraft_is_noticed(ledger: Ledger) {
+  claim if every at in 0..ledger.current.entries.size { has_its_cloth(ledger, at) } {
+    stays_within_cloth(ledger)
+  }
+
+  if every at in 0..ledger.current.entries.size { has_its_cloth(ledger, at) } {
+    prove every place: Place {
+      if cloth_left(ledger, place) < 0 { let_out(ledger.current, place) <= 0 }
+    } by {
+      nothing_wanted_from(ledger, 0, place)
+      prove ledger.current.entries.sum(entry => entry.now.used_at(place))
+        == let_out(ledger.current, place)
+    }
+  }
+}
+
+// If a seam is overdrawn and no entry is short there, then none lets it out, going from the last.
+proof fn nothing_wanted_from(ledger: Ledger, from: Int, place: Place) {
+  spec entries = ledger.current.entries
+
+  require 0 <= from <= entries.size and cloth_left(ledger, place) < 0
+  require every at in 0..entries.size { shortfall(ledger, at, place) == 0 }
+  decreases entries.size - from
+
+  claim entries[from..].sum(entry => wanted(entry, place)) == 0
+  claim entries[from..].sum(entry => entry.now.used_at(place)) <= 0
+
+  if from < entries.size {
+    nothing_wanted_from(ledger, from + 1, place)
+    prove shortfall(ledger, from, place) == 0
+  }
 }

@@ -25,6 +25,7 @@ test "taking in later lifts a warning, and undoing that brings it back" {
 }
 
 expect unsettled(ledger_of(["ss o q", "hm", "note press it", "fa o 1"])) == [1, 3]
+expect short_entries(ledger_of(["ua r o 1", "hm", "ss o q", "fa o 1"])) == [0, 3]
 
 test "there's a warning exactly when some seam is let out too far" (lines: List<List<Move>>) {
   var ledger = Ledger()
