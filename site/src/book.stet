@@ -38,7 +38,7 @@ pub fn samples() -> Book {
     _ = suit.take_down(line, first_day)
   }
 
-  suit.close_fitting()
+  if not suit.close_fitting() { panic("the first sample fitting has nothing to settle") }
   for line in [
     "nk i 1/4",
     "ha r o 1/8",

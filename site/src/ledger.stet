@@ -6,6 +6,7 @@ import ./entry { Entry, Reading, revised, undone }
 import ./inches { Length }
 import ./moves { Move, Sides }
 import ./seams { Place, Seam, Side }
+import ./shortage
 import ./shorthand
 import ./sums
 
@@ -35,6 +36,10 @@ pub type Ledger {
   pub readonly past: List<Fitting>,
   pub readonly current: Fitting,
 }
+  // No fitting goes to be sewn with a seam let out too far, or with a line that's still unread.
+  claim every method {
+    if @past.size > old @past.size { can_be_sewn(old self) }
+  }
 
 Fitting is Json
 pub Ledger is Json
@@ -143,11 +148,25 @@ spec fn differs_only_at(was: Ledger, now: Ledger, at: Int) -> Bool {
     }
 }
 
-pub fn Ledger.close_fitting(edit self) {
+// Returns false, and changes nothing, if an entry has to be settled first.
+pub fn Ledger.close_fitting(edit self) -> Bool {
+  claim result
+    == every at in 0..old @current.entries.size { not shortage.needs_settling(old self, at) }
   claim every place: Place { @spare(place) == (old self).spare(place) }
-  claim @past == old @past + [old @current] and @current.entries.is_empty()
+  claim if result {
+    @past == old @past + [old @current] and @current.entries.is_empty()
+  } else {
+    identical(self, old self)
+  }
 
+  if not shortage.unsettled(self).is_empty() { return false }
   @past.push(replace(edit @current, Fitting {}))
+  true
+}
+
+spec fn can_be_sewn(ledger: Ledger) -> Bool {
+  shortage.stays_within_cloth(ledger)
+    and every entry in ledger.current.entries { entry.now is not :unread(_) }
 }
 
 pub fn Ledger.can_reopen(self) -> Bool { @current.entries.is_empty() and not @past.is_empty() }

@@ -12,7 +12,7 @@ test "letting out uses spare cloth, and taking in gives it back" {
 
 test "spare cloth carries over from one fitting to the next" {
   var ledger = ledger_of(["ss l o h"])
-  ledger.close_fitting()
+  expect ledger.close_fitting()
   expect ledger.take_down("ss o 3e", none) == 0
   expect side_seams(ledger) == [-2, 6] and side_seams(ledger.as_of(0)) == [4, 12]
 }
@@ -29,10 +29,10 @@ test "undoing an early entry leaves the later ones standing" {
 
 test "a fitting can be reopened only until the next one begins" {
   var ledger = ledger_of(["ss l o q"])
-  ledger.close_fitting()
+  expect ledger.close_fitting()
   ledger.reopen_fitting()
   expect ledger == ledger_of(["ss l o q"])
-  ledger.close_fitting()
+  expect ledger.close_fitting()
   _ = ledger.take_down("hm", none)
   ledger.reopen_fitting()
   expect ledger.past.size == 1 and ledger.current.entries[0].called == "hm"
@@ -47,11 +47,18 @@ test "a fitting keeps the date of its first entry" {
 test "each of three fittings is recalled with the cloth that it came with and left" {
   var ledger = ledger_of(["ss l o q"])
   for line in ["ss o e", "ss r i h"] {
-    ledger.close_fitting()
+    expect ledger.close_fitting()
     _ = ledger.take_down(line, none)
   }
 
   expect [0, 1, 2].map(fitting => side_seams(ledger.as_of(fitting))) == [[8, 12], [6, 10], [6, 18]]
   expect ledger.as_of(1).spare_before(Place { seam: :side_seam, side: :left }) == 8
   expect ledger.as_of(each(-1, 2, 3)) == ledger
+}
+
+test "the ledger itself won't close a fitting that's short or unread" {
+  lines = ["cb o e", each("ss r o 13/16", "hm")]
+  var ledger = ledger_of(lines)
+  expect not ledger.close_fitting()
+  expect ledger == ledger_of(lines)
 }

@@ -34,20 +34,22 @@ action finish() {
   skip if running
 
   (job, index) = (shop.job.id, shop.job.ledger.past.size)
-  if desk.unsettled.is_empty() {
-    detail = "Its alterations then count as sewn, and whatever is typed next begins a new fitting."
-    if not await dialog.confirm("Finish this fitting?", detail: detail, accept: "Finish") { return }
-  }
+  if not desk.unsettled.is_empty() { return ask_to_settle() }
+  detail = "Its alterations then count as sewn, and whatever is typed next begins a new fitting."
+  if not await dialog.confirm("Finish this fitting?", detail: detail, accept: "Finish") { return }
 
   // Another tab may have changed the book while the question was up.
   if shop.job.id != job or shop.job.ledger.past.size != index { return }
+  if not shop.change_ledger(ledger => ledger.close_fitting()) { return ask_to_settle() }
+  desk.recall(index)
+  desk.turn_to(:bench)
+  typing.focus()
+}
+
+fn ask_to_settle() {
   if desk.unsettled.first() is some(at) {
     desk.select(at)
     desk.say("Settle no. {at + 1} before the fitting is finished.")
-  } else {
-    shop.change_ledger(ledger => ledger.close_fitting())
-    desk.recall(index)
-    desk.turn_to(:bench)
   }
 
   typing.focus()

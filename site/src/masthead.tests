@@ -55,3 +55,13 @@ test "a correction to a fitting that another tab has finished is kept, but not o
   call(tab, ["ssloh"])
   expect entries(tab) == ["Late correction to no. 1: ssloh"]
 }
+
+test "a short entry that another tab adds while the question is up stops the finish" {
+  (tab, other) = (open_fresh(), open_tab("/"))
+  call(tab, ["cboe"])
+  tab.click("Finish fitting")
+  call(other, ["ss r o 1"])
+  tab.click("Finish")
+  expect status(tab) == "Settle no. 2 before the fitting is finished."
+  expect other.texts(css(".segmented button")) == ["Fitting 1"]
+}
