@@ -1,7 +1,7 @@
 // Ways to share an amount among neighboring seams, when its own seam has too little cloth.
-import ./ledger { Ledger }
+import ./ledger { Ledger, cloth_left }
 import ./moves { Move, Sides }
-import ./seams { Girth, Place, Seam, Side }
+import ./seams { Place, Seam, Side }
 import ./shortage { Shortage }
 
 // The moves that would take the place of the one that's short.
@@ -13,72 +13,126 @@ pub fn offers(ledger: Ledger, short: Shortage) -> List<Offer> {
   claim every offer in result { gives_the_same(offer.parts, short.move) }
 
   // Sharing never passes the shortage on to a neighbor.
-  claim every offer in result {
-    every part in offer.parts { has_cloth(ledger, short, part) }
-  }
+  claim every offer in result { has_cloth(ledger, short, offer.parts) }
+
+  // There's an offer whenever the seam and its neighbors have enough between them.
+  claim result.is_empty() == (cloth_for(ledger, short, short.move.sides) < short.move.amount)
 
   own = Move { ..short.move, amount: short.available() }
-  others = neighbor_limits(ledger, short.move)
+  limits = limits_for(ledger, short, short.move.sides)
+  even = Offer { parts: deal(short.move.amount, limits) else return [] }
   var found = List<Offer>()
-  for other in others {
+  for other in limits {
     invariant every offer in found { gives_the_same(offer.parts, short.move) }
-    invariant every offer in found {
-      every part in offer.parts { has_cloth(ledger, short, part) }
-    }
+    invariant every offer in found { has_cloth(ledger, short, offer.parts) }
 
-    if other.amount < short.lacking { continue }
+    if other.seam == own.seam or other.amount < short.lacking { continue }
     rest = Move { ..other, amount: short.lacking }
     found.push(Offer { parts: if own.amount > 0 { [own, rest] } else { [rest] } })
   }
 
-  even = Offer { parts: deal(short.move.amount, [own] + others) else return found }
   if not found.has(even) { found.push(even) }
   found
 }
 
+// Every part lets out, in the seam that was called or in another of the same girth.
 spec fn gives_the_same(parts: [Move], called: Move) -> Bool {
   parts.sum(part => part.amount) == called.amount and every part in parts {
-    part.sides == called.sides and part.seam.girth == called.seam.girth
+    part.amount > 0 and part.sides == called.sides and can_stand_in(part.seam, called.seam)
   }
 }
 
-spec fn has_cloth(ledger: Ledger, short: Shortage, part: Move) -> Bool {
-  if part.seam == short.move.seam { return part.amount <= short.move.amount - short.lacking }
-  every side: Side {
-    if part.sides.has(side) { part.amount <= ledger.spare(Place { seam: part.seam, side }) }
+spec fn can_stand_in(seam: Seam, called: Seam) -> Bool {
+  seam == called or (called.girth is not none and seam.girth == called.girth)
+}
+
+// All the parts together ask no more of any place than it can give.
+spec fn has_cloth(ledger: Ledger, short: Shortage, parts: [Move]) -> Bool {
+  every place: Place { asked_of(parts, place) <= can_give(ledger, short, place) }
+}
+
+spec fn asked_of(parts: [Move], place: Place) -> Int { parts.sum(part => part.used_at(place)) }
+
+// How much of the short move a place has the cloth for.
+spec fn can_give(ledger: Ledger, short: Shortage, place: Place) -> Int {
+  if not short.move.sides.has(place.side) or not can_stand_in(place.seam, short.move.seam) {
+    return 0
   }
+
+  if place.seam == short.move.seam { return short.move.amount - short.lacking }
+  max(0, min(Int(short.move.amount), cloth_left(ledger, place)))
+}
+
+// The same for a seam, if it's to move on just these sides, and alike on each.
+spec fn can_move(ledger: Ledger, short: Shortage, seam: Seam, sides: Sides) -> Int {
+  left = can_give(ledger, short, Place { seam, side: :left })
+  right = can_give(ledger, short, Place { seam, side: :right })
+  match sides {
+    :both => min(left, right)
+    _ if seam.is_center() => 0
+    :left => left
+    :right => right
+  }
+}
+
+spec fn cloth_for(ledger: Ledger, short: Shortage, sides: Sides) -> Int {
+  Seam.all.sum(seam => can_move(ledger, short, seam, sides))
 }
 
 // The most that the seam and its neighbors could give between them.
 pub fn most_between_them(ledger: Ledger, short: Shortage) -> Int {
-  short.available() + neighbor_limits(ledger, short.move).sum(limit => limit.amount)
+  claim result == cloth_for(ledger, short, short.move.sides)
+
+  limits_for(ledger, short, short.move.sides).sum(limit => limit.amount)
 }
 
-// The most that each neighbor could take of a move, nearest first.
-fn neighbor_limits(ledger: Ledger, move: Move) -> List<Move> {
-  claim every limit in result { is_neighbor_limit(ledger, move, limit) }
-
-  var limits = List<Move>()
-  for seam in move.seam.neighbors() {
-    // A center seam would let out the other side too.
-    if seam.is_center() and move.sides != :both { continue }
-    amount = min(Int(move.amount), room(ledger, seam, move.sides))
-    if amount > 0 { limits.push(Move { seam, sides: move.sides, amount }) }
+// The most that each seam could take of a short move on these sides. Its own seam comes first, and
+// then the nearest.
+fn limits_for(ledger: Ledger, short: Shortage, sides: Sides) -> List<Move> {
+  claim every limit in result { is_limit(ledger, short, sides, limit) }
+  claim every place: Place {
+    asked_of(result, place)
+      == if sides.has(place.side) { can_move(ledger, short, place.seam, sides) } else { 0 }
   }
 
-  limits.sorted_by(limit => (Int(limit.seam) - Int(move.seam)).abs())
+  claim result.sum(limit => limit.amount) == cloth_for(ledger, short, sides)
+
+  var limits = List<Move>()
+  for at, seam in Seam.all {
+    invariant every limit in limits { is_limit(ledger, short, sides, limit) }
+    invariant every place: Place {
+      asked_of(limits, place)
+        == if Int(place.seam) < at and sides.has(place.side) {
+          can_move(ledger, short, place.seam, sides)
+        } else {
+          0
+        }
+    }
+
+    invariant limits.sum(limit => limit.amount)
+      == Seam.all[..at].sum(done => can_move(ledger, short, done, sides))
+
+    prove Int(seam) == at
+    amount = room(ledger, short, seam, sides)
+    if amount > 0 { limits.push(Move { seam, sides, amount }) }
+  }
+
+  limits.sorted_by(limit => (Int(limit.seam) - Int(short.move.seam)).abs())
 }
 
-spec fn is_neighbor_limit(ledger: Ledger, move: Move, limit: Move) -> Bool {
-  limit.seam != move.seam
-    and limit.seam.girth == move.seam.girth
-    and limit.sides == move.sides
-    and 0 < limit.amount <= room(ledger, limit.seam, move.sides)
+spec fn is_limit(ledger: Ledger, short: Shortage, sides: Sides, limit: Move) -> Bool {
+  limit.sides == sides
+    and limit.amount > 0
+    and limit.amount == can_move(ledger, short, limit.seam, sides)
 }
 
-fn room(ledger: Ledger, seam: Seam, sides: Sides) -> Int {
-  left = ledger.spare(Place { seam, side: :left })
-  right = ledger.spare(Place { seam, side: :right })
+fn room(ledger: Ledger, short: Shortage, seam: Seam, sides: Sides) -> Int {
+  claim result == can_move(ledger, short, seam, sides)
+
+  // A center seam would let out the other side too.
+  if seam.is_center() and sides != :both { return 0 }
+  left = room_at(ledger, short, Place { seam, side: :left })
+  right = room_at(ledger, short, Place { seam, side: :right })
   match sides {
     :left => left
     :right => right
@@ -86,14 +140,28 @@ fn room(ledger: Ledger, seam: Seam, sides: Sides) -> Int {
   }
 }
 
+fn room_at(ledger: Ledger, short: Shortage, place: Place) -> Int {
+  claim result == can_give(ledger, short, place)
+
+  if not short.move.sides.has(place.side) { return 0 }
+  if place.seam == short.move.seam { return short.available() }
+  if not short.move.seam.neighbors().has(place.seam) { return 0 }
+  ledger.spare(place).clamp(0, short.move.amount)
+}
+
 // Deals an amount out a sixteenth at a time, like cards, passing over the seams that are full.
 fn deal(amount: Int, limits: [Move]) -> List<Move>? {
   require amount >= 0 and limits.all(limit => limit.amount >= 0)
+  claim (result is none) == (limits.sum(limit => limit.amount) < amount)
   claim if result is some(dealt) { dealt.sum(part => part.amount) == amount }
   claim if result is some(dealt) {
     every part in dealt {
-      any limit in limits { is_within(part, limit) }
+      part.amount > 0 and any limit in limits { is_within(part, limit) }
     }
+  }
+
+  claim if result is some(dealt) {
+    every place: Place { asked_of(dealt, place) <= asked_of(limits, place) }
   }
 
   var parts = limits.map(limit => Move { ..limit, amount: 0 }), left = amount
@@ -102,16 +170,27 @@ fn deal(amount: Int, limits: [Move]) -> List<Move>? {
 
     before = left
     for i, limit in limits {
+      invariant 0 <= left <= before and is_dealt(parts, limits, amount - left)
+      invariant if left == before {
+        every j in 0..i { parts[j].amount == limits[j].amount }
+      }
+
       if left > 0 and parts[i].amount < limit.amount {
         parts[i].amount += 1
         left -= 1
       }
     }
 
-    if left == before { return none }
+    if left == before {
+      prove parts == limits
+      return none
+    }
   }
 
-  parts.filter(part => part.amount != 0)
+  proof stays_within(parts, limits)
+  dealt = parts.filter(part => part.amount != 0)
+  prove every place: Place { asked_of(dealt, place) == asked_of(parts, place) }
+  dealt
 }
 
 spec fn is_dealt(parts: [Move], limits: [Move], total: Int) -> Bool {
@@ -121,7 +200,17 @@ spec fn is_dealt(parts: [Move], limits: [Move], total: Int) -> Bool {
 }
 
 spec fn is_within(part: Move, limit: Move) -> Bool {
-  part.seam == limit.seam and part.sides == limit.sides and part.amount <= limit.amount
+  part.seam == limit.seam and part.sides == limit.sides and 0 <= part.amount <= limit.amount
+}
+
+proof fn stays_within(parts: [Move], limits: [Move]) {
+  require parts.size == limits.size and every i, part in parts { is_within(part, limits[i]) }
+  claim parts.sum(part => part.amount) <= limits.sum(limit => limit.amount)
+  claim every place: Place { asked_of(parts, place) <= asked_of(limits, place) }
+
+  if parts.size > 0 {
+    stays_within(parts[..parts.size - 1], limits[..parts.size - 1])
+  }
 }
 
 // An entry's moves once an offer has been taken.

@@ -23,6 +23,7 @@ test "a neighbor offers only what other entries have left on its poorer side" {
 
 expect offered(["ss l o 3q", "ss l o q"]) == ["fs l o 1/4"]
 expect offered(["ss o 2"]) == [] and offered(["cu o 2"]) == []
+expect offered(["sh l o 5/8"]) == []
 
 test "a share is offered whenever the girth has the cloth, and taking it ends the shortage" {
   (seam, amount) = (each(Seam.all), each(1..=32))
