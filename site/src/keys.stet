@@ -3,6 +3,7 @@ import widgets/shortcuts
 import ./desk
 import ./entry { Reading }
 import ./mirror
+import ./sharing
 import ./shop
 import ./shorthand
 import ./typing
@@ -115,11 +116,11 @@ fn mirror_entry(at: Int) {
 }
 
 fn accept(at: Int) {
-  reading = desk.entries[at].now
-  if reading is :unread(words) { return revise(at, :note(words)) }
-  short = desk.short else return desk.say("No. {at + 1} has nothing to settle.")
-  offer = desk.offers.get(desk.offer_index) else return desk.say("No. {at + 1} can’t be shared.")
-  revise(at, :alteration(offer.applied_to(reading.moves(), short)))
+  if desk.entries[at].now is :unread(words) { return revise(at, :note(words)) }
+  if desk.short is none { return desk.say("No. {at + 1} has nothing to settle.") }
+  choice = desk.offer_index
+  is_shared = shop.change_ledger(ledger => sharing.take_offer(edit ledger, at, choice))
+  if is_shared { desk.report(at) } else { desk.say("No. {at + 1} can’t be shared.") }
 }
 
 fn revise(at: Int, reading: Reading) {

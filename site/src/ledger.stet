@@ -121,6 +121,10 @@ pub fn Ledger.revise(edit self, at: Int, take reading: Reading) {
   claim @current.entries[at].now == reading
   claim @current.entries[at] == revised((old self).current.entries[at], reading)
   claim differs_only_at(old self, self, at)
+  claim every place: Place {
+    cloth_left(self, place) + reading.used_at(place)
+      == cloth_left(old self, place) + (old self).current.entries[at].now.used_at(place)
+  }
 
   @current.entries[at].revise(reading)
 }
@@ -139,7 +143,7 @@ pub fn Ledger.undo(edit self, at: Int) {
   @current.entries[at].undo()
 }
 
-spec fn differs_only_at(was: Ledger, now: Ledger, at: Int) -> Bool {
+pub spec fn differs_only_at(was: Ledger, now: Ledger, at: Int) -> Bool {
   identical(now.cut, was.cut)
     and identical(now.past, was.past)
     and now.current.entries.size == was.current.entries.size

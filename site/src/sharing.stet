@@ -1,8 +1,8 @@
 // Ways to share an amount among neighboring seams, when its own seam has too little cloth.
-import ./ledger { Ledger, cloth_left }
+import ./ledger { Ledger, cloth_left, differs_only_at }
 import ./moves { Move, Sides }
-import ./seams { Place, Seam, Side }
-import ./shortage { Shortage }
+import ./seams { Girth, Place, Seam, Side }
+import ./shortage { Shortage, move_shortfall, shortfall }
 
 // The moves that would take the place of the one that's short.
 pub data Offer { parts: List<Move> }
@@ -213,7 +213,79 @@ proof fn stays_within(parts: [Move], limits: [Move]) {
   }
 }
 
+// Takes one of the offers for an entry's first short move. Returns false if there's no such offer.
+pub fn take_offer(edit ledger: Ledger, at: Int, choice: Int) -> Bool {
+  require 0 <= at < ledger.current.entries.size
+  spec was = old ledger
+  claim result == (shortage.find(was, at) is some(short) and 0 <= choice < offers(was, short).size)
+  claim if result { differs_only_at(was, ledger, at) } else { identical(ledger, was) }
+
+  // The customer has the same room as before, in each girth and on each side.
+  claim every girth: Girth {
+    every side: Side {
+      room_from(ledger.current.entries[at].now.moves(), girth, side)
+        == room_from(was.current.entries[at].now.moves(), girth, side)
+    }
+  }
+
+  // No seam is made short, or any shorter than it was.
+  claim every place: Place { cloth_left(ledger, place) >= min(0, cloth_left(was, place)) }
+
+  // The entry no longer lacks what that move did. It may have another move that's short.
+  claim if result and shortage.find(was, at) is some(short) {
+    every side: Side { is_relieved(was, ledger, at, short.move, side) }
+  }
+
+  short = shortage.find(ledger, at) else return false
+  offered = offers(ledger, short)
+  offer = offered.get(choice) else return false
+  shared = offer.applied_to(ledger.current.entries[at].now.moves(), short)
+  ledger.revise(at, :alteration(shared))
+  prove every place: Place {
+    cloth_left(ledger, place)
+      == cloth_left(was, place) + short.move.used_at(place) - asked_of(offer.parts, place)
+  }
+
+  prove every girth: Girth {
+    every side: Side {
+      room_from(offer.parts, girth, side) == short.move.gain(girth, side)
+    }
+  }
+
+  prove identical(ledger.current.entries[at + 1..], was.current.entries[at + 1..])
+  true
+}
+
+spec fn room_from(listed: [Move], girth: Girth, side: Side) -> Int {
+  listed.sum(move => move.gain(girth, side))
+}
+
+spec fn is_relieved(was: Ledger, now: Ledger, at: Int, move: Move, side: Side) -> Bool {
+  require 0 <= at < was.current.entries.size and at < now.current.entries.size
+
+  place = Place { seam: move.seam, side }
+  shortfall(now, at, place) <= shortfall(was, at, place) - move_shortfall(was, at, move, side)
+}
+
 // An entry's moves once an offer has been taken.
 pub fn Offer.applied_to(self, listed: [Move], short: Shortage) -> List<Move> {
+  require listed.get(short.index) == short.move
+
+  // The short move is replaced where it stands, and the entry's other moves are kept.
+  claim result == listed[..short.index] + @parts + listed[short.index + 1..]
+  claim every place: Place {
+    asked_of(result, place)
+      == asked_of(listed, place) - short.move.used_at(place) + asked_of(@parts, place)
+  }
+
+  claim every girth: Girth {
+    every side: Side {
+      room_from(result, girth, side)
+        == room_from(listed, girth, side)
+          - short.move.gain(girth, side)
+          + room_from(@parts, girth, side)
+    }
+  }
+
   listed[..short.index] + @parts + listed[short.index + 1..]
 }
