@@ -19,7 +19,7 @@ pub view Offers(short: Shortage) {
           keys.run(:accept)
         }
       >
-        <span class="parts">{describe(offer)}</span>
+        <span class="parts">{describe(offer, short)}</span>
         if index == desk.offer_index { <KeyCaps keys={keys.Key.accept.keys}/> }
       </button>
     }
@@ -45,8 +45,13 @@ fn what_next(short: Shortage) -> Text {
   "Even with its neighbors there’s only {inches.show(most)}, so tell the cutter now."
 }
 
-fn describe(offer: Offer) -> Text {
-  offer.parts.map(part => "{inches.show(part.amount)} {part.seam.label.lower_ascii()}").join(" + ")
+fn describe(offer: Offer, short: Shortage) -> Text {
+  parts = offer.parts.map(part => {
+    side = if part.sides == short.move.sides { "" } else { "{part.sides.label} " }
+    "{inches.show(part.amount)} {side}{part.seam.label.lower_ascii()}"
+  })
+
+  parts.join(" + ")
 }
 
 pub view Unread(words: Str) {

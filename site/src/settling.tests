@@ -63,3 +63,13 @@ test "each short move of an entry is shared in turn, starting from its first off
     "Front edge, left: let out ⅛",
   ]
 }
+
+test "when each sleeve has its cloth in a different seam, the share names the sides" {
+  tab = open_fresh()
+  call(tab, ["fa l o q", "ha r o q", "ha o h"])
+  expect tab.texts(css(".offer .parts")) == ["½ left hindarm + ¼ right hindarm + ¼ right forearm"]
+  tab.press(";")
+  expect tab.texts(css(".girths .out")) == ["Sleeve, left +¾", "Sleeve, right +¾"]
+  expect tab.texts(css(".label-forearm .spare")) == ["0", "0"]
+    and tab.count(css(".too-little")) == 0
+}

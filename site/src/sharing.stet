@@ -3,19 +3,36 @@ import ./ledger { Ledger, cloth_left, differs_only_at }
 import ./moves { Move, Sides }
 import ./seams { Girth, Place, Seam, Side }
 import ./shortage { Shortage, move_shortfall, shortfall }
+import ./sums
 
 // The moves that would take the place of the one that's short.
 pub data Offer { parts: List<Move> }
 
-// Each neighbor that could make up the difference alone comes first, and then an even spread.
 pub fn offers(ledger: Ledger, short: Shortage) -> List<Offer> {
-  // The customer gets just the room that the cutter called for, and on the same sides.
-  claim every offer in result { gives_the_same(offer.parts, short.move) }
+  // The customer gets just the room that the cutter called for, on each side.
+  claim every offer in result { gives_the_room(offer.parts, short.move) }
 
   // Sharing never passes the shortage on to a neighbor.
   claim every offer in result { has_cloth(ledger, short, offer.parts) }
 
-  // There's an offer whenever the seam and its neighbors have enough between them.
+  // There's an offer whenever each side's seams have enough between them.
+  claim result.is_empty() == (most_on_poorer_side(ledger, short) < short.move.amount)
+
+  // Left and right are altered alike, unless the cloth doesn't allow it.
+  claim if cloth_for(ledger, short, short.move.sides) >= short.move.amount {
+    every offer in result { gives_the_same(offer.parts, short.move) }
+  }
+
+  alike = on_the_same_sides(ledger, short)
+  proof alike_is_no_easier(ledger, short)
+  if not alike.is_empty() or short.move.sides != :both { return alike }
+  [side_by_side(ledger, short) else return []]
+}
+
+// Each neighbor that could make up the difference alone comes first, and then an even spread.
+fn on_the_same_sides(ledger: Ledger, short: Shortage) -> List<Offer> {
+  claim every offer in result { gives_the_same(offer.parts, short.move) }
+  claim every offer in result { has_cloth(ledger, short, offer.parts) }
   claim result.is_empty() == (cloth_for(ledger, short, short.move.sides) < short.move.amount)
 
   own = Move { ..short.move, amount: short.available() }
@@ -35,7 +52,38 @@ pub fn offers(ledger: Ledger, short: Shortage) -> List<Offer> {
   found
 }
 
+// The left may have its cloth in one seam, and the right in another. A center seam then gives all
+// that it can, and each side makes up the rest from its own.
+fn side_by_side(ledger: Ledger, short: Shortage) -> Offer? {
+  require short.move.sides == :both
+  claim (result is none) == (most_on_poorer_side(ledger, short) < short.move.amount)
+  claim if result is some(offer) { gives_the_room(offer.parts, short.move) }
+  claim if result is some(offer) { has_cloth(ledger, short, offer.parts) }
+
+  centers = center_limits(ledger, short)
+  rest = max(0, short.move.amount - centers.sum(limit => limit.amount))
+  middle = try deal(short.move.amount - rest, centers)
+  left = try deal(rest, limits_for(ledger, short, :left))
+  right = try deal(rest, limits_for(ledger, short, :right))
+  prove every side: Side { given_on(middle, side) == short.move.amount - rest }
+  prove given_on(left, :left) == rest and given_on(left, :right) == 0
+  prove given_on(right, :right) == rest and given_on(right, :left) == 0
+  Offer { parts: middle + left + right }
+}
+
 // Every part lets out, in the seam that was called or in another of the same girth.
+spec fn gives_the_room(parts: [Move], called: Move) -> Bool {
+  every part in parts { part.amount > 0 and can_stand_in(part.seam, called.seam) }
+    and every side: Side {
+      given_on(parts, side) == if called.sides.has(side) { called.amount } else { 0 }
+    }
+}
+
+spec fn given_on(parts: [Move], side: Side) -> Int {
+  parts.sum(part => if part.sides.has(side) { part.amount } else { 0 })
+}
+
+// That, with every part on just the sides that were called.
 spec fn gives_the_same(parts: [Move], called: Move) -> Bool {
   parts.sum(part => part.amount) == called.amount and every part in parts {
     part.amount > 0 and part.sides == called.sides and can_stand_in(part.seam, called.seam)
@@ -59,7 +107,7 @@ spec fn can_give(ledger: Ledger, short: Shortage, place: Place) -> Int {
     return 0
   }
 
-  if place.seam == short.move.seam { return short.move.amount - short.lacking }
+  if place.seam == short.move.seam { return short.move.amount - short.lacking_on(place.side) }
   max(0, min(Int(short.move.amount), cloth_left(ledger, place)))
 }
 
@@ -79,11 +127,89 @@ spec fn cloth_for(ledger: Ledger, short: Shortage, sides: Sides) -> Int {
   Seam.all.sum(seam => can_move(ledger, short, seam, sides))
 }
 
+spec fn cloth_in_center(ledger: Ledger, short: Shortage) -> Int {
+  Seam.all.sum(seam => if seam.is_center() { can_move(ledger, short, seam, :both) } else { 0 })
+}
+
+spec fn most_on_poorer_side(ledger: Ledger, short: Shortage) -> Int {
+  if short.move.sides != :both { return cloth_for(ledger, short, short.move.sides) }
+  cloth_in_center(ledger, short)
+    + min(cloth_for(ledger, short, :left), cloth_for(ledger, short, :right))
+}
+
+// That figure isn't too low. If it's under the amount, no list of moves at all would be a share.
+pub proof fn no_share_is_missed(ledger: Ledger, short: Shortage, parts: [Move]) {
+  require gives_the_room(parts, short.move) and has_cloth(ledger, short, parts)
+  claim most_on_poorer_side(ledger, short) >= short.move.amount
+
+  if short.move.sides.has(:left) { side_has_enough(ledger, short, parts, :left, :left) }
+  if short.move.sides.has(:right) { side_has_enough(ledger, short, parts, :right, :right) }
+  prove short.move.sides == :both or cloth_in_center(ledger, short) == 0
+}
+
+proof fn side_has_enough(ledger: Ledger, short: Shortage, parts: [Move], side: Side, alone: Sides) {
+  require has_cloth(ledger, short, parts) and alone != :both and alone.has(side)
+  claim given_on(parts, side) <= cloth_in_center(ledger, short) + cloth_for(ledger, short, alone)
+
+  given_by_seams(parts, side)
+  prove every seam: Seam {
+    if seam.is_center() {
+      asked_of(parts, Place { seam, side: :left }) == asked_of(parts, Place { seam, side: :right })
+    }
+  }
+
+  sum_le(
+    Seam.all,
+    seam => asked_of(parts, Place { seam, side }),
+    seam => (if seam.is_center() { can_move(ledger, short, seam, :both) } else { 0 })
+      + can_move(ledger, short, seam, alone),
+  )
+}
+
+proof fn given_by_seams(parts: [Move], side: Side) {
+  claim given_on(parts, side) == Seam.all.sum(seam => asked_of(parts, Place { seam, side }))
+
+  last = parts.last() else return
+  rest = parts[..parts.size - 1]
+  given_by_seams(rest, side)
+  prove every place: Place {
+    asked_of(parts, place) == asked_of(rest, place) + last.used_at(place)
+  }
+
+  sums.differ_at(
+    last.seam,
+    seam => asked_of(parts, Place { seam, side }),
+    seam => asked_of(rest, Place { seam, side }),
+  )
+}
+
+proof fn alike_is_no_easier(ledger: Ledger, short: Shortage) {
+  claim cloth_for(ledger, short, short.move.sides) <= most_on_poorer_side(ledger, short)
+}
+
 // The most that the seam and its neighbors could give between them.
 pub fn most_between_them(ledger: Ledger, short: Shortage) -> Int {
-  claim result == cloth_for(ledger, short, short.move.sides)
+  claim result == most_on_poorer_side(ledger, short)
 
-  limits_for(ledger, short, short.move.sides).sum(limit => limit.amount)
+  left = limits_for(ledger, short, :left).sum(limit => limit.amount)
+  right = limits_for(ledger, short, :right).sum(limit => limit.amount)
+  match short.move.sides {
+    :left => left
+    :right => right
+    :both => center_limits(ledger, short).sum(limit => limit.amount) + min(left, right)
+  }
+}
+
+fn center_limits(ledger: Ledger, short: Shortage) -> List<Move> {
+  claim every limit in result { is_limit(ledger, short, :both, limit) }
+  claim every place: Place {
+    asked_of(result, place)
+      == if place.seam.is_center() { can_move(ledger, short, place.seam, :both) } else { 0 }
+  }
+
+  claim result.sum(limit => limit.amount) == cloth_in_center(ledger, short)
+
+  limits_for(ledger, short, :both).filter(limit => limit.seam.is_center())
 }
 
 // The most that each seam could take of a short move on these sides. Its own seam comes first, and
@@ -96,6 +222,8 @@ fn limits_for(ledger: Ledger, short: Shortage, sides: Sides) -> List<Move> {
   }
 
   claim result.sum(limit => limit.amount) == cloth_for(ledger, short, sides)
+  claim result.sum(limit => if limit.seam.is_center() { limit.amount } else { 0 })
+    == Seam.all.sum(seam => if seam.is_center() { can_move(ledger, short, seam, sides) } else { 0 })
 
   var limits = List<Move>()
   for at, seam in Seam.all {
@@ -111,13 +239,27 @@ fn limits_for(ledger: Ledger, short: Shortage, sides: Sides) -> List<Move> {
 
     invariant limits.sum(limit => limit.amount)
       == Seam.all[..at].sum(done => can_move(ledger, short, done, sides))
+    invariant limits.sum(limit => if limit.seam.is_center() { limit.amount } else { 0 })
+      == Seam.all[..at].sum(done => if done.is_center() {
+        can_move(ledger, short, done, sides)
+      } else {
+        0
+      })
 
     prove Int(seam) == at
     amount = room(ledger, short, seam, sides)
     if amount > 0 { limits.push(Move { seam, sides, amount }) }
   }
 
-  limits.sorted_by(limit => (Int(limit.seam) - Int(short.move.seam)).abs())
+  spec unsorted = limits
+  limits.sort_by(limit => (Int(limit.seam) - Int(short.move.seam)).abs())
+  proof permutation_sum(limits, unsorted, limit => if limit.seam.is_center() {
+    Int(limit.amount)
+  } else {
+    0
+  })
+
+  limits
 }
 
 spec fn is_limit(ledger: Ledger, short: Shortage, sides: Sides, limit: Move) -> Bool {
@@ -144,7 +286,7 @@ fn room_at(ledger: Ledger, short: Shortage, place: Place) -> Int {
   claim result == can_give(ledger, short, place)
 
   if not short.move.sides.has(place.side) { return 0 }
-  if place.seam == short.move.seam { return short.available() }
+  if place.seam == short.move.seam { return short.move.amount - short.lacking_on(place.side) }
   if not short.move.seam.neighbors().has(place.seam) { return 0 }
   ledger.spare(place).clamp(0, short.move.amount)
 }
@@ -239,17 +381,13 @@ pub fn take_offer(edit ledger: Ledger, at: Int, choice: Int) -> Bool {
   short = shortage.find(ledger, at) else return false
   offered = offers(ledger, short)
   offer = offered.get(choice) else return false
+  prove gives_the_room(offer.parts, short.move) and has_cloth(ledger, short, offer.parts)
+  proof gains_the_same(offer.parts, short.move)
   shared = offer.applied_to(ledger.current.entries[at].now.moves(), short)
   ledger.revise(at, :alteration(shared))
   prove every place: Place {
     cloth_left(ledger, place)
       == cloth_left(was, place) + short.move.used_at(place) - asked_of(offer.parts, place)
-  }
-
-  prove every girth: Girth {
-    every side: Side {
-      room_from(offer.parts, girth, side) == short.move.gain(girth, side)
-    }
   }
 
   prove identical(ledger.current.entries[at + 1..], was.current.entries[at + 1..])
@@ -258,6 +396,16 @@ pub fn take_offer(edit ledger: Ledger, at: Int, choice: Int) -> Bool {
 
 spec fn room_from(listed: [Move], girth: Girth, side: Side) -> Int {
   listed.sum(move => move.gain(girth, side))
+}
+
+proof fn gains_the_same(parts: [Move], called: Move) {
+  require gives_the_room(parts, called)
+  claim every girth: Girth {
+    every side: Side { room_from(parts, girth, side) == called.gain(girth, side) }
+  } by {
+    prove every part in parts { part.seam.girth == called.seam.girth }
+    cases called.seam.girth == girth
+  }
 }
 
 spec fn is_relieved(was: Ledger, now: Ledger, at: Int, move: Move, side: Side) -> Bool {
@@ -272,7 +420,9 @@ pub fn Offer.applied_to(self, listed: [Move], short: Shortage) -> List<Move> {
   require listed.get(short.index) == short.move
 
   // The short move is replaced where it stands, and the entry's other moves are kept.
-  claim result == listed[..short.index] + @parts + listed[short.index + 1..]
+  claim result.size == listed.size - 1 + @parts.size
+  claim result[..short.index] == listed[..short.index]
+  claim result[short.index + @parts.size..] == listed[short.index + 1..]
   claim every place: Place {
     asked_of(result, place)
       == asked_of(listed, place) - short.move.used_at(place) + asked_of(@parts, place)

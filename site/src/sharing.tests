@@ -1,4 +1,5 @@
 import ./helpers { ledger_of }
+import ./inches { Length }
 import ./shorthand
 
 // The offers for the last line. The side seam has 3/4, the center back 1/2 and the front seam 3/8.
@@ -25,6 +26,13 @@ expect offered(["ss l o 3q", "ss l o q"]) == ["fs l o 1/4"]
 expect offered(["ss o 2"]) == [] and offered(["cu o 2"]) == []
 expect offered(["sh l o 5/8"]) == []
 
+test "left and right are shared differently if that's the only way" {
+  expect offered(["ss l o 3q", "fs r o 3e", "cb o 3q"]) == ["cb o 1/2, fs l o 1/4, ss r o 1/4"]
+  expect offered(["cb o 3e", "fs l o 3e", "ss r o 3q", "ss o h"])
+    == ["cb o 1/8, ss l o 3/8, fs r o 3/8"]
+  expect offered(["cb o 3e", "fs l o 3e", "ss r o 3q", "ss o 9/16"]) == []
+}
+
 test "a share is offered whenever the girth has the cloth, and taking it ends the shortage" {
   (seam, amount) = (each(Seam.all), each(1..=32))
   girth = seam.girth else return
@@ -38,5 +46,41 @@ test "a share is offered whenever the girth has the cloth, and taking it ends th
     shared.revise(0, :alteration(offer.applied_to([called], short)))
     expect shortage.unsettled(shared) == []
     expect moves.gain_around(shared.current.moves(), girth) == 2 * amount
+  }
+}
+
+// Sixteenths as cut: the center back, and then the side and front seams of the left and the right.
+fn waist_cut_with(center: Length, left: (Length, Length), right: (Length, Length)) -> Ledger {
+  var ledger = Ledger()
+  for (side, (at_side, at_front)) in [(Side.left, left), (Side.right, right)] {
+    ledger.set_cut(Place { seam: :center_back, side }, center)
+    ledger.set_cut(Place { seam: :side_seam, side }, at_side)
+    ledger.set_cut(Place { seam: :front_seam, side }, at_front)
+  }
+
+  ledger
+}
+
+test "however a waist's left and right differ, it's shared if each side has the cloth" {
+  center: Length = each(0, 1)
+  left: (Length, Length) = (each(0, 1, 3), each(0, 2))
+  right: (Length, Length) = (each(0, 1, 3), each(0, 2))
+  (on_left, on_right) = (left.0 + left.1, right.0 + right.1)
+  on_both = center + min(on_left, on_right)
+  for (place, cloth) in [("ss l", on_left), ("fs r", on_right), ("ss", on_both), ("cb", on_both)] {
+    for amount in 1..=7 {
+      var ledger = waist_cut_with(center, left, right)
+      at = ledger.take_down("{place} o {amount}/16", none)
+      short = shortage.find(ledger, at) else continue
+      expect offers(ledger, short).is_empty() == (amount > cloth)
+      if amount > cloth { expect most_between_them(ledger, short) == cloth }
+      for choice in 0..offers(ledger, short).size {
+        var shared = copy ledger
+        expect take_offer(edit shared, at, choice)
+        expect shortage.unsettled(shared) == []
+        expect Side.all.map(side => moves.gain(shared.current.moves(), :coat_waist, side))
+          == [if place == "fs r" { 0 } else { amount }, if place == "ss l" { 0 } else { amount }]
+      }
+    }
   }
 }

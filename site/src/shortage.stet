@@ -34,8 +34,12 @@ pub spec fn shortfall(ledger: Ledger, at: Int, place: Place) -> Int {
 spec fn wanted(entry: Entry, place: Place) -> Int { max(0, entry.now.used_at(place)) }
 
 // `index` is the move's position in its entry, and `side` is the side that lacks the most.
-pub data Shortage { index: Int, move: Move, side: Side, lacking: Amount }
-  where 0 < lacking <= move.amount
+pub data Shortage { index: Int, move: Move, side: Side, lacking: Amount, lacking_opposite: Amount }
+  where 0 < lacking <= move.amount and 0 <= lacking_opposite <= lacking
+
+pub fn Shortage.lacking_on(self, side: Side) -> Int {
+  if side == @side { @lacking } else { @lacking_opposite }
+}
 
 // The first move of an entry that there's too little cloth for.
 pub fn find(ledger: Ledger, at: Int) -> Shortage? {
@@ -43,13 +47,11 @@ pub fn find(ledger: Ledger, at: Int) -> Shortage? {
   spec listed = ledger.current.entries[at].now.moves()
   claim (result is none) == has_its_cloth(ledger, at)
 
-  // It names a move of this entry, with what that lacks on its poorer side.
+  // It names a move of this entry, with what that lacks on each side.
   claim if result is some(short) {
-    listed.get(short.index) == short.move
-      and short.lacking == move_shortfall(ledger, at, short.move, short.side)
-      and every side: Side {
-        move_shortfall(ledger, at, short.move, side) <= short.lacking
-      }
+    listed.get(short.index) == short.move and every side: Side {
+      short.lacking_on(side) == move_shortfall(ledger, at, short.move, side)
+    }
   }
 
   // The cutter is never told that more is missing than really is.
@@ -64,10 +66,12 @@ pub fn find(ledger: Ledger, at: Int) -> Shortage? {
 
     (left, right) = (lacking_on(ledger, at, move, :left), lacking_on(ledger, at, move, :right))
     if right > left {
-      return Shortage { index, move, side: :right, lacking: right }
+      return Shortage { index, move, side: :right, lacking: right, lacking_opposite: left }
     }
 
-    if left > 0 { return Shortage { index, move, side: :left, lacking: left } }
+    if left > 0 {
+      return Shortage { index, move, side: :left, lacking: left, lacking_opposite: right }
+    }
   }
 
   none
