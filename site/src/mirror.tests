@@ -3,6 +3,17 @@ import ./helpers { ledger_of }
 expect of(ledger_of(["ssloq, cboe, shrie"]).current, 0) == :line("ss r o 1/4, sh l i 1/8")
 expect of(ledger_of([each("ss o q", "cb o q", "hm")]).current, 0) == :has_no_side
 
+test "a girth that an entry already alters on each side isn't doubled" {
+  line = each(
+    "ss l o q, ss r o q",
+    "ha l o h, ha r o q, fa r o q",
+    "ss l o q, fs r o q",
+    "cu l i h, cu r i q",
+  )
+  expect of(ledger_of([line]).current, 0) == :has_no_side
+  expect of(ledger_of(["{line}, sh r i e"]).current, 0) == :line("sh l i 1/8")
+}
+
 test "neither of a pair can be mirrored again until the other is undone" {
   var suit = ledger_of(["ssloq"])
   _ = suit.take_down("ssroq", none, mirrors: 0)
