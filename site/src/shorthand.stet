@@ -32,8 +32,17 @@ pub fn read(line: Str) -> Reading {
   claim result is not :struck
   claim if result is :unread(words) { words == line }
 
+  // A note keeps all that follows its first word, but for the blanks at each end.
+  claim (result is :note(_)) == is_note(line)
+  claim if result is :note(words) { words == line.trim().bytes[5..].trim() }
+
   if note_in(line) is some(words) { return :note(words) }
   :alteration(read_moves(line) catch _ { return :unread(line) })
+}
+
+spec fn is_note(line: Str) -> Bool {
+  start = line.trim().lower_ascii()
+  start.starts_with("note ") or start.starts_with("note: ")
 }
 
 // Why a line isn't an alteration, if it isn't.

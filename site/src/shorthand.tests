@@ -43,6 +43,7 @@ test "a line with anything doubtful in it is kept whole, and isn't half obeyed" 
 }
 
 expect read("Note  Drop the right shoulder ") == :note("Drop the right shoulder")
+expect read("NOTE: press it, ss l o 1/4  later") == :note("press it, ss l o 1/4  later")
 expect stumble_in("zz") == :no_seam and stumble_in("ssloq") is none
 expect stumble_in("ss r o") == :no_amount(:side_seam, :right)
 expect stumble_in("cb l") == :one_sided_center(:center_back)
