@@ -5,6 +5,8 @@ import ./inches
 import ./moves { Move, Sides }
 import ./seams { Seam }
 
+part proofs/shorthand
+
 // How far a phrase could be read.
 pub type Stumble =
   | no_seam
@@ -36,6 +38,15 @@ pub fn read(line: Str) -> Reading {
   claim (result is :note(_)) == is_note(line)
   claim if result is :note(words) { words == line.trim().bytes[5..].trim() }
 
+  // Any moves that are written out in the shorthand are read as just those moves.
+  claim every listed: List<Move> {
+    if can_be_called(listed) and spells(line, listed) and not is_note(line) {
+      result == :alteration(listed)
+    }
+  }
+
+  claim if result is :alteration(listed) { can_be_called(listed) }
+
   if note_in(line) is some(words) { return :note(words) }
   :alteration(read_moves(line) catch _ { return :unread(line) })
 }
@@ -57,17 +68,38 @@ fn note_in(line: Str) -> Str? {
 }
 
 fn read_moves(line: Str) -> List<Move> {
+  claim every listed: List<Move> {
+    if can_be_called(listed) and spells(line, listed) { succeeds and result == listed }
+  }
+
+  claim if succeeds { can_be_called(result) }
+
   var found = List<Move>()
-  for phrase in line.lower_ascii().split(',') { found.push(read_move(phrase)) }
+  for phrase in line.lower_ascii().split(',') {
+    invariant found.size <= line.lower_ascii().parts(',').size
+      and _rest.remaining() == line.lower_ascii().parts(',')[found.size..]
+    invariant every listed: List<Move> {
+      if can_be_called(listed) and spells(line, listed) { found == listed[..found.size] }
+    }
+
+    found.push(read_move(phrase))
+  }
+
   found
 }
 
 fn read_move(phrase: Str) -> Move {
+  claim every move: Move {
+    if move.amount != 0 and phrase.trim() == spelled_move(move) { succeeds and result == move }
+  }
+
+  claim if succeeds { result.amount != 0 }
+
   var rest = phrase.trim()
 
   // A cutter says "left side seam" as readily as "side seam, left".
-  leading_side = eat(edit rest, side_words)
-  seam = eat(edit rest, seam_names) else fail Stumble.no_seam
+  leading_side = eat_side_word(edit rest)
+  seam = eat_seam(edit rest) else fail Stumble.no_seam
   sides = leading_side else eat_side(edit rest) else Sides.both
   if seam.is_center() and sides != :both { fail Stumble.one_sided_center(seam) }
   sign = eat_direction(edit rest, seam) else fail Stumble.no_direction(seam, sides)
@@ -76,13 +108,43 @@ fn read_move(phrase: Str) -> Move {
   Move { seam, sides, amount: sign * length }
 }
 
+fn eat_side_word(edit rest: Str) -> Sides? {
+  claim every move: Move {
+    if old rest == spelled_move(move) { result is none and rest == old rest }
+  }
+
+  eat(edit rest, side_words)
+}
+
+fn eat_seam(edit rest: Str) -> Seam? {
+  claim every move: Move {
+    if old rest == spelled_move(move) { result == move.seam and rest == from_side(move) }
+  } by {
+    only_its_code_fits(old rest, move.seam)
+  }
+
+  eat(edit rest, seam_names)
+}
+
 fn eat_side(edit rest: Str) -> Sides? {
+  claim every move: Move {
+    if old rest == from_side(move) {
+      (result else Sides.both) == move.sides and rest == from_direction(move)
+    }
+  }
+
   // The "l" of "let out" isn't the left.
   if rest.starts_with("let ") { return none }
   eat(edit rest, side_words) else eat(edit rest, side_letters)
 }
 
 fn eat_direction(edit rest: Str, seam: Seam) -> Int? {
+  claim every move: Move {
+    if old rest == from_direction(move) {
+      result == (if move.amount > 0 { 1 } else { -1 }) and rest == inches.spelled(move.amount.abs())
+    }
+  }
+
   if seam.is_hem() and eat(edit rest, hem_directions) is some(sign) { return sign }
   eat(edit rest, directions)
 }
@@ -96,15 +158,35 @@ fn eat<T: Copy>(edit rest: Str, words: [(Text, T)]) -> T? {
 
 // Writes a reading as a line that reads back the same.
 pub fn spell(reading: Reading) -> Text {
+  claim if reading is :alteration(listed) and can_be_called(listed) { read(result) == reading }
+  claim if reading is :note(words) and not words.trim().is_empty() {
+    read(result) is :note(again) and again == words.trim()
+  }
+
+  claim if reading is :unread(words) { result == words }
+
   match reading {
-    :alteration(listed) => listed.map(spell_move).join(", ")
+    :alteration(listed) => spell_moves(listed)
     :note(words) => "note {words}"
     :unread(words) => words
     :struck => ""
   }
 }
 
+// Correcting an entry, and pressing Enter on what comes up, leaves its meaning as it was.
+pub proof fn respelling_changes_nothing(line: Str) { claim read(spell(read(line))) == read(line) }
+
+fn spell_moves(listed: [Move]) -> Text {
+  claim if not listed.is_empty() { spells(result, listed) and not is_note(result) }
+
+  phrases = listed.map(spell_move)
+  proof joined_phrases_spell(phrases, listed)
+  phrases.join(", ")
+}
+
 fn spell_move(move: Move) -> Text {
+  claim result == spelled_move(move)
+
   direction = if move.amount > 0 { "o" } else { "i" }
   "{spell_place(move.seam, move.sides)} {direction} {inches.spell(move.amount.abs())}"
 }
@@ -124,4 +206,29 @@ pub fn Stumble.explain(self) -> Text {
     :no_amount(seam, _) => "{seam.label}, but by how much? It takes from 1/16 to 4 inches."
     :one_sided_center(seam) => "{seam.label} is on the center, so it has no left or right."
   }
+}
+
+pub spec fn can_be_called(listed: [Move]) -> Bool {
+  not listed.is_empty() and every move in listed { move.amount != 0 }
+}
+
+spec fn spells(line: [u8], listed: [Move]) -> Bool {
+  phrases = line.lower_ascii().parts(',')
+  phrases.size == listed.size
+    and every i, move in listed { phrases[i].trim() == spelled_move(move) }
+}
+
+spec fn spelled_move(move: Move) -> [u8] { move.seam.code.bytes + " " + from_side(move) }
+
+// These two are the end of that, from the side on and from the direction on.
+spec fn from_side(move: Move) -> [u8] {
+  match move.sides {
+    :left => "l ".bytes + from_direction(move)
+    :right => "r ".bytes + from_direction(move)
+    :both => from_direction(move)
+  }
+}
+
+spec fn from_direction(move: Move) -> [u8] {
+  (if move.amount > 0 { "o " } else { "i " }).bytes + inches.spelled(move.amount.abs())
 }
