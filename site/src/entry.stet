@@ -34,7 +34,7 @@ Reading is Json
 pub Entry is Json
 
 pub fn Entry.new(called: Str, take reading: Reading, mirrors: Int? = none) -> Entry {
-  claim result.called == called and result.now == reading
+  claim result.called == called and result.now == reading and result.mirrors == mirrors
 
   Entry { called, now: reading, mirrors, earlier: [:struck] }
 }

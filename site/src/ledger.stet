@@ -108,6 +108,7 @@ pub fn Ledger.set_cut(edit self, place: Place, length: Length) {
 pub fn Ledger.take_down(edit self, line: Str, today: time.Date?, mirrors: Int? = none) -> Int {
   claim @current.entries.size == result + 1 and @current.entries[result].called == line
   claim @current.entries[result].now == shorthand.read(line)
+  claim @current.entries[result].mirrors == mirrors
   claim identical(@current.entries[..result], old @current.entries[..])
   claim identical(self, Ledger { ..old self, current: @current })
 

@@ -6,6 +6,26 @@ import ./shorthand
 pub type Mirror = line(Text) | has_no_side | has_twin(at: Int)
 
 pub fn of(fitting: Fitting, at: Int) -> Mirror {
+  require 0 <= at < fitting.entries.size
+  spec called = fitting.entries[at].now.moves()
+  spec has_one_side = any move in called { not is_on_both_sides(move, called) }
+  spec is_paired = any other in 0..fitting.entries.size { is_twin(fitting, at, other) }
+  claim (result is :line(_)) == (has_one_side and not is_paired)
+
+  // The line is read as the entry's one-sided moves, with left and right swapped.
+  claim if result is :line(line) and shorthand.can_be_called(called) {
+    shorthand.read(line) is :alteration(swapped)
+      and swapped
+        == called.filter(move => not is_on_both_sides(move, called)).map(move => move.mirrored())
+  }
+
+  // It never repeats one of the entry's own moves, on the same seam and sides.
+  claim if result is :line(line) and shorthand.can_be_called(called) {
+    every again in shorthand.read(line).moves() {
+      every move in called { again.seam != move.seam or again.sides != move.sides }
+    }
+  }
+
   // Whatever is on both sides already would be doubled.
   listed = fitting.entries[at].now.moves()
   one_sided = listed.filter(move => not is_on_both_sides(move, listed))
@@ -16,6 +36,11 @@ pub fn of(fitting: Fitting, at: Int) -> Mirror {
 
 // An entry may do the two sides of a girth by separate moves, as a share can.
 fn is_on_both_sides(move: Move, listed: [Move]) -> Bool {
+  claim if move.sides != :both
+      and every other in listed { other.sides == move.sides or other.sides == :both } {
+    not result
+  }
+
   move.sides == :both
     or listed.any(
       other => other.sides == move.mirrored().sides
@@ -25,10 +50,23 @@ fn is_on_both_sides(move: Move, listed: [Move]) -> Bool {
 
 // A standing entry that this one mirrors, or is mirrored by.
 pub fn twin(fitting: Fitting, at: Int) -> Int? {
+  require 0 <= at < fitting.entries.size
+  claim if result is some(other) {
+    is_twin(fitting, at, other)
+  } else {
+    every other in 0..fitting.entries.size { not is_twin(fitting, at, other) }
+  }
+
   for other, entry in fitting.entries {
     is_paired = entry.mirrors == at or fitting.entries[at].mirrors == other
     if is_paired and entry.now is :alteration(_) { return other }
   }
 
   none
+}
+
+spec fn is_twin(fitting: Fitting, at: Int, other: Int) -> Bool {
+  (some(first), some(second)) =
+    (fitting.entries.get(at), fitting.entries.get(other)) else return false
+  second.now is :alteration(_) and (second.mirrors == at or first.mirrors == other)
 }
