@@ -1,10 +1,34 @@
 import widgets/dialog
+import ./book { Book }
 import ./desk
 import ./entry_list { EntryList }
+import ./history
 import ./keys
+import ./ledger { Ledger }
 import ./line_bar { LineBar }
 import ./masthead { Masthead }
+import ./shop
 import ./worktable { Worktable }
+
+// These claims hold for every key and click, including any that's added later.
+claim before book.ledger_changed(was, now) { history.is_kept(was, now) }
+
+// A fitting is finished, and a customer removed, only after a yes. Only its button reopens one.
+claim before book.ledger_changed(was, now) {
+  if now.past.size > was.past.size { dialog.confirm returned true }
+}
+
+claim before Book.remove(_, _) { dialog.confirm returned true }
+claim never uses Ledger.reopen_fitting except [masthead.reopen]
+
+// There's no other way to save, which could go around those.
+claim never uses Storage.set except [
+  shop.open,
+  shop.change_ledger,
+  shop.add,
+  shop.rename,
+  shop.remove,
+]
 
 view Page() {
   <div class="room" class.recalling={desk.is_recalling} on.keydown={keys.press_elsewhere(event)}>

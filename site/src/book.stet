@@ -10,15 +10,43 @@ Job is Json
 Book is Json
 
 // Another tab may have removed the job, and then the first one stands in.
-pub fn Book.position_of(self, id: Int) -> Int { @jobs.find_where(job => job.id == id) else 0 }
+pub fn Book.position_of(self, id: Int) -> Int {
+  claim if @jobs.any(job => job.id == id) { @jobs[result].id == id }
+
+  @jobs.find_where(job => job.id == id) else 0
+}
+
+pub fn Book.change_ledger<R: Owned>(edit self, id: Int, change: pure fn(edit Ledger) -> R) -> R {
+  // No other customer's job is touched.
+  claim @jobs.size == old @jobs.size
+  claim every at, job in old @jobs {
+    at == (old self).position_of(id) or identical(@jobs[at], job)
+  }
+
+  edit ledger = @jobs[@position_of(id)].ledger
+  spec was = ledger
+  answer = change(edit ledger)
+  ledger_changed(proof_only(was), proof_only(ledger))
+  answer
+}
+
+// This does nothing, but lets a claim in app.stet see each change to a ledger.
+fn ledger_changed(_was: ProofOnly<Ledger>, _now: ProofOnly<Ledger>) {}
 
 pub fn Book.add(edit self, customer: Str, cloth: Str) -> Int {
+  claim @jobs.size == old @jobs.size + 1 and identical(@jobs[..old @jobs.size], old @jobs[..])
+
   @jobs.push(Job { id: @next_id, customer, cloth, ledger: Ledger() })
   @next_id += 1
   @next_id - 1
 }
 
 pub fn Book.rename(edit self, id: Int, customer: Str, cloth: Str) {
+  claim @jobs.size == old @jobs.size
+  claim every at, job in old @jobs {
+    @jobs[at].id == job.id and identical(@jobs[at].ledger, job.ledger)
+  }
+
   edit job = @jobs[@jobs.find_where(it => it.id == id) else return]
   job.customer = customer
   job.cloth = cloth
@@ -26,6 +54,8 @@ pub fn Book.rename(edit self, id: Int, customer: Str, cloth: Str) {
 
 // The last job stays, so that there's always somewhere for a line to land.
 pub fn Book.remove(edit self, id: Int) {
+  claim identical(@jobs.filter(job => job.id != id), (old @jobs).filter(job => job.id != id))
+
   at = @jobs.find_where(job => job.id == id) else return
   if @jobs.size > 1 { _ = @jobs.remove(at) }
 }

@@ -26,7 +26,8 @@ pub table Key    | keys: Str | label: Str         | help: Str {
   crib           | "?"       | "Help"             | "Open or close this crib"
 }
 
-pub const commands = Key.all.map(id => shortcuts.Command { id, label: id.help, keys: id.keys })
+// As a constant, this stops the claims in app.stet from being proved.
+pub live commands = Key.all.map(id => shortcuts.Command { id, label: id.help, keys: id.keys })
 
 var listener = shortcuts.Listener()
 
@@ -62,7 +63,7 @@ fn typed_in_line(name: Str) -> Bool {
 
 fn ran_command(event: KeyEvent) -> Bool {
   if not typing.is_idle { return false }
-  pressed = @listener.press(event, commands) else return false
+  pressed = @listener.press(event, @commands) else return false
 
   // A key that's held a moment too long mustn't undo a second step.
   if not event.repeat or pressed is :previous | :next { run(pressed) }

@@ -3,6 +3,7 @@
 import json { Json }
 import time
 import ./entry { Entry, Reading, revised, undone }
+import ./history
 import ./inches { Length }
 import ./moves { Move, Sides }
 import ./seams { Place, Seam, Side }
@@ -36,10 +37,9 @@ pub type Ledger {
   pub readonly past: List<Fitting>,
   pub readonly current: Fitting,
 }
-  // No fitting goes to be sewn with a seam let out too far, or with a line that's still unread.
-  claim every method {
-    if @past.size > old @past.size { can_be_sewn(old self) }
-  }
+  // Whatever changes a ledger keeps its history, and only reopening touches a sewn fitting.
+  claim every method { history.is_kept(old self, self) }
+  claim every method except [reopen_fitting] { (old @past).is_prefix_of(@past) }
 
 Fitting is Json
 pub Ledger is Json
@@ -169,16 +169,16 @@ pub fn Ledger.close_fitting(edit self) -> Bool {
   true
 }
 
-spec fn can_be_sewn(ledger: Ledger) -> Bool {
-  shortage.stays_within_cloth(ledger)
-    and every entry in ledger.current.entries { entry.now is not :unread(_) }
-}
-
 pub fn Ledger.can_reopen(self) -> Bool { @current.entries.is_empty() and not @past.is_empty() }
 
 // Takes back the closing of a fitting, so long as the next one hasn't begun.
 pub fn Ledger.reopen_fitting(edit self) {
   claim every place: Place { @spare(place) == (old self).spare(place) }
+  claim if old @current.entries.is_empty() and not old @past.is_empty() {
+    @past + [@current] == old @past
+  } else {
+    identical(self, old self)
+  }
 
   if @can_reopen() { @current = @past.pop() else return }
 }

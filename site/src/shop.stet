@@ -17,7 +17,7 @@ pub live job = @jobs[@saved.value.position_of(@open_id)]
 
 pub fn change_ledger<R: Owned>(change: pure fn(edit Ledger) -> R) -> R {
   id = @job.id
-  @saved.change(it => change(edit it.jobs[it.position_of(id)].ledger))
+  @saved.change(it => it.change_ledger(id, change))
 }
 
 pub fn open(id: Int) {

@@ -1,0 +1,44 @@
+// What any key or click may do to a ledger. These are only for claims, and are never run.
+import ./ledger { Ledger }
+import ./shortage
+
+pub spec fn is_kept(was: Ledger, now: Ledger) -> Bool {
+  keeps_entries(was, now)
+    and changes_one_entry_at_most(was, now)
+    and keeps_what_is_sewn(was, now)
+    and sews_only_what_is_settled(was, now)
+}
+
+// No entry is dropped. Each stays in its fitting, under its number, with its first words.
+spec fn keeps_entries(was: Ledger, now: Ledger) -> Bool {
+  every index, fitting in was.past + [was.current] {
+    every at, entry in fitting.entries { first_words(now, index, at) == entry.called }
+  }
+}
+
+spec fn first_words(ledger: Ledger, fitting: Int, at: Int) -> Text? {
+  (try (try (ledger.past + [ledger.current]).get(fitting)).entries.get(at)).called
+}
+
+spec fn changes_one_entry_at_most(was: Ledger, now: Ledger) -> Bool {
+  if now.past.size != was.past.size { return true }
+  every i, first in was.current.entries {
+    every j, second in was.current.entries {
+      i == j or now.current.entries.get(i) == first or now.current.entries.get(j) == second
+    }
+  }
+}
+
+// A sewn fitting stays as it is. The last may be reopened whole, while the next has no entry.
+spec fn keeps_what_is_sewn(was: Ledger, now: Ledger) -> Bool {
+  was.past.is_prefix_of(now.past)
+    or (was.current.entries.is_empty() and now.past + [now.current] == was.past)
+}
+
+// No fitting goes to be sewn with a seam let out too far, or with a line that's still unread.
+spec fn sews_only_what_is_settled(was: Ledger, now: Ledger) -> Bool {
+  if now.past.size <= was.past.size { return true }
+  now.past == was.past + [was.current]
+    and shortage.stays_within_cloth(was)
+    and every entry in was.current.entries { entry.now is not :unread(_) }
+}
