@@ -3,9 +3,9 @@ import fields
 import extra/data_table { column }
 import ./desk
 import ./inches
-import ./ledger { Ledger }
+import ./ledger { Ledger, cloth_left, let_out }
 import ./moves { Sides }
-import ./seams { Seam }
+import ./seams { Place, Seam }
 import ./shop
 
 data Row {
@@ -30,6 +30,12 @@ fn rows(ledger: Ledger) -> List<Row> {
 }
 
 fn row_for(ledger: Ledger, seam: Seam, sides: Sides) -> Row {
+  // A row adds up, from what was cut to what's spare on its own side.
+  spec own = Place { seam, side: if sides == :right { :right } else { :left } }
+  claim result.cut == ledger.cut_at(own) and result.spare == cloth_left(ledger, own)
+  claim result.now == -let_out(ledger.current, own)
+  claim result.cut + result.earlier + result.now == result.spare
+
   place = sides.places(seam)[0]
   Row {
     garment: seam.garment.label,
@@ -100,5 +106,13 @@ fn set_cut(row: Row, typed: Str) {
     for place in places { ledger.set_cut(place, length) }
   })
 
-  desk.say("{row.name}: cut with {inches.show(length)} spare.")
+  // Nothing else warns of this, unless one of today's entries lets the same seam out.
+  over = places.map(place => -shop.job.ledger.spare_before(place)).max() else 0
+  warning = if over > 0 {
+    " The finished fittings let out {inches.show(over)} more than that."
+  } else {
+    ""
+  }
+
+  desk.say("{row.name}: cut with {inches.show(length)} spare.{warning}")
 }

@@ -1,5 +1,5 @@
 import test_tabs { css, open_tab }
-import ./driving { call, open_fresh, status }
+import ./driving { call, finish_fitting, open_fresh, status }
 
 with test_tabs
 
@@ -31,4 +31,21 @@ test "a figure that can't be read changes nothing, and the page says so" {
   tab.type("Side seam, left, as cut", "lots")
   tab.press("enter")
   expect tab.value("Side seam, left, as cut") == "3/4" and status(tab).starts_with("“lots” isn’t")
+}
+
+test "a cut that's set below what the finished fittings let out is taken, with a warning" {
+  tab = open_fresh()
+  call(tab, ["ss r o 1/2"])
+  finish_fitting(tab)
+  call(tab, ["cboe"])
+  tab.click("Spare cloth")
+  tab.type("Side seam, right, as cut", "1/2")
+  tab.press("enter")
+  expect status(tab) == "Side seam, right: cut with ½ spare."
+  tab.type("Side seam, right, as cut", "3/8")
+  tab.press("enter")
+  expect status(tab)
+    == "Side seam, right: cut with ⅜ spare. The finished fittings let out ⅛ more than that."
+  tab.click("Fitting 1")
+  expect tab.texts(css(".entry .flag")) == ["⅛ short"]
 }
