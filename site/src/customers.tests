@@ -44,6 +44,22 @@ test "opening a customer in one tab doesn't move another" {
   expect tab.texts(css("#customers")) == ["Ms. Vane"] and entries(other) == []
 }
 
+test "a line for a customer that another tab has removed is kept, but alters nobody else's suit" {
+  (tab, other) = (open_tab("/"), open_tab("/"))
+  notice = "The customer that was open has been removed. Choose one to go on."
+  tab.type("Alteration", "ssloq")
+  choose(other, "Remove this customer…")
+  other.click("Remove")
+  tab.press("enter")
+  expect entries(tab) == ["For a removed customer: ssloq"]
+  expect tab.texts(css(".label-side_seam .spare")) == ["¾", "¾"]
+  expect tab.is_visible(notice) and not other.is_visible(notice)
+  tab.click(css("#customers"))
+  tab.click(css("[role=menuitemradio]"))
+  call(tab, ["ssloq"])
+  expect entries(tab)[1] == "Side seam, left: let out ¼" and not tab.is_visible(notice)
+}
+
 test "the menu keeps its own keys while it's open" {
   tab = open_tab("/")
   tab.click(css("#customers"))

@@ -15,6 +15,9 @@ pub live is_unreadable = @saved.is_unreadable
 pub live jobs = @saved.value.jobs
 pub live job = @jobs[@saved.value.position_of(@open_id)]
 
+// The job that was open has been removed, and the first is shown until one is chosen.
+pub live is_standing_in = @job.id != @open_id
+
 pub fn change_ledger<R: Owned>(change: pure fn(edit Ledger) -> R) -> R {
   id = @job.id
   @saved.change(it => it.change_ledger(id, change))

@@ -63,7 +63,10 @@ pub fn enter() {
 
 pub fn take_down(typed: Str, mirrors: Int? = none) {
   today = locale.local_date(Clock.now())
-  desk.report(shop.change_ledger(ledger => ledger.take_down(typed, today, mirrors: mirrors)))
+
+  // What's called for one customer mustn't alter another's suit.
+  words = if shop.is_standing_in { "For a removed customer: {typed}" } else { Text(typed) }
+  desk.report(shop.change_ledger(ledger => ledger.take_down(words, today, mirrors: mirrors)))
 }
 
 fn correct(correction: Correction, typed: Str) {
