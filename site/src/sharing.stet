@@ -5,6 +5,8 @@ import ./seams { Girth, Place, Seam, Side }
 import ./shortage { Shortage, move_shortfall, shortfall }
 import ./sums
 
+part proofs/sharing
+
 // The moves that would take the place of the one that's short.
 pub data Offer { parts: List<Move> }
 
@@ -145,46 +147,6 @@ pub proof fn no_share_is_missed(ledger: Ledger, short: Shortage, parts: [Move]) 
   if short.move.sides.has(:left) { side_has_enough(ledger, short, parts, :left, :left) }
   if short.move.sides.has(:right) { side_has_enough(ledger, short, parts, :right, :right) }
   prove short.move.sides == :both or cloth_in_center(ledger, short) == 0
-}
-
-proof fn side_has_enough(ledger: Ledger, short: Shortage, parts: [Move], side: Side, alone: Sides) {
-  require has_cloth(ledger, short, parts) and alone != :both and alone.has(side)
-  claim given_on(parts, side) <= cloth_in_center(ledger, short) + cloth_for(ledger, short, alone)
-
-  given_by_seams(parts, side)
-  prove every seam: Seam {
-    if seam.is_center() {
-      asked_of(parts, Place { seam, side: :left }) == asked_of(parts, Place { seam, side: :right })
-    }
-  }
-
-  sum_le(
-    Seam.all,
-    seam => asked_of(parts, Place { seam, side }),
-    seam => (if seam.is_center() { can_move(ledger, short, seam, :both) } else { 0 })
-      + can_move(ledger, short, seam, alone),
-  )
-}
-
-proof fn given_by_seams(parts: [Move], side: Side) {
-  claim given_on(parts, side) == Seam.all.sum(seam => asked_of(parts, Place { seam, side }))
-
-  last = parts.last() else return
-  rest = parts[..parts.size - 1]
-  given_by_seams(rest, side)
-  prove every place: Place {
-    asked_of(parts, place) == asked_of(rest, place) + last.used_at(place)
-  }
-
-  sums.differ_at(
-    last.seam,
-    seam => asked_of(parts, Place { seam, side }),
-    seam => asked_of(rest, Place { seam, side }),
-  )
-}
-
-proof fn alike_is_no_easier(ledger: Ledger, short: Shortage) {
-  claim cloth_for(ledger, short, short.move.sides) <= most_on_poorer_side(ledger, short)
 }
 
 // The most that the seam and its neighbors could give between them.
@@ -345,16 +307,6 @@ spec fn is_within(part: Move, limit: Move) -> Bool {
   part.seam == limit.seam and part.sides == limit.sides and 0 <= part.amount <= limit.amount
 }
 
-proof fn stays_within(parts: [Move], limits: [Move]) {
-  require parts.size == limits.size and every i, part in parts { is_within(part, limits[i]) }
-  claim parts.sum(part => part.amount) <= limits.sum(limit => limit.amount)
-  claim every place: Place { asked_of(parts, place) <= asked_of(limits, place) }
-
-  if parts.size > 0 {
-    stays_within(parts[..parts.size - 1], limits[..parts.size - 1])
-  }
-}
-
 // Takes one of the offers for an entry's first short move. Returns false if there's no such offer.
 pub fn take_offer(edit ledger: Ledger, at: Int, choice: Int) -> Bool {
   require 0 <= at < ledger.current.entries.size
@@ -396,16 +348,6 @@ pub fn take_offer(edit ledger: Ledger, at: Int, choice: Int) -> Bool {
 
 spec fn room_from(listed: [Move], girth: Girth, side: Side) -> Int {
   listed.sum(move => move.gain(girth, side))
-}
-
-proof fn gains_the_same(parts: [Move], called: Move) {
-  require gives_the_room(parts, called)
-  claim every girth: Girth {
-    every side: Side { room_from(parts, girth, side) == called.gain(girth, side) }
-  } by {
-    prove every part in parts { part.seam.girth == called.seam.girth }
-    cases called.seam.girth == girth
-  }
 }
 
 spec fn is_relieved(was: Ledger, now: Ledger, at: Int, move: Move, side: Side) -> Bool {

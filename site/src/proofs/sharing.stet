@@ -1,0 +1,62 @@
+// Lemmas for the proofs about offers.
+part of sharing
+
+proof fn side_has_enough(ledger: Ledger, short: Shortage, parts: [Move], side: Side, alone: Sides) {
+  require has_cloth(ledger, short, parts) and alone != :both and alone.has(side)
+  claim given_on(parts, side) <= cloth_in_center(ledger, short) + cloth_for(ledger, short, alone)
+
+  given_by_seams(parts, side)
+  prove every seam: Seam {
+    if seam.is_center() {
+      asked_of(parts, Place { seam, side: :left }) == asked_of(parts, Place { seam, side: :right })
+    }
+  }
+
+  sum_le(
+    Seam.all,
+    seam => asked_of(parts, Place { seam, side }),
+    seam => (if seam.is_center() { can_move(ledger, short, seam, :both) } else { 0 })
+      + can_move(ledger, short, seam, alone),
+  )
+}
+
+proof fn given_by_seams(parts: [Move], side: Side) {
+  claim given_on(parts, side) == Seam.all.sum(seam => asked_of(parts, Place { seam, side }))
+
+  last = parts.last() else return
+  rest = parts[..parts.size - 1]
+  given_by_seams(rest, side)
+  prove every place: Place {
+    asked_of(parts, place) == asked_of(rest, place) + last.used_at(place)
+  }
+
+  sums.differ_at(
+    last.seam,
+    seam => asked_of(parts, Place { seam, side }),
+    seam => asked_of(rest, Place { seam, side }),
+  )
+}
+
+proof fn alike_is_no_easier(ledger: Ledger, short: Shortage) {
+  claim cloth_for(ledger, short, short.move.sides) <= most_on_poorer_side(ledger, short)
+}
+
+proof fn stays_within(parts: [Move], limits: [Move]) {
+  require parts.size == limits.size and every i, part in parts { is_within(part, limits[i]) }
+  claim parts.sum(part => part.amount) <= limits.sum(limit => limit.amount)
+  claim every place: Place { asked_of(parts, place) <= asked_of(limits, place) }
+
+  if parts.size > 0 {
+    stays_within(parts[..parts.size - 1], limits[..parts.size - 1])
+  }
+}
+
+proof fn gains_the_same(parts: [Move], called: Move) {
+  require gives_the_room(parts, called)
+  claim every girth: Girth {
+    every side: Side { room_from(parts, girth, side) == called.gain(girth, side) }
+  } by {
+    prove every part in parts { part.seam.girth == called.seam.girth }
+    cases called.seam.girth == girth
+  }
+}
