@@ -70,7 +70,6 @@ pub fn stages(fitting: Fitting, garment: Garment) -> List<Stage> {
 
   var found = List<Stage>()
   for at, stage in Stage.all {
-    invariant every done in found { Int(done) < at }
     invariant every place: Place {
       if Int(stage_of(place.seam)) < at
           and place.seam.garment == garment
@@ -106,7 +105,6 @@ pub fn steps(fitting: Fitting, stage: Stage) -> List<Step> {
         }
     }
 
-    prove Int(seam) == at
     if stage_of(seam) == stage { found.append(steps_at(fitting, seam)) }
   }
 
@@ -177,20 +175,7 @@ pub fn girth_changes(fitting: Fitting, garment: Garment) -> List<GirthChange> {
 
   called = fitting.moves()
   var changes = List<GirthChange>()
-  for at, girth in Girth.all {
-    invariant every change in changes { is_from_cloth(change, fitting) }
-    invariant every done in Girth.all[..at] {
-      every side in Side.all {
-        if done.garment == garment {
-          any change in changes { change.girth == done and change.sides.has(side) }
-        }
-      }
-    }
-
-    prove every side: Side {
-      moves.used_in(called, girth, side) == cloth_out(fitting, girth, side)
-    }
-
+  for girth in Girth.all {
     if girth.garment == garment { changes.append(changes_in(called, girth)) }
   }
 

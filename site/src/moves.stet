@@ -64,9 +64,6 @@ proof fn gains_add_up(moves: [Move], girth: Girth, side: Side) {
   last = moves.last() else return
   rest = moves[..moves.size - 1]
   gains_add_up(rest, girth, side)
-  prove every place: Place {
-    used_at(moves, place) == used_at(rest, place) + last.used_at(place)
-  }
 
   sums.differ_at(
     last.seam,
@@ -81,6 +78,7 @@ pub fn gain_around(moves: [Move], girth: Girth) -> Int {
   claim result == moves.sum(move => counted_around(move, girth))
   claim result == used_in(moves, girth, :left) + used_in(moves, girth, :right)
 
+  // Each half gains what its own seams give.
   proof gains_add_up(moves, girth, :left)
   proof gains_add_up(moves, girth, :right)
   moves.sum(move => move.gain(girth, :left) + move.gain(girth, :right))

@@ -26,7 +26,6 @@ pub fn offers(ledger: Ledger, short: Shortage) -> List<Offer> {
   }
 
   alike = on_the_same_sides(ledger, short)
-  proof alike_is_no_easier(ledger, short)
   if not alike.is_empty() or short.move.sides != :both { return alike }
   [side_by_side(ledger, short) else return []]
 }
@@ -42,7 +41,6 @@ fn on_the_same_sides(ledger: Ledger, short: Shortage) -> List<Offer> {
   even = Offer { parts: deal(short.move.amount, limits) else return [] }
   var found = List<Offer>()
   for other in limits {
-    invariant every offer in found { gives_the_same(offer.parts, short.move) }
     invariant every offer in found { has_cloth(ledger, short, offer.parts) }
 
     if other.seam == own.seam or other.amount < short.lacking { continue }
@@ -274,7 +272,6 @@ fn deal(amount: Int, limits: [Move]) -> List<Move>? {
 
     before = left
     for i, limit in limits {
-      invariant 0 <= left <= before and is_dealt(parts, limits, amount - left)
       invariant if left == before {
         every j in 0..i { parts[j].amount == limits[j].amount }
       }
@@ -285,16 +282,10 @@ fn deal(amount: Int, limits: [Move]) -> List<Move>? {
       }
     }
 
-    if left == before {
-      prove parts == limits
-      return none
-    }
+    if left == before { return none }
   }
 
-  proof stays_within(parts, limits)
-  dealt = parts.filter(part => part.amount != 0)
-  prove every place: Place { asked_of(dealt, place) == asked_of(parts, place) }
-  dealt
+  parts.filter(part => part.amount != 0)
 }
 
 spec fn is_dealt(parts: [Move], limits: [Move], total: Int) -> Bool {

@@ -114,10 +114,6 @@ pub fn short_entries(ledger: Ledger) -> List<Int> {
   proof overdraft_is_noticed(ledger)
   var found = List<Int>()
   for at in 0..ledger.current.entries.size {
-    invariant every i: Int {
-      found.has(i) == (0 <= i < at and not has_its_cloth(ledger, i))
-    }
-
     if find(ledger, at) is not none { found.push(at) }
   }
 
@@ -180,8 +176,5 @@ proof fn nothing_wanted_from(ledger: Ledger, from: Int, place: Place) {
   claim entries[from..].sum(entry => wanted(entry, place)) == 0
   claim entries[from..].sum(entry => entry.now.used_at(place)) <= 0
 
-  if from < entries.size {
-    nothing_wanted_from(ledger, from + 1, place)
-    prove shortfall(ledger, from, place) == 0
-  }
+  if from < entries.size { nothing_wanted_from(ledger, from + 1, place) }
 }

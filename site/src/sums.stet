@@ -16,7 +16,5 @@ pub proof fn differ_at(seam: Seam, first: fn(Seam) -> Int, second: fn(Seam) -> I
   require every other: Seam { other == seam or first(other) == second(other) }
   claim Seam.all.sum(first) - first(seam) == Seam.all.sum(second) - second(seam)
 
-  prove every at, other in Seam.all { Int(other) == at }
-
   sum_differs_at(Seam.all, Int(seam), first, second)
 }

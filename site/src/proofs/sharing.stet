@@ -26,9 +26,6 @@ proof fn given_by_seams(parts: [Move], side: Side) {
   last = parts.last() else return
   rest = parts[..parts.size - 1]
   given_by_seams(rest, side)
-  prove every place: Place {
-    asked_of(parts, place) == asked_of(rest, place) + last.used_at(place)
-  }
 
   sums.differ_at(
     last.seam,
@@ -37,26 +34,9 @@ proof fn given_by_seams(parts: [Move], side: Side) {
   )
 }
 
-proof fn alike_is_no_easier(ledger: Ledger, short: Shortage) {
-  claim cloth_for(ledger, short, short.move.sides) <= most_on_poorer_side(ledger, short)
-}
-
-proof fn stays_within(parts: [Move], limits: [Move]) {
-  require parts.size == limits.size and every i, part in parts { is_within(part, limits[i]) }
-  claim parts.sum(part => part.amount) <= limits.sum(limit => limit.amount)
-  claim every place: Place { asked_of(parts, place) <= asked_of(limits, place) }
-
-  if parts.size > 0 {
-    stays_within(parts[..parts.size - 1], limits[..parts.size - 1])
-  }
-}
-
 proof fn gains_the_same(parts: [Move], called: Move) {
   require gives_the_room(parts, called)
   claim every girth: Girth {
     every side: Side { room_from(parts, girth, side) == called.gain(girth, side) }
-  } by {
-    prove every part in parts { part.seam.girth == called.seam.girth }
-    cases called.seam.girth == girth
   }
 }

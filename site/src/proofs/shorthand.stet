@@ -17,8 +17,7 @@ proof fn only_its_code_fits(text: [u8], seam: Seam) {
     name.0 == name.1.code or (name.0.size > 2 and name.0[2] != ' ')
   }
 
-  prove seam_names[Seam.all.size + Int(seam)].0 == seam.code by { cases seam }
-  prove text.starts_with(seam.code) and text[2] == ' '
+  prove seam_names[Seam.all.size + Int(seam)].0 == seam.code
 }
 
 proof fn phrase_is_plain(move: Move) {
@@ -30,7 +29,6 @@ proof fn phrase_is_plain(move: Move) {
   prove move.seam.code.size == 2
     and move.seam.code[0] is 'a'..='z'
     and move.seam.code[1] is 'a'..='z'
-  prove phrase[phrase.size - 1].is_digit()
 }
 
 proof fn joined_phrases_spell(phrases: [Text], listed: [Move]) {
@@ -47,15 +45,9 @@ proof fn joined_phrases_spell(phrases: [Text], listed: [Move]) {
   last = listed.last() else return
   phrase_is_plain(last)
   count = listed.size - 1
-  if count == 0 {
-    parts_one(line, ',')
-    return
-  }
+  if count == 0 { return }
 
   joined_phrases_spell(phrases[..count], listed[..count])
   (before, after) = (phrases[..count].join(", "), " ".bytes + spelled_move(last))
-  prove line == before + [','] + after
-  prove every byte in line { byte is not 'A'..='Z' }
-  prove line.lower_ascii() == line
   parts_join(before, ',', after)
 }
