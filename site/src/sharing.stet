@@ -305,6 +305,14 @@ pub fn take_offer(edit ledger: Ledger, at: Int, choice: Int) -> Bool {
   claim result == (shortage.find(was, at) is some(short) and 0 <= choice < offers(was, short).size)
   claim if result { differs_only_at(was, ledger, at) } else { identical(ledger, was) }
 
+  // It's the offer that was chosen.
+  claim if result
+      and shortage.find(was, at) is some(short)
+      and offers(was, short).get(choice) is some(offer) {
+    ledger.current.entries[at].now.moves()
+      == offer.applied_to(was.current.entries[at].now.moves(), short)
+  }
+
   // The customer has the same room as before, in each girth and on each side.
   claim every girth: Girth {
     every side: Side {
