@@ -39,31 +39,41 @@ A new customer starts with the usual inlays. Set what was really cut under **Spa
 
 - **An amount is for each side.** Workrooms differ on this, so check it against yours. Here ¼ on one side seam adds ¼ to the waist, and ¼ on both adds ½. A center seam always moves both halves, so ¼ there adds ½ too. Each sleeve and each leg has a girth of its own.
 - A seam's neighbors are the other seams in the same girth. Hems, shoulders and the neck have none.
-- An entry that's short still lands, and its seam shows a negative figure until it's settled.
+- A share alters left and right alike wherever the cloth allows. Otherwise each side uses its own seams, and the offer names the sides.
+- An entry that's short still lands, and its seam shows a negative figure until it's settled. If several of its moves are short, its flag and its offers are for the first, and the next comes up once that's shared.
+- A mirror leaves out a move that's on both sides, and one whose entry also has a move on just the other side of the same seam or girth.
 - A bare number is inches. Amounts run from 1/16 to 4 inches, in sixteenths. Any other, or a doubtful one such as `11/4`, leaves its line unread.
 - A fitting can't be finished while an entry is short or unread. Once finished, it counts as sewn, and can only be reopened until the next one has an entry.
+- What was cut can be set right at any time, and the finished fittings' figures follow it. If they've let out more than that, the page takes the figure and says so.
+- If another tab removes the open customer, the page says so, and keeps each new line unread in the first customer's fitting until one is chosen.
 - Undoing an entry that was never changed strikes it out. It keeps its number, and `/` brings its words back.
 
 ## The rules that it keeps
 
 | Rule | Proved | Only tested |
 |-|-|-|
-| Spare cloth is what was cut, adjusted by every alteration since. | That sum, for each side of each seam, over all fittings. Finishing or reopening a fitting doesn't change it. | |
-| A change in girth counts both sides. | Around the body, a move on both sides or on a center seam counts twice, and one on a single side once. | Gathering a fitting's moves, and the totals for sleeves and legs. |
-| Typing is never interrupted. | Taking down a line adds one entry with those exact words, and changes no other. An unread line is kept word for word, and nothing done to an entry changes its first words. | What the shorthand means, that reading it never panics, and that keys reach the line after a click elsewhere. |
-| Undo touches only its own entry. | Undoing or correcting leaves every other entry, the past fittings and the cut as they were. Undo puts a changed entry back exactly. | That the key acts on the selected entry. |
-| Too little cloth is warned of. | Where a seam is let out too far, the fitting's last entry to let it out is counted as short there. No entry is counted as short at a seam that has enough. | Turning that count into the warning. |
-| A share gives the same room. | Every offer adds up to the amount called, in the same girth and on the same sides, and asks no neighbor for more than it has. | That there's an offer when the cloth is there, and that taking it ends the shortage. |
-| The bench gets what was called. | A seam's steps add up, on each side, to what the fitting's entries call for. | That the sheet has every such step, in working order. |
-| A mirror swaps left and right. | That, for one move. | Making the entry, and refusing a second one. |
+| Spare cloth is what was cut, adjusted by every alteration since. | That sum, for each side of each seam, over all fittings. Finishing or reopening a fitting doesn't change it. A recalled fitting counts itself and those before it, and nothing later. A row under Spare cloth adds up. | Which fitting a key recalls, and printing a figure as a fraction. |
+| A change in girth counts both sides. | Each girth listed for a fitting has changed by exactly the cloth that left its seams. The body's two sides are added, each sleeve or leg stands alone, and none is left out. | The labels, and the girths in the read-back of a line. |
+| Typing is never interrupted. | Taking down a line adds one entry with those exact words, and changes no other. An unread line is kept word for word. A line that starts with `note` and a space is a note, and keeps all its other words. | That reading a line never panics, and that keys reach the line after a click elsewhere. |
+| The shorthand is understood. | Any moves in the form that the page writes, such as `ss l o 1/4, cb i 1`, read as just those moves. So a line that's spelled out again for Correct reads as it first did. | The other forms, such as `ssloq`, full words and decimals, and that a doubtful line stays unread. |
+| Undo touches only its own entry. | Undoing, correcting or sharing leaves every other entry, the past fittings and the cut as they were. Undo puts a changed entry back exactly. | That the key acts on the selected entry. |
+| Nothing that was called is lost. | No change that a key or a click makes to a ledger drops or renumbers an entry, changes its first words, or alters two entries. A finished fitting's entries change only once it's been reopened, by its button. Other customers' jobs are left alone, and one is removed only after a yes. | That it's the open customer who is changed or removed. |
+| Too little cloth is warned of. | If the current fitting lets a seam out too far, an entry is listed for the warning, and none is if every seam has enough. The shortage falls on the latest entries first, and its figure is never more than the seam lacks. | The warning's words, the one that shows while typing, and the one for a cut that's set too low. |
+| Only a settled fitting is sewn. | A fitting is finished only after a yes, with no unread line and no seam let out too far, going by the cut as it was then. The ledger accepts any that has nothing to settle. | That the button finishes it. |
+| A share gives the same room. | An offer only lets out, in the seam called or its neighbors, and gives each side just the amount called. Its parts together ask no seam for more than it has. There's an offer if any such share exists. Taking one keeps every girth, makes up what that move lacked, and makes no seam short or shorter. | The offers' order and words, and that a spread is even. |
+| The bench gets what was called. | The steps move each side of each seam by what the fitting's entries call for. No stage that moves a seam is left out. Stages and steps follow the table of seams, with a garment's hems last. | The entry numbers beside a step, joining two equal sides, and the notes and queries. |
+| A mirror swaps left and right. | Its line reads as the entry's one-sided moves with their sides swapped, and repeats none of the entry's own. It's refused just when there's no such move, or the entry already has a standing twin. | That the key enters that line. |
 
-No proof covers what's drawn or saved. Page tests read back the figures, lists, callouts and chalk lines, and try reloads, two tabs and full storage. A plate has room for 19 balloons in each quarter. Their amounts crowd from about 12, and the list and the bench sheet still have every entry.
+**Where the proofs stop.** They take the table of seams on trust, and tests say again which girth each seam is in, and in what order they're worked. They cover the calls that return. That an entry's number is in range is checked at run time. The claims about every key and click, which are in app.stet and history.stet, rest on Stet's experimental model of a page. They don't cover two tabs that save within a few milliseconds of each other, when one change can be lost or land on the wrong entry.
+
+No proof covers what's drawn, or the browser's storage. Page tests read back the figures, lists, callouts and chalk lines, and try reloads and full storage. One plays whole sessions in two tabs against a plain model. A plate has room for 19 balloons in each quarter. Their amounts crowd from about 12, and the list and the bench sheet still have every entry.
 
 ## The code
 
 It's all in site/src.
 
 - **Rules,** with no vars or views: inches, seams, moves, entry, shorthand, ledger, shortage, sharing, mirror, bench, preview and book.
+- **Proofs only:** history, sums, and the lemmas in proofs/.
 - **Geometry:** curves, patterns and callouts.
 - **State:** shop has what's saved, desk what's on the screen, typing the line, and keys the single keys.
 - **Views** are the rest, starting from app.
