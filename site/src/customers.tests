@@ -1,12 +1,7 @@
 import test_tabs { BrowserTab, css, open_tab }
-import ./driving { call, entries, open_fresh, press_each }
+import ./driving { call, choose, entries, open_fresh, press_each }
 
 with test_tabs
-
-fn choose(tab: BrowserTab, item: Str) {
-  tab.click(css("#customers"))
-  tab.click(item)
-}
 
 fn add_customer(tab: BrowserTab, name: Str) {
   choose(tab, "New customer…")

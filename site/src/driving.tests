@@ -34,3 +34,8 @@ pub fn finish_fitting(tab: BrowserTab) {
   tab.click("Finish fitting")
   tab.click("Finish")
 }
+
+pub fn choose(tab: BrowserTab, item: Str) {
+  tab.click(css("#customers"))
+  tab.click(item)
+}

@@ -1,0 +1,41 @@
+import json
+import test_tabs { BrowserTab, css, open_tab }
+import ./book { Book, Job }
+import ./driving { call, choose, entries, open_fresh }
+import ./helpers { ledger_of }
+
+with test_tabs
+
+// Saves a book of one job as another tab would, while this one is frozen and doesn't hear of it.
+fn save_unheard(tab: BrowserTab, id: Int, ledger: Ledger) {
+  only = Job { id, customer: "Mr. Quill", cloth: "", ledger }
+  tab.store(:unsent, "book", json.encode(Book { jobs: [only], next_id: 3 }), is_heard: false)
+}
+
+test "undo for a customer who was removed doesn't strike out another's entry" {
+  (tab, other) = (open_tab("/"), open_tab("/"))
+  for it in [tab, other] { choose(it, "Dr. Okafor") }
+  call(tab, ["ssloq"])
+  choose(other, "Remove this customer…")
+  other.click("Remove")
+  tab.press("\\")
+  expect entries(tab).size == 6 and tab.texts(css(".entry del")) == []
+}
+
+test "a tab that hasn't heard of a removal doesn't alter another's suit with its line" {
+  tab = open_fresh()
+  save_unheard(tab, 2, Ledger())
+  call(tab, ["ssloq"])
+  expect entries(tab) == ["For a removed customer: ssloq"]
+}
+
+test "a tab that hasn't heard of a finish doesn't undo the next fitting's entry" {
+  tab = open_fresh()
+  call(tab, ["ssloq"])
+  var ledger = ledger_of(["ssloq"])
+  expect ledger.close_fitting()
+  _ = ledger.take_down("cboe", none)
+  save_unheard(tab, 1, ledger)
+  tab.press("\\")
+  expect entries(tab) == ["Center back, both sides: let out ⅛ each"]
+}
