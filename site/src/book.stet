@@ -19,9 +19,7 @@ pub fn Book.position_of(self, id: Int) -> Int {
 pub fn Book.change_ledger<R: Owned>(edit self, id: Int, change: pure fn(edit Ledger) -> R) -> R {
   // No other customer's job is touched.
   claim @jobs.size == old @jobs.size
-  claim every at, job in old @jobs {
-    at == (old self).position_of(id) or identical(@jobs[at], job)
-  }
+  claim every at, job in old @jobs { job.id == id or identical(@jobs[at], job) }
 
   edit ledger = @jobs[@position_of(id)].ledger
   spec was = ledger

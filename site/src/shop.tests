@@ -3,6 +3,7 @@ import test_tabs { BrowserTab, css, open_tab }
 import ./book { Book, Job }
 import ./driving { call, choose, entries, open_fresh }
 import ./helpers { ledger_of }
+import ./shorthand
 
 with test_tabs
 
@@ -38,4 +39,24 @@ test "a tab that hasn't heard of a finish doesn't undo the next fitting's entry"
   save_unheard(tab, 1, ledger)
   tab.press("\\")
   expect entries(tab) == ["Center back, both sides: let out ⅛ each"]
+}
+
+test "no key changes an entry but the one that was on the screen" {
+  tab = open_fresh()
+  call(tab, ["ss l o 1"])
+  var id = 1, ledger = ledger_of(["ss l o 1"])
+  match each("removed", "corrected", "finished") {
+    "removed" => id = 2
+    "corrected" => ledger.revise(0, shorthand.read("ua r o 5/8"))
+    else => {
+      ledger.undo(0)
+      expect ledger.close_fitting()
+      _ = ledger.take_down("ss l o 1", none)
+    }
+  }
+
+  save_unheard(tab, id, ledger)
+  saved_by_other = tab.stored(:unsent, "book")
+  tab.press(each("=", "\\", "|", ";"))
+  expect tab.stored(:unsent, "book") == saved_by_other
 }
