@@ -25,6 +25,7 @@ claim never uses Ledger.reopen_fitting except [masthead.reopen]
 claim never uses Storage.set except [
   shop.open,
   shop.change_ledger,
+  shop.take_down,
   shop.add,
   shop.rename,
   shop.remove,

@@ -16,12 +16,40 @@ pub fn Book.position_of(self, id: Int) -> Int {
   @jobs.find_where(job => job.id == id) else 0
 }
 
-pub fn Book.change_ledger<R: Owned>(edit self, id: Int, change: pure fn(edit Ledger) -> R) -> R {
-  // No other customer's job is touched.
+// Returns none if another tab has removed the job, or changed its ledger from the one that was seen.
+pub fn Book.change_ledger<R: Owned>(
+  edit self,
+  id: Int,
+  seen: Ledger,
+  change: pure fn(edit Ledger) -> R,
+) -> R? {
+  // Nothing is touched but the suit that the apprentice was looking at, as it was shown.
   claim @jobs.size == old @jobs.size
-  claim every at, job in old @jobs { job.id == id or identical(@jobs[at], job) }
+  claim every at, job in old @jobs {
+    (job.id == id and job.ledger == seen) or identical(@jobs[at], job)
+  }
 
-  edit ledger = @jobs[@position_of(id)].ledger
+  claim (result is none) == every job in old @jobs { job.id != id or job.ledger != seen }
+
+  at = try @jobs.find_where(job => job.id == id and job.ledger == seen)
+  apply(edit @jobs[at].ledger, change)
+}
+
+// A line always lands. If its job has been removed, it's kept in the first, in a form that won't be
+// read as an alteration.
+pub fn Book.take_down(edit self, id: Int, line: Str, today: time.Date?) -> Int {
+  claim @jobs.size == old @jobs.size
+  claim if (old @jobs).any(job => job.id == id) {
+    every at, job in old @jobs { job.id == id or identical(@jobs[at], job) }
+      and any job in @jobs { job.id == id and job.ledger.current.entries.get(result)?.called == line }
+  }
+
+  edit job = @jobs[@position_of(id)]
+  words = if job.id == id { Text(line) } else { "For a removed customer: {line}" }
+  apply(edit job.ledger, ledger => ledger.take_down(words, today))
+}
+
+fn apply<R: Owned>(edit ledger: Ledger, change: pure fn(edit Ledger) -> R) -> R {
   spec was = ledger
   answer = change(edit ledger)
   ledger_changed(proof_only(was), proof_only(ledger))

@@ -104,7 +104,7 @@ fn set_cut(row: Row, typed: Str) {
   places = row.sides.places(row.seam)
   shop.change_ledger(ledger => {
     for place in places { ledger.set_cut(place, length) }
-  })
+  }) else return desk.say_out_of_date()
 
   // Nothing else warns of this, unless one of today's entries lets the same seam out.
   over = places.map(place => -shop.job.ledger.spare_before(place)).max() else 0

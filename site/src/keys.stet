@@ -110,7 +110,10 @@ fn call_again() {
 
 fn mirror_entry(at: Int) {
   match mirror.of(desk.shown.current, at) {
-    :line(line) => typing.take_down(line, mirrors: at)
+    :line(line) => {
+      twin = shop.change_ledger(ledger => ledger.take_down(line, none, mirrors: at))
+      desk.report(twin else return desk.say_out_of_date())
+    }
     :has_no_side => desk.say("No. {at + 1} isn’t on one side, so there’s nothing to mirror.")
     :has_twin(other) => desk.say("No. {at + 1} is already paired with no. {other + 1}.")
   }
@@ -121,16 +124,17 @@ fn accept(at: Int) {
   if desk.short is none { return desk.say("No. {at + 1} has nothing to settle.") }
   choice = desk.offer_index
   is_shared = shop.change_ledger(ledger => sharing.take_offer(edit ledger, at, choice))
+    else return desk.say_out_of_date()
   if is_shared { desk.report(at) } else { desk.say("No. {at + 1} can’t be shared.") }
 }
 
 fn revise(at: Int, reading: Reading) {
-  shop.change_ledger(ledger => ledger.revise(at, reading))
+  shop.change_ledger(ledger => ledger.revise(at, reading)) else return desk.say_out_of_date()
   desk.report(at)
 }
 
 fn undo(at: Int) {
   if not desk.entries[at].can_undo() { return desk.say("No. {at + 1} has nothing left to undo.") }
-  shop.change_ledger(ledger => ledger.undo(at))
+  shop.change_ledger(ledger => ledger.undo(at)) else return desk.say_out_of_date()
   desk.report(at)
 }

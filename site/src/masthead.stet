@@ -45,7 +45,9 @@ action finish() {
 
   // Another tab may have changed the book while the question was up.
   if shop.job.id != job or shop.job.ledger.past.size != index { return }
-  if not shop.change_ledger(ledger => ledger.close_fitting()) { return ask_to_settle() }
+  is_closed =
+    shop.change_ledger(ledger => ledger.close_fitting()) else return desk.say_out_of_date()
+  if not is_closed { return ask_to_settle() }
   desk.recall(index)
   desk.turn_to(:bench)
   typing.focus()
@@ -61,7 +63,7 @@ fn ask_to_settle() {
 }
 
 fn reopen() {
-  shop.change_ledger(ledger => ledger.reopen_fitting())
+  shop.change_ledger(ledger => ledger.reopen_fitting()) else return desk.say_out_of_date()
   desk.recall(shop.job.ledger.past.size)
   typing.focus()
 }

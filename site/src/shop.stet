@@ -1,5 +1,6 @@
 // The saved order book, and which of its jobs this tab has open.
 import storage
+import time
 import ./book
 import ./ledger { Ledger }
 
@@ -18,9 +19,15 @@ pub live job = @jobs[@saved.value.position_of(@open_id)]
 // The job that was open has been removed, and the first is shown until one is chosen.
 pub live is_standing_in = @job.id != @open_id
 
-pub fn change_ledger<R: Owned>(change: pure fn(edit Ledger) -> R) -> R {
-  id = @job.id
-  @saved.change(it => it.change_ledger(id, change))
+// Returns none, and changes nothing, unless the open job is still saved as this tab shows it.
+pub fn change_ledger<R: Owned>(change: pure fn(edit Ledger) -> R) -> R? {
+  (id, seen) = (@open_id, @job.ledger)
+  @saved.change(it => it.change_ledger(id, seen, change))
+}
+
+pub fn take_down(line: Str, today: time.Date?) -> Int {
+  id = @open_id
+  @saved.change(it => it.take_down(id, line, today))
 }
 
 pub fn open(id: Int) {

@@ -1,7 +1,7 @@
 import json
 import test_tabs { BrowserTab, css, open_tab }
 import ./book { Book, Job }
-import ./driving { call, choose, entries, open_fresh }
+import ./driving { call, choose, entries, open_fresh, status }
 import ./helpers { ledger_of }
 import ./shorthand
 
@@ -59,4 +59,6 @@ test "no key changes an entry but the one that was on the screen" {
   saved_by_other = tab.stored(:unsent, "book")
   tab.press(each("=", "\\", "|", ";"))
   expect tab.stored(:unsent, "book") == saved_by_other
+  expect status(tab) == "Nothing was done, since another tab has changed the order book."
+  expect tab.texts(css("#customers")) == ["Mr. Quill"]
 }

@@ -61,22 +61,17 @@ pub fn enter() {
   end_correction()
 }
 
-pub fn take_down(typed: Str, mirrors: Int? = none) {
-  today = locale.local_date(Clock.now())
-
-  // What's called for one customer mustn't alter another's suit.
-  words = if shop.is_standing_in { "For a removed customer: {typed}" } else { Text(typed) }
-  desk.report(shop.change_ledger(ledger => ledger.take_down(words, today, mirrors: mirrors)))
-}
+fn take_down(typed: Str) { desk.report(shop.take_down(typed, locale.local_date(Clock.now()))) }
 
 fn correct(correction: Correction, typed: Str) {
   at = correction.at
+  if correction.is_in_time()
+      and shop.change_ledger(ledger => ledger.revise(at, shorthand.read(typed))) is not none {
+    return desk.report(at)
+  }
 
   // The words are kept, in a form that won't be read as a second alteration on top of the first.
-  if not correction.is_in_time() { return take_down("Late correction to no. {at + 1}: {typed}") }
-
-  shop.change_ledger(ledger => ledger.revise(at, shorthand.read(typed)))
-  desk.report(at)
+  take_down("Late correction to no. {at + 1}: {typed}")
 }
 
 pub fn begin_correction(at: Int) {
