@@ -39,6 +39,13 @@ test "opening a customer in one tab doesn't move another" {
   expect tab.texts(css("#customers")) == ["Ms. Vane"] and entries(other) == []
 }
 
+test "a reload doesn't move a tab to the customer that another has opened" {
+  (tab, other) = (open_tab("/"), open_tab("/"))
+  choose(other, "Dr. Okafor")
+  tab.reload()
+  expect tab.texts(css("#customers")) == ["Mr. Ashworth"]
+}
+
 test "a line for a customer that another tab has removed is kept, but alters nobody else's suit" {
   (tab, other) = (open_tab("/"), open_tab("/"))
   notice = "The customer that was open has been removed. Choose one to go on."
