@@ -1,3 +1,4 @@
+import random
 import test_tabs { BrowserTab, css, open_tab }
 import ./driving { call, choose, entries, open_fresh, press_each }
 
@@ -44,6 +45,26 @@ test "a reload doesn't move a tab to the customer that another has opened" {
   choose(other, "Dr. Okafor")
   tab.reload()
   expect tab.texts(css("#customers")) == ["Mr. Ashworth"]
+}
+
+test "a tab starts on the customer last chosen anywhere, and then only its own menu moves it" {
+  var dice = random.new(each(1, 2, 3))
+  var last_chosen: Text = "Mr. Ashworth"
+  var tabs: List<(BrowserTab, Text)> = [(open_tab("/"), last_chosen), (open_tab("/"), last_chosen)]
+  for _ in 0..12 {
+    at = dice.below(tabs.size)
+    match dice.below(5) {
+      0 => tabs.push((open_tab("/"), last_chosen))
+      1 | 2 => tabs[at].0.reload()
+      else => {
+        last_chosen = if tabs[at].1 == "Dr. Okafor" { "Mr. Ashworth" } else { "Dr. Okafor" }
+        choose(tabs[at].0, last_chosen)
+        tabs[at].1 = last_chosen
+      }
+    }
+
+    for (tab, name) in tabs { expect tab.texts(css("#customers")) == [name] }
+  }
 }
 
 test "a line for a customer that another tab has removed is kept, but alters nobody else's suit" {
