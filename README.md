@@ -45,6 +45,7 @@ A new customer starts with the usual inlays. Set what was really cut under **Spa
 - A bare number is inches. Amounts run from 1/16 to 4 inches, in sixteenths. Any other, or a doubtful one such as `11/4`, leaves its line unread.
 - A fitting can't be finished while an entry is short or unread. Once finished, it counts as sewn, and can only be reopened until the next one has an entry.
 - What was cut can be set right at any time, and the finished fittings' figures follow it. If they've let out more than that, the page takes the figure and says so.
+- Each tab keeps its own customer, through a reload too. A new tab starts on the one last chosen.
 - If another tab removes the open customer, the page says so, and keeps each new line unread in the first customer's fitting until one is chosen. No key changes that customer's suit meanwhile.
 - If a tab has missed another's change to the open suit, a key does nothing but bring the screen up to date and say so. A new line still lands.
 - Undoing an entry that was never changed strikes it out. It keeps its number, and `/` brings its words back.

@@ -8,9 +8,14 @@ import ./ledger { Ledger }
 live saved = storage.slot("book", book.samples(), area: :unsent)
 
 // Each tab has its own job open, so that one can't send another's typing to the wrong customer.
-// Only a tab that's starting goes by the one that was opened last.
+// It keeps that through a reload, and only a new tab goes by the one that was opened last.
 live last_opened = storage.slot("last opened", 1)
-var open_id = @last_opened.value
+live opened_here = storage.slot("opened here", 1, area: :session)
+var open_id = @opened_here.found else @last_opened.value
+
+task keep_first_job {
+  if @opened_here.found is none { open(@open_id) }
+}
 
 pub live is_unreadable = @saved.is_unreadable
 pub live jobs = @saved.value.jobs
@@ -32,6 +37,7 @@ pub fn take_down(line: Str, today: time.Date?) -> Int {
 
 pub fn open(id: Int) {
   @open_id = id
+  @opened_here.set(id)
   @last_opened.set(id)
 }
 
