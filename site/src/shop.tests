@@ -7,6 +7,8 @@ import ./shorthand
 
 with test_tabs
 
+const unsaved_notice = "Your latest changes aren’t saved. Print the bench sheet before you leave."
+
 // Saves a book of one job as another tab would, while this one is frozen and doesn't hear of it.
 fn save_unheard(tab: BrowserTab, id: Int, ledger: Ledger) {
   only = Job { id, customer: "Mr. Quill", cloth: "", ledger }
@@ -61,4 +63,17 @@ test "no key changes an entry but the one that was on the screen" {
   expect tab.stored(:unsent, "book") == saved_by_other
   expect status(tab) == "Nothing was done, since another tab has changed the order book."
   expect tab.texts(css("#customers")) == ["Mr. Quill"]
+}
+
+test "a tab that can no longer save goes on saying so, and asks before a reload" {
+  (tab, other) = (open_fresh(), open_tab("/"))
+  tab.set_storage_full(true)
+  call(tab, ["one"])
+  tab.click("Dismiss")
+  tab.set_storage_full(false)
+  call(other, ["two"])
+  call(tab, ["three"])
+  expect tab.is_visible(unsaved_notice)
+  tab.reload()
+  expect tab.browser_messages() == ["Leave site?"]
 }
