@@ -1,4 +1,5 @@
 import json
+import random
 import test_tabs { BrowserTab, css, open_tab }
 import ./book { Book, Job }
 import ./driving { call, choose, entries, open_fresh, status }
@@ -76,4 +77,18 @@ test "a tab that can no longer save goes on saying so, and asks before a reload"
   expect tab.is_visible(unsaved_notice)
   tab.reload()
   expect tab.browser_messages() == ["Leave site?"]
+}
+
+test "a tab says that it has unsaved changes just when it shows an entry that isn't stored" {
+  var dice = random.new(each(1, 2, 3, 4))
+  tabs = [open_fresh(), open_tab("/")]
+  for number in 0..8 {
+    typist = tabs[dice.below(2)]
+    typist.set_storage_full(dice.below(3) == 0)
+    call(typist, ["mumble {number}"])
+    for tab in tabs {
+      stored = tab.stored(:unsent, "book") else panic("the book is stored")
+      expect tab.is_visible(unsaved_notice) == entries(tab).any(words => not stored.contains(words))
+    }
+  }
 }
