@@ -1,3 +1,4 @@
+import router
 import widgets/dialog
 import ./book { Book }
 import ./desk
@@ -30,6 +31,12 @@ claim never uses Storage.set except [
   shop.rename,
   shop.remove,
 ]
+
+task guard_unsaved_work {
+  run while shop.is_unsaved
+
+  await router.ask_before_leaving("Leave, and lose what isn’t saved?")
+}
 
 view Page() {
   <div class="room" class.recalling={desk.is_recalling} on.keydown={keys.press_elsewhere(event)}>

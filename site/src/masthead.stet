@@ -27,6 +27,11 @@ pub view Masthead() {
     if shop.is_unreadable {
       <p class="alert danger">"The saved order book couldn’t be read, so these are the samples."</p>
     }
+    if shop.is_unsaved {
+      <p class="alert danger">
+        "Your latest changes aren’t saved. Print the bench sheet before you leave."
+      </p>
+    }
     if shop.is_standing_in {
       <p class="alert danger">
         "The customer that was open has been removed. Choose one to go on."

@@ -18,6 +18,7 @@ task keep_first_job {
 }
 
 pub live is_unreadable = @saved.is_unreadable
+pub live is_unsaved = @saved.has_failed
 pub live jobs = @saved.value.jobs
 pub live job = @jobs[@saved.value.position_of(@open_id)]
 
