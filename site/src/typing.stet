@@ -61,7 +61,9 @@ pub fn enter() {
   end_correction()
 }
 
-fn take_down(typed: Str) { desk.report(shop.take_down(typed, locale.local_date(Clock.now()))) }
+fn take_down(typed: Str) {
+  desk.report(shop.take_down(typed, locale.local_date(Clock.now())))
+}
 
 fn correct(correction: Correction, typed: Str) {
   at = correction.at

@@ -1,5 +1,5 @@
-import test_tabs { BrowserTab, css }
-import ./driving { call, open_fresh }
+import test_tabs { BrowserTab, css, open_tab }
+import ./driving { call, choose, entries, open_fresh }
 
 with test_tabs
 
@@ -37,4 +37,25 @@ test "naming a seam lights it up on its plate, and pointing at one starts the li
   tab.type("Alteration", "")
   tab.click(css(".half-left .label-waistcoat_front .code"))
   expect tab.value("Alteration") == "wf l "
+}
+
+test "a half-typed correction is kept, unread, when another customer is opened" {
+  tab = open_tab("/")
+  tab.press("/")
+  tab.type("Alteration", "ss o 3/8")
+  choose(tab, "Dr. Okafor")
+  expect entries(tab) == []
+  choose(tab, "Mr. Ashworth")
+  expect entries(tab)[5..]
+    == ["Side seam, both sides: let out ⅝ each", "Unfinished correction to no. 6: ss o 3/8"]
+}
+
+test "a reload asks first if there's a half-typed line, and not otherwise" {
+  tab = open_fresh()
+  call(tab, ["ssloq"])
+  tab.reload()
+  expect tab.browser_messages() == []
+  tab.type("Alteration", "note pad the")
+  tab.reload()
+  expect tab.browser_messages() == ["Leave site?"]
 }
