@@ -59,3 +59,25 @@ test "a reload asks first if there's a half-typed line, and not otherwise" {
   tab.reload()
   expect tab.browser_messages() == ["Leave site?"]
 }
+
+test "whatever is clicked, half-typed words stay in the line, come back to it or are saved" {
+  set_time_limit(120s)
+  tab = open_tab("/")
+  call(tab, ["hm"])
+  if each(false, true) { tab.press("/") }
+  words = "pad the chest"
+  tab.paste("Alteration", words)
+  match each(0..7) {
+    0 => choose(tab, "Dr. Okafor")
+    1 => tab.click(css(".settling button", showing: "Retype it"))
+    2 => tab.click(css(".settling button", showing: "Keep it as a note"))
+    3 => tab.click("Fitting 1")
+    4 => tab.click("Bench sheet")
+    5 => tab.click(css(".entry:nth-child(1) > button"))
+    else => tab.click(css(".half-left .label-side_seam .code"))
+  }
+
+  if tab.value("Alteration").contains(words) { return }
+  tab.press("escape")
+  expect tab.value("Alteration") == words or tab.stored(:unsent, "book")?.contains(words) == true
+}
