@@ -9,6 +9,7 @@ import ./ledger { Ledger }
 import ./line_bar { LineBar }
 import ./masthead { Masthead }
 import ./shop
+import ./typing
 import ./worktable { Worktable }
 
 // These claims hold for every key and click, including any that's added later.
@@ -33,7 +34,7 @@ claim never uses Storage.set except [
 ]
 
 task guard_unsaved_work {
-  run while shop.is_unsaved
+  run while shop.is_unsaved or not typing.line.is_blank()
 
   await router.ask_before_leaving("Leave, and lose what isn’t saved?")
 }

@@ -52,7 +52,7 @@ fn details_of(job: Job) -> Details {
 }
 
 fn open(id: Int) {
-  typing.end_correction()
+  typing.break_off_correction()
   shop.open(id)
   desk.recall(shop.job.ledger.past.size)
   typing.focus()
@@ -78,6 +78,7 @@ action remove(job: Job) {
     accept: "Remove",
     is_destructive: true,
   ) {
+    typing.end_correction()
     shop.remove(job.id)
     open(shop.jobs[0].id)
   }

@@ -98,3 +98,11 @@ test "a correction doesn't follow the apprentice to another customer" {
   choose(tab, "Dr. Okafor")
   expect tab.value("Alteration") == "" and tab.is_visible("No. 1")
 }
+
+test "a half-typed correction goes with its customer, once that's been agreed" {
+  tab = open_tab("/")
+  press_each(tab, "/, cboe")
+  choose(tab, "Remove this customer…")
+  tab.click("Remove")
+  expect entries(tab) == [] and tab.value("Alteration") == ""
+}

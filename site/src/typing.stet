@@ -7,8 +7,8 @@ import ./seams { Place }
 import ./shop
 import ./shorthand
 
-// `set_aside` is whatever was half typed when the correction began.
-pub data Correction { job: Int, fitting: Int, at: Int, set_aside: Text }
+// `set_aside` is whatever was half typed when the correction began, and `offered` took its place.
+pub data Correction { job: Int, fitting: Int, at: Int, set_aside: Text, offered: Text }
 
 pub var line = ""
 pub var correction: Correction? = none
@@ -77,16 +77,27 @@ fn correct(correction: Correction, typed: Str) {
 }
 
 pub fn begin_correction(at: Int) {
-  end_correction()
+  break_off_correction()
   entry = desk.entries[at]
+  offered = if entry.now is :struck { entry.called } else { shorthand.spell(entry.now) }
   @correction = Correction {
     job: shop.job.id,
     fitting: shop.job.ledger.past.size,
     at,
     set_aside: @line,
+    offered,
   }
 
-  @line = if entry.now is :struck { entry.called } else { shorthand.spell(entry.now) }
+  @line = offered
+}
+
+// Nobody has asked to drop this correction, so whatever was typed for it is kept to settle.
+pub fn break_off_correction() {
+  if @correction is some(correction) and @line != correction.offered and not @line.is_blank() {
+    take_down("Unfinished correction to no. {correction.at + 1}: {@line}")
+  }
+
+  end_correction()
 }
 
 pub fn end_correction() {
