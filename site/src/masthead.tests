@@ -1,4 +1,4 @@
-import test_tabs { css, open_tab }
+import test_tabs { css, open_tab, role }
 import ./driving { call, entries, finish_fitting, open_fresh, press_each, status }
 
 with test_tabs
@@ -36,6 +36,18 @@ test "a fitting isn't finished while an entry is short or unread" {
   tab.click("Finish fitting")
   expect status(tab) == "Settle no. 1 before the fitting is finished."
   expect tab.texts(css(".segmented button")) == ["Fitting 1"]
+}
+
+test "a fitting isn't finished under a correction that's still in the line" {
+  tab = open_fresh()
+  call(tab, ["ssloq"])
+  tab.press("/")
+  tab.type("Alteration", "ssloh")
+  tab.click("Finish fitting")
+  expect not tab.is_visible(role(:button, "Finish"))
+  tab.press("enter")
+  finish_fitting(tab)
+  expect tab.texts(css(".step .what")) == ["let out ½"]
 }
 
 test "a fitting that was finished too soon can be reopened" {
