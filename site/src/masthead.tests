@@ -50,6 +50,16 @@ test "a fitting isn't finished under a correction that's still in the line" {
   expect tab.texts(css(".step .what")) == ["let out ½"]
 }
 
+test "finishing is offered just when the line has no words and no correction is open" {
+  (is_correcting, typed) = (each(false, true), each("", " ", "cboe", "hm"))
+  tab = open_fresh()
+  call(tab, ["ssloq"])
+  if is_correcting { tab.press("/") }
+  tab.type("Alteration", typed)
+  tab.click("Finish fitting")
+  expect tab.is_visible(role(:button, "Finish")) == (typed.is_blank() and not is_correcting)
+}
+
 test "a fitting that was finished too soon can be reopened" {
   tab = open_fresh()
   call(tab, ["ssloq"])
