@@ -43,7 +43,7 @@ A new customer starts with the usual inlays. Set what was really cut under **Spa
 - An entry that's short still lands, and its seam shows a negative figure until it's settled. If several of its moves are short, its flag and its offers are for the first, and the next comes up once that's shared.
 - A mirror leaves out a move that's on both sides, and one whose entry also has a move on just the other side of the same seam or girth.
 - A bare number is inches. Amounts run from 1/16 to 4 inches, in sixteenths. Any other, or a doubtful one such as `11/4`, leaves its line unread.
-- A fitting can't be finished while an entry is short or unread. Once finished, it counts as sewn, and can only be reopened until the next one has an entry.
+- A fitting can't be finished while an entry is short or unread, or a line is half typed. Once finished, it counts as sewn, and can only be reopened until the next one has an entry.
 - What was cut can be set right at any time, and the finished fittings' figures follow it. If they've let out more than that, the page takes the figure and says so.
 - Each tab keeps its own customer, through a reload too. A new tab starts on the one last chosen.
 - If another tab removes the open customer, the page says so, and keeps each new line unread in the first customer's fitting until one is chosen. No key changes that customer's suit meanwhile.

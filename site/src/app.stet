@@ -34,7 +34,7 @@ claim never uses Storage.set except [
 ]
 
 task guard_unsaved_work {
-  run while shop.is_unsaved or not typing.line.is_blank()
+  run while shop.is_unsaved or typing.is_unfinished
 
   await router.ask_before_leaving("Leave, and lose what isn’t saved?")
 }

@@ -46,12 +46,13 @@ pub view LineBar() {
       <button class="primary">"Enter"</button>
     </form>
     <div class="readout">
-      if typing.foreseen is some(foreseen) {
+      // A message has the read-back's place until the next key is typed.
+      if desk.message.is_empty() and typing.foreseen is some(foreseen) {
         <p class="preview" class.short={foreseen.is_short}>
           <b>{foreseen.headline}</b><span>{foreseen.detail}</span>
         </p>
       }
-      <p role="status" class.sr-only={typing.foreseen is not none}>{desk.message}</p>
+      <p role="status">{desk.message}</p>
       <Warning/>
     </div>
     <div class="keys">

@@ -43,6 +43,11 @@ pub view Masthead() {
 action finish() {
   skip if running
 
+  if typing.is_unfinished {
+    desk.say("Enter the line before the fitting is finished.")
+    return typing.focus()
+  }
+
   (job, index) = (shop.job.id, shop.job.ledger.past.size)
   if not desk.unsettled.is_empty() { return ask_to_settle() }
   detail = "Its alterations then count as sewn, and whatever is typed next begins a new fitting."

@@ -45,6 +45,7 @@ test "a fitting isn't finished under a correction that's still in the line" {
   tab.type("Alteration", "ssloh")
   tab.click("Finish fitting")
   expect not tab.is_visible(role(:button, "Finish"))
+  expect tab.texts(css(".readout")) == ["Enter the line before the fitting is finished."]
   tab.press("enter")
   finish_fitting(tab)
   expect tab.texts(css(".step .what")) == ["let out ½"]

@@ -16,6 +16,8 @@ pub var correction: Correction? = none
 // The single keys only work while there's nothing that they could be a part of.
 pub live is_idle = @line.is_empty() and @correction is none
 
+pub live is_unfinished = not @line.is_blank() or @correction is not none
+
 pub live foreseen = preview.of(without_corrected(), @line)
 
 // The cloth that an entry has taken is free again for its correction.
@@ -35,6 +37,7 @@ fn Correction.is_in_time(self) -> Bool {
 
 pub fn set_line(text: Str) {
   @line = text
+  desk.say("")
   if @foreseen?.places.last() is some(place) { desk.follow(place.seam.garment) }
 }
 
@@ -88,7 +91,7 @@ pub fn begin_correction(at: Int) {
     offered,
   }
 
-  @line = offered
+  set_line(offered)
 }
 
 // Nobody has asked to drop this correction, so whatever was typed for it is kept to settle.
