@@ -73,3 +73,9 @@ test "when each sleeve has its cloth in a different seam, the share names the si
   expect tab.texts(css(".label-forearm .spare")) == ["0", "0"]
     and tab.count(css(".too-little")) == 0
 }
+
+test "an entry that's short in two seams says what each of them lacks" {
+  tab = open_fresh()
+  call(tab, ["ss o 7/8, sh o 2"])
+  expect tab.texts(css(".entry .flag")) == ["Side seam ⅛ short", "Shoulder 1½ short"]
+}
