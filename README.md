@@ -40,7 +40,7 @@ A new customer starts with the usual inlays. Set what was really cut under **Spa
 - **An amount is for each side.** Workrooms differ on this, so check it against yours. Here ¼ on one side seam adds ¼ to the waist, and ¼ on both adds ½. A center seam always moves both halves, so ¼ there adds ½ too. Each sleeve and each leg has a girth of its own.
 - A seam's neighbors are the other seams in the same girth. Hems, shoulders and the neck have none.
 - A share alters left and right alike wherever the cloth allows. Otherwise each side uses its own seams, and the offer names the sides.
-- An entry that's short still lands, and its seam shows a negative figure until it's settled. If several of its moves are short, its flag and its offers are for the first, and the next comes up once that's shared.
+- An entry that's short still lands, and its seam shows a negative figure until it's settled. If several of its moves are short, each seam has a flag. The offers are for the first, and the next comes up once that's settled.
 - A mirror leaves out a move that's on both sides, and one whose entry also has a move on just the other side of the same seam or girth.
 - A bare number is inches. Amounts run from 1/16 to 4 inches, in sixteenths. Any other, or a doubtful one such as `11/4`, leaves its line unread.
 - A fitting can't be finished while an entry is short or unread, or a line is half typed. Once finished, it counts as sewn, and can only be reopened until the next one has an entry.
@@ -62,7 +62,7 @@ A new customer starts with the usual inlays. Set what was really cut under **Spa
 | The shorthand is understood. | Any moves in the form that the page writes, such as `ss l o 1/4, cb i 1`, read as just those moves. So a line that's spelled out again for Correct reads as it first did. | The other forms, such as `ssloq`, full words and decimals, and that a doubtful line stays unread. |
 | Undo touches only its own entry. | Undoing, correcting or sharing leaves every other entry, the past fittings and the cut as they were. Undo puts a changed entry back exactly. | That the key acts on the selected entry. |
 | Nothing that was called is lost. | No change that a key or a click makes to a ledger drops or renumbers an entry, changes its first words, or alters two entries. A finished fitting's entries change only once it's been reopened, by its button. Other customers' jobs are left alone, and one is removed only after a yes. | That it's the open customer who is changed or removed. |
-| Too little cloth is warned of. | If the current fitting lets a seam out too far, an entry is listed for the warning, and none is if every seam has enough. The shortage falls on the latest entries first, and its figure is never more than the seam lacks. | The warning's words, the one that shows while typing, and the one for a cut that's set too low. |
+| Too little cloth is warned of. | If the current fitting lets a seam out too far, an entry is listed for the warning, and none is if every seam has enough. The shortage falls on the latest entries first, and its figure is never more than the seam lacks. An entry has a figure for each seam that it's short in, which is all that it lacks on the worse side. | The warning's words, the one that shows while typing, and the one for a cut that's set too low. |
 | Only a settled fitting is sewn. | A fitting is finished only after a yes, with no unread line and no seam let out too far, going by the cut as it was then. The ledger accepts any that has nothing to settle. | That the button finishes it. |
 | A share gives the same room. | An offer only lets out, in the seam called or its neighbors, and gives each side just the amount called. Its parts together ask no seam for more than it has. There's an offer if any such share exists. Taking one keeps every girth, makes up what that move lacked, and makes no seam short or shorter. | The offers' order and words, and that a spread is even. |
 | The bench gets what was called. | The steps move each side of each seam by what the fitting's entries call for. No stage that moves a seam is left out. Stages and steps follow the table of seams, with a garment's hems last. | The entry numbers beside a step, joining two equal sides, and the notes and queries. |

@@ -31,6 +31,7 @@ ol { margin: 0; padding: 0; overflow-y: auto; list-style: none }
 .words { display: grid; flex: 1; min-width: 0; overflow-wrap: anywhere }
 .what { white-space: nowrap }
 del { color: var(--faint); font-family: var(--font-code); background: none }
+.flags { display: grid; flex: none; gap: 0.3rem; max-width: 5.5rem; text-align: right }
 .flag { flex: none; color: var(--tone); font-weight: 700 }
 
 @media print {

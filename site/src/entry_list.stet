@@ -1,7 +1,6 @@
 // The entries of a fitting, in the order that they were called.
 import ./desk
 import ./entry { Entry }
-import ./inches
 import ./settling
 import ./shortage
 
@@ -51,8 +50,10 @@ view EntryRow(at: Int, entry: Entry) {
     <button class="plain" type="button" aria-pressed={@is_selected} on.click={desk.select(at)}>
       <span class="balloon">"{at + 1}"</span>
       <span class="words"><Words entry={entry}/></span>
-      if @short is some(short) {
-        <span class="flag">"{inches.show(short.lacking)} short"</span>
+      if @short is not none {
+        <span class="flags">
+          for flag in shortage.flags(desk.shown, at) { <span class="flag">{flag}</span> }
+        </span>
       }
       if entry.now is :unread(_) { <span class="flag">"to settle"</span> }
     </button>

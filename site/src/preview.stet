@@ -24,10 +24,10 @@ pub fn of(ledger: Ledger, line: Str) -> Preview? {
 
 fn of_alteration(take ledger: Ledger, line: Str, listed: [Move]) -> Preview {
   at = ledger.take_down(line, none)
-  short = shortage.find(ledger, at)
-  cloth = match (short, listed) {
-    (some(found), _) => "{inches.show(found.lacking)} short"
-    (none, [only]) => "Leaves {ledger.spare_text(only.seam, only.sides)}"
+  flags = shortage.flags(ledger, at)
+  cloth = match listed {
+    _ if not flags.is_empty() => flags.join(" · ")
+    [only] => "Leaves {ledger.spare_text(only.seam, only.sides)}"
     else => "There’s cloth for it"
   }
 
@@ -37,7 +37,7 @@ fn of_alteration(take ledger: Ledger, line: Str, listed: [Move]) -> Preview {
     headline: listed.map(move => move.describe()).join(". "),
     detail: ([cloth] + changes.map(change => change.text())).join(" · "),
     places: listed.flat_map(move => move.sides.places(move.seam)),
-    is_short: short is not none,
+    is_short: not flags.is_empty(),
   }
 }
 

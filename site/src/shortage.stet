@@ -1,8 +1,9 @@
 // Which entries ask for more cloth than their seams have.
 import ./entry { Entry }
+import ./inches
 import ./ledger { Ledger, cloth_left, let_out }
 import ./moves { Amount, Move }
-import ./seams { Place, Side }
+import ./seams { Place, Seam, Side }
 
 // How much of what an entry lets out at a place isn't there. The cloth goes to the entries in the
 // order that they were called, so the warning falls on the one that ran out.
@@ -100,6 +101,47 @@ fn lacking_on(ledger: Ledger, at: Int, move: Move, side: Side) -> Int {
 
 // What the seam itself can give.
 pub fn Shortage.available(self) -> Int { @move.amount - @lacking }
+
+data Lack { seam: Seam, amount: Int }
+
+fn lacks(ledger: Ledger, at: Int) -> List<Lack> {
+  require 0 <= at < ledger.current.entries.size
+
+  // The cutter is told of each seam that the entry is short in, and of all that's missing there.
+  claim every place: Place { is_told(result, place.seam, shortfall(ledger, at, place)) }
+  claim every lack in result {
+    lack.amount > 0
+      and any side: Side { lack.amount == shortfall(ledger, at, Place { seam: lack.seam, side }) }
+  }
+
+  var found = List<Lack>()
+  for done, seam in Seam.all {
+    invariant every place: Place {
+      if Int(place.seam) < done { is_told(found, place.seam, shortfall(ledger, at, place)) }
+    }
+
+    left = short_at(ledger, at, Place { seam, side: :left })
+    amount = max(left, short_at(ledger, at, Place { seam, side: :right }))
+    if amount > 0 { found.push(Lack { seam, amount }) }
+  }
+
+  found
+}
+
+spec fn is_told(told: [Lack], seam: Seam, missing: Int) -> Bool {
+  missing == 0 or any lack in told { lack.seam == seam and lack.amount >= missing }
+}
+
+// Such as "¼ short", with the seams' names if there are several.
+pub fn flags(ledger: Ledger, at: Int) -> List<Text> {
+  require 0 <= at < ledger.current.entries.size
+
+  found = lacks(ledger, at)
+  found.map(lack => {
+    name = if found.size > 1 { "{lack.seam.label} " } else { "" }
+    "{name}{inches.show(lack.amount)} short"
+  })
+}
 
 // The positions of the entries that the page warns of.
 pub fn short_entries(ledger: Ledger) -> List<Int> {
