@@ -11,6 +11,15 @@ test "mirroring makes an entry for the other side, and a second press makes no m
   expect status(tab) == "No. 2 is already paired with no. 1." and tab.value("Alteration") == ""
 }
 
+test "an entry that's corrected to another seam can be mirrored again" {
+  tab = open_fresh()
+  call(tab, ["ssloq"])
+  press_each(tab, "=/")
+  call(tab, ["uaroq"])
+  tab.press("=")
+  expect entries(tab)[1..] == ["Underarm, right: let out ¼", "Underarm, left: let out ¼"]
+}
+
 test "an early entry is corrected and undone without touching those after it" {
   tab = open_fresh()
   call(tab, ["ssloq", "ssloe"])
