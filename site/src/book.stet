@@ -16,7 +16,8 @@ pub fn Book.position_of(self, id: Int) -> Int {
   @jobs.find_where(job => job.id == id) else 0
 }
 
-// Returns none if another tab has removed the job, or changed its ledger from the one that was seen.
+// Returns none if another tab has removed the job, or changed its ledger from the one that was
+// seen.
 pub fn Book.change_ledger<R: Owned>(
   edit self,
   id: Int,
@@ -40,8 +41,9 @@ pub fn Book.change_ledger<R: Owned>(
 pub fn Book.take_down(edit self, id: Int, line: Str, today: time.Date?) -> Int {
   claim @jobs.size == old @jobs.size
   claim if (old @jobs).any(job => job.id == id) {
-    every at, job in old @jobs { job.id == id or identical(@jobs[at], job) }
-      and any job in @jobs { job.id == id and job.ledger.current.entries.get(result)?.called == line }
+    every at, job in old @jobs { job.id == id or identical(@jobs[at], job) } and any job in @jobs {
+      job.id == id and job.ledger.current.entries.get(result)?.called == line
+    }
   }
 
   edit job = @jobs[@position_of(id)]

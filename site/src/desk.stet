@@ -50,7 +50,9 @@ pub fn choose_offer(index: Int) { @chosen_offer = index }
 
 pub fn say(text: Str) { @message = text }
 
-pub fn say_out_of_date() { say("Nothing was done, since another tab has changed the order book.") }
+pub fn say_out_of_date() {
+  say("Nothing was done, since another tab has changed the order book.")
+}
 
 pub fn turn_to(leaf: Leaf) { @leaf = leaf }
 

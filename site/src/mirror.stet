@@ -12,6 +12,16 @@ pub fn of(fitting: Fitting, at: Int) -> Mirror {
   spec is_paired = any other in 0..fitting.entries.size { is_twin(fitting, at, other) }
   claim (result is :line(_)) == (has_one_side and not is_paired)
 
+  // The apprentice isn't told that the other side is done, unless that entry really alters it.
+  claim if result is :has_twin(other) {
+    fitting.entries.get(other) is some(named) and any move in called {
+      any done in named.now.moves() {
+        done.sides != move.sides
+          and (done.seam == move.seam or move.seam.neighbors().has(done.seam))
+      }
+    }
+  }
+
   // The line is read as the entry's one-sided moves, with left and right swapped.
   claim if result is :line(line) and shorthand.can_be_called(called) {
     shorthand.read(line) is :alteration(swapped)

@@ -110,8 +110,9 @@ fn lacks(ledger: Ledger, at: Int) -> List<Lack> {
   // The cutter is told of each seam that the entry is short in, and of all that's missing there.
   claim every place: Place { is_told(result, place.seam, shortfall(ledger, at, place)) }
   claim every lack in result {
-    lack.amount > 0
-      and any side: Side { lack.amount == shortfall(ledger, at, Place { seam: lack.seam, side }) }
+    lack.amount > 0 and any side: Side {
+      lack.amount == shortfall(ledger, at, Place { seam: lack.seam, side })
+    }
   }
 
   var found = List<Lack>()
