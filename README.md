@@ -66,7 +66,7 @@ A new customer starts with the usual inlays. Set what was really cut under **Spa
 | Only a settled fitting is sewn. | A fitting is finished only after a yes, with no unread line and no seam let out too far, going by the cut as it was then. The ledger accepts any that has nothing to settle. | That the button finishes it. |
 | A share gives the same room. | An offer only lets out, in the seam called or its neighbors, and gives each side just the amount called. Its parts together ask no seam for more than it has. There's an offer if any such share exists. Taking one keeps every girth, makes up what that move lacked, and makes no seam short or shorter. | The offers' order and words, and that a spread is even. |
 | The bench gets what was called. | The steps move each side of each seam by what the fitting's entries call for. No stage that moves a seam is left out. Stages and steps follow the table of seams, with a garment's hems last. | The entry numbers beside a step, joining two equal sides, and the notes and queries. |
-| A mirror swaps left and right. | Its line reads as the entry's one-sided moves with their sides swapped, and repeats none of the entry's own. It's refused just when there's no such move, or the entry already has a standing twin. | That the key enters that line. |
+| A mirror swaps left and right. | Its line reads as the entry's one-sided moves with their sides swapped, and repeats none of the entry's own. It's refused just when there's no such move, or the entry has a twin that still alters the other side of that seam or girth. | That the key enters that line, and which moves count as one-sided in an entry that has both left and right ones. |
 
 **Where the proofs stop.** They take the table of seams on trust, and tests say again which girth each seam is in, and in what order they're worked. They cover the calls that return. That an entry's number is in range is checked at run time. The claims about every key and click, which are in app.stet and history.stet, rest on Stet's experimental model of a page. They don't cover two tabs that save within a few milliseconds of each other, when one change can be lost or land on the wrong entry.
 

@@ -14,12 +14,7 @@ pub fn of(fitting: Fitting, at: Int) -> Mirror {
 
   // The apprentice isn't told that the other side is done, unless that entry really alters it.
   claim if result is :has_twin(other) {
-    fitting.entries.get(other) is some(named) and any move in called {
-      any done in named.now.moves() {
-        done.sides != move.sides
-          and (done.seam == move.seam or move.seam.neighbors().has(done.seam))
-      }
-    }
+    fitting.entries.get(other) is some(named) and does_other_side(named.now.moves(), called)
   }
 
   // The line is read as the entry's one-sided moves, with left and right swapped.
@@ -52,13 +47,14 @@ fn is_on_both_sides(move: Move, listed: [Move]) -> Bool {
   }
 
   move.sides == :both
-    or listed.any(
-      other => other.sides == move.mirrored().sides
-        and (other.seam == move.seam or move.seam.neighbors().has(other.seam))
-    )
+    or listed.any(other => other.sides == move.mirrored().sides and gives_same_room(move, other))
 }
 
-// A standing entry that this one mirrors, or is mirrored by.
+fn gives_same_room(move: Move, other: Move) -> Bool {
+  other.seam == move.seam or move.seam.neighbors().has(other.seam)
+}
+
+// An entry that this one mirrors, or is mirrored by, unless a correction has since parted them.
 pub fn twin(fitting: Fitting, at: Int) -> Int? {
   require 0 <= at < fitting.entries.size
   claim if result is some(other) {
@@ -69,7 +65,12 @@ pub fn twin(fitting: Fitting, at: Int) -> Int? {
 
   for other, entry in fitting.entries {
     is_paired = entry.mirrors == at or fitting.entries[at].mirrors == other
-    if is_paired and entry.now is :alteration(_) { return other }
+    if not is_paired { continue }
+    is_facing = fitting.entries[at].now.moves().any(
+      move => move.sides != :both
+        and entry.now.moves().any(done => done.sides != move.sides and gives_same_room(move, done))
+    )
+    if is_facing { return other }
   }
 
   none
@@ -78,5 +79,15 @@ pub fn twin(fitting: Fitting, at: Int) -> Int? {
 spec fn is_twin(fitting: Fitting, at: Int, other: Int) -> Bool {
   (some(first), some(second)) =
     (fitting.entries.get(at), fitting.entries.get(other)) else return false
-  second.now is :alteration(_) and (second.mirrors == at or first.mirrors == other)
+  (second.mirrors == at or first.mirrors == other)
+    and does_other_side(second.now.moves(), first.now.moves())
+}
+
+spec fn does_other_side(done: [Move], called: [Move]) -> Bool {
+  any move in called {
+    move.sides != :both and any other in done {
+      other.sides != move.sides
+        and (other.seam == move.seam or move.seam.neighbors().has(other.seam))
+    }
+  }
 }

@@ -21,3 +21,12 @@ test "neither of a pair can be mirrored again until the other is undone" {
   suit.undo(1)
   expect of(suit.current, 0) == :line("ss r o 1/4")
 }
+
+test "a corrected twin still stops a second mirror, while it's on that side of the same girth" {
+  (line, is_twin_still) =
+    each(("ssroe", true), ("fsroq", true), ("ssoq", true), ("ssloe", false), ("uaroq", false))
+  var suit = ledger_of(["ssloq"])
+  _ = suit.take_down("ssroq", none, mirrors: 0)
+  suit.revise(1, shorthand.read(line))
+  expect (of(suit.current, 0) == :has_twin(1)) == is_twin_still
+}

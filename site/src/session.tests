@@ -45,15 +45,17 @@ fn Model.revise(edit self, at: Int, line: Line?) {
 }
 
 fn Model.mirror(edit self, at: Int) {
-  for other, slip in @slips {
-    is_paired = slip.mirrors == at or @slips[at].mirrors == other
-    if is_paired and used([slip]) != (0, 0) { return }
-  }
-
   (first_words, line) = match @slips[at].now() {
     some(:left_out) => ("ss r o 1/2", Line.right_out)
     some(:right_out) => ("ss l o 1/2", Line.left_out)
     else => return
+  }
+
+  for other, slip in @slips {
+    is_paired = slip.mirrors == at or @slips[at].mirrors == other
+    (left, right) = used([slip])
+    on_other_side = if line == :left_out { left } else { right }
+    if is_paired and on_other_side != 0 { return }
   }
 
   @slips.push(Slip { first_words, history: [line], mirrors: at })
