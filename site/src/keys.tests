@@ -102,3 +102,10 @@ test "a half-typed line can be mended and entered after a click elsewhere" {
   tab.press("enter")
   expect entries(tab) == ["Side seam, left: let out ¼"] and tab.is_focused("Alteration")
 }
+
+test "a line that begins with a decimal point keeps it" {
+  tab = open_fresh()
+  press_each(tab, ".5 off the cuff")
+  tab.press("enter")
+  expect entries(tab) == [".5 off the cuff"]
+}
