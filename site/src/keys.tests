@@ -1,5 +1,7 @@
 import test_tabs { css }
 import ./driving { call, entries, open_fresh, press_each, status }
+import ./inches
+import ./seams { Seam }
 
 with test_tabs
 
@@ -108,4 +110,16 @@ test "a line that begins with a decimal point keeps it" {
   press_each(tab, ".5 off the cuff")
   tab.press("enter")
   expect entries(tab) == [".5 off the cuff"]
+}
+
+test "no single key is the start of a length or of a seam's name" {
+  first = each(Key.all).keys
+  if first.char_count() > 1 { return }
+  for rest in ["", "5", "0625", "/4", "1/4", "e", "q", "½"] {
+    expect inches.read(first + rest) is none
+  }
+
+  for seam in Seam.all {
+    expect not seam.code.starts_with(first) and not seam.label.lower_ascii().starts_with(first)
+  }
 }
