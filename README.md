@@ -29,9 +29,11 @@ While the line is empty, single keys act on the selected entry, which ↑ and �
 | `\` | Undoes the last thing done to it |
 | `\|` | Strikes it out |
 | `;` | Takes the share that ← and → have chosen, or keeps unread words as a note |
-| `.` | Goes to the next entry that's short or unread |
+| `!` | Goes to the next entry that's short or unread |
 | `[` and `]` | Recall the previous fitting, and come forward again |
 | `,` and `<` | Turn through the plates and sheets |
+
+To begin a line with one of those characters, type a space first.
 
 A new customer starts with the usual inlays. Set what was really cut under **Spare cloth**.
 

@@ -65,7 +65,7 @@ test "a damaged book isn't passed off as the samples" {
 test "a jumble of keys and lines doesn't break the page" {
   set_time_limit(120s)
   tab = open_tab("/")
-  presses = ["=", "/", "\\", "|", ";", ".", "[", "]", "up", "down", "right", "escape", "enter"]
+  presses = ["=", "/", "\\", "|", ";", "!", "[", "]", "up", "down", "right", "escape", "enter"]
   lines = ["ssloh", "cb o 1", "fs r i q", "hm", "ss o 1, tb o 2"]
   var dice = random.new(each(1, 2, 3))
   for _ in 0..60 {

@@ -16,7 +16,7 @@ pub table Key    | keys: Str | label: Str         | help: Str {
   recall         | "["       | "Previous fitting" | "Recall the previous fitting"
   forward        | "]"       | "Next fitting"     | "Come forward again"
   accept         | ";"       | "Accept"           | "Take the chosen share, or keep unread words as a note"
-  unsettled      | "."       | "Next to settle"   | "Go to the next entry that’s short or unread"
+  unsettled      | "!"       | "Next to settle"   | "Go to the next entry that’s short or unread"
   previous_offer | "left"    | "Previous share"   | "Choose the share before"
   next_offer     | "right"   | "Next share"       | "Choose the share after"
   previous       | "up"      | "Previous"         | "Select the entry before"

@@ -39,7 +39,7 @@ test "what's left to settle can be visited in turn, once the calling is over" {
   tab = open_fresh()
   call(tab, ["ease the collar", "fa o 1/2", "ssloq"])
   expect tab.is_visible("2 to settle") and tab.is_visible("Too little cloth for no. 2")
-  press_each(tab, ".;.;.")
+  press_each(tab, "!;!;!")
   expect entries(tab)[0] == "Note: ease the collar"
   expect status(tab) == "There’s nothing to settle."
 }
