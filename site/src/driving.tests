@@ -39,3 +39,12 @@ pub fn choose(tab: BrowserTab, item: Str) {
   tab.click(css("#customers"))
   tab.click(item)
 }
+
+pub fn tab_to(tab: BrowserTab, target: Str) {
+  for _ in 0..30 {
+    if tab.is_focused(target) { return }
+    tab.press("tab")
+  }
+
+  panic("Tab doesn't reach it")
+}

@@ -1,5 +1,5 @@
 import test_tabs { css }
-import ./driving { call, entries, open_fresh, press_each, status }
+import ./driving { call, entries, open_fresh, press_each, status, tab_to }
 import ./inches
 import ./seams { Seam }
 
@@ -122,4 +122,14 @@ test "no single key is the start of a length or of a seam's name" {
   for seam in Seam.all {
     expect not seam.code.starts_with(first) and not seam.label.lower_ascii().starts_with(first)
   }
+}
+
+test "Enter on \"Leave it as it was\" leaves the entry as it was" {
+  tab = open_fresh()
+  call(tab, ["ssloq"])
+  tab.press("/")
+  tab.type("Alteration", "ssloh")
+  tab_to(tab, "Leave it as it was")
+  tab.press("enter")
+  expect entries(tab) == ["Side seam, left: let out ¼"]
 }
