@@ -1,4 +1,4 @@
-import test_tabs { css }
+import test_tabs { css, open_tab }
 import ./driving { call, entries, open_fresh, press_each, status, tab_to }
 import ./inches
 import ./seams { Seam }
@@ -132,4 +132,16 @@ test "Enter on \"Leave it as it was\" leaves the entry as it was" {
   tab_to(tab, "Leave it as it was")
   tab.press("enter")
   expect entries(tab) == ["Side seam, left: let out ¼"]
+}
+
+test "with a line begun, a button that's tabbed to and pressed does what a click does" {
+  set_time_limit(120s)
+  button = each("Correct", "Undo", "Previous fitting", "Help")
+  (pressed, clicked) = (open_tab("/"), open_tab("/", browser: "another"))
+  for tab in [pressed, clicked] { tab.type("Alteration", "cb") }
+  clicked.click(button)
+  tab_to(pressed, button)
+  pressed.press(each("enter", "space"))
+  expect pressed.texts(css(".room")) == clicked.texts(css(".room"))
+  expect pressed.value("Alteration") == clicked.value("Alteration")
 }
