@@ -40,7 +40,7 @@ task guard_unsaved_work {
 }
 
 view Page() {
-  <div class="room" class.recalling={desk.is_recalling} on.keydown={keys.press_elsewhere(event)}>
+  <div class="room" class.recalling={desk.is_recalling} on.keydown={keys.press_elsewhere(event)} on.pointerdown={keys.hear_pointer()}>
     <Masthead/>
     <LineBar/>
     <Worktable/>

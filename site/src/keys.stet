@@ -31,6 +31,11 @@ pub live commands = Key.all.map(id => shortcuts.Command { id, label: id.help, ke
 
 var listener = shortcuts.Listener()
 
+// Someone who has tabbed to a button means to press it. One that was clicked has done its work.
+var has_tabbed = false
+
+pub fn hear_pointer() { @has_tabbed = false }
+
 pub fn press_in_line(event: KeyEvent) {
   if event.key == "Escape" { return typing.end_correction() }
 
@@ -40,6 +45,8 @@ pub fn press_in_line(event: KeyEvent) {
 
 // A click may have taken the focus from the line, but what's typed next still belongs there.
 pub fn press_elsewhere(event: KeyEvent) {
+  if event.key == "Tab" { @has_tabbed = true }
+
   // Outside the line, the left and right arrows belong to the tabs.
   if event.in_text_field or event.key is "ArrowLeft" | "ArrowRight" { return }
   if ran_command(event) or event.ctrl or event.meta or not typed_in_line(event.key) { return }
@@ -51,6 +58,7 @@ fn typed_in_line(name: Str) -> Bool {
   match name {
     // Until a line has been started, these are left to whichever button has the focus.
     " " | "Enter" | "Escape" if typing.is_idle => return false
+    " " | "Enter" if @has_tabbed => return false
     "Enter" => typing.enter()
     "Escape" => typing.end_correction()
     "Backspace" => typing.delete_last()

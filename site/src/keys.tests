@@ -98,6 +98,7 @@ test "the crib and the other leaves can be reached without leaving the line" {
 test "a half-typed line can be mended and entered after a click elsewhere" {
   tab = open_fresh()
   tab.type("Alteration", "ssloq½")
+  if each(false, true) { tab.press("tab") }
   tab.click("Trousers")
   tab.press("backspace")
   tab.click("Trousers")
