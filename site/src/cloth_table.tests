@@ -1,5 +1,5 @@
 import test_tabs { css, open_tab }
-import ./driving { call, finish_fitting, open_fresh, status }
+import ./driving { call, entries, finish_fitting, open_fresh, press_each, status }
 
 with test_tabs
 
@@ -48,4 +48,15 @@ test "a cut that's set below what the finished fittings let out is taken, with a
     == "Side seam, right: cut with ⅜ spare. The finished fittings let out ⅛ more than that."
   tab.click("Fitting 1")
   expect tab.texts(css(".entry .flag")) == ["⅛ short"]
+}
+
+test "a call that comes just after a cut was entered isn't lost" {
+  tab = open_fresh()
+  tab.click("Spare cloth")
+  tab.type("Side seam, left, as cut", "1")
+  tab.press("enter")
+  press_each(tab, "ssloq")
+  tab.press("enter")
+  expect entries(tab) == ["Side seam, left: let out ¼"]
+  expect tab.value("Side seam, left, as cut") == "1"
 }

@@ -79,3 +79,11 @@ test "an entry that's short in two seams says what each of them lacks" {
   call(tab, ["ss o 7/8, sh o 2"])
   expect tab.texts(css(".entry .flag")) == ["Side seam ⅛ short", "Shoulder 1½ short"]
 }
+
+test "the arrows choose a share after a click on the short entry" {
+  tab = open_fresh()
+  call(tab, ["ss o 1", "hm"])
+  tab.click(css(".entry.short > button"))
+  tab.press("right")
+  expect tab.texts(css(".chosen .parts")) == ["¾ side seam + ¼ front seam"]
+}
