@@ -146,3 +146,30 @@ test "with a line begun, a button that's tabbed to and pressed does what a click
   expect pressed.texts(css(".room")) == clicked.texts(css(".room"))
   expect pressed.value("Alteration") == clicked.value("Alteration")
 }
+
+test "whichever control was used last, the single keys and the next line work as in the line" {
+  set_time_limit(120s)
+  tab = open_fresh()
+  call(tab, ["ss l o 1"])
+  used = each(".entry > button", ".callout .numeral", ".segmented button", "h1", "cut")
+  if used == "cut" {
+    tab.click("Spare cloth")
+    tab.type("Blades, both sides, as cut", "1")
+    tab.press("enter")
+  } else {
+    tab.click(css(used))
+  }
+
+  tab.press("right")
+  press_each(tab, ";hm")
+  tab.press("enter")
+  expect entries(tab) == ["Side seam, left: let out ⅝ Front seam, left: let out ⅜", "hm"]
+}
+
+test "the tabs keep the left and right arrows while they have the focus" {
+  tab = open_tab("/")
+  tab.click("Waistcoat")
+  tab.press("right")
+  expect tab.is_focused("Trousers")
+  expect tab.texts(css(".chosen .parts")) == ["⅜ side seam + ¼ center back"]
+}
