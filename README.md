@@ -35,7 +35,7 @@ While the line is empty, single keys act on the selected entry, which â†‘ and â†
 
 To begin a line with one of those characters, type a space first.
 
-A new customer starts with the usual inlays. Set what was really cut under **Spare cloth**.
+A new customer starts with the usual inlays. Set what was really cut under **Spare cloth**, where Tab goes to the next figure, and Enter back to the line.
 
 ## Where the brief is silent
 

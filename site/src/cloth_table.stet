@@ -7,6 +7,7 @@ import ./ledger { Ledger, cloth_left, let_out }
 import ./moves { Sides }
 import ./seams { Place, Seam }
 import ./shop
+import ./typing
 
 data Row {
   garment: Text,
@@ -94,6 +95,7 @@ view CutField(row: Row) {
     aria-label="{row.name}, as cut"
     value={inches.spell(row.cut)}
     on.change={set_cut(row, value)}
+    on.keydown.enter.prevent={typing.focus()}
   />
 }
 

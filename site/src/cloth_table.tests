@@ -60,3 +60,13 @@ test "a call that comes just after a cut was entered isn't lost" {
   expect entries(tab) == ["Side seam, left: let out ¼"]
   expect tab.value("Side seam, left, as cut") == "1"
 }
+
+test "Enter on a cut doesn't enter a half-typed line too" {
+  tab = open_fresh()
+  tab.type("Alteration", "cb")
+  tab.click("Spare cloth")
+  tab.type("Side seam, left, as cut", "1")
+  tab.press("enter")
+  expect entries(tab) == [] and tab.value("Alteration") == "cb"
+  expect status(tab) == "Side seam, left: cut with 1 spare."
+}

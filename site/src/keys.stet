@@ -46,9 +46,7 @@ pub fn press_in_line(event: KeyEvent) {
 // A click may have taken the focus from the line, but what's typed next still belongs there.
 pub fn press_elsewhere(event: KeyEvent) {
   if event.key == "Tab" { @has_tabbed = true }
-
-  // Outside the line, the left and right arrows belong to the tabs.
-  if event.in_text_field or event.key is "ArrowLeft" | "ArrowRight" { return }
+  if event.in_text_field { return }
   if ran_command(event) or event.ctrl or event.meta or not typed_in_line(event.key) { return }
   event.prevent_default()
   typing.focus()

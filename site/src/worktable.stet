@@ -26,6 +26,7 @@ pub view Worktable() {
       items={desk.leaves}
       selected={desk.leaf}
       on.select={desk.turn_to(value)}
+      on.keydown={if event.key is "ArrowLeft" | "ArrowRight" { event.stop_propagation() }}
     >
       view label(leaf) { {title(leaf)} }
     </tabs.Tabs>
