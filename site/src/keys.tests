@@ -173,3 +173,10 @@ test "the tabs keep the left and right arrows while they have the focus" {
   expect tab.is_focused("Trousers")
   expect tab.texts(css(".chosen .parts")) == ["⅜ side seam + ¼ center back"]
 }
+
+test "undo works on a keyboard whose backslash is typed with Option" {
+  tab = open_fresh()
+  call(tab, ["ssloq"])
+  tab.press("alt+\\")
+  expect tab.texts(css(".entry del")) == ["ssloq"]
+}
