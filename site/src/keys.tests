@@ -180,3 +180,15 @@ test "undo works on a keyboard whose backslash is typed with Option" {
   tab.press("alt+\\")
   expect tab.texts(css(".entry del")) == ["ssloq"]
 }
+
+test "each single key goes by its character, whether or not that takes Option or AltGr" {
+  set_time_limit(120s)
+  held = each("alt", "ctrl+alt")
+  (plain, other) = (open_tab("/"), open_tab("/", browser: "another"))
+  for single in Key.all.filter(it => it.keys.char_count() == 1) {
+    plain.press(single.keys)
+    other.press("{held}+{single.keys}")
+    expect other.texts(css(".room")) == plain.texts(css(".room"))
+    for tab in [plain, other] { tab.press("escape") }
+  }
+}
