@@ -69,7 +69,11 @@ fn typed_in_line(name: Str) -> Bool {
 
 fn ran_command(event: KeyEvent) -> Bool {
   if not typing.is_idle { return false }
-  pressed = @listener.press(event, @commands) else return false
+
+  // Many keyboards need Option or AltGr for these characters, and AltGr may come as Ctrl and Alt.
+  is_character = event.alt and event.key.char_count() == 1
+  typed = if is_character { KeyEvent { ..event, alt: false, ctrl: false } } else { event }
+  pressed = @listener.press(typed, @commands) else return false
 
   // A key that's held a moment too long mustn't undo a second step.
   if not event.repeat or pressed is :previous | :next { run(pressed) }
