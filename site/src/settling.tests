@@ -1,4 +1,4 @@
-import test_tabs { css }
+import test_tabs { css, open_tab }
 import ./driving { call, entries, open_fresh, press_each, status }
 
 with test_tabs
@@ -86,4 +86,10 @@ test "the arrows choose a share after a click on the short entry" {
   tab.click(css(".entry.short > button"))
   tab.press("right")
   expect tab.texts(css(".chosen .parts")) == ["¾ side seam + ¼ front seam"]
+}
+
+test "from a recalled fitting, the next entry to settle is today's" {
+  tab = open_tab("/")
+  press_each(tab, "[!")
+  expect tab.texts(css(".entry.selected .words")) == ["shade off the left lapel"]
 }
