@@ -1,5 +1,5 @@
 import test_tabs { css, open_tab }
-import ./driving { call, entries, open_fresh, press_each, status }
+import ./driving { call, entries, finish_fitting, open_fresh, press_each, status }
 
 with test_tabs
 
@@ -92,4 +92,14 @@ test "from a recalled fitting, the next entry to settle is today's" {
   tab = open_tab("/")
   press_each(tab, "[!")
   expect tab.texts(css(".entry.selected .words")) == ["shade off the left lapel"]
+}
+
+test "whichever fitting is shown, there's nothing to settle just when today's is in order" {
+  tab = open_fresh()
+  call(tab, ["cboe"])
+  finish_fitting(tab)
+  (line, is_in_order) = each(("ssloq", true), ("note hm", true), ("ss o 1", false), ("hm", false))
+  call(tab, [line])
+  press_each(tab, each("!", "[!"))
+  expect (status(tab) == "There’s nothing to settle.") == is_in_order
 }
