@@ -86,6 +86,8 @@ pub fn move_selection(step: Int) {
 }
 
 pub fn select_unsettled() {
+  // Only the current fitting can be settled.
+  if @is_recalling { recall(shop.job.ledger.past.size) }
   after = @selected else -1
   next = @unsettled.first_where(at => at > after) else @unsettled.first()
   select(next else return say("There’s nothing to settle."))
