@@ -58,7 +58,7 @@ A new customer starts with the usual inlays. Set what was really cut under **Spa
 
 | Rule | Proved | Only tested |
 |-|-|-|
-| Spare cloth is what was cut, adjusted by every alteration since. | That sum, for each side of each seam, over all fittings. Finishing or reopening a fitting doesn't change it. A recalled fitting counts itself and those before it, and nothing later. A row under Spare cloth adds up. | Which fitting a key recalls, and printing a figure as a fraction. |
+| Spare cloth is what was cut, adjusted by every alteration since. | That sum, for each side of each seam, over all fittings. A new suit is cut with the usual inlays, and only the field under Spare cloth changes what was cut. Finishing or reopening a fitting doesn't change the sum. A recalled fitting counts itself and those before it, and nothing later. A row under Spare cloth adds up. | Which fitting a key recalls, and printing a figure as a fraction. |
 | A change in girth counts both sides. | Each girth listed for a fitting has changed by exactly the cloth that left its seams. The body's two sides are added, each sleeve or leg stands alone, and none is left out. | The labels, and the girths in the read-back of a line. |
 | Typing is never interrupted. | Taking down a line adds one entry with those exact words, and changes no other. An unread line is kept word for word. A line that starts with `note` and a space is a note, and keeps all its other words. | That reading a line never panics, and that keys reach the line after a click elsewhere. |
 | The shorthand is understood. | Any moves in the form that the page writes, such as `ss l o 1/4, cb i 1`, read as just those moves. So a line that's spelled out again for Correct reads as it first did. | The other forms, such as `ssloq`, full words and decimals, and that a doubtful line stays unread. |

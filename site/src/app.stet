@@ -1,6 +1,7 @@
 import router
 import widgets/dialog
 import ./book { Book }
+import ./cloth_table
 import ./desk
 import ./entry_list { EntryList }
 import ./history
@@ -23,6 +24,9 @@ claim before book.ledger_changed(was, now) {
 claim before Book.remove(_, _) { dialog.confirm returned true }
 claim never uses Ledger.reopen_fitting except [masthead.reopen]
 
+// What was cut is only ever set by its own field.
+claim never uses Ledger.set_cut except [cloth_table.set_cut]
+
 // There's no other way to save, which could go around those.
 claim never uses Storage.set except [
   shop.open,
@@ -40,7 +44,12 @@ task guard_unsaved_work {
 }
 
 view Page() {
-  <div class="room" class.recalling={desk.is_recalling} on.keydown={keys.press_elsewhere(event)} on.pointerdown={keys.hear_pointer()}>
+  <div
+    class="room"
+    class.recalling={desk.is_recalling}
+    on.keydown={keys.press_elsewhere(event)}
+    on.pointerdown={keys.hear_pointer()}
+  >
     <Masthead/>
     <LineBar/>
     <Worktable/>

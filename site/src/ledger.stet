@@ -40,13 +40,21 @@ pub type Ledger {
   // Whatever changes a ledger keeps its history, and only reopening touches a sewn fitting.
   claim every method { history.is_kept(old self, self) }
   claim every method except [reopen_fitting] { (old @past).is_prefix_of(@past) }
+  // No alteration rewrites what was cut.
+  claim every method except [set_cut] { identical(@cut, old @cut) }
 
 Fitting is Json
 pub Ledger is Json
 
 pub fn Ledger.new() -> Ledger {
+  claim every place: Place { result.cut_at(place) == place.seam.usual }
+
   var cut = Map<Place, Length>()
-  for seam in Seam.all {
+  for at, seam in Seam.all {
+    invariant every place: Place {
+      if Int(place.seam) < at { cut.get(place) == place.seam.usual }
+    }
+
     for side in Side.all { cut[Place { seam, side }] = seam.usual }
   }
 
