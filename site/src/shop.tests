@@ -92,3 +92,12 @@ test "a tab says that it has unsaved changes just when it shows an entry that is
     }
   }
 }
+
+test "typing goes on if the saved book is cleared during a correction" {
+  tab = open_tab("/")
+  call(tab, ["ssloq"])
+  tab.press("/")
+  tab.store(:unsent, "book", none)
+  call(tab, ["ssloh"])
+  expect entries(tab).last() == "Late correction to no. 7: ssloh"
+}
