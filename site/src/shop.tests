@@ -10,10 +10,10 @@ with test_tabs
 
 const unsaved_notice = "Your latest changes aren’t saved. Print the bench sheet before you leave."
 
-// Saves a book of one job as another tab would, while this one is frozen and doesn't hear of it.
-fn save_unheard(tab: BrowserTab, id: Int, ledger: Ledger) {
+// Saves a book of one job as another tab would. A tab that's frozen doesn't hear of it.
+fn save_elsewhere(tab: BrowserTab, id: Int, ledger: Ledger, is_heard: Bool = false) {
   only = Job { id, customer: "Mr. Quill", cloth: "", ledger }
-  tab.store(:unsent, "book", json.encode(Book { jobs: [only], next_id: 3 }), is_heard: false)
+  tab.store(:unsent, "book", json.encode(Book { jobs: [only], next_id: 3 }), is_heard: is_heard)
 }
 
 test "undo for a customer who was removed doesn't strike out another's entry" {
@@ -28,7 +28,7 @@ test "undo for a customer who was removed doesn't strike out another's entry" {
 
 test "a tab that hasn't heard of a removal doesn't alter another's suit with its line" {
   tab = open_fresh()
-  save_unheard(tab, 2, Ledger())
+  save_elsewhere(tab, 2, Ledger())
   call(tab, ["ssloq"])
   expect entries(tab) == ["For a removed customer: ssloq"]
 }
@@ -39,7 +39,7 @@ test "a tab that hasn't heard of a finish doesn't undo the next fitting's entry"
   var ledger = ledger_of(["ssloq"])
   expect ledger.close_fitting()
   _ = ledger.take_down("cboe", none)
-  save_unheard(tab, 1, ledger)
+  save_elsewhere(tab, 1, ledger)
   tab.press("\\")
   expect entries(tab) == ["Center back, both sides: let out ⅛ each"]
 }
@@ -58,7 +58,7 @@ test "no key changes an entry but the one that was on the screen" {
     }
   }
 
-  save_unheard(tab, id, ledger)
+  save_elsewhere(tab, id, ledger)
   saved_by_other = tab.stored(:unsent, "book")
   tab.press(each("=", "\\", "|", ";"))
   expect tab.stored(:unsent, "book") == saved_by_other
@@ -100,4 +100,23 @@ test "typing goes on if the saved book is cleared during a correction" {
   tab.store(:unsent, "book", none)
   call(tab, ["ssloh"])
   expect entries(tab).last() == "Late correction to no. 7: ssloh"
+}
+
+test "whatever book is saved meanwhile, a correction changes its own entry or else none" {
+  lines: List<Text> = each([], ["cboe"], ["cboe", "uaroq"], ["cboe", "ssloq", "hm"])
+  tab = open_fresh()
+  call(tab, ["cboe", "ssloq"])
+  tab.press("/")
+  var ledger = ledger_of(lines)
+  is_heard = each(false, true)
+  save_elsewhere(tab, 1, ledger, is_heard: is_heard)
+  call(tab, ["ssloh"])
+  if lines.has("ssloq") and is_heard {
+    ledger.revise(1, shorthand.read("ssloh"))
+  } else {
+    _ = ledger.take_down("Late correction to no. 2: ssloh", none)
+  }
+
+  stored = json.decode<Book>(tab.stored(:unsent, "book") else panic("the book is stored"))
+  expect stored.jobs[0].ledger.current.entries == ledger.current.entries
 }
