@@ -8,7 +8,14 @@ import ./shop
 import ./shorthand
 
 // `set_aside` is whatever was half typed when the correction began, and `offered` took its place.
-pub data Correction { job: Int, fitting: Int, at: Int, set_aside: Text, offered: Text }
+pub data Correction {
+  job: Int,
+  fitting: Int,
+  at: Int,
+  called: Text,
+  set_aside: Text,
+  offered: Text,
+}
 
 pub var line = ""
 pub var correction: Correction? = none
@@ -30,9 +37,11 @@ fn without_corrected() -> Ledger {
   ledger
 }
 
-// The fitting may have been closed meanwhile, perhaps in another tab.
+// The fitting may have been closed meanwhile in another tab, or the whole book replaced.
 fn Correction.is_in_time(self) -> Bool {
-  @job == shop.job.id and @fitting == shop.job.ledger.past.size
+  @job == shop.job.id
+    and @fitting == shop.job.ledger.past.size
+    and shop.job.ledger.current.entries.get(@at)?.called == @called
 }
 
 pub fn set_line(text: Str) {
@@ -87,6 +96,7 @@ pub fn begin_correction(at: Int) {
     job: shop.job.id,
     fitting: shop.job.ledger.past.size,
     at,
+    called: entry.called,
     set_aside: @line,
     offered,
   }
