@@ -4,10 +4,13 @@ import time
 import ./ledger { Ledger }
 
 pub data Job { key id: Int, customer: Text, cloth: Text, ledger: Ledger }
-pub data Book { jobs: List<Job>, next_id: Int } where not jobs.is_empty()
+
+// Other files can change a book only through the methods here, whose claims say what each leaves
+// alone.
+pub type Book { pub readonly jobs: List<Job>, next_id: Int } where not jobs.is_empty()
 
 Job is Json
-Book is Json
+pub Book is Json
 
 // Another tab may have removed the job, and then the first one stands in.
 pub fn Book.position_of(self, id: Int) -> Int {

@@ -1,14 +1,13 @@
 // Steps that the page tests share.
-import json
 import test_tabs { BrowserTab, css, open_tab }
-import ./book { Book, Job }
+import ./book { Job }
 import ./ledger { Ledger }
 
 // Opens the page on a customer for whom nothing has been called.
 pub fn open_fresh() -> BrowserTab {
   job = Job { id: 1, customer: "Ms. Vane", cloth: "Tweed", ledger: Ledger() }
   tab = open_tab("/")
-  tab.store(:unsent, "book", json.encode(Book { jobs: [job], next_id: 2 }))
+  tab.store(:unsent, "book", book.saved_with(job))
   tab
 }
 

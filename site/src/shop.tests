@@ -13,7 +13,7 @@ const unsaved_notice = "Your latest changes aren’t saved. Print the bench shee
 // Saves a book of one job as another tab would. A tab that's frozen doesn't hear of it.
 fn save_elsewhere(tab: BrowserTab, id: Int, ledger: Ledger, is_heard: Bool = false) {
   only = Job { id, customer: "Mr. Quill", cloth: "", ledger }
-  tab.store(:unsent, "book", json.encode(Book { jobs: [only], next_id: 3 }), is_heard: is_heard)
+  tab.store(:unsent, "book", book.saved_with(only), is_heard: is_heard)
 }
 
 test "undo for a customer who was removed doesn't strike out another's entry" {
