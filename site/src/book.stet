@@ -42,11 +42,14 @@ pub fn Book.change_ledger<R: Owned>(
 // A line always lands. If its job has been removed, it's kept in the first, in a form that won't be
 // read as an alteration.
 pub fn Book.take_down(edit self, id: Int, line: Str, today: time.Date?) -> Int {
+  spec is_removed = every job in old @jobs { job.id != id }
   claim @jobs.size == old @jobs.size
-  claim if (old @jobs).any(job => job.id == id) {
-    every at, job in old @jobs { job.id == id or identical(@jobs[at], job) } and any job in @jobs {
-      job.id == id and job.ledger.current.entries.get(result)?.called == line
-    }
+  claim every at, job in old @jobs {
+    job.id == id or (is_removed and at == 0) or identical(@jobs[at], job)
+  }
+
+  claim is_removed or any job in @jobs {
+    job.id == id and job.ledger.current.entries.get(result)?.called == line
   }
 
   edit job = @jobs[@position_of(id)]
