@@ -8,6 +8,16 @@ It's written in Stet, whose pages are experimental, and has only been tried in C
     stet prove          # proves the claims
     stet test           # runs the tests, a few of which need Chromium
 
+## Questions for the owner
+
+- **Should a cut be refused if it's less than finished fittings have let out?** It's taken, with one message. After that, only the seam's red figure shows it, and the next fitting can still be finished.
+- **May a share use different seams on the left and the right?** It does as a last resort. Otherwise the page would say that no seam can help.
+- **Should `=` mirror `ss l o 1/4, fs r i 1/8`?** It doesn't, since that waist is already altered on each side. In a longer entry, it mirrors the other moves and leaves those out.
+- **Should a fitting reopen if the next has only struck-out entries?** Today one stray line after Finish closes it for good.
+- **Should Undo have a Redo?** Undoing a correction forgets the corrected words. Only an entry's first words are kept for good.
+- **Do you want a backup file?** The browser has room for some 600 suits of 60 entries. If the saved book is ever damaged, the page shows the samples, and the next line replaces it. The old text is kept under `book.unread`, but nothing on the page restores it.
+- **Will two tabs ever save at the same instant?** One of the two changes is then lost. One typist can't cause that, and preventing it would mean a new saved format or allowing only one tab.
+
 ## Using it
 
 The page opens in the middle of a sample fitting. Type a seam, a side, a direction and an amount, and press Enter. The seams' codes are on the plates, and `?` opens a crib.
@@ -63,14 +73,14 @@ A new customer starts with the usual inlays. Set what was really cut under **Spa
 | Typing is never interrupted. | Taking down a line adds one entry with those exact words, and changes no other. An unread line is kept word for word. A line that starts with `note` and a space is a note, and keeps all its other words. | That reading a line never panics, and that keys reach the line after a click elsewhere. |
 | The shorthand is understood. | Any moves in the form that the page writes, such as `ss l o 1/4, cb i 1`, read as just those moves. So a line that's spelled out again for Correct reads as it first did. | The other forms, such as `ssloq`, full words and decimals, and that a doubtful line stays unread. |
 | Undo touches only its own entry. | Undoing, correcting or sharing leaves every other entry, the past fittings and the cut as they were. Undo puts a changed entry back exactly. | That the key acts on the selected entry. |
-| Nothing that was called is lost. | No change that a key or a click makes to a ledger drops or renumbers an entry, changes its first words, or alters two entries. A finished fitting's entries change only once it's been reopened, by its button. Other customers' jobs are left alone, and one is removed only after a yes. | That it's the open customer who is changed or removed. |
-| Too little cloth is warned of. | If the current fitting lets a seam out too far, an entry is listed for the warning, and none is if every seam has enough. The shortage falls on the latest entries first, and its figure is never more than the seam lacks. An entry has a figure for each seam that it's short in, which is all that it lacks on the worse side. | The warning's words, the one that shows while typing, and the one for a cut that's set too low. |
+| Nothing that was called is lost. | No change that a key or a click makes to a ledger drops or renumbers an entry, changes its first words, or alters two entries. A finished fitting's entries change only once it's been reopened, by its button. A key changes only the job with the id that it gives, and only if that's saved as it was shown. A line lands in its own job, or in the first if that's gone. A customer is removed only after a yes. | That it's the open customer who is changed or removed, that a removed customer's line stays unread, and what becomes of words that haven't been entered or saved. |
+| Too little cloth is warned of. | If the current fitting lets a seam out too far, an entry is listed for the warning, and none is if every seam has enough. The shortage falls on the latest entries first, and its figure is never more than the seam lacks. An entry has a figure for each seam that it's short in, which is all that it lacks on the worse side. | The flags' and the warning's words, the one that shows while typing, and the one for a cut that's set too low. |
 | Only a settled fitting is sewn. | A fitting is finished only after a yes, with no unread line and no seam let out too far, going by the cut as it was then. The ledger accepts any that has nothing to settle. | That the button finishes it. |
-| A share gives the same room. | An offer only lets out, in the seam called or its neighbors, and gives each side just the amount called. Its parts together ask no seam for more than it has. There's an offer if any such share exists. Taking one keeps every girth, makes up what that move lacked, and makes no seam short or shorter. | The offers' order and words, and that a spread is even. |
+| A share gives the same room. | An offer only lets out, in the seam called or its neighbors, and gives each side just the amount called. Its parts together ask no seam for more than it has. There's an offer if any such share of that move exists, with every other move left as it is. Taking one keeps every girth, makes up what that move lacked, and makes no seam short or shorter. | The offers' order and words, and that a spread is even. |
 | The bench gets what was called. | The steps move each side of each seam by what the fitting's entries call for. No stage that moves a seam is left out. Stages and steps follow the table of seams, with a garment's hems last. | The entry numbers beside a step, joining two equal sides, and the notes and queries. |
 | A mirror swaps left and right. | Its line reads as the entry's one-sided moves with their sides swapped, and repeats none of the entry's own. It's refused just when there's no such move, or the entry has a twin that still alters the other side of that seam or girth. | That the key enters that line, and which moves count as one-sided in an entry that has both left and right ones. |
 
-**Where the proofs stop.** They take the table of seams on trust, and tests say again which girth each seam is in, and in what order they're worked. They cover the calls that return. That an entry's number is in range is checked at run time. The claims about every key and click, which are in app.stet and history.stet, rest on Stet's experimental model of a page. They don't cover two tabs that save within a few milliseconds of each other, when one change can be lost or land on the wrong entry.
+**Where the proofs stop.** They take the table of seams on trust, and tests say again which girth each seam is in, and in what order they're worked. They cover the calls that return. That an entry's number is in range is checked at run time. The claims about every key and click, which are in app.stet and history.stet, rest on Stet's experimental model of a page. They don't cover two tabs that save within a few milliseconds of each other, when one change is lost. Nor would they stop shop.stet from replacing the whole book, which nothing there does.
 
 No proof covers what's drawn, or the browser's storage. Page tests read back the figures, lists, callouts and chalk lines, and try reloads and full storage. One plays whole sessions in two tabs against a plain model. A plate has room for 19 balloons in each quarter. Their amounts crowd from about 12, and the list and the bench sheet still have every entry.
 
