@@ -1,5 +1,5 @@
 import test_tabs { css, open_tab }
-import ./driving { call, entries, open_fresh, press_each, status, tab_to }
+import ./driving { call, choose, entries, open_fresh, press_each, status, tab_to }
 import ./inches
 import ./seams { Seam }
 
@@ -191,4 +191,25 @@ test "each single key goes by its character, whether or not that takes Option or
     expect other.texts(css(".room")) == plain.texts(css(".room"))
     for tab in [plain, other] { tab.press("escape") }
   }
+}
+
+test "a call typed over the question about finishing lands whole, in the same fitting" {
+  tab = open_fresh()
+  call(tab, ["cb i 1/8"])
+  tab.click("Finish fitting")
+  press_each(tab, each("left side seam out 1/4", "ssloq"))
+  tab.press("enter")
+  expect entries(tab) == ["Center back, both sides: take in ⅛ each", "Side seam, left: let out ¼"]
+  expect tab.texts(css(".segmented button")) == ["Fitting 1"]
+  expect tab.texts(css(".girths li"))[1] == "Waist as it is"
+}
+
+test "a call typed over the question about removing lands whole, and the customer stays" {
+  tab = open_tab("/")
+  choose(tab, "Dr. Okafor")
+  choose(tab, "Remove this customer…")
+  press_each(tab, "ease the scye")
+  tab.press("enter")
+  expect tab.texts(css(".entry.unread .words")) == ["ease the scye"] and entries(tab).size == 1
+  expect tab.texts(css("#customers")) == ["Dr. Okafor"]
 }
