@@ -1,4 +1,4 @@
-import test_tabs { css, open_tab }
+import test_tabs { BrowserTab, css, open_tab }
 import ./driving { call, choose, entries, open_fresh, press_each, status, tab_to }
 import ./inches
 import ./seams { Seam }
@@ -212,4 +212,85 @@ test "a call typed over the question about removing lands whole, and the custome
   tab.press("enter")
   expect tab.texts(css(".entry.unread .words")) == ["ease the scye"] and entries(tab).size == 1
   expect tab.texts(css("#customers")) == ["Dr. Okafor"]
+}
+
+// Puts a question up, and returns the label of its yes.
+fn ask_either(tab: BrowserTab, is_about_finishing: Bool) -> Text {
+  if is_about_finishing {
+    tab.click("Finish fitting")
+  } else {
+    choose(tab, "Remove this customer…")
+  }
+
+  if is_about_finishing { "Finish" } else { "Remove" }
+}
+
+// A customer who could be removed, with a fitting that could be finished.
+fn open_to_either_question(browser: Str = "tab") -> BrowserTab {
+  tab = open_tab("/", browser: browser)
+  choose(tab, "Dr. Okafor")
+  call(tab, ["ssloq"])
+  tab
+}
+
+test "whatever is typed over a question is saved just as if nothing had been asked" {
+  set_time_limit(120s)
+  (is_about_finishing, focused) = (each(true, false), each("Cancel", "yes", "words"))
+  (asked, plain) = (open_to_either_question(), open_to_either_question(browser: "another"))
+  for line in ["r ss o 1/4", "x", ".5 off", "½ more?", "y = n"] {
+    yes = ask_either(asked, is_about_finishing)
+    if focused == "yes" { tab_to(asked, yes) }
+    if focused == "words" { asked.click(css("dialog p")) }
+    for tab in [asked, plain] {
+      press_each(tab, line)
+      expect tab.value("Alteration") == line
+      tab.press("enter")
+      tab.press("|")
+    }
+
+    expect asked.stored(:unsent, "book") == plain.stored(:unsent, "book")
+    expect asked.texts(css(".room")) == plain.texts(css(".room"))
+  }
+}
+
+test "a character withdraws a question and begins the line, unless it's a single key" {
+  set_time_limit(120s)
+  (is_about_finishing, held) = each((true, ""), (false, ""), (true, "alt+"), (true, "ctrl+alt+"))
+  tab = open_to_either_question()
+  stored = tab.stored(:unsent, "book")
+  _ = ask_either(tab, is_about_finishing)
+  for char in `=/\|[];!,<?`.chars { tab.press("{held}{char}") }
+  for name in ["up", "left", "backspace", "shift", "ctrl+c", "meta+c"] { tab.press(name) }
+  for char in `sL7.-'(é½`.chars {
+    expect tab.count(css("dialog")) == 1 and tab.value("Alteration") == ""
+    tab.press("{held}{char}")
+    expect tab.count(css("dialog")) == 0 and tab.is_focused("Alteration")
+    expect tab.value("Alteration") == "{char}"
+    tab.press("backspace")
+    _ = ask_either(tab, is_about_finishing)
+  }
+
+  expect tab.stored(:unsent, "book") == stored and tab.is_visible("Plate I. The Coat")
+}
+
+test "a half-typed line goes on over a question, even with a single key's character" {
+  tab = open_to_either_question()
+  press_each(tab, "ss r o 1")
+  choose(tab, "Remove this customer…")
+  press_each(tab, "/8")
+  tab.press("enter")
+  expect entries(tab) == ["Side seam, left: let out ¼", "Side seam, right: let out ⅛"]
+}
+
+test "until a call is begun, Tab, Space, Enter and Escape work a question's buttons" {
+  set_time_limit(120s)
+  tab = open_to_either_question()
+  stored = tab.stored(:unsent, "book")
+  yes = ask_either(tab, each(true, false))
+  (is_on_yes, pressed) = (each(false, true), each("space", "enter", "escape"))
+  if is_on_yes { tab.press("tab") }
+  expect tab.is_focused(if is_on_yes { yes } else { "Cancel" })
+  tab.press(pressed)
+  expect tab.count(css("dialog")) == 0 and tab.value("Alteration") == ""
+  expect (tab.stored(:unsent, "book") != stored) == (is_on_yes and pressed != "escape")
 }
