@@ -24,6 +24,9 @@ claim before book.ledger_changed(was, now) {
 claim before Book.remove(_, _) { dialog.confirm returned true }
 claim never uses Ledger.reopen_fitting except [masthead.reopen]
 
+// This kind of question swallows every key, and so would spoil a call that's typed over it.
+claim never uses dialog.confirm
+
 // What was cut is only ever set by its own field.
 claim never uses Ledger.set_cut except [cloth_table.set_cut]
 
