@@ -45,6 +45,8 @@ While the line is empty, single keys act on the selected entry, which â†‘ and â†
 
 To begin a line with one of those characters, type a space first.
 
+The page asks before it finishes a fitting or removes a customer. A character that would begin a line withdraws the question, as Cancel does, and begins the line. Until then Tab, Space, Enter and Escape work its buttons, and the single keys do nothing. If a line was already half typed, any character but a space goes on the end of it.
+
 A new customer starts with the usual inlays. Set what was really cut under **Spare cloth**, where Tab goes to the next figure, and Enter back to the line.
 
 ## Where the brief is silent
@@ -97,6 +99,7 @@ It's all in site/src.
 It uses Stet's look, tabs, menus, dialog, shortcuts, icons and data table, and leaves these parts:
 
 - **extra/undo** steps a whole document back, but here each entry has a history of its own.
+- **dialog.confirm** keeps every key from the page, so the two questions are drawn in a dialog.AlertDialog.
 - **combobox** takes Up and Down, and Enter once an option is active, but Enter must always land the line.
 - **extra/zoomable** takes `+`, `-`, `0` and the arrows while it has the focus, and those belong to the line. On a phone, a plate scrolls sideways.
 - **toasts** go away by themselves, but a shortage has to show until it's settled.

@@ -9,6 +9,7 @@ import ./keys
 import ./ledger { Ledger }
 import ./line_bar { LineBar }
 import ./masthead { Masthead }
+import ./question { QuestionDialog }
 import ./shop
 import ./typing
 import ./worktable { Worktable }
@@ -18,10 +19,10 @@ claim before book.ledger_changed(was, now) { history.is_kept(was, now) }
 
 // A fitting is finished, and a customer removed, only after a yes. Only its button reopens one.
 claim before book.ledger_changed(was, now) {
-  if now.past.size > was.past.size { dialog.confirm returned true }
+  if now.past.size > was.past.size { question.ask returned true }
 }
 
-claim before Book.remove(_, _) { dialog.confirm returned true }
+claim before Book.remove(_, _) { question.ask returned true }
 claim never uses Ledger.reopen_fitting except [masthead.reopen]
 
 // This kind of question swallows every key, and so would spoil a call that's typed over it.
@@ -57,6 +58,6 @@ view Page() {
     <LineBar/>
     <Worktable/>
     <EntryList/>
-    <dialog.ConfirmDialog/>
+    <QuestionDialog/>
   </div>
 }

@@ -4,6 +4,7 @@ import widgets/dialog
 import widgets/menus { Menu, MenuItem, RadioItem }
 import ./book { Job }
 import ./desk
+import ./question
 import ./shop
 import ./typing
 
@@ -72,7 +73,7 @@ action remove(job: Job) {
   skip if running
 
   detail = "Every fitting of this suit goes too, and that can’t be undone."
-  if await dialog.confirm(
+  if await question.ask(
     "Remove {job.customer}?",
     detail: detail,
     accept: "Remove",

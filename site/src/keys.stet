@@ -52,6 +52,18 @@ pub fn press_elsewhere(event: KeyEvent) {
   typing.focus()
 }
 
+// Returns whether the key went to the line. Space is left to the question's buttons, and a single
+// key does nothing.
+pub fn typed_over_question(event: KeyEvent) -> Bool {
+  is_character = event.key.char_count() == 1 and not event.meta and (event.alt or not event.ctrl)
+  is_single_key = typing.is_idle and Key.all.any(it => it.keys == event.key)
+  if not is_character or event.key == " " or is_single_key { return false }
+  event.prevent_default()
+  typing.set_line(typing.line + event.key)
+  typing.focus()
+  true
+}
+
 fn typed_in_line(name: Str) -> Bool {
   match name {
     // Until a line has been started, these are left to whichever button has the focus.

@@ -237,7 +237,7 @@ test "whatever is typed over a question is saved just as if nothing had been ask
   set_time_limit(120s)
   (is_about_finishing, focused) = (each(true, false), each("Cancel", "yes", "words"))
   (asked, plain) = (open_to_either_question(), open_to_either_question(browser: "another"))
-  for line in ["r ss o 1/4", "x", ".5 off", "½ more?", "y = n"] {
+  for line in ["r ss o 1/4", "X", ".5 off", "½ more?", "y = n"] {
     yes = ask_either(asked, is_about_finishing)
     if focused == "yes" { tab_to(asked, yes) }
     if focused == "words" { asked.click(css("dialog p")) }
@@ -261,7 +261,7 @@ test "a character withdraws a question and begins the line, unless it's a single
   _ = ask_either(tab, is_about_finishing)
   for char in `=/\|[];!,<?`.chars { tab.press("{held}{char}") }
   for name in ["up", "left", "backspace", "shift", "ctrl+c", "meta+c"] { tab.press(name) }
-  for char in `sL7.-'(é½`.chars {
+  for char in `sl7.-'(é½`.chars {
     expect tab.count(css("dialog")) == 1 and tab.value("Alteration") == ""
     tab.press("{held}{char}")
     expect tab.count(css("dialog")) == 0 and tab.is_focused("Alteration")
@@ -280,6 +280,26 @@ test "a half-typed line goes on over a question, even with a single key's charac
   press_each(tab, "/8")
   tab.press("enter")
   expect entries(tab) == ["Side seam, left: let out ¼", "Side seam, right: let out ⅛"]
+}
+
+test "a question still hears a call after a Tab past either end, or a click beside it" {
+  set_time_limit(120s)
+  tab = open_to_either_question()
+  tab.click("Finish fitting")
+  match each("forward", "back", "beside") {
+    "forward" => for _ in 0..2 { tab.press("tab") }
+    "back" => tab.press("shift+tab")
+    else => {
+      tab.point_at(css("dialog"), -100.0, -100.0)
+      tab.pointer_down()
+      tab.pointer_up()
+    }
+  }
+
+  expect tab.is_visible("Finish this fitting?")
+  press_each(tab, "a hair more")
+  tab.press("enter")
+  expect entries(tab) == ["Side seam, left: let out ¼", "a hair more"]
 }
 
 test "until a call is begun, Tab, Space, Enter and Escape work a question's buttons" {

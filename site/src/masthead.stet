@@ -1,7 +1,7 @@
 // The top of the screen says whose fitting this is, and which.
-import widgets/dialog
 import ./customers { CustomerMenu }
 import ./desk
+import ./question
 import ./shop
 import ./typing
 
@@ -51,7 +51,7 @@ action finish() {
   (job, index) = (shop.job.id, shop.job.ledger.past.size)
   if not desk.unsettled.is_empty() { return ask_to_settle() }
   detail = "Its alterations then count as sewn, and whatever is typed next begins a new fitting."
-  if not await dialog.confirm("Finish this fitting?", detail: detail, accept: "Finish") { return }
+  if not await question.ask("Finish this fitting?", detail: detail, accept: "Finish") { return }
 
   // Another tab may have changed the book while the question was up.
   if shop.job.id != job or shop.job.ledger.past.size != index { return }
