@@ -8,16 +8,6 @@ It's written in Stet, whose pages are experimental, and has only been tried in C
     stet prove          # proves the claims
     stet test           # runs the tests, a few of which need Chromium
 
-## Questions for the owner
-
-- **Should a cut be refused if it's less than finished fittings have let out?** It's taken, with one message. After that, only the seam's red figure shows it, and the next fitting can still be finished.
-- **May a share use different seams on the left and the right?** It does as a last resort. Otherwise the page would say that no seam can help.
-- **Should `=` mirror `ss l o 1/4, fs r i 1/8`?** It doesn't, since that waist is already altered on each side. In a longer entry, it mirrors the other moves and leaves those out.
-- **Should a fitting reopen if the next has only struck-out entries?** Today one stray line after Finish closes it for good.
-- **Should Undo have a Redo?** Undoing a correction forgets the corrected words. Only an entry's first words are kept for good.
-- **Do you want a backup file?** The browser has room for some 600 suits of 60 entries. If the saved book is ever damaged, the page shows the samples, and the next line replaces it. The old text is kept under `book.unread`, but nothing on the page restores it.
-- **Will two tabs ever save at the same instant?** One of the two changes is then lost. One typist can't cause that, and preventing it would mean a new saved format or allowing only one tab.
-
 ## Using it
 
 The page opens in the middle of a sample fitting. Type a seam, a side, a direction and an amount, and press Enter. The seams' codes are on the plates, and `?` opens a crib.
@@ -51,20 +41,28 @@ A new customer starts with the usual inlays. Set what was really cut under **Spa
 
 ## Where the brief is silent
 
-- **An amount is for each side.** Workrooms differ on this, so check it against yours. Here ¼ on one side seam adds ¼ to the waist, and ¼ on both adds ½. A center seam always moves both halves, so ¼ there adds ½ too. Each sleeve and each leg has a girth of its own.
+- **An amount is for each side.** So ¼ on one side seam adds ¼ to the waist, and ¼ on both adds ½. A center seam always moves both halves, so ¼ there adds ½ too. Each sleeve and each leg has a girth of its own.
+- The usual inlays and the working order are those in the table of seams, in site/src/seams.stet.
 - A seam's neighbors are the other seams in the same girth. Hems, shoulders and the neck have none.
-- A share alters left and right alike wherever the cloth allows. Otherwise each side uses its own seams, and the offer names the sides.
+- A share alters left and right alike wherever the cloth allows. As a last resort, each side uses its own seams, and the offer names the sides.
 - An entry that's short still lands, and its seam shows a negative figure until it's settled. If several of its moves are short, each seam has a flag. The offers are for the first, and the next comes up once that's settled.
-- A mirror leaves out a move that's on both sides, and one whose entry also has a move on just the other side of the same seam or girth.
+- A mirror leaves out a move that's on both sides, and one whose entry also has a move on just the other side of the same seam or girth, whichever way that goes. So `=` skips `ss l o 1/4, fs r i 1/8`, whose waist is already altered on each side.
 - A bare number is inches. Amounts run from 1/16 to 4 inches, in sixteenths. Any other, or a doubtful one such as `11/4`, leaves its line unread.
-- A fitting can't be finished while an entry is short or unread, or a line is half typed. Once finished, it counts as sewn, and can only be reopened until the next one has an entry.
-- What was cut can be set right at any time, and the finished fittings' figures follow it. If they've let out more than that, the page takes the figure and says so.
+- A fitting can't be finished while an entry is short or unread, or a line is half typed. Once finished, it counts as sewn.
+- The last finished fitting can be reopened while every entry in the next is struck out. Those entries move to its end, in order, under its next numbers, and each keeps its words, its undo and its mirror. That's the only time that an entry changes its fitting or number. The reopened fitting keeps its date, and the next is dated afresh by its own first entry.
+- What was cut can be set right at any time, and the finished fittings' figures follow it. If they've let out more than that, the page takes the figure and says so, and a fitting can still be finished. While that seam's spare cloth is below zero, the current bench sheet says by how much under "Ask the cutter before you start", even if its fitting has no entries.
 - Each tab keeps its own customer, through a reload too. A new tab starts on the one last chosen.
 - If another tab removes the open customer, the page says so, and keeps each new line unread in the first customer's fitting until one is chosen. No key changes that customer's suit meanwhile.
 - If a tab has missed another's change to the open suit, a key does nothing but bring the screen up to date and say so. A new line still lands.
 - If a save fails, the page says so until one works, and asks before it's left. Should another tab save meanwhile, this one can't save again until it's reloaded, which loses its unsaved entries.
 - Escape drops a half-typed correction. If it's cut short by opening another customer or another correction, its words are kept as an unread entry. The page asks before it's left with a half-typed line.
 - Undoing an entry that was never changed strikes it out. It keeps its number, and `/` brings its words back.
+
+## Limits
+
+- **There's no Redo.** Undoing a correction forgets the corrected words. Only an entry's first words are kept for good.
+- **There's no backup file.** The browser has room for some 600 suits of 60 entries. If the saved book is ever damaged, the page shows the samples, and the next line replaces it. The old text is kept under `book.unread`, but nothing on the page restores it.
+- **If two tabs save at the same instant, one change is lost.** One typist can't cause that.
 
 ## The rules that it keeps
 
