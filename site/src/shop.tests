@@ -1,6 +1,7 @@
 import json
 import random
 import test_tabs { BrowserTab, css, open_tab }
+import time
 import ./book { Book, Job }
 import ./driving { call, choose, entries, open_fresh, status }
 import ./helpers { ledger_of }
@@ -119,4 +120,54 @@ test "whatever book is saved meanwhile, a correction changes its own entry or el
 
   stored = json.decode<Book>(tab.stored(:unsent, "book") else panic("the book is stored"))
   expect stored.jobs[0].ledger.current.entries == ledger.current.entries
+}
+
+test "a new name doesn't lose an entry that this tab hasn't heard of" {
+  tab = open_fresh()
+  save_elsewhere(tab, 1, ledger_of(["ss o 1/4"]))
+  choose(tab, "Change name or cloth…")
+  tab.type("Name", "Lady Vane")
+  expect entries(tab) == []
+  tab.click("Save")
+  tab.reload()
+  expect tab.texts(css("#customers")) == ["Lady Vane"]
+  expect entries(tab) == ["Side seam, both sides: let out ¼ each"]
+}
+
+test "every kind of save starts from the book that's stored, and not the one that the tab last saw" {
+  tab = open_tab("/")
+  var newest = book.samples()
+  _ = newest.take_down(2, "ss o 1/4", none)
+  _ = newest.add("Mr. Quill", "")
+  tab.store(:unsent, "book", json.encode(newest), is_heard: false)
+  match each("rename", "add", "remove", "line", "key") {
+    "rename" => {
+      choose(tab, "Change name or cloth…")
+      tab.type("Cloth", "Tweed")
+      tab.click("Save")
+      newest.rename(1, "Mr. Ashworth", "Tweed")
+    }
+    "add" => {
+      choose(tab, "New customer…")
+      tab.type("Name", "Ms. Vane")
+      tab.click("Save")
+      _ = newest.add("Ms. Vane", "")
+    }
+    "remove" => {
+      choose(tab, "Remove this customer…")
+      tab.click("Remove")
+      newest.remove(1)
+    }
+    "line" => {
+      call(tab, ["hm"])
+      _ = newest.take_down(1, "hm", time.Date.parse("2027-03-01"))
+    }
+    else => {
+      tab.press("|")
+      seen = newest.jobs[0].ledger
+      _ = newest.change_ledger(1, seen, ledger => ledger.revise(5, :struck))
+    }
+  }
+
+  expect tab.stored(:unsent, "book") == json.encode(newest)
 }
