@@ -17,6 +17,12 @@ import ./worktable { Worktable }
 // These claims hold for every key and click, including any that's added later.
 claim before book.ledger_changed(was, now) { history.is_kept(was, now) }
 
+// No save loses an entry of the book that it replaces, unless it removes that entry's customer.
+claim before shop.book_changed(was, now) {
+  history.keeps_jobs(was, now)
+    or any Book.remove(_, id) returned _ { history.keeps_other_jobs(was, now, id) }
+}
+
 // A fitting is finished, and a customer removed, only after a yes. Only its button reopens one.
 claim before book.ledger_changed(was, now) {
   if now.past.size > was.past.size { question.ask returned true }
@@ -32,14 +38,7 @@ claim never uses dialog.confirm
 claim never uses Ledger.set_cut except [cloth_table.set_cut]
 
 // There's no other way to save, which could go around those.
-claim never uses Storage.set except [
-  shop.open,
-  shop.change_ledger,
-  shop.take_down,
-  shop.add,
-  shop.rename,
-  shop.remove,
-]
+claim never uses Storage.set except [shop.open, shop.change_book]
 
 task guard_unsaved_work {
   run while shop.is_unsaved or typing.is_unfinished

@@ -1,6 +1,7 @@
 // The order book has a job for each customer, and is all that the page saves.
 import json { Json }
 import time
+import ./history
 import ./ledger { Ledger }
 
 pub data Job { key id: Int, customer: Text, cloth: Text, ledger: Ledger }
@@ -33,6 +34,7 @@ pub fn Book.change_ledger<R: Owned>(
     (job.id == id and job.ledger == seen) or identical(@jobs[at], job)
   }
 
+  claim history.keeps_jobs(old self, self)
   claim (result is none) == every job in old @jobs { job.id != id or job.ledger != seen }
 
   at = try @jobs.find_where(job => job.id == id and job.ledger == seen)
@@ -48,6 +50,7 @@ pub fn Book.take_down(edit self, id: Int, line: Str, today: time.Date?) -> Int {
     job.id == id or (is_removed and at == 0) or identical(@jobs[at], job)
   }
 
+  claim history.keeps_jobs(old self, self)
   claim is_removed or any job in @jobs {
     job.id == id and job.ledger.current.entries.get(result)?.called == line
   }
@@ -58,6 +61,8 @@ pub fn Book.take_down(edit self, id: Int, line: Str, today: time.Date?) -> Int {
 }
 
 fn apply<R: Owned>(edit ledger: Ledger, change: pure fn(edit Ledger) -> R) -> R {
+  claim history.is_kept(old ledger, ledger)
+
   spec was = ledger
   answer = change(edit ledger)
   ledger_changed(proof_only(was), proof_only(ledger))

@@ -1,4 +1,5 @@
-// What any key or click may do to a ledger. These are only for claims, and are never run.
+// What any key or click may do to the book. These are only for claims, and are never run.
+import ./book { Book }
 import ./ledger { Ledger }
 import ./shortage
 
@@ -7,6 +8,17 @@ pub spec fn is_kept(was: Ledger, now: Ledger) -> Bool {
     and changes_one_entry_at_most(was, now)
     and keeps_what_is_sewn(was, now)
     and sews_only_what_is_settled(was, now)
+}
+
+pub spec fn keeps_jobs(was: Book, now: Book) -> Bool {
+  now.jobs.size >= was.jobs.size and every at, job in was.jobs {
+    now.jobs[at].id == job.id
+      and (identical(now.jobs[at].ledger, job.ledger) or is_kept(job.ledger, now.jobs[at].ledger))
+  }
+}
+
+pub spec fn keeps_other_jobs(was: Book, now: Book, removed: Int) -> Bool {
+  identical(now.jobs.filter(job => job.id != removed), was.jobs.filter(job => job.id != removed))
 }
 
 // No entry is dropped. Each stays in its fitting, under its number, with its first words.

@@ -1,7 +1,7 @@
 // The saved order book, and which of its jobs this tab has open.
 import storage
 import time
-import ./book
+import ./book { Book }
 import ./ledger { Ledger }
 
 // A fitting can't be called again once the customer has left, so it has to outlast a crash.
@@ -25,15 +25,30 @@ pub live job = @jobs[@saved.value.position_of(@open_id)]
 // The job that was open has been removed, and the first is shown until one is chosen.
 pub live is_standing_in = @job.id != @open_id
 
+// Every change is made here, to the book that's stored, which may be newer than the one shown.
+fn change_book<R: Owned>(change: pure fn(edit Book) -> R) -> R {
+  @saved.change(stored => apply(edit stored, change))
+}
+
+fn apply<R: Owned>(edit stored: Book, change: pure fn(edit Book) -> R) -> R {
+  spec was = stored
+  answer = change(edit stored)
+  book_changed(proof_only(was), proof_only(stored))
+  answer
+}
+
+// This does nothing, but lets a claim in app.stet see each change to the book.
+fn book_changed(_was: ProofOnly<Book>, _now: ProofOnly<Book>) {}
+
 // Returns none, and changes nothing, unless the open job is still saved as this tab shows it.
 pub fn change_ledger<R: Owned>(change: pure fn(edit Ledger) -> R) -> R? {
   (id, seen) = (@open_id, @job.ledger)
-  @saved.change(it => it.change_ledger(id, seen, change))
+  change_book(it => it.change_ledger(id, seen, change))
 }
 
 pub fn take_down(line: Str, today: time.Date?) -> Int {
   id = @open_id
-  @saved.change(it => it.take_down(id, line, today))
+  change_book(it => it.take_down(id, line, today))
 }
 
 pub fn open(id: Int) {
@@ -42,10 +57,10 @@ pub fn open(id: Int) {
   @last_opened.set(id)
 }
 
-pub fn add(customer: Str, cloth: Str) -> Int { @saved.change(it => it.add(customer, cloth)) }
+pub fn add(customer: Str, cloth: Str) -> Int { change_book(it => it.add(customer, cloth)) }
 
 pub fn rename(id: Int, customer: Str, cloth: Str) {
-  @saved.change(it => it.rename(id, customer, cloth))
+  change_book(it => it.rename(id, customer, cloth))
 }
 
-pub fn remove(id: Int) { @saved.change(it => it.remove(id)) }
+pub fn remove(id: Int) { change_book(it => it.remove(id)) }
