@@ -13,6 +13,13 @@ test "mirroring makes an entry for the other side, and a second press makes no m
   expect status(tab) == "No. 2 is already paired with no. 1." and tab.value("Alteration") == ""
 }
 
+test "a waist that's let out on one side and taken in on the other isn't mirrored" {
+  tab = open_fresh()
+  call(tab, ["ss l o 1/4, fs r i 1/8"])
+  tab.press("=")
+  expect entries(tab).size == 1 and tab.texts(css(".girths li"))[1] == "Waist +⅛"
+}
+
 test "an entry that's corrected to another seam can be mirrored again" {
   tab = open_fresh()
   call(tab, ["ssloq"])

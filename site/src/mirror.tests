@@ -8,11 +8,16 @@ test "a girth that an entry already alters on each side isn't doubled" {
     "ss l o q, ss r o q",
     "ha l o h, ha r o q, fa r o q",
     "ss l o q, fs r o q",
+    "ss l o q, fs r i e",
+    "ha r i h, fa l o q",
     "cu l i h, cu r i q",
   )
   expect of(ledger_of([line]).current, 0) == :has_no_side
   expect of(ledger_of(["{line}, sh r i e"]).current, 0) == :line("sh l i 1/8")
 }
+
+// Two seams that are in no girth aren't in the same one.
+expect of(ledger_of(["sh l i q, cu r i h"]).current, 0) == :line("sh r i 1/4, cu l i 1/2")
 
 test "neither of a pair can be mirrored again until the other is undone" {
   var suit = ledger_of(["ssloq"])
