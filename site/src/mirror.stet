@@ -8,7 +8,7 @@ pub type Mirror = line(Text) | has_no_side | has_twin(at: Int)
 pub fn of(fitting: Fitting, at: Int) -> Mirror {
   require 0 <= at < fitting.entries.size
   spec called = fitting.entries[at].now.moves()
-  spec has_one_side = any move in called { not is_on_both_sides(move, called) }
+  spec has_one_side = any move in called { not is_left_out(move, called) }
   spec is_paired = any other in 0..fitting.entries.size { is_twin(fitting, at, other) }
   claim (result is :line(_)) == (has_one_side and not is_paired)
 
@@ -21,7 +21,7 @@ pub fn of(fitting: Fitting, at: Int) -> Mirror {
   claim if result is :line(line) and shorthand.can_be_called(called) {
     shorthand.read(line) is :alteration(swapped)
       and swapped
-        == called.filter(move => not is_on_both_sides(move, called)).map(move => move.mirrored())
+        == called.filter(move => not is_left_out(move, called)).map(move => move.mirrored())
   }
 
   // It never repeats one of the entry's own moves, on the same seam and sides.
@@ -41,10 +41,7 @@ pub fn of(fitting: Fitting, at: Int) -> Mirror {
 
 // An entry may do the two sides of a girth by separate moves, as a share can.
 fn is_on_both_sides(move: Move, listed: [Move]) -> Bool {
-  claim if move.sides != :both
-      and every other in listed { other.sides == move.sides or other.sides == :both } {
-    not result
-  }
+  claim result == is_left_out(move, listed)
 
   move.sides == :both
     or listed.any(other => other.sides == move.mirrored().sides and gives_same_room(move, other))
@@ -74,6 +71,17 @@ pub fn twin(fitting: Fitting, at: Int) -> Int? {
   }
 
   none
+}
+
+// A move is left out if it's on both sides, or its entry has one on just the other side of the same
+// seam or girth. Which way they go, and how far, makes no difference.
+spec fn is_left_out(move: Move, called: [Move]) -> Bool {
+  move.sides == :both or any other in called {
+    other.sides != :both
+      and other.sides != move.sides
+      and (other.seam == move.seam
+        or (move.seam.girth is some(girth) and other.seam.girth == girth))
+  }
 }
 
 spec fn is_twin(fitting: Fitting, at: Int, other: Int) -> Bool {
