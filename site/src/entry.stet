@@ -50,6 +50,22 @@ pub fn Entry.can_undo(self) -> Bool { not @earlier.is_empty() }
 
 pub fn Entry.undo(edit self) { @now = @earlier.pop() else return }
 
+// The entry as it is once it and its mirror have both moved `count` places down the list.
+pub fn Entry.moved_by(self, count: Int) -> Entry {
+  Entry { ..self, mirrors: @mirrors.map(at => at + count) }
+}
+
+// It has the same words and the same steps to undo, and still names the entry that it mirrors.
+pub spec fn is_moved(was: Entry, now: Entry, count: Int) -> Bool {
+  now.called == was.called
+    and now.now == was.now
+    and now.earlier == was.earlier
+    and match (was.mirrors, now.mirrors) {
+      (some(from), some(to)) => to == from + count
+      else => now.mirrors == was.mirrors
+    }
+}
+
 pub proof fn undo_reverses_a_revision(entry: Entry, reading: Reading) {
   require reading != entry.now
   claim undone(revised(entry, reading)) == entry

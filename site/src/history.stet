@@ -1,9 +1,11 @@
 // What any key or click may do to the book. These are only for claims, and are never run.
 import ./book { Book }
+import ./entry { is_moved }
 import ./ledger { Ledger }
 import ./shortage
 
 pub spec fn is_kept(was: Ledger, now: Ledger) -> Bool {
+  if is_reopened(was, now) { return true }
   keeps_entries(was, now)
     and changes_one_entry_at_most(was, now)
     and keeps_what_is_sewn(was, now)
@@ -41,10 +43,20 @@ spec fn changes_one_entry_at_most(was: Ledger, now: Ledger) -> Bool {
   }
 }
 
-// A sewn fitting stays as it is. The last may be reopened whole, while the next has no entry.
-spec fn keeps_what_is_sewn(was: Ledger, now: Ledger) -> Bool {
-  was.past.is_prefix_of(now.past)
-    or (was.current.entries.is_empty() and now.past + [now.current] == was.past)
+spec fn keeps_what_is_sewn(was: Ledger, now: Ledger) -> Bool { was.past.is_prefix_of(now.past) }
+
+// The last sewn fitting is open again, with its own date and entries. After those come all of the
+// next one's, in order, and each is struck out. Nothing else moves or renumbers an entry.
+pub spec fn is_reopened(was: Ledger, now: Ledger) -> Bool {
+  sewn = was.past.last() else return false
+  count = sewn.entries.size
+  now.past + [sewn] == was.past
+    and now.current.day == sewn.day
+    and now.current.entries.size == count + was.current.entries.size
+    and now.current.entries[..count] == sewn.entries
+    and every at, entry in was.current.entries {
+      entry.now is :struck and is_moved(entry, now.current.entries[count + at], count)
+    }
 }
 
 // No fitting goes to be sewn with a seam let out too far, or with a line that's still unread.

@@ -112,7 +112,7 @@ pub fn Ledger.set_cut(edit self, place: Place, length: Length) {
   @cut[place] = length
 }
 
-// Returns the new entry's position, which it keeps for good.
+// Returns the new entry's position.
 pub fn Ledger.take_down(edit self, line: Str, today: time.Date?, mirrors: Int? = none) -> Int {
   claim @current.entries.size == result + 1 and @current.entries[result].called == line
   claim @current.entries[result].now == shorthand.read(line)
@@ -167,7 +167,7 @@ pub fn Ledger.close_fitting(edit self) -> Bool {
     == every at in 0..old @current.entries.size { not shortage.needs_settling(old self, at) }
   claim every place: Place { @spare(place) == (old self).spare(place) }
   claim if result {
-    @past == old @past + [old @current] and @current.entries.is_empty()
+    @past == old @past + [old @current] and @current == Fitting {}
   } else {
     identical(self, old self)
   }
@@ -177,18 +177,28 @@ pub fn Ledger.close_fitting(edit self) -> Bool {
   true
 }
 
-pub fn Ledger.can_reopen(self) -> Bool { @current.entries.is_empty() and not @past.is_empty() }
+pub fn Ledger.can_reopen(self) -> Bool {
+  @current.entries.all(entry => entry.now is :struck) and not @past.is_empty()
+}
 
-// Takes back the closing of a fitting, so long as the next one hasn't begun.
+// Takes back the closing of a fitting, so long as every entry in the next is struck out. Those
+// move to its end.
 pub fn Ledger.reopen_fitting(edit self) {
+  spec is_allowed = not old @past.is_empty()
+    and every entry in old @current.entries { entry.now is :struck }
+  claim if is_allowed { history.is_reopened(old self, self) } else { identical(self, old self) }
   claim every place: Place { @spare(place) == (old self).spare(place) }
-  claim if old @current.entries.is_empty() and not old @past.is_empty() {
-    @past + [@current] == old @past
-  } else {
-    identical(self, old self)
+
+  // The fitting moves each seam as it did, so its girths stay too.
+  claim if is_allowed and (old @past).last() is some(sewn) {
+    every place: Place { let_out(@current, place) == let_out(sewn, place) }
   }
 
-  if @can_reopen() { @current = @past.pop() else return }
+  if not @can_reopen() { return }
+  var reopened = @past.pop() else return
+  count = reopened.entries.size
+  reopened.entries.append(@current.entries.map(entry => entry.moved_by(count)))
+  @current = reopened
 }
 
 // The ledger as it stood at the end of a fitting, counting from 0.

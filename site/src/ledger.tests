@@ -27,15 +27,42 @@ test "undoing an early entry leaves the later ones standing" {
   expect side_seams(ledger) == [10, 12] and ledger.current.entries.size == 2
 }
 
-test "a fitting can be reopened only until the next one begins" {
+test "a fitting can be reopened only while nothing stands in the next" {
   var ledger = ledger_of(["ss l o q"])
   expect ledger.close_fitting()
   ledger.reopen_fitting()
   expect ledger == ledger_of(["ss l o q"])
   expect ledger.close_fitting()
-  _ = ledger.take_down("hm", none)
+  line = each("hm", "note hm", "cb o e")
+  _ = ledger.take_down(line, none)
+  struck = ledger.take_down("cu u h", none)
+  ledger.revise(struck, :struck)
   ledger.reopen_fitting()
-  expect ledger.past.size == 1 and ledger.current.entries[0].called == "hm"
+  expect ledger.past.size == 1 and ledger.current.entries[0].called == line
+}
+
+test "a reopened fitting is as if it had never been finished, even two fittings back" {
+  var finished = Ledger(), unbroken = Ledger()
+  for index, day in ["2027-01-08", "2027-01-15", "2027-01-22"] {
+    if index > 0 { expect finished.close_fitting() }
+    call_a_pair(edit finished, day, is_struck: index > 0)
+    call_a_pair(edit unbroken, day, is_struck: index > 0)
+  }
+
+  for _ in 0..2 { finished.reopen_fitting() }
+  expect finished == unbroken and finished.current.day?.day == 8
+  expect finished.close_fitting()
+  call_a_pair(edit finished, "2027-01-29")
+  expect finished.current.day?.day == 29
+}
+
+fn call_a_pair(edit ledger: Ledger, day: Str, is_struck: Bool = false) {
+  at = ledger.take_down("ss l o e", time.Date.parse(day))
+  twin = ledger.take_down("ss r o e", none, mirrors: at)
+  if is_struck {
+    ledger.revise(at, :struck)
+    ledger.undo(twin)
+  }
 }
 
 test "a fitting keeps the date of its first entry" {

@@ -19,7 +19,8 @@ pub view Masthead() {
     </div>
     if shop.job.ledger.can_reopen() {
       <button on.click={reopen()}>"Reopen fitting {shop.job.ledger.past.size}"</button>
-    } else {
+    }
+    if not shop.job.ledger.can_reopen() or not shop.job.ledger.current.entries.is_empty() {
       <button disabled={desk.is_recalling or desk.entries.is_empty()} on.click={finish()}>
         "Finish fitting"
       </button>

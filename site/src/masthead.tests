@@ -70,6 +70,52 @@ test "a fitting that was finished too soon can be reopened" {
   expect entries(tab).size == 2
 }
 
+test "a stray line stops a reopening until it's struck out, and then comes along" {
+  tab = open_fresh()
+  call(tab, ["ss o 1/4"])
+  finish_fitting(tab)
+  tab.click(css("[role=tab]", text: "Coat"))
+  call(tab, ["cu u 1/2"])
+  expect not tab.is_visible("Reopen fitting 1")
+  tab.press("|")
+  tab.click("Reopen fitting 1")
+  expect entries(tab) == ["Side seam, both sides: let out ¼ each", "cu u 1/2"]
+  expect tab.texts(css(".entry del")) == ["cu u 1/2"]
+  tab.press("\\")
+  expect tab.texts(css(".label-cuff .spare")) == ["2", "2"]
+  expect tab.texts(css(".label-side_seam .spare")) == ["½", "½"]
+  finish_fitting(tab)
+  tab.click("Fitting 2")
+  expect entries(tab) == [] and tab.texts(css("aside h2")) == ["Fitting 2"]
+}
+
+test "a mirrored pair is still a pair in the reopened fitting, and pairs with nothing else" {
+  tab = open_fresh()
+  call(tab, ["ss r o 1/8"])
+  finish_fitting(tab)
+  tab.click(css("[role=tab]", text: "Coat"))
+  call(tab, ["ss l o 1/4"])
+  for name in ["=", "|", "up", "|"] { tab.press(name) }
+  tab.click("Reopen fitting 1")
+  for name in ["\\", "up", "\\", "="] { tab.press(name) }
+  expect status(tab) == "No. 2 is already paired with no. 3."
+  for name in ["up", "="] { tab.press(name) }
+  expect status(tab) == "No. 4. Side seam, left: let out ⅛."
+  expect tab.texts(css(".label-side_seam .spare")) == ["⅜", "⅜"]
+  tab.reload()
+  expect tab.texts(css(".label-side_seam .spare")) == ["⅜", "⅜"]
+}
+
+test "a fitting whose entries are all struck out can be finished too" {
+  tab = open_fresh()
+  call(tab, ["ssloq"])
+  finish_fitting(tab)
+  call(tab, ["hm"])
+  tab.press("|")
+  finish_fitting(tab)
+  expect tab.is_visible("Reopen fitting 2") and not tab.is_visible("Finish fitting")
+}
+
 test "a correction to a fitting that another tab has finished is kept, but not obeyed" {
   (tab, other) = (open_fresh(), open_tab("/"))
   call(tab, ["ssloq"])

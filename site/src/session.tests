@@ -61,6 +61,16 @@ fn Model.mirror(edit self, at: Int) {
   @slips.push(Slip { first_words, history: [line], mirrors: at })
 }
 
+fn Model.reopen(edit self) {
+  var joined = @sewn.remove(@sewn.size - 1), new_places = List<Int>()
+  for slip in @slips {
+    new_places.push(joined.size)
+    joined.push(Slip { ..slip, mirrors: slip.mirrors.map(at => new_places[at]) })
+  }
+
+  @slips = joined
+}
+
 fn printed(quarters: Int) -> Text {
   if quarters < 0 { return "−{printed(-quarters)}" }
   fraction = ["", "¼", "½", "¾"][quarters % 4]
@@ -119,9 +129,9 @@ fn act(tab: BrowserTab, edit model: Model, step: Step) {
       model.slips.push(Slip { first_words: line.typed, history: [line] })
     }
     :reload => tab.reload()
-    :reopen if model.slips.is_empty() and not model.sewn.is_empty() => {
+    :reopen if model.slips.all(slip => slip.now() is none) and not model.sewn.is_empty() => {
       tab.click("Reopen fitting {model.sewn.size}")
-      model.slips = model.sewn.remove(model.sewn.size - 1)
+      model.reopen()
     }
     :reopen => expect not tab.is_visible("Reopen fitting {model.sewn.size}")
     _ if model.slips.is_empty() => {}
@@ -130,12 +140,13 @@ fn act(tab: BrowserTab, edit model: Model, step: Step) {
   }
 }
 
-// Each session opens by being refused, finishing and reopening, which chance would seldom reach.
+// Each session opens by being refused, finishing, and reopening with and without a struck-out line,
+// which chance would seldom reach.
 fn session(seed: u64) -> List<Step> {
   var dice = random.new(seed)
   var deeds: List<Deed> = [
     :enter(:mumble), :finish, :correct(:left_out), :finish, :reopen, :mirror, :finish,
-    :enter(:both_out),
+    :enter(:right_out), :strike, :reopen, :finish, :enter(:both_out),
   ]
   for _ in 0..45 {
     line = Line.all[dice.below(Line.all.size)]
