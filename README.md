@@ -55,7 +55,7 @@ A new customer starts with the usual inlays. Set what was really cut under **Spa
 - If another tab removes the open customer, the page says so, and keeps each new line unread in the first customer's fitting until one is chosen. No key changes that customer's suit meanwhile.
 - If a tab has missed another's change to the open suit, a key does nothing but bring the screen up to date and say so. A new line still lands.
 - If a save fails, the page says so until one works, and asks before it's left. Should another tab save meanwhile, this one can't save again until it's reloaded, which loses its unsaved entries.
-- Escape drops a half-typed correction. If it's cut short by opening another customer or another correction, its words are kept as an unread entry. The page asks before it's left with a half-typed line.
+- A half-typed correction follows its entry through a reopening, and Escape drops it. If it's cut short by opening another customer or another correction, its words are kept as an unread entry. The page asks before it's left with a half-typed line.
 - Undoing an entry that was never changed strikes it out. It keeps its number, and `/` brings its words back.
 
 ## Limits

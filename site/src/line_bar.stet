@@ -26,7 +26,7 @@ pub view LineBar() {
     >
       <label for="line">
         if typing.correction is some(correction) {
-          "Correcting {correction.at + 1}"
+          "Correcting {correction.number()}"
         } else {
           "No. {shop.job.ledger.current.entries.size + 1}"
         }

@@ -116,6 +116,18 @@ test "a fitting whose entries are all struck out can be finished too" {
   expect tab.is_visible("Reopen fitting 2") and not tab.is_visible("Finish fitting")
 }
 
+test "a correction follows its entry into the reopened fitting, whichever tab reopens it" {
+  (tab, other) = (open_fresh(), open_tab("/"))
+  call(tab, ["ssloq"])
+  finish_fitting(tab)
+  call(tab, ["ssloq"])
+  press_each(tab, "|/")
+  each(tab, other).click("Reopen fitting 1")
+  expect tab.is_visible("Correcting 2")
+  call(tab, ["ssroh"])
+  expect entries(tab) == ["Side seam, left: let out ¼", "Side seam, right: let out ½"]
+}
+
 test "a correction to a fitting that another tab has finished is kept, but not obeyed" {
   (tab, other) = (open_fresh(), open_tab("/"))
   call(tab, ["ssloq"])

@@ -10,7 +10,7 @@ import ./shorthand
 // `set_aside` is whatever was half typed when the correction began, and `offered` took its place.
 pub data Correction {
   job: Int,
-  fitting: Int,
+  sewn_before: Int,
   at: Int,
   called: Text,
   set_aside: Text,
@@ -30,19 +30,24 @@ pub live foreseen = preview.of(without_corrected(), @line)
 // The cloth that an entry has taken is free again for its correction.
 fn without_corrected() -> Ledger {
   var ledger = shop.job.ledger
-  if @correction is some(correction) and correction.is_in_time() {
-    ledger.revise(correction.at, :struck)
+  if @correction is some(correction) and correction.position() is some(at) {
+    ledger.revise(at, :struck)
   }
 
   ledger
 }
 
-// The fitting may have been closed meanwhile in another tab, or the whole book replaced.
-fn Correction.is_in_time(self) -> Bool {
-  @job == shop.job.id
-    and @fitting == shop.job.ledger.past.size
-    and shop.job.ledger.current.entries.get(@at)?.called == @called
+fn sewn_count() -> Int { shop.job.ledger.past.sum(fitting => fitting.entries.size) }
+
+// Where the entry is now, since a reopening puts it after entries that had been sewn. It's none if
+// its fitting has been closed meanwhile in another tab, or the whole book replaced.
+pub fn Correction.position(self) -> Int? {
+  at = @at + @sewn_before - sewn_count()
+  is_there = @job == shop.job.id and shop.job.ledger.current.entries.get(at)?.called == @called
+  if is_there { at } else { none }
 }
+
+pub fn Correction.number(self) -> Int { (@position() else @at) + 1 }
 
 pub fn set_line(text: Str) {
   @line = text
@@ -78,14 +83,13 @@ fn take_down(typed: Str) {
 }
 
 fn correct(correction: Correction, typed: Str) {
-  at = correction.at
-  if correction.is_in_time()
+  if correction.position() is some(at)
       and shop.change_ledger(ledger => ledger.revise(at, shorthand.read(typed))) is not none {
     return desk.report(at)
   }
 
   // The words are kept, in a form that won't be read as a second alteration on top of the first.
-  take_down("Late correction to no. {at + 1}: {typed}")
+  take_down("Late correction to no. {correction.number()}: {typed}")
 }
 
 pub fn begin_correction(at: Int) {
@@ -94,7 +98,7 @@ pub fn begin_correction(at: Int) {
   offered = if entry.now is :struck { entry.called } else { shorthand.spell(entry.now) }
   @correction = Correction {
     job: shop.job.id,
-    fitting: shop.job.ledger.past.size,
+    sewn_before: sewn_count(),
     at,
     called: entry.called,
     set_aside: @line,
@@ -107,7 +111,7 @@ pub fn begin_correction(at: Int) {
 // Nobody has asked to drop this correction, so whatever was typed for it is kept to settle.
 pub fn break_off_correction() {
   if @correction is some(correction) and @line != correction.offered and not @line.is_blank() {
-    take_down("Unfinished correction to no. {correction.at + 1}: {@line}")
+    take_down("Unfinished correction to no. {correction.number()}: {@line}")
   }
 
   end_correction()
