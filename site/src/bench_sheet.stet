@@ -7,6 +7,9 @@ import ./inches
 import ./plate { Plate }
 import ./seams { Garment }
 import ./shop
+import ./shortage
+
+live overdrafts = shortage.overdrafts(desk.shown)
 
 pub view BenchSheet() {
   <article class="bench-sheet">
@@ -22,7 +25,7 @@ pub view BenchSheet() {
         "There’s no work yet. Whatever is called will be set out here, in the order to sew it."
       </p>
     }
-    if not desk.unsettled.is_empty() { <Queries/> }
+    if not @overdrafts.is_empty() or not desk.unsettled.is_empty() { <Queries/> }
     if desk.entries.any(entry => entry.now is :note(_)) { <Notes/> }
     for garment in Garment.all { <Work garment={garment}/> }
   </article>
@@ -31,6 +34,12 @@ pub view BenchSheet() {
 view Queries() {
   <section class="queries">
     <h3>"Ask the cutter before you start"</h3>
+    for overdraft in @overdrafts key (overdraft.seam, overdraft.sides) {
+      <p>
+        "{overdraft.seam.label}, {overdraft.sides.label}: {inches.show(overdraft.amount)} short. "
+        "Earlier fittings let out more than was cut."
+      </p>
+    }
     for at in desk.unsettled {
       entry = desk.entries.get(at) else continue
       <p>

@@ -1,4 +1,4 @@
-import test_tabs { css }
+import test_tabs { BrowserTab, css }
 import ./driving { call, finish_fitting, open_fresh }
 
 with test_tabs
@@ -35,4 +35,49 @@ test "a step on both sides is short if either side is" {
   finish_fitting(tab)
   call(tab, ["sso3e"])
   expect tab.texts(css(".step .leaves")) == ["⅛ short"]
+}
+
+fn set_cut(tab: BrowserTab, row: Str, length: Str) {
+  tab.click("Spare cloth")
+  tab.type("{row}, as cut", length)
+  tab.press("enter")
+  tab.click("Bench sheet")
+}
+
+fn queries(tab: BrowserTab) -> List<Text> { tab.texts(css(".queries p")) }
+
+const reason = "Earlier fittings let out more than was cut."
+
+test "a cut below what was sewn is queried on each sheet, until the seam is taken in again" {
+  tab = open_fresh()
+  call(tab, ["ss o 1/2"])
+  finish_fitting(tab)
+  set_cut(tab, "Side seam, left", "1/4")
+  tab.click("Fitting 2")
+  expect queries(tab) == ["Side seam, left: ¼ short. {reason}"]
+  call(tab, ["cb o 1/8"])
+
+  // Finishing turns to that fitting's sheet, which is the one that's printed.
+  finish_fitting(tab)
+  expect queries(tab) == ["Side seam, left: ¼ short. {reason}"]
+  tab.click("Fitting 3")
+  expect queries(tab) == ["Side seam, left: ¼ short. {reason}"]
+  call(tab, ["ss l i 1/8"])
+  expect queries(tab) == ["Side seam, left: ⅛ short. {reason}"]
+  call(tab, ["ss l i 1/8"])
+  expect tab.count(css(".queries")) == 0
+}
+
+test "a center seam has one query, which counts what today's entries let out too" {
+  tab = open_fresh()
+  call(tab, ["cb o 1/2, ss r o 1/2"])
+  finish_fitting(tab)
+  set_cut(tab, "Center back, both sides", "1/4")
+  set_cut(tab, "Side seam, right", "0")
+  call(tab, ["cb o 1/8"])
+  expect queries(tab) == [
+    "Center back, both sides: ⅜ short. {reason}",
+    "Side seam, right: ½ short. {reason}",
+    "1 Center back, both sides: let out ⅛ each. There’s too little cloth.",
+  ]
 }

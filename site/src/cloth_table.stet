@@ -108,7 +108,7 @@ fn set_cut(row: Row, typed: Str) {
     for place in places { ledger.set_cut(place, length) }
   }) else return desk.say_out_of_date()
 
-  // Nothing else warns of this, unless one of today's entries lets the same seam out.
+  // The cutter should hear of this now, and not only from the bench sheet.
   over = places.map(place => -shop.job.ledger.spare_before(place)).max() else 0
   warning = if over > 0 {
     " The finished fittings let out {inches.show(over)} more than that."

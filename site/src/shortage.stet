@@ -1,8 +1,8 @@
-// Which entries ask for more cloth than their seams have.
+// Which entries ask for more cloth than their seams have, and which seams were sewn too far out.
 import ./entry { Entry }
 import ./inches
 import ./ledger { Ledger, cloth_left, let_out }
-import ./moves { Amount, Move }
+import ./moves { Amount, Move, Sides }
 import ./seams { Place, Seam, Side }
 
 // How much of what an entry lets out at a place isn't there. The cloth goes to the entries in the
@@ -183,6 +183,69 @@ pub fn unsettled(ledger: Ledger) -> List<Int> {
 pub spec fn needs_settling(ledger: Ledger, at: Int) -> Bool {
   0 <= at < ledger.current.entries.size
     and (ledger.current.entries[at].now is :unread(_) or not has_its_cloth(ledger, at))
+}
+
+// `amount` is how far the spare cloth is below zero, on each of the sides.
+pub data Overdraft { seam: Seam, sides: Sides, amount: Int }
+
+// Where the finished fittings let out more than was cut, and that hasn't been made up since.
+pub fn overdrafts(ledger: Ledger) -> List<Overdraft> {
+  claim every place: Place { is_listed(result, place) == is_overdrawn(ledger, place) }
+  claim every overdraft in result {
+    every side: Side {
+      if overdraft.sides.has(side) {
+        overdraft.amount == -cloth_left(ledger, Place { seam: overdraft.seam, side })
+      }
+    }
+  }
+
+  var found = List<Overdraft>()
+  for done, seam in Seam.all {
+    invariant every place: Place {
+      is_listed(found, place) == (Int(place.seam) < done and is_overdrawn(ledger, place))
+    }
+
+    left = overdrawn_by(ledger, Place { seam, side: :left })
+    right = overdrawn_by(ledger, Place { seam, side: :right })
+    if seam.is_center() and left == right {
+      if left > 0 { found.push(Overdraft { seam, sides: :both, amount: left }) }
+    } else {
+      if left > 0 { found.push(Overdraft { seam, sides: :left, amount: left }) }
+      if right > 0 { found.push(Overdraft { seam, sides: :right, amount: right }) }
+    }
+  }
+
+  found
+}
+
+fn overdrawn_by(ledger: Ledger, place: Place) -> Int {
+  if ledger.spare_before(place) < 0 { max(0, -ledger.spare(place)) } else { 0 }
+}
+
+spec fn is_overdrawn(ledger: Ledger, place: Place) -> Bool {
+  ledger.past.sum(fitting => let_out(fitting, place)) > ledger.cut_at(place)
+    and cloth_left(ledger, place) < 0
+}
+
+spec fn is_listed(listed: [Overdraft], place: Place) -> Bool {
+  any overdraft in listed {
+    overdraft.seam == place.seam and overdraft.sides.has(place.side)
+  }
+}
+
+// No seam is below zero without a query for the bench, of its own or for an entry that's short
+// there.
+pub proof fn below_zero_is_queried(ledger: Ledger, place: Place) {
+  require cloth_left(ledger, place) < 0
+  claim is_listed(overdrafts(ledger), place) or any at in 0..ledger.current.entries.size {
+    shortfall(ledger, at, place) > 0 and needs_settling(ledger, at)
+  }
+
+  if every at in 0..ledger.current.entries.size { shortfall(ledger, at, place) == 0 } {
+    nothing_wanted_from(ledger, 0, place)
+    prove ledger.current.entries.sum(entry => entry.now.used_at(place))
+      == let_out(ledger.current, place)
+  }
 }
 
 // The current fitting lets no seam out by more than it came with.
