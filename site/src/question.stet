@@ -21,6 +21,9 @@ fn answer(is_yes: Bool) {
 }
 
 fn press(event: KeyEvent) {
+  // Nothing that's typed is taken for a yes.
+  claim before answer(is_yes) { not is_yes }
+
   if keys.typed_over_question(event) { return answer(false) }
 
   // Past the last button, the browser would take the focus out of the page, and a call with it.
