@@ -49,8 +49,8 @@ A new customer starts with the usual inlays. Set what was really cut under **Spa
 - A mirror leaves out a move that's on both sides, and one whose entry also has a move on just the other side of the same seam or girth, whichever way that goes. So `=` skips `ss l o 1/4, fs r i 1/8`, whose waist is already altered on each side.
 - A bare number is inches. Amounts run from 1/16 to 4 inches, in sixteenths. Any other, or a doubtful one such as `11/4`, leaves its line unread.
 - A fitting can't be finished while an entry is short or unread, or a line is half typed. Once finished, it counts as sewn.
-- The last finished fitting can be reopened while every entry in the next is struck out. Those entries move to its end, in order, under its next numbers, and each keeps its words, its undo and its mirror. That's the only time that an entry changes its fitting or number. The reopened fitting keeps its date, and the next is dated afresh by its own first entry.
-- What was cut can be set right at any time, and the finished fittings' figures follow it. If they've let out more than that, the page takes the figure and says so, and a fitting can still be finished. While that seam's spare cloth is below zero, the current bench sheet says by how much under "Ask the cutter before you start", even if its fitting has no entries.
+- The last finished fitting can be reopened while every entry in the next is struck out. Those entries move to its end, in order, under its next numbers, and each keeps its words, its undo and its mirror. That's the only time that an entry changes its fitting or number. The reopened fitting keeps its date, and the next is dated afresh by its own first entry. A fitting whose entries are all struck out can be finished instead.
+- What was cut can be set right at any time, and the finished fittings' figures follow it. If they've let out more than that, the page takes the figure and says so, and a fitting can still be finished. While that seam's spare cloth is below zero, the current bench sheet says by how much under "Ask the cutter before you start", even if its fitting has no entries. A recalled sheet has that query as of its own fitting, so it's still there on the sheet that Finish turns to.
 - Each tab keeps its own customer, through a reload too. A new tab starts on the one last chosen.
 - If another tab removes the open customer, the page says so, and keeps each new line unread in the first customer's fitting until one is chosen. No key changes that customer's suit meanwhile.
 - If a tab has missed another's change to the open suit, a key does nothing but bring the screen up to date and say so. A new line still lands.
@@ -70,17 +70,19 @@ A new customer starts with the usual inlays. Set what was really cut under **Spa
 |-|-|-|
 | Spare cloth is what was cut, adjusted by every alteration since. | That sum, for each side of each seam, over all fittings. A new suit is cut with the usual inlays, and only the field under Spare cloth changes what was cut. Finishing or reopening a fitting doesn't change the sum. A recalled fitting counts itself and those before it, and nothing later. A row under Spare cloth adds up. | Which fitting a key recalls, and printing a figure as a fraction. |
 | A change in girth counts both sides. | Each girth listed for a fitting has changed by exactly the cloth that left its seams. The body's two sides are added, each sleeve or leg stands alone, and none is left out. | The labels, and the girths in the read-back of a line. |
-| Typing is never interrupted. | Taking down a line adds one entry with those exact words, and changes no other. An unread line is kept word for word. A line that starts with `note` and a space is a note, and keeps all its other words. | That reading a line never panics, and that keys reach the line after a click elsewhere. |
+| Typing is never interrupted. | Taking down a line adds one entry with those exact words, and changes no other. An unread line is kept word for word. A line that starts with `note` and a space is a note, and keeps all its other words. | That reading a line never panics, and that keys reach the line after a click elsewhere or over a question. |
 | The shorthand is understood. | Any moves in the form that the page writes, such as `ss l o 1/4, cb i 1`, read as just those moves. So a line that's spelled out again for Correct reads as it first did. | The other forms, such as `ssloq`, full words and decimals, and that a doubtful line stays unread. |
 | Undo touches only its own entry. | Undoing, correcting or sharing leaves every other entry, the past fittings and the cut as they were. Undo puts a changed entry back exactly. | That the key acts on the selected entry. |
-| Nothing that was called is lost. | No change that a key or a click makes to a ledger drops or renumbers an entry, changes its first words, or alters two entries. A finished fitting's entries change only once it's been reopened, by its button. A key changes only the job with the id that it gives, and only if that's saved as it was shown. A line lands in its own job, or in the first if that's gone. A customer is removed only after a yes. | That it's the open customer who is changed or removed, that a removed customer's line stays unread, and what becomes of words that haven't been entered or saved. |
+| Nothing that was called is lost. | No change that a key or a click makes to a ledger drops an entry or changes its first words, and only a reopening renumbers one or alters two. Each save keeps every entry of the book that it replaces, apart from a removed customer's. A finished fitting's entries change only once it's been reopened, by its button. A key changes only the job with the id that it gives, and only if that's saved as it was shown. A line lands in its own job, or in the first if that's gone. A customer is removed only after a yes. | That a save starts from what another tab last stored, that only a question's button gives a yes, that it's the open customer who is changed or removed, that a removed customer's line stays unread, and what becomes of words that haven't been entered or saved. |
+| Reopening loses nothing. | The ledger reopens just when there's a finished fitting and every entry in the next is struck out. The fitting keeps its date and its own entries, and moves each seam as it did. The struck-out entries follow in order, each with its words, its undo and its mirror. Finishing leaves the next fitting with no entries and no date. | When the button shows, and that a correction follows its entry. |
 | Too little cloth is warned of. | If the current fitting lets a seam out too far, an entry is listed for the warning, and none is if every seam has enough. The shortage falls on the latest entries first, and its figure is never more than the seam lacks. An entry has a figure for each seam that it's short in, which is all that it lacks on the worse side. | The flags' and the warning's words, the one that shows while typing, and the one for a cut that's set too low. |
 | Only a settled fitting is sewn. | A fitting is finished only after a yes, with no unread line and no seam let out too far, going by the cut as it was then. The ledger accepts any that has nothing to settle. | That the button finishes it. |
 | A share gives the same room. | An offer only lets out, in the seam called or its neighbors, and gives each side just the amount called. Its parts together ask no seam for more than it has. There's an offer if any such share of that move exists, with every other move left as it is. Taking one keeps every girth, makes up what that move lacked, and makes no seam short or shorter. | The offers' order and words, and that a spread is even. |
-| The bench gets what was called. | The steps move each side of each seam by what the fitting's entries call for. No stage that moves a seam is left out. Stages and steps follow the table of seams, with a garment's hems last. | The entry numbers beside a step, joining two equal sides, and the notes and queries. |
-| A mirror swaps left and right. | Its line reads as the entry's one-sided moves with their sides swapped, and repeats none of the entry's own. It's refused just when there's no such move, or the entry has a twin that still alters the other side of that seam or girth. | That the key enters that line, and which moves count as one-sided in an entry that has both left and right ones. |
+| The bench gets what was called. | The steps move each side of each seam by what the fitting's entries call for. No stage that moves a seam is left out. Stages and steps follow the table of seams, with a garment's hems last. | The entry numbers beside a step, joining two equal sides, and the notes. |
+| No seam is below zero without a query. | A side of a seam is listed just when the finished fittings let out more than was cut and it's still below zero, and its figure is how far. Any other that's below zero has a short entry listed. | That the sheet prints those two lists, and that a center seam is listed once. |
+| A mirror swaps left and right. | Its line reads as the entry's one-sided moves with their sides swapped, and repeats none of the entry's own. It leaves out just the moves that are on both sides, or whose entry has one on just the other side of the same seam or girth. It's refused just when there's no such move, or the entry has a twin that still alters the other side of that seam or girth. | That the key enters that line. |
 
-**Where the proofs stop.** They take the table of seams on trust, and tests say again which girth each seam is in, and in what order they're worked. They cover the calls that return. That an entry's number is in range is checked at run time. The claims about every key and click, which are in app.stet and history.stet, rest on Stet's experimental model of a page. They don't cover two tabs that save within a few milliseconds of each other, when one change is lost. Nor would they stop shop.stet from replacing the whole book, which nothing there does.
+**Where the proofs stop.** They take the table of seams on trust, and tests say again which girth each seam is in, and in what order they're worked. They cover the calls that return. That an entry's number is in range is checked at run time. The claims about every key and click, which are in app.stet and history.stet, rest on Stet's experimental model of a page. They don't cover two tabs that save within a few milliseconds of each other, when one change is lost. Only `change_book` and `open`, in shop.stet, can save, and the claims wouldn't stop those two from replacing the whole book.
 
 No proof covers what's drawn, or the browser's storage. Page tests read back the figures, lists, callouts and chalk lines, and try reloads and full storage. One plays whole sessions in two tabs against a plain model. A plate has room for 19 balloons in each quarter. Their amounts crowd from about 12, and the list and the bench sheet still have every entry.
 
@@ -91,7 +93,7 @@ It's all in site/src.
 - **Rules,** with no vars or views: inches, seams, moves, entry, shorthand, ledger, shortage, sharing, mirror, bench, preview and book.
 - **Proofs only:** history, sums, and the lemmas in proofs/.
 - **Geometry:** curves, patterns and callouts.
-- **State:** shop has what's saved, desk what's on the screen, typing the line, and keys the single keys.
+- **State:** shop has what's saved, desk what's on the screen, typing the line, keys the single keys, and question what's being asked.
 - **Views** are the rest, starting from app.
 
 It uses Stet's look, tabs, menus, dialog, shortcuts, icons and data table, and leaves these parts:
