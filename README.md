@@ -18,7 +18,11 @@ The page opens in the middle of a sample fitting. Type a seam, a side, a directi
 | `cb i 3e` | Center back: take in three eighths |
 | `th up 1 1/2` | Trouser hems, both sides: take up 1½ |
 | `ua o e, bl o e` | Two seams in one entry |
+| `let out the side seams 1/4` | The same as `ss o 1/4`, in spoken order |
+| `take in the waist 1` or `cw i 1` | A girth: 1 all round, on seams that the page picks |
 | `note pad the chest` | A note for the bench |
+
+`let out`, `take in`, `let down` or `take up` may come first, and `the` before the side or the name. A whole name may be plural, and `centre` is `center`. A sleeve that goes up or down means the cuff. The amount is always last.
 
 While the line is empty, single keys act on the selected entry, which ↑ and ↓ choose.
 
@@ -39,15 +43,39 @@ The page asks before it finishes a fitting or removes a customer. A character th
 
 A new customer starts with the usual inlays. Set what was really cut under **Spare cloth**, where Tab goes to the next figure, and Enter back to the line.
 
+## Calling a girth
+
+| Girth | Code | Its seams, in order of use |
+|-|-|-|
+| `chest` | `cs` | ua, bl, fe |
+| `coat waist` | `cw` | ss, cb, fs |
+| `waistcoat waist` | `ww` | ws, wb, wf |
+| `trouser waist` | `tw` | tb, ts |
+| `seat` | `se` | st, hp |
+| `sleeve` | `sl` | ha, fa |
+| `knee` | `kn` | il, ol |
+
+- **The amount is all the way round.** Each side of the body gets half, so a body girth with a left or a right, or with an odd number of sixteenths, stays unread, and the page says why. A sleeve or a knee gets the whole amount, on the side called or on each.
+- `waist` alone belongs to the garment whose plate is showing, and is unread on any other sheet. So a line that has it doesn't turn the plate while it's typed. Nor does `th` until the next key, since it may be the start of `the`.
+- Taking in all goes on the first seam. In letting out, each seam in order gives what it has to spare on the poorer of the sides called. A knee, in or out, is dealt a sixteenth at a time to each seam in turn, passing over one that has run out.
+- What's left over goes on the first seam, and is flagged and offered for sharing. If there's no share, the page says the most that the girth can give all round, with each side giving the same.
+- In a line with commas, the named seams take their cloth first, and then the girths in order. So where they use one seam, it's the last girth's part that's offered for sharing.
+- It's one entry, which is listed with its seams and keeps them. Only its own correction, share or undo changes them.
+- Correct and Call it again bring back the girth call, with its garment named. A correction is dealt afresh, with the entry's own cloth given back. One that makes the same calls, however it's spelled, leaves the entry as it is.
+- The mirror of one sleeve or knee is the same call on the other, dealt from that side's cloth.
+- A line that was saved unread stays so until it's entered again, even if it could be read now.
+
 ## Where the brief is silent
 
-- **An amount is for each side.** So ¼ on one side seam adds ¼ to the waist, and ¼ on both adds ½. A center seam always moves both halves, so ¼ there adds ½ too. Each sleeve and each leg has a girth of its own.
+- **A seam's amount is for each side.** So ¼ on one side seam adds ¼ to the waist, and ¼ on both adds ½. A center seam always moves both halves, so ¼ there adds ½ too. Each sleeve and each leg has a girth of its own.
 - The usual inlays and the working order are those in the table of seams, in site/src/seams.stet.
 - A seam's neighbors are the other seams in the same girth. Hems, shoulders and the neck have none.
 - A share alters left and right alike wherever the cloth allows. As a last resort, each side uses its own seams, and the offer names the sides.
 - An entry that's short still lands, and its seam shows a negative figure until it's settled. If several of its moves are short, each seam has a flag. The offers are for the first, and the next comes up once that's settled.
 - A mirror leaves out a move that's on both sides, and one whose entry also has a move on just the other side of the same seam or girth, whichever way that goes. So `=` skips `ss l o 1/4, fs r i 1/8`, whose waist is already altered on each side.
 - A bare number is inches. Amounts run from 1/16 to 4 inches, in sixteenths. Any other, or a doubtful one such as `11/4`, leaves its line unread.
+- If the direction comes first, an `e` for ⅛ needs a space before it. So `take up the` is unread, and isn't `th u e`.
+- Notes and unread lines share room for 300 characters under a plate, on paper too. One that's longer than its part is shown by its number alone, and is whole in the list and on the bench sheet.
 - A fitting can't be finished while an entry is short or unread, or a line is half typed. Once finished, it counts as sewn.
 - The last finished fitting can be reopened while every entry in the next is struck out. Those entries move to its end, in order, under its next numbers, and each keeps its words, its undo and its mirror. That's the only time that an entry changes its fitting or number. The reopened fitting keeps its date, and the next is dated afresh by its own first entry. A fitting whose entries are all struck out can be finished instead.
 - What was cut can be set right at any time, and the finished fittings' figures follow it. If they've let out more than that, the page takes the figure and says so, and a fitting can still be finished. While that seam's spare cloth is below zero, the current bench sheet says by how much under "Ask the cutter before you start", even if its fitting has no entries. A recalled sheet has that query as of its own fitting, so it's still there on the sheet that Finish turns to.
