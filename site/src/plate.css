@@ -70,27 +70,22 @@ figcaption b {
 
 .unplaced {
   display: flex;
-  flex: 1 1 12rem;
-  gap: 0.75rem;
+  flex: 1 1 auto;
+  flex-wrap: wrap;
+  justify-content: end;
+  gap: 0.15rem 0.75rem;
   min-width: 0;
   margin: 0;
-  overflow-x: auto;
 }
 
-.unplaced > :first-child { margin-left: auto }
-
-.unplaced > span {
-  min-width: 2.5rem;
-  max-width: 16rem;
-  overflow: hidden;
-  color: var(--tone);
-  font: italic 1rem var(--font-heading);
-  text-overflow: ellipsis;
-  white-space: nowrap;
-}
-
+.unplaced > span { color: var(--tone); font: italic 1rem var(--font-heading); overflow-wrap: anywhere }
 .unplaced .balloon { min-width: 1.3rem; height: 1.3rem; font-size: 0.85rem }
 .unread { --tone: var(--query) }
+
+/* A fitting with hundreds of notes mustn't squeeze the drawing out. */
+@media screen and (width >= 60rem) {
+  .unplaced { max-height: 12rem; overflow-y: auto }
+}
 
 /* On a phone the drawing scrolls sideways, since its figures would be too small to read. */
 @media screen and (width < 46rem) {

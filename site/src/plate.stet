@@ -152,13 +152,20 @@ view Balloon(callout: Callout, side: Side, is_selected: Bool, on.click) {
   </g>
 }
 
-// Notes and unread lines have no seam to point at, so they're footnotes on every plate.
+// This many characters of footnotes still leave the drawing most of the plate.
+const footnote_room = 300
+
+// Notes and unread lines have no seam to point at, so they're footnotes on every plate. Half a note
+// could mislead, so one that's too long for its part of the room has only its number.
 view Unplaced(ledger: Ledger) {
+  live count = ledger.current.entries.count(entry => entry.now is :unread(_) | :note(_))
+
   <p class="unplaced">
     for at, entry in ledger.current.entries key at {
       if entry.now is :unread(words) | :note(words) {
         <span class.unread={entry.now is :unread(_)}>
-          <span class="balloon">"{at + 1}"</span>" {words}"
+          <span class="balloon">"{at + 1}"</span>
+          if words.char_count() * @count <= footnote_room { " {words}" }
         </span>
       }
     }

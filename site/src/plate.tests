@@ -55,3 +55,33 @@ test "the band along a seam is as wide as the cloth that the earlier fittings le
   edge = patterns.curves_of(:side_seam)[0]
   expect tab.attribute(css(".half-left .seam-side_seam .inlay"), "points") == edge.band(0.0, 7.2)
 }
+
+const five_notes: List<Text> = [
+  "lower the collar at the back",
+  "pad the left shoulder a little more",
+  "move the top button down",
+  "shrink the fullness out of the forepart",
+  "ticket pocket on the right",
+]
+
+test "five notes under a plate are each whole, on a desk, a phone and paper" {
+  set_time_limit(120s)
+  (width, is_printing) = each((1280, false), (390, false), (720, true))
+  tab = open_fresh()
+  call(tab, ["ssoq"])
+  for words in five_notes { call(tab, ["note {words}"]) }
+  tab.resize(width, 800)
+  if is_printing { tab.click("Bench sheet") }
+  tab.set_printing(is_printing)
+  expect not tab.overflows_horizontally(css(".unplaced"))
+  for i, words in five_notes {
+    footnote = css(".unplaced > span:nth-child({i + 1})")
+    expect tab.texts(footnote) == ["{i + 2} {words}"] and not tab.overflows_horizontally(footnote)
+  }
+}
+
+test "a note that's too long for the plate has only its number there" {
+  tab = open_fresh()
+  call(tab, ["note {"x".repeat(150)}", "y".repeat(151)])
+  expect tab.texts(css(".unplaced > span")) == ["1 {"x".repeat(150)}", "2"]
+}
