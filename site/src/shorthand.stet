@@ -1,4 +1,5 @@
 // The shorthand is a seam, a side, a direction and an amount, as in "ss l o 1/4" or "ssloq".
+// The direction may come first, as it's spoken: "let out the left side seam 1/4".
 // Commas join several moves into one entry, and a line that starts with "note" is for the bench.
 import ./entry { Reading }
 import ./inches
@@ -18,16 +19,27 @@ pub type Stumble =
 const side_words: List<(Text, Sides)> = [("left", :left), ("right", :right), ("both", :both)]
 const side_letters: List<(Text, Sides)> = [("l", :left), ("r", :right), ("b", :both)]
 
-const directions: List<(Text, Int)> = [
-  ("let out", 1), ("out", 1), ("o", 1), ("+", 1), ("take in", -1), ("in", -1), ("i", -1), ("-", -1),
+// Only a hem goes lengthwise.
+table Way | sign: Int | is_lengthwise: Bool {
+  outward | 1         | false
+  inward  | -1        | false
+  down    | 1         | true
+  up      | -1        | true
+}
+
+const spoken_ways: List<(Text, Way)> = [
+  ("let out", :outward), ("take in", :inward), ("let down", :down), ("take up", :up),
 ]
 
-const hem_directions: List<(Text, Int)> = [
-  ("let down", 1), ("down", 1), ("d", 1), ("take up", -1), ("up", -1), ("u", -1),
+const short_ways: List<(Text, Way)> = [
+  ("out", :outward), ("o", :outward), ("+", :outward), ("in", :inward), ("i", :inward),
+  ("-", :inward), ("down", :down), ("d", :down), ("up", :up), ("u", :up),
 ]
 
-const seam_names = Seam.all.map(seam => (seam.label.lower_ascii(), seam))
-  + Seam.all.map(seam => (Text(seam.code), seam))
+const whole_names =
+  Seam.all.map(seam => (seam.label.lower_ascii(), seam)) + [(Text("centre back"), Seam.center_back)]
+
+const codes = Seam.all.map(seam => (Text(seam.code), seam))
 
 pub fn read(line: Str) -> Reading {
   // No line is refused or dropped, and one that can't be read is kept word for word.
@@ -96,16 +108,21 @@ fn read_move(phrase: Str) -> Move {
   claim if succeeds { result.amount != 0 }
 
   var rest = phrase.trim()
+  leading_way = eat(edit rest, spoken_ways)
 
   // A cutter says "left side seam" as readily as "side seam, left".
   leading_side = eat_side_word(edit rest)
   seam = eat_seam(edit rest) else fail Stumble.no_seam
   sides = leading_side else eat_side(edit rest) else Sides.both
   if seam.is_center() and sides != :both { fail Stumble.one_sided_center(seam) }
-  sign = eat_direction(edit rest, seam) else fail Stumble.no_direction(seam, sides)
+  way = leading_way else eat_way(edit rest) else fail Stumble.no_direction(seam, sides)
+  if way.is_lengthwise and not seam.is_hem() { fail Stumble.no_direction(seam, sides) }
   length = inches.read(rest) else fail Stumble.no_amount(seam, sides)
-  if length == 0 { fail Stumble.no_amount(seam, sides) }
-  Move { seam, sides, amount: sign * length }
+
+  // "let out she" is a word that was broken off, and not an eighth on the shoulders.
+  is_broken_off = leading_way is not none and rest == "e" and not phrase.trim().ends_with(" e")
+  if length == 0 or is_broken_off { fail Stumble.no_amount(seam, sides) }
+  Move { seam, sides, amount: way.sign * length }
 }
 
 fn eat_side_word(edit rest: Str) -> Sides? {
@@ -113,7 +130,14 @@ fn eat_side_word(edit rest: Str) -> Sides? {
     if old rest == spelled_move(move) { result is none and rest == old rest }
   }
 
-  eat(edit rest, side_words)
+  var after = without_the(rest)
+  sides = try eat(edit after, side_words)
+  rest = after
+  sides
+}
+
+fn without_the(text: Str) -> Str {
+  if text == "the" { "" } else { (text.strip_prefix("the ") else return text).trim() }
 }
 
 fn eat_seam(edit rest: Str) -> Seam? {
@@ -123,7 +147,14 @@ fn eat_seam(edit rest: Str) -> Seam? {
     only_its_code_fits(old rest, move.seam)
   }
 
-  eat(edit rest, seam_names)
+  rest = without_the(rest)
+  (word, seam) =
+    whole_names.first_where(((word, _)) => rest.starts_with(word)) else return eat(edit rest, codes)
+
+  // A whole name may be plural.
+  after = try rest.strip_prefix(word)
+  rest = (after.strip_prefix("s") else after).trim()
+  seam
 }
 
 fn eat_side(edit rest: Str) -> Sides? {
@@ -135,18 +166,18 @@ fn eat_side(edit rest: Str) -> Sides? {
 
   // The "l" of "let out" isn't the left.
   if rest.starts_with("let ") { return none }
-  eat(edit rest, side_words) else eat(edit rest, side_letters)
+  eat_side_word(edit rest) else eat(edit rest, side_letters)
 }
 
-fn eat_direction(edit rest: Str, seam: Seam) -> Int? {
+fn eat_way(edit rest: Str) -> Way? {
   claim every move: Move {
     if old rest == from_direction(move) {
-      result == (if move.amount > 0 { 1 } else { -1 }) and rest == inches.spelled(move.amount.abs())
+      result == (if move.amount > 0 { Way.outward } else { Way.inward })
+        and rest == inches.spelled(move.amount.abs())
     }
   }
 
-  if seam.is_hem() and eat(edit rest, hem_directions) is some(sign) { return sign }
-  eat(edit rest, directions)
+  eat(edit rest, spoken_ways) else eat(edit rest, short_ways)
 }
 
 // Takes the first of the words that fits off the front of `rest`, and returns its meaning.

@@ -1,3 +1,5 @@
+import ./first_reader
+
 fn one(seam: Seam, sides: Sides, amount: moves.Amount) -> Reading {
   :alteration([Move { seam, sides, amount }])
 }
@@ -26,6 +28,20 @@ test "only a hem goes up and down" {
   expect stumble_in("ss u h") == :no_direction(:side_seam, :both)
 }
 
+test "a line in spoken order reads as its shorthand does" {
+  (spoken, short) = each(
+    ("let out the side seams 1/4", "ss o 1/4"),
+    ("centre back in 1/8", "cb i 1/8"),
+    ("Take in the left side seam 3e", "ss l i 3/8"),
+    ("take in both the hips e", "hp i 1/8"),
+    ("let down cuff the right 1 1/2", "cu r d 1 1/2"),
+    ("take up the trouser hems 1", "th u 1"),
+    ("take up the th l e, the blades out q", "th l u 1/8, bl o 1/4"),
+    ("let out ssq", "ss o 1/4"),
+  )
+  expect read(spoken) == read(short) and read(short) is :alteration(_)
+}
+
 test "a line with anything doubtful in it is kept whole, and isn't half obeyed" {
   line = each(
     "  A touch off the Blade  ",
@@ -38,6 +54,15 @@ test "a line with anything doubtful in it is kept whole, and isn't half obeyed" 
     "ss l 1/4",
     "note",
     "notes on ss",
+    "ss 1/4 in",
+    "take up the",
+    "let out the e",
+    "let out she",
+    "take up the side seams 1/4",
+    "take in the side seams out 1/4",
+    "let out 1/4 the side seams",
+    "sss o 1/4",
+    "ss the o 1/4",
   )
   expect read(line) == :unread(line)
 }
@@ -64,4 +89,26 @@ test "several moves read back from one line" (generated: List<Move>) {
 
 test "no typing can stop the reader" (start: Seam, rest: Text) {
   expect read("{start.code} o {rest}") is not :struck and read(rest) is not :struck
+}
+
+test "a line that could be read before girths and spoken order reads as it did" {
+  set_time_limit(120s)
+  seam = each(Seam.all)
+  (gap, name) = (each("", " "), each(Text(seam.code), Text(seam.label)))
+  sides = [("", ""), ("left", ""), ("both", ""), ("", "l"), ("", "r"), ("", "b"), ("", "right")]
+  var count = 0
+  for (before, after) in sides {
+    for way in [
+      "let out", "out", "o", "+", "take in", "in", "i", "-", "let down", "d", "take up", "u",
+    ] {
+      for amount in ["e", "h", "1 1/2"] {
+        line = [before, name, after, way, amount].join(gap)
+        move = first_reader.read_move(line) else continue
+        expect read(line) == :alteration([move])
+        count += 1
+      }
+    }
+  }
+
+  expect count > 40
 }

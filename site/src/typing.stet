@@ -52,6 +52,9 @@ pub fn Correction.number(self) -> Int { (@position() else @at) + 1 }
 pub fn set_line(text: Str) {
   @line = text
   desk.say("")
+
+  // This may be the start of "the", and not the trouser hem.
+  if text.lower_ascii().ends_with("th") { return }
   if @foreseen?.places.last() is some(place) { desk.follow(place.seam.garment) }
 }
 

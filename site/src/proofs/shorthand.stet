@@ -3,21 +3,20 @@ part of shorthand
 
 proof fn only_its_code_fits(text: [u8], seam: Seam) {
   require text.starts_with(seam.code.bytes + " ")
-  claim every name in seam_names {
+  claim every name in whole_names { not text.starts_with(name.0) }
+  claim every name in codes {
     if text.starts_with(name.0) { name.0 == seam.code and name.1 == seam }
   }
 
-  claim any name in seam_names { text.starts_with(name.0) }
+  claim any name in codes { text.starts_with(name.0) }
 
   prove every other: Seam {
     other.code.size == 2 and (other == seam or other.code != seam.code)
   }
 
-  prove every name in seam_names {
-    name.0 == name.1.code or (name.0.size > 2 and name.0[2] != ' ')
-  }
+  prove every name in whole_names { name.0.size > 2 and name.0[2] != ' ' }
 
-  prove seam_names[Seam.all.size + Int(seam)].0 == seam.code
+  prove codes[Int(seam)].0 == seam.code
 }
 
 proof fn phrase_is_plain(move: Move) {
