@@ -24,11 +24,22 @@ pub fn Sides.places(self, seam: Seam) -> List<Place> {
 // A positive amount lets out, and a negative one takes in.
 pub type Amount = Int where -inches.longest <= it <= inches.longest
 
+// The amount is all the way round the body, or round each limb that's called.
+pub data GirthCall { girth: Girth, sides: Sides, amount: Amount }
+  where amount != 0 and (girth.is_limb or (sides == :both and amount % 2 == 0))
+
+pub fn GirthCall.each_side(self) -> Amount { if @girth.is_limb { @amount } else { @amount / 2 } }
+
+// The girth call that a move was dealt for. `position` tells apart two that are alike in one line.
+pub data Origin { call: GirthCall, position: Int }
+
 // The amount applies in full to each of the sides.
-pub data Move { seam: Seam, sides: Sides, amount: Amount }
+pub data Move { seam: Seam, sides: Sides, amount: Amount, origin: Origin? = none }
   where sides == :both or not seam.is_center()
 
 Sides is Json
+GirthCall is Json
+Origin is Json
 Move is Json
 
 // How much spare cloth this uses at a place. Taking in gives cloth back, so that's negative.

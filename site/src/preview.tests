@@ -1,5 +1,7 @@
+import ./helpers { named_moves }
+
 test "a line's read-back gives what each overdrawn seam lacks" (generated: List<Move>) {
-  listed = generated.filter(move => move.amount != 0)
+  listed = named_moves(generated)
   preview = of(Ledger(), shorthand.spell(:alteration(listed))) else return
   lacking = Seam.all.filter_map(seam => {
     asked = Side.all.map(side => moves.used_at(listed, Place { seam, side }))

@@ -1,4 +1,5 @@
 import ./first_reader
+import ./helpers { named_moves }
 
 fn one(seam: Seam, sides: Sides, amount: moves.Amount) -> Reading {
   :alteration([Move { seam, sides, amount }])
@@ -81,7 +82,7 @@ test "every seam, side and direction reads back from its shorthand" {
 }
 
 test "several moves read back from one line" (generated: List<Move>) {
-  listed = generated.filter(move => move.amount != 0)
+  listed = named_moves(generated)
   if not listed.is_empty() {
     expect read(spell(:alteration(listed))) == :alteration(listed)
   }
