@@ -1,8 +1,8 @@
 // The apprentice's crib: how to write an entry, the seams' codes, and the single keys.
 import widgets/shortcuts
 import ./keys
+import ./ledger { Ledger }
 import ./seams { Garment, Seam }
-import ./shorthand
 
 const examples: List<Text> = [
   "ss l o 1/4",
@@ -51,7 +51,7 @@ pub view Crib() {
         <h3>"Examples"</h3>
         <dl class="examples">
           for line in examples {
-            <dt><code>{line}</code></dt><dd>{shorthand.read(line).describe()}</dd>
+            <dt><code>{line}</code></dt><dd>{Ledger().reading_of(line).describe()}</dd>
           }
         </dl>
       </div>

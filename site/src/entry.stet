@@ -1,5 +1,6 @@
 // An entry is one thing that the cutter called, with its own history.
 import json { Json }
+import ./calls
 import ./moves { Move }
 import ./seams { Place }
 
@@ -14,7 +15,7 @@ pub fn Reading.used_at(self, place: Place) -> Int { moves.used_at(@moves(), plac
 
 pub fn Reading.describe(self) -> Text {
   match self {
-    :alteration(listed) => listed.map(move => "{move.describe()}.").join(" ")
+    :alteration(listed) => calls.phrases_in(listed).map(phrase => "{phrase.describe()}.").join(" ")
     :note(_) => "Noted for the bench."
     :unread(_) => "Kept word for word, to settle afterward."
     :struck => "Struck out."

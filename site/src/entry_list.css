@@ -29,6 +29,8 @@ ol { margin: 0; padding: 0; overflow-y: auto; list-style: none }
 }
 
 .words { display: grid; flex: 1; min-width: 0; overflow-wrap: anywhere }
+.dealt { padding-left: 0.6rem; border-left: 2px solid var(--rule); font-size: 0.9rem }
+.dealt b { font-weight: 400 }
 .what { white-space: nowrap }
 del { color: var(--faint); font-family: var(--font-code); background: none }
 .flags { display: grid; flex: none; gap: 0.3rem; max-width: 5.5rem; text-align: right }

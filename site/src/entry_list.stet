@@ -1,4 +1,5 @@
 // The entries of a fitting, in the order that they were called.
+import ./calls { Phrase }
 import ./desk
 import ./entry { Entry }
 import ./settling
@@ -66,15 +67,26 @@ view EntryRow(at: Int, entry: Entry) {
 
 view Words(entry: Entry) {
   match entry.now {
-    :alteration(listed) => for i, move in listed key i {
-      <span>
-        <b>{move.seam.label}</b>
-        ", {move.sides.label}: "
-        <span class="what">{move.what_text()}</span>
-      </span>
+    :alteration(listed) => for i, phrase in calls.phrases_in(listed) key i {
+      <PhraseWords phrase={phrase}/>
     }
     :note(words) => <span><b>"Note"</b>": {words}"</span>
     :unread(words) => <q>{words}</q>
     :struck => <del>{entry.called}</del>
+  }
+}
+
+view PhraseWords(phrase: Phrase) {
+  if phrase.call is :girth(call) {
+    <span>
+      <b>{call.girth.title}</b>"{call.sides_text()}: "<span class="what">{call.what_text()}</span>
+    </span>
+  }
+  for i, move in phrase.moves key i {
+    <span class.dealt={phrase.call is :girth(_)}>
+      <b>{move.seam.label}</b>
+      ", {move.sides.label}: "
+      <span class="what">{move.what_text()}</span>
+    </span>
   }
 }

@@ -2,6 +2,8 @@
 // was cut and the entries since, so the two can't drift apart.
 import json { Json }
 import time
+import ./calls { calls_in }
+import ./dealing
 import ./entry { Entry, Reading, revised, undone }
 import ./history
 import ./inches { Length }
@@ -112,16 +114,29 @@ pub fn Ledger.set_cut(edit self, place: Place, length: Length) {
   @cut[place] = length
 }
 
+// What a line comes to with the cloth as it is. `replaced` is the reading that it corrects, whose
+// cloth is given back, unless the line makes the same calls and so leaves it as it is.
+pub fn Ledger.reading_of(self, line: Str, replaced: Reading = :struck) -> Reading {
+  match shorthand.read(line) {
+    :alteration(called) if called == calls_in(replaced.moves()) => replaced
+    :alteration(called) =>
+      :alteration(dealing.deal(called, place => @spare(place) + replaced.used_at(place)))
+    :note(words) => :note(words)
+    :unread(words) => :unread(words)
+  }
+}
+
 // Returns the new entry's position.
 pub fn Ledger.take_down(edit self, line: Str, today: time.Date?, mirrors: Int? = none) -> Int {
   claim @current.entries.size == result + 1 and @current.entries[result].called == line
-  claim @current.entries[result].now == shorthand.read(line)
+  claim @current.entries[result].now == (old self).reading_of(line)
   claim @current.entries[result].mirrors == mirrors
   claim identical(@current.entries[..result], old @current.entries[..])
   claim identical(self, Ledger { ..old self, current: @current })
 
+  reading = @reading_of(line)
   if @current.day is none { @current.day = today }
-  @current.entries.push(Entry(line, shorthand.read(line), mirrors: mirrors))
+  @current.entries.push(Entry(line, reading, mirrors: mirrors))
   @current.entries.size - 1
 }
 
@@ -136,6 +151,13 @@ pub fn Ledger.revise(edit self, at: Int, take reading: Reading) {
   }
 
   @current.entries[at].revise(reading)
+}
+
+pub fn Ledger.correct(edit self, at: Int, line: Str) {
+  require 0 <= at < @current.entries.size
+  claim differs_only_at(old self, self, at)
+
+  @revise(at, @reading_of(line, replaced: @current.entries[at].now))
 }
 
 pub fn Ledger.undo(edit self, at: Int) {

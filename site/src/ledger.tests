@@ -19,7 +19,7 @@ test "spare cloth carries over from one fitting to the next" {
 
 test "undoing an early entry leaves the later ones standing" {
   var ledger = ledger_of(["ss l o q", "ss l o e"])
-  ledger.revise(0, shorthand.read("ss r o h"))
+  ledger.correct(0, "ss r o h")
   expect side_seams(ledger) == [10, 4]
   ledger.undo(0)
   expect side_seams(ledger) == [6, 12]
@@ -88,4 +88,14 @@ test "the ledger itself won't close a fitting that's short or unread" {
   var ledger = ledger_of(lines)
   expect not ledger.close_fitting()
   expect ledger == ledger_of(lines)
+}
+
+test "two girth calls that are alike stay two, so an unchanged correction changes nothing" {
+  line = "chest o 1, chest o 1, ua i 1/8, sleeve l o 3/4"
+  var ledger = ledger_of([line])
+  ledger.set_cut(Place { seam: :underarm, side: :left }, 0)
+  expect shorthand.spell(ledger.current.entries[0].now) == line
+  before = ledger
+  ledger.correct(0, each(line, "cso1,cso1,uaie, let out the left sleeve 3q "))
+  expect ledger == before
 }

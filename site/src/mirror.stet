@@ -1,4 +1,5 @@
 // "Same on the other side" makes an entry of its own, which is checked against that side's cloth.
+import ./calls { Call }
 import ./ledger { Fitting }
 import ./moves { Move }
 import ./shorthand
@@ -18,16 +19,18 @@ pub fn of(fitting: Fitting, at: Int) -> Mirror {
   }
 
   // The line is read as the entry's one-sided moves, with left and right swapped.
-  claim if result is :line(line) and shorthand.can_be_called(called) {
+  claim if result is :line(line) and shorthand.can_be_called(called.map(move => Call.seam(move))) {
     shorthand.read(line) is :alteration(swapped)
-      and swapped
-        == called.filter(move => not is_left_out(move, called)).map(move => move.mirrored())
+      and swapped == called
+        .filter(move => not is_left_out(move, called))
+        .map(move => Call.seam(move.mirrored()))
   }
 
   // It never repeats one of the entry's own moves, on the same seam and sides.
-  claim if result is :line(line) and shorthand.can_be_called(called) {
-    every again in shorthand.read(line).moves() {
-      every move in called { again.seam != move.seam or again.sides != move.sides }
+  claim if result is :line(line) and shorthand.can_be_called(called.map(move => Call.seam(move))) {
+    shorthand.read(line) is :alteration(swapped) and every call in swapped {
+      call is :seam(again)
+        and every move in called { again.seam != move.seam or again.sides != move.sides }
     }
   }
 

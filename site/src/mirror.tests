@@ -32,6 +32,6 @@ test "a corrected twin still stops a second mirror, while it's on that side of t
     each(("ssroe", true), ("fsroq", true), ("ssoq", true), ("ssloe", false), ("uaroq", false))
   var suit = ledger_of(["ssloq"])
   _ = suit.take_down("ssroq", none, mirrors: 0)
-  suit.revise(1, shorthand.read(line))
+  suit.correct(1, line)
   expect (of(suit.current, 0) == :has_twin(1)) == is_twin_still
 }

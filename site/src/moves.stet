@@ -125,6 +125,23 @@ pub fn Move.what_text(self) -> Text { what_text(@seam, @sides, @amount) }
 
 pub fn Move.describe(self) -> Text { "{@seam.label}, {@sides.label}: {@what_text()}" }
 
+// Such as "¼ hindarm + ⅛ left forearm", with a side named where it isn't the one that was called.
+pub fn parts_text(parts: [Move], called: Sides) -> Text {
+  texts = parts.map(part => {
+    side = if part.sides == called { "" } else { "{part.sides.label} " }
+    "{inches.show(part.amount.abs())} {side}{part.seam.label.lower_ascii()}"
+  })
+
+  texts.join(" + ")
+}
+
+pub fn GirthCall.sides_text(self) -> Text { if @girth.is_limb { ", {@sides.label}" } else { "" } }
+
+pub fn GirthCall.what_text(self) -> Text {
+  each_limb = if @girth.is_limb and @sides == :both { " each" } else { "" }
+  "{verb(false, @amount > 0)} {inches.show(@amount.abs())} all round{each_limb}"
+}
+
 table verb(is_hem: Bool, is_out: Bool) -> Str {
   false | true  => "let out"
   false | false => "take in"

@@ -12,7 +12,7 @@ pub data Preview { headline: Text, detail: Text, places: List<Place> = [], is_sh
 
 pub fn of(ledger: Ledger, line: Str) -> Preview? {
   if line.is_blank() { return none }
-  match shorthand.read(line) {
+  match ledger.reading_of(line) {
     :alteration(listed) => of_alteration(ledger, line, listed)
     :note(_) => Preview {
       headline: "A note for the bench",
@@ -43,7 +43,7 @@ fn of_alteration(take ledger: Ledger, line: Str, listed: [Move]) -> Preview {
 
 fn of_unfinished(ledger: Ledger, line: Str) -> Preview? {
   stumble = try shorthand.stumble_in(line)
-  if stumble is :no_direction(seam, sides) | :no_amount(seam, sides) {
+  if stumble is :no_direction(:seam(seam), sides) | :no_amount(:seam(seam), sides) {
     next = if stumble is :no_amount(_, _) {
       "how much, such as 3/8"
     } else {

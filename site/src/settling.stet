@@ -3,7 +3,8 @@ import widgets/shortcuts { KeyCaps }
 import ./desk
 import ./inches
 import ./keys
-import ./sharing { Offer }
+import ./moves
+import ./sharing
 import ./shortage { Shortage }
 import ./shorthand
 
@@ -19,7 +20,7 @@ pub view Offers(short: Shortage) {
           keys.run(:accept)
         }
       >
-        <span class="parts">{describe(offer, short)}</span>
+        <span class="parts">{moves.parts_text(offer.parts, short.move.sides)}</span>
         if index == desk.offer_index { <KeyCaps keys={keys.Key.accept.keys}/> }
       </button>
     }
@@ -43,15 +44,6 @@ fn what_next(short: Shortage) -> Text {
   most = sharing.most_between_them(desk.shown, short)
   if most == short.available() { return "No other seam can help, so tell the cutter now." }
   "Even with its neighbors there’s only {inches.show(most)}, so tell the cutter now."
-}
-
-fn describe(offer: Offer, short: Shortage) -> Text {
-  parts = offer.parts.map(part => {
-    side = if part.sides == short.move.sides { "" } else { "{part.sides.label} " }
-    "{inches.show(part.amount)} {side}{part.seam.label.lower_ascii()}"
-  })
-
-  parts.join(" + ")
 }
 
 pub view Unread(words: Str) {

@@ -5,7 +5,6 @@ import time
 import ./book { Book, Job }
 import ./driving { call, choose, entries, open_fresh, status }
 import ./helpers { ledger_of }
-import ./shorthand
 
 with test_tabs
 
@@ -51,7 +50,7 @@ test "no key changes an entry but the one that was on the screen" {
   var id = 1, ledger = ledger_of(["ss l o 1"])
   match each("removed", "corrected", "finished") {
     "removed" => id = 2
-    "corrected" => ledger.revise(0, shorthand.read("ua r o 5/8"))
+    "corrected" => ledger.correct(0, "ua r o 5/8")
     else => {
       ledger.undo(0)
       expect ledger.close_fitting()
@@ -113,7 +112,7 @@ test "whatever book is saved meanwhile, a correction changes its own entry or el
   save_elsewhere(tab, 1, ledger, is_heard: is_heard)
   call(tab, ["ssloh"])
   if lines.has("ssloq") and is_heard {
-    ledger.revise(1, shorthand.read("ssloh"))
+    ledger.correct(1, "ssloh")
   } else {
     _ = ledger.take_down("Late correction to no. 2: ssloh", none)
   }

@@ -1,19 +1,43 @@
 // The shorthand is a seam, a side, a direction and an amount, as in "ss l o 1/4" or "ssloq".
 // The direction may come first, as it's spoken: "let out the left side seam 1/4".
-// Commas join several moves into one entry, and a line that starts with "note" is for the bench.
+// A girth may stand in place of the seam, as in "chest o 1".
+// Commas join several calls into one entry, and a line that starts with "note" is for the bench.
+import ./calls { Call, calls_in }
 import ./entry { Reading }
 import ./inches
-import ./moves { Move, Sides }
-import ./seams { Seam }
+import ./ledger { Ledger }
+import ./moves { GirthCall, Move, Sides }
+import ./seams { Girth, Seam }
 
 part proofs/shorthand
+
+// What a line says. Its girths have no seams until it's dealt.
+pub type Heard = alteration(List<Call>) | note(Text) | unread(Text)
+
+pub type Name = seam(Seam) | girth(Girth)
+
+pub fn Name.title(self) -> Text {
+  match self {
+    :seam(seam) => seam.label
+    :girth(girth) => girth.title
+  }
+}
+
+pub fn Name.code(self) -> Text {
+  match self {
+    :seam(seam) => seam.code
+    :girth(girth) => girth.code
+  }
+}
 
 // How far a phrase could be read.
 pub type Stumble =
   | no_seam
-  | no_direction(Seam, Sides)
-  | no_amount(Seam, Sides)
+  | no_direction(Name, Sides)
+  | no_amount(Name, Sides)
   | one_sided_center(Seam)
+  | one_sided_body(Girth)
+  | odd_amount(Girth)
 
 // In each of these lists, a word comes before any shorter one that it starts with.
 const side_words: List<(Text, Sides)> = [("left", :left), ("right", :right), ("both", :both)]
@@ -36,22 +60,23 @@ const short_ways: List<(Text, Way)> = [
   ("-", :inward), ("down", :down), ("d", :down), ("up", :up), ("u", :up),
 ]
 
-const whole_names =
-  Seam.all.map(seam => (seam.label.lower_ascii(), seam)) + [(Text("centre back"), Seam.center_back)]
+pub const names = Seam.all.map(seam => Name.seam(seam)) + Girth.all.map(girth => Name.girth(girth))
 
-const codes = Seam.all.map(seam => (Text(seam.code), seam))
+const whole_names = names.map(name => (name.title().lower_ascii(), name))
+  + [(Text("centre back"), Name.seam(:center_back))]
 
-pub fn read(line: Str) -> Reading {
+const codes = names.map(name => (name.code(), name))
+
+pub fn read(line: Str) -> Heard {
   // No line is refused or dropped, and one that can't be read is kept word for word.
-  claim result is not :struck
   claim if result is :unread(words) { words == line }
 
   // A note keeps all that follows its first word, but for the blanks at each end.
   claim (result is :note(_)) == is_note(line)
   claim if result is :note(words) { words == line.trim().bytes[5..].trim() }
 
-  // Any moves that are written out in the shorthand are read as just those moves.
-  claim every listed: List<Move> {
+  // Any calls that are written out in the shorthand are read as just those calls.
+  claim every listed: List<Call> {
     if can_be_called(listed) and spells(line, listed) and not is_note(line) {
       result == :alteration(listed)
     }
@@ -60,7 +85,7 @@ pub fn read(line: Str) -> Reading {
   claim if result is :alteration(listed) { can_be_called(listed) }
 
   if note_in(line) is some(words) { return :note(words) }
-  :alteration(read_moves(line) catch _ { return :unread(line) })
+  :alteration(read_calls(line) catch _ { return :unread(line) })
 }
 
 spec fn is_note(line: Str) -> Bool {
@@ -70,7 +95,7 @@ spec fn is_note(line: Str) -> Bool {
 
 // Why a line isn't an alteration, if it isn't.
 pub fn stumble_in(line: Str) -> Stumble? {
-  _ = read_moves(line) catch stumble { return stumble }
+  _ = read_calls(line) catch stumble { return stumble }
   none
 }
 
@@ -79,55 +104,68 @@ fn note_in(line: Str) -> Str? {
   if first.lower_ascii() is "note" | "note:" { rest.trim() } else { none }
 }
 
-fn read_moves(line: Str) -> List<Move> {
-  claim every listed: List<Move> {
+fn read_calls(line: Str) -> List<Call> {
+  claim every listed: List<Call> {
     if can_be_called(listed) and spells(line, listed) { succeeds and result == listed }
   }
 
   claim if succeeds { can_be_called(result) }
 
-  var found = List<Move>()
+  var found = List<Call>()
   for phrase in line.lower_ascii().split(',') {
     invariant found.size <= line.lower_ascii().parts(',').size
       and _rest.remaining() == line.lower_ascii().parts(',')[found.size..]
-    invariant every listed: List<Move> {
+    invariant every listed: List<Call> {
       if can_be_called(listed) and spells(line, listed) { found == listed[..found.size] }
     }
 
-    found.push(read_move(phrase))
+    found.push(read_call(phrase))
   }
 
   found
 }
 
-fn read_move(phrase: Str) -> Move {
-  claim every move: Move {
-    if move.amount != 0 and phrase.trim() == spelled_move(move) { succeeds and result == move }
+fn read_call(phrase: Str) -> Call {
+  claim every call: Call {
+    if is_callable(call) and phrase.trim() == spelled_call(call) { succeeds and result == call }
   }
 
-  claim if succeeds { result.amount != 0 }
+  claim if succeeds { is_callable(result) }
 
   var rest = phrase.trim()
   leading_way = eat(edit rest, spoken_ways)
 
   // A cutter says "left side seam" as readily as "side seam, left".
   leading_side = eat_side_word(edit rest)
-  seam = eat_seam(edit rest) else fail Stumble.no_seam
+  var name = eat_name(edit rest) else fail Stumble.no_seam
   sides = leading_side else eat_side(edit rest) else Sides.both
-  if seam.is_center() and sides != :both { fail Stumble.one_sided_center(seam) }
-  way = leading_way else eat_way(edit rest) else fail Stumble.no_direction(seam, sides)
-  if way.is_lengthwise and not seam.is_hem() { fail Stumble.no_direction(seam, sides) }
-  length = inches.read(rest) else fail Stumble.no_amount(seam, sides)
+  if sides != :both {
+    if name is :seam(seam) and seam.is_center() { fail Stumble.one_sided_center(seam) }
+    if name is :girth(girth) and not girth.is_limb { fail Stumble.one_sided_body(girth) }
+  }
+
+  way = leading_way else eat_way(edit rest) else fail Stumble.no_direction(name, sides)
+  if way.is_lengthwise {
+    if name == :girth(:sleeve) { name = :seam(:cuff) }
+    if not (name is :seam(seam) and seam.is_hem()) { fail Stumble.no_direction(name, sides) }
+  }
+
+  length = inches.read(rest) else fail Stumble.no_amount(name, sides)
 
   // "let out she" is a word that was broken off, and not an eighth on the shoulders.
   is_broken_off = leading_way is not none and rest == "e" and not phrase.trim().ends_with(" e")
-  if length == 0 or is_broken_off { fail Stumble.no_amount(seam, sides) }
-  Move { seam, sides, amount: way.sign * length }
+  if length == 0 or is_broken_off { fail Stumble.no_amount(name, sides) }
+  amount = way.sign * length
+  match name {
+    :seam(seam) => :seam(Move { seam, sides, amount })
+    :girth(girth) if not girth.is_limb and length % 2 != 0 => fail Stumble.odd_amount(girth)
+    :girth(girth) => :girth(GirthCall { girth, sides, amount })
+  }
 }
 
 fn eat_side_word(edit rest: Str) -> Sides? {
-  claim every move: Move {
-    if old rest == spelled_move(move) { result is none and rest == old rest }
+  claim every call: Call {
+    if old rest == spelled_call(call) { result is none and rest == old rest }
   }
 
   var after = without_the(rest)
@@ -140,27 +178,25 @@ fn without_the(text: Str) -> Str {
   if text == "the" { "" } else { (text.strip_prefix("the ") else return text).trim() }
 }
 
-fn eat_seam(edit rest: Str) -> Seam? {
-  claim every move: Move {
-    if old rest == spelled_move(move) { result == move.seam and rest == from_side(move) }
-  } by {
-    only_its_code_fits(old rest, move.seam)
+fn eat_name(edit rest: Str) -> Name? {
+  claim every call: Call {
+    if old rest == spelled_call(call) { result == name_in(call) and rest == from_side(call) }
   }
 
   rest = without_the(rest)
-  (word, seam) =
+  (word, name) =
     whole_names.first_where(((word, _)) => rest.starts_with(word)) else return eat(edit rest, codes)
 
   // A whole name may be plural.
   after = try rest.strip_prefix(word)
   rest = (after.strip_prefix("s") else after).trim()
-  seam
+  name
 }
 
 fn eat_side(edit rest: Str) -> Sides? {
-  claim every move: Move {
-    if old rest == from_side(move) {
-      (result else Sides.both) == move.sides and rest == from_direction(move)
+  claim every call: Call {
+    if old rest == from_side(call) {
+      (result else Sides.both) == call.sides() and rest == from_direction(call)
     }
   }
 
@@ -170,10 +206,10 @@ fn eat_side(edit rest: Str) -> Sides? {
 }
 
 fn eat_way(edit rest: Str) -> Way? {
-  claim every move: Move {
-    if old rest == from_direction(move) {
-      result == (if move.amount > 0 { Way.outward } else { Way.inward })
-        and rest == inches.spelled(move.amount.abs())
+  claim every call: Call {
+    if old rest == from_direction(call) {
+      result == (if call.amount() > 0 { Way.outward } else { Way.inward })
+        and rest == inches.spelled(call.amount().abs())
     }
   }
 
@@ -187,9 +223,12 @@ fn eat<T: Copy>(edit rest: Str, words: [(Text, T)]) -> T? {
   meaning
 }
 
-// Writes a reading as a line that reads back the same.
+// Writes a reading as a line that makes the same calls.
 pub fn spell(reading: Reading) -> Text {
-  claim if reading is :alteration(listed) and can_be_called(listed) { read(result) == reading }
+  claim if reading is :alteration(listed) and can_be_called(calls_in(listed)) {
+    read(result) == :alteration(calls_in(listed))
+  }
+
   claim if reading is :note(words) and not words.trim().is_empty() {
     read(result) is :note(again) and again == words.trim()
   }
@@ -197,7 +236,7 @@ pub fn spell(reading: Reading) -> Text {
   claim if reading is :unread(words) { result == words }
 
   match reading {
-    :alteration(listed) => spell_moves(listed)
+    :alteration(listed) => spell_calls(calls_in(listed))
     :note(words) => "note {words}"
     :unread(words) => words
     :struck => ""
@@ -205,61 +244,88 @@ pub fn spell(reading: Reading) -> Text {
 }
 
 // Correcting an entry, and pressing Enter on what comes up, leaves its meaning as it was.
-pub proof fn respelling_changes_nothing(line: Str) { claim read(spell(read(line))) == read(line) }
+pub proof fn respelling_changes_nothing(ledger: Ledger, line: Str) {
+  claim read(spell(ledger.reading_of(line))) == read(line)
+}
 
-fn spell_moves(listed: [Move]) -> Text {
+pub fn spell_calls(listed: [Call]) -> Text {
   claim if not listed.is_empty() { spells(result, listed) and not is_note(result) }
 
-  phrases = listed.map(spell_move)
+  phrases = listed.map(spell_call)
   proof joined_phrases_spell(phrases, listed)
   phrases.join(", ")
 }
 
-fn spell_move(move: Move) -> Text {
-  claim result == spelled_move(move)
+// A girth has its whole name, since nobody learns its code from the plates.
+fn spell_call(call: Call) -> Text {
+  claim result == spelled_call(call)
 
-  direction = if move.amount > 0 { "o" } else { "i" }
-  "{spell_place(move.seam, move.sides)} {direction} {inches.spell(move.amount.abs())}"
-}
-
-fn spell_place(seam: Seam, sides: Sides) -> Text {
-  match sides {
-    :left => "{seam.code} l"
-    :right => "{seam.code} r"
-    :both => seam.code
+  name: Text = match call {
+    :seam(move) => move.seam.code
+    :girth(called) => called.girth.title.lower_ascii()
   }
+
+  side = match call.sides() {
+    :left => "l "
+    :right => "r "
+    :both => ""
+  }
+
+  direction = if call.amount() > 0 { "o" } else { "i" }
+  "{name} {side}{direction} {inches.spell(call.amount().abs())}"
 }
 
 pub fn Stumble.explain(self) -> Text {
   match self {
     :no_seam => "No seam could be made out."
-    :no_direction(seam, _) => "{seam.label}, but out or in?"
-    :no_amount(seam, _) => "{seam.label}, but by how much? It takes from 1/16 to 4 inches."
+    :no_direction(name, _) => "{name.title()}, but out or in?"
+    :no_amount(name, _) => "{name.title()}, but by how much? It takes from 1/16 to 4 inches."
     :one_sided_center(seam) => "{seam.label} is on the center, so it has no left or right."
+    :one_sided_body(girth) => "{girth.title} goes all round the body, so it has no left or right."
+    :odd_amount(girth) =>
+      "{girth.title} is halved between the sides, so it can’t take an odd number of sixteenths."
   }
 }
 
-pub spec fn can_be_called(listed: [Move]) -> Bool {
-  not listed.is_empty() and every move in listed { move.amount != 0 }
+pub spec fn can_be_called(listed: [Call]) -> Bool {
+  not listed.is_empty() and every call in listed { is_callable(call) }
 }
 
-spec fn spells(line: [u8], listed: [Move]) -> Bool {
+spec fn is_callable(call: Call) -> Bool {
+  if call is :seam(move) { move.amount != 0 and move.origin is none } else { true }
+}
+
+spec fn spells(line: [u8], listed: [Call]) -> Bool {
   phrases = line.lower_ascii().parts(',')
   phrases.size == listed.size
-    and every i, move in listed { phrases[i].trim() == spelled_move(move) }
+    and every i, call in listed { phrases[i].trim() == spelled_call(call) }
 }
 
-spec fn spelled_move(move: Move) -> [u8] { move.seam.code.bytes + " " + from_side(move) }
-
-// These two are the end of that, from the side on and from the direction on.
-spec fn from_side(move: Move) -> [u8] {
-  match move.sides {
-    :left => "l ".bytes + from_direction(move)
-    :right => "r ".bytes + from_direction(move)
-    :both => from_direction(move)
+spec fn name_in(call: Call) -> Name {
+  match call {
+    :seam(move) => :seam(move.seam)
+    :girth(called) => :girth(called.girth)
   }
 }
 
-spec fn from_direction(move: Move) -> [u8] {
-  (if move.amount > 0 { "o " } else { "i " }).bytes + inches.spelled(move.amount.abs())
+spec fn spelled_name(name: Name) -> [u8] {
+  match name {
+    :seam(seam) => seam.code.bytes
+    :girth(girth) => girth.title.lower_ascii().bytes
+  }
+}
+
+spec fn spelled_call(call: Call) -> [u8] { spelled_name(name_in(call)) + " " + from_side(call) }
+
+// These two are the end of that, from the side on and from the direction on.
+spec fn from_side(call: Call) -> [u8] {
+  match call.sides() {
+    :left => "l ".bytes + from_direction(call)
+    :right => "r ".bytes + from_direction(call)
+    :both => from_direction(call)
+  }
+}
+
+spec fn from_direction(call: Call) -> [u8] {
+  (if call.amount() > 0 { "o " } else { "i " }).bytes + inches.spelled(call.amount().abs())
 }

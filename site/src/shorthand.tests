@@ -1,8 +1,12 @@
 import ./first_reader
 import ./helpers { named_moves }
 
-fn one(seam: Seam, sides: Sides, amount: moves.Amount) -> Reading {
-  :alteration([Move { seam, sides, amount }])
+fn one(seam: Seam, sides: Sides, amount: moves.Amount) -> Heard {
+  :alteration([:seam(Move { seam, sides, amount })])
+}
+
+fn round(girth: Girth, sides: Sides, amount: moves.Amount) -> Heard {
+  :alteration([:girth(GirthCall { girth, sides, amount })])
 }
 
 test "an alteration can be typed tersely or as it's spoken" {
@@ -26,7 +30,7 @@ test "with no side, both are meant" {
 test "only a hem goes up and down" {
   expect read("th r u 1 1/2") == one(:trouser_hem, :right, -24)
   expect read("cuff let down h") == one(:cuff, :both, 8)
-  expect stumble_in("ss u h") == :no_direction(:side_seam, :both)
+  expect stumble_in("ss u h") == :no_direction(:seam(:side_seam), :both)
 }
 
 test "a line in spoken order reads as its shorthand does" {
@@ -39,6 +43,11 @@ test "a line in spoken order reads as its shorthand does" {
     ("take up the trouser hems 1", "th u 1"),
     ("take up the th l e, the blades out q", "th l u 1/8, bl o 1/4"),
     ("let out ssq", "ss o 1/4"),
+    ("take up the right sleeve 1/2", "cu r u 1/2"),
+    ("sleeves down q", "cu d 1/4"),
+    ("seat seam out 1/4", "st o 1/4"),
+    ("let out the seat seams 1/4", "st o 1/4"),
+    ("let out the left knee 3/16", "kn l o 3/16"),
   )
   expect read(spoken) == read(short) and read(short) is :alteration(_)
 }
@@ -64,6 +73,11 @@ test "a line with anything doubtful in it is kept whole, and isn't half obeyed" 
     "let out 1/4 the side seams",
     "sss o 1/4",
     "ss the o 1/4",
+    "chest out 3/16",
+    "left chest out 1/2",
+    "chest out 4 1/8",
+    "knee up 1",
+    "these out 1/4",
   )
   expect read(line) == :unread(line)
 }
@@ -71,25 +85,27 @@ test "a line with anything doubtful in it is kept whole, and isn't half obeyed" 
 expect read("Note  Drop the right shoulder ") == :note("Drop the right shoulder")
 expect read("NOTE: press it, ss l o 1/4  later") == :note("press it, ss l o 1/4  later")
 expect stumble_in("zz") == :no_seam and stumble_in("ssloq") is none
-expect stumble_in("ss r o") == :no_amount(:side_seam, :right)
+expect stumble_in("ss r o") == :no_amount(:seam(:side_seam), :right)
 expect stumble_in("cb l") == :one_sided_center(:center_back)
 
 test "every seam, side and direction reads back from its shorthand" {
   (seam, sides) = (each(Seam.all), each(Sides.all))
   if seam.is_center() and sides != :both { return }
-  reading = one(seam, sides, each(-19, 4))
-  expect read(spell(reading)) == reading
+  amount = each(-19, 4)
+  expect read(spell(:alteration([Move { seam, sides, amount }]))) == one(seam, sides, amount)
 }
 
 test "several moves read back from one line" (generated: List<Move>) {
   listed = named_moves(generated)
   if not listed.is_empty() {
-    expect read(spell(:alteration(listed))) == :alteration(listed)
+    expect read(spell(:alteration(listed))) == :alteration(listed.map(move => Call.seam(move)))
   }
 }
 
 test "no typing can stop the reader" (start: Seam, rest: Text) {
-  expect read("{start.code} o {rest}") is not :struck and read(rest) is not :struck
+  for line in ["{start.code} o {rest}", "let out the {rest}", rest] {
+    expect Ledger().reading_of(line) is not :struck
+  }
 }
 
 test "a line that could be read before girths and spoken order reads as it did" {
@@ -105,7 +121,7 @@ test "a line that could be read before girths and spoken order reads as it did" 
       for amount in ["e", "h", "1 1/2"] {
         line = [before, name, after, way, amount].join(gap)
         move = first_reader.read_move(line) else continue
-        expect read(line) == :alteration([move])
+        expect read(line) == :alteration([:seam(move)])
         count += 1
       }
     }
@@ -113,3 +129,25 @@ test "a line that could be read before girths and spoken order reads as it did" 
 
   expect count > 40
 }
+
+test "a girth is called by its name, its plural or its code" {
+  (girth, name, code) = each(
+    (Girth.coat_chest, "chest", "cs"),
+    (Girth.coat_waist, "coat waist", "cw"),
+    (Girth.waistcoat_waist, "waistcoat waist", "ww"),
+    (Girth.trouser_waist, "trouser waist", "tw"),
+    (Girth.seat, "seat", "se"),
+    (Girth.sleeve, "sleeve", "sl"),
+    (Girth.knee, "knee", "kn"),
+  )
+  for line in ["{name} in 3/8", "take in the {name}s 3/8", "{code}i3e", "{code} b - .375"] {
+    expect read(line) == round(girth, :both, -6)
+  }
+
+  expect spell(Ledger().reading_of("{code}o4")) == "{name} o 4"
+}
+
+expect read("sleeve r o 1/16") == round(:sleeve, :right, 1)
+expect stumble_in("seat r o 1") == :one_sided_body(:seat)
+expect stumble_in("take in the chest 1/16") == :odd_amount(:coat_chest)
+expect names.all(name => names.count(other => other.code() == name.code()) == 1)

@@ -87,7 +87,7 @@ fn take_down(typed: Str) {
 
 fn correct(correction: Correction, typed: Str) {
   if correction.position() is some(at)
-      and shop.change_ledger(ledger => ledger.revise(at, shorthand.read(typed))) is not none {
+      and shop.change_ledger(ledger => ledger.correct(at, typed)) is not none {
     return desk.report(at)
   }
 

@@ -1,0 +1,78 @@
+// Girth calls, as the apprentice meets them on the page.
+import test_tabs { BrowserTab, css }
+import ./driving { call, entries, finish_fitting, open_fresh, press_each, status }
+
+with test_tabs
+
+// The rows of one entry in the list.
+fn rows(tab: BrowserTab, number: Int) -> List<Text> {
+  tab.texts(css(".entry:nth-child({number}) .words > span"))
+}
+
+fn girths(tab: BrowserTab) -> List<Text> { tab.texts(css(".girths :is(.in, .out)")) }
+
+test "a girth call keeps its seams until it's changed, and undo puts them back" {
+  tab = open_fresh()
+  call(tab, ["ua l o 1/4", "chest out 1 1/2"])
+  as_landed: List<Text> = [
+    "Chest: let out 1½ all round",
+    "Underarm, both sides: let out ¼ each",
+    "Blades, both sides: let out ⅜ each",
+    "Front edge, both sides: let out ⅛ each",
+  ]
+  expect rows(tab, 2) == as_landed and girths(tab) == ["Chest +1¾"]
+  expect status(tab)
+    == "No. 2. Chest: let out 1½ all round (¼ underarm + ⅜ blades + ⅛ front edge, each side)."
+  expect tab.count(css(".short")) == 0
+  expect tab.texts(css(".half-right .callout .numeral")) == ["2", "2", "2"]
+  tab.press("up")
+  tab.press("|")
+  tab.reload()
+  expect rows(tab, 2) == as_landed and girths(tab) == ["Chest +1½"]
+  stored = tab.stored(:unsent, "book")
+  tab.press("/")
+  expect tab.value("Alteration") == "chest o 1 1/2"
+  tab.press("enter")
+  expect tab.stored(:unsent, "book") == stored
+
+  tab.press("/")
+  call(tab, ["chest o 1 1/4"])
+  expect rows(tab, 2)[1..]
+    == ["Underarm, both sides: let out ½ each", "Blades, both sides: let out ⅛ each"]
+  expect girths(tab) == ["Chest +1¼"]
+  tab.press("\\")
+  expect rows(tab, 2) == as_landed
+}
+
+test "a girth and a seam in one line are one entry, and the bench adds them up" {
+  tab = open_fresh()
+  call(tab, ["coat waist o 1, ss o 1/2"])
+  expect entries(tab).size == 1 and tab.count(css(".short")) == 0 and girths(tab) == ["Waist +2"]
+  tab.click("Bench sheet")
+  expect tab.texts(css(".step .where")) == ["Center back, both sides", "Side seam, both sides"]
+  expect tab.texts(css(".step .what")) == ["let out ¼ each", "let out ¾ each"]
+}
+
+test "a sewn girth call can be called again, and is dealt from the cloth that's left" {
+  tab = open_fresh()
+  call(tab, ["seo1"])
+  finish_fitting(tab)
+  tab.press("/")
+  expect tab.value("Alteration") == "seat o 1"
+  tab.press("enter")
+  expect rows(tab, 1)[1..]
+    == ["Seat seam, both sides: let out ⅛ each", "Hip, both sides: let out ⅜ each"]
+}
+
+test "a body girth with a side or an odd amount stays unread, and the page says why" {
+  (line, why) = each(
+    ("left chest out 1/2", "Chest goes all round the body, so it has no left or right."),
+    (
+      "chest out 3/16",
+      "Chest is halved between the sides, so it can’t take an odd number of sixteenths.",
+    ),
+  )
+  tab = open_fresh()
+  call(tab, [line])
+  expect tab.texts(css(".entry.unread q")) == [line] and tab.texts(css(".settling p")) == [why]
+}
