@@ -76,3 +76,43 @@ test "a body girth with a side or an odd amount stays unread, and the page says 
   call(tab, [line])
   expect tab.texts(css(".entry.unread q")) == [line] and tab.texts(css(".settling p")) == [why]
 }
+
+test "a girth with too little cloth and no share says the most that it can give" {
+  tab = open_fresh()
+  call(tab, ["seat out 2 1/2"])
+  expect rows(tab, 1)[1..]
+    == ["Seat seam, both sides: let out ¾ each", "Hip, both sides: let out ½ each"]
+  expect girths(tab) == ["Seat +2½"] and tab.texts(css(".entry .flag")) == ["⅛ short"]
+  expect tab.count(css(".offer")) == 0
+  expect tab.texts(css(".settling p"))
+    == ["The seat has only 2¼ to give all round, so tell the cutter now."]
+  tab.click("Finish fitting")
+  expect status(tab) == "Settle no. 1 before the fitting is finished."
+}
+
+test "the most that a girth can give goes by its poorer side, after the named seams" {
+  (before, line, most) = each(
+    ("hp l o 1/4", "seat o 2", "The seat has only 1¾"),
+    ("hp o 1/4", "st o 1/4, seat o 2", "The seat has only 1¼"),
+    ("fa r o 1/4", "sleeves o 1", "The right sleeve has only ½"),
+    ("fa r o 1/4", "left sleeve o 1", "The left sleeve has only ¾"),
+    ("il o 1, ol o 3/8", "knees o 1", "Each knee has nothing"),
+  )
+  tab = open_fresh()
+  call(tab, [before, line])
+  expect tab.texts(css(".settling p")) == ["{most} to give all round, so tell the cutter now."]
+}
+
+test "a girth call that has been shared is still that call" {
+  tab = open_fresh()
+  call(tab, ["ha l o 1/2", "fa r o 1/4", "sleeves out 1/4"])
+  heading = "Sleeve, both sides: let out ¼ all round each"
+  expect rows(tab, 3) == [heading, "Hindarm, both sides: let out ¼ each"]
+  expect tab.texts(css(".entry .flag")) == ["¼ short"]
+  expect tab.texts(css(".offer .parts")) == ["¼ left forearm + ¼ right hindarm"]
+  press_each(tab, ";/")
+  expect tab.value("Alteration") == "sleeve o 1/4"
+  tab.press("enter")
+  expect rows(tab, 3) == [heading, "Forearm, left: let out ¼", "Hindarm, right: let out ¼"]
+  expect tab.count(css(".short")) == 0 and girths(tab) == ["Sleeve, left +¾", "Sleeve, right +½"]
+}

@@ -59,7 +59,7 @@ view EntryRow(at: Int, entry: Entry) {
       if entry.now is :unread(_) { <span class="flag">"to settle"</span> }
     </button>
     if @is_selected and not desk.is_recalling and @short is some(short) {
-      <settling.Offers short={short}/>
+      <settling.Offers at={at} short={short}/>
     }
     if @is_selected and entry.now is :unread(words) { <settling.Unread words={words}/> }
   </li>

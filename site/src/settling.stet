@@ -3,14 +3,14 @@ import widgets/shortcuts { KeyCaps }
 import ./desk
 import ./inches
 import ./keys
-import ./moves
+import ./moves { Origin }
 import ./sharing
 import ./shortage { Shortage }
 import ./shorthand
 
-pub view Offers(short: Shortage) {
+pub view Offers(at: Int, short: Shortage) {
   <div class="settling">
-    <p>{why_short(short)}</p>
+    <p>{why_short(at, short)}</p>
     for index, offer in desk.offers key index {
       <button
         class="offer"
@@ -32,11 +32,30 @@ pub view Offers(short: Shortage) {
   </div>
 }
 
-fn why_short(short: Shortage) -> Text {
-  has = if short.available() == 0 { "nothing" } else { "only {inches.show(short.available())}" }
+fn why_short(at: Int, short: Shortage) -> Text {
+  if desk.offers.is_empty() and short.move.origin is some(origin) { return girth_limit(at, origin) }
+  has = only(short.available())
   spare = short.move.sides.places(short.move.seam).map(place => desk.shown.spare(place))
   side = if spare.min() == spare.max() { "" } else { " on the {short.side.name}" }
   "{short.move.seam.label} has {has} to give{side}. {what_next(short)}"
+}
+
+fn only(amount: Int) -> Text {
+  if amount == 0 { "nothing" } else { "only {inches.show(amount)}" }
+}
+
+fn girth_limit(at: Int, origin: Origin) -> Text {
+  (girth, most) = (origin.call.girth, shortage.most_for(desk.shown, at, origin))
+  which = if most.sides != :both {
+    "The {most.sides.label}"
+  } else if girth.is_limb {
+    "Each"
+  } else {
+    "The"
+  }
+
+  name = girth.title.lower_ascii()
+  "{which} {name} has {only(most.all_round)} to give all round, so tell the cutter now."
 }
 
 fn what_next(short: Shortage) -> Text {

@@ -378,5 +378,7 @@ pub fn Offer.applied_to(self, listed: [Move], short: Shortage) -> List<Move> {
     }
   }
 
-  listed[..short.index] + @parts + listed[short.index + 1..]
+  // If it was dealt for a girth call, its parts belong to that call too.
+  parts = @parts.map(part => Move { ..part, origin: short.move.origin })
+  listed[..short.index] + parts + listed[short.index + 1..]
 }

@@ -84,3 +84,31 @@ test "however a waist's left and right differ, it's shared if each side has the 
     }
   }
 }
+
+test "where a girth and a named seam use one seam, it's the girth's part that's shared" {
+  var ledger = ledger_of(["ha l o 3/8", "fa r o 1/4", "ha o 1/8, sleeves o 1/4"])
+  expect take_offer(edit ledger, 2, 0) and shortage.unsettled(ledger) == []
+  expect shorthand.spell(ledger.current.entries[2].now) == "ha o 1/8, sleeve o 1/4"
+}
+
+test "a girth with no share can give just the most that it's said to" (used: [u8; 6]) {
+  girth = each(Girth.all)
+  var suit = Ledger()
+  for i, seam in girth.seams() {
+    for side in Side.all {
+      length = used[2 * i + if seam.is_center() { 0 } else { Int(side) }] % 10
+      suit.set_cut(Place { seam, side }, length)
+    }
+  }
+
+  var ledger = copy suit
+  _ = ledger.take_down("{girth.code} o 4", none)
+  short = shortage.find(ledger, 0) else panic("no girth has 4 inches")
+  most = shortage.most_for(ledger, 0, short.move.origin else panic("it's a girth's")).all_round
+  for amount in [most, most + if girth.is_limb { 1 } else { 2 }] {
+    ledger = copy suit
+    _ = ledger.take_down("{girth.code} o {inches.spell(amount)}", none)
+    _ = take_offer(edit ledger, 0, 0)
+    expect shortage.short_entries(ledger).is_empty() == (amount == most)
+  }
+}

@@ -2,7 +2,7 @@
 import ./entry { Entry }
 import ./inches
 import ./ledger { Ledger, cloth_left, let_out }
-import ./moves { Amount, Move, Sides }
+import ./moves { Amount, Move, Origin, Sides }
 import ./seams { Place, Seam, Side }
 
 // How much of what an entry lets out at a place isn't there. The cloth goes to the entries in the
@@ -42,7 +42,8 @@ pub fn Shortage.lacking_on(self, side: Side) -> Int {
   if side == @side { @lacking } else { @lacking_opposite }
 }
 
-// The first move of an entry that there's too little cloth for.
+// The first move of an entry that there's too little cloth for. But girth calls take their cloth
+// last, so if any of theirs is short in that seam, it's the last of those.
 pub fn find(ledger: Ledger, at: Int) -> Shortage? {
   require 0 <= at < ledger.current.entries.size
   spec listed = ledger.current.entries[at].now.moves()
@@ -60,22 +61,22 @@ pub fn find(ledger: Ledger, at: Int) -> Shortage? {
     short.lacking <= -cloth_left(ledger, Place { seam: short.move.seam, side: short.side })
   }
 
+  var found: Shortage? = none
   for index, move in ledger.current.entries[at].now.moves() {
-    invariant every place: Place {
+    invariant found is not none or every place: Place {
       if shortfall(ledger, at, place) > 0 { listed[..index].sum(done => done.used_at(place)) <= 0 }
     }
 
+    if found is some(first) and (move.origin is none or move.seam != first.move.seam) { continue }
     (left, right) = (lacking_on(ledger, at, move, :left), lacking_on(ledger, at, move, :right))
     if right > left {
-      return Shortage { index, move, side: :right, lacking: right, lacking_opposite: left }
-    }
-
-    if left > 0 {
-      return Shortage { index, move, side: :left, lacking: left, lacking_opposite: right }
+      found = Shortage { index, move, side: :right, lacking: right, lacking_opposite: left }
+    } else if left > 0 {
+      found = Shortage { index, move, side: :left, lacking: left, lacking_opposite: right }
     }
   }
 
-  none
+  found
 }
 
 pub spec fn has_its_cloth(ledger: Ledger, at: Int) -> Bool {
@@ -101,6 +102,30 @@ fn lacking_on(ledger: Ledger, at: Int, move: Move, side: Side) -> Int {
 
 // What the seam itself can give.
 pub fn Shortage.available(self) -> Int { @move.amount - @lacking }
+
+// `sides` are those that were called, or the poorer of two limbs.
+pub data Most { sides: Sides, all_round: Int }
+
+// The most that a girth call in an entry could have had, with each side giving the same.
+pub fn most_for(ledger: Ledger, at: Int, origin: Origin) -> Most {
+  require 0 <= at < ledger.current.entries.size
+
+  call = origin.call
+  own = ledger.current.entries[at].now.moves().filter(move => move.origin == origin)
+  on_each = Side.all.map(side => call.girth.seams().sum(seam => {
+    place = Place { seam, side }
+    max(0, moves.used_at(own, place) - short_at(ledger, at, place)) + max(0, ledger.spare(place))
+  }))
+
+  (left, right) = (on_each[0], on_each[1])
+  match call.sides {
+    _ if not call.girth.is_limb => Most { sides: :both, all_round: 2 * min(left, right) }
+    :both if left == right => Most { sides: :both, all_round: left }
+    :both if left < right => Most { sides: :left, all_round: left }
+    :left => Most { sides: :left, all_round: left }
+    else => Most { sides: :right, all_round: right }
+  }
+}
 
 data Lack { seam: Seam, amount: Int }
 
