@@ -1,5 +1,6 @@
 // A call is what the cutter asks for in one breath. A line may have several, between commas.
 import ./moves { Amount, GirthCall, Move, Sides }
+import ./seams { Girth }
 
 pub type Call = seam(Move) | girth(GirthCall)
 
@@ -14,6 +15,20 @@ pub fn Call.amount(self) -> Amount {
   match self {
     :seam(move) => move.amount
     :girth(call) => call.amount
+  }
+}
+
+pub fn Call.girth_altered(self) -> Girth? {
+  match self {
+    :seam(move) => move.seam.girth
+    :girth(call) => call.girth
+  }
+}
+
+pub fn Call.mirrored(self) -> Call {
+  match self {
+    :seam(move) => :seam(move.mirrored())
+    :girth(call) => :girth(GirthCall { ..call, sides: call.sides.mirrored() })
   }
 }
 

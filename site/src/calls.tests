@@ -116,3 +116,22 @@ test "a girth call that has been shared is still that call" {
   expect rows(tab, 3) == [heading, "Forearm, left: let out ¼", "Hindarm, right: let out ¼"]
   expect tab.count(css(".short")) == 0 and girths(tab) == ["Sleeve, left +¾", "Sleeve, right +½"]
 }
+
+test "a sleeve's mirror is dealt from the other sleeve's cloth, and a knee's seams go in turn" {
+  tab = open_fresh()
+  call(tab, ["ha r o 1/4", "left sleeve out 1/2"])
+  expect rows(tab, 2)[1..] == ["Hindarm, left: let out ½"]
+  press_each(tab, "==")
+  expect rows(tab, 3) == [
+    "Sleeve, right: let out ½ all round",
+    "Hindarm, right: let out ¼",
+    "Forearm, right: let out ¼",
+  ]
+  expect status(tab) == "No. 3 is already paired with no. 2." and tab.count(css(".short")) == 0
+  call(tab, ["knees out 3/16"])
+  expect rows(tab, 4)[1..] == [
+    "Inside leg, both sides: let out ⅛ each",
+    "Outside leg, both sides: let out ¹\u{2044}₁₆ each",
+  ]
+  expect girths(tab) == ["Knee, left +³\u{2044}₁₆", "Knee, right +³\u{2044}₁₆"]
+}

@@ -1,5 +1,5 @@
 // "Same on the other side" makes an entry of its own, which is checked against that side's cloth.
-import ./calls { Call }
+import ./calls { Call, calls_in }
 import ./ledger { Fitting }
 import ./moves { Move }
 import ./shorthand
@@ -8,46 +8,52 @@ pub type Mirror = line(Text) | has_no_side | has_twin(at: Int)
 
 pub fn of(fitting: Fitting, at: Int) -> Mirror {
   require 0 <= at < fitting.entries.size
-  spec called = fitting.entries[at].now.moves()
-  spec has_one_side = any move in called { not is_left_out(move, called) }
+  spec moved = fitting.entries[at].now.moves()
+  spec called = calls_in(moved)
+  spec has_one_side = any call in called { not is_left_out(call, called) }
   spec is_paired = any other in 0..fitting.entries.size { is_twin(fitting, at, other) }
   claim (result is :line(_)) == (has_one_side and not is_paired)
 
   // The apprentice isn't told that the other side is done, unless that entry really alters it.
   claim if result is :has_twin(other) {
-    fitting.entries.get(other) is some(named) and does_other_side(named.now.moves(), called)
+    fitting.entries.get(other) is some(named) and does_other_side(named.now.moves(), moved)
   }
 
-  // The line is read as the entry's one-sided moves, with left and right swapped.
-  claim if result is :line(line) and shorthand.can_be_called(called.map(move => Call.seam(move))) {
+  // The line is read as the entry's one-sided calls, with left and right swapped.
+  claim if result is :line(line) and shorthand.can_be_called(called) {
     shorthand.read(line) is :alteration(swapped)
-      and swapped == called
-        .filter(move => not is_left_out(move, called))
-        .map(move => Call.seam(move.mirrored()))
+      and swapped
+        == called.filter(call => not is_left_out(call, called)).map(call => call.mirrored())
   }
 
-  // It never repeats one of the entry's own moves, on the same seam and sides.
-  claim if result is :line(line) and shorthand.can_be_called(called.map(move => Call.seam(move))) {
-    shorthand.read(line) is :alteration(swapped) and every call in swapped {
-      call is :seam(again)
-        and every move in called { again.seam != move.seam or again.sides != move.sides }
+  // It never repeats one of the entry's own calls, on the same sides of the same seam or girth.
+  claim if result is :line(line) and shorthand.can_be_called(called) {
+    shorthand.read(line) is :alteration(swapped) and every again in swapped {
+      every call in called {
+        not is_same_part(again, call) or again.sides() != call.sides()
+      }
     }
   }
 
   // Whatever is on both sides already would be doubled.
-  listed = fitting.entries[at].now.moves()
-  one_sided = listed.filter(move => not is_on_both_sides(move, listed))
+  listed = calls_in(fitting.entries[at].now.moves())
+  one_sided = listed.filter(call => not is_on_both_sides(call, listed))
   if one_sided.is_empty() { return :has_no_side }
   if twin(fitting, at) is some(other) { return :has_twin(other) }
-  :line(shorthand.spell(:alteration(one_sided.map(move => move.mirrored()))))
+  :line(shorthand.spell_calls(one_sided.map(call => call.mirrored())))
 }
 
 // An entry may do the two sides of a girth by separate moves, as a share can.
-fn is_on_both_sides(move: Move, listed: [Move]) -> Bool {
-  claim result == is_left_out(move, listed)
+fn is_on_both_sides(call: Call, listed: [Call]) -> Bool {
+  claim result == is_left_out(call, listed)
 
-  move.sides == :both
-    or listed.any(other => other.sides == move.mirrored().sides and gives_same_room(move, other))
+  call.sides() == :both
+    or listed.any(
+      other => other.sides() == call.sides().mirrored() and match (call, other) {
+        (:seam(first), :seam(second)) => gives_same_room(first, second)
+        else => call.girth_altered() == other.girth_altered()
+      }
+    )
 }
 
 fn gives_same_room(move: Move, other: Move) -> Bool {
@@ -76,14 +82,20 @@ pub fn twin(fitting: Fitting, at: Int) -> Int? {
   none
 }
 
-// A move is left out if it's on both sides, or its entry has one on just the other side of the same
+// A call is left out if it's on both sides, or its entry has one on just the other side of the same
 // seam or girth. Which way they go, and how far, makes no difference.
-spec fn is_left_out(move: Move, called: [Move]) -> Bool {
-  move.sides == :both or any other in called {
-    other.sides != :both
-      and other.sides != move.sides
-      and (other.seam == move.seam
-        or (move.seam.girth is some(girth) and other.seam.girth == girth))
+spec fn is_left_out(call: Call, called: [Call]) -> Bool {
+  call.sides() == :both or any other in called {
+    other.sides() != :both and other.sides() != call.sides() and is_same_part(call, other)
+  }
+}
+
+spec fn is_same_part(call: Call, other: Call) -> Bool {
+  match (call, other) {
+    (:seam(first), :seam(second)) =>
+      first.seam == second.seam or (first.seam.girth is some(girth) and second.seam.girth == girth)
+    (:seam(move), :girth(round)) | (:girth(round), :seam(move)) => move.seam.girth == round.girth
+    (:girth(first), :girth(second)) => first.girth == second.girth
   }
 }
 

@@ -35,3 +35,10 @@ test "a corrected twin still stops a second mirror, while it's on that side of t
   suit.correct(1, line)
   expect (of(suit.current, 0) == :has_twin(1)) == is_twin_still
 }
+
+test "one sleeve or knee is mirrored as a girth call, unless its entry alters the other" {
+  expect of(ledger_of(["chest o 1, knee r i 3/16, sleeve l o 3/4"]).current, 0)
+    == :line("knee l i 3/16, sleeve r o 3/4")
+  line = each("sleeves o 1/4", "sleeve l o 1/4, fa r i 1/8", "knee l o 1/4, knee r o 1/8")
+  expect of(ledger_of([line]).current, 0) == :has_no_side
+}

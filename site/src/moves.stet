@@ -17,6 +17,12 @@ pub table Sides.has(self, side: Side) -> Bool {
   _      | _      => false
 }
 
+pub table Sides.mirrored(self) -> Sides {
+  :left  => :right
+  :right => :left
+  :both  => :both
+}
+
 pub fn Sides.places(self, seam: Seam) -> List<Place> {
   Side.all.filter(side => @has(side)).map(side => Place { seam, side })
 }
@@ -28,7 +34,9 @@ pub type Amount = Int where -inches.longest <= it <= inches.longest
 pub data GirthCall { girth: Girth, sides: Sides, amount: Amount }
   where amount != 0 and (girth.is_limb or (sides == :both and amount % 2 == 0))
 
-pub fn GirthCall.each_side(self) -> Amount { if @girth.is_limb { @amount } else { @amount / 2 } }
+pub fn GirthCall.each_side(self) -> Amount {
+  if @girth.is_limb { @amount } else { @amount / 2 }
+}
 
 // The girth call that a move was dealt for. `position` tells apart two that are alike in one line.
 pub data Origin { call: GirthCall, position: Int }
@@ -106,13 +114,7 @@ pub fn Move.mirrored(self) -> Move {
       and result.used_at(Place { seam, side: :right }) == @used_at(Place { seam, side: :left })
   }
 
-  sides: Sides = match @sides {
-    :left => :right
-    :right => :left
-    :both => :both
-  }
-
-  Move { ..self, sides }
+  Move { ..self, sides: @sides.mirrored() }
 }
 
 // Such as "let out ¼ each".
@@ -135,7 +137,9 @@ pub fn parts_text(parts: [Move], called: Sides) -> Text {
   texts.join(" + ")
 }
 
-pub fn GirthCall.sides_text(self) -> Text { if @girth.is_limb { ", {@sides.label}" } else { "" } }
+pub fn GirthCall.sides_text(self) -> Text {
+  if @girth.is_limb { ", {@sides.label}" } else { "" }
+}
 
 pub fn GirthCall.what_text(self) -> Text {
   each_limb = if @girth.is_limb and @sides == :both { " each" } else { "" }
