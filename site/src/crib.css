@@ -31,5 +31,6 @@ i { color: var(--faint); font-family: var(--font-heading) }
 .codes > div { flex: 1 1 12rem }
 .codes > .codes-coat { flex: 2 1 22rem }
 ul { columns: 10rem; padding: 0; line-height: 1.7; list-style: none }
+.girth-codes ul { columns: 13rem; margin-top: 0.4rem }
 .halves > div { flex: 1 1 18rem }
 dd { margin-bottom: 0.6rem }

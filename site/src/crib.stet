@@ -2,7 +2,7 @@
 import widgets/shortcuts
 import ./keys
 import ./ledger { Ledger }
-import ./seams { Garment, Seam }
+import ./seams { Garment, Girth, Seam }
 
 const examples: List<Text> = [
   "ss l o 1/4",
@@ -10,6 +10,8 @@ const examples: List<Text> = [
   "left side seam out ¼",
   "th up 1 1/2",
   "ua o e, bl o e",
+  "let out the side seams 1/4",
+  "take in the chest 1",
   "note pad the chest",
   "a hair more here",
 ]
@@ -39,13 +41,14 @@ pub view Crib() {
       </p>
     </section>
     <p>
-      "An amount is for each side. So ¼ on both sides makes a girth ½ larger, and so does ¼ on a "
+      "A seam’s amount is for each side. So ¼ on both sides makes a girth ½ larger, and so does ¼ on a "
       "center seam, where both halves move. On a plate, the figure under each code is the spare "
       "cloth that’s left in that seam."
     </p>
     <section class="codes">
       for garment in Garment.all { <Codes garment={garment}/> }
     </section>
+    <GirthCodes/>
     <section class="halves">
       <div>
         <h3>"Examples"</h3>
@@ -71,6 +74,24 @@ view Codes(garment: Garment) {
         <li>
           <code>{seam.code}</code>" {seam.label} "
           if seam.girth is some(girth) { <i>{girth.label.lower_ascii()}</i> }
+        </li>
+      }
+    </ul>
+  </div>
+}
+
+view GirthCodes() {
+  <div class="girth-codes">
+    <h3>"Girths"</h3>
+    <p>
+      "A girth’s amount is all the way round, and the page picks its seams, in this order. Only a "
+      "sleeve or a knee has a side. " <code>"waist"</code> " alone goes by the plate that’s showing."
+    </p>
+    <ul>
+      for girth in Girth.all {
+        <li>
+          <code>{girth.code}</code>" {girth.title} "
+          <i>{girth.seams().map(seam => seam.code).join(", ")}</i>
         </li>
       }
     </ul>

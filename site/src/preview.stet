@@ -1,18 +1,25 @@
 // What a line would do if it were entered now, so that a slip or a shortage shows before it lands.
 import ./bench
-import ./inches
+import ./calls
+import ./entry { Reading }
 import ./ledger { Ledger }
 import ./moves { Move, Sides }
-import ./seams { Girth, Place, Seam, Side }
+import ./seams { Girth, Place }
 import ./shortage
-import ./shorthand
+import ./shorthand { Name }
 
 // `places` are those that the line names so far.
 pub data Preview { headline: Text, detail: Text, places: List<Place> = [], is_short: Bool = false }
 
-pub fn of(ledger: Ledger, line: Str) -> Preview? {
+// `corrected` is the position of the entry that the line would replace.
+pub fn of(take ledger: Ledger, line: Str, corrected: Int? = none) -> Preview? {
   if line.is_blank() { return none }
-  match ledger.reading_of(line) {
+  replaced: Reading = if corrected is some(at) { ledger.current.entries[at].now } else { :struck }
+  reading = ledger.reading_of(line, replaced: replaced)
+
+  // The cloth that an entry has taken is free again for its correction.
+  if corrected is some(at) { ledger.revise(at, :struck) }
+  match reading {
     :alteration(listed) => of_alteration(ledger, line, listed)
     :note(_) => Preview {
       headline: "A note for the bench",
@@ -24,18 +31,23 @@ pub fn of(ledger: Ledger, line: Str) -> Preview? {
 
 fn of_alteration(take ledger: Ledger, line: Str, listed: [Move]) -> Preview {
   at = ledger.take_down(line, none)
+
+  // A correction may keep other seams than a new entry would be dealt.
+  ledger.revise(at, :alteration(listed))
   flags = shortage.flags(ledger, at)
-  cloth = match listed {
-    _ if not flags.is_empty() => flags.join(" · ")
-    [only] => "Leaves {ledger.spare_text(only.seam, only.sides)}"
-    else => "There’s cloth for it"
+  phrases = calls.phrases_in(listed)
+  dealt = phrases.filter_map(phrase => phrase.seams_text())
+  cloth: List<Text> = match listed {
+    _ if not flags.is_empty() => flags + dealt
+    [only] => dealt + ["Leaves {ledger.spare_text(only.seam, only.sides)}"]
+    else => dealt + ["There’s cloth for it"]
   }
 
   changes =
     Girth.all.flat_map(girth => bench.changes_in(listed, girth)).filter(it => it.amount != 0)
   Preview {
-    headline: listed.map(move => move.describe()).join(". "),
-    detail: ([cloth] + changes.map(change => change.text())).join(" · "),
+    headline: phrases.map(phrase => phrase.call.describe()).join(". "),
+    detail: (cloth + changes.map(change => change.text())).join(" · "),
     places: listed.flat_map(move => move.sides.places(move.seam)),
     is_short: not flags.is_empty(),
   }
@@ -43,33 +55,48 @@ fn of_alteration(take ledger: Ledger, line: Str, listed: [Move]) -> Preview {
 
 fn of_unfinished(ledger: Ledger, line: Str) -> Preview? {
   stumble = try shorthand.stumble_in(line)
-  if stumble is :no_direction(:seam(seam), sides) | :no_amount(:seam(seam), sides) {
+  typed = line.trim().lower_ascii()
+  begun = names_beginning(typed)
+  if stumble is :no_direction(name, sides) | :no_amount(name, sides) {
     next = if stumble is :no_amount(_, _) {
       "how much, such as 3/8"
     } else {
       "o to let out, or i to take in"
     }
 
-    return Preview {
-      headline: "{seam.label}, {sides.label}",
-      detail: "Has {ledger.spare_text(seam, sides)} · Next: {next}",
-      places: sides.places(seam),
+    match name {
+      :seam(seam) => return Preview {
+        headline: "{seam.label}, {sides.label}",
+        detail: "Has {ledger.spare_text(seam, sides)} · Next: {next}",
+        places: sides.places(seam),
+      }
+      :girth(girth) if begun.is_empty() or is_just(girth, typed) => return Preview {
+        headline: if girth.is_limb { "{girth.title}, {sides.label}" } else { girth.title },
+        detail: "All round · Next: {next}",
+        places: girth.seams().flat_map(seam => sides.places(seam)),
+      }
+
+      // "seat s" is on its way to the seat seam.
+      :girth(_) => {}
     }
   }
 
-  begun = seams_beginning(line.trim().lower_ascii())
   if begun.is_empty() {
     return Preview { headline: stumble.explain(), detail: "Enter keeps it word for word." }
   }
 
   Preview {
     headline: "Which seam?",
-    detail: begun.map(it => "{it.code} {it.label.lower_ascii()}").join(" · "),
+    detail: begun.map(it => "{it.code()} {it.title().lower_ascii()}").join(" · "),
   }
 }
 
-fn seams_beginning(start: Str) -> List<Seam> {
-  Seam.all.filter(
-    seam => seam.code.starts_with(start) or seam.label.lower_ascii().starts_with(start)
+fn names_beginning(start: Str) -> List<Name> {
+  shorthand.names.filter(
+    name => name.code().starts_with(start) or name.title().lower_ascii().starts_with(start)
   )
+}
+
+fn is_just(girth: Girth, typed: Str) -> Bool {
+  [girth.code, girth.label, girth.title].any(word => word.lower_ascii() == typed)
 }

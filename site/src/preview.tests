@@ -1,4 +1,6 @@
 import ./helpers { named_moves }
+import ./inches
+import ./seams { Seam, Side }
 
 test "a line's read-back gives what each overdrawn seam lacks" (generated: List<Move>) {
   listed = named_moves(generated)

@@ -1,7 +1,6 @@
 // The line that's being typed. Enter always takes it, whatever it says.
 import locale
 import ./desk
-import ./ledger { Ledger }
 import ./preview
 import ./seams { Place }
 import ./shop
@@ -25,17 +24,7 @@ pub live is_idle = @line.is_empty() and @correction is none
 
 pub live is_unfinished = not @line.is_blank() or @correction is not none
 
-pub live foreseen = preview.of(without_corrected(), @line)
-
-// The cloth that an entry has taken is free again for its correction.
-fn without_corrected() -> Ledger {
-  var ledger = shop.job.ledger
-  if @correction is some(correction) and correction.position() is some(at) {
-    ledger.revise(at, :struck)
-  }
-
-  ledger
-}
+pub live foreseen = preview.of(shop.job.ledger, @line, corrected: @correction?.position())
 
 fn sewn_count() -> Int { shop.job.ledger.past.sum(fitting => fitting.entries.size) }
 

@@ -89,3 +89,26 @@ test "the plate doesn't turn to the trouser hem for the start of \"the\"" {
   press_each(tab, "th ")
   expect tab.is_visible("Plate III. The Trousers")
 }
+
+test "a girth is read back with the seams that it would take, which light up" {
+  tab = open_fresh()
+  expect preview_of(tab, "chest") == "Chest | All round · Next: o to let out, or i to take in"
+  expect preview_of(tab, "seat s") == "Which seam? | st seat seam"
+  expect preview_of(tab, "seat out 2 1/2")
+    == "Seat: let out 2½ all round | ⅛ short · ¾ seat seam + ½ hip, each side · Seat +2½"
+  expect preview_of(tab, "sl l o 5/8")
+    == "Sleeve, left: let out ⅝ all round | ½ hindarm + ⅛ forearm · There’s cloth for it · Sleeve, left +⅝"
+  expect tab.count(css(".half-left .seam-forearm .named")) > 0
+  expect tab.count(css(".half-right .named")) == 0
+}
+
+test "a girth's correction is read back with the seams that Enter would leave it" {
+  tab = open_fresh()
+  call(tab, ["ua o 1/2", "chest o 1/2"])
+  tab.press("up")
+  tab.press("|")
+  tab.press("down")
+  tab.press("/")
+  expect preview_of(tab, "chest o 1/2").contains("| ¼ blades, each side · Leaves ⅛ spare")
+  expect preview_of(tab, "chest o 1 3/4").contains("| ½ underarm + ⅜ blades, each side ·")
+}
