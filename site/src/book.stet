@@ -3,6 +3,7 @@ import json { Json }
 import time
 import ./history
 import ./ledger { Ledger }
+import ./seams { Garment }
 
 pub data Job { key id: Int, customer: Text, cloth: Text, ledger: Ledger }
 
@@ -43,7 +44,7 @@ pub fn Book.change_ledger<R: Owned>(
 
 // A line always lands. If its job has been removed, it's kept in the first, in a form that won't be
 // read as an alteration.
-pub fn Book.take_down(edit self, id: Int, line: Str, today: time.Date?) -> Int {
+pub fn Book.take_down(edit self, id: Int, line: Str, today: time.Date?, plate: Garment? = none) -> Int {
   spec is_removed = every job in old @jobs { job.id != id }
   claim @jobs.size == old @jobs.size
   claim every at, job in old @jobs {
@@ -57,7 +58,7 @@ pub fn Book.take_down(edit self, id: Int, line: Str, today: time.Date?) -> Int {
 
   edit job = @jobs[@position_of(id)]
   words = if job.id == id { Text(line) } else { "For a removed customer: {line}" }
-  apply(edit job.ledger, ledger => ledger.take_down(words, today))
+  apply(edit job.ledger, ledger => ledger.take_down(words, today, plate: plate))
 }
 
 fn apply<R: Owned>(edit ledger: Ledger, change: pure fn(edit Ledger) -> R) -> R {

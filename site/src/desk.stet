@@ -18,6 +18,8 @@ var recalled: Int? = none
 var chosen: Int? = none
 var chosen_offer = 0
 
+pub live plate: Garment? = if @leaf is :plate(garment) { garment } else { none }
+
 // The ledger as of the fitting that's on the screen.
 pub live shown = shop.job.ledger.as_of(@recalled else shop.job.ledger.past.size)
 pub live is_recalling = @shown.past.size < shop.job.ledger.past.size

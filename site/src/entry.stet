@@ -2,7 +2,7 @@
 import json { Json }
 import ./calls
 import ./moves { Move }
-import ./seams { Place }
+import ./seams { Garment, Place }
 
 // What an entry is taken to mean.
 pub type Reading = alteration(List<Move>) | note(Text) | unread(Text) | struck
@@ -26,6 +26,7 @@ pub type Entry {
   pub readonly called: Text,  // This is the line as it was first typed.
   pub readonly now: Reading,
   pub readonly mirrors: Int?,  // This is the position of the entry that it was mirrored from.
+  pub readonly plate: Garment? = none, // This was showing, if the line said "waist" alone.
   earlier: List<Reading>,      // Undo goes back through these.
 }
   // Whatever is done to an entry, its first words are kept.
@@ -34,10 +35,10 @@ pub type Entry {
 Reading is Json
 pub Entry is Json
 
-pub fn Entry.new(called: Str, take reading: Reading, mirrors: Int? = none) -> Entry {
+pub fn Entry.new(called: Str, take reading: Reading, mirrors: Int? = none, plate: Garment? = none) -> Entry {
   claim result.called == called and result.now == reading and result.mirrors == mirrors
 
-  Entry { called, now: reading, mirrors, earlier: [:struck] }
+  Entry { called, now: reading, mirrors, plate, earlier: [:struck] }
 }
 
 pub fn Entry.revise(edit self, take reading: Reading) {
@@ -59,6 +60,7 @@ pub fn Entry.moved_by(self, count: Int) -> Entry {
 // It has the same words and the same steps to undo, and still names the entry that it mirrors.
 pub spec fn is_moved(was: Entry, now: Entry, count: Int) -> Bool {
   now.called == was.called
+    and now.plate == was.plate
     and now.now == was.now
     and now.earlier == was.earlier
     and match (was.mirrors, now.mirrors) {

@@ -8,7 +8,7 @@ import ./entry { Entry, Reading, revised, undone }
 import ./history
 import ./inches { Length }
 import ./moves { Move, Sides }
-import ./seams { Place, Seam, Side }
+import ./seams { Garment, Place, Seam, Side }
 import ./shortage
 import ./shorthand
 import ./sums
@@ -116,8 +116,13 @@ pub fn Ledger.set_cut(edit self, place: Place, length: Length) {
 
 // What a line comes to with the cloth as it is. `replaced` is the reading that it corrects, whose
 // cloth is given back, unless the line makes the same calls and so leaves it as it is.
-pub fn Ledger.reading_of(self, line: Str, replaced: Reading = :struck) -> Reading {
-  match shorthand.read(line) {
+pub fn Ledger.reading_of(
+  self,
+  line: Str,
+  plate: Garment? = none,
+  replaced: Reading = :struck,
+) -> Reading {
+  match shorthand.read(line, plate: plate) {
     :alteration(called) if called == calls_in(replaced.moves()) => replaced
     :alteration(called) =>
       :alteration(dealing.deal(called, place => @spare(place) + replaced.used_at(place)))
@@ -127,16 +132,23 @@ pub fn Ledger.reading_of(self, line: Str, replaced: Reading = :struck) -> Readin
 }
 
 // Returns the new entry's position.
-pub fn Ledger.take_down(edit self, line: Str, today: time.Date?, mirrors: Int? = none) -> Int {
+pub fn Ledger.take_down(
+  edit self,
+  line: Str,
+  today: time.Date?,
+  mirrors: Int? = none,
+  plate: Garment? = none,
+) -> Int {
   claim @current.entries.size == result + 1 and @current.entries[result].called == line
-  claim @current.entries[result].now == (old self).reading_of(line)
+  claim @current.entries[result].now == (old self).reading_of(line, plate: plate)
   claim @current.entries[result].mirrors == mirrors
   claim identical(@current.entries[..result], old @current.entries[..])
   claim identical(self, Ledger { ..old self, current: @current })
 
-  reading = @reading_of(line)
+  reading = @reading_of(line, plate: plate)
   if @current.day is none { @current.day = today }
-  @current.entries.push(Entry(line, reading, mirrors: mirrors))
+  needed = if shorthand.needs_plate(line) { plate } else { none }
+  @current.entries.push(Entry(line, reading, mirrors: mirrors, plate: needed))
   @current.entries.size - 1
 }
 
@@ -153,11 +165,11 @@ pub fn Ledger.revise(edit self, at: Int, take reading: Reading) {
   @current.entries[at].revise(reading)
 }
 
-pub fn Ledger.correct(edit self, at: Int, line: Str) {
+pub fn Ledger.correct(edit self, at: Int, line: Str, plate: Garment? = none) {
   require 0 <= at < @current.entries.size
   claim differs_only_at(old self, self, at)
 
-  @revise(at, @reading_of(line, replaced: @current.entries[at].now))
+  @revise(at, @reading_of(line, plate: plate, replaced: @current.entries[at].now))
 }
 
 pub fn Ledger.undo(edit self, at: Int) {

@@ -4,7 +4,7 @@ import ./calls
 import ./entry { Reading }
 import ./ledger { Ledger }
 import ./moves { Move, Sides }
-import ./seams { Girth, Place }
+import ./seams { Garment, Girth, Place }
 import ./shortage
 import ./shorthand { Name }
 
@@ -12,10 +12,10 @@ import ./shorthand { Name }
 pub data Preview { headline: Text, detail: Text, places: List<Place> = [], is_short: Bool = false }
 
 // `corrected` is the position of the entry that the line would replace.
-pub fn of(take ledger: Ledger, line: Str, corrected: Int? = none) -> Preview? {
+pub fn of(take ledger: Ledger, line: Str, plate: Garment? = none, corrected: Int? = none) -> Preview? {
   if line.is_blank() { return none }
   replaced: Reading = if corrected is some(at) { ledger.current.entries[at].now } else { :struck }
-  reading = ledger.reading_of(line, replaced: replaced)
+  reading = ledger.reading_of(line, plate: plate, replaced: replaced)
 
   // The cloth that an entry has taken is free again for its correction.
   if corrected is some(at) { ledger.revise(at, :struck) }
@@ -25,7 +25,7 @@ pub fn of(take ledger: Ledger, line: Str, corrected: Int? = none) -> Preview? {
       headline: "A note for the bench",
       detail: "It goes on the sheet as it’s typed.",
     }
-    else => of_unfinished(ledger, line)
+    else => of_unfinished(ledger, line, plate)
   }
 }
 
@@ -53,8 +53,8 @@ fn of_alteration(take ledger: Ledger, line: Str, listed: [Move]) -> Preview {
   }
 }
 
-fn of_unfinished(ledger: Ledger, line: Str) -> Preview? {
-  stumble = try shorthand.stumble_in(line)
+fn of_unfinished(ledger: Ledger, line: Str, plate: Garment?) -> Preview? {
+  stumble = try shorthand.stumble_in(line, plate: plate)
   typed = line.trim().lower_ascii()
   begun = names_beginning(typed)
   if stumble is :no_direction(name, sides) | :no_amount(name, sides) {

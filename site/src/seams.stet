@@ -56,6 +56,12 @@ pub table Seam    | code: Str | label: Str        | garment: Garment | girth: Gi
 
 pub fn Garment.seams(self) -> List<Seam> { Seam.all.filter(seam => seam.garment == self) }
 
+pub table Garment.waist(self) -> Girth {
+  :coat => :coat_waist
+  :waistcoat => :waistcoat_waist
+  :trousers => :trouser_waist
+}
+
 // These are in the order that a girth call uses them.
 pub table Girth.seams(self) -> List<Seam> {
   :coat_chest => [:underarm, :blades, :front_edge]
@@ -84,6 +90,7 @@ pub fn Seam.neighbors(self) -> List<Seam> {
 // Each side of a seam has its own spare cloth.
 pub data Place { seam: Seam, side: Side }
 
+Garment is Json
 Girth is Json
 Seam is Json
 Side is Json

@@ -66,8 +66,11 @@ fn what_next(short: Shortage) -> Text {
 }
 
 pub view Unread(words: Str) {
+  // If it could be read with this plate, it may have been entered with none.
+  live stumble = shorthand.stumble_in(words, plate: desk.plate) else shorthand.stumble_in(words)
+
   <div class="settling">
-    if shorthand.stumble_in(words) is some(stumble) { <p>{stumble.explain()}</p> }
+    if @stumble is some(stumble) { <p>{stumble.explain()}</p> }
     <button on.click={keys.run(:correct)}>
       "Retype it"<KeyCaps keys={keys.Key.correct.keys}/>
     </button>

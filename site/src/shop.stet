@@ -3,6 +3,7 @@ import storage
 import time
 import ./book { Book }
 import ./ledger { Ledger }
+import ./seams { Garment }
 
 // A fitting can't be called again once the customer has left, so it has to outlast a crash.
 live saved = storage.slot("book", book.samples(), area: :unsent)
@@ -46,9 +47,9 @@ pub fn change_ledger<R: Owned>(change: pure fn(edit Ledger) -> R) -> R? {
   change_book(it => it.change_ledger(id, seen, change))
 }
 
-pub fn take_down(line: Str, today: time.Date?) -> Int {
+pub fn take_down(line: Str, today: time.Date?, plate: Garment?) -> Int {
   id = @open_id
-  change_book(it => it.take_down(id, line, today))
+  change_book(it => it.take_down(id, line, today, plate: plate))
 }
 
 pub fn open(id: Int) {

@@ -3,11 +3,11 @@
 // A girth may stand in place of the seam, as in "chest o 1".
 // Commas join several calls into one entry, and a line that starts with "note" is for the bench.
 import ./calls { Call, calls_in }
-import ./entry { Reading }
+import ./entry { Entry, Reading }
 import ./inches
 import ./ledger { Ledger }
 import ./moves { GirthCall, Move, Sides }
-import ./seams { Girth, Seam }
+import ./seams { Garment, Girth, Seam }
 
 part proofs/shorthand
 
@@ -33,6 +33,7 @@ pub fn Name.code(self) -> Text {
 // How far a phrase could be read.
 pub type Stumble =
   | no_seam
+  | no_plate
   | no_direction(Name, Sides)
   | no_amount(Name, Sides)
   | one_sided_center(Seam)
@@ -67,7 +68,8 @@ const whole_names = names.map(name => (name.title().lower_ascii(), name))
 
 const codes = names.map(name => (name.code(), name))
 
-pub fn read(line: Str) -> Heard {
+// `plate` is the garment that's showing, to which "waist" alone belongs.
+pub fn read(line: Str, plate: Garment? = none) -> Heard {
   // No line is refused or dropped, and one that can't be read is kept word for word.
   claim if result is :unread(words) { words == line }
 
@@ -85,7 +87,7 @@ pub fn read(line: Str) -> Heard {
   claim if result is :alteration(listed) { can_be_called(listed) }
 
   if note_in(line) is some(words) { return :note(words) }
-  :alteration(read_calls(line) catch _ { return :unread(line) })
+  :alteration(read_calls(line, plate) catch _ { return :unread(line) })
 }
 
 spec fn is_note(line: Str) -> Bool {
@@ -94,17 +96,20 @@ spec fn is_note(line: Str) -> Bool {
 }
 
 // Why a line isn't an alteration, if it isn't.
-pub fn stumble_in(line: Str) -> Stumble? {
-  _ = read_calls(line) catch stumble { return stumble }
+pub fn stumble_in(line: Str, plate: Garment? = none) -> Stumble? {
+  _ = read_calls(line, plate) catch stumble { return stumble }
   none
 }
+
+// Whether a line says "waist" alone, before anything that can't be read.
+pub fn needs_plate(line: Str) -> Bool { stumble_in(line) == :no_plate }
 
 fn note_in(line: Str) -> Str? {
   (first, some(rest)) = line.trim().cut(' ') else return none
   if first.lower_ascii() is "note" | "note:" { rest.trim() } else { none }
 }
 
-fn read_calls(line: Str) -> List<Call> {
+fn read_calls(line: Str, plate: Garment?) -> List<Call> {
   claim every listed: List<Call> {
     if can_be_called(listed) and spells(line, listed) { succeeds and result == listed }
   }
@@ -119,13 +124,13 @@ fn read_calls(line: Str) -> List<Call> {
       if can_be_called(listed) and spells(line, listed) { found == listed[..found.size] }
     }
 
-    found.push(read_call(phrase))
+    found.push(read_call(phrase, plate))
   }
 
   found
 }
 
-fn read_call(phrase: Str) -> Call {
+fn read_call(phrase: Str, plate: Garment?) -> Call {
   claim every call: Call {
     if is_callable(call) and phrase.trim() == spelled_call(call) { succeeds and result == call }
   }
@@ -137,7 +142,7 @@ fn read_call(phrase: Str) -> Call {
 
   // A cutter says "left side seam" as readily as "side seam, left".
   leading_side = eat_side_word(edit rest)
-  var name = eat_name(edit rest) else fail Stumble.no_seam
+  var name = eat_name(edit rest) else eat_waist(edit rest, plate)
   sides = leading_side else eat_side(edit rest) else Sides.both
   if sides != :both {
     if name is :seam(seam) and seam.is_center() { fail Stumble.one_sided_center(seam) }
@@ -186,12 +191,21 @@ fn eat_name(edit rest: Str) -> Name? {
   rest = without_the(rest)
   (word, name) =
     whole_names.first_where(((word, _)) => rest.starts_with(word)) else return eat(edit rest, codes)
-
-  // A whole name may be plural.
-  after = try rest.strip_prefix(word)
-  rest = (after.strip_prefix("s") else after).trim()
+  rest = without_plural(try rest.strip_prefix(word))
   name
 }
+
+fn eat_waist(edit rest: Str, plate: Garment?) -> Name {
+  after = rest.strip_prefix("waist") else fail Stumble.no_seam
+
+  // "waistcoat" isn't the waist.
+  if after.starts_with("c") { fail Stumble.no_seam }
+  garment = plate else fail Stumble.no_plate
+  rest = without_plural(after)
+  :girth(garment.waist())
+}
+
+fn without_plural(after_name: Str) -> Str { (after_name.strip_prefix("s") else after_name).trim() }
 
 fn eat_side(edit rest: Str) -> Sides? {
   claim every call: Call {
@@ -226,7 +240,7 @@ fn eat<T: Copy>(edit rest: Str, words: [(Text, T)]) -> T? {
 // Writes a reading as a line that makes the same calls.
 pub fn spell(reading: Reading) -> Text {
   claim if reading is :alteration(listed) and can_be_called(calls_in(listed)) {
-    read(result) == :alteration(calls_in(listed))
+    every plate: Garment? { read(result, plate: plate) == :alteration(calls_in(listed)) }
   }
 
   claim if reading is :note(words) and not words.trim().is_empty() {
@@ -243,9 +257,18 @@ pub fn spell(reading: Reading) -> Text {
   }
 }
 
+// An entry's first words, with the garment named if they left that to the plate.
+pub fn first_line(entry: Entry) -> Text {
+  if entry.plate is not none and read(entry.called, plate: entry.plate) is :alteration(listed) {
+    return spell_calls(listed)
+  }
+
+  entry.called
+}
+
 // Correcting an entry, and pressing Enter on what comes up, leaves its meaning as it was.
-pub proof fn respelling_changes_nothing(ledger: Ledger, line: Str) {
-  claim read(spell(ledger.reading_of(line))) == read(line)
+pub proof fn respelling_changes_nothing(ledger: Ledger, line: Str, plate: Garment?) {
+  claim read(spell(ledger.reading_of(line, plate: plate)), plate: plate) == read(line, plate: plate)
 }
 
 pub fn spell_calls(listed: [Call]) -> Text {
@@ -278,6 +301,7 @@ fn spell_call(call: Call) -> Text {
 pub fn Stumble.explain(self) -> Text {
   match self {
     :no_seam => "No seam could be made out."
+    :no_plate => "Which waist? Name its garment, or enter it while that plate is showing."
     :no_direction(name, _) => "{name.title()}, but out or in?"
     :no_amount(name, _) => "{name.title()}, but by how much? It takes from 1/16 to 4 inches."
     :one_sided_center(seam) => "{seam.label} is on the center, so it has no left or right."

@@ -24,7 +24,8 @@ pub live is_idle = @line.is_empty() and @correction is none
 
 pub live is_unfinished = not @line.is_blank() or @correction is not none
 
-pub live foreseen = preview.of(shop.job.ledger, @line, corrected: @correction?.position())
+pub live foreseen =
+  preview.of(shop.job.ledger, @line, plate: desk.plate, corrected: @correction?.position())
 
 fn sewn_count() -> Int { shop.job.ledger.past.sum(fitting => fitting.entries.size) }
 
@@ -42,8 +43,8 @@ pub fn set_line(text: Str) {
   @line = text
   desk.say("")
 
-  // This may be the start of "the", and not the trouser hem.
-  if text.lower_ascii().ends_with("th") { return }
+  // A turn would change which waist is meant, and "th" may be the start of "the waist".
+  if shorthand.needs_plate(text) or text.lower_ascii().ends_with("th") { return }
   if @foreseen?.places.last() is some(place) { desk.follow(place.seam.garment) }
 }
 
@@ -71,12 +72,13 @@ pub fn enter() {
 }
 
 fn take_down(typed: Str) {
-  desk.report(shop.take_down(typed, locale.local_date(Clock.now())))
+  desk.report(shop.take_down(typed, locale.local_date(Clock.now()), desk.plate))
 }
 
 fn correct(correction: Correction, typed: Str) {
+  plate = desk.plate
   if correction.position() is some(at)
-      and shop.change_ledger(ledger => ledger.correct(at, typed)) is not none {
+      and shop.change_ledger(ledger => ledger.correct(at, typed, plate: plate)) is not none {
     return desk.report(at)
   }
 
@@ -87,7 +89,12 @@ fn correct(correction: Correction, typed: Str) {
 pub fn begin_correction(at: Int) {
   break_off_correction()
   entry = desk.entries[at]
-  offered = if entry.now is :struck { entry.called } else { shorthand.spell(entry.now) }
+  offered = if entry.now is :struck {
+    shorthand.first_line(entry)
+  } else {
+    shorthand.spell(entry.now)
+  }
+
   @correction = Correction {
     job: shop.job.id,
     sewn_before: sewn_count(),
