@@ -44,7 +44,13 @@ pub fn Book.change_ledger<R: Owned>(
 
 // A line always lands. If its job has been removed, it's kept in the first, in a form that won't be
 // read as an alteration.
-pub fn Book.take_down(edit self, id: Int, line: Str, today: time.Date?, plate: Garment? = none) -> Int {
+pub fn Book.take_down(
+  edit self,
+  id: Int,
+  line: Str,
+  today: time.Date?,
+  plate: Garment? = none,
+) -> Int {
   spec is_removed = every job in old @jobs { job.id != id }
   claim @jobs.size == old @jobs.size
   claim every at, job in old @jobs {

@@ -1,5 +1,5 @@
 // A call is what the cutter asks for in one breath. A line may have several, between commas.
-import ./moves { Amount, GirthCall, Move, Sides }
+import ./moves { Amount, GirthCall, Move, Origin, Sides }
 import ./seams { Girth }
 
 pub type Call = seam(Move) | girth(GirthCall)
@@ -37,8 +37,12 @@ pub data Phrase { call: Call, moves: List<Move> }
 
 // A girth call's moves always stand together in their entry.
 pub fn phrases_in(listed: [Move]) -> List<Phrase> {
+  claim result.map(phrase => phrase.call) == calls_of(listed)
+
   var found = List<Phrase>()
   for i, move in listed {
+    invariant found.map(phrase => phrase.call) == calls_of(listed[..i])
+
     match move.origin {
       none => found.push(Phrase { call: :seam(move), moves: [move] })
       some(origin) if i > 0 and listed[i - 1].origin == origin =>
@@ -50,7 +54,31 @@ pub fn phrases_in(listed: [Move]) -> List<Phrase> {
   found
 }
 
-pub fn calls_in(listed: [Move]) -> List<Call> { phrases_in(listed).map(phrase => phrase.call) }
+pub fn calls_in(listed: [Move]) -> List<Call> {
+  claim result == calls_of(listed)
+
+  phrases_in(listed).map(phrase => phrase.call)
+}
+
+// A named move is a call of its own, and a run of moves from one origin is its girth call.
+pub spec fn calls_of(listed: [Move]) -> [Call] {
+  last = listed.last() else return []
+  rest = listed[..listed.size - 1]
+  origin = last.origin else return calls_of(rest) + [Call.seam(last)]
+  if rest.last()?.origin == origin {
+    calls_of(rest)
+  } else {
+    calls_of(rest) + [Call.girth(origin.call)]
+  }
+}
+
+pub proof fn a_run_is_one_call(before: [Move], run: [Move], origin: Origin) {
+  require not run.is_empty() and before.last()?.origin != origin
+  require every move in run { move.origin == origin }
+  claim calls_of(before + run) == calls_of(before) + [Call.girth(origin.call)]
+
+  if run.size > 1 { a_run_is_one_call(before, run[..run.size - 1], origin) }
+}
 
 pub fn Call.describe(self) -> Text {
   match self {

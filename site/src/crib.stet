@@ -85,7 +85,9 @@ view GirthCodes() {
     <h3>"Girths"</h3>
     <p>
       "A girth’s amount is all the way round, and the page picks its seams, in this order. Only a "
-      "sleeve or a knee has a side. " <code>"waist"</code> " alone goes by the plate that’s showing."
+      "sleeve or a knee has a side. "
+      <code>"waist"</code>
+      " alone goes by the plate that’s showing."
     </p>
     <ul>
       for girth in Girth.all {

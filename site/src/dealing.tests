@@ -1,6 +1,7 @@
 import random
+import ./helpers { ledger_of }
 import ./moves { GirthCall }
-import ./seams { Girth, Side }
+import ./seams { Girth }
 
 fn of(girth: Girth, sides: Sides, amount: moves.Amount) -> Call {
   :girth(GirthCall { girth, sides, amount })
@@ -10,7 +11,7 @@ fn written(listed: [Move]) -> Text {
   listed.map(move => "{move.seam.code} {move.amount}").join(", ")
 }
 
-fn from_usual(called: [Call]) -> Text { written(deal(called, place => place.seam.usual)) }
+fn from_usual(called: [Call]) -> Text { written(deal(called, Ledger(), [])) }
 
 expect from_usual([of(:coat_waist, :both, -16)]) == "ss -8"
 expect from_usual([of(:coat_chest, :both, 32)]) == "ua 8, bl 6, fe 2"
@@ -59,8 +60,11 @@ fn deal_slowly(call: GirthCall, edit spare: Map<Place, Int>) -> List<Move> {
 test "whatever cloth there is, a line is dealt as the slow model deals it" (seed: u64) {
   var dice = random.new(seed), spare = Map<Place, Int>(), called = List<Call>()
   girth = each(Girth.all)
-  for seam in Seam.all {
-    for side in Side.all { spare[Place { seam, side }] = dice.below(16) - 3 }
+  var ledger = ledger_of([girth.seams().map(seam => "{seam.code} o 3/16").join(", ")])
+  for place in girth.seams().flat_map(seam => Sides.both.places(seam)) {
+    length = dice.below(16)
+    ledger.set_cut(place, length)
+    spare[place] = length - 3
   }
 
   for _ in 0..=dice.below(3) {
@@ -74,7 +78,7 @@ test "whatever cloth there is, a line is dealt as the slow model deals it" (seed
     })
   }
 
-  dealt = deal(called, place => spare[place])
+  dealt = deal(called, ledger, [])
   for call in called {
     :seam(move) = call else continue
     for place in move.sides.places(move.seam) { spare[place] -= move.amount }

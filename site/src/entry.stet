@@ -26,8 +26,8 @@ pub type Entry {
   pub readonly called: Text,  // This is the line as it was first typed.
   pub readonly now: Reading,
   pub readonly mirrors: Int?,  // This is the position of the entry that it was mirrored from.
-  pub readonly plate: Garment? = none, // This was showing, if the line said "waist" alone.
-  earlier: List<Reading>,      // Undo goes back through these.
+  pub readonly plate: Garment? = none,  // This was showing, if the line said "waist" alone.
+  earlier: List<Reading>,  // Undo goes back through these.
 }
   // Whatever is done to an entry, its first words are kept.
   claim every method { @called == old @called }
@@ -35,7 +35,12 @@ pub type Entry {
 Reading is Json
 pub Entry is Json
 
-pub fn Entry.new(called: Str, take reading: Reading, mirrors: Int? = none, plate: Garment? = none) -> Entry {
+pub fn Entry.new(
+  called: Str,
+  take reading: Reading,
+  mirrors: Int? = none,
+  plate: Garment? = none,
+) -> Entry {
   claim result.called == called and result.now == reading and result.mirrors == mirrors
 
   Entry { called, now: reading, mirrors, plate, earlier: [:struck] }

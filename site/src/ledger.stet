@@ -122,10 +122,28 @@ pub fn Ledger.reading_of(
   plate: Garment? = none,
   replaced: Reading = :struck,
 ) -> Reading {
+  spec heard = shorthand.read(line, plate: plate)
+  claim match heard {
+    :alteration(called) => result is :alteration(listed) and calls_in(listed) == called
+    :note(words) => result == :note(words)
+    :unread(words) => result == :unread(words)
+  }
+
+  claim if heard is :alteration(called) {
+    if called == calls_in(replaced.moves()) {
+      result == replaced
+    } else {
+      dealing.gives(result.moves(), called)
+    }
+  }
+
+  claim if replaced is :struck and heard is :alteration([:girth(call)]) {
+    dealing.is_covered(result.moves(), self, []) == dealing.has_cloth_for(call, self, [])
+  }
+
   match shorthand.read(line, plate: plate) {
     :alteration(called) if called == calls_in(replaced.moves()) => replaced
-    :alteration(called) =>
-      :alteration(dealing.deal(called, place => @spare(place) + replaced.used_at(place)))
+    :alteration(called) => :alteration(dealing.deal(called, self, replaced.moves()))
     :note(words) => :note(words)
     :unread(words) => :unread(words)
   }
@@ -145,10 +163,23 @@ pub fn Ledger.take_down(
   claim identical(@current.entries[..result], old @current.entries[..])
   claim identical(self, Ledger { ..old self, current: @current })
 
+  // A girth that's called by itself lands short just when its seams haven't the cloth for it.
+  claim if shorthand.read(line, plate: plate) is :alteration([:girth(call)]) {
+    shortage.has_its_cloth(self, result) == dealing.has_cloth_for(call, old self, [])
+  }
+
   reading = @reading_of(line, plate: plate)
   if @current.day is none { @current.day = today }
   needed = if shorthand.needs_plate(line) { plate } else { none }
   @current.entries.push(Entry(line, reading, mirrors: mirrors, plate: needed))
+  prove every place: Place {
+    shortage.shortfall(self, @current.entries.size - 1, place) == max(
+      0,
+      @current.entries[@current.entries.size - 1].now.used_at(place)
+        - max(0, cloth_left(old self, place)),
+    )
+  }
+
   @current.entries.size - 1
 }
 
@@ -167,7 +198,14 @@ pub fn Ledger.revise(edit self, at: Int, take reading: Reading) {
 
 pub fn Ledger.correct(edit self, at: Int, line: Str, plate: Garment? = none) {
   require 0 <= at < @current.entries.size
+  spec was = (old self).current.entries[at].now
+  claim @current.entries[at].now == (old self).reading_of(line, plate: plate, replaced: was)
   claim differs_only_at(old self, self, at)
+
+  // Entering what Correct brings up leaves an alteration as it is, whatever the cloth is by now.
+  claim if shorthand.can_be_called(calls_in(was.moves())) and line == shorthand.spell(was) {
+    @current == old @current
+  }
 
   @revise(at, @reading_of(line, plate: plate, replaced: @current.entries[at].now))
 }

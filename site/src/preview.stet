@@ -12,7 +12,12 @@ import ./shorthand { Name }
 pub data Preview { headline: Text, detail: Text, places: List<Place> = [], is_short: Bool = false }
 
 // `corrected` is the position of the entry that the line would replace.
-pub fn of(take ledger: Ledger, line: Str, plate: Garment? = none, corrected: Int? = none) -> Preview? {
+pub fn of(
+  take ledger: Ledger,
+  line: Str,
+  plate: Garment? = none,
+  corrected: Int? = none,
+) -> Preview? {
   if line.is_blank() { return none }
   replaced: Reading = if corrected is some(at) { ledger.current.entries[at].now } else { :struck }
   reading = ledger.reading_of(line, plate: plate, replaced: replaced)

@@ -16,14 +16,14 @@ pub table Side | letter: Str {
 
 // A girth of the body goes around both sides together, while each limb has a girth of its own.
 // `title` is the name that it's called by, and `label` is enough beside its garment.
-pub table Girth | code: Str | title: Str | garment: Garment | label: Str | is_limb: Bool {
-  coat_chest | "cs" | "Chest" | :coat | "Chest" | false
-  coat_waist | "cw" | "Coat waist" | :coat | "Waist" | false
-  sleeve | "sl" | "Sleeve" | :coat | "Sleeve" | true
-  waistcoat_waist | "ww" | "Waistcoat waist" | :waistcoat | "Waist" | false
-  trouser_waist | "tw" | "Trouser waist" | :trousers | "Waist" | false
-  seat | "se" | "Seat" | :trousers | "Seat" | false
-  knee | "kn" | "Knee" | :trousers | "Knee" | true
+pub table Girth   | code: Str | title: Str        | garment: Garment | label: Str | is_limb: Bool {
+  coat_chest      | "cs"      | "Chest"           | :coat            | "Chest"    | false
+  coat_waist      | "cw"      | "Coat waist"      | :coat            | "Waist"    | false
+  sleeve          | "sl"      | "Sleeve"          | :coat            | "Sleeve"   | true
+  waistcoat_waist | "ww"      | "Waistcoat waist" | :waistcoat       | "Waist"    | false
+  trouser_waist   | "tw"      | "Trouser waist"   | :trousers        | "Waist"    | false
+  seat            | "se"      | "Seat"            | :trousers        | "Seat"     | false
+  knee            | "kn"      | "Knee"            | :trousers        | "Knee"     | true
 }
 
 // The rows are in working order. `usual` is the spare cloth that the house leaves, in sixteenths.
@@ -57,23 +57,25 @@ pub table Seam    | code: Str | label: Str        | garment: Garment | girth: Gi
 pub fn Garment.seams(self) -> List<Seam> { Seam.all.filter(seam => seam.garment == self) }
 
 pub table Garment.waist(self) -> Girth {
-  :coat => :coat_waist
+  :coat      => :coat_waist
   :waistcoat => :waistcoat_waist
-  :trousers => :trouser_waist
+  :trousers  => :trouser_waist
 }
 
 // These are in the order that a girth call uses them.
 pub table Girth.seams(self) -> List<Seam> {
-  :coat_chest => [:underarm, :blades, :front_edge]
-  :coat_waist => [:side_seam, :center_back, :front_seam]
-  :sleeve => [:hindarm, :forearm]
+  :coat_chest      => [:underarm, :blades, :front_edge]
+  :coat_waist      => [:side_seam, :center_back, :front_seam]
+  :sleeve          => [:hindarm, :forearm]
   :waistcoat_waist => [:waistcoat_side, :waistcoat_back, :waistcoat_front]
-  :trouser_waist => [:trouser_back, :trouser_side]
-  :seat => [:seat_seam, :hip]
-  :knee => [:inside_leg, :outside_leg]
+  :trouser_waist   => [:trouser_back, :trouser_side]
+  :seat            => [:seat_seam, :hip]
+  :knee            => [:inside_leg, :outside_leg]
 }
 
-claim every girth: Girth { every seam: Seam { girth.seams().has(seam) == (seam.girth == girth) } }
+claim every girth: Girth {
+  every seam: Seam { girth.seams().has(seam) == (seam.girth == girth) }
+}
 
 // A center seam joins the two halves of a garment, so it only ever moves on both sides at once.
 pub fn Seam.is_center(self) -> Bool {

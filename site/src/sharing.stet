@@ -1,6 +1,6 @@
 // Ways to share an amount among neighboring seams, when its own seam has too little cloth.
 import ./ledger { Ledger, cloth_left, differs_only_at }
-import ./moves { Move, Sides }
+import ./moves { Move, Origin, Sides }
 import ./seams { Girth, Place, Seam, Side }
 import ./shortage { Shortage, move_shortfall, shortfall }
 import ./sums
@@ -321,6 +321,14 @@ pub fn take_offer(edit ledger: Ledger, at: Int, choice: Int) -> Bool {
     }
   }
 
+  // And each girth call in the entry still has moves that give it as much.
+  claim every origin: Origin {
+    every side: Side {
+      given_for(ledger.current.entries[at].now.moves(), origin, side)
+        == given_for(was.current.entries[at].now.moves(), origin, side)
+    }
+  }
+
   // No seam is made short, or any shorter than it was.
   claim every place: Place { cloth_left(ledger, place) >= min(0, cloth_left(was, place)) }
 
@@ -347,6 +355,10 @@ pub fn take_offer(edit ledger: Ledger, at: Int, choice: Int) -> Bool {
 
 spec fn room_from(listed: [Move], girth: Girth, side: Side) -> Int {
   listed.sum(move => move.gain(girth, side))
+}
+
+spec fn given_for(listed: [Move], origin: Origin, side: Side) -> Int {
+  listed.sum(move => if move.origin == origin and move.sides.has(side) { move.amount } else { 0 })
 }
 
 spec fn is_relieved(was: Ledger, now: Ledger, at: Int, move: Move, side: Side) -> Bool {
@@ -378,7 +390,26 @@ pub fn Offer.applied_to(self, listed: [Move], short: Shortage) -> List<Move> {
     }
   }
 
+  claim every origin: Origin {
+    every side: Side {
+      given_for(result, origin, side)
+        == given_for(listed, origin, side)
+          + if short.move.origin == origin {
+            given_on(@parts, side) - given_on([short.move], side)
+          } else {
+            0
+          }
+    }
+  }
+
   // If it was dealt for a girth call, its parts belong to that call too.
   parts = @parts.map(part => Move { ..part, origin: short.move.origin })
+  prove every origin: Origin {
+    every side: Side {
+      given_for(parts, origin, side)
+        == if short.move.origin == origin { given_on(@parts, side) } else { 0 }
+    }
+  }
+
   listed[..short.index] + parts + listed[short.index + 1..]
 }

@@ -186,11 +186,15 @@ fn without_the(text: Str) -> Str {
 fn eat_name(edit rest: Str) -> Name? {
   claim every call: Call {
     if old rest == spelled_call(call) { result == name_in(call) and rest == from_side(call) }
+  } by {
+    only_its_name_fits(old rest, call)
+    what_follows_the_name(old rest, call)
   }
 
   rest = without_the(rest)
   (word, name) =
     whole_names.first_where(((word, _)) => rest.starts_with(word)) else return eat(edit rest, codes)
+
   rest = without_plural(try rest.strip_prefix(word))
   name
 }
