@@ -41,8 +41,6 @@ pub fn phrases_in(listed: [Move]) -> List<Phrase> {
 
   var found = List<Phrase>()
   for i, move in listed {
-    invariant found.map(phrase => phrase.call) == calls_of(listed[..i])
-
     match move.origin {
       none => found.push(Phrase { call: :seam(move), moves: [move] })
       some(origin) if i > 0 and listed[i - 1].origin == origin =>

@@ -15,6 +15,7 @@ pub fn deal(called: [Call], ledger: Ledger, given_back: [Move]) -> List<Move> {
   // The calls can be told from the moves again.
   claim if every call in called { is_undealt(call) } { calls_of(result) == called }
 
+  // A girth that's called by itself overdraws a seam just when its seams haven't the cloth.
   claim if called is [:girth(call)] and given_back.is_empty() {
     is_covered(result, ledger, []) == has_cloth_for(call, ledger, [])
   }
@@ -71,7 +72,6 @@ fn deal_girth(origin: Origin, ledger: Ledger, taken: [Move]) -> List<Move> {
   var first = Move { seam: in_order[0], sides: call.sides, amount: call.each_side(), origin }
   var later = List<Move>()
   for at, seam in in_order[1..] {
-    invariant first.seam == in_order[0] and first.sides == call.sides and first.origin == origin
     invariant first.amount + later.sum(part => part.amount) == call.each_side()
     invariant later.size == at and every i, part in later {
       part.seam == in_order[i + 1]
@@ -104,10 +104,7 @@ fn deal_girth(origin: Origin, ledger: Ledger, taken: [Move]) -> List<Move> {
     dealt.sum(move => move.used_at(place)) == parts.sum(move => move.used_at(place))
   }
 
-  prove is_covered(parts, ledger, taken) == has_cloth_for(call, ledger, taken) by {
-    cases parts.size == 2
-  }
-
+  prove is_covered(parts, ledger, taken) == has_cloth_for(call, ledger, taken)
   prove dealt.sum(move => move.amount) == call.each_side()
   proof gives_the_call(dealt, call)
   dealt

@@ -12,21 +12,11 @@ proof fn one_to_a_seam(parts: [Move], call: GirthCall, ledger: Ledger, taken: [M
   claim in_order.sum(seam => alike(seam, call.sides, ledger, taken))
     == parts.sum(part => alike(part.seam, call.sides, ledger, taken))
 
-  prove parts.size == 2 or parts.size == 3
-  prove in_order[0] != in_order[1]
-    and (parts.size == 2 or (in_order[2] != in_order[0] and in_order[2] != in_order[1]))
   prove every place: Place {
     parts.sum(move => move.used_at(place))
       == parts[0].used_at(place)
         + parts[1].used_at(place)
         + if parts.size == 3 { parts[2].used_at(place) } else { 0 }
-  }
-
-  prove every part in parts {
-    parts.sum(move => move.used_at(Place { seam: part.seam, side: :left }))
-        == (if call.sides.has(:left) { part.amount } else { 0 })
-      and parts.sum(move => move.used_at(Place { seam: part.seam, side: :right }))
-        == (if call.sides.has(:right) { part.amount } else { 0 })
   }
 
   prove every part in parts {
@@ -43,15 +33,4 @@ proof fn gives_the_call(parts: [Move], call: GirthCall) {
   require every part in parts { part.seam.girth == call.girth and part.sides == call.sides }
   require parts.sum(part => part.amount) == call.each_side()
   claim gives(parts, [:girth(call)])
-
-  prove every girth: Girth {
-    every side: Side {
-      parts.sum(move => move.gain(girth, side))
-        == if girth == call.girth and call.sides.has(side) {
-          parts.sum(part => part.amount)
-        } else {
-          0
-        }
-    }
-  }
 }

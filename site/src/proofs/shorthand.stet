@@ -36,12 +36,7 @@ proof fn only_its_code_fits(text: [u8], seam: Seam) {
   claim any code in codes { text.starts_with(code.0) }
 
   prove seam.code.size == 2
-  prove every code in codes {
-    code.0.size == 2 and (code.1 == :seam(seam) or code.0 != seam.code)
-  }
-
   prove every whole in whole_names { whole.0.size > 2 and whole.0[2] != ' ' }
-  prove codes[Int(seam)].0 == seam.code
 }
 
 // What follows the name tells "seat o 1" from the seat seam.
@@ -57,7 +52,6 @@ proof fn only_its_title_fits(text: [u8], girth: Girth) {
 
   claim any whole in whole_names { text.starts_with(whole.0) }
 
-  cases girth
   prove whole_names[Seam.all.size + Int(girth)].0 == title
 }
 
@@ -66,8 +60,6 @@ proof fn what_follows_the_name(text: [u8], call: Call) {
 
   spec size = spelled_name(name_in(call)).size
   claim text.size > size and text[size] == ' ' and text[size..].trim() == from_side(call)
-
-  prove text[size..] == " ".bytes + from_side(call)
 }
 
 proof fn phrase_is_plain(call: Call) {
