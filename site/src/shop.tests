@@ -170,3 +170,10 @@ test "every kind of save starts from the book that's stored, and not the one tha
 
   expect tab.stored(:unsent, "book") == json.encode(newest)
 }
+
+test "a girth call is dealt from the cloth that's stored, even if the tab hasn't heard of it" {
+  tab = open_fresh()
+  save_elsewhere(tab, 1, ledger_of(["st o 5/8"]))
+  call(tab, ["seat o 1"])
+  expect entries(tab)[1] == "Seat: let out 1 all round Hip, both sides: let out ½ each"
+}

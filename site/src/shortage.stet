@@ -43,7 +43,7 @@ pub fn Shortage.lacking_on(self, side: Side) -> Int {
 }
 
 // The first move of an entry that there's too little cloth for. But girth calls take their cloth
-// last, so if any of theirs is short in that seam, it's the last of those.
+// last, so if they let out the same side of that seam, it's the last of their moves there.
 pub fn find(ledger: Ledger, at: Int) -> Shortage? {
   require 0 <= at < ledger.current.entries.size
   spec listed = ledger.current.entries[at].now.moves()
@@ -67,7 +67,11 @@ pub fn find(ledger: Ledger, at: Int) -> Shortage? {
       if shortfall(ledger, at, place) > 0 { listed[..index].sum(done => done.used_at(place)) <= 0 }
     }
 
-    if found is some(first) and (move.origin is none or move.seam != first.move.seam) { continue }
+    if found is some(first) {
+      place = Place { seam: first.move.seam, side: first.side }
+      if move.origin is none or move.used_at(place) <= 0 { continue }
+    }
+
     (left, right) = (lacking_on(ledger, at, move, :left), lacking_on(ledger, at, move, :right))
     if right > left {
       found = Shortage { index, move, side: :right, lacking: right, lacking_opposite: left }

@@ -36,3 +36,8 @@ test "there's a warning exactly when some seam is let out too far" (lines: List<
   is_overdrawn = Seam.all.any(seam => Side.all.any(side => ledger.spare(Place { seam, side }) < 0))
   expect lacking(ledger).any(amount => amount > 0) == is_overdrawn
 }
+
+test "a girth call bears a shortage only on the side that it lets out" {
+  expect find(ledger_of(["ha l o 1/4, left sleeve o 1"]), 0)?.index == 1
+  expect find(ledger_of(["ha l o 1, right sleeve o 1"]), 0)?.index == 0
+}
