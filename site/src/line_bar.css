@@ -32,6 +32,8 @@ input::placeholder { color: #76839a }
 .preview { display: grid }
 .preview > * { overflow: hidden; text-overflow: ellipsis; white-space: nowrap }
 .preview span { color: #b9c3d3 }
+/* But a girth's seams aren't in the line, so they get the rows that they need, up to five. */
+.preview.girth span { max-height: 5lh; white-space: normal }
 .preview.short span { color: #ff9d94; font-weight: 700 }
 
 .too-little {

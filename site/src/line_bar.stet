@@ -48,7 +48,7 @@ pub view LineBar() {
     <div class="readout">
       // A message has the read-back's place until the next key is typed.
       if desk.message.is_empty() and typing.foreseen is some(foreseen) {
-        <p class="preview" class.short={foreseen.is_short}>
+        <p class="preview" class.short={foreseen.is_short} class.girth={foreseen.has_girth}>
           <b>{foreseen.headline}</b><span>{foreseen.detail}</span>
         </p>
       }

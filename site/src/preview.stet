@@ -9,7 +9,7 @@ import ./shortage
 import ./shorthand { Name }
 
 // `places` are those that the line names so far.
-pub data Preview { headline: Text, detail: Text, places: List<Place> = [], is_short: Bool = false }
+pub data Preview { headline: Text, detail: Text, places: List<Place> = [], is_short: Bool = false, has_girth: Bool = false }
 
 // `corrected` is the position of the entry that the line would replace.
 pub fn of(
@@ -55,6 +55,7 @@ fn of_alteration(take ledger: Ledger, line: Str, listed: [Move]) -> Preview {
     detail: (cloth + changes.map(change => change.text())).join(" · "),
     places: listed.flat_map(move => move.sides.places(move.seam)),
     is_short: not flags.is_empty(),
+    has_girth: not dealt.is_empty(),
   }
 }
 

@@ -112,3 +112,12 @@ test "a girth's correction is read back with the seams that Enter would leave it
   expect preview_of(tab, "chest o 1/2").contains("| ¼ blades, each side · Leaves ⅛ spare")
   expect preview_of(tab, "chest o 1 3/4").contains("| ½ underarm + ⅜ blades, each side ·")
 }
+
+test "a girth's seams aren't cut off in a narrow read-back" {
+  set_time_limit(120s)
+  tab = open_fresh()
+  tab.resize(390, 800)
+  tab.type("Alteration", "waistcoat waist out 2 1/2")
+  expect tab.has_text(css(".preview span"), "¼ waistcoat front")
+  expect not tab.overflows_horizontally(css(".preview span"))
+}
