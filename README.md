@@ -55,8 +55,8 @@ A new customer starts with the usual inlays. Set what was really cut under **Spa
 | `sleeve` | `sl` | ha, fa |
 | `knee` | `kn` | il, ol |
 
-- **The amount is all the way round.** Each side of the body gets half, so a body girth with a left or a right, or with an odd number of sixteenths, stays unread, and the page says why. A sleeve or a knee gets the whole amount, on the side called or on each.
-- `waist` alone belongs to the garment whose plate is showing, and is unread on any other sheet. So a line that has it doesn't turn the plate while it's typed. Nor does `th` until the next key, since it may be the start of `the`.
+- **The amount is all the way round.** Each side of the body gets half, so a body girth with a left or a right, or with an odd number of sixteenths, stays unread, and the page says why. `both` is the same as no side. A sleeve or a knee gets the whole amount, on the side called or on each.
+- `waist` alone belongs to the garment whose plate is showing, and is unread on any other sheet. So once a line has it, typing more doesn't turn the plate, though a seam named before it does. `th` doesn't turn the plate until the next key, since it may be the start of `the`.
 - Taking in all goes on the first seam. In letting out, each seam in order gives what it has to spare on the poorer of the sides called. A knee, in or out, is dealt a sixteenth at a time to each seam in turn, passing over one that has run out.
 - What's left over goes on the first seam, and is flagged and offered for sharing. If there's no share, the page says the most that the girth can give all round, with each side giving the same.
 - In a line with commas, the named seams take their cloth first, and then the girths in order. So where they use one seam, it's the last girth's part that's offered for sharing.
@@ -72,8 +72,8 @@ A new customer starts with the usual inlays. Set what was really cut under **Spa
 - A seam's neighbors are the other seams in the same girth. Hems, shoulders and the neck have none.
 - A share alters left and right alike wherever the cloth allows. As a last resort, each side uses its own seams, and the offer names the sides.
 - An entry that's short still lands, and its seam shows a negative figure until it's settled. If several of its moves are short, each seam has a flag. The offers are for the first, and the next comes up once that's settled.
-- A mirror leaves out a move that's on both sides, and one whose entry also has a move on just the other side of the same seam or girth, whichever way that goes. So `=` skips `ss l o 1/4, fs r i 1/8`, whose waist is already altered on each side.
-- A bare number is inches. Amounts run from 1/16 to 4 inches, in sixteenths. Any other, or a doubtful one such as `11/4`, leaves its line unread.
+- A mirror leaves out a call that's on both sides, and one whose entry also has a call on just the other side of the same seam or girth, whichever way that goes. So `=` skips `ss l o 1/4, fs r i 1/8`, whose waist is already altered on each side.
+- A bare number is inches. Amounts run from 1/16 to 4 inches, in sixteenths, for a girth too. Any other, or a doubtful one such as `11/4`, leaves its line unread.
 - If the direction comes first, an `e` for ⅛ needs a space before it. So `take up the` is unread, and isn't `th u e`.
 - Notes and unread lines share room for 300 characters under a plate, on paper too. One that's longer than its part is shown by its number alone, and is whole in the list and on the bench sheet.
 - A fitting can't be finished while an entry is short or unread, or a line is half typed. Once finished, it counts as sewn.
@@ -84,12 +84,12 @@ A new customer starts with the usual inlays. Set what was really cut under **Spa
 - If a tab has missed another's change to the open suit, a key does nothing but bring the screen up to date and say so. A new line still lands.
 - If a save fails, the page says so until one works, and asks before it's left. Should another tab save meanwhile, this one can't save again until it's reloaded, which loses its unsaved entries.
 - A half-typed correction follows its entry through a reopening, and Escape drops it. If it's cut short by opening another customer or another correction, its words are kept as an unread entry. The page asks before it's left with a half-typed line.
-- Undoing an entry that was never changed strikes it out. It keeps its number, and `/` brings its words back.
+- Undoing an entry that was never changed strikes it out. It keeps its number, and `/` brings its words back. If they said `waist` alone, they come back spelled out, with its garment.
 
 ## Limits
 
 - **There's no Redo.** Undoing a correction forgets the corrected words. Only an entry's first words are kept for good.
-- **There's no backup file.** The browser has room for some 600 suits of 60 entries. If the saved book is ever damaged, the page shows the samples, and the next line replaces it. The old text is kept under `book.unread`, but nothing on the page restores it.
+- **There's no backup file.** The browser has room for some 600 suits of 60 entries, or about half as many if they're all girth calls. If the saved book is ever damaged, the page shows the samples, and the next line replaces it. The old text is kept under `book.unread`, but nothing on the page restores it.
 - **If two tabs save at the same instant, one change is lost.** One typist can't cause that.
 
 ## The rules that it keeps
@@ -99,7 +99,10 @@ A new customer starts with the usual inlays. Set what was really cut under **Spa
 | Spare cloth is what was cut, adjusted by every alteration since. | That sum, for each side of each seam, over all fittings. A new suit is cut with the usual inlays, and only the field under Spare cloth changes what was cut. Finishing or reopening a fitting doesn't change the sum. A recalled fitting counts itself and those before it, and nothing later. A row under Spare cloth adds up. | Which fitting a key recalls, and printing a figure as a fraction. |
 | A change in girth counts both sides. | Each girth listed for a fitting has changed by exactly the cloth that left its seams. The body's two sides are added, each sleeve or leg stands alone, and none is left out. | The labels, and the girths in the read-back of a line. |
 | Typing is never interrupted. | Taking down a line adds one entry with those exact words, and changes no other. An unread line is kept word for word. A line that starts with `note` and a space is a note, and keeps all its other words. | That reading a line never panics, and that keys reach the line after a click elsewhere or over a question. |
-| The shorthand is understood. | Any moves in the form that the page writes, such as `ss l o 1/4, cb i 1`, read as just those moves. So a line that's spelled out again for Correct reads as it first did. | The other forms, such as `ssloq`, full words and decimals, and that a doubtful line stays unread. |
+| The shorthand is understood. | Any calls in the form that the page writes, such as `ss l o 1/4, trouser waist i 1`, read as just those calls, whichever plate is showing. So a line that's spelled out again for Correct reads as it first did. | The other forms, such as `ssloq`, spoken order, a girth's code and decimals. Which garment `waist` goes to, that a doubtful line stays unread, and that lines read as they did before girths. |
+| A girth call gives what was called. | A line's moves change each side of each girth by just what it calls for: half for the body, the whole for a limb that's called, and nothing for any other girth. After a share, each call's moves give each side as much as before. | Which seams get it, against a model that deals a sixteenth at a time, and that a shared call is still listed and corrected as one. |
+| A girth call is short only if it must be. | A new entry of one girth call is short just when its seams haven't the cloth to give it alike on the sides called. | The same for a correction or a line with commas, which move is offered for sharing, and the most that a girth can give. |
+| A girth call stays on its seams. | Taking down, changing or undoing another entry, or setting the cut, leaves its moves as they are. So does entering the line that's spelled out for Correct. | A reload, that an older book opens as it was, and the garment of a `waist` that was struck out. |
 | Undo touches only its own entry. | Undoing, correcting or sharing leaves every other entry, the past fittings and the cut as they were. Undo puts a changed entry back exactly. | That the key acts on the selected entry. |
 | Nothing that was called is lost. | No change that a key or a click makes to a ledger drops an entry or changes its first words, and only a reopening renumbers one or alters two. Each save keeps every entry of the book that it replaces, apart from a removed customer's. A finished fitting's entries change only once it's been reopened, by its button. A key changes only the job with the id that it gives, and only if that's saved as it was shown. A line lands in its own job, or in the first if that's gone. A customer is removed only after a yes. | That a save starts from what another tab last stored, that only a question's button gives a yes, that it's the open customer who is changed or removed, that a removed customer's line stays unread, and what becomes of words that haven't been entered or saved. |
 | Reopening loses nothing. | The ledger reopens just when there's a finished fitting and every entry in the next is struck out. The fitting keeps its date and its own entries, and moves each seam as it did. The struck-out entries follow in order, each with its words, its undo and its mirror. Finishing leaves the next fitting with no entries and no date. | When the button shows, and that a correction follows its entry. |
@@ -108,7 +111,7 @@ A new customer starts with the usual inlays. Set what was really cut under **Spa
 | A share gives the same room. | An offer only lets out, in the seam called or its neighbors, and gives each side just the amount called. Its parts together ask no seam for more than it has. There's an offer if any such share of that move exists, with every other move left as it is. Taking one keeps every girth, makes up what that move lacked, and makes no seam short or shorter. | The offers' order and words, and that a spread is even. |
 | The bench gets what was called. | The steps move each side of each seam by what the fitting's entries call for. No stage that moves a seam is left out. Stages and steps follow the table of seams, with a garment's hems last. | The entry numbers beside a step, joining two equal sides, and the notes. |
 | No seam is below zero without a query. | A side of a seam is listed just when the finished fittings let out more than was cut and it's still below zero, and its figure is how far. Any other that's below zero has a short entry listed. | That the sheet prints those two lists, and that a center seam is listed once. |
-| A mirror swaps left and right. | Its line reads as the entry's one-sided moves with their sides swapped, and repeats none of the entry's own. It leaves out just the moves that are on both sides, or whose entry has one on just the other side of the same seam or girth. It's refused just when there's no such move, or the entry has a twin that still alters the other side of that seam or girth. | That the key enters that line. |
+| A mirror swaps left and right. | Its line reads as the entry's one-sided calls with their sides swapped, and repeats none of the entry's own. It leaves out just the calls that are on both sides, or whose entry has one on just the other side of the same seam or girth. It's refused just when there's no such call, or the entry has a twin that still alters the other side of that seam or girth. | That the key enters that line. |
 
 **Where the proofs stop.** They take the table of seams on trust, and tests say again which girth each seam is in, and in what order they're worked. They cover the calls that return. That an entry's number is in range is checked at run time. The claims about every key and click, which are in app.stet and history.stet, rest on Stet's experimental model of a page. They don't cover two tabs that save within a few milliseconds of each other, when one change is lost. Only `change_book` and `open`, in shop.stet, can save, and the claims wouldn't stop those two from replacing the whole book.
 
@@ -118,7 +121,7 @@ No proof covers what's drawn, or the browser's storage. Page tests read back the
 
 It's all in site/src.
 
-- **Rules,** with no vars or views: inches, seams, moves, entry, shorthand, ledger, shortage, sharing, mirror, bench, preview and book.
+- **Rules,** with no vars or views: inches, seams, moves, calls, entry, shorthand, dealing, ledger, shortage, sharing, mirror, bench, preview and book.
 - **Proofs only:** history, sums, and the lemmas in proofs/.
 - **Geometry:** curves, patterns and callouts.
 - **State:** shop has what's saved, desk what's on the screen, typing the line, keys the single keys, and question what's being asked.
