@@ -26,6 +26,11 @@ pub fn Call.girth_altered(self) -> Girth? {
 }
 
 pub fn Call.mirrored(self) -> Call {
+  claim result.amount() == @amount() and result.girth_altered() == @girth_altered()
+  claim (result is :girth(_)) == (self is :girth(_))
+  claim result.sides().has(:left) == @sides().has(:right)
+    and result.sides().has(:right) == @sides().has(:left)
+
   match self {
     :seam(move) => :seam(move.mirrored())
     :girth(call) => :girth(GirthCall { ..call, sides: call.sides.mirrored() })

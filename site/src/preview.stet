@@ -9,7 +9,13 @@ import ./shortage
 import ./shorthand { Name }
 
 // `places` are those that the line names so far.
-pub data Preview { headline: Text, detail: Text, places: List<Place> = [], is_short: Bool = false, has_girth: Bool = false }
+pub data Preview {
+  headline: Text,
+  detail: Text,
+  places: List<Place> = [],
+  is_short: Bool = false,
+  has_girth: Bool = false,
+}
 
 // `corrected` is the position of the entry that the line would replace.
 pub fn of(
