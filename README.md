@@ -29,7 +29,7 @@ While the line is empty, single keys act on the selected entry, which ↑ and �
 | Key | Does |
 |-|-|
 | `=` | Mirrors it to the other side, as a new entry |
-| `/` | Corrects it |
+| `/` | Corrects it, and its mirror if that still matches |
 | `\` | Undoes the last thing done to it |
 | `\|` | Strikes it out |
 | `;` | Takes the share that ← and → have chosen, or keeps unread words as a note |
@@ -60,10 +60,26 @@ A new customer starts with the usual inlays. Set what was really cut under **Spa
 - Taking in all goes on the first seam. In letting out, each seam in order gives what it has to spare on the poorer of the sides called. A knee, in or out, is dealt a sixteenth at a time to each seam in turn, passing over one that has run out.
 - What's left over goes on the first seam, and is flagged and offered for sharing. If there's no share, the page says the most that the girth can give all round, with each side giving the same.
 - In a line with commas, the named seams take their cloth first, and then the girths in order. So where they use one seam, it's the last girth's part that's offered for sharing.
-- It's one entry, which is listed with its seams and keeps them. Only its own correction, share or undo changes them.
+- It's one entry, which is listed with its seams and keeps them. Only its own correction, share or undo changes them, or for a mirror, a correction that it follows.
 - Correct and Call it again bring back the girth call, with its garment named. A correction is dealt afresh, with the entry's own cloth given back. One that makes the same calls, however it's spelled, leaves the entry as it is.
 - The mirror of one sleeve or knee is the same call on the other, dealt from that side's cloth.
 - A line that was saved unread stays so until it's entered again, even if it could be read now.
+
+## Correcting an entry that has a mirror
+
+A mirror *matches* if its calls are just those that `=` would have made from its entry before the correction, in any order.
+
+| The new line | A matching mirror |
+|-|-|
+| Has something to mirror | Keeps its number, and takes the calls that `=` would make now. If it has those already, it stays on its seams. |
+| Is an alteration with nothing to mirror | Is struck out |
+| Is a note, is unread, or makes the same calls | Stays as it is |
+
+- A mirror that's struck out, or doesn't match, stays as it is. An entry that's unread, a note or struck out has no calls, so nothing matches it. A share of a named seam changes an entry's calls, and a share of a girth call doesn't.
+- The corrected entry stays selected. The page names each mirror that wasn't already struck out, and says whether it was corrected, struck out or left as it was. If one that was corrected is short, the page says by how much, and its shares are offered once it's selected, as by `!`.
+- The cloth of a mirror that follows is given back along with the entry's own. Then the entry is dealt, and then the mirror, as if the line had been entered and `=` pressed.
+- Correcting the mirror leaves the first entry alone. Striking out and sharing aren't carried over, and nor is Undo, which touches only its own entry. So to take back a correction that a mirror followed, undo each of them, or correct the entry again.
+- An entry can have two mirrors, as when one is struck out, made again and then brought back. Each that matches follows. A mirror's own mirror follows only when that mirror is the one corrected.
 
 ## Where the brief is silent
 
@@ -73,7 +89,7 @@ A new customer starts with the usual inlays. Set what was really cut under **Spa
 - A share alters left and right alike wherever the cloth allows. As a last resort, each side uses its own seams, and the offer names the sides.
 - An entry that's short still lands, and its seam shows a negative figure until it's settled. If several of its moves are short, each seam has a flag. The offers are for the first, and the next comes up once that's settled.
 - A mirror leaves out a call that's on both sides, and one whose entry also has a call on just the other side of the same seam or girth, whichever way that goes. So `=` skips `ss l o 1/4, fs r i 1/8`, whose waist is already altered on each side.
-- A bare number is inches. Amounts run from 1/16 to 4 inches, in sixteenths, for a girth too. Any other, or a doubtful one such as `11/4`, leaves its line unread.
+- A bare number is inches. Amounts run from 1/16 to 4 inches, in sixteenths, for a girth too. Any other, or a doubtful one such as `11/4`, leaves its line unread. So does an amount in words, such as `an inch` or `a quarter`.
 - If the direction comes first, an `e` for ⅛ needs a space before it. So `take up the` is unread, and isn't `th u e`.
 - Notes and unread lines share room for 300 characters under a plate, on paper too. One that's longer than its part is shown by its number alone, and is whole in the list and on the bench sheet.
 - A fitting can't be finished while an entry is short or unread, or a line is half typed. Once finished, it counts as sewn.
