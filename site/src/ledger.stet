@@ -7,6 +7,7 @@ import ./dealing
 import ./entry { Entry, Reading, revised, undone }
 import ./history
 import ./inches { Length }
+import ./mirror
 import ./moves { Move, Sides }
 import ./seams { Garment, Place, Seam, Side }
 import ./shortage
@@ -115,12 +116,14 @@ pub fn Ledger.set_cut(edit self, place: Place, length: Length) {
 }
 
 // What a line comes to with the cloth as it is. `replaced` is the reading that it corrects, whose
-// cloth is given back, unless the line makes the same calls and so leaves it as it is.
+// cloth is given back, unless the line makes the same calls and so leaves it as it is. So is the
+// cloth of `freed`, the moves of any mirror that will follow it.
 pub fn Ledger.reading_of(
   self,
   line: Str,
   plate: Garment? = none,
   replaced: Reading = :struck,
+  freed: [Move] = [],
 ) -> Reading {
   spec heard = shorthand.read(line, plate: plate)
   claim match heard {
@@ -137,13 +140,13 @@ pub fn Ledger.reading_of(
     }
   }
 
-  claim if replaced is :struck and heard is :alteration([:girth(call)]) {
+  claim if replaced is :struck and freed.is_empty() and heard is :alteration([:girth(call)]) {
     dealing.is_covered(result.moves(), self, []) == dealing.has_cloth_for(call, self, [])
   }
 
   match shorthand.read(line, plate: plate) {
     :alteration(called) if called == calls_in(replaced.moves()) => replaced
-    :alteration(called) => :alteration(dealing.deal(called, self, replaced.moves()))
+    :alteration(called) => :alteration(dealing.deal(called, self, replaced.moves() + freed))
     :note(words) => :note(words)
     :unread(words) => :unread(words)
   }
@@ -196,18 +199,33 @@ pub fn Ledger.revise(edit self, at: Int, take reading: Reading) {
   @current.entries[at].revise(reading)
 }
 
-pub fn Ledger.correct(edit self, at: Int, line: Str, plate: Garment? = none) {
+// Returns the positions of the mirrors that followed, by being corrected or struck out.
+pub fn Ledger.correct(edit self, at: Int, line: Str, plate: Garment? = none) -> List<Int> {
   require 0 <= at < @current.entries.size
   spec was = (old self).current.entries[at].now
-  claim @current.entries[at].now == (old self).reading_of(line, plate: plate, replaced: was)
-  claim differs_only_at(old self, self, at)
+  claim @current.entries[at].now
+    == (old self).reading_of(line, plate: plate, replaced: was, freed: (old self).moves_of(result))
+  claim if result.is_empty() { differs_only_at(old self, self, at) }
 
   // Entering what Correct brings up leaves an alteration as it is, whatever the cloth is by now.
   claim if shorthand.can_be_called(calls_in(was.moves())) and line == shorthand.spell(was) {
     @current == old @current
   }
 
-  @revise(at, @reading_of(line, plate: plate, replaced: @current.entries[at].now))
+  followers = mirror.followers(@current, at, shorthand.read(line, plate: plate))
+  freed = @moves_of(followers)
+  @revise(at, @reading_of(line, plate: plate, replaced: @current.entries[at].now, freed: freed))
+  for done, other in followers {
+    called = mirror.calls_for(calls_in(@current.entries[at].now.moves()))
+    dealt = dealing.deal(called, self, @moves_of(followers[done..]))
+    @revise(other, if called.is_empty() { :struck } else { :alteration(dealt) })
+  }
+
+  followers
+}
+
+fn Ledger.moves_of(self, positions: [Int]) -> List<Move> {
+  positions.flat_map(at => @current.entries[at].now.moves())
 }
 
 pub fn Ledger.undo(edit self, at: Int) {

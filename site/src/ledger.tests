@@ -19,7 +19,7 @@ test "spare cloth carries over from one fitting to the next" {
 
 test "undoing an early entry leaves the later ones standing" {
   var ledger = ledger_of(["ss l o q", "ss l o e"])
-  ledger.correct(0, "ss r o h")
+  _ = ledger.correct(0, "ss r o h")
   expect side_seams(ledger) == [10, 4]
   ledger.undo(0)
   expect side_seams(ledger) == [6, 12]
@@ -96,6 +96,6 @@ test "two girth calls that are alike stay two, so an unchanged correction change
   ledger.set_cut(Place { seam: :underarm, side: :left }, 0)
   expect shorthand.spell(ledger.current.entries[0].now) == line
   before = ledger
-  ledger.correct(0, each(line, "cso1,cso1,uaie, let out the left sleeve 3q "))
+  _ = ledger.correct(0, each(line, "cso1,cso1,uaie, let out the left sleeve 3q "))
   expect ledger == before
 }

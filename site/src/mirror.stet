@@ -2,7 +2,7 @@
 import ./calls { Call, calls_in }
 import ./ledger { Fitting }
 import ./moves { Move }
-import ./shorthand
+import ./shorthand { Heard }
 
 pub type Mirror = line(Text) | has_no_side | has_twin(at: Int)
 
@@ -35,12 +35,38 @@ pub fn of(fitting: Fitting, at: Int) -> Mirror {
     }
   }
 
-  // Whatever is on both sides already would be doubled.
-  listed = calls_in(fitting.entries[at].now.moves())
-  one_sided = listed.filter(call => not is_on_both_sides(call, listed))
-  if one_sided.is_empty() { return :has_no_side }
+  made = calls_for(calls_in(fitting.entries[at].now.moves()))
+  if made.is_empty() { return :has_no_side }
   if twin(fitting, at) is some(other) { return :has_twin(other) }
-  :line(shorthand.spell_calls(one_sided.map(call => call.mirrored())))
+  :line(shorthand.spell_calls(made))
+}
+
+// The calls that a mirror of these makes. Whatever is on both sides already would be doubled.
+pub fn calls_for(listed: [Call]) -> List<Call> {
+  listed.filter(call => not is_on_both_sides(call, listed)).map(call => call.mirrored())
+}
+
+// The positions of the mirrors that have to change if an entry is corrected to what was heard.
+pub fn followers(fitting: Fitting, at: Int, heard: Heard) -> List<Int> {
+  require 0 <= at < fitting.entries.size
+
+  :alteration(called) = heard else return []
+  before = calls_in(fitting.entries[at].now.moves())
+  if called == before { return [] }
+  var found = List<Int>()
+  for other, entry in fitting.entries {
+    if other == at or entry.mirrors != at { continue }
+    own = calls_in(entry.now.moves())
+    is_match = not own.is_empty() and are_same_calls(own, calls_for(before))
+    if is_match and own != calls_for(called) { found.push(other) }
+  }
+
+  found
+}
+
+// A mirror that was retyped in another order still does the same to the garment.
+fn are_same_calls(first: [Call], second: [Call]) -> Bool {
+  (first + second).all(call => first.count(it => it == call) == second.count(it => it == call))
 }
 
 // An entry may do the two sides of a girth by separate moves, as a share can.

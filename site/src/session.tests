@@ -61,6 +61,24 @@ fn Model.mirror(edit self, at: Int) {
   @slips.push(Slip { first_words, history: [line], mirrors: at })
 }
 
+// Each line has one call at most, so a mirror matches if it's the opposite of what its entry was.
+fn Model.correct(edit self, at: Int, line: Line) {
+  matching = opposite(@slips[at].now())
+  @revise(at, line)
+  if matching is none or line is :mumble | :note { return }
+  for other in 0..@slips.size {
+    if @slips[other].mirrors == at and @slips[other].now() == matching {
+      @revise(other, opposite(line))
+    }
+  }
+}
+
+table opposite(line: Line?) -> Line? {
+  some(:left_out)  => :right_out
+  some(:right_out) => :left_out
+  else             => none
+}
+
 fn Model.reopen(edit self) {
   var joined = @sewn.remove(@sewn.size - 1), new_places = List<Int>()
   for slip in @slips {
@@ -92,7 +110,7 @@ fn act_on_entry(tab: BrowserTab, edit model: Model, deed: Deed, at: Int) {
     :correct(line) => {
       tab.press("/")
       call(tab, [line.typed])
-      model.revise(at, line)
+      model.correct(at, line)
     }
     :mirror => {
       tab.press("=")
@@ -141,7 +159,7 @@ fn act(tab: BrowserTab, edit model: Model, step: Step) {
 }
 
 // Each session opens by being refused, finishing, and reopening with and without a struck-out line,
-// which chance would seldom reach.
+// which chance would seldom reach. For the same reason, it ends by correcting a mirrored entry.
 fn session(seed: u64) -> List<Step> {
   var dice = random.new(seed)
   var deeds: List<Deed> = [
@@ -164,7 +182,11 @@ fn session(seed: u64) -> List<Step> {
     deeds.push(choices[dice.below(choices.size)])
   }
 
-  deeds.map(deed => Step { deed, entry: dice.below(60), in_other_tab: dice.below(2) == 0 })
+  steps = deeds.map(deed => Step { deed, entry: dice.below(60), in_other_tab: dice.below(2) == 0 })
+  ending: List<Deed> = [
+    :correct(:left_out), :mirror, :correct(:right_out), :reload, :correct(:both_out), :undo,
+  ]
+  steps + ending.map(deed => Step { deed, entry: 0, in_other_tab: dice.below(2) == 0 })
 }
 
 test "both tabs show what the model has after each step, and so does each recalled fitting" {

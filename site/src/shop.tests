@@ -50,7 +50,7 @@ test "no key changes an entry but the one that was on the screen" {
   var id = 1, ledger = ledger_of(["ss l o 1"])
   match each("removed", "corrected", "finished") {
     "removed" => id = 2
-    "corrected" => ledger.correct(0, "ua r o 5/8")
+    "corrected" => _ = ledger.correct(0, "ua r o 5/8")
     else => {
       ledger.undo(0)
       expect ledger.close_fitting()
@@ -112,7 +112,7 @@ test "whatever book is saved meanwhile, a correction changes its own entry or el
   save_elsewhere(tab, 1, ledger, is_heard: is_heard)
   call(tab, ["ssloh"])
   if lines.has("ssloq") and is_heard {
-    ledger.correct(1, "ssloh")
+    _ = ledger.correct(1, "ssloh")
   } else {
     _ = ledger.take_down("Late correction to no. 2: ssloh", none)
   }
