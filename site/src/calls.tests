@@ -1,15 +1,8 @@
 // Girth calls, as the apprentice meets them on the page.
 import test_tabs { BrowserTab, css }
-import ./driving { call, entries, finish_fitting, open_fresh, press_each, status }
+import ./driving { call, entries, finish_fitting, girths, open_fresh, press_each, rows, status }
 
 with test_tabs
-
-// The rows of one entry in the list.
-fn rows(tab: BrowserTab, number: Int) -> List<Text> {
-  tab.texts(css(".entry:nth-child({number}) .words > span"))
-}
-
-fn girths(tab: BrowserTab) -> List<Text> { tab.texts(css(".girths :is(.in, .out)")) }
 
 test "a girth call keeps its seams until it's changed, and undo puts them back" {
   tab = open_fresh()

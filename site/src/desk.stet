@@ -101,3 +101,22 @@ pub fn report(at: Int) {
   select(at)
   say("No. {at + 1}. {@entries[at].now.describe()}")
 }
+
+// `followed` has the positions of the mirrors that the correction changed.
+pub fn report_correction(at: Int, followed: [Int]) {
+  report(at)
+  for other, entry in @entries {
+    if followed.has(other) {
+      say("{@message} Its mirror, no. {other + 1}, was {how_it_followed(other)}.")
+    } else if entry.mirrors == at and entry.now is not :struck {
+      say("{@message} Its mirror, no. {other + 1}, was left as it was.")
+    }
+  }
+}
+
+fn how_it_followed(at: Int) -> Text {
+  if @entries[at].now is :struck { return "struck out" }
+  flags = shortage.flags(@shown, at)
+  if flags.is_empty() { return "corrected too" }
+  "corrected too, and needs settling: {flags.join(", ")}"
+}

@@ -20,6 +20,13 @@ pub fn call(tab: BrowserTab, lines: [Str]) {
 
 pub fn entries(tab: BrowserTab) -> List<Text> { tab.texts(css(".entry .words")) }
 
+// The rows of one entry in the list.
+pub fn rows(tab: BrowserTab, number: Int) -> List<Text> {
+  tab.texts(css(".entry:nth-child({number}) .words > span"))
+}
+
+pub fn girths(tab: BrowserTab) -> List<Text> { tab.texts(css(".girths :is(.in, .out)")) }
+
 // Presses a key for each character, wherever the focus is.
 pub fn press_each(tab: BrowserTab, text: Str) {
   for char in text.chars {

@@ -78,8 +78,8 @@ fn take_down(typed: Str) {
 fn correct(correction: Correction, typed: Str) {
   plate = desk.plate
   if correction.position() is some(at)
-      and shop.change_ledger(ledger => ledger.correct(at, typed, plate: plate)) is not none {
-    return desk.report(at)
+      and shop.change_ledger(ledger => ledger.correct(at, typed, plate: plate)) is some(followed) {
+    return desk.report_correction(at, followed)
   }
 
   // The words are kept, in a form that won't be read as a second alteration on top of the first.

@@ -1,0 +1,121 @@
+// A mirror that follows its entry's correction, as the apprentice meets it on the page.
+import test_tabs { BrowserTab, css }
+import ./driving { call, entries, girths, open_fresh, rows, status }
+
+with test_tabs
+
+// The last of the lines is mirrored.
+fn open_mirrored(lines: [Str]) -> BrowserTab {
+  tab = open_fresh()
+  call(tab, lines)
+  tab.press("=")
+  tab
+}
+
+fn correct(tab: BrowserTab, number: Int, line: Str) {
+  tab.click(css(".entry:nth-child({number}) > button"))
+  tab.press("/")
+  call(tab, [line])
+  expect tab.texts(css(".entry.selected .balloon")) == ["{number}"]
+}
+
+test "one correction does both side seams, and the bench gets them as one step" {
+  tab = open_mirrored(["ss l o 1/4"])
+  correct(tab, 1, "ss l o 1/2")
+  expect entries(tab) == ["Side seam, left: let out ½", "Side seam, right: let out ½"]
+  expect status(tab) == "No. 1. Side seam, left: let out ½. Its mirror, no. 2, was corrected too."
+  expect girths(tab) == ["Waist +1"]
+  tab.reload()
+  tab.click("Bench sheet")
+  expect tab.texts(css(".step .where")) == ["Side seam, both sides"]
+  expect tab.texts(css(".step .what")) == ["let out ½ each"]
+  expect tab.texts(css(".step .leaves")) == ["leaves ¼ spare"]
+}
+
+test "correcting the mirror makes the sides differ, and they stay so" {
+  tab = open_mirrored(["sh l i 1/4"])
+  correct(tab, 2, "sh r i 1/8")
+  expect entries(tab) == ["Shoulder, left: take in ¼", "Shoulder, right: take in ⅛"]
+  expect status(tab) == "No. 2. Shoulder, right: take in ⅛."
+  correct(tab, 1, "sh l i 3/8")
+  expect entries(tab) == ["Shoulder, left: take in ⅜", "Shoulder, right: take in ⅛"]
+  expect status(tab) == "No. 1. Shoulder, left: take in ⅜. Its mirror, no. 2, was left as it was."
+  expect tab.texts(css(".label-shoulder .spare")) == ["⅞", "⅝"]
+}
+
+test "a mirror that's now short is warned of at once, and has its shares" {
+  tab = open_mirrored(["ss r o 1/4", "ss l o 1/4"])
+  correct(tab, 2, "ss l o 5/8")
+  expect entries(tab)
+    == ["Side seam, right: let out ¼", "Side seam, left: let out ⅝", "Side seam, right: let out ⅝"]
+  expect status(tab)
+    == "No. 2. Side seam, left: let out ⅝. Its mirror, no. 3, was corrected too, and needs settling: ⅛ short."
+  expect tab.texts(css(".too-little")) == ["Too little cloth for no. 3"]
+  expect tab.texts(css(".entry.short :is(.balloon, .flag)")) == ["3", "⅛ short"]
+  tab.press("!")
+  expect tab.texts(css(".offer .parts"))[0] == "½ side seam + ⅛ front seam"
+  tab.press(";")
+  expect rows(tab, 2) == ["Side seam, left: let out ⅝"] and tab.count(css(".short")) == 0
+}
+
+test "a sleeve's mirror is dealt afresh from its own side's cloth" {
+  tab = open_mirrored(["ha r o 1/4", "left sleeve out 1/4"])
+  correct(tab, 2, "left sleeve out 1/2")
+  expect rows(tab, 2) == ["Sleeve, left: let out ½ all round", "Hindarm, left: let out ½"]
+  expect rows(tab, 3) == [
+    "Sleeve, right: let out ½ all round",
+    "Hindarm, right: let out ¼",
+    "Forearm, right: let out ¼",
+  ]
+  expect tab.count(css(".short")) == 0 and girths(tab) == ["Sleeve, left +½", "Sleeve, right +¾"]
+}
+
+test "a mirror takes only what can be mirrored, and is struck out once there's nothing" {
+  tab = open_mirrored(["ua l o 1/4"])
+  correct(tab, 1, "fe l o 1/8, cb i 1/8")
+  expect rows(tab, 2) == ["Front edge, right: let out ⅛"]
+  expect girths(tab) == ["Chest +¼", "Waist −¼"]
+  correct(tab, 1, "fe o 1/8")
+  expect tab.count(css(".entry:nth-child(2) del")) == 1 and girths(tab) == ["Chest +¼"]
+  expect status(tab)
+    == "No. 1. Front edge, both sides: let out ⅛ each. Its mirror, no. 2, was struck out."
+}
+
+test "a correction that's unread leaves the mirror as it was" {
+  tab = open_mirrored(["cu l u 1/2"])
+  line = each("cu l u a shade", "cu l u an inch")
+  correct(tab, 1, line)
+  expect tab.texts(css(".entry.unread q")) == [line] and rows(tab, 2) == ["Cuff, right: take up ½"]
+  expect status(tab)
+    == "No. 1. Kept word for word, to settle afterward. Its mirror, no. 2, was left as it was."
+}
+
+test "a mirror that was struck out stays so, and isn't named" {
+  tab = open_mirrored(["th l u 1"])
+  tab.press("|")
+  correct(tab, 1, "th l u 1 1/2")
+  expect tab.count(css(".entry:nth-child(2) del")) == 1
+  expect status(tab) == "No. 1. Trouser hem, left: take up 1½."
+  expect tab.texts(css(".label-trouser_hem .spare")) == ["3½", "2"]
+}
+
+test "each of an entry's mirrors is named for what became of it" {
+  tab = open_mirrored(["ss l o 1/4"])
+  correct(tab, 2, "ua r o 1/4")
+  tab.press("up")
+  tab.press("=")
+  correct(tab, 1, "ss l o 1/2")
+  expect status(tab)
+    .ends_with("½. Its mirror, no. 2, was left as it was. Its mirror, no. 3, was corrected too.")
+}
+
+test "the same calls change nothing, and a strike or a share isn't carried over" {
+  tab = open_mirrored(["ss l o 1"])
+  stored = tab.stored(:unsent, "book")
+  correct(tab, 1, "left side seam out 1")
+  expect tab.stored(:unsent, "book") == stored
+  expect status(tab) == "No. 1. Side seam, left: let out 1. Its mirror, no. 2, was left as it was."
+  tab.press(each("|", ";", "\\"))
+  expect rows(tab, 1) != ["Side seam, left: let out 1"]
+  expect rows(tab, 2) == ["Side seam, right: let out 1"]
+}
