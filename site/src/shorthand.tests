@@ -61,6 +61,12 @@ test "a line with anything doubtful in it is kept whole, and isn't half obeyed" 
     "cb l o 1/4",
     "left ss r o 1/4",
     "ss l o 0",
+    "ss l o an inch",
+    "left side seam out a quarter",
+    "ss l o quarter",
+    "let out the chest half an inch",
+    "ss l o half",
+    "ss l o eighth",
     "ss l 1/4",
     "note",
     "notes on ss",
