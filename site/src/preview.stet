@@ -1,7 +1,6 @@
 // What a line would do if it were entered now, so that a slip or a shortage shows before it lands.
 import ./bench
 import ./calls
-import ./entry { Reading }
 import ./ledger { Ledger }
 import ./moves { Move, Sides }
 import ./seams { Garment, Girth, Place }
@@ -25,8 +24,12 @@ pub fn of(
   corrected: Int? = none,
 ) -> Preview? {
   if line.is_blank() { return none }
-  replaced: Reading = if corrected is some(at) { ledger.current.entries[at].now } else { :struck }
-  reading = ledger.reading_of(line, plate: plate, replaced: replaced)
+  reading = if corrected is some(at) {
+    _ = ledger.correct(at, line, plate: plate)
+    ledger.current.entries[at].now
+  } else {
+    ledger.reading_of(line, plate: plate)
+  }
 
   // The cloth that an entry has taken is free again for its correction.
   if corrected is some(at) { ledger.revise(at, :struck) }

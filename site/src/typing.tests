@@ -121,3 +121,16 @@ test "a girth's seams aren't cut off in a narrow read-back" {
   expect tab.has_text(css(".preview span"), "¼ waistcoat front")
   expect not tab.overflows_horizontally(css(".preview span"))
 }
+
+test "a correction is read back with its mirror as Enter would leave it" {
+  tab = open_fresh()
+  call(tab, ["ss l o 1/2"])
+  tab.press("=")
+  tab.press("up")
+  tab.press("/")
+  expect preview_of(tab, "ss o 1/2").ends_with("| Leaves ¼ spare · Waist +1")
+  expect preview_of(tab, "ss r o 1/2").ends_with("| Leaves ¼ spare · Waist +½")
+  expect preview_of(tab, "coat waist o 1").contains("| ½ side seam, each side · Leaves ¼ spare")
+  tab.press("escape")
+  expect entries(tab) == ["Side seam, left: let out ½", "Side seam, right: let out ½"]
+}
