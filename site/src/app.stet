@@ -17,6 +17,13 @@ import ./worktable { Worktable }
 // These claims hold for every key and click, including any that's added later.
 claim before book.ledger_changed(was, now) { history.is_kept(was, now) }
 
+// No key changes two entries, unless it corrects one or reopens their fitting.
+claim before book.ledger_changed(was, now) {
+  history.changes_one_entry_at_most(was, now)
+    or history.is_reopened(was, now)
+    or Ledger.correct returned _
+}
+
 // No save loses an entry of the book that it replaces, unless it removes that entry's customer.
 claim before shop.book_changed(was, now) {
   history.keeps_jobs(was, now)

@@ -74,6 +74,14 @@ pub spec fn is_moved(was: Entry, now: Entry, count: Int) -> Bool {
     }
 }
 
+// It has the same words and mirrors the same entry, and one Undo would bring back its reading.
+pub spec fn is_one_undo_from(was: Entry, now: Entry) -> Bool {
+  now.called == was.called
+    and now.plate == was.plate
+    and now.mirrors == was.mirrors
+    and now.earlier == was.earlier + [was.now]
+}
+
 pub proof fn undo_reverses_a_revision(entry: Entry, reading: Reading) {
   require reading != entry.now
   claim undone(revised(entry, reading)) == entry

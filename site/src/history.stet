@@ -2,12 +2,14 @@
 import ./book { Book }
 import ./entry { is_moved }
 import ./ledger { Ledger }
+import ./mirror
 import ./shortage
 
 pub spec fn is_kept(was: Ledger, now: Ledger) -> Bool {
   if is_reopened(was, now) { return true }
   keeps_entries(was, now)
-    and changes_one_entry_at_most(was, now)
+    and (changes_one_entry_at_most(was, now)
+      or any at in 0..was.current.entries.size { changes_only_entry_and_mirror(was, now, at) })
     and keeps_what_is_sewn(was, now)
     and sews_only_what_is_settled(was, now)
 }
@@ -34,13 +36,23 @@ spec fn first_words(ledger: Ledger, fitting: Int, at: Int) -> Text? {
   (try (try (ledger.past + [ledger.current]).get(fitting)).entries.get(at)).called
 }
 
-spec fn changes_one_entry_at_most(was: Ledger, now: Ledger) -> Bool {
+pub spec fn changes_one_entry_at_most(was: Ledger, now: Ledger) -> Bool {
   if now.past.size != was.past.size { return true }
   every i, first in was.current.entries {
     every j, second in was.current.entries {
       i == j or now.current.entries.get(i) == first or now.current.entries.get(j) == second
     }
   }
+}
+
+pub spec fn changes_only_entry_and_mirror(was: Ledger, now: Ledger, at: Int) -> Bool {
+  identical(now.past, was.past)
+    and now.current.entries.size == was.current.entries.size
+    and every other, entry in was.current.entries {
+      other == at
+        or identical(now.current.entries[other], entry)
+        or mirror.matches(was.current, at, other)
+    }
 }
 
 spec fn keeps_what_is_sewn(was: Ledger, now: Ledger) -> Bool { was.past.is_prefix_of(now.past) }

@@ -2,9 +2,9 @@
 // was cut and the entries since, so the two can't drift apart.
 import json { Json }
 import time
-import ./calls { calls_in }
+import ./calls { Call, calls_in }
 import ./dealing
-import ./entry { Entry, Reading, revised, undone }
+import ./entry { Entry, Reading, is_one_undo_from, revised, undone }
 import ./history
 import ./inches { Length }
 import ./mirror
@@ -43,6 +43,10 @@ pub type Ledger {
   // Whatever changes a ledger keeps its history, and only reopening touches a sewn fitting.
   claim every method { history.is_kept(old self, self) }
   claim every method except [reopen_fitting] { (old @past).is_prefix_of(@past) }
+  // Only a correction is carried over to a mirror.
+  claim every method except [correct, reopen_fitting] {
+    history.changes_one_entry_at_most(old self, self)
+  }
   // No alteration rewrites what was cut.
   claim every method except [set_cut] { identical(@cut, old @cut) }
 
@@ -203,9 +207,28 @@ pub fn Ledger.revise(edit self, at: Int, take reading: Reading) {
 pub fn Ledger.correct(edit self, at: Int, line: Str, plate: Garment? = none) -> List<Int> {
   require 0 <= at < @current.entries.size
   spec was = (old self).current.entries[at].now
+  spec heard = shorthand.read(line, plate: plate)
   claim @current.entries[at].now
     == (old self).reading_of(line, plate: plate, replaced: was, freed: (old self).moves_of(result))
   claim if result.is_empty() { differs_only_at(old self, self, at) }
+
+  // No other entry changes but a mirror that matched, and those that do are the ones returned.
+  claim history.changes_only_entry_and_mirror(old self, self, at)
+  claim every other, entry in old @current.entries {
+    result.has(other) == (other != at and @current.entries[other] != entry)
+  }
+
+  // After a line with new calls, each mirror that matched makes just those that can be mirrored. A
+  // note, an unread line or the same calls again leave every mirror as it is.
+  claim if heard is :alteration(called) and called != calls_in(was.moves()) {
+    every other, entry in old @current.entries {
+      if mirror.matches(old @current, at, other) {
+        has_followed(entry, @current.entries[other], mirror.other_side_of(called))
+      }
+    }
+  } else {
+    result.is_empty()
+  }
 
   // Entering what Correct brings up leaves an alteration as it is, whatever the cloth is by now.
   claim if shorthand.can_be_called(calls_in(was.moves())) and line == shorthand.spell(was) {
@@ -215,13 +238,40 @@ pub fn Ledger.correct(edit self, at: Int, line: Str, plate: Garment? = none) -> 
   followers = mirror.followers(@current, at, shorthand.read(line, plate: plate))
   freed = @moves_of(followers)
   @revise(at, @reading_of(line, plate: plate, replaced: @current.entries[at].now, freed: freed))
+  if followers.is_empty() { return [] }
+  swapped = mirror.calls_for(calls_in(@current.entries[at].now.moves()))
+  spec corrected = @current.entries
   for done, other in followers {
-    called = mirror.calls_for(calls_in(@current.entries[at].now.moves()))
-    dealt = dealing.deal(called, self, @moves_of(followers[done..]))
-    @revise(other, if called.is_empty() { :struck } else { :alteration(dealt) })
+    invariant @current.entries.size == corrected.size and every i, entry in @current.entries {
+      if followers[..done].has(i) {
+        has_followed(corrected[i], entry, swapped)
+      } else {
+        identical(entry, corrected[i])
+      }
+    }
+
+    @follow(other, swapped, @moves_of(followers[done..]))
   }
 
   followers
+}
+
+fn Ledger.follow(edit self, at: Int, called: [Call], given_back: [Move]) {
+  require 0 <= at < @current.entries.size
+  proved require called.is_empty() or shorthand.can_be_called(called)
+  claim has_followed((old self).current.entries[at], @current.entries[at], called)
+  claim differs_only_at(old self, self, at)
+
+  if called.is_empty() { return @revise(at, :struck) }
+  @revise(at, :alteration(dealing.deal(called, self, given_back)))
+}
+
+// It makes just these calls, or is struck out if there are none, and Undo would put it back.
+spec fn has_followed(was: Entry, now: Entry, called: [Call]) -> Bool {
+  calls_in(now.now.moves()) == called
+    and (now.now == was.now or dealing.gives(now.now.moves(), called))
+    and (now.now is :struck) == called.is_empty()
+    and (now == was or is_one_undo_from(was, now))
 }
 
 fn Ledger.moves_of(self, positions: [Int]) -> List<Move> {

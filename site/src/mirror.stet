@@ -1,5 +1,5 @@
 // "Same on the other side" makes an entry of its own, which is checked against that side's cloth.
-import ./calls { Call, calls_in }
+import ./calls { Call, calls_in, calls_of }
 import ./ledger { Fitting }
 import ./moves { Move }
 import ./shorthand { Heard }
@@ -43,18 +43,31 @@ pub fn of(fitting: Fitting, at: Int) -> Mirror {
 
 // The calls that a mirror of these makes. Whatever is on both sides already would be doubled.
 pub fn calls_for(listed: [Call]) -> List<Call> {
+  claim result == other_side_of(listed)
+
   listed.filter(call => not is_on_both_sides(call, listed)).map(call => call.mirrored())
 }
 
 // The positions of the mirrors that have to change if an entry is corrected to what was heard.
 pub fn followers(fitting: Fitting, at: Int, heard: Heard) -> List<Int> {
   require 0 <= at < fitting.entries.size
+  claim every other: Int {
+    result.has(other) == has_to_follow(fitting, at, heard, other)
+  }
+
+  claim every later in 0..result.size {
+    every earlier in 0..later { result[earlier] < result[later] }
+  }
 
   :alteration(called) = heard else return []
   before = calls_in(fitting.entries[at].now.moves())
   if called == before { return [] }
   var found = List<Int>()
   for other, entry in fitting.entries {
+    invariant every i: Int {
+      found.has(i) == (i < other and has_to_follow(fitting, at, heard, i))
+    }
+
     if other == at or entry.mirrors != at { continue }
     own = calls_in(entry.now.moves())
     is_match = not own.is_empty() and are_same_calls(own, calls_for(before))
@@ -66,6 +79,8 @@ pub fn followers(fitting: Fitting, at: Int, heard: Heard) -> List<Int> {
 
 // A mirror that was retyped in another order still does the same to the garment.
 fn are_same_calls(first: [Call], second: [Call]) -> Bool {
+  claim result == is_permutation(first, second)
+
   (first + second).all(call => first.count(it => it == call) == second.count(it => it == call))
 }
 
@@ -106,6 +121,29 @@ pub fn twin(fitting: Fitting, at: Int) -> Int? {
   }
 
   none
+}
+
+// It was made from the entry, and its calls are just those that a mirror of that would make.
+pub spec fn matches(fitting: Fitting, at: Int, other: Int) -> Bool {
+  (some(first), some(second)) =
+    (fitting.entries.get(at), fitting.entries.get(other)) else return false
+  made = other_side_of(calls_of(first.now.moves()))
+  other != at
+    and second.mirrors == at
+    and not made.is_empty()
+    and is_permutation(calls_of(second.now.moves()), made)
+}
+
+spec fn has_to_follow(fitting: Fitting, at: Int, heard: Heard, other: Int) -> Bool {
+  heard is :alteration(called)
+    and matches(fitting, at, other)
+    and calls_of(fitting.entries[at].now.moves()) != called
+    and calls_of(fitting.entries[other].now.moves()) != other_side_of(called)
+}
+
+// The calls that can be mirrored, with left and right swapped.
+pub spec fn other_side_of(called: [Call]) -> [Call] {
+  called.filter(call => not is_left_out(call, called)).map(call => call.mirrored())
 }
 
 // A call is left out if it's on both sides, or its entry has one on just the other side of the same
