@@ -1,3 +1,4 @@
+import random
 import ./helpers { ledger_of }
 import ./sharing
 import ./seams
@@ -154,4 +155,34 @@ test "an entry and the mirror that followed it are each undone alone, after a re
   expect lines_in(suit)[1..] == ["ss l o 1/4", "ss r o 1/2"]
   suit.undo(2)
   expect lines_in(suit)[1..] == ["ss l o 1/4", "ss r o 1/4"]
+}
+
+// The calls are all on the sleeves or the waist, so that an entry and its mirror vie for cloth.
+fn drawn_line(edit dice: random.Rng) -> Text {
+  names: List<Text> = ["ha l", "ha r", "ha", "fa l", "sl l", "sl r", "sl", "ss l", "fs r", "cw"]
+  var phrases = List<Text>()
+  for _ in 0..=dice.below(3) {
+    way = if dice.below(4) == 0 { "i" } else { "o" }
+    phrases.push("{names[dice.below(names.size)]} {way} {1 + dice.below(5)}/8")
+  }
+
+  phrases.join(", ")
+}
+
+test "a pair is corrected to what entering the new line and mirroring it would give" (seed: u64) {
+  var dice = random.new(seed)
+  for _ in 0..10 {
+    (earlier, first, line) = (drawn_line(edit dice), drawn_line(edit dice), drawn_line(edit dice))
+    var suit = ledger_of([earlier, first]), fresh = ledger_of([earlier, line])
+    old_mirror = of(suit.current, 1)
+    new_mirror = of(fresh.current, 1)
+
+    // A mirror that's given no other calls stays on its seams, which has a test of its own.
+    if old_mirror is not :line(_) or old_mirror == new_mirror { continue }
+    press_mirror(edit suit, 1)
+    if new_mirror is :line(_) { press_mirror(edit fresh, 1) }
+    expect suit.correct(1, line) == [2]
+    expect suit.current.entries.map(entry => entry.now).filter(now => now is not :struck)
+      == fresh.current.entries.map(entry => entry.now)
+  }
 }
