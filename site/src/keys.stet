@@ -10,7 +10,7 @@ import ./typing
 
 pub table Key    | keys: Str | label: Str         | help: Str {
   mirror         | "="       | "Mirror"           | "Mirror the entry to the other side"
-  correct        | "/"       | "Correct"          | "Correct the entry"
+  correct        | "/"       | "Correct"          | "Correct the entry, and a mirror that matches"
   undo           | "\\"      | "Undo"             | "Undo the last thing done to the entry"
   strike         | "|"       | "Strike out"       | "Strike the entry out"
   recall         | "["       | "Previous fitting" | "Recall the previous fitting"
