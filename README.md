@@ -110,29 +110,37 @@ A mirror *matches* if its calls are just those that `=` would have made from its
 
 ## The rules that it keeps
 
+Here a *call* is one part of a line, between commas. A *move* is what it does to one seam, so a girth call may have several.
+
 | Rule | Proved | Only tested |
 |-|-|-|
-| Spare cloth is what was cut, adjusted by every alteration since. | That sum, for each side of each seam, over all fittings. A new suit is cut with the usual inlays, and only the field under Spare cloth changes what was cut. Finishing or reopening a fitting doesn't change the sum. A recalled fitting counts itself and those before it, and nothing later. A row under Spare cloth adds up. | Which fitting a key recalls, and printing a figure as a fraction. |
-| A change in girth counts both sides. | Each girth listed for a fitting has changed by exactly the cloth that left its seams. The body's two sides are added, each sleeve or leg stands alone, and none is left out. | The labels, and the girths in the read-back of a line. |
-| Typing is never interrupted. | Taking down a line adds one entry with those exact words, and changes no other. An unread line is kept word for word. A line that starts with `note` and a space is a note, and keeps all its other words. | That reading a line never panics, and that keys reach the line after a click elsewhere or over a question. |
-| The shorthand is understood. | Any calls in the form that the page writes, such as `ss l o 1/4, trouser waist i 1`, read as just those calls, whichever plate is showing. So a line that's spelled out again for Correct reads as it first did. | The other forms, such as `ssloq`, spoken order, a girth's code and decimals. Which garment `waist` goes to, that a doubtful line stays unread, and that lines read as they did before girths. |
+| Spare cloth is what was cut, adjusted by every alteration since. | That sum, for each side of each seam, over all fittings. A new suit is cut with the usual inlays, and only the field under Spare cloth changes what was cut. Finishing or reopening a fitting doesn't change the sum. A recalled fitting counts itself and those before it, and nothing later. A row under Spare cloth adds up. | That the field sets its own seam to the figure typed. |
+| A change in girth counts both sides. | Each girth listed for a fitting has changed by exactly the cloth that left its seams. The body's two sides are added, each sleeve or leg stands alone, and none is left out. | The girths in the read-back of a line. |
+| Typing is never interrupted. | Taking down a line adds one entry with those exact words, and changes no other. An unread line is kept word for word. A line that starts with `note` and a space is a note, and keeps all its other words. | That reading a line never panics, and that keys reach the line after a click elsewhere or over a question. They don't reach it while the customers' menu or its form is open. |
+| The shorthand is understood. | Any calls in the form that the page writes, such as `ss l o 1/4, trouser waist i 1`, read as just those calls, whichever plate is showing. So the line that Correct spells out makes the entry's own calls. | The other forms, such as `ssloq`, spoken order, a girth's code and decimals. Which garment `waist` goes to, that a doubtful line stays unread, and that lines read as they did before girths. |
 | A girth call gives what was called. | A line's moves change each side of each girth by just what it calls for: half for the body, the whole for a limb that's called, and nothing for any other girth. After a share, each call's moves give each side as much as before. | Which seams get it, against a model that deals a sixteenth at a time, and that a shared call is still listed and corrected as one. |
 | A girth call is short only if it must be. | A new entry of one girth call is short just when its seams haven't the cloth to give it alike on the sides called. | The same for a correction or a line with commas, which move is offered for sharing, and the most that a girth can give. |
-| A girth call stays on its seams. | Taking down, changing or undoing another entry, or setting the cut, leaves its moves as they are, unless it's a matching mirror whose entry is corrected. So does entering the line that's spelled out for Correct. | A reload, that an older book opens as it was, and the garment of a `waist` that was struck out. |
-| Undo touches only its own entry. | Undoing, striking out or sharing leaves every other entry, the past fittings and the cut as they were. Undo puts a changed entry back exactly. | That the key acts on the selected entry. |
-| Nothing that was called is lost. | No change that a key or a click makes to a ledger drops an entry or changes its first words, only a reopening renumbers one, and only that or a correction alters two. Each save keeps every entry of the book that it replaces, apart from a removed customer's. A finished fitting's entries change only once it's been reopened, by its button. A key changes only the job with the id that it gives, and only if that's saved as it was shown. A line lands in its own job, or in the first if that's gone. A customer is removed only after a yes. | That a save starts from what another tab last stored, that only a question's button gives a yes, that it's the open customer who is changed or removed, that a removed customer's line stays unread, and what becomes of words that haven't been entered or saved. |
-| Reopening loses nothing. | The ledger reopens just when there's a finished fitting and every entry in the next is struck out. The fitting keeps its date and its own entries, and moves each seam as it did. The struck-out entries follow in order, each with its words, its undo and its mirror. Finishing leaves the next fitting with no entries and no date. | When the button shows, and that a correction follows its entry. |
-| Too little cloth is warned of. | If the current fitting lets a seam out too far, an entry is listed for the warning, and none is if every seam has enough. The shortage falls on the latest entries first, and its figure is never more than the seam lacks. An entry has a figure for each seam that it's short in, which is all that it lacks on the worse side. | The flags' and the warning's words, the one that shows while typing, and the one for a cut that's set too low. |
-| Only a settled fitting is sewn. | A fitting is finished only after a yes, with no unread line and no seam let out too far, going by the cut as it was then. The ledger accepts any that has nothing to settle. | That the button finishes it. |
-| A share gives the same room. | An offer only lets out, in the seam called or its neighbors, and gives each side just the amount called. Its parts together ask no seam for more than it has. There's an offer if any such share of that move exists, with every other move left as it is. Taking one keeps every girth, makes up what that move lacked, and makes no seam short or shorter. | The offers' order and words, and that a spread is even. |
+| A girth call stays on its seams. | It stays when another entry is taken down, changed or undone, when the cut is set, and when its own correction is entered unchanged. The one exception is a mirror that follows a correction. | A reload, that an older book opens as it was, and the garment of a `waist` that was struck out. |
+| Undo touches only its own entry. | Undoing, striking out or sharing leaves every other entry, the past fittings and the cut as they were. Undo puts a changed entry back exactly. | |
+| Nothing that was called is lost. | No key, click or save drops an entry or changes its first words, unless it removes that customer, which takes a yes. Only a reopening renumbers an entry, and only that or a correction changes several at once. A finished fitting's entries change only once its button has reopened it. A new line lands in its own customer's suit, while that customer is there. Any other change to the entries or the cut touches one suit alone, and is refused if this tab has missed a change to that suit. | That a save starts from what another tab last stored. That a line for a removed customer is kept, unread, in the first suit. What becomes of words that haven't been entered or saved. |
+| Reopening loses nothing. | A fitting can be reopened just when it's the last one finished, and every entry in the next is struck out. It keeps its date and its own entries, and moves each seam as it did. The struck-out entries follow in order, each with its words, its undo and its mirror. Finishing leaves the next fitting with no entries and no date. | When the button shows, and that a half-typed correction follows its entry. |
+| Too little cloth is warned of. | If the current fitting lets a seam out too far, an entry is listed for the warning, and none is if every seam has enough. The shortage falls on the latest entries first, and its figure is never more than the seam lacks. An entry has a figure for each seam that it's short in, which is all that it lacks on the worse side. | The warning that shows while typing, and the one for a cut that's set too low. |
+| Only a settled fitting is sewn. | A fitting is finished only after a yes. It then has no unread line, and lets out no seam too far, going by the cut as it was then. Having something to settle is the only reason that the rule refuses one. | |
+| A share gives the same room. | An offer only lets out, in the seam called or its neighbors, and gives each side just the amount called. Its parts together ask no seam for more than it has. Taking one keeps every girth, makes up what that move lacked, and makes no seam short or shorter. There's an offer whenever the short move can be shared by itself. There may be none where shifting another move would make room. | The offers' order, and that a spread is even. |
 | The bench gets what was called. | The steps move each side of each seam by what the fitting's entries call for. No stage that moves a seam is left out. Stages and steps follow the table of seams, with a garment's hems last. | The entry numbers beside a step, joining two equal sides, and the notes. |
-| No seam is below zero without a query. | A side of a seam is listed just when the finished fittings let out more than was cut and it's still below zero, and its figure is how far. Any other that's below zero has a short entry listed. | That the sheet prints those two lists, and that a center seam is listed once. |
-| A mirror swaps left and right. | Its line reads as the entry's one-sided calls with their sides swapped, and repeats none of the entry's own. It leaves out just the calls that are on both sides, or whose entry has one on just the other side of the same seam or girth. It's refused just when there's no such call, or the entry has a twin that still alters the other side of that seam or girth. | That the key enters that line. |
-| A mirror follows its entry's correction. | A correction changes no entry but its own and a mirror of it that matched. If the line is an alteration with different calls, each such mirror then makes just those that can be mirrored, with their sides swapped, and is struck out just when there are none. One that changes moves each girth by what it calls for, and gains one step to undo. Any other line leaves every mirror as it is. | Which seams the two are dealt, against entering the new line and mirroring it. What the page says of the mirror, which entry is selected, and the read-back while the correction is typed. |
+| No seam is below zero without a query. | A side of a seam has a query of its own just when the finished fittings let out more than was cut and it's still below zero. The figure is how far. Any other that's below zero has a query for an entry that's short there. | That a center seam is listed once. |
+| A mirror swaps left and right. | It makes the entry's one-sided calls with their sides swapped, and repeats none of the entry's own. It leaves out just the calls that are on both sides, or whose entry has one on just the other side of the same seam or girth. It's refused only if that leaves nothing, or if the entry is one of a mirrored pair whose other half still alters the other side of that seam or girth. | |
+| A mirror follows its entry's correction. | A correction changes no entry but its own and a mirror of it that matched. If the new line is an alteration with different calls, each such mirror then makes just those that can be mirrored, with their sides swapped, or is struck out if there are none. A mirror that changes gives each girth what it calls for, and one Undo on it puts it back. Any other line leaves every mirror as it is. | Which seams the two are dealt, against entering the new line and mirroring it. What the page says of the mirror, which entry is selected, and the read-back while the correction is typed. |
 
-**Where the proofs stop.** They take the table of seams on trust, and tests say again which girth each seam is in, and in what order they're worked. They cover the calls that return. That an entry's number is in range is checked at run time. The claims about every key and click, which are in app.stet and history.stet, rest on Stet's experimental model of a page. They don't cover two tabs that save within a few milliseconds of each other, when one change is lost. Only `change_book` and `open`, in shop.stet, can save, and the claims wouldn't stop those two from replacing the whole book.
+**Where the proofs stop.** These gaps apply to every row.
 
-No proof covers what's drawn, or the browser's storage. Page tests read back the figures, lists, callouts and chalk lines, and try reloads and full storage. One plays whole sessions in two tabs against a plain model. A plate has room for 19 balloons in each quarter. Their amounts crowd from about 12, and the list and the bench sheet still have every entry.
+- **Keys and buttons.** It's only tested that each does its own job, on the selected entry of the open customer. That includes Enter, which takes down a line or makes a correction, and that only a question's button gives a yes. What's proved of every key and click rests on Stet's experimental model of a page.
+- **What's shown or printed,** including the words, such as "let out" or "left", and each figure as a fraction. Page tests read back the figures, lists, callouts and chalk lines, and one plays whole sessions in two tabs against a plain model.
+- **The browser's storage.** Tests try reloads and full storage. Entries can still be lost to a failed save, a damaged book or two tabs that save at the same instant, as said above. Only `change_book` and `open`, in shop.stet, can save, and the claims wouldn't stop a slip in those two from replacing the whole book.
+- **The table of seams** is taken on trust. Tests say again which girth each seam is in, and in what order they're worked.
+- **Panics.** A proof says nothing of a step that panics or never ends. That an entry's number is in range is checked at run time.
+
+A plate has room for 19 balloons in each quarter. Their amounts crowd from about 12, and the list and the bench sheet still have every entry.
 
 ## The code
 
