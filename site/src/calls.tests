@@ -1,6 +1,6 @@
 // Girth calls, as the apprentice meets them on the page.
-import test_tabs { BrowserTab, css }
-import ./driving { call, entries, finish_fitting, girths, open_fresh, press_each, rows, status }
+import test_tabs { css }
+import ./driving { call, call_by_keys, entries, finish_fitting, girths, open_fresh, press_each, rows, status, turn_to }
 
 with test_tabs
 
@@ -127,14 +127,6 @@ test "a sleeve's mirror is dealt from the other sleeve's cloth, and a knee's sea
     "Outside leg, both sides: let out ¹\u{2044}₁₆ each",
   ]
   expect girths(tab) == ["Knee, left +³\u{2044}₁₆", "Knee, right +³\u{2044}₁₆"]
-}
-
-fn turn_to(tab: BrowserTab, leaf: Str) { tab.click(css("[role=tab]", text: leaf)) }
-
-// Types a line a key at a time, so that the plates have the chance to turn.
-fn call_by_keys(tab: BrowserTab, line: Str) {
-  press_each(tab, line)
-  tab.press("enter")
 }
 
 test "the waist is that of the plate that's showing, and its correction names the garment" {

@@ -1,6 +1,6 @@
 import random
 import test_tabs { BrowserTab, css, open_tab }
-import ./driving { call, choose, entries, open_fresh, press_each }
+import ./driving { call, call_by_keys, choose, entries, girths, open_fresh, press_each }
 
 with test_tabs
 
@@ -105,4 +105,39 @@ test "a half-typed correction goes with its customer, once that's been agreed" {
   choose(tab, "Remove this customer…")
   tab.click("Remove")
   expect entries(tab) == [] and tab.value("Alteration") == ""
+}
+
+// A customer with no entries, who isn't the first in the menu.
+fn open_second(browser: Str = "tab") -> BrowserTab {
+  tab = open_tab("/", browser: browser)
+  choose(tab, "Dr. Okafor")
+  tab
+}
+
+test "once the menu, its form or its question has closed, the arrows choose an entry" {
+  set_time_limit(120s)
+  tab = open_second()
+  call(tab, ["ss l o 1/4", "cb i 1/8"])
+  tab.click(css("#customers"))
+  match each("form", "question", "menu") {
+    "form" => for label in ["Change name or cloth…", "Save"] { tab.click(label) }
+    "question" => for label in ["Remove this customer…", "Cancel"] { tab.click(label) }
+    else => tab.press("escape")
+  }
+
+  tab.press("up")
+  expect tab.count(css("[role=menu]")) == 0
+  call_by_keys(tab, "=sh l i 1/4")
+  expect tab.texts(css("#customers")) == ["Dr. Okafor"]
+  expect entries(tab)[2..] == ["Side seam, right: let out ¼", "Shoulder, left: take in ¼"]
+}
+
+test "a call typed over the menu closes it, and lands whole" {
+  tab = open_second()
+  tab.click(css("#customers"))
+  expect tab.count(css("[role=menu]")) == 1
+  call_by_keys(tab, "cb o 1/4")
+  expect tab.count(css("[role=menu], dialog")) == 0
+  expect tab.texts(css("#customers")) == ["Dr. Okafor"]
+  expect entries(tab) == ["Center back, both sides: let out ¼ each"] and girths(tab) == ["Waist +½"]
 }

@@ -34,6 +34,14 @@ pub fn press_each(tab: BrowserTab, text: Str) {
   }
 }
 
+// Types a line wherever the focus is, a key at a time, so that the plates have the chance to turn.
+pub fn call_by_keys(tab: BrowserTab, line: Str) {
+  press_each(tab, line)
+  tab.press("enter")
+}
+
+pub fn turn_to(tab: BrowserTab, leaf: Str) { tab.click(css("[role=tab]", text: leaf)) }
+
 pub fn status(tab: BrowserTab) -> Text { tab.texts(css(".line-bar [role=status]")).join("") }
 
 pub fn finish_fitting(tab: BrowserTab) {
