@@ -141,3 +141,57 @@ test "a call typed over the menu closes it, and lands whole" {
   expect tab.texts(css("#customers")) == ["Dr. Okafor"]
   expect entries(tab) == ["Center back, both sides: let out ¼ each"] and girths(tab) == ["Waist +½"]
 }
+
+// Each of these is a key, or else something to click.
+fn take_steps(tab: BrowserTab, steps: [Str]) {
+  for step in steps {
+    if step is "up" | "down" | "enter" | "escape" | "tab" | "shift+tab" {
+      tab.press(step)
+    } else {
+      tab.click(step)
+    }
+  }
+}
+
+test "however the menu is left, the next keys do just what they'd have done without it" {
+  set_time_limit(120s)
+  steps: List<Text> = each(
+    ["escape"],
+    ["down", "tab"],
+    ["shift+tab"],
+    [css(".floating-backdrop")],
+    ["down", "down", "enter"],
+    ["New customer…", "escape"],
+    ["New customer…", "Cancel"],
+    ["Change name or cloth…", "enter"],
+    ["Remove this customer…", "escape"],
+    ["up", "enter", "enter"],
+  )
+  (used, plain) = (open_second(), open_second(browser: "another"))
+  for tab in [used, plain] { call(tab, ["hm", "ssloq"]) }
+  for first in ["up", "down", "enter", "space"] {
+    used.click(css("#customers"))
+    take_steps(used, steps)
+    for tab in [used, plain] {
+      tab.press(first)
+      call_by_keys(tab, "|r")
+    }
+
+    expect used.stored(:unsent, "book") == plain.stored(:unsent, "book")
+    expect used.texts(css(".room")) == plain.texts(css(".room"))
+  }
+}
+
+test "whatever is typed over the menu is saved just as if it hadn't been opened" {
+  set_time_limit(120s)
+  steps: List<Text> = each([], ["down"], ["up"])
+  (used, plain) = (open_second(), open_second(browser: "another"))
+  for (begun, rest) in [("", "new"), ("", "M"), ("", "½?"), ("", " | x"), ("ssro1", "/8")] {
+    for tab in [used, plain] { press_each(tab, begun) }
+    used.click(css("#customers"))
+    take_steps(used, steps)
+    for tab in [used, plain] { call_by_keys(tab, rest) }
+    expect used.stored(:unsent, "book") == plain.stored(:unsent, "book")
+    expect used.texts(css(".room")) == plain.texts(css(".room"))
+  }
+}
