@@ -41,6 +41,8 @@ To begin a line with one of those characters, type a space first.
 
 The page asks before it finishes a fitting or removes a customer. A character that would begin a line withdraws the question, as Cancel does, and begins the line. Until then Tab, Space, Enter and Escape work its buttons, and the single keys do nothing. If a line was already half typed, any character but a space goes on the end of it.
 
+The customers' menu gives way to a call too, even one that begins with a space. Until then the arrows, Enter and Escape work it, so a name isn't found by typing it. Once the menu, its form or a question has closed, keys go to the line.
+
 A new customer starts with the usual inlays. Set what was really cut under **Spare cloth**, where Tab goes to the next figure, and Enter back to the line.
 
 ## Calling a girth
@@ -116,7 +118,7 @@ Here a *call* is one part of a line, between commas. A *move* is what it does to
 |-|-|-|
 | Spare cloth is what was cut, adjusted by every alteration since. | That sum, for each side of each seam, over all fittings. A new suit is cut with the usual inlays, and only the field under Spare cloth changes what was cut. Finishing or reopening a fitting doesn't change the sum. A recalled fitting counts itself and those before it, and nothing later. A row under Spare cloth adds up. | That the field sets its own seam to the figure typed. |
 | A change in girth counts both sides. | Each girth listed for a fitting has changed by exactly the cloth that left its seams. The body's two sides are added, each sleeve or leg stands alone, and none is left out. | The girths in the read-back of a line. |
-| Typing is never interrupted. | Taking down a line adds one entry with those exact words, and changes no other. An unread line is kept word for word. A line that starts with `note` and a space is a note, and keeps all its other words. | That reading a line never panics, and that keys reach the line after a click elsewhere or over a question. They don't reach it while the customers' menu or its form is open. |
+| Typing is never interrupted. | Taking down a line adds one entry with those exact words, and changes no other. An unread line is kept word for word. A line that starts with `note` and a space is a note, and keeps all its other words. | That reading a line never panics, and that keys reach the line after a click elsewhere, over a question or the customers' menu, and once either has closed. A form or another field keeps its own keys. |
 | The shorthand is understood. | Any calls in the form that the page writes, such as `ss l o 1/4, trouser waist i 1`, read as just those calls, whichever plate is showing. So the line that Correct spells out makes the entry's own calls. | The other forms, such as `ssloq`, spoken order, a girth's code and decimals. Which garment `waist` goes to, that a doubtful line stays unread, and that lines read as they did before girths. |
 | A girth call gives what was called. | A line's moves change each side of each girth by just what it calls for: half for the body, the whole for a limb that's called, and nothing for any other girth. After a share, each call's moves give each side as much as before. | Which seams get it, against a model that deals a sixteenth at a time, and that a shared call is still listed and corrected as one. |
 | A girth call is short only if it must be. | A new entry of one girth call is short just when its seams haven't the cloth to give it alike on the sides called. | The same for a correction or a line with commas, which move is offered for sharing, and the most that a girth can give. |

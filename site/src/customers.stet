@@ -1,9 +1,11 @@
 // Choosing, adding, renaming and removing customers.
 import icons { Icon }
+import page
 import widgets/dialog
 import widgets/menus { Menu, MenuItem, RadioItem }
 import ./book { Job }
 import ./desk
+import ./keys
 import ./question
 import ./shop
 import ./typing
@@ -13,22 +15,42 @@ data Details { id: Int? = none, customer: Text = "", cloth: Text = "" }
 
 var form: Details? = none
 
+// No key leaves a menu's box, so the focus is kept inside it, on a group that hears them first.
 pub view CustomerMenu() {
-  <Menu id="customers" class="customer" popup_label="Customers">
-    view label() {
-      <span>{shop.job.customer}</span><Icon name={icons.chevron_down}/>
-    }
-    for job in shop.jobs {
-      <RadioItem checked={job.id == shop.job.id} on.click={open(job.id)}>{job.customer}</RadioItem>
-    }
-    <hr/>
-    <MenuItem on.click={@form = Details {}}>"New customer…"</MenuItem>
-    <MenuItem on.click={@form = details_of(shop.job)}>"Change name or cloth…"</MenuItem>
-    <MenuItem disabled={shop.jobs.size == 1} on.click={remove(shop.job)}>
-      "Remove this customer…"
-    </MenuItem>
-  </Menu>
+  <div
+    class="customers"
+    on.focusin={if page.exists("[role=menu]:focus") { Window.focus("customer-items") }}
+  >
+    <Menu id="customers" class="customer" popup_label="Customers">
+      view label() {
+        <span>{shop.job.customer}</span><Icon name={icons.chevron_down}/>
+      }
+      <div id="customer-items" role="group" tabindex="-1" on.keydown={press(event)}><Items/></div>
+    </Menu>
+  </div>
   if @form is some(details) { <DetailsDialog first={details}/> }
+}
+
+view Items() {
+  for job in shop.jobs {
+    <RadioItem checked={job.id == shop.job.id} on.click={open(job.id)}>{job.customer}</RadioItem>
+  }
+  <hr/>
+  <MenuItem on.click={@form = Details {}}>"New customer…"</MenuItem>
+  <MenuItem on.click={@form = details_of(shop.job)}>"Change name or cloth…"</MenuItem>
+  <MenuItem disabled={shop.jobs.size == 1} on.click={remove(shop.job)}>
+    "Remove this customer…"
+  </MenuItem>
+}
+
+fn press(event: KeyEvent) {
+  if keys.typed_over(event) { menus.close_menu() }
+
+  // The menu would look for an item by this character.
+  if event.key.char_count() == 1 { event.stop_propagation() }
+
+  // Tab closes the menu, and would then go on past the line.
+  if event.key == "Tab" { event.prevent_default() }
 }
 
 view DetailsDialog(first: Details) {

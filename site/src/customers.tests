@@ -83,11 +83,13 @@ test "a line for a customer that another tab has removed is kept, but alters nob
   expect entries(tab)[1] == "Side seam, left: let out ¼" and not tab.is_visible(notice)
 }
 
-test "the menu keeps its own keys while it's open" {
+test "until a call is begun, the menu keeps its arrows and Enter, and a single key does nothing" {
   tab = open_tab("/")
   tab.click(css("#customers"))
   tab.press("down")
-  press_each(tab, "dr")
+  press_each(tab, `=/\|[];!,<?`)
+  expect tab.stored(:unsent, "book") is none and tab.is_visible("Plate I. The Coat")
+  tab.press("down")
   tab.press("enter")
   expect tab.texts(css("#customers")) == ["Dr. Okafor"] and tab.value("Alteration") == ""
 }

@@ -1,4 +1,5 @@
 // The single keys. They're all punctuation, since a letter may be the start of an alteration.
+import page
 import widgets/shortcuts
 import ./desk
 import ./entry { Reading }
@@ -36,6 +37,15 @@ var has_tabbed = false
 
 pub fn hear_pointer() { @has_tabbed = false }
 
+// A menu or a dialog hands the focus back to its button, where the next key could open it again.
+task return_to_line {
+  popup = "[role=menu], dialog"
+  loop {
+    await Window.wait_for_match(popup)
+    if not page.exists(popup) { typing.focus() }
+  }
+}
+
 pub fn press_in_line(event: KeyEvent) {
   if event.key == "Escape" { return typing.end_correction() }
 
@@ -52,12 +62,12 @@ pub fn press_elsewhere(event: KeyEvent) {
   typing.focus()
 }
 
-// Returns whether the key went to the line. Space is left to the question's buttons, and a single
-// key does nothing.
-pub fn typed_over_question(event: KeyEvent) -> Bool {
+// For a key that's pressed over a menu or a question. Returns whether it went to the line, which a
+// single key doesn't.
+pub fn typed_over(event: KeyEvent) -> Bool {
   is_character = event.key.char_count() == 1 and not event.meta and (event.alt or not event.ctrl)
   is_single_key = typing.is_idle and Key.all.any(it => it.keys == event.key)
-  if not is_character or event.key == " " or is_single_key { return false }
+  if not is_character or is_single_key { return false }
   event.prevent_default()
   typing.set_line(typing.line + event.key)
   typing.focus()

@@ -24,7 +24,8 @@ fn press(event: KeyEvent) {
   // Nothing that's typed is taken for a yes.
   claim before answer(is_yes) { not is_yes }
 
-  if keys.typed_over_question(event) { return answer(false) }
+  // Space is left to the buttons.
+  if event.key != " " and keys.typed_over(event) { return answer(false) }
 
   // Past the last button, the browser would take the focus out of the page, and a call with it.
   if event.key == "Tab" {
