@@ -197,3 +197,13 @@ test "whatever is typed over the menu is saved just as if it hadn't been opened"
     expect used.texts(css(".room")) == plain.texts(css(".room"))
   }
 }
+
+test "a line that's half typed when another customer is chosen lands in its own suit" {
+  tab = open_second()
+  press_each(tab, "ss l o")
+  choose(tab, "Mr. Ashworth")
+  call_by_keys(tab, " 1")
+  expect tab.texts(css("#customers")) == ["Mr. Ashworth"] and entries(tab).size == 6
+  choose(tab, "Dr. Okafor")
+  expect entries(tab) == ["Side seam, left: let out 1"]
+}
