@@ -1,5 +1,7 @@
+import json
 import random
 import test_tabs { BrowserTab, css, open_tab }
+import ./book { Book }
 import ./driving { call, call_by_keys, choose, entries, girths, open_fresh, press_each }
 
 with test_tabs
@@ -206,4 +208,55 @@ test "a line that's half typed when another customer is chosen lands in its own 
   expect tab.texts(css("#customers")) == ["Mr. Ashworth"] and entries(tab).size == 6
   choose(tab, "Dr. Okafor")
   expect entries(tab) == ["Side seam, left: let out 1"]
+}
+
+test "whatever is opened before Enter, each line lands in the suit where it was begun" {
+  set_time_limit(120s)
+  var dice = random.new(each(1, 2, 3))
+  tab = open_second()
+  add_customer(tab, "Mr. Quill")
+  names: List<Text> = ["Dr. Okafor", "Mr. Quill"]
+  var called: List<List<Text>> = [[], []], line = "", opened = 1, begun_in = 1
+  for _ in 0..40 {
+    match dice.below(7) {
+      0 | 1 => {
+        opened = 1 - opened
+        choose(tab, names[opened])
+      }
+      2 if not line.is_blank() => {
+        tab.press("enter")
+        called[begun_in].push(replace(edit line, ""))
+      }
+      3 if not called[opened].is_empty() => {
+        tab.click("Correct")
+        tab.press("escape")
+      }
+      4 => {
+        // This types over all that's there, which begins the line again.
+        (line, begun_in) = ("xy", opened)
+        tab.type("Alteration", line)
+      }
+      else => {
+        if line.is_blank() { begun_in = opened }
+        typed = if dice.below(3) == 0 { " " } else { "x" }
+        line.add(typed)
+        press_each(tab, typed)
+      }
+    }
+
+    stored = json.decode<Book>(tab.stored(:unsent, "book") else panic("the book is stored"))
+    expect stored.jobs[1..].map(job => job.ledger.current.entries.map(it => it.called)) == called
+  }
+}
+
+test "a line whose customer is removed before Enter alters nobody else's suit" {
+  (tab, other) = (open_second(), open_tab("/"))
+  press_each(tab, "ssloq")
+  remover = each(tab, other)
+  choose(remover, "Remove this customer…")
+  remover.click("Remove")
+  tab.click(css("#customers"))
+  tab.click(css("[role=menuitemradio]"))
+  tab.press("enter")
+  expect entries(tab)[6..] == ["For a removed customer: ssloq"]
 }
