@@ -101,6 +101,7 @@ A mirror *matches* if its calls are just those that `=` would have made from its
 - If another tab removes the open customer, the page says so, and keeps each new line unread in the first customer's fitting until one is chosen. No key changes that customer's suit meanwhile.
 - If a tab has missed another's change to the open suit, a key does nothing but bring the screen up to date and say so. A new line still lands.
 - If a save fails, the page says so until one works, and asks before it's left. Should another tab save meanwhile, this one can't save again until it's reloaded, which loses its unsaved entries.
+- A line belongs to the suit that was open at its first word. If another customer is opened before Enter, the line is labeled with its own customer's name and lands in that suit, while the page stays on the other. Emptying the line, or typing over all of it, begins a new one. If its customer has been removed, it's kept unread in the first customer's fitting.
 - A half-typed correction follows its entry through a reopening, and Escape drops it. If it's cut short by opening another customer or another correction, its words are kept as an unread entry. The page asks before it's left with a half-typed line.
 - Undoing an entry that was never changed strikes it out. It keeps its number, and `/` brings its words back. If they said `waist` alone, they come back spelled out, with its garment.
 

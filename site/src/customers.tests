@@ -2,7 +2,7 @@ import json
 import random
 import test_tabs { BrowserTab, css, open_tab }
 import ./book { Book }
-import ./driving { call, call_by_keys, choose, entries, girths, open_fresh, press_each }
+import ./driving { call, call_by_keys, choose, entries, girths, open_fresh, press_each, status }
 
 with test_tabs
 
@@ -204,7 +204,11 @@ test "a line that's half typed when another customer is chosen lands in its own 
   tab = open_second()
   press_each(tab, "ss l o")
   choose(tab, "Mr. Ashworth")
-  call_by_keys(tab, " 1")
+  press_each(tab, " 1")
+  expect tab.is_visible("No. 1 for Dr. Okafor") and tab.has_text(css(".preview"), "¼ short")
+  tab.press("enter")
+  expect status(tab)
+    == "No. 1 for Dr. Okafor. Side seam, left: let out 1. It needs settling: ¼ short."
   expect tab.texts(css("#customers")) == ["Mr. Ashworth"] and entries(tab).size == 6
   choose(tab, "Dr. Okafor")
   expect entries(tab) == ["Side seam, left: let out 1"]

@@ -1,5 +1,6 @@
 // What the apprentice is looking at.
 import locale
+import ./book { Job }
 import ./seams { Garment }
 import ./sharing { Offer }
 import ./shop
@@ -100,6 +101,13 @@ pub fn report(at: Int) {
   @recalled = none
   select(at)
   say("No. {at + 1}. {@entries[at].now.describe()}")
+}
+
+// Reads back an entry of a job that isn't on the screen, where its flags can't be seen.
+pub fn report_elsewhere(job: Job, at: Int) {
+  say("No. {at + 1} for {job.customer}. {job.ledger.current.entries[at].now.describe()}")
+  flags = shortage.flags(job.ledger, at)
+  if not flags.is_empty() { say("{@message} It needs settling: {flags.join(", ")}.") }
 }
 
 // `followed` has the positions of the mirrors that the correction changed.

@@ -49,6 +49,9 @@ task return_to_line {
 pub fn press_in_line(event: KeyEvent) {
   if event.key == "Escape" { return typing.end_correction() }
 
+  // This key types over all that's there.
+  if is_character(event) and event.selection == (0, typing.line.size) { typing.begin_line() }
+
   // The listener leaves a text field its keys, but an empty line has no use for them.
   _ = ran_command(KeyEvent { ..event, in_text_field: false })
 }
@@ -65,13 +68,16 @@ pub fn press_elsewhere(event: KeyEvent) {
 // For a key that's pressed over a menu or a question. Returns whether it went to the line, which a
 // single key doesn't.
 pub fn typed_over(event: KeyEvent) -> Bool {
-  is_character = event.key.char_count() == 1 and not event.meta and (event.alt or not event.ctrl)
   is_single_key = typing.is_idle and Key.all.any(it => it.keys == event.key)
-  if not is_character or is_single_key { return false }
+  if not is_character(event) or is_single_key { return false }
   event.prevent_default()
   typing.set_line(typing.line + event.key)
   typing.focus()
   true
+}
+
+fn is_character(event: KeyEvent) -> Bool {
+  event.key.char_count() == 1 and not event.meta and (event.alt or not event.ctrl)
 }
 
 fn typed_in_line(name: Str) -> Bool {
@@ -93,8 +99,8 @@ fn ran_command(event: KeyEvent) -> Bool {
   if not typing.is_idle { return false }
 
   // Many keyboards need Option or AltGr for these characters, and AltGr may come as Ctrl and Alt.
-  is_character = event.alt and event.key.char_count() == 1
-  typed = if is_character { KeyEvent { ..event, alt: false, ctrl: false } } else { event }
+  has_option = event.alt and event.key.char_count() == 1
+  typed = if has_option { KeyEvent { ..event, alt: false, ctrl: false } } else { event }
   pressed = @listener.press(typed, @commands) else return false
 
   // A key that's held a moment too long mustn't undo a second step.

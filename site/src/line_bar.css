@@ -11,7 +11,7 @@
 
 form { display: flex; flex-flow: row nowrap; align-items: center; gap: 0.75rem }
 form button { align-self: center; margin: 0 }
-label { flex: none; font: italic 1.15rem var(--font-heading) }
+label { flex: none; max-width: 40%; overflow-wrap: anywhere; font: italic 1.15rem var(--font-heading) }
 
 input {
   flex: 1;

@@ -28,7 +28,8 @@ pub view LineBar() {
         if typing.correction is some(correction) {
           "Correcting {correction.number()}"
         } else {
-          "No. {shop.job.ledger.current.entries.size + 1}"
+          "No. {typing.job.ledger.current.entries.size + 1}"
+          if typing.job.id != shop.job.id { " for {typing.job.customer}" }
         }
       </label>
       <input

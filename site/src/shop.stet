@@ -1,7 +1,7 @@
 // The saved order book, and which of its jobs this tab has open.
 import storage
 import time
-import ./book { Book }
+import ./book { Book, Job }
 import ./ledger { Ledger }
 import ./seams { Garment }
 
@@ -12,7 +12,7 @@ live saved = storage.slot("book", book.samples(), area: :unsent)
 // It keeps that through a reload, and only a new tab goes by the one that was opened last.
 live last_opened = storage.slot("last opened", 1)
 live opened_here = storage.slot("opened here", 1, area: :session)
-var open_id = @opened_here.found else @last_opened.value
+pub var open_id = @opened_here.found else @last_opened.value
 
 task keep_first_job {
   if @opened_here.found is none { open(@open_id) }
@@ -21,10 +21,12 @@ task keep_first_job {
 pub live is_unreadable = @saved.is_unreadable
 pub live is_unsaved = @saved.has_failed
 pub live jobs = @saved.value.jobs
-pub live job = @jobs[@saved.value.position_of(@open_id)]
+pub live job = job_for(@open_id)
 
 // The job that was open has been removed, and the first is shown until one is chosen.
 pub live is_standing_in = @job.id != @open_id
+
+pub fn job_for(id: Int) -> Job { @jobs[@saved.value.position_of(id)] }
 
 // Every change is made here, to the book that's stored, which may be newer than the one shown.
 fn change_book<R: Owned>(change: pure fn(edit Book) -> R) -> R {
@@ -47,8 +49,7 @@ pub fn change_ledger<R: Owned>(change: pure fn(edit Ledger) -> R) -> R? {
   change_book(it => it.change_ledger(id, seen, change))
 }
 
-pub fn take_down(line: Str, today: time.Date?, plate: Garment?) -> Int {
-  id = @open_id
+pub fn take_down(id: Int, line: Str, today: time.Date?, plate: Garment?) -> Int {
   change_book(it => it.take_down(id, line, today, plate: plate))
 }
 

@@ -19,13 +19,20 @@ pub data Correction {
 pub var line = ""
 pub var correction: Correction? = none
 
+// The job that was open when the line got its first word.
+var begun_in = 0
+
+// A line belongs to that job, even if another has been opened since.
+live job_id = if @correction is none and not @line.is_blank() { @begun_in } else { shop.open_id }
+pub live job = shop.job_for(@job_id)
+
 // The single keys only work while there's nothing that they could be a part of.
 pub live is_idle = @line.is_empty() and @correction is none
 
 pub live is_unfinished = not @line.is_blank() or @correction is not none
 
 pub live foreseen =
-  preview.of(shop.job.ledger, @line, plate: desk.plate, corrected: @correction?.position())
+  preview.of(@job.ledger, @line, plate: desk.plate, corrected: @correction?.position())
 
 fn sewn_count() -> Int { shop.job.ledger.past.sum(fitting => fitting.entries.size) }
 
@@ -39,7 +46,12 @@ pub fn Correction.position(self) -> Int? {
 
 pub fn Correction.number(self) -> Int { (@position() else @at) + 1 }
 
+pub fn begin_line() {
+  if @correction is none { @begun_in = shop.open_id }
+}
+
 pub fn set_line(text: Str) {
+  if @line.is_blank() { begin_line() }
   @line = text
   desk.say("")
 
@@ -63,16 +75,17 @@ pub fn focus() {
 }
 
 pub fn enter() {
-  typed = replace(edit @line, "")
-  if not typed.is_blank() {
-    if @correction is some(correction) { correct(correction, typed) } else { take_down(typed) }
+  if not @line.is_blank() {
+    if @correction is some(correction) { correct(correction, @line) } else { take_down(@line) }
   }
 
+  @line = ""
   end_correction()
 }
 
 fn take_down(typed: Str) {
-  desk.report(shop.take_down(typed, locale.local_date(Clock.now()), desk.plate))
+  at = shop.take_down(@job_id, typed, locale.local_date(Clock.now()), desk.plate)
+  if @job.id == shop.job.id { desk.report(at) } else { desk.report_elsewhere(@job, at) }
 }
 
 fn correct(correction: Correction, typed: Str) {
