@@ -1,5 +1,5 @@
 import test_tabs { BrowserTab, css, open_tab }
-import ./driving { call, choose, entries, open_fresh, press_each, status, tab_to }
+import ./driving { call, call_by_keys, choose, entries, open_fresh, press_each, status, tab_to }
 import ./inches
 import ./seams { Seam }
 
@@ -321,4 +321,15 @@ test "until a call is begun, Tab, Space, Enter and Escape work a question's butt
   tab.press(pressed)
   expect tab.count(css("dialog")) == 0 and tab.value("Alteration") == ""
   expect (tab.stored(:unsent, "book") != stored) == (is_on_yes and pressed != "escape")
+}
+
+test "after a click, a space still lets a line begin with a single key's character" {
+  set_time_limit(120s)
+  line = each(" = on the cuffs", " | is the chalk line", " / check the vent")
+  tab = open_fresh()
+  call(tab, ["ss l o 1/4"])
+  tab.click(each(css(".entry > button"), "Trousers"))
+  call_by_keys(tab, line)
+  expect entries(tab) == ["Side seam, left: let out ¼", line.trim()]
+  expect tab.texts(css(".entry.unread .balloon")) == ["2"]
 }
