@@ -1,5 +1,7 @@
 import test_tabs { BrowserTab, css, open_tab }
-import ./driving { call, call_by_keys, choose, entries, open_fresh, press_each, status, tab_to }
+import ./driving {
+  call, call_by_keys, choose, entries, open_fresh, press_each, status, tab_to, turn_to,
+}
 import ./inches
 import ./seams { Seam }
 
@@ -332,4 +334,43 @@ test "after a click, a space still lets a line begin with a single key's charact
   call_by_keys(tab, line)
   expect entries(tab) == ["Side seam, left: let out ¼", line.trim()]
   expect tab.texts(css(".entry.unread .balloon")) == ["2"]
+}
+
+test "wherever the last click was, any character after a space is only a part of the line" {
+  set_time_limit(120s)
+  (leaf, target) = each(
+    ("Coat", "h1"),
+    ("Coat", "#customers"),
+    ("Coat", ".segmented button"),
+    ("Coat", ".callout .numeral"),
+    ("Coat", ".entry:nth-child(1) > button"),
+    ("Waistcoat", "[role=tab][aria-selected=true]"),
+    ("Bench sheet", ".step .where"),
+    ("Spare cloth", "th:nth-child(1) button"),
+    ("Spare cloth", "tbody tr:nth-child(1) code"),
+    ("Shorthand", ".girth-codes h3"),
+  )
+  tab = open_fresh()
+  call(tab, ["ss l o 1"])
+  turn_to(tab, leaf)
+  stored = tab.stored(:unsent, "book")
+  for single in Key.all.filter(it => it.keys.char_count() == 1) {
+    tab.press("tab")
+    tab.click(css(target))
+    press_each(tab, " {single.keys}")
+    expect tab.value("Alteration") == " {single.keys}" and tab.stored(:unsent, "book") == stored
+    for _ in 0..2 { tab.press("backspace") }
+  }
+}
+
+test "after a Tab, Space presses the button that has the focus, or else begins the line" {
+  tab = open_fresh()
+  call(tab, ["ssloq"])
+  tab_to(tab, "Mirror")
+  tab.press("space")
+  expect entries(tab).size == 2 and tab.value("Alteration") == ""
+  tab.press_in(css("[role=tab][aria-selected=true]"), "tab")
+  expect tab.is_focused(css("[role=tabpanel]"))
+  call_by_keys(tab, " |")
+  expect entries(tab)[1..] == ["Side seam, right: let out ¼", "|"]
 }
