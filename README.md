@@ -37,7 +37,7 @@ While the line is empty, single keys act on the selected entry, which â†‘ and â†
 | `[` and `]` | Recall the previous fitting, and come forward again |
 | `,` and `<` | Turn through the plates and sheets |
 
-To begin a line with one of those characters, type a space first.
+To begin a line with one of those characters, type a space first. Space only presses a button that you've tabbed to, or a question's.
 
 The page asks before it finishes a fitting or removes a customer. A character that would begin a line withdraws the question, as Cancel does, and begins the line. Until then Tab, Space, Enter and Escape work its buttons, and the single keys do nothing. If a line was already half typed, any character but a space goes on the end of it.
 

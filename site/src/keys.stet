@@ -83,8 +83,8 @@ fn is_character(event: KeyEvent) -> Bool {
 fn typed_in_line(name: Str) -> Bool {
   match name {
     // Until a line has been started, these are left to whichever button has the focus.
-    " " | "Enter" | "Escape" if typing.is_idle => return false
-    " " | "Enter" if @has_tabbed => return false
+    "Enter" | "Escape" if typing.is_idle => return false
+    " " | "Enter" if @has_tabbed and page.exists("button:focus") => return false
     "Enter" => typing.enter()
     "Escape" => typing.end_correction()
     "Backspace" => typing.delete_last()

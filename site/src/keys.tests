@@ -347,7 +347,7 @@ test "wherever the last click was, any character after a space is only a part of
     ("Waistcoat", "[role=tab][aria-selected=true]"),
     ("Bench sheet", ".step .where"),
     ("Spare cloth", "th:nth-child(1) button"),
-    ("Spare cloth", "tbody tr:nth-child(1) code"),
+    ("Spare cloth", "tr[aria-rowindex='2'] code"),
     ("Shorthand", ".girth-codes h3"),
   )
   tab = open_fresh()
