@@ -1,6 +1,7 @@
 // Which garment "waist" alone goes to, when lines are left unread.
-import test_tabs { css }
-import ./driving { call_by_keys, open_fresh, rows, turn_to }
+import test_tabs { BrowserTab, css, open_tab }
+import ./driving { call, call_by_keys, finish_fitting, open_fresh, press_each, rows, turn_to }
+import ./seams { Garment }
 
 with test_tabs
 
@@ -13,4 +14,39 @@ test "a remark that lands unread doesn't turn the page for the waist that follow
   call_by_keys(tab, "waist out 1/2")
   expect rows(tab, 2)[1..] == ["Waistcoat side, both sides: let out ¼ each"]
   expect tab.texts(css(".label-waistcoat_side .spare")) == ["⅜", "⅜"]
+}
+
+fn leaf(tab: BrowserTab) -> Text { tab.texts(css("[role=tab][aria-selected=true]")).join("") }
+
+test "whatever a line or a correction begins like, if it lands unread the same leaf is showing" {
+  set_time_limit(120s)
+  tab = open_fresh()
+  call(tab, ["wb o 1/8"])
+  before = each("Coat", "Waistcoat", "Trousers", "Bench sheet")
+  is_correction = each(false, true)
+  for garment in Garment.all {
+    code = garment.seams()[0].code
+    for remark in ["{code}x", "{code}oe, hm"] {
+      turn_to(tab, before)
+      if is_correction { tab.press("/") }
+      call(tab, [remark])
+      expect tab.texts(css(".entry.selected q")) == [remark] and leaf(tab) == before
+    }
+  }
+}
+
+test "a correction that's broken off or too late leaves the plate that showed before it" {
+  tab = open_fresh()
+  call(tab, ["tb o 1/4"])
+  turn_to(tab, "Waistcoat")
+  press_each(tab, "/x")
+  if each(false, true) {
+    tab.click(css("#customers"))
+    tab.click(css("[role=menuitemradio]"))
+  } else {
+    finish_fitting(open_tab("/"))
+    tab.press("enter")
+  }
+
+  expect tab.count(css(".entry.unread")) == 1 and leaf(tab) == "Waistcoat"
 }
