@@ -59,6 +59,7 @@ A new customer starts with the usual inlays. Set what was really cut under **Spa
 
 - **The amount is all the way round.** Each side of the body gets half, so a body girth with a left or a right, or with an odd number of sixteenths, stays unread, and the page says why. `both` is the same as no side. A sleeve or a knee gets the whole amount, on the side called or on each.
 - `waist` alone belongs to the garment whose plate is showing, and is unread on any other sheet. So once a line has it, typing more doesn't turn the plate, though a seam named before it does. `th` doesn't turn the plate until the next key, since it may be the start of `the`.
+- A line or a correction that lands unread turns back to the plate that showed before it was begun. Someone who has turned to another sheet meanwhile is left on it.
 - Taking in all goes on the first seam. In letting out, each seam in order gives what it has to spare on the poorer of the sides called. A knee, in or out, is dealt a sixteenth at a time to each seam in turn, passing over one that has run out.
 - What's left over goes on the first seam, and is flagged and offered for sharing. If there's no share, the page says the most that the girth can give all round, with each side giving the same.
 - In a line with commas, the named seams take their cloth first, and then the girths in order. So where they use one seam, it's the last girth's part that's offered for sharing.

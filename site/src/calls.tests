@@ -1,6 +1,9 @@
 // Girth calls, as the apprentice meets them on the page.
 import test_tabs { css }
-import ./driving { call, call_by_keys, entries, finish_fitting, girths, open_fresh, press_each, rows, status, turn_to }
+import ./driving {
+  call, call_by_keys, entries, finish_fitting, girths, open_fresh, press_each, rows, status,
+  turn_to,
+}
 
 with test_tabs
 

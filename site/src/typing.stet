@@ -2,7 +2,7 @@
 import locale
 import ./desk
 import ./preview
-import ./seams { Place }
+import ./seams { Garment, Place }
 import ./shop
 import ./shorthand
 
@@ -14,17 +14,22 @@ pub data Correction {
   called: Text,
   set_aside: Text,
   offered: Text,
+  plate_before: Garment?,
 }
 
 pub var line = ""
 pub var correction: Correction? = none
 
-// The job that was open when the line got its first word.
-var begun_in = 0
+// What was open when the line got its first word.
+data Start { job: Int, plate: Garment? }
+
+var start = Start { job: 0, plate: none }
 
 // A line belongs to that job, even if another has been opened since.
-live job_id = if @correction is none and not @line.is_blank() { @begun_in } else { shop.open_id }
+live job_id = if @correction is none and not @line.is_blank() { @start.job } else { shop.open_id }
 pub live job = shop.job_for(@job_id)
+
+live plate_before = if @correction is some(correction) { correction.plate_before } else { @start.plate }
 
 // The single keys only work while there's nothing that they could be a part of.
 pub live is_idle = @line.is_empty() and @correction is none
@@ -47,7 +52,7 @@ pub fn Correction.position(self) -> Int? {
 pub fn Correction.number(self) -> Int { (@position() else @at) + 1 }
 
 pub fn begin_line() {
-  if @correction is none { @begun_in = shop.open_id }
+  if @correction is none { @start = Start { job: shop.open_id, plate: desk.plate } }
 }
 
 pub fn set_line(text: Str) {
@@ -86,13 +91,22 @@ pub fn enter() {
 fn take_down(typed: Str) {
   at = shop.take_down(@job_id, typed, locale.local_date(Clock.now()), desk.plate)
   if @job.id == shop.job.id { desk.report(at) } else { desk.report_elsewhere(@job, at) }
+  turn_back_if_unread(at)
+}
+
+// A remark may begin like a seam, and the turn that it made would misplace the next "waist".
+fn turn_back_if_unread(at: Int) {
+  if @job.ledger.current.entries[at].now is :unread(_) and @plate_before is some(garment) {
+    desk.follow(garment)
+  }
 }
 
 fn correct(correction: Correction, typed: Str) {
   plate = desk.plate
   if correction.position() is some(at)
       and shop.change_ledger(ledger => ledger.correct(at, typed, plate: plate)) is some(followed) {
-    return desk.report_correction(at, followed)
+    desk.report_correction(at, followed)
+    return turn_back_if_unread(at)
   }
 
   // The words are kept, in a form that won't be read as a second alteration on top of the first.
@@ -115,6 +129,7 @@ pub fn begin_correction(at: Int) {
     called: entry.called,
     set_aside: @line,
     offered,
+    plate_before: desk.plate,
   }
 
   set_line(offered)
