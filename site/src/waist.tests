@@ -1,6 +1,8 @@
 // Which garment "waist" alone goes to, when lines are left unread.
 import test_tabs { BrowserTab, css, open_tab }
-import ./driving { call, call_by_keys, finish_fitting, open_fresh, press_each, rows, turn_to }
+import ./driving {
+  call, call_by_keys, finish_fitting, girths, open_fresh, press_each, rows, turn_to,
+}
 import ./seams { Garment }
 
 with test_tabs
@@ -49,4 +51,22 @@ test "a correction that's broken off or too late leaves the plate that showed be
   }
 
   expect tab.count(css(".entry.unread")) == 1 and leaf(tab) == "Waistcoat"
+}
+
+test "an unread trouser waist is settled on the trousers, with the coat showing" {
+  tab = open_fresh()
+  for line in ["tb o 1/4", "take in the waist an inch", "ss o 1/4"] { call_by_keys(tab, line) }
+  tab.reload()
+  tab.press("!")
+  expect tab.has_text(css(".settling p"), "Trouser waist, but by how much?")
+  tab.press("/")
+  for _ in "an inch".chars { tab.press("backspace") }
+  tab.press("1")
+  expect tab.texts(css(".preview b")) == ["Trouser waist: take in 1 all round"]
+  tab.press("enter")
+  expect rows(tab, 2)[1..] == ["Trouser back, both sides: take in ½ each"]
+  expect tab.texts(css(".label-trouser_back .spare")) == ["1¼", "1¼"]
+  expect girths(tab) == ["Waist −½"]
+  turn_to(tab, "Coat")
+  expect girths(tab) == ["Waist +½"]
 }
