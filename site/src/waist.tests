@@ -1,4 +1,5 @@
 // Which garment "waist" alone goes to, when lines are left unread.
+import random
 import test_tabs { BrowserTab, css, open_tab }
 import ./driving {
   call, call_by_keys, finish_fitting, girths, open_fresh, press_each, rows, turn_to,
@@ -69,4 +70,123 @@ test "an unread trouser waist is settled on the trousers, with the coat showing"
   expect girths(tab) == ["Waist −½"]
   turn_to(tab, "Coat")
   expect girths(tab) == ["Waist +½"]
+}
+
+// `named` is the garment that a line gives its waist, if it doesn't leave that to the page.
+table Line   | typed: Str            | is_read: Bool | says_waist: Bool | named: Garment? {
+  vague      | "waist in a bit"      | false         | true             | none
+  also_vague | "waist out"           | false         | true             | none
+  misspelled | "tkae in the waist 1" | false         | true             | none
+  mumble     | "hm"                  | false         | false            | none
+  settled    | "waist in 1"          | true          | true             | none
+  by_code    | "ww in 1"             | true          | false            | :waistcoat
+}
+
+// One state of an entry, with the garment that its waist has.
+data Said { line: Line, garment: Garment? }
+
+fn Said.is_unread(self) -> Bool { not @line.is_read or @garment is none }
+
+fn said(line: Line, garment: Garment?) -> Said {
+  Said { line, garment: if line.says_waist { garment } else { line.named } }
+}
+
+fn expect_shown(tab: BrowserTab, now: Said, showing: Garment?) {
+  if now.line.is_read and now.garment is some(garment) {
+    expect rows(tab, 1)[0] == "{garment.waist().title}: take in 1 all round"
+    return
+  }
+
+  expect tab.texts(css(".entry.unread q")) == [now.line.typed]
+  if now.line is :vague | :also_vague {
+    why = if (if now.garment is none { showing } else { now.garment }) is some(garment) {
+      "{garment.waist().title}, but by how much?"
+    } else {
+      "Which waist?"
+    }
+
+    expect tab.has_text(css(".settling p"), why)
+  }
+}
+
+test "through corrections, undos and reloads, an unread waist has the garment it was entered with" {
+  set_time_limit(120s)
+  var dice = random.new(each(1, 2, 3, 4))
+  plates: List<Garment?> = [:coat, :waistcoat, :trousers, none]
+  tab = open_fresh()
+  turn_to(tab, "Trousers")
+  call(tab, [Line.vague.typed])
+  var history: List<Said> = [said(:vague, :trousers)]
+  for _ in 0..16 {
+    showing = plates[dice.below(plates.size)]
+    title = showing?.label else "Shorthand"
+    now = history[history.size - 1]
+    match dice.below(6) {
+      0 => tab.reload()
+      1 | 2 if history.size > 1 => {
+        tab.press("\\")
+        _ = history.pop()
+      }
+      else => {
+        line = Line.all[dice.below(Line.all.size)]
+        kept = if now.is_unread() { now.garment } else { none }
+        next = said(line, kept else showing)
+        if line == now.line
+            or (line.is_read and next.garment == now.garment and not now.is_unread()) {
+          continue
+        }
+
+        tab.press("/")
+        tab.type("Alteration", line.typed)
+        turn_to(tab, title)
+        tab.press("enter")
+        history.push(next)
+      }
+    }
+
+    turn_to(tab, title)
+    expect_shown(tab, history[history.size - 1], showing)
+  }
+}
+
+test "an unread waist keeps its garment wherever it stands in its line, and through a strike" {
+  set_time_limit(120s)
+  (before, line) = each(
+    ("Trousers", "WAIST in an inch"),
+    ("Trousers", "slack at the waist"),
+    ("Trousers", "hm, waist in 1"),
+    ("Coat", "tb o e, waist in a bit"),
+    ("Coat", "tb o a bit, waist in 1"),
+  )
+  tab = open_fresh()
+  turn_to(tab, before)
+  call_by_keys(tab, line)
+  turn_to(tab, "Waistcoat")
+  press_each(tab, each("/", "|/"))
+  call(tab, ["waist in 1"])
+  expect rows(tab, 1)[0] == "Trouser waist: take in 1 all round"
+}
+
+test "a correction that's kept unread as an entry of its own has the same garment" {
+  tab = open_fresh()
+  turn_to(tab, "Trousers")
+  call(tab, ["waist in"])
+  turn_to(tab, "Coat")
+  press_each(tab, "/ 1")
+  tab.click(css(".settling button", showing: "Retype it"))
+  tab.press("escape")
+  expect tab.texts(css(".selected q")) == ["Unfinished correction to no. 1: waist in 1"]
+  tab.press("/")
+  call(tab, ["waist in 1"])
+  expect rows(tab, 2)[0] == "Trouser waist: take in 1 all round"
+}
+
+test "an unread line that had no waist of its own leaves it to the plate that's showing" {
+  tab = open_fresh()
+  turn_to(tab, "Trousers")
+  call(tab, [each("hm", "hm, the waistcoat", "hm, trouser waist in 1")])
+  turn_to(tab, "Coat")
+  tab.press("/")
+  call(tab, ["waist in 1"])
+  expect rows(tab, 1)[0] == "Coat waist: take in 1 all round"
 }
