@@ -59,6 +59,7 @@ A new customer starts with the usual inlays. Set what was really cut under **Spa
 
 - **The amount is all the way round.** Each side of the body gets half, so a body girth with a left or a right, or with an odd number of sixteenths, stays unread, and the page says why. `both` is the same as no side. A sleeve or a knee gets the whole amount, on the side called or on each.
 - `waist` alone belongs to the garment whose plate is showing, and is unread on any other sheet. So once a line has it, typing more doesn't turn the plate, though a seam named before it does. `th` doesn't turn the plate until the next key, since it may be the start of `the`.
+- An unread line keeps the garment that its `waist` had, both in what the page says of it and in its correction, unless that names another, as `coat waist` does. Undo brings the garment back with the words. A remark such as `slack at the waist` has the garment that showed before it was begun. A line that had no garment, as on another sheet, goes by the plate that's showing.
 - A line or a correction that lands unread turns back to the plate that showed before it was begun. Someone who has turned to another sheet meanwhile is left on it.
 - Taking in all goes on the first seam. In letting out, each seam in order gives what it has to spare on the poorer of the sides called. A knee, in or out, is dealt a sixteenth at a time to each seam in turn, passing over one that has run out.
 - What's left over goes on the first seam, and is flagged and offered for sharing. If there's no share, the page says the most that the girth can give all round, with each side giving the same.

@@ -209,3 +209,14 @@ test "an older book opens as it was, and its unread girth waits to be entered ag
   tab.press("enter")
   expect girths(tab) == ["Waist −1", "Sleeve, left +¼"]
 }
+
+test "an older book's unread waist has the plate of its first words, and a correction's has none" {
+  (words, why) = each(("waist in", "Trouser waist, but"), ("waist out", "Coat waist, but"))
+  saved = `"called":"waist in","plate":"trousers","now":{"unread":"WORDS"}`.replace("WORDS", words)
+  tab = open_fresh()
+  unread = `"called":"waist in 1","now":{"unread":"waist in 1"}`
+  tab.store(:unsent, "book", older_book.replace(unread, saved))
+  tab.reload()
+  press_each(tab, "|\\")
+  expect tab.has_text(css(".settling p"), why)
+}

@@ -28,6 +28,7 @@ pub type Entry {
   pub readonly mirrors: Int?,  // This is the position of the entry that it was mirrored from.
   pub readonly plate: Garment? = none,  // This was showing, if the line said "waist" alone.
   earlier: List<Reading>,  // Undo goes back through these.
+  later_plates: List<Garment?> = [],  // Each change adds its own line's `plate`, and Undo drops it.
 }
   // Whatever is done to an entry, its first words are kept.
   claim every method { @called == old @called }
@@ -42,20 +43,39 @@ pub fn Entry.new(
   plate: Garment? = none,
 ) -> Entry {
   claim result.called == called and result.now == reading and result.mirrors == mirrors
+  claim if reading == :unread(called) { result.waist() == plate }
 
   Entry { called, now: reading, mirrors, plate, earlier: [:struck] }
 }
 
-pub fn Entry.revise(edit self, take reading: Reading) {
+// The garment that "waist" alone has in an entry's unread words, or in its first if it's struck
+// out.
+pub fn Entry.waist(self) -> Garment? {
+  match @now {
+    :unread(_) if @later_plates.last() is some(plate) => plate
+
+    // An older book has no plate for its corrections.
+    :unread(words) if words == @called => @plate
+    :struck => @plate
+    else => none
+  }
+}
+
+pub fn Entry.revise(edit self, take reading: Reading, plate: Garment? = none) {
   claim @now == reading
 
   // A change to the same reading would leave a step that Undo seems to ignore.
-  if reading != @now { @earlier.push(replace(edit @now, reading)) }
+  if reading == @now { return }
+  @earlier.push(replace(edit @now, reading))
+  @later_plates.push(plate)
 }
 
 pub fn Entry.can_undo(self) -> Bool { not @earlier.is_empty() }
 
-pub fn Entry.undo(edit self) { @now = @earlier.pop() else return }
+pub fn Entry.undo(edit self) {
+  @now = @earlier.pop() else return
+  _ = @later_plates.pop()
+}
 
 // The entry as it is once it and its mirror have both moved `count` places down the list.
 pub fn Entry.moved_by(self, count: Int) -> Entry {
@@ -68,6 +88,7 @@ pub spec fn is_moved(was: Entry, now: Entry, count: Int) -> Bool {
     and now.plate == was.plate
     and now.now == was.now
     and now.earlier == was.earlier
+    and now.later_plates == was.later_plates
     and match (was.mirrors, now.mirrors) {
       (some(from), some(to)) => to == from + count
       else => now.mirrors == was.mirrors
@@ -80,16 +101,17 @@ pub spec fn is_one_undo_from(was: Entry, now: Entry) -> Bool {
     and now.plate == was.plate
     and now.mirrors == was.mirrors
     and now.earlier == was.earlier + [was.now]
+    and now.later_plates == was.later_plates + [none]
 }
 
-pub proof fn undo_reverses_a_revision(entry: Entry, reading: Reading) {
+pub proof fn undo_reverses_a_revision(entry: Entry, reading: Reading, plate: Garment?) {
   require reading != entry.now
-  claim undone(revised(entry, reading)) == entry
+  claim undone(revised(entry, reading, plate)) == entry
 }
 
 // These two let a claim name an entry as it would be afterward.
-pub fn revised(take entry: Entry, reading: Reading) -> Entry {
-  entry.revise(reading)
+pub fn revised(take entry: Entry, reading: Reading, plate: Garment?) -> Entry {
+  entry.revise(reading, plate: plate)
   entry
 }
 

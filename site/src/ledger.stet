@@ -170,6 +170,11 @@ pub fn Ledger.take_down(
   claim identical(@current.entries[..result], old @current.entries[..])
   claim identical(self, Ledger { ..old self, current: @current })
 
+  // A line that lands unread keeps the garment that its "waist" had.
+  claim if @current.entries[result].now is :unread(_) {
+    @current.entries[result].waist() == if shorthand.says_waist(line) { plate } else { none }
+  }
+
   // A girth that's called by itself lands short just when its seams haven't the cloth for it.
   claim if shorthand.read(line, plate: plate) is :alteration([:girth(call)]) {
     shortage.has_its_cloth(self, result) == dealing.has_cloth_for(call, old self, [])
@@ -177,8 +182,7 @@ pub fn Ledger.take_down(
 
   reading = @reading_of(line, plate: plate)
   if @current.day is none { @current.day = today }
-  needed = if shorthand.needs_plate(line) { plate } else { none }
-  @current.entries.push(Entry(line, reading, mirrors: mirrors, plate: needed))
+  @current.entries.push(Entry(line, reading, mirrors: mirrors, plate: plate_to_keep(line, plate)))
   prove every place: Place {
     shortage.shortfall(self, @current.entries.size - 1, place) == max(
       0,
@@ -190,17 +194,21 @@ pub fn Ledger.take_down(
   @current.entries.size - 1
 }
 
-pub fn Ledger.revise(edit self, at: Int, take reading: Reading) {
+fn plate_to_keep(line: Str, plate: Garment?) -> Garment? {
+  if shorthand.says_waist(line) { plate } else { none }
+}
+
+pub fn Ledger.revise(edit self, at: Int, take reading: Reading, plate: Garment? = none) {
   require 0 <= at < @current.entries.size
   claim @current.entries[at].now == reading
-  claim @current.entries[at] == revised((old self).current.entries[at], reading)
+  claim @current.entries[at] == revised((old self).current.entries[at], reading, plate)
   claim differs_only_at(old self, self, at)
   claim every place: Place {
     cloth_left(self, place) + reading.used_at(place)
       == cloth_left(old self, place) + (old self).current.entries[at].now.used_at(place)
   }
 
-  @current.entries[at].revise(reading)
+  @current.entries[at].revise(reading, plate: plate)
 }
 
 // Returns the positions of the mirrors that followed, by being corrected or struck out.
@@ -230,6 +238,11 @@ pub fn Ledger.correct(edit self, at: Int, line: Str, plate: Garment? = none) -> 
     result.is_empty()
   }
 
+  // New words that are unread keep the garment that their "waist" had.
+  claim if heard is :unread(_) and was != :unread(line) {
+    @current.entries[at].waist() == if shorthand.says_waist(line) { plate } else { none }
+  }
+
   // Entering what Correct brings up leaves an alteration as it is, whatever the cloth is by now.
   claim if shorthand.can_be_called(calls_in(was.moves())) and line == shorthand.spell(was) {
     @current == old @current
@@ -237,7 +250,8 @@ pub fn Ledger.correct(edit self, at: Int, line: Str, plate: Garment? = none) -> 
 
   followers = mirror.followers(@current, at, shorthand.read(line, plate: plate))
   freed = @moves_of(followers)
-  @revise(at, @reading_of(line, plate: plate, replaced: @current.entries[at].now, freed: freed))
+  reading = @reading_of(line, plate: plate, replaced: @current.entries[at].now, freed: freed)
+  @revise(at, reading, plate: plate_to_keep(line, plate))
   if followers.is_empty() { return [] }
   swapped = mirror.calls_for(calls_in(@current.entries[at].now.moves()))
   spec corrected = @current.entries

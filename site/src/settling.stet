@@ -4,6 +4,7 @@ import ./desk
 import ./inches
 import ./keys
 import ./moves { Origin }
+import ./seams { Garment }
 import ./sharing
 import ./shortage { Shortage }
 import ./shorthand
@@ -65,9 +66,11 @@ fn what_next(short: Shortage) -> Text {
   "Even with its neighbors there’s only {inches.show(most)}, so tell the cutter now."
 }
 
-pub view Unread(words: Str) {
+pub view Unread(words: Str, waist: Garment?) {
+  live plate = if waist is none { desk.plate } else { waist }
+
   // If it could be read with this plate, it may have been entered with none.
-  live stumble = shorthand.stumble_in(words, plate: desk.plate) else shorthand.stumble_in(words)
+  live stumble = shorthand.stumble_in(words, plate: @plate) else shorthand.stumble_in(words)
 
   <div class="settling">
     if @stumble is some(stumble) { <p>{stumble.explain()}</p> }

@@ -104,6 +104,21 @@ pub fn stumble_in(line: Str, plate: Garment? = none) -> Stumble? {
 // Whether a line says "waist" alone, before anything that can't be read.
 pub fn needs_plate(line: Str) -> Bool { stumble_in(line) == :no_plate }
 
+// Whether a line says "waist" alone anywhere, even after something that can't be read.
+pub fn says_waist(line: Str) -> Bool {
+  var rest = line.lower_ascii()
+  for name in ["waistcoat waist", "coat waist", "trouser waist", "waistcoat"] {
+    rest = rest.replace(name, " ")
+  }
+
+  rest.contains("waist")
+}
+
+// Whether a line's first call gets to "waist" only after words that can't be read.
+pub fn is_remark_on_waist(line: Str) -> Bool {
+  says_waist(line.cut(',').0) and not needs_plate(line)
+}
+
 fn note_in(line: Str) -> Str? {
   (first, some(rest)) = line.trim().cut(' ') else return none
   if first.lower_ascii() is "note" | "note:" { rest.trim() } else { none }

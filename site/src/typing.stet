@@ -7,6 +7,7 @@ import ./shop
 import ./shorthand
 
 // `set_aside` is whatever was half typed when the correction began, and `offered` took its place.
+// `waist` is the garment that "waist" alone had in those words.
 pub data Correction {
   job: Int,
   sewn_before: Int,
@@ -14,6 +15,7 @@ pub data Correction {
   called: Text,
   set_aside: Text,
   offered: Text,
+  waist: Garment?,
   plate_before: Garment?,
 }
 
@@ -25,11 +27,30 @@ data Start { job: Int, plate: Garment? }
 
 var start = Start { job: 0, plate: none }
 
+// The plate that the line's own words have turned to.
+var turned_to: Garment? = none
+
 // A line belongs to that job, even if another has been opened since.
 live job_id = if @correction is none and not @line.is_blank() { @start.job } else { shop.open_id }
 pub live job = shop.job_for(@job_id)
 
-live plate_before = if @correction is some(correction) { correction.plate_before } else { @start.plate }
+live plate_before = if @correction is some(correction) {
+  correction.plate_before
+} else {
+  @start.plate
+}
+
+// The garment that "waist" alone means in the line. A remark such as "slack at the waist" turns the
+// plate by chance, so that turn doesn't count.
+live waist: Garment? = if @correction?.waist is some(kept) {
+  kept
+} else if @turned_to is some(garment)
+    and desk.plate == garment
+    and shorthand.is_remark_on_waist(@line) {
+  @plate_before
+} else {
+  desk.plate
+}
 
 // The single keys only work while there's nothing that they could be a part of.
 pub live is_idle = @line.is_empty() and @correction is none
@@ -37,7 +58,7 @@ pub live is_idle = @line.is_empty() and @correction is none
 pub live is_unfinished = not @line.is_blank() or @correction is not none
 
 pub live foreseen =
-  preview.of(@job.ledger, @line, plate: desk.plate, corrected: @correction?.position())
+  preview.of(@job.ledger, @line, plate: @waist, corrected: @correction?.position())
 
 fn sewn_count() -> Int { shop.job.ledger.past.sum(fitting => fitting.entries.size) }
 
@@ -52,6 +73,7 @@ pub fn Correction.position(self) -> Int? {
 pub fn Correction.number(self) -> Int { (@position() else @at) + 1 }
 
 pub fn begin_line() {
+  @turned_to = none
   if @correction is none { @start = Start { job: shop.open_id, plate: desk.plate } }
 }
 
@@ -62,7 +84,9 @@ pub fn set_line(text: Str) {
 
   // A turn would change which waist is meant, and "th" may be the start of "the waist".
   if shorthand.needs_plate(text) or text.lower_ascii().ends_with("th") { return }
-  if @foreseen?.places.last() is some(place) { desk.follow(place.seam.garment) }
+  place = @foreseen?.places.last() else return
+  @turned_to = place.seam.garment
+  desk.follow(place.seam.garment)
 }
 
 pub fn delete_last() { _ = @line.pop() }
@@ -89,7 +113,7 @@ pub fn enter() {
 }
 
 fn take_down(typed: Str) {
-  at = shop.take_down(@job_id, typed, locale.local_date(Clock.now()), desk.plate)
+  at = shop.take_down(@job_id, typed, locale.local_date(Clock.now()), @waist)
   if @job.id == shop.job.id { desk.report(at) } else { desk.report_elsewhere(@job, at) }
   turn_back_if_unread(at)
 }
@@ -102,7 +126,7 @@ fn turn_back_if_unread(at: Int) {
 }
 
 fn correct(correction: Correction, typed: Str) {
-  plate = desk.plate
+  plate = @waist
   if correction.position() is some(at)
       and shop.change_ledger(ledger => ledger.correct(at, typed, plate: plate)) is some(followed) {
     desk.report_correction(at, followed)
@@ -129,6 +153,7 @@ pub fn begin_correction(at: Int) {
     called: entry.called,
     set_aside: @line,
     offered,
+    waist: if shorthand.says_waist(offered) { entry.waist() } else { none },
     plate_before: desk.plate,
   }
 
