@@ -1,6 +1,6 @@
 // A mirror that follows its entry's correction, as the apprentice meets it on the page.
 import test_tabs { BrowserTab, css }
-import ./driving { call, entries, girths, open_fresh, rows, status }
+import ./driving { call, entries, finish_fitting, girths, open_fresh, press_each, rows, status }
 
 with test_tabs
 
@@ -12,9 +12,13 @@ fn open_mirrored(lines: [Str]) -> BrowserTab {
   tab
 }
 
-fn correct(tab: BrowserTab, number: Int, line: Str) {
+fn press_on(tab: BrowserTab, number: Int, keys: Str) {
   tab.click(css(".entry:nth-child({number}) > button"))
-  tab.press("/")
+  press_each(tab, keys)
+}
+
+fn correct(tab: BrowserTab, number: Int, line: Str) {
+  press_on(tab, number, "/")
   call(tab, [line])
   expect tab.texts(css(".entry.selected .balloon")) == ["{number}"]
 }
@@ -118,4 +122,30 @@ test "the same calls change nothing, and a strike or a share isn't carried over"
   tab.press(each("|", ";", "\\"))
   expect rows(tab, 1) != ["Side seam, left: let out 1"]
   expect rows(tab, 2) == ["Side seam, right: let out 1"]
+}
+
+test "an undo that leaves the sides different says so, and the fitting can still be finished" {
+  tab = open_mirrored(["ss l o 1/4"])
+  correct(tab, 1, "ss l o 1/2")
+  tab.press("\\")
+  expect entries(tab) == ["Side seam, left: let out ¼", "Side seam, right: let out ½"]
+  expect status(tab)
+    == "No. 1. Side seam, left: let out ¼. It doesn’t match no. 2, so the sides differ."
+  finish_fitting(tab)
+  tab.click("Reopen fitting 1")
+  press_on(tab, 2, "\\")
+  expect entries(tab) == ["Side seam, left: let out ¼", "Side seam, right: let out ¼"]
+  expect status(tab) == "No. 2. Side seam, right: let out ¼."
+}
+
+test "a mirror that's brought back beside another says so, and the fitting can still be finished" {
+  tab = open_mirrored(["ss l o 1/4"])
+  tab.press("|")
+  press_on(tab, 1, "=")
+  if each(true, false) { press_on(tab, 2, "\\") } else { correct(tab, 2, "ss r o 1/4") }
+  expect girths(tab) == ["Waist +¾"]
+  expect status(tab)
+    == "No. 2. Side seam, right: let out ¼. With no. 3, the right side is altered twice."
+  finish_fitting(tab)
+  expect tab.is_visible("Reopen fitting 1")
 }
