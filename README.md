@@ -83,6 +83,8 @@ A mirror *matches* if its calls are just those that `=` would have made from its
 - The corrected entry stays selected. The page names each mirror that wasn't already struck out, and says whether it was corrected, struck out or left as it was. If one that was corrected is short, the page says by how much, and its shares are offered once it's selected, as by `!`.
 - The cloth of a mirror that follows is given back along with the entry's own. Then the entry is dealt, and then the mirror, as if the line had been entered and `=` pressed.
 - Correcting the mirror leaves the first entry alone. Striking out and sharing aren't carried over, and nor is Undo, which touches only its own entry. So to take back a correction that a mirror followed, undo each of them, or correct the entry again.
+- If an Undo leaves its entry and the other half of its pair both alterations that don't match, the page names the other, and says that the sides differ.
+- If an Undo or a correction brings back a mirror while another of the same entry alters the same side, the page names that one, and says that the side is altered twice. A mirror is brought back if it had been struck out, unread or a note, or if it returns to the other's seam or girth. An entry and its mirror's mirror count as two such mirrors. Neither message stops a fitting from being finished, and each goes at the next key.
 - An entry can have two mirrors, as when one is struck out, made again and then brought back. Each that matches follows. A mirror's own mirror follows only when that mirror is the one corrected.
 
 ## Where the brief is silent

@@ -1,6 +1,8 @@
 // What the apprentice is looking at.
 import locale
 import ./book { Job }
+import ./mirror
+import ./moves { Move }
 import ./seams { Garment }
 import ./sharing { Offer }
 import ./shop
@@ -110,9 +112,27 @@ pub fn report_elsewhere(job: Job, at: Int) {
   if not flags.is_empty() { say("{@message} It needs settling: {flags.join(", ")}.") }
 }
 
-// `followed` has the positions of the mirrors that the correction changed.
-pub fn report_correction(at: Int, followed: [Int]) {
+// `was` has the entry's moves before the undo.
+pub fn report_undo(at: Int, was: [Move]) {
   report(at)
+  for other in mirror.unmatched(@shown.current, at) {
+    say("{@message} It doesn’t match no. {other + 1}, so the sides differ.")
+  }
+
+  tell_of_doubles(at, was)
+}
+
+fn tell_of_doubles(at: Int, was: [Move]) {
+  for double in mirror.doubles(@shown.current, at, was) {
+    which = if double.sides == :both { "each" } else { "the {double.sides.label}" }
+    say("{@message} With no. {double.at + 1}, {which} side is altered twice.")
+  }
+}
+
+// `followed` has the positions of the mirrors that the correction changed.
+pub fn report_correction(at: Int, was: [Move], followed: [Int]) {
+  report(at)
+  tell_of_doubles(at, was)
   for other, entry in @entries {
     if followed.has(other) {
       say("{@message} Its mirror, no. {other + 1}, was {how_it_followed(other)}.")

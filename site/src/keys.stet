@@ -173,6 +173,7 @@ fn revise(at: Int, reading: Reading) {
 
 fn undo(at: Int) {
   if not desk.entries[at].can_undo() { return desk.say("No. {at + 1} has nothing left to undo.") }
+  was = desk.entries[at].now.moves()
   shop.change_ledger(ledger => ledger.undo(at)) else return desk.say_out_of_date()
-  desk.report(at)
+  desk.report_undo(at, was)
 }

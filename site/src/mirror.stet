@@ -1,7 +1,8 @@
 // "Same on the other side" makes an entry of its own, which is checked against that side's cloth.
 import ./calls { Call, calls_in, calls_of }
 import ./ledger { Fitting }
-import ./moves { Move }
+import ./moves { Move, Sides }
+import ./seams { Side }
 import ./shorthand { Heard }
 
 pub type Mirror = line(Text) | has_no_side | has_twin(at: Int)
@@ -70,11 +71,91 @@ pub fn followers(fitting: Fitting, at: Int, heard: Heard) -> List<Int> {
 
     if other == at or entry.mirrors != at { continue }
     own = calls_in(entry.now.moves())
-    is_match = not own.is_empty() and are_same_calls(own, calls_for(before))
-    if is_match and own != calls_for(called) { found.push(other) }
+    if is_match(own, before) and own != calls_for(called) { found.push(other) }
   }
 
   found
+}
+
+// The other halves of an entry's pairs that don't match it, where both are alterations.
+pub fn unmatched(fitting: Fitting, at: Int) -> List<Int> {
+  require 0 <= at < fitting.entries.size
+  claim every other: Int {
+    result.has(other) == (is_lopsided(fitting, at, other) or is_lopsided(fitting, other, at))
+  }
+
+  own = calls_in(fitting.entries[at].now.moves())
+  var found = List<Int>()
+  for other in other_halves(fitting, at) {
+    entry = fitting.entries[other]
+    its = calls_in(entry.now.moves())
+    if own.is_empty() or its.is_empty() { continue }
+    is_unmatched = (entry.mirrors == at and not is_match(its, own))
+      or (fitting.entries[at].mirrors == other and not is_match(own, its))
+    if is_unmatched { found.push(other) }
+  }
+
+  found
+}
+
+// An entry that alters the same side as another, which is paired with the same entry.
+pub data Double { at: Int, sides: Sides }
+
+// The doubles of an entry that has just been brought back. `was` has its moves until then, which
+// were none, or none on the double's seams and girths.
+pub fn doubles(fitting: Fitting, at: Int, was: [Move]) -> List<Double> {
+  require 0 <= at < fitting.entries.size
+
+  own = fitting.entries[at].now.moves()
+  var found = List<Double>()
+  for other in other_halves(fitting, at).flat_map(half => other_halves(fitting, half)) {
+    its = fitting.entries[other].now.moves()
+    is_back = was.is_empty() or (overlaps(own, its) and not overlaps(was, its))
+    if other != at and is_back and common_sides(own, its) is some(sides) {
+      found.push(Double { at: other, sides })
+    }
+  }
+
+  found
+}
+
+// The entries that this one was mirrored from or to.
+fn other_halves(fitting: Fitting, at: Int) -> List<Int> {
+  require 0 <= at < fitting.entries.size
+
+  var found = List<Int>()
+  for other, entry in fitting.entries {
+    if other != at and (entry.mirrors == at or fitting.entries[at].mirrors == other) {
+      found.push(other)
+    }
+  }
+
+  found
+}
+
+fn overlaps(first: [Move], second: [Move]) -> Bool {
+  first.any(
+    move => second.any(
+      other => gives_same_room(move, other) and common_sides([move], [other]) is not none
+    )
+  )
+}
+
+fn common_sides(first: [Move], second: [Move]) -> Sides? {
+  common = Side.all.filter(
+    side => first.any(move => move.sides.has(side)) and second.any(move => move.sides.has(side))
+  )
+  match common {
+    [] => none
+    [:left] => :left
+    [:right] => :right
+    else => :both
+  }
+}
+
+// Whether a mirror's calls are just those that it would be given for its entry's.
+fn is_match(own: [Call], original: [Call]) -> Bool {
+  not own.is_empty() and are_same_calls(own, calls_for(original))
 }
 
 // A mirror that was retyped in another order still does the same to the garment.
@@ -132,6 +213,17 @@ pub spec fn matches(fitting: Fitting, at: Int, other: Int) -> Bool {
     and second.mirrors == at
     and not made.is_empty()
     and is_permutation(calls_of(second.now.moves()), made)
+}
+
+// The second was mirrored from the first, and both are alterations, but they don't match.
+spec fn is_lopsided(fitting: Fitting, at: Int, other: Int) -> Bool {
+  (some(first), some(second)) =
+    (fitting.entries.get(at), fitting.entries.get(other)) else return false
+  other != at
+    and second.mirrors == at
+    and not calls_of(first.now.moves()).is_empty()
+    and not calls_of(second.now.moves()).is_empty()
+    and not matches(fitting, at, other)
 }
 
 spec fn has_to_follow(fitting: Fitting, at: Int, heard: Heard, other: Int) -> Bool {

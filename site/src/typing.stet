@@ -127,10 +127,12 @@ fn turn_back_if_unread(at: Int) {
 
 fn correct(correction: Correction, typed: Str) {
   plate = @waist
-  if correction.position() is some(at)
-      and shop.change_ledger(ledger => ledger.correct(at, typed, plate: plate)) is some(followed) {
-    desk.report_correction(at, followed)
-    return turn_back_if_unread(at)
+  if correction.position() is some(at) {
+    was = @job.ledger.current.entries[at].now.moves()
+    if shop.change_ledger(ledger => ledger.correct(at, typed, plate: plate)) is some(followed) {
+      desk.report_correction(at, was, followed)
+      return turn_back_if_unread(at)
+    }
   }
 
   // The words are kept, in a form that won't be read as a second alteration on top of the first.
