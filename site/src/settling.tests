@@ -103,3 +103,13 @@ test "whichever fitting is shown, there's nothing to settle just when today's is
   press_each(tab, each("!", "[!"))
   expect (status(tab) == "There’s nothing to settle.") == is_in_order
 }
+
+test "a girth's share is offered once after its cut is lowered" {
+  tab = open_fresh()
+  call(tab, ["trouser waist out 1/2"])
+  tab.click("Spare cloth")
+  tab.type("Trouser back, both sides, as cut", "1/8")
+  tab.press("enter")
+  expect tab.texts(css(".entry.short .balloon")) == ["1"]
+  expect tab.texts(css(".offer .parts")) == ["⅛ trouser back + ⅛ trouser side"]
+}
