@@ -112,3 +112,23 @@ test "a girth with no share can give just the most that it's said to" (used: [u8
     expect shortage.short_entries(ledger).is_empty() == (amount == most)
   }
 }
+
+test "however the cut is changed after a call, no two offers take the same cloth" (cut: [u8; 6]) {
+  girth = each(Girth.all)
+  for name in [girth.code] + girth.seams().map(seam => seam.code) {
+    for (side, sixteenths) in [("", 4), ("", 8), ("", 14), ("l", 2), ("r", 6)] {
+      var ledger = ledger_of(["{name} {side} o {sixteenths}/16"])
+      for i, seam in girth.seams() {
+        for it in Side.all {
+          length = cut[2 * i + if seam.is_center() { 0 } else { Int(it) }] % 6
+          ledger.set_cut(Place { seam, side: it }, length)
+        }
+      }
+
+      short = shortage.find(ledger, 0) else continue
+      places = girth.seams().flat_map(seam => Sides.both.places(seam))
+      taken = offers(ledger, short).map(it => places.map(place => moves.used_at(it.parts, place)))
+      expect taken.all(cloth => taken.count(it => it == cloth) == 1)
+    }
+  }
+}
