@@ -36,7 +36,8 @@ fn on_the_same_sides(ledger: Ledger, short: Shortage) -> List<Offer> {
   claim every offer in result { has_cloth(ledger, short, offer.parts) }
   claim result.is_empty() == (cloth_for(ledger, short, short.move.sides) < short.move.amount)
 
-  own = Move { ..short.move, amount: short.available() }
+  // No part names its girth call until it's taken, so that offers which are alike are equal.
+  own = Move { ..short.move, amount: short.available(), origin: none }
   limits = limits_for(ledger, short, short.move.sides)
   even = Offer { parts: deal(short.move.amount, limits) else return [] }
   var found = List<Offer>()
