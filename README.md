@@ -101,6 +101,7 @@ A mirror *matches* if its calls are just those that `=` would have made from its
 - A fitting can't be finished while an entry is short or unread, or a line is half typed. Once finished, it counts as sewn.
 - The last finished fitting can be reopened while every entry in the next is struck out. Those entries move to its end, in order, under its next numbers, and each keeps its words, its undo and its mirror. That's the only time that an entry changes its fitting or number. The reopened fitting keeps its date, and the next is dated afresh by its own first entry. A fitting whose entries are all struck out can be finished instead.
 - What was cut can be set right at any time, and the finished fittings' figures follow it. If they've let out more than that, the page takes the figure and says so, and a fitting can still be finished. While that seam's spare cloth is below zero, the current bench sheet says by how much under "Ask the cutter before you start", even if its fitting has no entries. A recalled sheet has that query as of its own fitting, so it's still there on the sheet that Finish turns to.
+- Every printed page of the bench sheet is headed by the customer, the cloth and the fitting. A long name or cloth is set smaller, since Chromium stops repeating a heading that's over a quarter of the page.
 - Each tab keeps its own customer, through a reload too. A new tab starts on the one last chosen.
 - If another tab removes the open customer, the page says so, and keeps each new line unread in the first customer's fitting until one is chosen. No key changes that customer's suit meanwhile.
 - If a tab has missed another's change to the open suit, a key does nothing but bring the screen up to date and say so. A new line still lands.

@@ -47,4 +47,13 @@ ol { margin: 0 0 1rem; padding: 0; list-style: none }
 
 @media print {
   button { display: none }
+
+  /* The pages go to different benches, and a browser repeats a table's heading on each. */
+  .bench-sheet { display: table; table-layout: fixed; width: 100% }
+  .bench-sheet > header { display: table-header-group; break-inside: avoid }
+  .contents { display: table-row-group }
+  hgroup { padding-bottom: 0.5rem }
+
+  /* Chromium doesn't repeat a heading that's over a quarter of the page. */
+  .long > * { font-size: 0.85rem }
 }

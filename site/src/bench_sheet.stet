@@ -14,20 +14,22 @@ live overdrafts = shortage.overdrafts(desk.shown)
 pub view BenchSheet() {
   <article class="bench-sheet">
     <header>
-      <hgroup>
+      <hgroup class.long={shop.job.customer.size + shop.job.cloth.size > 80}>
         <h2>"Bench sheet for {shop.job.customer}"</h2>
         <p>{[shop.job.cloth, desk.fitting_name].filter(part => not part.is_empty()).join(" · ")}</p>
       </hgroup>
       <button on.click={Window.print()}><Icon name={icons.printer}/>"Print"</button>
     </header>
-    if desk.entries.all(entry => entry.now is :struck) {
-      <p class="muted">
-        "There’s no work yet. Whatever is called will be set out here, in the order to sew it."
-      </p>
-    }
-    if not @overdrafts.is_empty() or not desk.unsettled.is_empty() { <Queries/> }
-    if desk.entries.any(entry => entry.now is :note(_)) { <Notes/> }
-    for garment in Garment.all { <Work garment={garment}/> }
+    <div class="contents">
+      if desk.entries.all(entry => entry.now is :struck) {
+        <p class="muted">
+          "There’s no work yet. Whatever is called will be set out here, in the order to sew it."
+        </p>
+      }
+      if not @overdrafts.is_empty() or not desk.unsettled.is_empty() { <Queries/> }
+      if desk.entries.any(entry => entry.now is :note(_)) { <Notes/> }
+      for garment in Garment.all { <Work garment={garment}/> }
+    </div>
   </article>
 }
 

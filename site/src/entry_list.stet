@@ -61,7 +61,9 @@ view EntryRow(at: Int, entry: Entry) {
     if @is_selected and not desk.is_recalling and @short is some(short) {
       <settling.Offers at={at} short={short}/>
     }
-    if @is_selected and entry.now is :unread(words) { <settling.Unread words={words} waist={entry.waist()}/> }
+    if @is_selected and entry.now is :unread(words) {
+      <settling.Unread words={words} waist={entry.waist()}/>
+    }
   </li>
 }
 
