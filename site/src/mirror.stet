@@ -86,8 +86,12 @@ pub fn unmatched(fitting: Fitting, at: Int) -> List<Int> {
 
   own = calls_in(fitting.entries[at].now.moves())
   var found = List<Int>()
-  for other in other_halves(fitting, at) {
-    entry = fitting.entries[other]
+  for other, entry in fitting.entries {
+    invariant every i: Int {
+      found.has(i) == (i < other and (is_lopsided(fitting, at, i) or is_lopsided(fitting, i, at)))
+    }
+
+    if not are_paired(fitting, at, other) { continue }
     its = calls_in(entry.now.moves())
     if own.is_empty() or its.is_empty() { continue }
     is_unmatched = (entry.mirrors == at and not is_match(its, own))
@@ -98,39 +102,72 @@ pub fn unmatched(fitting: Fitting, at: Int) -> List<Int> {
   found
 }
 
-// An entry that alters the same side as another, which is paired with the same entry.
+// A second mirror of the same entry, and the sides that it alters as well as the first.
 pub data Double { at: Int, sides: Sides }
 
-// The doubles of an entry that has just been brought back. `was` has its moves until then, which
-// were none, or none on the double's seams and girths.
+// The doubles of an entry, if it has just come back, or come back onto their seams or girths. `was`
+// has its moves until then. An entry is in effect a mirror of its own mirror, so that counts too.
 pub fn doubles(fitting: Fitting, at: Int, was: [Move]) -> List<Double> {
   require 0 <= at < fitting.entries.size
+  spec listed = fitting.entries
+
+  // No mirror comes back onto a side that another of the same entry alters, without its being
+  // named.
+  claim every other in 0..listed.size {
+    if was.is_empty() and are_mirrors_of_one(fitting, at, other) {
+      is_told(result, other, listed[at].now.moves(), listed[other].now.moves())
+    }
+  }
+
+  // A side is only said to be altered twice if both entries alter it.
+  claim every double in result {
+    double.at != at and listed.get(double.at) is some(entry) and every side: Side {
+      if double.sides.has(side) {
+        alters(listed[at].now.moves(), side) and alters(entry.now.moves(), side)
+      }
+    }
+  }
 
   own = fitting.entries[at].now.moves()
+  halves = other_halves(fitting, at)
   var found = List<Double>()
-  for other in other_halves(fitting, at).flat_map(half => other_halves(fitting, half)) {
-    its = fitting.entries[other].now.moves()
-    is_back = was.is_empty() or (overlaps(own, its) and not overlaps(was, its))
-    if other != at and is_back and common_sides(own, its) is some(sides) {
-      found.push(Double { at: other, sides })
+  for other, entry in fitting.entries {
+    invariant every i in 0..other {
+      if was.is_empty() and are_mirrors_of_one(fitting, at, i) {
+        is_told(found, i, own, listed[i].now.moves())
+      }
     }
+
+    prove if are_mirrors_of_one(fitting, at, other) and entry.mirrors is some(first) {
+      halves.has(first) and are_paired(fitting, first, other)
+    }
+
+    if other == at or not halves.any(half => are_paired(fitting, half, other)) { continue }
+    its = entry.now.moves()
+    is_back = was.is_empty() or (overlaps(own, its) and not overlaps(was, its))
+    if is_back and common_sides(own, its) is some(sides) { found.push(Double { at: other, sides }) }
   }
 
   found
 }
 
-// The entries that this one was mirrored from or to.
 fn other_halves(fitting: Fitting, at: Int) -> List<Int> {
-  require 0 <= at < fitting.entries.size
+  claim every other: Int {
+    result.has(other) == (0 <= other < fitting.entries.size and are_paired(fitting, at, other))
+  }
 
   var found = List<Int>()
-  for other, entry in fitting.entries {
-    if other != at and (entry.mirrors == at or fitting.entries[at].mirrors == other) {
-      found.push(other)
-    }
+  for other in 0..fitting.entries.size {
+    if are_paired(fitting, at, other) { found.push(other) }
   }
 
   found
+}
+
+// One of the two was mirrored from the other.
+fn are_paired(fitting: Fitting, at: Int, other: Int) -> Bool {
+  at != other
+    and (fitting.entries.get(at)?.mirrors == other or fitting.entries.get(other)?.mirrors == at)
 }
 
 fn overlaps(first: [Move], second: [Move]) -> Bool {
@@ -142,14 +179,17 @@ fn overlaps(first: [Move], second: [Move]) -> Bool {
 }
 
 fn common_sides(first: [Move], second: [Move]) -> Sides? {
-  common = Side.all.filter(
-    side => first.any(move => move.sides.has(side)) and second.any(move => move.sides.has(side))
-  )
-  match common {
-    [] => none
-    [:left] => :left
-    [:right] => :right
-    else => :both
+  claim every side: Side {
+    (result is some(sides) and sides.has(side)) == (alters(first, side) and alters(second, side))
+  }
+
+  left = first.any(move => move.sides != :right) and second.any(move => move.sides != :right)
+  right = first.any(move => move.sides != :left) and second.any(move => move.sides != :left)
+  match (left, right) {
+    (true, true) => :both
+    (true, false) => :left
+    (false, true) => :right
+    (false, false) => none
   }
 }
 
@@ -224,6 +264,23 @@ spec fn is_lopsided(fitting: Fitting, at: Int, other: Int) -> Bool {
     and not calls_of(first.now.moves()).is_empty()
     and not calls_of(second.now.moves()).is_empty()
     and not matches(fitting, at, other)
+}
+
+spec fn are_mirrors_of_one(fitting: Fitting, at: Int, other: Int) -> Bool {
+  first = fitting.entries.get(at)?.mirrors else return false
+  other != at and 0 <= first < min(at, other) and fitting.entries.get(other)?.mirrors == first
+}
+
+spec fn is_told(told: [Double], other: Int, own: [Move], its: [Move]) -> Bool {
+  every side: Side {
+    if alters(own, side) and alters(its, side) {
+      any double in told { double.at == other and double.sides.has(side) }
+    }
+  }
+}
+
+spec fn alters(listed: [Move], side: Side) -> Bool {
+  any move in listed { move.sides.has(side) }
 }
 
 spec fn has_to_follow(fitting: Fitting, at: Int, heard: Heard, other: Int) -> Bool {
