@@ -220,3 +220,12 @@ test "an older book's unread waist has the plate of its first words, and a corre
   press_each(tab, "|\\")
   expect tab.has_text(css(".settling p"), why)
 }
+
+test "an entry that never says waist is saved in no more room than it was in an older book" {
+  tab = open_fresh()
+  tab.store(:unsent, "book", older_book)
+  tab.reload()
+  tab.press("up")
+  tab.press("|")
+  expect tab.stored(:unsent, "book")?.contains(`"amount":4}]}]},{"called":"waist in 1"`) == true
+}

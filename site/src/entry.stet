@@ -22,13 +22,15 @@ pub fn Reading.describe(self) -> Text {
   }
 }
 
+type Plates = List<Garment?> where not it.is_empty()
+
 pub type Entry {
   pub readonly called: Text,  // This is the line as it was first typed.
   pub readonly now: Reading,
   pub readonly mirrors: Int?,  // This is the position of the entry that it was mirrored from.
   pub readonly plate: Garment? = none,  // This was showing, if the line said "waist" alone.
   earlier: List<Reading>,  // Undo goes back through these.
-  later_plates: List<Garment?> = [],  // Each change adds its own line's `plate`, and Undo drops it.
+  later_plates: Plates? = none,  // From the first "waist" on, each change adds its line's `plate`.
 }
   // Whatever is done to an entry, its first words are kept.
   claim every method { @called == old @called }
@@ -52,7 +54,7 @@ pub fn Entry.new(
 // out.
 pub fn Entry.waist(self) -> Garment? {
   match @now {
-    :unread(_) if @later_plates.last() is some(plate) => plate
+    :unread(_) if @later_plates is some(plates) => plates[plates.size - 1]
 
     // An older book has no plate for its corrections.
     :unread(words) if words == @called => @plate
@@ -67,14 +69,21 @@ pub fn Entry.revise(edit self, take reading: Reading, plate: Garment? = none) {
   // A change to the same reading would leave a step that Undo seems to ignore.
   if reading == @now { return }
   @earlier.push(replace(edit @now, reading))
-  @later_plates.push(plate)
+
+  // Most entries never say "waist", and the browser's room for the book is limited.
+  if plate is none and @plate is none and @later_plates is none { return }
+  var plates: List<Garment?> = @later_plates else []
+  plates.push(plate)
+  @later_plates = plates
 }
 
 pub fn Entry.can_undo(self) -> Bool { not @earlier.is_empty() }
 
 pub fn Entry.undo(edit self) {
   @now = @earlier.pop() else return
-  _ = @later_plates.pop()
+  var plates: List<Garment?> = @later_plates else return
+  _ = plates.pop()
+  @later_plates = Plates.of(plates)
 }
 
 // The entry as it is once it and its mirror have both moved `count` places down the list.
@@ -101,7 +110,7 @@ pub spec fn is_one_undo_from(was: Entry, now: Entry) -> Bool {
     and now.plate == was.plate
     and now.mirrors == was.mirrors
     and now.earlier == was.earlier + [was.now]
-    and now.later_plates == was.later_plates + [none]
+    and undone(now) == was
 }
 
 pub proof fn undo_reverses_a_revision(entry: Entry, reading: Reading, plate: Garment?) {
