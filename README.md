@@ -4,9 +4,10 @@ A keyboard screen that takes down a cutter's alterations as they're called. Each
 
 It's written in Stet, whose pages are experimental, and has only been tried in Chromium. There's no server. The customers are kept in this browser alone, so clearing its data erases them.
 
-    stet run --watch    # serves it at http://127.0.0.1:8080, and needs Node 22.15 or later
-    stet prove          # proves the claims
-    stet test           # runs the tests, a few of which need Chromium
+    stet run --watch     # serves it at http://127.0.0.1:8080, and needs Node 22.15 or later
+    stet prove           # proves the claims
+    stet test            # runs the tests, a few of which need Chromium
+    stet test --scripts  # also prints bench sheets to PDF, and reads each page back
 
 ## Using it
 
@@ -108,13 +109,16 @@ A mirror *matches* if its calls are just those that `=` would have made from its
 - If a save fails, the page says so until one works, and asks before it's left. Should another tab save meanwhile, this one can't save again until it's reloaded, which loses its unsaved entries.
 - A line belongs to the suit that was open at its first word. If another customer is opened before Enter, the line is labeled with its own customer's name and lands in that suit, while the page stays on the other. Emptying the line, or typing over all of it, begins a new one. If its customer has been removed, it's kept unread in the first customer's fitting.
 - A half-typed correction follows its entry through a reopening, and Escape drops it. If it's cut short by opening another customer or another correction, its words are kept as an unread entry. The page asks before it's left with a half-typed line.
-- Undoing an entry that was never changed strikes it out. It keeps its number, and `/` brings its words back. If they said `waist` alone, they come back spelled out, with its garment.
+- Undoing an entry that was never changed strikes it out. It keeps its number, and `/` brings its words back. If they said `waist` alone, they come back with its garment, spelled out if they can be read.
 
 ## Limits
 
 - **There's no Redo.** Undoing a correction forgets the corrected words. Only an entry's first words are kept for good.
 - **There's no backup file.** The browser has room for some 600 suits of 60 entries, or about half as many if they're all girth calls. If the saved book is ever damaged, the page shows the samples, and the next line replaces it. The old text is kept under `book.unread`, but nothing on the page restores it.
 - **If two tabs save at the same instant, one change is lost.** One typist can't cause that.
+- **A word that spells shorthand is obeyed.** `shoe` is `sh o e`, and lets out the shoulders ⅛.
+- **`hips` is the seam,** so its amount is for each side. `take in the hips 1` takes 2 off the seat, where `take in the seat 1` takes 1.
+- **After a crash, the page may open on the customer before.** The entries are kept, but the browser can lose about a minute of which customer was chosen, so check the name.
 
 ## The rules that it keeps
 
@@ -129,12 +133,14 @@ Here a *call* is one part of a line, between commas. A *move* is what it does to
 | A girth call gives what was called. | A line's moves change each side of each girth by just what it calls for: half for the body, the whole for a limb that's called, and nothing for any other girth. After a share, each call's moves give each side as much as before. | Which seams get it, against a model that deals a sixteenth at a time, and that a shared call is still listed and corrected as one. |
 | A girth call is short only if it must be. | A new entry of one girth call is short just when its seams haven't the cloth to give it alike on the sides called. | The same for a correction or a line with commas, which move is offered for sharing, and the most that a girth can give. |
 | A girth call stays on its seams. | It stays when another entry is taken down, changed or undone, when the cut is set, and when its own correction is entered unchanged. The one exception is a mirror that follows a correction. | A reload, that an older book opens as it was, and the garment of a `waist` that was struck out. |
+| An unread `waist` keeps its garment. | A line or a new correction that's unread is saved with the garment that it was given, if it's found to say `waist` alone. Undo puts that back with the words. | Finding the `waist`, which garment it's given, and that the page's words and its correction go by the one that was saved. That an unread line turns the plate back. |
 | Undo touches only its own entry. | Undoing, striking out or sharing leaves every other entry, the past fittings and the cut as they were. Undo puts a changed entry back exactly. | |
-| Nothing that was called is lost. | No key, click or save drops an entry or changes its first words, unless it removes that customer, which takes a yes. Only a reopening renumbers an entry, and only that or a correction changes several at once. A finished fitting's entries change only once its button has reopened it. A new line lands in its own customer's suit, while that customer is there. Any other change to the entries or the cut touches one suit alone, and is refused if this tab has missed a change to that suit. | That a save starts from what another tab last stored. That a line for a removed customer is kept, unread, in the first suit. What becomes of words that haven't been entered or saved. |
+| A lopsided pair is told of. | The entries found to differ from one are just the other halves of its pairs that don't match it, where both are alterations. When a mirror that had no moves comes back, every other mirror of its entry that alters the same side is found. A side is only found to be altered twice if both entries alter it. | That an Undo or a correction says so. A mirror that returns from another seam, a mirror's own mirror, and that no other entry is named as altering a side twice. |
+| Nothing that was called is lost. | No key, click or save drops an entry or changes its first words, unless it removes that customer, which takes a yes. Only a reopening renumbers an entry, and only that or a correction changes several at once. A finished fitting's entries change only once its button has reopened it. A new line lands in the suit that it's handed in for, while that customer is there. Any other change to the entries or the cut touches one suit alone, and is refused if this tab has missed a change to that suit. | That a line is handed in for the suit that was open when it was begun. That a save starts from what another tab last stored. That a line for a removed customer is kept, unread, in the first suit. What becomes of words that haven't been entered or saved. |
 | Reopening loses nothing. | A fitting can be reopened just when it's the last one finished, and every entry in the next is struck out. It keeps its date and its own entries, and moves each seam as it did. The struck-out entries follow in order, each with its words, its undo and its mirror. Finishing leaves the next fitting with no entries and no date. | When the button shows, and that a half-typed correction follows its entry. |
 | Too little cloth is warned of. | If the current fitting lets a seam out too far, an entry is listed for the warning, and none is if every seam has enough. The shortage falls on the latest entries first, and its figure is never more than the seam lacks. An entry has a figure for each seam that it's short in, which is all that it lacks on the worse side. | The warning that shows while typing, and the one for a cut that's set too low. |
 | Only a settled fitting is sewn. | A fitting is finished only after a yes. It then has no unread line, and lets out no seam too far, going by the cut as it was then. Having something to settle is the only reason that the rule refuses one. | |
-| A share gives the same room. | An offer only lets out, in the seam called or its neighbors, and gives each side just the amount called. Its parts together ask no seam for more than it has. Taking one keeps every girth, makes up what that move lacked, and makes no seam short or shorter. There's an offer whenever the short move can be shared by itself. There may be none where shifting another move would make room. | The offers' order, and that a spread is even. |
+| A share gives the same room. | An offer only lets out, in the seam called or its neighbors, and gives each side just the amount called. Its parts together ask no seam for more than it has. Taking one keeps every girth, makes up what that move lacked, and makes no seam short or shorter. There's an offer whenever the short move can be shared by itself. There may be none where shifting another move would make room. | The offers' order, that no two are the same, and that a spread is even. |
 | The bench gets what was called. | The steps move each side of each seam by what the fitting's entries call for. No stage that moves a seam is left out. Stages and steps follow the table of seams, with a garment's hems last. | The entry numbers beside a step, joining two equal sides, and the notes. |
 | No seam is below zero without a query. | A side of a seam has a query of its own just when the finished fittings let out more than was cut and it's still below zero. The figure is how far. Any other that's below zero has a query for an entry that's short there. | That a center seam is listed once. |
 | A mirror swaps left and right. | It makes the entry's one-sided calls with their sides swapped, and repeats none of the entry's own. It leaves out just the calls that are on both sides, or whose entry has one on just the other side of the same seam or girth. It's refused only if that leaves nothing, or if the entry is one of a mirrored pair whose other half still alters the other side of that seam or girth. | |
@@ -143,7 +149,7 @@ Here a *call* is one part of a line, between commas. A *move* is what it does to
 **Where the proofs stop.** These gaps apply to every row.
 
 - **Keys and buttons.** It's only tested that each does its own job, on the selected entry of the open customer. That includes Enter, which takes down a line or makes a correction, and that only a question's button gives a yes. What's proved of every key and click rests on Stet's experimental model of a page.
-- **What's shown or printed,** including the words, such as "let out" or "left", and each figure as a fraction. Page tests read back the figures, lists, callouts and chalk lines, and one plays whole sessions in two tabs against a plain model.
+- **What's shown or printed,** including the words, such as "let out" or "left", and each figure as a fraction. Page tests read back the figures, lists, callouts and chalk lines, and one plays whole sessions in two tabs against a plain model. A script reads the heading on each printed page, on four kinds of paper.
 - **The browser's storage.** Tests try reloads and full storage. Entries can still be lost to a failed save, a damaged book or two tabs that save at the same instant, as said above. Only `change_book` and `open`, in shop.stet, can save, and the claims wouldn't stop a slip in those two from replacing the whole book.
 - **The table of seams** is taken on trust. Tests say again which girth each seam is in, and in what order they're worked.
 - **Panics.** A proof says nothing of a step that panics or never ends. That an entry's number is in range is checked at run time.
@@ -152,13 +158,15 @@ A plate has room for 19 balloons in each quarter. Their amounts crowd from about
 
 ## The code
 
-It's all in site/src.
+The page is all in site/src.
 
 - **Rules,** with no vars or views: inches, seams, moves, calls, entry, shorthand, dealing, ledger, shortage, sharing, mirror, bench, preview and book.
 - **Proofs only:** history, sums, and the lemmas in proofs/.
 - **Geometry:** curves, patterns and callouts.
 - **State:** shop has what's saved, desk what's on the screen, typing the line, keys the single keys, and question what's being asked.
 - **Views** are the rest, starting from app.
+
+The script that prints is in test/.
 
 It uses Stet's look, tabs, menus, dialog, shortcuts, icons and data table, and leaves these parts:
 
