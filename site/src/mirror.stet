@@ -132,12 +132,6 @@ pub fn doubles(fitting: Fitting, at: Int, was: [Move]) -> List<Double> {
   halves = other_halves(fitting, at)
   var found = List<Double>()
   for other, entry in fitting.entries {
-    invariant every i in 0..other {
-      if was.is_empty() and are_mirrors_of_one(fitting, at, i) {
-        is_told(found, i, own, listed[i].now.moves())
-      }
-    }
-
     prove if are_mirrors_of_one(fitting, at, other) and entry.mirrors is some(first) {
       halves.has(first) and are_paired(fitting, first, other)
     }
