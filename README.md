@@ -118,6 +118,15 @@ A mirror *matches* if its calls are just those that `=` would have made from its
 - **If two tabs save at the same instant, one change is lost.** One typist can't cause that.
 - **A word that spells shorthand is obeyed.** `shoe` is `sh o e`, and lets out the shoulders ⅛.
 - **`hips` is the seam,** so its amount is for each side. `take in the hips 1` takes 2 off the seat, where `take in the seat 1` takes 1.
+- **A share that's clicked during a correction leaves the correction open on the old words.** Entering those takes the share back.
+- **Enter in "Find a seam" stays in that box.**
+- **The refusal of a cut figure is replaced by the next message,** and a figure that hasn't been entered is lost on a reload.
+- **A slip that's deleted has still turned the plate,** which can change what `waist` means.
+- **`take in the cuffs` shortens them.**
+- **A mirror doesn't follow past an unread correction,** and isn't named once it's struck out.
+- **A correction with the same calls in another order is dealt afresh.**
+- **No share is offered where another move would have to shift.**
+- **The customers' menu lists names alone.**
 - **After a crash, the page may open on the customer before.** The entries are kept, but the browser can lose about a minute of which customer was chosen, so check the name.
 
 ## The rules that it keeps
