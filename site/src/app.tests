@@ -1,6 +1,6 @@
 import random
 import test_tabs { css, open_tab }
-import ./driving { call, entries, open_fresh }
+import ./driving { call, entries, open_fresh, turn_to }
 
 with test_tabs
 
@@ -37,7 +37,7 @@ test "every leaf fits a phone, and a printed bench sheet has none of the control
     expect not tab.overflows_horizontally(css("html"))
   }
 
-  tab.click("Bench sheet")
+  turn_to(tab, "Bench sheet")
   expect tab.is_visible("Print") and tab.is_visible("Mirror")
   tab.set_printing(true)
   expect tab.is_visible("Bench sheet for Mr. Ashworth")

@@ -1,5 +1,5 @@
 import test_tabs { BrowserTab, css }
-import ./driving { call, finish_fitting, open_fresh }
+import ./driving { call, enter_cut, finish_fitting, open_fresh, turn_to }
 
 with test_tabs
 
@@ -7,7 +7,7 @@ test "the sheet has the standing work added up, in working order, with what each
   tab = open_fresh()
   call(tab, ["th i 1", "cu l o q", "ssloq", "note pad the chest", "ssroq", "cb i e", "nk o q"])
   tab.press("\\")
-  tab.click("Bench sheet")
+  turn_to(tab, "Bench sheet")
   expect tab.texts(css(".step .where"))
     == ["Center back, both sides", "Side seam, both sides", "Cuff, left", "Trouser hem, both sides"]
   expect tab.texts(css(".step .what"))
@@ -21,7 +21,7 @@ test "the sheet has the standing work added up, in working order, with what each
 
 test "whatever isn't settled heads the sheet" {
   tab = open_fresh()
-  tab.click("Bench sheet")
+  turn_to(tab, "Bench sheet")
   expect tab.has_text(css(".bench-sheet"), "There’s no work yet.")
   call(tab, ["ss l o 1", "a hair more"])
   expect tab.texts(css(".queries p"))
@@ -37,13 +37,6 @@ test "a step on both sides is short if either side is" {
   expect tab.texts(css(".step .leaves")) == ["⅛ short"]
 }
 
-fn set_cut(tab: BrowserTab, row: Str, length: Str) {
-  tab.click("Spare cloth")
-  tab.type("{row}, as cut", length)
-  tab.press("enter")
-  tab.click("Bench sheet")
-}
-
 fn queries(tab: BrowserTab) -> List<Text> { tab.texts(css(".queries p")) }
 
 const reason = "Earlier fittings let out more than was cut."
@@ -52,7 +45,8 @@ test "a cut below what was sewn is queried on each sheet, until the seam is take
   tab = open_fresh()
   call(tab, ["ss o 1/2"])
   finish_fitting(tab)
-  set_cut(tab, "Side seam, left", "1/4")
+  enter_cut(tab, "Side seam, left", "1/4")
+  turn_to(tab, "Bench sheet")
   tab.click("Fitting 2")
   expect queries(tab) == ["Side seam, left: ¼ short. {reason}"]
   call(tab, ["cb o 1/8"])
@@ -72,8 +66,9 @@ test "a center seam has one query, which counts what today's entries let out too
   tab = open_fresh()
   call(tab, ["cb o 1/2, ss r o 1/2"])
   finish_fitting(tab)
-  set_cut(tab, "Center back, both sides", "1/4")
-  set_cut(tab, "Side seam, right", "0")
+  enter_cut(tab, "Center back, both sides", "1/4")
+  enter_cut(tab, "Side seam, right", "0")
+  turn_to(tab, "Bench sheet")
   call(tab, ["cb o 1/8"])
   expect queries(tab) == [
     "Center back, both sides: ⅜ short. {reason}",

@@ -44,7 +44,7 @@ test "a girth and a seam in one line are one entry, and the bench adds them up" 
   tab = open_fresh()
   call(tab, ["coat waist o 1, ss o 1/2"])
   expect entries(tab).size == 1 and tab.count(css(".short")) == 0 and girths(tab) == ["Waist +2"]
-  tab.click("Bench sheet")
+  turn_to(tab, "Bench sheet")
   expect tab.texts(css(".step .where")) == ["Center back, both sides", "Side seam, both sides"]
   expect tab.texts(css(".step .what")) == ["let out ¼ each", "let out ¾ each"]
 }

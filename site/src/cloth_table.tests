@@ -1,12 +1,14 @@
 import test_tabs { css, open_tab }
-import ./driving { call, entries, finish_fitting, open_fresh, press_each, status }
+import ./driving {
+  call, call_by_keys, enter_cut, entries, finish_fitting, open_fresh, status, turn_to,
+}
 
 with test_tabs
 
 test "a row runs from what was cut, through each fitting, to what's spare" {
   tab = open_tab("/")
   call(tab, ["ss r i 1/2"])
-  tab.click("Spare cloth")
+  turn_to(tab, "Spare cloth")
   tab.type("Find a seam", "side seam")
   expect tab.value("Side seam, left, as cut") == "3/4"
 
@@ -17,19 +19,15 @@ test "a row runs from what was cut, through each fitting, to what's spare" {
 test "setting what was cut checks the entries again, on both sides of a center seam" {
   tab = open_fresh()
   call(tab, ["cb o 3/8"])
-  tab.click("Spare cloth")
-  tab.type("Center back, both sides, as cut", "1/4")
-  tab.press("enter")
+  enter_cut(tab, "Center back, both sides", "1/4")
   expect tab.texts(css(".entry .flag")) == ["⅛ short"]
-  tab.click(css("[role=tab]", text: "Coat"))
+  turn_to(tab, "Coat")
   expect tab.texts(css(".label-center_back .spare")) == ["−⅛", "−⅛"]
 }
 
 test "a figure that can't be read changes nothing, and the page says so" {
   tab = open_fresh()
-  tab.click("Spare cloth")
-  tab.type("Side seam, left, as cut", "lots")
-  tab.press("enter")
+  enter_cut(tab, "Side seam, left", "lots")
   expect tab.value("Side seam, left, as cut") == "3/4" and status(tab).starts_with("“lots” isn’t")
 }
 
@@ -38,12 +36,9 @@ test "a cut that's set below what the finished fittings let out is taken, with a
   call(tab, ["ss r o 1/2"])
   finish_fitting(tab)
   call(tab, ["cboe"])
-  tab.click("Spare cloth")
-  tab.type("Side seam, right, as cut", "1/2")
-  tab.press("enter")
+  enter_cut(tab, "Side seam, right", "1/2")
   expect status(tab) == "Side seam, right: cut with ½ spare."
-  tab.type("Side seam, right, as cut", "3/8")
-  tab.press("enter")
+  enter_cut(tab, "Side seam, right", "3/8")
   expect status(tab)
     == "Side seam, right: cut with ⅜ spare. The finished fittings let out ⅛ more than that."
   tab.click("Fitting 1")
@@ -52,11 +47,8 @@ test "a cut that's set below what the finished fittings let out is taken, with a
 
 test "a call that comes just after a cut was entered isn't lost" {
   tab = open_fresh()
-  tab.click("Spare cloth")
-  tab.type("Side seam, left, as cut", "1")
-  tab.press("enter")
-  press_each(tab, "ssloq")
-  tab.press("enter")
+  enter_cut(tab, "Side seam, left", "1")
+  call_by_keys(tab, "ssloq")
   expect entries(tab) == ["Side seam, left: let out ¼"]
   expect tab.value("Side seam, left, as cut") == "1"
 }
@@ -64,9 +56,7 @@ test "a call that comes just after a cut was entered isn't lost" {
 test "Enter on a cut doesn't enter a half-typed line too" {
   tab = open_fresh()
   tab.type("Alteration", "cb")
-  tab.click("Spare cloth")
-  tab.type("Side seam, left, as cut", "1")
-  tab.press("enter")
+  enter_cut(tab, "Side seam, left", "1")
   expect entries(tab) == [] and tab.value("Alteration") == "cb"
   expect status(tab) == "Side seam, left: cut with 1 spare."
 }

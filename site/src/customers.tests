@@ -2,7 +2,9 @@ import json
 import random
 import test_tabs { BrowserTab, css, open_tab }
 import ./book { Book }
-import ./driving { call, call_by_keys, choose, entries, girths, open_fresh, press_each, status }
+import ./driving {
+  call, call_by_keys, choose, entries, girths, open_fresh, open_second_customer, press_each, status,
+}
 
 with test_tabs
 
@@ -111,16 +113,9 @@ test "a half-typed correction goes with its customer, once that's been agreed" {
   expect entries(tab) == [] and tab.value("Alteration") == ""
 }
 
-// A customer with no entries, who isn't the first in the menu.
-fn open_second(browser: Str = "tab") -> BrowserTab {
-  tab = open_tab("/", browser: browser)
-  choose(tab, "Dr. Okafor")
-  tab
-}
-
 test "once the menu, its form or its question has closed, the arrows choose an entry" {
   set_time_limit(120s)
-  tab = open_second()
+  tab = open_second_customer()
   call(tab, ["ss l o 1/4", "cb i 1/8"])
   tab.click(css("#customers"))
   match each("form", "question", "menu") {
@@ -137,7 +132,7 @@ test "once the menu, its form or its question has closed, the arrows choose an e
 }
 
 test "a call typed over the menu closes it, and lands whole" {
-  tab = open_second()
+  tab = open_second_customer()
   tab.click(css("#customers"))
   expect tab.count(css("[role=menu]")) == 1
   call_by_keys(tab, "cb o 1/4")
@@ -171,7 +166,7 @@ test "however the menu is left, the next keys do just what they'd have done with
     ["Remove this customer…", "escape"],
     ["up", "enter", "enter"],
   )
-  (used, plain) = (open_second(), open_second(browser: "another"))
+  (used, plain) = (open_second_customer(), open_second_customer(browser: "another"))
   for tab in [used, plain] { call(tab, ["hm", "ssloq"]) }
   for first in ["up", "down", "enter", "space"] {
     used.click(css("#customers"))
@@ -189,7 +184,7 @@ test "however the menu is left, the next keys do just what they'd have done with
 test "whatever is typed over the menu is saved just as if it hadn't been opened" {
   set_time_limit(120s)
   steps: List<Text> = each([], ["down"], ["up"])
-  (used, plain) = (open_second(), open_second(browser: "another"))
+  (used, plain) = (open_second_customer(), open_second_customer(browser: "another"))
   for (begun, rest) in [("", "new"), ("", "M"), ("", "½?"), ("", " | x"), ("ssro1", "/8")] {
     for tab in [used, plain] { press_each(tab, begun) }
     used.click(css("#customers"))
@@ -201,7 +196,7 @@ test "whatever is typed over the menu is saved just as if it hadn't been opened"
 }
 
 test "a line that's half typed when another customer is chosen lands in its own suit" {
-  tab = open_second()
+  tab = open_second_customer()
   press_each(tab, "ss l o")
   choose(tab, "Mr. Ashworth")
   press_each(tab, " 1")
@@ -217,7 +212,7 @@ test "a line that's half typed when another customer is chosen lands in its own 
 test "whatever is opened before Enter, each line lands in the suit where it was begun" {
   set_time_limit(120s)
   var dice = random.new(each(1, 2, 3))
-  tab = open_second()
+  tab = open_second_customer()
   add_customer(tab, "Mr. Quill")
   names: List<Text> = ["Dr. Okafor", "Mr. Quill"]
   var called: List<List<Text>> = [[], []], line = "", opened = 1, begun_in = 1
@@ -254,7 +249,7 @@ test "whatever is opened before Enter, each line lands in the suit where it was 
 }
 
 test "a line whose customer is removed before Enter alters nobody else's suit" {
-  (tab, other) = (open_second(), open_tab("/"))
+  (tab, other) = (open_second_customer(), open_tab("/"))
   press_each(tab, "ssloq")
   remover = each(tab, other)
   choose(remover, "Remove this customer…")

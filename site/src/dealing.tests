@@ -35,7 +35,8 @@ table codes_in_order(girth: Girth) -> Str {
   :knee            => "il ol"
 }
 
-// The ticket's words, followed a sixteenth at a time.
+// The rule for a girth's seams, followed a sixteenth at a time. Each goes to the first seam that
+// can give it, but a knee's seams take turns, and one that none can give goes on the first.
 fn deal_slowly(call: GirthCall, edit spare: Map<Place, Int>) -> List<Move> {
   var parts = List<Move>(), turn = 0
   for code in codes_in_order(call.girth).split(' ') {

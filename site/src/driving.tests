@@ -11,6 +11,13 @@ pub fn open_fresh() -> BrowserTab {
   tab
 }
 
+// Opens the samples on Dr. Okafor, who has no entries, isn't first in the menu and can be removed.
+pub fn open_second_customer(browser: Str = "tab") -> BrowserTab {
+  tab = open_tab("/", browser: browser)
+  choose(tab, "Dr. Okafor")
+  tab
+}
+
 pub fn call(tab: BrowserTab, lines: [Str]) {
   for line in lines {
     tab.type("Alteration", line)
@@ -47,6 +54,13 @@ pub fn status(tab: BrowserTab) -> Text { tab.texts(css(".line-bar [role=status]"
 pub fn finish_fitting(tab: BrowserTab) {
   tab.click("Finish fitting")
   tab.click("Finish")
+}
+
+// `row` is a seam and its side, such as "Side seam, left". This leaves Spare cloth showing.
+pub fn enter_cut(tab: BrowserTab, row: Str, length: Str) {
+  turn_to(tab, "Spare cloth")
+  tab.type("{row}, as cut", length)
+  tab.press("enter")
 }
 
 pub fn choose(tab: BrowserTab, item: Str) {

@@ -1,7 +1,9 @@
 // A mirror that follows its entry's correction, as the apprentice meets it on the page.
 import random
 import test_tabs { BrowserTab, css }
-import ./driving { call, entries, finish_fitting, girths, open_fresh, press_each, rows, status }
+import ./driving {
+  call, entries, finish_fitting, girths, open_fresh, press_each, rows, status, turn_to,
+}
 
 with test_tabs
 
@@ -31,7 +33,7 @@ test "one correction does both side seams, and the bench gets them as one step" 
   expect status(tab) == "No. 1. Side seam, left: let out ½. Its mirror, no. 2, was corrected too."
   expect girths(tab) == ["Waist +1"]
   tab.reload()
-  tab.click("Bench sheet")
+  turn_to(tab, "Bench sheet")
   expect tab.texts(css(".step .where")) == ["Side seam, both sides"]
   expect tab.texts(css(".step .what")) == ["let out ½ each"]
   expect tab.texts(css(".step .leaves")) == ["leaves ¼ spare"]

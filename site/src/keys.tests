@@ -1,6 +1,7 @@
 import test_tabs { BrowserTab, css, open_tab }
 import ./driving {
-  call, call_by_keys, choose, entries, open_fresh, press_each, status, tab_to, turn_to,
+  call, call_by_keys, choose, enter_cut, entries, open_fresh, open_second_customer, press_each,
+  status, tab_to, turn_to,
 }
 import ./inches
 import ./seams { Seam }
@@ -65,8 +66,7 @@ test "striking out can be undone, and a held key acts once" {
 test "inside a line, the single keys are only characters" {
   tab = open_fresh()
   call(tab, ["ssloq"])
-  press_each(tab, "a=b/c\\|")
-  tab.press("enter")
+  call_by_keys(tab, "a=b/c\\|")
   expect entries(tab) == ["Side seam, left: let out ¼", "a=b/c\\|"]
 }
 
@@ -82,7 +82,7 @@ test "a half-typed line comes back after a correction, whether that's finished o
 test "typing reaches the line after a click elsewhere" {
   tab = open_fresh()
   press_each(tab, "ss")
-  tab.click("Trousers")
+  turn_to(tab, "Trousers")
   press_each(tab, " loq")
   expect tab.value("Alteration") == "ss loq" and tab.is_focused("Alteration")
 }
@@ -109,17 +109,16 @@ test "a half-typed line can be mended and entered after a click elsewhere" {
   tab = open_fresh()
   tab.type("Alteration", "ssloq½")
   if each(false, true) { tab.press("tab") }
-  tab.click("Trousers")
+  turn_to(tab, "Trousers")
   tab.press("backspace")
-  tab.click("Trousers")
+  turn_to(tab, "Trousers")
   tab.press("enter")
   expect entries(tab) == ["Side seam, left: let out ¼"] and tab.is_focused("Alteration")
 }
 
 test "a line that begins with a decimal point keeps it" {
   tab = open_fresh()
-  press_each(tab, ".5 off the cuff")
-  tab.press("enter")
+  call_by_keys(tab, ".5 off the cuff")
   expect entries(tab) == [".5 off the cuff"]
 }
 
@@ -162,23 +161,16 @@ test "whichever control was used last, the single keys and the next line work as
   tab = open_fresh()
   call(tab, ["ss l o 1"])
   used = each(".entry > button", ".callout .numeral", ".segmented button", "h1", "cut")
-  if used == "cut" {
-    tab.click("Spare cloth")
-    tab.type("Blades, both sides, as cut", "1")
-    tab.press("enter")
-  } else {
-    tab.click(css(used))
-  }
+  if used == "cut" { enter_cut(tab, "Blades, both sides", "1") } else { tab.click(css(used)) }
 
   tab.press("right")
-  press_each(tab, ";hm")
-  tab.press("enter")
+  call_by_keys(tab, ";hm")
   expect entries(tab) == ["Side seam, left: let out ⅝ Front seam, left: let out ⅜", "hm"]
 }
 
 test "the tabs keep the left and right arrows while they have the focus" {
   tab = open_tab("/")
-  tab.click("Waistcoat")
+  turn_to(tab, "Waistcoat")
   tab.press("right")
   expect tab.is_focused("Trousers")
   expect tab.texts(css(".chosen .parts")) == ["⅜ side seam + ¼ center back"]
@@ -207,19 +199,16 @@ test "a call typed over the question about finishing lands whole, in the same fi
   tab = open_fresh()
   call(tab, ["cb i 1/8"])
   tab.click("Finish fitting")
-  press_each(tab, each("left side seam out 1/4", "ssloq"))
-  tab.press("enter")
+  call_by_keys(tab, each("left side seam out 1/4", "ssloq"))
   expect entries(tab) == ["Center back, both sides: take in ⅛ each", "Side seam, left: let out ¼"]
   expect tab.texts(css(".segmented button")) == ["Fitting 1"]
   expect tab.texts(css(".girths li"))[1] == "Waist as it is"
 }
 
 test "a call typed over the question about removing lands whole, and the customer stays" {
-  tab = open_tab("/")
-  choose(tab, "Dr. Okafor")
+  tab = open_second_customer()
   choose(tab, "Remove this customer…")
-  press_each(tab, "ease the scye")
-  tab.press("enter")
+  call_by_keys(tab, "ease the scye")
   expect tab.texts(css(".entry.unread .words")) == ["ease the scye"] and entries(tab).size == 1
   expect tab.texts(css("#customers")) == ["Dr. Okafor"]
 }
@@ -235,18 +224,11 @@ fn ask_either(tab: BrowserTab, is_about_finishing: Bool) -> Text {
   if is_about_finishing { "Finish" } else { "Remove" }
 }
 
-// A customer who could be removed, with a fitting that could be finished.
-fn open_to_either_question(browser: Str = "tab") -> BrowserTab {
-  tab = open_tab("/", browser: browser)
-  choose(tab, "Dr. Okafor")
-  call(tab, ["ssloq"])
-  tab
-}
-
 test "whatever is typed over a question is saved just as if nothing had been asked" {
   set_time_limit(120s)
   (is_about_finishing, focused) = (each(true, false), each("Cancel", "yes", "words"))
-  (asked, plain) = (open_to_either_question(), open_to_either_question(browser: "another"))
+  (asked, plain) = (open_second_customer(), open_second_customer(browser: "another"))
+  for tab in [asked, plain] { call(tab, ["ssloq"]) }
   for line in ["r ss o 1/4", "X", ".5 off", "½ more?", "y = n"] {
     yes = ask_either(asked, is_about_finishing)
     if focused == "yes" { tab_to(asked, yes) }
@@ -266,7 +248,8 @@ test "whatever is typed over a question is saved just as if nothing had been ask
 test "a character withdraws a question and begins the line, unless it's a single key" {
   set_time_limit(120s)
   (is_about_finishing, held) = each((true, ""), (false, ""), (true, "alt+"), (true, "ctrl+alt+"))
-  tab = open_to_either_question()
+  tab = open_second_customer()
+  call(tab, ["ssloq"])
   stored = tab.stored(:unsent, "book")
   _ = ask_either(tab, is_about_finishing)
   for char in `=/\|[];!,<?`.chars { tab.press("{held}{char}") }
@@ -284,17 +267,18 @@ test "a character withdraws a question and begins the line, unless it's a single
 }
 
 test "a half-typed line goes on over a question, even with a single key's character" {
-  tab = open_to_either_question()
+  tab = open_second_customer()
+  call(tab, ["ssloq"])
   press_each(tab, "ss r o 1")
   choose(tab, "Remove this customer…")
-  press_each(tab, "/8")
-  tab.press("enter")
+  call_by_keys(tab, "/8")
   expect entries(tab) == ["Side seam, left: let out ¼", "Side seam, right: let out ⅛"]
 }
 
 test "a question still hears a call after a Tab past either end, or a click beside it" {
   set_time_limit(120s)
-  tab = open_to_either_question()
+  tab = open_second_customer()
+  call(tab, ["ssloq"])
   tab.click("Finish fitting")
   match each("forward", "back", "beside") {
     "forward" => for _ in 0..2 { tab.press("tab") }
@@ -307,14 +291,14 @@ test "a question still hears a call after a Tab past either end, or a click besi
   }
 
   expect tab.is_visible("Finish this fitting?")
-  press_each(tab, "a hair more")
-  tab.press("enter")
+  call_by_keys(tab, "a hair more")
   expect entries(tab) == ["Side seam, left: let out ¼", "a hair more"]
 }
 
 test "until a call is begun, Tab, Space, Enter and Escape work a question's buttons" {
   set_time_limit(120s)
-  tab = open_to_either_question()
+  tab = open_second_customer()
+  call(tab, ["ssloq"])
   stored = tab.stored(:unsent, "book")
   yes = ask_either(tab, each(true, false))
   (is_on_yes, pressed) = (each(false, true), each("space", "enter", "escape"))

@@ -1,5 +1,5 @@
 import test_tabs { css, open_tab, role }
-import ./driving { call, entries, finish_fitting, open_fresh, press_each, status }
+import ./driving { call, entries, finish_fitting, open_fresh, press_each, status, turn_to }
 
 with test_tabs
 
@@ -8,7 +8,7 @@ test "the next fitting starts from the cloth that the last one left, which can b
   call(tab, ["ssloh"])
   finish_fitting(tab)
   expect tab.texts(css(".step .what")) == ["let out ½"]
-  tab.click(css("[role=tab]", text: "Coat"))
+  turn_to(tab, "Coat")
   call(tab, ["sso3e"])
   expect tab.texts(css(".label-side_seam .spare")) == ["−⅛", "⅜"]
   tab.press("[")
@@ -74,7 +74,7 @@ test "a stray line stops a reopening until it's struck out, and then comes along
   tab = open_fresh()
   call(tab, ["ss o 1/4"])
   finish_fitting(tab)
-  tab.click(css("[role=tab]", text: "Coat"))
+  turn_to(tab, "Coat")
   call(tab, ["cu u 1/2"])
   expect not tab.is_visible("Reopen fitting 1")
   tab.press("|")
@@ -93,7 +93,7 @@ test "a mirrored pair is still a pair in the reopened fitting, and pairs with no
   tab = open_fresh()
   call(tab, ["ss r o 1/8"])
   finish_fitting(tab)
-  tab.click(css("[role=tab]", text: "Coat"))
+  turn_to(tab, "Coat")
   call(tab, ["ss l o 1/4"])
   for name in ["=", "|", "up", "|"] { tab.press(name) }
   tab.click("Reopen fitting 1")

@@ -1,5 +1,5 @@
 import test_tabs { BrowserTab, css, open_tab }
-import ./driving { call, open_fresh }
+import ./driving { call, open_fresh, turn_to }
 
 with test_tabs
 
@@ -71,7 +71,7 @@ test "five notes under a plate are each whole, on a desk, a phone and paper" {
   call(tab, ["ssoq"])
   for words in five_notes { call(tab, ["note {words}"]) }
   tab.resize(width, 800)
-  if is_printing { tab.click("Bench sheet") }
+  if is_printing { turn_to(tab, "Bench sheet") }
   tab.set_printing(is_printing)
   expect not tab.overflows_horizontally(css(".unplaced"))
   for i, words in five_notes {

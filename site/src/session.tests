@@ -1,7 +1,7 @@
 // Whole sessions in two tabs, against a plain model of one seam that shares no code with the page.
 import random
 import test_tabs { BrowserTab, css, open_tab, role }
-import ./driving { call, entries, open_fresh }
+import ./driving { call, entries, open_fresh, turn_to }
 
 with test_tabs
 
@@ -135,7 +135,7 @@ fn finish(tab: BrowserTab, edit model: Model) {
   }
 
   tab.click("Finish")
-  tab.click(css("[role=tab]", text: "Coat"))
+  turn_to(tab, "Coat")
   tab.press("]")
   model.sewn.push(replace(edit model.slips, []))
 }

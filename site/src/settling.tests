@@ -1,5 +1,5 @@
 import test_tabs { css, open_tab }
-import ./driving { call, entries, finish_fitting, open_fresh, press_each, status }
+import ./driving { call, enter_cut, entries, finish_fitting, open_fresh, press_each, status }
 
 with test_tabs
 
@@ -107,9 +107,7 @@ test "whichever fitting is shown, there's nothing to settle just when today's is
 test "a girth's share is offered once after its cut is lowered" {
   tab = open_fresh()
   call(tab, ["trouser waist out 1/2"])
-  tab.click("Spare cloth")
-  tab.type("Trouser back, both sides, as cut", "1/8")
-  tab.press("enter")
+  enter_cut(tab, "Trouser back, both sides", "1/8")
   expect tab.texts(css(".entry.short .balloon")) == ["1"]
   expect tab.texts(css(".offer .parts")) == ["⅛ trouser back + ⅛ trouser side"]
 }

@@ -1,5 +1,5 @@
 import test_tabs { BrowserTab, css, open_tab }
-import ./driving { call, choose, entries, open_fresh, press_each }
+import ./driving { call, choose, entries, open_fresh, press_each, turn_to }
 
 with test_tabs
 
@@ -72,7 +72,7 @@ test "whatever is clicked, half-typed words stay in the line, come back to it or
     1 => tab.click(css(".settling button", showing: "Retype it"))
     2 => tab.click(css(".settling button", showing: "Keep it as a note"))
     3 => tab.click("Fitting 1")
-    4 => tab.click("Bench sheet")
+    4 => turn_to(tab, "Bench sheet")
     5 => tab.click(css(".entry:nth-child(1) > button"))
     else => tab.click(css(".half-left .label-side_seam .code"))
   }
