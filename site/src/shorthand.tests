@@ -1,3 +1,5 @@
+import test_tabs { css }
+import ./driving { call, entries, girths, open_fresh }
 import ./first_reader
 import ./helpers { named_moves }
 
@@ -86,6 +88,23 @@ test "a line with anything doubtful in it is kept whole, and isn't half obeyed" 
     "these out 1/4",
   )
   expect read(line) == :unread(line)
+}
+
+test "a line in spoken order lands on its seam, and a doubtful one is kept word for word"
+    with test_tabs {
+  tab = open_fresh()
+  call(tab, ["let out the side seams 1/4", "centre back in 1/8", "take up the right sleeve 1/2"])
+  call(tab, ["seat seam out 1/4"])
+  expect entries(tab) == [
+    "Side seam, both sides: let out ¼ each",
+    "Center back, both sides: take in ⅛ each",
+    "Cuff, right: take up ½",
+    "Seat seam, both sides: let out ¼ each",
+  ]
+  expect girths(tab) == ["Seat +½"]
+  doubtful: List<Text> = ["chest out 3/16", "left chest out 1/2", "waist up 1", "ss 1/4 in"]
+  for line in doubtful { call(tab, [line]) }
+  expect tab.texts(css(".entry.unread q")) == doubtful
 }
 
 expect read("Note  Drop the right shoulder ") == :note("Drop the right shoulder")

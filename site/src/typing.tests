@@ -1,5 +1,5 @@
 import test_tabs { BrowserTab, css, open_tab }
-import ./driving { call, choose, entries, open_fresh, press_each, turn_to }
+import ./driving { call, choose, entries, open_fresh, turn_to }
 
 with test_tabs
 
@@ -80,14 +80,6 @@ test "whatever is clicked, half-typed words stay in the line, come back to it or
   if tab.value("Alteration").contains(words) { return }
   tab.press("escape")
   expect tab.value("Alteration") == words or tab.stored(:unsent, "book")?.contains(words) == true
-}
-
-test "the plate doesn't turn to the trouser hem for the start of \"the\"" {
-  tab = open_fresh()
-  press_each(tab, each("the ", "take in the ", "ssoq, the "))
-  expect tab.is_visible("Plate I. The Coat")
-  press_each(tab, "th ")
-  expect tab.is_visible("Plate III. The Trousers")
 }
 
 test "a girth is read back with the seams that it would take, which light up" {

@@ -1,4 +1,4 @@
-// Which garment "waist" alone goes to, when lines are left unread.
+// Which garment "waist" alone means, as the apprentice meets it on the page.
 import random
 import test_tabs { BrowserTab, css, open_tab }
 import ./driving {
@@ -7,6 +7,55 @@ import ./driving {
 import ./seams { Garment }
 
 with test_tabs
+
+test "the waist is that of the plate that's showing, and its correction names the garment" {
+  tab = open_fresh()
+  call_by_keys(tab, "waist in 1")
+  expect rows(tab, 1)
+    == ["Coat waist: take in 1 all round", "Side seam, both sides: take in ½ each"]
+  expect girths(tab) == ["Waist −1"]
+  turn_to(tab, "Trousers")
+  call_by_keys(tab, "take in the waist 1")
+  expect rows(tab, 2)[1..] == ["Trouser back, both sides: take in ½ each"]
+  expect tab.texts(css(".label-trouser_back .spare")) == ["1½", "1½"]
+  turn_to(tab, "Coat")
+  tab.press("/")
+  expect tab.value("Alteration") == "trouser waist i 1"
+  tab.press("escape")
+  turn_to(tab, "Bench sheet")
+  call_by_keys(tab, "waist in 1")
+  expect tab.texts(css(".entry.unread q")) == ["waist in 1"]
+  expect tab.has_text(css(".settling"), "Which waist?")
+}
+
+test "no other word of its line takes the waist to another garment" {
+  tab = open_fresh()
+  turn_to(tab, "Waistcoat")
+  call_by_keys(
+    tab,
+    each("take in the waist 1", "the waist in 1", "waist in 1, tb o 1/4, chest o 1"),
+  )
+  expect rows(tab, 1)[0] == "Waistcoat waist: take in 1 all round"
+}
+
+test "a waist that was struck out comes back with its own garment" {
+  tab = open_fresh()
+  turn_to(tab, "Trousers")
+  call(tab, ["waist in 1"])
+  tab.press(each("|", "\\"))
+  tab.reload()
+  expect tab.texts(css(".entry del")) == ["waist in 1"] and tab.is_visible("Plate I. The Coat")
+  tab.press("/")
+  expect tab.value("Alteration") == "trouser waist i 1"
+}
+
+test "the plate doesn't turn to the trouser hem for the start of \"the\"" {
+  tab = open_fresh()
+  press_each(tab, each("the ", "take in the ", "ssoq, the "))
+  expect tab.is_visible("Plate I. The Coat")
+  press_each(tab, "th ")
+  expect tab.is_visible("Plate III. The Trousers")
+}
 
 test "a remark that lands unread doesn't turn the page for the waist that follows" {
   tab = open_fresh()

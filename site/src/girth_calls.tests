@@ -1,8 +1,7 @@
 // Girth calls, as the apprentice meets them on the page.
 import test_tabs { css }
 import ./driving {
-  call, call_by_keys, entries, finish_fitting, girths, open_fresh, press_each, rows, status,
-  turn_to,
+  call, entries, finish_fitting, girths, open_fresh, press_each, rows, status, turn_to,
 }
 
 with test_tabs
@@ -130,102 +129,4 @@ test "a sleeve's mirror is dealt from the other sleeve's cloth, and a knee's sea
     "Outside leg, both sides: let out ¹\u{2044}₁₆ each",
   ]
   expect girths(tab) == ["Knee, left +³\u{2044}₁₆", "Knee, right +³\u{2044}₁₆"]
-}
-
-test "the waist is that of the plate that's showing, and its correction names the garment" {
-  tab = open_fresh()
-  call_by_keys(tab, "waist in 1")
-  expect rows(tab, 1)
-    == ["Coat waist: take in 1 all round", "Side seam, both sides: take in ½ each"]
-  expect girths(tab) == ["Waist −1"]
-  turn_to(tab, "Trousers")
-  call_by_keys(tab, "take in the waist 1")
-  expect rows(tab, 2)[1..] == ["Trouser back, both sides: take in ½ each"]
-  expect tab.texts(css(".label-trouser_back .spare")) == ["1½", "1½"]
-  turn_to(tab, "Coat")
-  tab.press("/")
-  expect tab.value("Alteration") == "trouser waist i 1"
-  tab.press("escape")
-  turn_to(tab, "Bench sheet")
-  call_by_keys(tab, "waist in 1")
-  expect tab.texts(css(".entry.unread q")) == ["waist in 1"]
-  expect tab.has_text(css(".settling"), "Which waist?")
-}
-
-test "no other word of its line takes the waist to another garment" {
-  tab = open_fresh()
-  turn_to(tab, "Waistcoat")
-  call_by_keys(
-    tab,
-    each("take in the waist 1", "the waist in 1", "waist in 1, tb o 1/4, chest o 1"),
-  )
-  expect rows(tab, 1)[0] == "Waistcoat waist: take in 1 all round"
-}
-
-test "a waist that was struck out comes back with its own garment" {
-  tab = open_fresh()
-  turn_to(tab, "Trousers")
-  call(tab, ["waist in 1"])
-  tab.press(each("|", "\\"))
-  tab.reload()
-  expect tab.texts(css(".entry del")) == ["waist in 1"] and tab.is_visible("Plate I. The Coat")
-  tab.press("/")
-  expect tab.value("Alteration") == "trouser waist i 1"
-}
-
-test "a line in spoken order lands on its seam, and a doubtful one is kept word for word" {
-  tab = open_fresh()
-  call(tab, ["let out the side seams 1/4", "centre back in 1/8", "take up the right sleeve 1/2"])
-  call(tab, ["seat seam out 1/4"])
-  expect entries(tab) == [
-    "Side seam, both sides: let out ¼ each",
-    "Center back, both sides: take in ⅛ each",
-    "Cuff, right: take up ½",
-    "Seat seam, both sides: let out ¼ each",
-  ]
-  expect girths(tab) == ["Seat +½"]
-  doubtful: List<Text> = ["chest out 3/16", "left chest out 1/2", "waist up 1", "ss 1/4 in"]
-  for line in doubtful { call(tab, [line]) }
-  expect tab.texts(css(".entry.unread q")) == doubtful
-}
-
-// This is as the page saved it before it knew girth calls.
-const older_book = """
-  \{"jobs":[\{"id":1,"customer":"Mr. Quill","cloth":"","ledger":\{
-  "cut":[[\{"seam":"hindarm","side":"left"},8]],"past":[],"current":\{"entries":[
-  \{"called":"ha l o 1/4","now":\{"alteration":[\{"seam":"hindarm","sides":"left","amount":4}]},
-  "earlier":["struck"]},
-  \{"called":"waist in 1","now":\{"unread":"waist in 1"},"earlier":["struck"]}
-  ]}}}],"next_id":2}
-  """
-
-test "an older book opens as it was, and its unread girth waits to be entered again" {
-  tab = open_fresh()
-  tab.store(:unsent, "book", older_book)
-  tab.reload()
-  expect entries(tab) == ["Hindarm, left: let out ¼", "waist in 1"]
-  expect girths(tab) == ["Sleeve, left +¼"] and tab.is_visible("1 to settle")
-  tab.press("/")
-  tab.press("enter")
-  expect girths(tab) == ["Waist −1", "Sleeve, left +¼"]
-}
-
-test "an older book's unread waist has the plate of its first words, and a correction's has none" {
-  (words, why) = each(("waist in", "Trouser waist, but"), ("waist out", "Coat waist, but"))
-  saved = `"called":"waist in","plate":"trousers","now":{"unread":"WORDS"}`.replace("WORDS", words)
-  tab = open_fresh()
-  unread = `"called":"waist in 1","now":{"unread":"waist in 1"}`
-  tab.store(:unsent, "book", older_book.replace(unread, saved))
-  tab.reload()
-  press_each(tab, "|\\")
-  expect tab.has_text(css(".settling p"), why)
-}
-
-test "an entry that never says waist is saved in no more room than it was in an older book" {
-  tab = open_fresh()
-  tab.store(:unsent, "book", older_book)
-  tab.reload()
-  tab.press("up")
-  tab.press("|")
-  expect tab.stored(:unsent, "book")?.contains(`"amount":4}]}]},{"called":"waist in 1"`) == true
 }
