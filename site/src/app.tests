@@ -20,15 +20,6 @@ test "an entry with too little cloth lands too, and says how much it lacks" {
   expect tab.texts(css(".entry.short .balloon")) == ["2"]
 }
 
-test "entries outlast a reload, and two tabs add to one fitting" {
-  (tab, other) = (open_fresh(), open_tab("/"))
-  tab.type("Alteration", "second")
-  call(other, ["first"])
-  tab.press("enter")
-  other.reload()
-  expect entries(tab) == ["first", "second"] and entries(other) == ["first", "second"]
-}
-
 test "every leaf fits a phone, and a printed bench sheet has none of the controls" {
   tab = open_tab("/")
   tab.resize(390, 800)
@@ -42,24 +33,6 @@ test "every leaf fits a phone, and a printed bench sheet has none of the control
   tab.set_printing(true)
   expect tab.is_visible("Bench sheet for Mr. Ashworth")
   expect not tab.is_visible("Print") and not tab.is_visible("Mirror")
-}
-
-test "typing goes on when the browser's storage is full, and is saved once there's room" {
-  tab = open_fresh()
-  tab.set_storage_full(true)
-  call(tab, ["one", "two"])
-  expect entries(tab) == ["one", "two"] and tab.is_focused("Alteration")
-  tab.set_storage_full(false)
-  call(tab, ["three"])
-  tab.reload()
-  expect entries(tab) == ["one", "two", "three"]
-}
-
-test "a damaged book isn't passed off as the samples" {
-  tab = open_tab("/")
-  tab.store(:unsent, "book", `{"jobs":[],"next_id":1}`)
-  tab.reload()
-  expect tab.is_visible("The saved order book couldn’t be read, so these are the samples.")
 }
 
 test "a jumble of keys and lines doesn't break the page" {

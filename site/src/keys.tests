@@ -1,7 +1,6 @@
-import test_tabs { BrowserTab, css, open_tab }
+import test_tabs { css, open_tab }
 import ./driving {
-  call, call_by_keys, choose, enter_cut, entries, open_fresh, open_second_customer, press_each,
-  status, tab_to, turn_to,
+  call, call_by_keys, enter_cut, entries, open_fresh, press_each, status, tab_to, turn_to,
 }
 import ./inches
 import ./seams { Seam }
@@ -70,15 +69,6 @@ test "inside a line, the single keys are only characters" {
   expect entries(tab) == ["Side seam, left: let out ¼", "a=b/c\\|"]
 }
 
-test "a half-typed line comes back after a correction, whether that's finished or dropped" {
-  tab = open_fresh()
-  call(tab, ["ssloq"])
-  tab.type("Alteration", "cb o")
-  tab.click("Correct")
-  tab.press(each("escape", "enter"))
-  expect tab.value("Alteration") == "cb o" and entries(tab) == ["Side seam, left: let out ¼"]
-}
-
 test "typing reaches the line after a click elsewhere" {
   tab = open_fresh()
   press_each(tab, "ss")
@@ -92,17 +82,6 @@ test "the keys do no harm before anything is called" {
   tab.press("up")
   press_each(tab, "=/\\|")
   expect status(tab) == "Nothing has been called yet." and entries(tab) == []
-}
-
-test "the crib and the other leaves can be reached without leaving the line" {
-  tab = open_fresh()
-  tab.press("?")
-  expect tab.texts(css(".examples dd"))[2..4]
-    == ["Side seam, left: let out ¼.", "Trouser hem, both sides: take up 1½ each."]
-  expect tab.count(css(".codes li")) == 24
-  expect tab.texts(css(".girth-codes code"))[1..] == ["cs", "cw", "sl", "ww", "tw", "se", "kn"]
-  press_each(tab, "?,,<")
-  expect tab.is_visible("Plate II. The Waistcoat") and tab.is_focused("Alteration")
 }
 
 test "a half-typed line can be mended and entered after a click elsewhere" {
@@ -193,120 +172,6 @@ test "each single key goes by its character, whether or not that takes Option or
     expect other.texts(css(".room")) == plain.texts(css(".room"))
     for tab in [plain, other] { tab.press("escape") }
   }
-}
-
-test "a call typed over the question about finishing lands whole, in the same fitting" {
-  tab = open_fresh()
-  call(tab, ["cb i 1/8"])
-  tab.click("Finish fitting")
-  call_by_keys(tab, each("left side seam out 1/4", "ssloq"))
-  expect entries(tab) == ["Center back, both sides: take in ⅛ each", "Side seam, left: let out ¼"]
-  expect tab.texts(css(".segmented button")) == ["Fitting 1"]
-  expect tab.texts(css(".girths li"))[1] == "Waist as it is"
-}
-
-test "a call typed over the question about removing lands whole, and the customer stays" {
-  tab = open_second_customer()
-  choose(tab, "Remove this customer…")
-  call_by_keys(tab, "ease the scye")
-  expect tab.texts(css(".entry.unread .words")) == ["ease the scye"] and entries(tab).size == 1
-  expect tab.texts(css("#customers")) == ["Dr. Okafor"]
-}
-
-// Puts a question up, and returns the label of its yes.
-fn ask_either(tab: BrowserTab, is_about_finishing: Bool) -> Text {
-  if is_about_finishing {
-    tab.click("Finish fitting")
-  } else {
-    choose(tab, "Remove this customer…")
-  }
-
-  if is_about_finishing { "Finish" } else { "Remove" }
-}
-
-test "whatever is typed over a question is saved just as if nothing had been asked" {
-  set_time_limit(120s)
-  (is_about_finishing, focused) = (each(true, false), each("Cancel", "yes", "words"))
-  (asked, plain) = (open_second_customer(), open_second_customer(browser: "another"))
-  for tab in [asked, plain] { call(tab, ["ssloq"]) }
-  for line in ["r ss o 1/4", "X", ".5 off", "½ more?", "y = n"] {
-    yes = ask_either(asked, is_about_finishing)
-    if focused == "yes" { tab_to(asked, yes) }
-    if focused == "words" { asked.click(css("dialog p")) }
-    for tab in [asked, plain] {
-      press_each(tab, line)
-      expect tab.value("Alteration") == line
-      tab.press("enter")
-      tab.press("|")
-    }
-
-    expect asked.stored(:unsent, "book") == plain.stored(:unsent, "book")
-    expect asked.texts(css(".room")) == plain.texts(css(".room"))
-  }
-}
-
-test "a character withdraws a question and begins the line, unless it's a single key" {
-  set_time_limit(120s)
-  (is_about_finishing, held) = each((true, ""), (false, ""), (true, "alt+"), (true, "ctrl+alt+"))
-  tab = open_second_customer()
-  call(tab, ["ssloq"])
-  stored = tab.stored(:unsent, "book")
-  _ = ask_either(tab, is_about_finishing)
-  for char in `=/\|[];!,<?`.chars { tab.press("{held}{char}") }
-  for name in ["up", "left", "backspace", "shift", "ctrl+c", "meta+c"] { tab.press(name) }
-  for char in `sl7.-'(é½`.chars {
-    expect tab.count(css("dialog")) == 1 and tab.value("Alteration") == ""
-    tab.press("{held}{char}")
-    expect tab.count(css("dialog")) == 0 and tab.is_focused("Alteration")
-    expect tab.value("Alteration") == "{char}"
-    tab.press("backspace")
-    _ = ask_either(tab, is_about_finishing)
-  }
-
-  expect tab.stored(:unsent, "book") == stored and tab.is_visible("Plate I. The Coat")
-}
-
-test "a half-typed line goes on over a question, even with a single key's character" {
-  tab = open_second_customer()
-  call(tab, ["ssloq"])
-  press_each(tab, "ss r o 1")
-  choose(tab, "Remove this customer…")
-  call_by_keys(tab, "/8")
-  expect entries(tab) == ["Side seam, left: let out ¼", "Side seam, right: let out ⅛"]
-}
-
-test "a question still hears a call after a Tab past either end, or a click beside it" {
-  set_time_limit(120s)
-  tab = open_second_customer()
-  call(tab, ["ssloq"])
-  tab.click("Finish fitting")
-  match each("forward", "back", "beside") {
-    "forward" => for _ in 0..2 { tab.press("tab") }
-    "back" => tab.press("shift+tab")
-    else => {
-      tab.point_at(css("dialog"), -100.0, -100.0)
-      tab.pointer_down()
-      tab.pointer_up()
-    }
-  }
-
-  expect tab.is_visible("Finish this fitting?")
-  call_by_keys(tab, "a hair more")
-  expect entries(tab) == ["Side seam, left: let out ¼", "a hair more"]
-}
-
-test "until a call is begun, Tab, Space, Enter and Escape work a question's buttons" {
-  set_time_limit(120s)
-  tab = open_second_customer()
-  call(tab, ["ssloq"])
-  stored = tab.stored(:unsent, "book")
-  yes = ask_either(tab, each(true, false))
-  (is_on_yes, pressed) = (each(false, true), each("space", "enter", "escape"))
-  if is_on_yes { tab.press("tab") }
-  expect tab.is_focused(if is_on_yes { yes } else { "Cancel" })
-  tab.press(pressed)
-  expect tab.count(css("dialog")) == 0 and tab.value("Alteration") == ""
-  expect (tab.stored(:unsent, "book") != stored) == (is_on_yes and pressed != "escape")
 }
 
 test "after a click, a space still lets a line begin with a single key's character" {

@@ -16,6 +16,33 @@ fn save_elsewhere(tab: BrowserTab, id: Int, ledger: Ledger, is_heard: Bool = fal
   tab.store(:unsent, "book", book.saved_with(only), is_heard: is_heard)
 }
 
+test "entries outlast a reload, and two tabs add to one fitting" {
+  (tab, other) = (open_fresh(), open_tab("/"))
+  tab.type("Alteration", "second")
+  call(other, ["first"])
+  tab.press("enter")
+  other.reload()
+  expect entries(tab) == ["first", "second"] and entries(other) == ["first", "second"]
+}
+
+test "typing goes on when the browser's storage is full, and is saved once there's room" {
+  tab = open_fresh()
+  tab.set_storage_full(true)
+  call(tab, ["one", "two"])
+  expect entries(tab) == ["one", "two"] and tab.is_focused("Alteration")
+  tab.set_storage_full(false)
+  call(tab, ["three"])
+  tab.reload()
+  expect entries(tab) == ["one", "two", "three"]
+}
+
+test "a damaged book isn't passed off as the samples" {
+  tab = open_tab("/")
+  tab.store(:unsent, "book", `{"jobs":[],"next_id":1}`)
+  tab.reload()
+  expect tab.is_visible("The saved order book couldn’t be read, so these are the samples.")
+}
+
 test "undo for a customer who was removed doesn't strike out another's entry" {
   (tab, other) = (open_tab("/"), open_tab("/"))
   for it in [tab, other] { choose(it, "Dr. Okafor") }
