@@ -19,6 +19,15 @@ test "the sheet has the standing work added up, in working order, with what each
   expect tab.texts(css(".notes p")) == ["4 pad the chest"]
 }
 
+test "entries that cancel out are a step that leaves the seam as it is" {
+  tab = open_fresh()
+  call(tab, ["ss l o 1/4", "ss l i 1/4"])
+  expect tab.texts(css(".girths li"))[1] == "Waist as it is"
+  turn_to(tab, "Bench sheet")
+  expect tab.texts(css(".step :is(.where, .what, .leaves, .balloon)"))
+    == ["Side seam, both sides", "leave as it is", "leaves ¾ spare", "1", "2"]
+}
+
 test "whatever isn't settled heads the sheet" {
   tab = open_fresh()
   turn_to(tab, "Bench sheet")

@@ -84,6 +84,23 @@ test "the keys do no harm before anything is called" {
   expect status(tab) == "Nothing has been called yet." and entries(tab) == []
 }
 
+test "a key that has nothing to do says so, and changes nothing" {
+  tab = open_fresh()
+  call(tab, ["ss o 1/4"])
+  stored = tab.stored(:unsent, "book")
+  for (single, said) in [
+    ("=", "No. 1 isn’t on one side, so there’s nothing to mirror."),
+    (";", "No. 1 has nothing to settle."),
+    ("[", "This is the first fitting."),
+  ] {
+    tab.press(single)
+    expect status(tab) == said
+  }
+
+  expect entries(tab) == ["Side seam, both sides: let out ¼ each"]
+  expect tab.stored(:unsent, "book") == stored
+}
+
 test "a half-typed line can be mended and entered after a click elsewhere" {
   tab = open_fresh()
   tab.type("Alteration", "ssloq½")

@@ -30,6 +30,21 @@ test "a recalled fitting can't be changed, and typing over it lands in today's" 
   expect entries(tab) == ["Center back, both sides: let out ⅛ each", "Side seam, left: let out ¼"]
 }
 
+test "a sewn entry can't be struck out, but can be called again in the next fitting" {
+  tab = open_fresh()
+  call(tab, ["ss l o 1/4"])
+  finish_fitting(tab)
+  expect tab.texts(css("aside .badge")) == ["Sewn"]
+  tab.press("|")
+  expect status(tab) == "That fitting has gone to the bench, so it stays as it was."
+  tab.click("Call it again")
+  expect tab.value("Alteration") == "ss l o 1/4"
+  tab.press("enter")
+  expect status(tab) == "No. 1. Side seam, left: let out ¼."
+  expect tab.texts(css("aside h2"))[0].starts_with("Fitting 2")
+  expect tab.texts(css(".step .leaves")) == ["leaves ¼ spare"]
+}
+
 test "a fitting isn't finished while an entry is short or unread" {
   tab = open_fresh()
   call(tab, [each("ss o 1", "hm"), "cboe"])

@@ -32,6 +32,8 @@ test "the line is read back as it's typed" with test_tabs {
   expect preview_of(tab, "ssoe")
     == "Side seam, both sides: let out ⅛ each | Leaves ⅜ spare on the left, ⅝ on the right · Waist +¼"
   expect preview_of(tab, "sslo5e") == "Side seam, left: let out ⅝ | ⅛ short · Waist +⅝"
+  expect preview_of(tab, "note pad the chest")
+    == "A note for the bench | It goes on the sheet as it’s typed."
   expect preview_of(tab, "zz") == "No seam could be made out. | Enter keeps it word for word."
 }
 
@@ -40,6 +42,18 @@ test "a correction isn't counted on top of the entry that it replaces" with test
   call(tab, ["ssloh"])
   tab.press("/")
   expect preview_of(tab, "sslo5e") == "Side seam, left: let out ⅝ | Leaves ⅛ spare · Waist +⅝"
+}
+
+test "an early entry's correction is read back as short, even if a later one will be flagged"
+    with test_tabs {
+  tab = open_fresh()
+  call(tab, ["ss o 1/4", "ss o 1/2"])
+  tab.press("up")
+  tab.press("/")
+  expect preview_of(tab, "ss").ends_with("| Has ¼ spare · Next: o to let out, or i to take in")
+  expect preview_of(tab, "ss o 1/2").ends_with("| ¼ short · Waist +1")
+  tab.press("enter")
+  expect tab.texts(css(".entry.short :is(.balloon, .flag)")) == ["2", "¼ short"]
 }
 
 test "a girth is read back with the seams that it would take, which light up" with test_tabs {

@@ -1,5 +1,7 @@
 import test_tabs { css, open_tab }
-import ./driving { call, enter_cut, entries, finish_fitting, open_fresh, press_each, status }
+import ./driving {
+  call, enter_cut, entries, finish_fitting, girths, open_fresh, press_each, rows, status,
+}
 
 with test_tabs
 
@@ -27,12 +29,52 @@ test "a click takes the share that was clicked" {
   expect tab.texts(css(".label-front_seam .spare")) == ["0", "⅜"]
 }
 
+test "the left arrow goes round to the last share, which is the even one" {
+  tab = open_fresh()
+  call(tab, ["ss o 1"])
+  tab.press("left")
+  expect tab.count(css(".offer")) == 3
+  expect tab.texts(css(".chosen .parts")) == tab.texts(css(".offer .parts"))[2..]
+  tab.press(";")
+  expect rows(tab, 1) == [
+    "Side seam, both sides: let out ⅜ each",
+    "Center back, both sides: let out ⁵\u{2044}₁₆ each",
+    "Front seam, both sides: let out ⁵\u{2044}₁₆ each",
+  ]
+  expect tab.texts(css(".label-side_seam .spare")) == ["⅜", "⅜"]
+  expect tab.texts(css(".label-center_back .spare")) == ["³\u{2044}₁₆", "³\u{2044}₁₆"]
+  expect tab.texts(css(".label-front_seam .spare")) == ["¹\u{2044}₁₆", "¹\u{2044}₁₆"]
+  expect girths(tab) == ["Waist +2"]
+}
+
 test "when the neighbors can't make it up, the page says how much there is" {
   tab = open_fresh()
   call(tab, ["ss o 2"])
   expect tab.has_text(css(".settling"), "Even with its neighbors there’s only 1⅝,")
   tab.press(";")
   expect status(tab) == "No. 1 can’t be shared."
+}
+
+test "a seam with no neighbors has no share, and is settled by a correction" {
+  tab = open_fresh()
+  call(tab, ["sh l o 5/8"])
+  expect tab.texts(css(".entry .flag")) == ["⅛ short"]
+  expect tab.texts(css(".settling p"))
+    == ["Shoulder has only ½ to give. No other seam can help, so tell the cutter now."]
+  tab.press("/")
+  call(tab, ["sh l o 1/2"])
+  expect tab.count(css(".short")) == 0 and tab.texts(css(".label-shoulder .spare")) == ["0", "½"]
+}
+
+test "an unread line says what it lacks" {
+  tab = open_fresh()
+  for (line, why) in [
+    ("cb l o 1/4", "Center back is on the center, so it has no left or right."),
+    ("ss l 1/4", "Side seam, but out or in?"),
+  ] {
+    call(tab, [line])
+    expect tab.texts(css(".selected.unread q")) == [line] and tab.texts(css(".settling p")) == [why]
+  }
 }
 
 test "what's left to settle can be visited in turn, once the calling is over" {

@@ -2,7 +2,8 @@
 import random
 import test_tabs { BrowserTab, css, open_tab }
 import ./driving {
-  call, call_by_keys, finish_fitting, girths, open_fresh, press_each, rows, turn_to,
+  call, call_by_keys, choose, entries, finish_fitting, girths, open_fresh, press_each, rows, status,
+  turn_to,
 }
 import ./seams { Garment }
 
@@ -238,4 +239,42 @@ test "an unread line that had no waist of its own leaves it to the plate that's 
   tab.press("/")
   call(tab, ["waist in 1"])
   expect rows(tab, 1)[0] == "Coat waist: take in 1 all round"
+}
+
+test "an unread waist keeps its garment through a strike, a reopening and a reload" {
+  tab = open_fresh()
+  call(tab, ["tb o 1/4"])
+  finish_fitting(tab)
+  turn_to(tab, "Trousers")
+  call_by_keys(tab, "waist in a bit")
+  tab.press("|")
+  tab.click("Reopen fitting 1")
+  tab.reload()
+  tab.press("\\")
+  expect leaf(tab) == "Coat" and tab.has_text(css(".settling p"), "Trouser waist, but by how much?")
+  tab.press("/")
+  call(tab, ["waist in 1"])
+  expect rows(tab, 2)[1..] == ["Trouser back, both sides: take in ½ each"]
+  expect leaf(tab) == "Trousers" and girths(tab) == ["Waist −½"]
+}
+
+test "a waist that's half typed when another customer is chosen keeps its suit and its garment" {
+  tab = open_tab("/")
+  his_entries = entries(tab)
+  choose(tab, "Dr. Okafor")
+  turn_to(tab, "Trousers")
+  press_each(tab, "waist in")
+  choose(tab, "Mr. Ashworth")
+  call_by_keys(tab, " 1")
+  expect status(tab)
+    == "No. 1 for Dr. Okafor. Trouser waist: take in 1 all round (½ trouser back, each side)."
+  expect tab.texts(css("#customers")) == ["Mr. Ashworth"] and entries(tab) == his_entries
+}
+
+test "a slip that's deleted has still turned the plate, and so decides the waist" {
+  tab = open_fresh()
+  press_each(tab, "take in thw")
+  tab.press("backspace")
+  call_by_keys(tab, "e waist 1")
+  expect rows(tab, 1)[0] == "Trouser waist: take in 1 all round"
 }
