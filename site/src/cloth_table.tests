@@ -60,3 +60,11 @@ test "Enter on a cut doesn't enter a half-typed line too" {
   expect entries(tab) == [] and tab.value("Alteration") == "cb"
   expect status(tab) == "Side seam, left: cut with 1 spare."
 }
+
+test "Enter in the search box stays there" {
+  tab = open_fresh()
+  turn_to(tab, "Spare cloth")
+  tab.type("Find a seam", "cuff")
+  tab.press("enter")
+  expect tab.is_focused("Find a seam")
+}

@@ -99,3 +99,12 @@ test "two girth calls that are alike stay two, so an unchanged correction change
   _ = ledger.correct(0, each(line, "cso1,cso1,uaie, let out the left sleeve 3q "))
   expect ledger == before
 }
+
+test "a correction with the same calls in another order is dealt afresh" {
+  var ledger = ledger_of(["ha l o 1/4", "sl l o 1/2, cu l u 1/2"])
+  ledger.revise(0, :struck)
+  forearm = Place { seam: :forearm, side: :left }
+  expect ledger.spare(forearm) == 0
+  _ = ledger.correct(1, "cu l u 1/2, sl l o 1/2")
+  expect ledger.spare(forearm) == 4
+}

@@ -88,6 +88,12 @@ test "a mirror stays on its seams unless the new line gives it other calls" {
   expect suit.correct(1, line) == [] and suit.current.entries[2] == before
 }
 
+test "a mirror doesn't follow past a correction that was unread" {
+  var suit = mirrored(["ss l o 1/4"])
+  for line in ["ss l o 1/3", "ss l o 1/2"] { expect suit.correct(0, line) == [] }
+  expect lines_in(suit) == ["ss l o 1/2", "ss r o 1/4"]
+}
+
 test "a mirror matches in any order, but not with a call more or less" {
   (retyped, is_match) = each(
     ("sh l i e, ss r o q", true),

@@ -153,3 +153,14 @@ test "a girth's share is offered once after its cut is lowered" {
   expect tab.texts(css(".entry.short .balloon")) == ["1"]
   expect tab.texts(css(".offer .parts")) == ["⅛ trouser back + ⅛ trouser side"]
 }
+
+test "a share that's clicked during a correction is taken back by entering the old words" {
+  tab = open_fresh()
+  call(tab, ["ss o 1"])
+  tab.press("/")
+  tab.click(css(".offer.chosen"))
+  expect rows(tab, 1).size == 2 and tab.is_visible("Correcting 1")
+  expect tab.value("Alteration") == "ss o 1"
+  tab.press("enter")
+  expect entries(tab) == ["Side seam, both sides: let out 1 each"]
+}

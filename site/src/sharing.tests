@@ -26,6 +26,9 @@ expect offered(["ss l o 3q", "ss l o q"]) == ["fs l o 1/4"]
 expect offered(["ss o 2"]) == [] and offered(["cu o 2"]) == []
 expect offered(["sh l o 5/8"]) == []
 
+// README.md gives this as a limit. Shifting the first entry to the center back would make a share.
+expect offered(["ss o 3/4", "ss l o 1/2"]) == []
+
 test "left and right are shared differently if that's the only way" {
   expect offered(["ss l o 3q", "fs r o 3e", "cb o 3q"]) == ["cb o 1/2, fs l o 1/4, ss r o 1/4"]
   expect offered(["cb o 3e", "fs l o 3e", "ss r o 3q", "ss o h"])

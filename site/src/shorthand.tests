@@ -189,6 +189,7 @@ test "the waist alone is that of the plate, and is unread with none" {
 
 expect stumble_in("waistcoat in 1", plate: :coat) == :no_seam
 
-// README.md gives these two as limits.
+// README.md gives these as limits.
+expect read("take in the cuffs 1/2") == read("cu up 1/2")
 expect Ledger().reading_of("shoe") == Ledger().reading_of("sh o 1/8")
 expect moves.gain_around(Ledger().reading_of("take in the hips 1").moves(), :seat) == -32
