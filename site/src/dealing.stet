@@ -7,8 +7,8 @@ import ./seams { Girth, Place, Seam, Side }
 part proofs/dealing
 
 // The moves of a line, in its order. The named seams take their cloth first, and then the girths.
-// `given_back` are moves in the ledger whose cloth is free again.
-pub fn deal(called: [Call], ledger: Ledger, given_back: [Move]) -> List<Move> {
+// `freed` has the moves in the ledger that a correction is about to replace.
+pub fn deal(called: [Call], ledger: Ledger, freed: [Move]) -> List<Move> {
   // Each side of each girth changes by just what the line calls for.
   claim gives(result, called)
 
@@ -16,11 +16,12 @@ pub fn deal(called: [Call], ledger: Ledger, given_back: [Move]) -> List<Move> {
   claim if every call in called { is_undealt(call) } { calls_of(result) == called }
 
   // A girth that's called by itself overdraws a seam just when its seams haven't the cloth.
-  claim if called is [:girth(call)] and given_back.is_empty() {
+  claim if called is [:girth(call)] and freed.is_empty() {
     is_covered(result, ledger, []) == has_cloth_for(call, ledger, [])
   }
 
-  var taken = given_back.map(move => Move { ..move, amount: -move.amount })
+  // The ledger doesn't show these yet. A freed move is canceled by its opposite.
+  var pending = freed.map(move => Move { ..move, amount: -move.amount })
     + called.filter_map(call => if call is :seam(move) { some(move) } else { none })
   var dealt = List<Move>()
   for position, call in called {
@@ -31,9 +32,9 @@ pub fn deal(called: [Call], ledger: Ledger, given_back: [Move]) -> List<Move> {
       }
     }
 
-    invariant if called is [:girth(only)] and given_back.is_empty() {
+    invariant if called is [:girth(only)] and freed.is_empty() {
       if position == 0 {
-        taken.is_empty() and dealt.is_empty()
+        pending.is_empty() and dealt.is_empty()
       } else {
         is_covered(dealt, ledger, []) == has_cloth_for(only, ledger, [])
       }
@@ -43,14 +44,14 @@ pub fn deal(called: [Call], ledger: Ledger, given_back: [Move]) -> List<Move> {
       :seam(move) => dealt.push(move)
       :girth(girth_call) => {
         origin = Origin { call: girth_call, position }
-        parts = deal_girth(origin, ledger, taken)
+        parts = deal_girth(origin, ledger, pending)
         prove if dealt.last()?.origin != origin {
           calls_of(dealt + parts) == calls_of(dealt) + [call]
         } by {
           calls.a_run_is_one_call(dealt, parts, origin)
         }
 
-        taken.extend(parts)
+        pending.extend(parts)
         dealt.extend(parts)
       }
     }
@@ -60,12 +61,12 @@ pub fn deal(called: [Call], ledger: Ledger, given_back: [Move]) -> List<Move> {
 }
 
 // Each later seam relieves the first of what it can, so what's left over stays on the first.
-fn deal_girth(origin: Origin, ledger: Ledger, taken: [Move]) -> List<Move> {
+fn deal_girth(origin: Origin, ledger: Ledger, pending: [Move]) -> List<Move> {
   claim gives(result, [:girth(origin.call)])
   claim not result.is_empty() and every part in result { part.origin == origin }
 
   // It asks a seam for more than it has just when the girth's seams haven't enough between them.
-  claim is_covered(result, ledger, taken) == has_cloth_for(origin.call, ledger, taken)
+  claim is_covered(result, ledger, pending) == has_cloth_for(origin.call, ledger, pending)
 
   call = origin.call
   in_order = call.girth.seams()
@@ -77,12 +78,12 @@ fn deal_girth(origin: Origin, ledger: Ledger, taken: [Move]) -> List<Move> {
       part.seam == in_order[i + 1]
         and part.sides == call.sides
         and part.origin == origin
-        and part.amount <= alike(part.seam, call.sides, ledger, taken)
-        and (part.amount == alike(part.seam, call.sides, ledger, taken)
-          or first.amount <= alike(first.seam, call.sides, ledger, taken))
+        and part.amount <= alike(part.seam, call.sides, ledger, pending)
+        and (part.amount == alike(part.seam, call.sides, ledger, pending)
+          or first.amount <= alike(first.seam, call.sides, ledger, pending))
     }
 
-    lacking = max(0, first.amount - room(first.seam, call.sides, ledger, taken))
+    lacking = max(0, first.amount - spare_in(first.seam, call.sides, ledger, pending))
 
     // Dealing a knee's two seams a sixteenth in turn gives the second the smaller half, or more if
     // the first runs out.
@@ -90,7 +91,7 @@ fn deal_girth(origin: Origin, ledger: Ledger, taken: [Move]) -> List<Move> {
     amount = if half < 0 {
       half
     } else {
-      min(max(half, lacking), room(seam, call.sides, ledger, taken))
+      min(max(half, lacking), spare_in(seam, call.sides, ledger, pending))
     }
 
     later.push(Move { seam, sides: call.sides, amount, origin })
@@ -98,25 +99,25 @@ fn deal_girth(origin: Origin, ledger: Ledger, taken: [Move]) -> List<Move> {
   }
 
   parts = [first] + later
-  proof one_to_a_seam(parts, call, ledger, taken)
+  proof one_to_a_seam(parts, call, ledger, pending)
   dealt = parts.filter(move => move.amount != 0)
   prove every place: Place {
     dealt.sum(move => move.used_at(place)) == parts.sum(move => move.used_at(place))
   }
 
-  prove is_covered(parts, ledger, taken) == has_cloth_for(call, ledger, taken)
+  prove is_covered(parts, ledger, pending) == has_cloth_for(call, ledger, pending)
   prove dealt.sum(move => move.amount) == call.each_side()
   proof gives_the_call(dealt, call)
   dealt
 }
 
 // What a seam has to spare on the poorer of the sides. One that's overdrawn has nothing.
-fn room(seam: Seam, sides: Sides, ledger: Ledger, taken: [Move]) -> Int {
-  claim result == alike(seam, sides, ledger, taken)
+fn spare_in(seam: Seam, sides: Sides, ledger: Ledger, pending: [Move]) -> Int {
+  claim result == alike(seam, sides, ledger, pending)
 
   (on_left, on_right) = (Place { seam, side: :left }, Place { seam, side: :right })
-  left = ledger.spare(on_left) - moves.used_at(taken, on_left)
-  right = ledger.spare(on_right) - moves.used_at(taken, on_right)
+  left = ledger.spare(on_left) - moves.used_at(pending, on_left)
+  right = ledger.spare(on_right) - moves.used_at(pending, on_right)
   max(0, match sides {
     :left => left
     :right => right
@@ -145,25 +146,25 @@ spec fn is_undealt(call: Call) -> Bool {
   if call is :seam(move) { move.origin is none } else { true }
 }
 
-pub spec fn is_covered(listed: [Move], ledger: Ledger, taken: [Move]) -> Bool {
+pub spec fn is_covered(listed: [Move], ledger: Ledger, pending: [Move]) -> Bool {
   every place: Place {
-    listed.sum(move => move.used_at(place)) <= max(0, still_spare(place, ledger, taken))
+    listed.sum(move => move.used_at(place)) <= max(0, still_spare(place, ledger, pending))
   }
 }
 
 // The girth's seams could give it, with each moving alike on the sides called.
-pub spec fn has_cloth_for(call: GirthCall, ledger: Ledger, taken: [Move]) -> Bool {
-  call.each_side() <= call.girth.seams().sum(seam => alike(seam, call.sides, ledger, taken))
+pub spec fn has_cloth_for(call: GirthCall, ledger: Ledger, pending: [Move]) -> Bool {
+  call.each_side() <= call.girth.seams().sum(seam => alike(seam, call.sides, ledger, pending))
 }
 
-spec fn alike(seam: Seam, sides: Sides, ledger: Ledger, taken: [Move]) -> Int {
+spec fn alike(seam: Seam, sides: Sides, ledger: Ledger, pending: [Move]) -> Int {
   left =
-    still_spare(Place { seam, side: if sides == :right { :right } else { :left } }, ledger, taken)
+    still_spare(Place { seam, side: if sides == :right { :right } else { :left } }, ledger, pending)
   right =
-    still_spare(Place { seam, side: if sides == :left { :left } else { :right } }, ledger, taken)
+    still_spare(Place { seam, side: if sides == :left { :left } else { :right } }, ledger, pending)
   if left <= 0 or right <= 0 { 0 } else { min(left, right) }
 }
 
-spec fn still_spare(place: Place, ledger: Ledger, taken: [Move]) -> Int {
-  cloth_left(ledger, place) - taken.sum(move => move.used_at(place))
+spec fn still_spare(place: Place, ledger: Ledger, pending: [Move]) -> Int {
+  cloth_left(ledger, place) - pending.sum(move => move.used_at(place))
 }

@@ -119,9 +119,9 @@ pub fn Ledger.set_cut(edit self, place: Place, length: Length) {
   @cut[place] = length
 }
 
-// What a line comes to with the cloth as it is. `replaced` is the reading that it corrects, whose
-// cloth is given back, unless the line makes the same calls and so leaves it as it is. So is the
-// cloth of `freed`, the moves of any mirror that will follow it.
+// What a line comes to with the cloth as it is. A correction frees the cloth of the reading that's
+// `replaced`, unless it makes the same calls and so leaves that as it is. `freed` has any other
+// moves that it frees, which are those of the mirrors that will follow it.
 pub fn Ledger.reading_of(
   self,
   line: Str,
@@ -270,14 +270,14 @@ pub fn Ledger.correct(edit self, at: Int, line: Str, plate: Garment? = none) -> 
   followers
 }
 
-fn Ledger.follow(edit self, at: Int, called: [Call], given_back: [Move]) {
+fn Ledger.follow(edit self, at: Int, called: [Call], freed: [Move]) {
   require 0 <= at < @current.entries.size
   proved require called.is_empty() or shorthand.can_be_called(called)
   claim has_followed((old self).current.entries[at], @current.entries[at], called)
   claim differs_only_at(old self, self, at)
 
   if called.is_empty() { return @revise(at, :struck) }
-  @revise(at, :alteration(dealing.deal(called, self, given_back)))
+  @revise(at, :alteration(dealing.deal(called, self, freed)))
 }
 
 // It makes just these calls, or is struck out if there are none, and Undo would put it back.

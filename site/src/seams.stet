@@ -84,7 +84,7 @@ pub fn Seam.is_center(self) -> Bool {
 
 pub fn Seam.is_hem(self) -> Bool { self is :cuff | :coat_hem | :waistcoat_hem | :trouser_hem }
 
-// The other seams that run through the same girth, and so can give the same room.
+// The other seams that run through the same girth, and so can stand in for this one.
 pub fn Seam.neighbors(self) -> List<Seam> {
   Seam.all.filter(other => other != self and @girth is not none and other.girth == @girth)
 }

@@ -11,8 +11,8 @@ part proofs/sharing
 pub data Offer { parts: List<Move> }
 
 pub fn offers(ledger: Ledger, short: Shortage) -> List<Offer> {
-  // The customer gets just the room that the cutter called for, on each side.
-  claim every offer in result { gives_the_room(offer.parts, short.move) }
+  // The customer gets just the girth that the cutter called for, on each side.
+  claim every offer in result { gives_the_girth(offer.parts, short.move) }
 
   // Sharing never passes the shortage on to a neighbor.
   claim every offer in result { has_cloth(ledger, short, offer.parts) }
@@ -39,7 +39,7 @@ fn on_the_same_sides(ledger: Ledger, short: Shortage) -> List<Offer> {
   // No part names its girth call until it's taken, so that offers which are alike are equal.
   own = Move { ..short.move, amount: short.available(), origin: none }
   limits = limits_for(ledger, short, short.move.sides)
-  even = Offer { parts: deal(short.move.amount, limits) else return [] }
+  even = Offer { parts: spread(short.move.amount, limits) else return [] }
   var found = List<Offer>()
   for other in limits {
     invariant every offer in found { has_cloth(ledger, short, offer.parts) }
@@ -58,14 +58,14 @@ fn on_the_same_sides(ledger: Ledger, short: Shortage) -> List<Offer> {
 fn side_by_side(ledger: Ledger, short: Shortage) -> Offer? {
   require short.move.sides == :both
   claim (result is none) == (most_on_poorer_side(ledger, short) < short.move.amount)
-  claim if result is some(offer) { gives_the_room(offer.parts, short.move) }
+  claim if result is some(offer) { gives_the_girth(offer.parts, short.move) }
   claim if result is some(offer) { has_cloth(ledger, short, offer.parts) }
 
   centers = center_limits(ledger, short)
   rest = max(0, short.move.amount - centers.sum(limit => limit.amount))
-  middle = try deal(short.move.amount - rest, centers)
-  left = try deal(rest, limits_for(ledger, short, :left))
-  right = try deal(rest, limits_for(ledger, short, :right))
+  middle = try spread(short.move.amount - rest, centers)
+  left = try spread(rest, limits_for(ledger, short, :left))
+  right = try spread(rest, limits_for(ledger, short, :right))
   prove every side: Side { given_on(middle, side) == short.move.amount - rest }
   prove given_on(left, :left) == rest and given_on(left, :right) == 0
   prove given_on(right, :right) == rest and given_on(right, :left) == 0
@@ -73,7 +73,7 @@ fn side_by_side(ledger: Ledger, short: Shortage) -> Offer? {
 }
 
 // Every part lets out, in the seam that was called or in another of the same girth.
-spec fn gives_the_room(parts: [Move], called: Move) -> Bool {
+spec fn gives_the_girth(parts: [Move], called: Move) -> Bool {
   every part in parts { part.amount > 0 and can_stand_in(part.seam, called.seam) }
     and every side: Side {
       given_on(parts, side) == if called.sides.has(side) { called.amount } else { 0 }
@@ -140,7 +140,7 @@ spec fn most_on_poorer_side(ledger: Ledger, short: Shortage) -> Int {
 
 // That figure isn't too low. If it's under the amount, no list of moves at all would be a share.
 pub proof fn no_share_is_missed(ledger: Ledger, short: Shortage, parts: [Move]) {
-  require gives_the_room(parts, short.move) and has_cloth(ledger, short, parts)
+  require gives_the_girth(parts, short.move) and has_cloth(ledger, short, parts)
   claim most_on_poorer_side(ledger, short) >= short.move.amount
 
   if short.move.sides.has(:left) { side_has_enough(ledger, short, parts, :left, :left) }
@@ -208,7 +208,7 @@ fn limits_for(ledger: Ledger, short: Shortage, sides: Sides) -> List<Move> {
       })
 
     prove Int(seam) == at
-    amount = room(ledger, short, seam, sides)
+    amount = limit_of(ledger, short, seam, sides)
     if amount > 0 { limits.push(Move { seam, sides, amount }) }
   }
 
@@ -229,13 +229,13 @@ spec fn is_limit(ledger: Ledger, short: Shortage, sides: Sides, limit: Move) -> 
     and limit.amount == can_move(ledger, short, limit.seam, sides)
 }
 
-fn room(ledger: Ledger, short: Shortage, seam: Seam, sides: Sides) -> Int {
+fn limit_of(ledger: Ledger, short: Shortage, seam: Seam, sides: Sides) -> Int {
   claim result == can_move(ledger, short, seam, sides)
 
   // A center seam would let out the other side too.
   if seam.is_center() and sides != :both { return 0 }
-  left = room_at(ledger, short, Place { seam, side: :left })
-  right = room_at(ledger, short, Place { seam, side: :right })
+  left = limit_at(ledger, short, Place { seam, side: :left })
+  right = limit_at(ledger, short, Place { seam, side: :right })
   match sides {
     :left => left
     :right => right
@@ -243,7 +243,7 @@ fn room(ledger: Ledger, short: Shortage, seam: Seam, sides: Sides) -> Int {
   }
 }
 
-fn room_at(ledger: Ledger, short: Shortage, place: Place) -> Int {
+fn limit_at(ledger: Ledger, short: Shortage, place: Place) -> Int {
   claim result == can_give(ledger, short, place)
 
   if not short.move.sides.has(place.side) { return 0 }
@@ -252,24 +252,24 @@ fn room_at(ledger: Ledger, short: Shortage, place: Place) -> Int {
   ledger.spare(place).clamp(0, short.move.amount)
 }
 
-// Deals an amount out a sixteenth at a time, like cards, passing over the seams that are full.
-fn deal(amount: Int, limits: [Move]) -> List<Move>? {
+// Spreads an amount evenly, a sixteenth to each seam in turn, passing over the seams that are full.
+fn spread(amount: Int, limits: [Move]) -> List<Move>? {
   require amount >= 0 and limits.all(limit => limit.amount >= 0)
   claim (result is none) == (limits.sum(limit => limit.amount) < amount)
-  claim if result is some(dealt) { dealt.sum(part => part.amount) == amount }
-  claim if result is some(dealt) {
-    every part in dealt {
+  claim if result is some(shares) { shares.sum(part => part.amount) == amount }
+  claim if result is some(shares) {
+    every part in shares {
       part.amount > 0 and any limit in limits { is_within(part, limit) }
     }
   }
 
-  claim if result is some(dealt) {
-    every place: Place { asked_of(dealt, place) <= asked_of(limits, place) }
+  claim if result is some(shares) {
+    every place: Place { asked_of(shares, place) <= asked_of(limits, place) }
   }
 
   var parts = limits.map(limit => Move { ..limit, amount: 0 }), left = amount
   while left > 0 {
-    invariant left >= 0 and is_dealt(parts, limits, amount - left)
+    invariant left >= 0 and is_spread(parts, limits, amount - left)
 
     before = left
     for i, limit in limits {
@@ -289,7 +289,7 @@ fn deal(amount: Int, limits: [Move]) -> List<Move>? {
   parts.filter(part => part.amount != 0)
 }
 
-spec fn is_dealt(parts: [Move], limits: [Move], total: Int) -> Bool {
+spec fn is_spread(parts: [Move], limits: [Move], total: Int) -> Bool {
   parts.size == limits.size
     and parts.sum(part => part.amount) == total
     and every i, part in parts { is_within(part, limits[i]) }
@@ -314,11 +314,11 @@ pub fn take_offer(edit ledger: Ledger, at: Int, choice: Int) -> Bool {
       == offer.applied_to(was.current.entries[at].now.moves(), short)
   }
 
-  // The customer has the same room as before, in each girth and on each side.
+  // Each girth changes by as much as before, on each side.
   claim every girth: Girth {
     every side: Side {
-      room_from(ledger.current.entries[at].now.moves(), girth, side)
-        == room_from(was.current.entries[at].now.moves(), girth, side)
+      girth_from(ledger.current.entries[at].now.moves(), girth, side)
+        == girth_from(was.current.entries[at].now.moves(), girth, side)
     }
   }
 
@@ -341,7 +341,7 @@ pub fn take_offer(edit ledger: Ledger, at: Int, choice: Int) -> Bool {
   short = shortage.find(ledger, at) else return false
   offered = offers(ledger, short)
   offer = offered.get(choice) else return false
-  prove gives_the_room(offer.parts, short.move) and has_cloth(ledger, short, offer.parts)
+  prove gives_the_girth(offer.parts, short.move) and has_cloth(ledger, short, offer.parts)
   proof gains_the_same(offer.parts, short.move)
   shared = offer.applied_to(ledger.current.entries[at].now.moves(), short)
   ledger.revise(at, :alteration(shared))
@@ -354,7 +354,7 @@ pub fn take_offer(edit ledger: Ledger, at: Int, choice: Int) -> Bool {
   true
 }
 
-spec fn room_from(listed: [Move], girth: Girth, side: Side) -> Int {
+spec fn girth_from(listed: [Move], girth: Girth, side: Side) -> Int {
   listed.sum(move => move.gain(girth, side))
 }
 
@@ -384,10 +384,10 @@ pub fn Offer.applied_to(self, listed: [Move], short: Shortage) -> List<Move> {
 
   claim every girth: Girth {
     every side: Side {
-      room_from(result, girth, side)
-        == room_from(listed, girth, side)
+      girth_from(result, girth, side)
+        == girth_from(listed, girth, side)
           - short.move.gain(girth, side)
-          + room_from(@parts, girth, side)
+          + girth_from(@parts, girth, side)
     }
   }
 

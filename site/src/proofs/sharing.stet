@@ -35,8 +35,8 @@ proof fn given_by_seams(parts: [Move], side: Side) {
 }
 
 proof fn gains_the_same(parts: [Move], called: Move) {
-  require gives_the_room(parts, called)
+  require gives_the_girth(parts, called)
   claim every girth: Girth {
-    every side: Side { room_from(parts, girth, side) == called.gain(girth, side) }
+    every side: Side { girth_from(parts, girth, side) == called.gain(girth, side) }
   }
 }
