@@ -173,10 +173,10 @@ pub fn girth_changes(fitting: Fitting, garment: Garment) -> List<GirthChange> {
     }
   }
 
-  called = fitting.moves()
+  moved = fitting.moves()
   var changes = List<GirthChange>()
   for girth in Girth.all {
-    if girth.garment == garment { changes.append(changes_in(called, girth)) }
+    if girth.garment == garment { changes.append(changes_in(moved, girth)) }
   }
 
   changes
@@ -196,14 +196,14 @@ spec fn cloth_out(fitting: Fitting, girth: Girth, side: Side) -> Int {
   Seam.all.sum(seam => if seam.girth == girth { let_out(fitting, Place { seam, side }) } else { 0 })
 }
 
-pub fn changes_in(called: [moves.Move], girth: Girth) -> List<GirthChange> {
+pub fn changes_in(moved: [moves.Move], girth: Girth) -> List<GirthChange> {
   if not girth.is_limb {
-    return [GirthChange { girth, sides: :both, amount: moves.gain_around(called, girth) }]
+    return [GirthChange { girth, sides: :both, amount: moves.gain_around(moved, girth) }]
   }
 
   [
-    GirthChange { girth, sides: :left, amount: moves.gain(called, girth, :left) },
-    GirthChange { girth, sides: :right, amount: moves.gain(called, girth, :right) },
+    GirthChange { girth, sides: :left, amount: moves.gain(moved, girth, :left) },
+    GirthChange { girth, sides: :right, amount: moves.gain(moved, girth, :right) },
   ]
 }
 

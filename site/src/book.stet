@@ -59,7 +59,7 @@ pub fn Book.take_down(
 
   claim history.keeps_jobs(old self, self)
   claim is_removed or any job in @jobs {
-    job.id == id and job.ledger.current.entries.get(result)?.called == line
+    job.id == id and job.ledger.current.entries.get(result)?.first_words == line
   }
 
   edit job = @jobs[@position_of(id)]

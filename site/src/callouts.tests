@@ -11,13 +11,13 @@ fn are_clear(placed: [Callout]) -> Bool {
 }
 
 test "each entry gets a balloon on its own plate and side, clear of the others" (
-  called: [Seam; 19],
+  drawn: [Seam; 19],
 ) {
   var ledger = Ledger()
-  for seam in called { _ = ledger.take_down("{seam.code} o e", none) }
+  for seam in drawn { _ = ledger.take_down("{seam.code} o e", none) }
   for garment in Garment.all {
     placed = lay_out(ledger, garment, :left)
-    expect placed.size == called.count(seam => seam.garment == garment) and are_clear(placed)
+    expect placed.size == drawn.count(seam => seam.garment == garment) and are_clear(placed)
   }
 }
 

@@ -215,7 +215,7 @@ test "whatever is opened before Enter, each line lands in the suit where it was 
   tab = open_second_customer()
   add_customer(tab, "Mr. Quill")
   names: List<Text> = ["Dr. Okafor", "Mr. Quill"]
-  var called: List<List<Text>> = [[], []], line = "", opened = 1, begun_in = 1
+  var entered: List<List<Text>> = [[], []], line = "", opened = 1, begun_in = 1
   for _ in 0..40 {
     match dice.below(7) {
       0 | 1 => {
@@ -224,9 +224,9 @@ test "whatever is opened before Enter, each line lands in the suit where it was 
       }
       2 if not line.is_blank() => {
         tab.press("enter")
-        called[begun_in].push(replace(edit line, ""))
+        entered[begun_in].push(replace(edit line, ""))
       }
-      3 if not called[opened].is_empty() => {
+      3 if not entered[opened].is_empty() => {
         tab.click("Correct")
         tab.press("escape")
       }
@@ -244,7 +244,8 @@ test "whatever is opened before Enter, each line lands in the suit where it was 
     }
 
     stored = json.decode<Book>(tab.stored(:unsent, "book") else panic("the book is stored"))
-    expect stored.jobs[1..].map(job => job.ledger.current.entries.map(it => it.called)) == called
+    expect stored.jobs[1..].map(job => job.ledger.current.entries.map(it => it.first_words))
+      == entered
   }
 }
 

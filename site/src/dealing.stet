@@ -1,5 +1,5 @@
 // Which seams a girth call lands on. They're chosen once, and then saved like any other moves.
-import ./calls { Call, calls_of }
+import ./calls { Call, a_run_is_one_call, calls_of }
 import ./ledger { Ledger, cloth_left }
 import ./moves { GirthCall, Move, Origin, Sides }
 import ./seams { Girth, Place, Seam, Side }
@@ -8,31 +8,31 @@ part proofs/dealing
 
 // The moves of a line, in its order. The named seams take their cloth first, and then the girths.
 // `freed` has the moves in the ledger that a correction is about to replace.
-pub fn deal(called: [Call], ledger: Ledger, freed: [Move]) -> List<Move> {
+pub fn deal(calls: [Call], ledger: Ledger, freed: [Move]) -> List<Move> {
   // Each side of each girth changes by just what the line calls for.
-  claim gives(result, called)
+  claim gives(result, calls)
 
   // The calls can be told from the moves again.
-  claim if every call in called { is_undealt(call) } { calls_of(result) == called }
+  claim if every call in calls { is_undealt(call) } { calls_of(result) == calls }
 
   // A girth that's called by itself overdraws a seam just when its seams haven't the cloth.
-  claim if called is [:girth(call)] and freed.is_empty() {
+  claim if calls is [:girth(call)] and freed.is_empty() {
     is_covered(result, ledger, []) == has_cloth_for(call, ledger, [])
   }
 
   // The ledger doesn't show these yet. A freed move is canceled by its opposite.
   var pending = freed.map(move => Move { ..move, amount: -move.amount })
-    + called.filter_map(call => if call is :seam(move) { some(move) } else { none })
+    + calls.filter_map(call => if call is :seam(move) { some(move) } else { none })
   var dealt = List<Move>()
-  for position, call in called {
-    invariant gives(dealt, called[..position])
-    invariant if every done in called { is_undealt(done) } {
-      calls_of(dealt) == called[..position] and every move in dealt {
+  for position, call in calls {
+    invariant gives(dealt, calls[..position])
+    invariant if every done in calls { is_undealt(done) } {
+      calls_of(dealt) == calls[..position] and every move in dealt {
         if move.origin is some(earlier) { earlier.position < position }
       }
     }
 
-    invariant if called is [:girth(only)] and freed.is_empty() {
+    invariant if calls is [:girth(only)] and freed.is_empty() {
       if position == 0 {
         pending.is_empty() and dealt.is_empty()
       } else {
@@ -48,7 +48,7 @@ pub fn deal(called: [Call], ledger: Ledger, freed: [Move]) -> List<Move> {
         prove if dealt.last()?.origin != origin {
           calls_of(dealt + parts) == calls_of(dealt) + [call]
         } by {
-          calls.a_run_is_one_call(dealt, parts, origin)
+          a_run_is_one_call(dealt, parts, origin)
         }
 
         pending.extend(parts)
@@ -125,10 +125,10 @@ fn spare_in(seam: Seam, sides: Sides, ledger: Ledger, pending: [Move]) -> Int {
   })
 }
 
-pub spec fn gives(listed: [Move], called: [Call]) -> Bool {
+pub spec fn gives(listed: [Move], calls: [Call]) -> Bool {
   every girth: Girth {
     every side: Side {
-      listed.sum(move => move.gain(girth, side)) == called.sum(call => asked(call, girth, side))
+      listed.sum(move => move.gain(girth, side)) == calls.sum(call => asked(call, girth, side))
     }
   }
 }

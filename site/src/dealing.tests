@@ -11,7 +11,7 @@ fn written(listed: [Move]) -> Text {
   listed.map(move => "{move.seam.code} {move.amount}").join(", ")
 }
 
-fn from_usual(called: [Call]) -> Text { written(deal(called, Ledger(), [])) }
+fn from_usual(calls: [Call]) -> Text { written(deal(calls, Ledger(), [])) }
 
 expect from_usual([of(:coat_waist, :both, -16)]) == "ss -8"
 expect from_usual([of(:coat_chest, :both, 32)]) == "ua 8, bl 6, fe 2"
@@ -59,7 +59,7 @@ fn deal_slowly(call: GirthCall, edit spare: Map<Place, Int>) -> List<Move> {
 }
 
 test "whatever cloth there is, a line is dealt as the slow model deals it" (seed: u64) {
-  var dice = random.new(seed), spare = Map<Place, Int>(), called = List<Call>()
+  var dice = random.new(seed), spare = Map<Place, Int>(), calls = List<Call>()
   girth = each(Girth.all)
   var ledger = ledger_of([girth.seams().map(seam => "{seam.code} o 3/16").join(", ")])
   for place in girth.seams().flat_map(seam => Sides.both.places(seam)) {
@@ -72,21 +72,21 @@ test "whatever cloth there is, a line is dealt as the slow model deals it" (seed
     seam = girth.seams()[dice.below(girth.seams().size)]
     sides = Sides.all[dice.below(3)]
     amount = (1 + dice.below(20)) * if dice.below(4) == 0 { -1 } else { 1 }
-    called.push(match dice.below(3) {
+    calls.push(match dice.below(3) {
       0 => :seam(Move { seam, sides: if seam.is_center() { :both } else { sides }, amount })
       _ if girth.is_limb => of(girth, sides, amount)
       else => of(girth, :both, 2 * amount)
     })
   }
 
-  dealt = deal(called, ledger, [])
-  for call in called {
+  dealt = deal(calls, ledger, [])
+  for call in calls {
     :seam(move) = call else continue
     for place in move.sides.places(move.seam) { spare[place] -= move.amount }
   }
 
   var expected = List<Move>()
-  for call in called {
+  for call in calls {
     match call {
       :seam(move) => expected.push(move)
       :girth(girth_call) => expected.append(deal_slowly(girth_call, edit spare))

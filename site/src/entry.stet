@@ -25,7 +25,7 @@ pub fn Reading.describe(self) -> Text {
 type Plates = List<Garment?> where not it.is_empty()
 
 pub type Entry {
-  pub readonly called: Text,  // This is the line as it was first typed.
+  pub readonly first_words: Text,  // This is the line as it was first typed.
   pub readonly now: Reading,
   pub readonly mirrors: Int?,  // This is the position of the entry that it was mirrored from.
   pub readonly plate: Garment? = none,  // This was showing, if the line said "waist" alone.
@@ -33,21 +33,21 @@ pub type Entry {
   later_plates: Plates? = none,  // From the first "waist" on, each change adds its line's `plate`.
 }
   // Whatever is done to an entry, its first words are kept.
-  claim every method { @called == old @called }
+  claim every method { @first_words == old @first_words }
 
 Reading is Json
-pub Entry is Json
+pub Entry is Json { first_words as "called" }
 
 pub fn Entry.new(
-  called: Str,
+  first_words: Str,
   take reading: Reading,
   mirrors: Int? = none,
   plate: Garment? = none,
 ) -> Entry {
-  claim result.called == called and result.now == reading and result.mirrors == mirrors
-  claim if reading == :unread(called) { result.waist() == plate }
+  claim result.first_words == first_words and result.now == reading and result.mirrors == mirrors
+  claim if reading == :unread(first_words) { result.waist() == plate }
 
-  Entry { called, now: reading, mirrors, plate, earlier: [:struck] }
+  Entry { first_words, now: reading, mirrors, plate, earlier: [:struck] }
 }
 
 // The garment that "waist" alone has in an entry's unread words, or in its first if it's struck
@@ -57,7 +57,7 @@ pub fn Entry.waist(self) -> Garment? {
     :unread(_) if @later_plates is some(plates) => plates[plates.size - 1]
 
     // An older book has no plate for its corrections.
-    :unread(words) if words == @called => @plate
+    :unread(words) if words == @first_words => @plate
     :struck => @plate
     else => none
   }
@@ -93,7 +93,7 @@ pub fn Entry.moved_by(self, count: Int) -> Entry {
 
 // It has the same words and the same steps to undo, and still names the entry that it mirrors.
 pub spec fn is_moved(was: Entry, now: Entry, count: Int) -> Bool {
-  now.called == was.called
+  now.first_words == was.first_words
     and now.plate == was.plate
     and now.now == was.now
     and now.earlier == was.earlier
@@ -106,7 +106,7 @@ pub spec fn is_moved(was: Entry, now: Entry, count: Int) -> Bool {
 
 // It has the same words and mirrors the same entry, and one Undo would bring back its reading.
 pub spec fn is_one_undo_from(was: Entry, now: Entry) -> Bool {
-  now.called == was.called
+  now.first_words == was.first_words
     and now.plate == was.plate
     and now.mirrors == was.mirrors
     and now.earlier == was.earlier + [was.now]
@@ -137,5 +137,5 @@ test "undo steps back through an entry's readings, and last of all strikes it ou
   expect entry.now == :unread("ease it")
   entry.undo()
   entry.undo()
-  expect entry.now == :struck and not entry.can_undo() and entry.called == "ease it"
+  expect entry.now == :struck and not entry.can_undo() and entry.first_words == "ease it"
 }

@@ -74,7 +74,7 @@ view Words(entry: Entry) {
     }
     :note(words) => <span><b>"Note"</b>": {words}"</span>
     :unread(words) => <q>{words}</q>
-    :struck => <del>{entry.called}</del>
+    :struck => <del>{entry.first_words}</del>
   }
 }
 

@@ -28,12 +28,12 @@ pub spec fn keeps_other_jobs(was: Book, now: Book, removed: Int) -> Bool {
 // No entry is dropped. Each stays in its fitting, under its number, with its first words.
 spec fn keeps_entries(was: Ledger, now: Ledger) -> Bool {
   every index, fitting in was.past + [was.current] {
-    every at, entry in fitting.entries { first_words(now, index, at) == entry.called }
+    every at, entry in fitting.entries { first_words(now, index, at) == entry.first_words }
   }
 }
 
 spec fn first_words(ledger: Ledger, fitting: Int, at: Int) -> Text? {
-  (try (try (ledger.past + [ledger.current]).get(fitting)).entries.get(at)).called
+  (try (try (ledger.past + [ledger.current]).get(fitting)).entries.get(at)).first_words
 }
 
 pub spec fn changes_one_entry_at_most(was: Ledger, now: Ledger) -> Bool {

@@ -26,12 +26,12 @@ pub fn Fitting.used_at(self, place: Place) -> Int {
 pub fn Fitting.moves(self) -> List<Move> {
   claim every place: Place { moves.used_at(result, place) == let_out(self, place) }
 
-  called = @entries.flat_map(entry => entry.now.moves())
-  prove every place: Place { moves.used_at(called, place) == let_out(self, place) } by {
+  moved = @entries.flat_map(entry => entry.now.moves())
+  prove every place: Place { moves.used_at(moved, place) == let_out(self, place) } by {
     sums.of_pieces(@entries, entry => entry.now.moves(), move => move.used_at(place))
   }
 
-  called
+  moved
 }
 
 // Past fittings have gone to the bench and been sewn, so only the current one can be changed.
@@ -131,16 +131,16 @@ pub fn Ledger.reading_of(
 ) -> Reading {
   spec heard = shorthand.read(line, plate: plate)
   claim match heard {
-    :alteration(called) => result is :alteration(listed) and calls_in(listed) == called
+    :alteration(calls) => result is :alteration(listed) and calls_in(listed) == calls
     :note(words) => result == :note(words)
     :unread(words) => result == :unread(words)
   }
 
-  claim if heard is :alteration(called) {
-    if called == calls_in(replaced.moves()) {
+  claim if heard is :alteration(calls) {
+    if calls == calls_in(replaced.moves()) {
       result == replaced
     } else {
-      dealing.gives(result.moves(), called)
+      dealing.gives(result.moves(), calls)
     }
   }
 
@@ -149,8 +149,8 @@ pub fn Ledger.reading_of(
   }
 
   match shorthand.read(line, plate: plate) {
-    :alteration(called) if called == calls_in(replaced.moves()) => replaced
-    :alteration(called) => :alteration(dealing.deal(called, self, replaced.moves() + freed))
+    :alteration(calls) if calls == calls_in(replaced.moves()) => replaced
+    :alteration(calls) => :alteration(dealing.deal(calls, self, replaced.moves() + freed))
     :note(words) => :note(words)
     :unread(words) => :unread(words)
   }
@@ -164,7 +164,7 @@ pub fn Ledger.take_down(
   mirrors: Int? = none,
   plate: Garment? = none,
 ) -> Int {
-  claim @current.entries.size == result + 1 and @current.entries[result].called == line
+  claim @current.entries.size == result + 1 and @current.entries[result].first_words == line
   claim @current.entries[result].now == (old self).reading_of(line, plate: plate)
   claim @current.entries[result].mirrors == mirrors
   claim identical(@current.entries[..result], old @current.entries[..])
@@ -228,10 +228,10 @@ pub fn Ledger.correct(edit self, at: Int, line: Str, plate: Garment? = none) -> 
 
   // After a line with new calls, each mirror that matched makes just those that can be mirrored. A
   // note, an unread line or the same calls again leave every mirror as it is.
-  claim if heard is :alteration(called) and called != calls_in(was.moves()) {
+  claim if heard is :alteration(calls) and calls != calls_in(was.moves()) {
     every other, entry in old @current.entries {
       if mirror.matches(old @current, at, other) {
-        has_followed(entry, @current.entries[other], mirror.other_side_of(called))
+        has_followed(entry, @current.entries[other], mirror.other_side_of(calls))
       }
     }
   } else {
@@ -270,21 +270,21 @@ pub fn Ledger.correct(edit self, at: Int, line: Str, plate: Garment? = none) -> 
   followers
 }
 
-fn Ledger.follow(edit self, at: Int, called: [Call], freed: [Move]) {
+fn Ledger.follow(edit self, at: Int, calls: [Call], freed: [Move]) {
   require 0 <= at < @current.entries.size
-  proved require called.is_empty() or shorthand.can_be_called(called)
-  claim has_followed((old self).current.entries[at], @current.entries[at], called)
+  proved require calls.is_empty() or shorthand.can_be_called(calls)
+  claim has_followed((old self).current.entries[at], @current.entries[at], calls)
   claim differs_only_at(old self, self, at)
 
-  if called.is_empty() { return @revise(at, :struck) }
-  @revise(at, :alteration(dealing.deal(called, self, freed)))
+  if calls.is_empty() { return @revise(at, :struck) }
+  @revise(at, :alteration(dealing.deal(calls, self, freed)))
 }
 
 // It makes just these calls, or is struck out if there are none, and Undo would put it back.
-spec fn has_followed(was: Entry, now: Entry, called: [Call]) -> Bool {
-  calls_in(now.now.moves()) == called
-    and (now.now == was.now or dealing.gives(now.now.moves(), called))
-    and (now.now is :struck) == called.is_empty()
+spec fn has_followed(was: Entry, now: Entry, calls: [Call]) -> Bool {
+  calls_in(now.now.moves()) == calls
+    and (now.now == was.now or dealing.gives(now.now.moves(), calls))
+    and (now.now is :struck) == calls.is_empty()
     and (now == was or is_one_undo_from(was, now))
 }
 

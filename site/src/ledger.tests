@@ -38,7 +38,7 @@ test "a fitting can be reopened only while nothing stands in the next" {
   struck = ledger.take_down("cu u h", none)
   ledger.revise(struck, :struck)
   ledger.reopen_fitting()
-  expect ledger.past.size == 1 and ledger.current.entries[0].called == line
+  expect ledger.past.size == 1 and ledger.current.entries[0].first_words == line
 }
 
 test "a reopened fitting is as if it had never been finished, even two fittings back" {

@@ -10,8 +10,8 @@ pub type Mirror = line(Text) | has_no_side | has_twin(at: Int)
 pub fn of(fitting: Fitting, at: Int) -> Mirror {
   require 0 <= at < fitting.entries.size
   spec moved = fitting.entries[at].now.moves()
-  spec called = calls_in(moved)
-  spec has_one_side = any call in called { not is_left_out(call, called) }
+  spec calls = calls_in(moved)
+  spec has_one_side = any call in calls { not is_left_out(call, calls) }
   spec is_paired = any other in 0..fitting.entries.size { is_twin(fitting, at, other) }
   claim (result is :line(_)) == (has_one_side and not is_paired)
 
@@ -21,16 +21,15 @@ pub fn of(fitting: Fitting, at: Int) -> Mirror {
   }
 
   // The line is read as the entry's one-sided calls, with left and right swapped.
-  claim if result is :line(line) and shorthand.can_be_called(called) {
+  claim if result is :line(line) and shorthand.can_be_called(calls) {
     shorthand.read(line) is :alteration(swapped)
-      and swapped
-        == called.filter(call => not is_left_out(call, called)).map(call => call.mirrored())
+      and swapped == calls.filter(call => not is_left_out(call, calls)).map(call => call.mirrored())
   }
 
   // It never repeats one of the entry's own calls, on the same sides of the same seam or girth.
-  claim if result is :line(line) and shorthand.can_be_called(called) {
+  claim if result is :line(line) and shorthand.can_be_called(calls) {
     shorthand.read(line) is :alteration(swapped) and every again in swapped {
-      every call in called {
+      every call in calls {
         not is_same_part(again, call) or again.sides() != call.sides()
       }
     }
@@ -60,9 +59,9 @@ pub fn followers(fitting: Fitting, at: Int, heard: Heard) -> List<Int> {
     every earlier in 0..later { result[earlier] < result[later] }
   }
 
-  :alteration(called) = heard else return []
+  :alteration(calls) = heard else return []
   before = calls_in(fitting.entries[at].now.moves())
-  if called == before { return [] }
+  if calls == before { return [] }
   var found = List<Int>()
   for other, entry in fitting.entries {
     invariant every i: Int {
@@ -71,7 +70,7 @@ pub fn followers(fitting: Fitting, at: Int, heard: Heard) -> List<Int> {
 
     if other == at or entry.mirrors != at { continue }
     own = calls_in(entry.now.moves())
-    if is_match(own, before) and own != calls_for(called) { found.push(other) }
+    if is_match(own, before) and own != calls_for(calls) { found.push(other) }
   }
 
   found
@@ -278,21 +277,21 @@ spec fn alters(listed: [Move], side: Side) -> Bool {
 }
 
 spec fn has_to_follow(fitting: Fitting, at: Int, heard: Heard, other: Int) -> Bool {
-  heard is :alteration(called)
+  heard is :alteration(calls)
     and matches(fitting, at, other)
-    and calls_of(fitting.entries[at].now.moves()) != called
-    and calls_of(fitting.entries[other].now.moves()) != other_side_of(called)
+    and calls_of(fitting.entries[at].now.moves()) != calls
+    and calls_of(fitting.entries[other].now.moves()) != other_side_of(calls)
 }
 
 // The calls that can be mirrored, with left and right swapped.
-pub spec fn other_side_of(called: [Call]) -> [Call] {
-  called.filter(call => not is_left_out(call, called)).map(call => call.mirrored())
+pub spec fn other_side_of(calls: [Call]) -> [Call] {
+  calls.filter(call => not is_left_out(call, calls)).map(call => call.mirrored())
 }
 
 // A call is left out if it's on both sides, or its entry has one on just the other side of the same
 // seam or girth. Which way they go, and how far, makes no difference.
-spec fn is_left_out(call: Call, called: [Call]) -> Bool {
-  call.sides() == :both or any other in called {
+spec fn is_left_out(call: Call, calls: [Call]) -> Bool {
+  call.sides() == :both or any other in calls {
     other.sides() != :both and other.sides() != call.sides() and is_same_part(call, other)
   }
 }
@@ -313,8 +312,8 @@ spec fn is_twin(fitting: Fitting, at: Int, other: Int) -> Bool {
     and does_other_side(second.now.moves(), first.now.moves())
 }
 
-spec fn does_other_side(done: [Move], called: [Move]) -> Bool {
-  any move in called {
+spec fn does_other_side(done: [Move], moved: [Move]) -> Bool {
+  any move in moved {
     move.sides != :both and any other in done {
       other.sides != move.sides
         and (other.seam == move.seam or move.seam.neighbors().has(other.seam))

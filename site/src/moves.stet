@@ -128,9 +128,9 @@ pub fn Move.what_text(self) -> Text { what_text(@seam, @sides, @amount) }
 pub fn Move.describe(self) -> Text { "{@seam.label}, {@sides.label}: {@what_text()}" }
 
 // Such as "¼ hindarm + ⅛ left forearm", with a side named where it isn't the one that was called.
-pub fn parts_text(parts: [Move], called: Sides) -> Text {
+pub fn parts_text(parts: [Move], sides_called: Sides) -> Text {
   texts = parts.map(part => {
-    side = if part.sides == called { "" } else { "{part.sides.label} " }
+    side = if part.sides == sides_called { "" } else { "{part.sides.label} " }
     "{inches.show(part.amount.abs())} {side}{part.seam.label.lower_ascii()}"
   })
 

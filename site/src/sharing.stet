@@ -73,10 +73,10 @@ fn side_by_side(ledger: Ledger, short: Shortage) -> Offer? {
 }
 
 // Every part lets out, in the seam that was called or in another of the same girth.
-spec fn gives_the_girth(parts: [Move], called: Move) -> Bool {
-  every part in parts { part.amount > 0 and can_stand_in(part.seam, called.seam) }
+spec fn gives_the_girth(parts: [Move], move: Move) -> Bool {
+  every part in parts { part.amount > 0 and can_stand_in(part.seam, move.seam) }
     and every side: Side {
-      given_on(parts, side) == if called.sides.has(side) { called.amount } else { 0 }
+      given_on(parts, side) == if move.sides.has(side) { move.amount } else { 0 }
     }
 }
 
@@ -85,14 +85,14 @@ spec fn given_on(parts: [Move], side: Side) -> Int {
 }
 
 // That, with every part on just the sides that were called.
-spec fn gives_the_same(parts: [Move], called: Move) -> Bool {
-  parts.sum(part => part.amount) == called.amount and every part in parts {
-    part.amount > 0 and part.sides == called.sides and can_stand_in(part.seam, called.seam)
+spec fn gives_the_same(parts: [Move], move: Move) -> Bool {
+  parts.sum(part => part.amount) == move.amount and every part in parts {
+    part.amount > 0 and part.sides == move.sides and can_stand_in(part.seam, move.seam)
   }
 }
 
-spec fn can_stand_in(seam: Seam, called: Seam) -> Bool {
-  seam == called or (called.girth is not none and seam.girth == called.girth)
+spec fn can_stand_in(seam: Seam, own: Seam) -> Bool {
+  seam == own or (own.girth is not none and seam.girth == own.girth)
 }
 
 // All the parts together ask no more of any place than it can give.

@@ -39,14 +39,14 @@ test "left and right are shared differently if that's the only way" {
 test "a share is offered whenever the girth has the cloth, and taking it ends the shortage" {
   (seam, amount) = (each(Seam.all), each(1..=32))
   girth = seam.girth else return
-  called = Move { seam, sides: :both, amount }
-  ledger = ledger_of([shorthand.spell(:alteration([called]))])
+  move = Move { seam, sides: :both, amount }
+  ledger = ledger_of([shorthand.spell(:alteration([move]))])
   short = shortage.find(ledger, 0) else return
   cloth = Seam.all.sum(other => if other.girth == girth { Int(other.usual) } else { 0 })
   expect offers(ledger, short).is_empty() == (amount > cloth)
   for offer in offers(ledger, short) {
     var shared = copy ledger
-    shared.revise(0, :alteration(offer.applied_to([called], short)))
+    shared.revise(0, :alteration(offer.applied_to([move], short)))
     expect shortage.unsettled(shared) == []
     expect moves.gain_around(shared.current.moves(), girth) == 2 * amount
   }

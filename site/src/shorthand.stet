@@ -278,11 +278,12 @@ pub fn spell(reading: Reading) -> Text {
 
 // An entry's first words, with the garment named if they left that to the plate.
 pub fn first_line(entry: Entry) -> Text {
-  if entry.plate is not none and read(entry.called, plate: entry.plate) is :alteration(listed) {
+  if entry.plate is not none
+      and read(entry.first_words, plate: entry.plate) is :alteration(listed) {
     return spell_calls(listed)
   }
 
-  entry.called
+  entry.first_words
 }
 
 // Correcting an entry, and pressing Enter on what comes up, leaves its meaning as it was.
@@ -304,7 +305,7 @@ fn spell_call(call: Call) -> Text {
 
   name: Text = match call {
     :seam(move) => move.seam.code
-    :girth(called) => called.girth.title.lower_ascii()
+    :girth(round) => round.girth.title.lower_ascii()
   }
 
   side = match call.sides() {
@@ -347,7 +348,7 @@ spec fn spells(line: [u8], listed: [Call]) -> Bool {
 spec fn name_in(call: Call) -> Name {
   match call {
     :seam(move) => :seam(move.seam)
-    :girth(called) => :girth(called.girth)
+    :girth(round) => :girth(round.girth)
   }
 }
 

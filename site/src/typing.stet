@@ -12,7 +12,7 @@ pub data Correction {
   job: Int,
   sewn_before: Int,
   at: Int,
-  called: Text,
+  first_words: Text,
   set_aside: Text,
   offered: Text,
   waist: Garment?,
@@ -66,7 +66,8 @@ fn sewn_count() -> Int { shop.job.ledger.past.sum(fitting => fitting.entries.siz
 // its fitting has been closed meanwhile in another tab, or the whole book replaced.
 pub fn Correction.position(self) -> Int? {
   at = @at + @sewn_before - sewn_count()
-  is_there = @job == shop.job.id and shop.job.ledger.current.entries.get(at)?.called == @called
+  is_there =
+    @job == shop.job.id and shop.job.ledger.current.entries.get(at)?.first_words == @first_words
   if is_there { at } else { none }
 }
 
@@ -152,7 +153,7 @@ pub fn begin_correction(at: Int) {
     job: shop.job.id,
     sewn_before: sewn_count(),
     at,
-    called: entry.called,
+    first_words: entry.first_words,
     set_aside: @line,
     offered,
     waist: if shorthand.says_waist(offered) { entry.waist() } else { none },

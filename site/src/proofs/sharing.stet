@@ -34,9 +34,9 @@ proof fn given_by_seams(parts: [Move], side: Side) {
   )
 }
 
-proof fn gains_the_same(parts: [Move], called: Move) {
-  require gives_the_girth(parts, called)
+proof fn gains_the_same(parts: [Move], move: Move) {
+  require gives_the_girth(parts, move)
   claim every girth: Girth {
-    every side: Side { girth_from(parts, girth, side) == called.gain(girth, side) }
+    every side: Side { girth_from(parts, girth, side) == move.gain(girth, side) }
   }
 }
