@@ -24,17 +24,12 @@ pub fn of(
   corrected: Int? = none,
 ) -> Preview? {
   if line.is_blank() { return none }
-  reading = if corrected is some(at) {
-    _ = ledger.correct(at, line, plate: plate)
-    ledger.current.entries[at].now
-  } else {
-    ledger.reading_of(line, plate: plate)
-  }
 
-  // The cloth that an entry has taken is free again for its correction.
-  if corrected is some(at) { ledger.revise(at, :struck) }
-  match reading {
-    :alteration(listed) => of_alteration(ledger, line, listed)
+  // The line is entered in this copy of the ledger, just as Enter would do it.
+  if corrected is some(at) { _ = ledger.correct(at, line, plate: plate) }
+  landed = corrected else ledger.take_down(line, none, plate: plate)
+  match ledger.current.entries[landed].now {
+    :alteration(listed) => of_alteration(ledger, listed)
     :note(_) => Preview {
       headline: "A note for the bench",
       detail: "It goes on the sheet as it’s typed.",
@@ -43,12 +38,10 @@ pub fn of(
   }
 }
 
-fn of_alteration(take ledger: Ledger, line: Str, listed: [Move]) -> Preview {
-  at = ledger.take_down(line, none)
-
-  // A correction may keep other seams than a new entry would be dealt.
-  ledger.revise(at, :alteration(listed))
-  flags = shortage.flags(ledger, at)
+// `ledger` already has these moves.
+fn of_alteration(ledger: Ledger, listed: [Move]) -> Preview {
+  // A correction is warned of here, even if it's a later entry that will get the flag.
+  flags = shortage.flags_if_latest(ledger, listed)
   phrases = calls.phrases_in(listed)
   dealt = phrases.filter_map(phrase => phrase.seams_text())
   cloth: List<Text> = match listed {

@@ -166,11 +166,45 @@ spec fn is_told(told: [Lack], seam: Seam, missing: Int) -> Bool {
 pub fn flags(ledger: Ledger, at: Int) -> List<Text> {
   require 0 <= at < ledger.current.entries.size
 
-  found = lacks(ledger, at)
+  as_flags(lacks(ledger, at))
+}
+
+fn as_flags(found: [Lack]) -> List<Text> {
   found.map(lack => {
     name = if found.size > 1 { "{lack.seam.label} " } else { "" }
     "{name}{inches.show(lack.amount)} short"
   })
+}
+
+// The flags that some of the ledger's moves would have, if no entry came after theirs.
+pub fn flags_if_latest(ledger: Ledger, listed: [Move]) -> List<Text> {
+  as_flags(Seam.all.filter_map(seam => lack_if_latest(ledger, listed, seam)))
+}
+
+fn lack_if_latest(ledger: Ledger, listed: [Move], seam: Seam) -> Lack? {
+  // It has all that's missing on the worse side, and no more.
+  claim every side: Side {
+    (result?.amount else 0) >= missing_from(ledger, listed, Place { seam, side })
+  }
+
+  claim if result is some(lack) {
+    lack.seam == seam and lack.amount > 0 and any side: Side {
+      lack.amount == missing_from(ledger, listed, Place { seam, side })
+    }
+  }
+
+  (left, right) = (Place { seam, side: :left }, Place { seam, side: :right })
+  amount = max(
+    min(moves.used_at(listed, left), -ledger.spare(left)),
+    min(moves.used_at(listed, right), -ledger.spare(right)),
+  )
+  if amount > 0 { Lack { seam, amount } } else { none }
+}
+
+// What they let out, beyond the cloth that the seam would have without them.
+spec fn missing_from(ledger: Ledger, listed: [Move], place: Place) -> Int {
+  used = listed.sum(move => move.used_at(place))
+  used - max(0, cloth_left(ledger, place) + used)
 }
 
 // The positions of the entries that the page warns of.
