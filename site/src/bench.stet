@@ -120,13 +120,9 @@ spec fn moved_at(listed: [Step], place: Place) -> Int {
 }
 
 fn steps_at(fitting: Fitting, seam: Seam) -> List<Step> {
-  // The bench moves each side of the seam by just what was called.
-  claim every side: Side {
-    result.sum(step => if step.sides.has(side) { step.amount } else { 0 })
-      == fitting.used_at(Place { seam, side })
-  }
-
   claim every step in result { step.seam == seam }
+
+  // The bench moves each side of the seam by just what was called.
   claim every place: Place {
     moved_at(result, place) == if place.seam == seam { let_out(fitting, place) } else { 0 }
   }
