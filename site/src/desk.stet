@@ -1,7 +1,7 @@
 // What the apprentice is looking at.
 import locale
 import ./book { Job }
-import ./mirror
+import ./lopsided
 import ./moves { Move }
 import ./seams { Garment }
 import ./sharing { Offer }
@@ -115,24 +115,24 @@ pub fn report_elsewhere(job: Job, at: Int) {
 // `was` has the entry's moves before the undo.
 pub fn report_undo(at: Int, was: [Move]) {
   report(at)
-  for other in mirror.unmatched(@shown.current, at) {
+  for other in lopsided.unmatched_partners(@shown.current, at) {
     say("{@message} It doesn’t match no. {other + 1}, so the sides differ.")
   }
 
-  tell_of_doubles(at, was)
+  tell_of_repeats(at, was)
 }
 
-fn tell_of_doubles(at: Int, was: [Move]) {
-  for double in mirror.doubles(@shown.current, at, was) {
-    which = if double.sides == :both { "each" } else { "the {double.sides.label}" }
-    say("{@message} With no. {double.at + 1}, {which} side is altered twice.")
+fn tell_of_repeats(at: Int, was: [Move]) {
+  for repeat in lopsided.repeats(@shown.current, at, was) {
+    which = if repeat.sides == :both { "each" } else { "the {repeat.sides.label}" }
+    say("{@message} With no. {repeat.at + 1}, {which} side is altered twice.")
   }
 }
 
 // `followed` has the positions of the mirrors that the correction changed.
 pub fn report_correction(at: Int, was: [Move], followed: [Int]) {
   report(at)
-  tell_of_doubles(at, was)
+  tell_of_repeats(at, was)
   for other, entry in @entries {
     if followed.has(other) {
       say("{@message} Its mirror, no. {other + 1}, was {how_it_followed(other)}.")

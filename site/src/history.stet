@@ -2,7 +2,7 @@
 import ./book { Book }
 import ./entry { is_moved }
 import ./ledger { Ledger }
-import ./mirror
+import ./pairs
 import ./shortage
 
 pub spec fn is_kept(was: Ledger, now: Ledger) -> Bool {
@@ -51,7 +51,7 @@ pub spec fn changes_only_entry_and_mirror(was: Ledger, now: Ledger, at: Int) -> 
     and every other, entry in was.current.entries {
       other == at
         or identical(now.current.entries[other], entry)
-        or mirror.matches(was.current, at, other)
+        or pairs.matches(was.current, at, other)
     }
 }
 

@@ -149,11 +149,11 @@ fn call_again() {
 fn mirror_entry(at: Int) {
   match mirror.of(desk.shown.current, at) {
     :line(line) => {
-      twin = shop.change_ledger(ledger => ledger.take_down(line, none, mirrors: at))
-      desk.report(twin else return desk.say_out_of_date())
+      made = shop.change_ledger(ledger => ledger.take_down(line, none, mirrors: at))
+      desk.report(made else return desk.say_out_of_date())
     }
     :has_no_side => desk.say("No. {at + 1} isn’t on one side, so there’s nothing to mirror.")
-    :has_twin(other) => desk.say("No. {at + 1} is already paired with no. {other + 1}.")
+    :already_paired(other) => desk.say("No. {at + 1} is already paired with no. {other + 1}.")
   }
 }
 

@@ -5,10 +5,12 @@ import time
 import ./calls { Call, calls_in }
 import ./dealing
 import ./entry { Entry, Reading, is_one_undo_from, revised, undone }
+import ./following
 import ./history
 import ./inches { Length }
 import ./mirror
 import ./moves { Move, Sides }
+import ./pairs
 import ./seams { Garment, Place, Seam, Side }
 import ./shortage
 import ./shorthand
@@ -230,7 +232,7 @@ pub fn Ledger.correct(edit self, at: Int, line: Str, plate: Garment? = none) -> 
   // note, an unread line or the same calls again leave every mirror as it is.
   claim if heard is :alteration(calls) and calls != calls_in(was.moves()) {
     every other, entry in old @current.entries {
-      if mirror.matches(old @current, at, other) {
+      if pairs.matches(old @current, at, other) {
         has_followed(entry, @current.entries[other], mirror.other_side_of(calls))
       }
     }
@@ -248,7 +250,7 @@ pub fn Ledger.correct(edit self, at: Int, line: Str, plate: Garment? = none) -> 
     @current == old @current
   }
 
-  followers = mirror.followers(@current, at, shorthand.read(line, plate: plate))
+  followers = following.followers(@current, at, shorthand.read(line, plate: plate))
   freed = @moves_of(followers)
   reading = @reading_of(line, plate: plate, replaced: @current.entries[at].now, freed: freed)
   @revise(at, reading, plate: plate_to_keep(line, plate))

@@ -58,10 +58,10 @@ test "a reopened fitting is as if it had never been finished, even two fittings 
 
 fn call_a_pair(edit ledger: Ledger, day: Str, is_struck: Bool = false) {
   at = ledger.take_down("ss l o e", time.Date.parse(day))
-  twin = ledger.take_down("ss r o e", none, mirrors: at)
+  its_mirror = ledger.take_down("ss r o e", none, mirrors: at)
   if is_struck {
     ledger.revise(at, :struck)
-    ledger.undo(twin)
+    ledger.undo(its_mirror)
   }
 }
 

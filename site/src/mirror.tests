@@ -26,18 +26,18 @@ expect of(ledger_of(["sh l i q, cu r i h"]).current, 0) == :line("sh r i 1/4, cu
 test "neither of a pair can be mirrored again until the other is undone" {
   var suit = ledger_of(["ssloq"])
   _ = suit.take_down("ssroq", none, mirrors: 0)
-  expect of(suit.current, 0) == :has_twin(1) and of(suit.current, 1) == :has_twin(0)
+  expect of(suit.current, 0) == :already_paired(1) and of(suit.current, 1) == :already_paired(0)
   suit.undo(1)
   expect of(suit.current, 0) == :line("ss r o 1/4")
 }
 
-test "a corrected twin still stops a second mirror, while it's on that side of the same girth" {
-  (line, is_twin_still) =
+test "a corrected mirror still stops a second mirror, while it's on that side of the same girth" {
+  (line, is_still_paired) =
     each(("ssroe", true), ("fsroq", true), ("ssoq", true), ("ssloe", false), ("uaroq", false))
   var suit = ledger_of(["ssloq"])
   _ = suit.take_down("ssroq", none, mirrors: 0)
   _ = suit.correct(1, line)
-  expect (of(suit.current, 0) == :has_twin(1)) == is_twin_still
+  expect (of(suit.current, 0) == :already_paired(1)) == is_still_paired
 }
 
 test "one sleeve or knee is mirrored as a girth call, unless its entry alters the other" {

@@ -117,6 +117,10 @@ pub fn Move.mirrored(self) -> Move {
   Move { ..self, sides: @sides.mirrored() }
 }
 
+pub fn Move.shares_seam_or_girth(self, other: Move) -> Bool {
+  other.seam == @seam or @seam.neighbors().has(other.seam)
+}
+
 // Such as "let out ¼ each".
 pub fn what_text(seam: Seam, sides: Sides, amount: Int) -> Text {
   each_side = if sides == :both { " each" } else { "" }
