@@ -18,6 +18,14 @@ pub fn open_second_customer(browser: Str = "tab") -> BrowserTab {
   tab
 }
 
+// The last of the lines is mirrored.
+pub fn open_mirrored(lines: [Str]) -> BrowserTab {
+  tab = open_fresh()
+  call(tab, lines)
+  tab.press("=")
+  tab
+}
+
 pub fn call(tab: BrowserTab, lines: [Str]) {
   for line in lines {
     tab.type("Alteration", line)
@@ -45,6 +53,17 @@ pub fn press_each(tab: BrowserTab, text: Str) {
 pub fn call_by_keys(tab: BrowserTab, line: Str) {
   press_each(tab, line)
   tab.press("enter")
+}
+
+pub fn press_on(tab: BrowserTab, number: Int, keys: Str) {
+  tab.click(css(".entry:nth-child({number}) > button"))
+  press_each(tab, keys)
+}
+
+pub fn correct(tab: BrowserTab, number: Int, line: Str) {
+  press_on(tab, number, "/")
+  call(tab, [line])
+  expect tab.texts(css(".entry.selected .balloon")) == ["{number}"]
 }
 
 pub fn turn_to(tab: BrowserTab, leaf: Str) { tab.click(css("[role=tab]", text: leaf)) }
