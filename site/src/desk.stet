@@ -1,8 +1,5 @@
 // What the apprentice is looking at.
 import locale
-import ./book { Job }
-import ./lopsided
-import ./moves { Move }
 import ./seams { Garment }
 import ./sharing { Offer }
 import ./shop
@@ -98,53 +95,9 @@ pub fn select_unsettled() {
   select(next else return say("There’s nothing to settle."))
 }
 
-// Selects an entry that has just been made or changed, and reads it back.
-pub fn report(at: Int) {
+// Selects an entry that has just been made or changed, and says these words of it.
+pub fn show_changed(at: Int, words: Str) {
   @recalled = none
   select(at)
-  say("No. {at + 1}. {@entries[at].now.describe()}")
-}
-
-// Reads back an entry of a job that isn't on the screen, where its flags can't be seen.
-pub fn report_elsewhere(job: Job, at: Int) {
-  say("No. {at + 1} for {job.customer}. {job.ledger.current.entries[at].now.describe()}")
-  flags = shortage.flags(job.ledger, at)
-  if not flags.is_empty() { say("{@message} It needs settling: {flags.join(", ")}.") }
-}
-
-// `was` has the entry's moves before the undo.
-pub fn report_undo(at: Int, was: [Move]) {
-  report(at)
-  for other in lopsided.unmatched_partners(@shown.current, at) {
-    say("{@message} It doesn’t match no. {other + 1}, so the sides differ.")
-  }
-
-  tell_of_repeats(at, was)
-}
-
-fn tell_of_repeats(at: Int, was: [Move]) {
-  for repeat in lopsided.repeats(@shown.current, at, was) {
-    which = if repeat.sides == :both { "each" } else { "the {repeat.sides.label}" }
-    say("{@message} With no. {repeat.at + 1}, {which} side is altered twice.")
-  }
-}
-
-// `followed` has the positions of the mirrors that the correction changed.
-pub fn report_correction(at: Int, was: [Move], followed: [Int]) {
-  report(at)
-  tell_of_repeats(at, was)
-  for other, entry in @entries {
-    if followed.has(other) {
-      say("{@message} Its mirror, no. {other + 1}, was {how_it_followed(other)}.")
-    } else if entry.mirrors == at and entry.now is not :struck {
-      say("{@message} Its mirror, no. {other + 1}, was left as it was.")
-    }
-  }
-}
-
-fn how_it_followed(at: Int) -> Text {
-  if @entries[at].now is :struck { return "struck out" }
-  flags = shortage.flags(@shown, at)
-  if flags.is_empty() { return "corrected too" }
-  "corrected too, and needs settling: {flags.join(", ")}"
+  say(words)
 }

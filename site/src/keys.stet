@@ -4,6 +4,7 @@ import widgets/shortcuts
 import ./desk
 import ./entry { Reading }
 import ./mirror
+import ./report
 import ./sharing
 import ./shop
 import ./shorthand
@@ -150,7 +151,7 @@ fn mirror_entry(at: Int) {
   match mirror.of(desk.shown.current, at) {
     :line(line) => {
       made = shop.change_ledger(ledger => ledger.take_down(line, none, mirrors: at))
-      desk.report(made else return desk.say_out_of_date())
+      read_back(made else return desk.say_out_of_date())
     }
     :has_no_side => desk.say("No. {at + 1} isn’t on one side, so there’s nothing to mirror.")
     :already_paired(other) => desk.say("No. {at + 1} is already paired with no. {other + 1}.")
@@ -163,17 +164,19 @@ fn accept(at: Int) {
   choice = desk.offer_index
   is_shared = shop.change_ledger(ledger => sharing.take_offer(edit ledger, at, choice))
     else return desk.say_out_of_date()
-  if is_shared { desk.report(at) } else { desk.say("No. {at + 1} can’t be shared.") }
+  if is_shared { read_back(at) } else { desk.say("No. {at + 1} can’t be shared.") }
 }
 
 fn revise(at: Int, reading: Reading) {
   shop.change_ledger(ledger => ledger.revise(at, reading)) else return desk.say_out_of_date()
-  desk.report(at)
+  read_back(at)
 }
 
 fn undo(at: Int) {
   if not desk.entries[at].can_undo() { return desk.say("No. {at + 1} has nothing left to undo.") }
   was = desk.entries[at].now.moves()
   shop.change_ledger(ledger => ledger.undo(at)) else return desk.say_out_of_date()
-  desk.report_undo(at, was)
+  desk.show_changed(at, report.of_undo(shop.job.ledger, at, was))
 }
+
+fn read_back(at: Int) { desk.show_changed(at, report.of_entry(shop.job.ledger, at)) }

@@ -2,6 +2,7 @@
 import locale
 import ./desk
 import ./preview
+import ./report
 import ./seams { Garment, Place }
 import ./shop
 import ./shorthand
@@ -115,7 +116,12 @@ pub fn enter() {
 
 fn take_down(typed: Str) {
   at = shop.take_down(@job_id, typed, locale.local_date(Clock.now()), @waist)
-  if @job.id == shop.job.id { desk.report(at) } else { desk.report_elsewhere(@job, at) }
+  if @job.id == shop.job.id {
+    desk.show_changed(at, report.of_entry(@job.ledger, at))
+  } else {
+    desk.say(report.of_entry_elsewhere(@job, at))
+  }
+
   turn_back_if_unread(at)
 }
 
@@ -131,7 +137,7 @@ fn correct(correction: Correction, typed: Str) {
   if correction.position() is some(at) {
     was = @job.ledger.current.entries[at].now.moves()
     if shop.change_ledger(ledger => ledger.correct(at, typed, plate: plate)) is some(followed) {
-      desk.report_correction(at, was, followed)
+      desk.show_changed(at, report.of_correction(@job.ledger, at, was, followed))
       return turn_back_if_unread(at)
     }
   }
