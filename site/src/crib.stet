@@ -1,8 +1,8 @@
 // The apprentice's crib: how to write an entry, the seams' codes, and the single keys.
 import widgets/shortcuts
-import ./keys
 import ./ledger { Ledger }
 import ./seams { Garment, Girth, Seam }
+import ./single_keys
 
 const examples: List<Text> = [
   "ss l o 1/4",
@@ -60,7 +60,7 @@ pub view Crib() {
       </div>
       <div>
         <h3>"Keys, while the line is empty"</h3>
-        <shortcuts.Sheet commands={keys.commands}/>
+        <shortcuts.Sheet commands={single_keys.commands}/>
       </div>
     </section>
   </article>

@@ -1,9 +1,10 @@
 // The one line where everything is typed.
 import widgets/shortcuts { KeyCaps }
 import ./desk
-import ./keys { Key }
+import ./keys
 import ./shop
 import ./shortage
+import ./single_keys { Key }
 import ./typing
 
 live buttons: List<Key> = if desk.is_recalling {
@@ -64,7 +65,7 @@ pub view LineBar() {
           } else {
             button.label
           }
-          <button class="ghost small" aria-label={label} on.click={keys.run(button)}>
+          <button class="ghost small" aria-label={label} on.click={single_keys.run(button)}>
             <KeyCaps keys={button.keys}/>{label}
           </button>
         }

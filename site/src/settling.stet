@@ -2,12 +2,12 @@
 import widgets/shortcuts { KeyCaps }
 import ./desk
 import ./inches
-import ./keys
 import ./moves { Origin }
 import ./seams { Garment }
 import ./sharing
 import ./shortage { Shortage }
 import ./shorthand
+import ./single_keys { Key }
 
 pub view Offers(at: Int, short: Shortage) {
   <div class="settling">
@@ -18,11 +18,11 @@ pub view Offers(at: Int, short: Shortage) {
         class.chosen={index == desk.offer_index}
         on.click={
           desk.choose_offer(index)
-          keys.run(:accept)
+          single_keys.run(:accept)
         }
       >
         <span class="parts">{moves.parts_text(offer.parts, short.move.sides)}</span>
-        if index == desk.offer_index { <KeyCaps keys={keys.Key.accept.keys}/> }
+        if index == desk.offer_index { <KeyCaps keys={Key.accept.keys}/> }
       </button>
     }
     if desk.offers.size > 1 {
@@ -74,11 +74,11 @@ pub view Unread(words: Str, waist: Garment?) {
 
   <div class="settling">
     if @stumble is some(stumble) { <p>{stumble.explain()}</p> }
-    <button on.click={keys.run(:correct)}>
-      "Retype it"<KeyCaps keys={keys.Key.correct.keys}/>
+    <button on.click={single_keys.run(:correct)}>
+      "Retype it"<KeyCaps keys={Key.correct.keys}/>
     </button>
-    <button on.click={keys.run(:accept)}>
-      "Keep it as a note for the bench"<KeyCaps keys={keys.Key.accept.keys}/>
+    <button on.click={single_keys.run(:accept)}>
+      "Keep it as a note for the bench"<KeyCaps keys={Key.accept.keys}/>
     </button>
   </div>
 }
