@@ -57,7 +57,7 @@ view Page() {
   <div
     class="room"
     class.recalling={desk.is_recalling}
-    on.keydown={keys.press_elsewhere(event)}
+    on.keydown={keys.hear_elsewhere(event)}
     on.pointerdown={keys.hear_pointer()}
   >
     <Masthead/>

@@ -25,7 +25,9 @@ pub view CustomerMenu() {
       view label() {
         <span>{shop.job.customer}</span><Icon name={icons.chevron_down}/>
       }
-      <div id="customer-items" role="group" tabindex="-1" on.keydown={press(event)}><Items/></div>
+      <div id="customer-items" role="group" tabindex="-1" on.keydown={keys.hear_over_menu(event)}>
+        <Items/>
+      </div>
     </Menu>
   </div>
   if @form is some(details) { <DetailsDialog first={details}/> }
@@ -41,16 +43,6 @@ view Items() {
   <MenuItem disabled={shop.jobs.size == 1} on.click={remove(shop.job)}>
     "Remove this customer…"
   </MenuItem>
-}
-
-fn press(event: KeyEvent) {
-  if keys.typed_over(event) { menus.close_menu() }
-
-  // The menu would look for an item by this character.
-  if event.key.char_count() == 1 { event.stop_propagation() }
-
-  // Tab closes the menu, and would then go on past the line.
-  if event.key == "Tab" { event.prevent_default() }
 }
 
 view DetailsDialog(first: Details) {

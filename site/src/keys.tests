@@ -1,6 +1,5 @@
 import test_tabs { css, open_tab }
 import ./driving { call, call_by_keys, enter_cut, entries, open_fresh, press_each, tab_to, turn_to }
-import ./single_keys { Key }
 
 with test_tabs
 

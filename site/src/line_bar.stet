@@ -43,7 +43,7 @@ pub view LineBar() {
         spellcheck="false"
         value={typing.line}
         on.input={typing.set_line(value)}
-        on.keydown={keys.press_in_line(event)}
+        on.keydown={keys.hear_in_line(event)}
       />
       <button class="primary">"Enter"</button>
     </form>

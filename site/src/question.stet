@@ -20,12 +20,11 @@ fn answer(is_yes: Bool) {
   @asked = none
 }
 
-fn press(event: KeyEvent) {
+fn hear_key(event: KeyEvent) {
   // Nothing that's typed is taken for a yes.
   claim before answer(is_yes) { not is_yes }
 
-  // Space is left to the buttons.
-  if event.key != " " and keys.typed_over(event) { return answer(false) }
+  keys.hear_over_question(event, () => answer(false))
 
   // Past the last button, the browser would take the focus out of the page, and a call with it.
   if event.key == "Tab" {
@@ -41,7 +40,7 @@ pub view QuestionDialog() {
       aria-labelledby="question-title"
       aria-describedby="question-detail"
       on.close={answer(false)}
-      on.keydown={press(event)}
+      on.keydown={hear_key(event)}
     >
       <h2 id="question-title">{asked.title}</h2>
       <p id="question-detail">{asked.detail}</p>
