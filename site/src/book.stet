@@ -49,7 +49,7 @@ pub fn Book.take_down(
   id: Int,
   line: Str,
   today: time.Date?,
-  plate: Garment? = none,
+  waist_garment: Garment? = none,
 ) -> Int {
   spec is_removed = every job in old @jobs { job.id != id }
   claim @jobs.size == old @jobs.size
@@ -64,7 +64,7 @@ pub fn Book.take_down(
 
   edit job = @jobs[@position_of(id)]
   words = if job.id == id { Text(line) } else { "For a removed customer: {line}" }
-  apply(edit job.ledger, ledger => ledger.take_down(words, today, plate: plate))
+  apply(edit job.ledger, ledger => ledger.take_down(words, today, waist_garment: waist_garment))
 }
 
 fn apply<R: Owned>(edit ledger: Ledger, change: pure fn(edit Ledger) -> R) -> R {

@@ -28,42 +28,53 @@ pub type Entry {
   pub readonly first_words: Text,  // This is the line as it was first typed.
   pub readonly now: Reading,
   pub readonly mirrors: Int?,  // This is the position of the entry that it was mirrored from.
-  pub readonly plate: Garment? = none,  // This was showing, if the line said "waist" alone.
-  earlier: List<Reading>,  // Undo goes back through these.
+  // This was showing, if the line said "waist" alone.
+  pub readonly first_waist_garment: Garment? = none,
+  earlier: List<Reading>,        // Undo goes back through these.
   later_plates: Plates? = none,  // From the first "waist" on, each change adds its line's `plate`.
 }
   // Whatever is done to an entry, its first words are kept.
   claim every method { @first_words == old @first_words }
 
 Reading is Json
-pub Entry is Json { first_words as "called" }
+
+pub Entry is Json {
+  first_words as "called"
+  first_waist_garment as "plate"
+}
 
 pub fn Entry.new(
   first_words: Str,
   take reading: Reading,
   mirrors: Int? = none,
-  plate: Garment? = none,
+  waist_garment: Garment? = none,
 ) -> Entry {
   claim result.first_words == first_words and result.now == reading and result.mirrors == mirrors
-  claim if reading == :unread(first_words) { result.waist() == plate }
+  claim if reading == :unread(first_words) { result.waist_garment() == waist_garment }
 
-  Entry { first_words, now: reading, mirrors, plate, earlier: [:struck] }
+  Entry {
+    first_words,
+    now: reading,
+    mirrors,
+    first_waist_garment: waist_garment,
+    earlier: [:struck],
+  }
 }
 
 // The garment that "waist" alone has in an entry's unread words, or in its first if it's struck
 // out.
-pub fn Entry.waist(self) -> Garment? {
+pub fn Entry.waist_garment(self) -> Garment? {
   match @now {
     :unread(_) if @later_plates is some(plates) => plates[plates.size - 1]
 
     // An older book has no plate for its corrections.
-    :unread(words) if words == @first_words => @plate
-    :struck => @plate
+    :unread(words) if words == @first_words => @first_waist_garment
+    :struck => @first_waist_garment
     else => none
   }
 }
 
-pub fn Entry.revise(edit self, take reading: Reading, plate: Garment? = none) {
+pub fn Entry.revise(edit self, take reading: Reading, waist_garment: Garment? = none) {
   claim @now == reading
 
   // A change to the same reading would leave a step that Undo seems to ignore.
@@ -71,9 +82,9 @@ pub fn Entry.revise(edit self, take reading: Reading, plate: Garment? = none) {
   @earlier.push(replace(edit @now, reading))
 
   // Most entries never say "waist", and the browser's room for the book is limited.
-  if plate is none and @plate is none and @later_plates is none { return }
+  if waist_garment is none and @first_waist_garment is none and @later_plates is none { return }
   var plates: List<Garment?> = @later_plates else []
-  plates.push(plate)
+  plates.push(waist_garment)
   @later_plates = plates
 }
 
@@ -94,7 +105,7 @@ pub fn Entry.moved_by(self, count: Int) -> Entry {
 // It has the same words and the same steps to undo, and still names the entry that it mirrors.
 pub spec fn is_moved(was: Entry, now: Entry, count: Int) -> Bool {
   now.first_words == was.first_words
-    and now.plate == was.plate
+    and now.first_waist_garment == was.first_waist_garment
     and now.now == was.now
     and now.earlier == was.earlier
     and now.later_plates == was.later_plates
@@ -107,20 +118,20 @@ pub spec fn is_moved(was: Entry, now: Entry, count: Int) -> Bool {
 // It has the same words and mirrors the same entry, and one Undo would bring back its reading.
 pub spec fn is_one_undo_from(was: Entry, now: Entry) -> Bool {
   now.first_words == was.first_words
-    and now.plate == was.plate
+    and now.first_waist_garment == was.first_waist_garment
     and now.mirrors == was.mirrors
     and now.earlier == was.earlier + [was.now]
     and undone(now) == was
 }
 
-pub proof fn undo_reverses_a_revision(entry: Entry, reading: Reading, plate: Garment?) {
+pub proof fn undo_reverses_a_revision(entry: Entry, reading: Reading, waist_garment: Garment?) {
   require reading != entry.now
-  claim undone(revised(entry, reading, plate)) == entry
+  claim undone(revised(entry, reading, waist_garment)) == entry
 }
 
 // These two let a claim name an entry as it would be afterward.
-pub fn revised(take entry: Entry, reading: Reading, plate: Garment?) -> Entry {
-  entry.revise(reading, plate: plate)
+pub fn revised(take entry: Entry, reading: Reading, waist_garment: Garment?) -> Entry {
+  entry.revise(reading, waist_garment: waist_garment)
   entry
 }
 

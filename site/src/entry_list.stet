@@ -62,7 +62,7 @@ view EntryRow(at: Int, entry: Entry) {
       <settling.Offers at={at} short={short}/>
     }
     if @is_selected and entry.now is :unread(words) {
-      <settling.Unread words={words} waist={entry.waist()}/>
+      <settling.Unread words={words} kept={entry.waist_garment()}/>
     }
   </li>
 }

@@ -15,6 +15,7 @@ import ./seams { Garment, Place, Seam, Side }
 import ./shortage
 import ./shorthand
 import ./sums
+import ./waist
 
 // A fitting is dated by its first entry.
 pub data Fitting { day: time.Date? = none, entries: List<Entry> = [] }
@@ -127,11 +128,11 @@ pub fn Ledger.set_cut(edit self, place: Place, length: Length) {
 pub fn Ledger.reading_of(
   self,
   line: Str,
-  plate: Garment? = none,
+  waist_garment: Garment? = none,
   replaced: Reading = :struck,
   freed: [Move] = [],
 ) -> Reading {
-  spec heard = shorthand.read(line, plate: plate)
+  spec heard = shorthand.read(line, waist_garment: waist_garment)
   claim match heard {
     :alteration(calls) => result is :alteration(listed) and calls_in(listed) == calls
     :note(words) => result == :note(words)
@@ -150,7 +151,7 @@ pub fn Ledger.reading_of(
     dealing.is_covered(result.moves(), self, []) == dealing.has_cloth_for(call, self, [])
   }
 
-  match shorthand.read(line, plate: plate) {
+  match shorthand.read(line, waist_garment: waist_garment) {
     :alteration(calls) if calls == calls_in(replaced.moves()) => replaced
     :alteration(calls) => :alteration(dealing.deal(calls, self, replaced.moves() + freed))
     :note(words) => :note(words)
@@ -164,27 +165,34 @@ pub fn Ledger.take_down(
   line: Str,
   today: time.Date?,
   mirrors: Int? = none,
-  plate: Garment? = none,
+  waist_garment: Garment? = none,
 ) -> Int {
   claim @current.entries.size == result + 1 and @current.entries[result].first_words == line
-  claim @current.entries[result].now == (old self).reading_of(line, plate: plate)
+  claim @current.entries[result].now == (old self).reading_of(line, waist_garment: waist_garment)
   claim @current.entries[result].mirrors == mirrors
   claim identical(@current.entries[..result], old @current.entries[..])
   claim identical(self, Ledger { ..old self, current: @current })
 
   // A line that lands unread keeps the garment that its "waist" had.
   claim if @current.entries[result].now is :unread(_) {
-    @current.entries[result].waist() == if shorthand.says_waist(line) { plate } else { none }
+    @current.entries[result].waist_garment() == if waist.is_in(line) { waist_garment } else { none }
   }
 
   // A girth that's called by itself lands short just when its seams haven't the cloth for it.
-  claim if shorthand.read(line, plate: plate) is :alteration([:girth(call)]) {
+  claim if shorthand.read(line, waist_garment: waist_garment) is :alteration([:girth(call)]) {
     shortage.has_its_cloth(self, result) == dealing.has_cloth_for(call, old self, [])
   }
 
-  reading = @reading_of(line, plate: plate)
+  reading = @reading_of(line, waist_garment: waist_garment)
   if @current.day is none { @current.day = today }
-  @current.entries.push(Entry(line, reading, mirrors: mirrors, plate: plate_to_keep(line, plate)))
+  @current.entries.push(
+    Entry(
+      line,
+      reading,
+      mirrors: mirrors,
+      waist_garment: waist.garment_to_keep(line, waist_garment),
+    )
+  )
   prove every place: Place {
     shortage.shortfall(self, @current.entries.size - 1, place) == max(
       0,
@@ -196,30 +204,30 @@ pub fn Ledger.take_down(
   @current.entries.size - 1
 }
 
-fn plate_to_keep(line: Str, plate: Garment?) -> Garment? {
-  if shorthand.says_waist(line) { plate } else { none }
-}
-
-pub fn Ledger.revise(edit self, at: Int, take reading: Reading, plate: Garment? = none) {
+pub fn Ledger.revise(edit self, at: Int, take reading: Reading, waist_garment: Garment? = none) {
   require 0 <= at < @current.entries.size
   claim @current.entries[at].now == reading
-  claim @current.entries[at] == revised((old self).current.entries[at], reading, plate)
+  claim @current.entries[at] == revised((old self).current.entries[at], reading, waist_garment)
   claim differs_only_at(old self, self, at)
   claim every place: Place {
     cloth_left(self, place) + reading.used_at(place)
       == cloth_left(old self, place) + (old self).current.entries[at].now.used_at(place)
   }
 
-  @current.entries[at].revise(reading, plate: plate)
+  @current.entries[at].revise(reading, waist_garment: waist_garment)
 }
 
 // Returns the positions of the mirrors that followed, by being corrected or struck out.
-pub fn Ledger.correct(edit self, at: Int, line: Str, plate: Garment? = none) -> List<Int> {
+pub fn Ledger.correct(edit self, at: Int, line: Str, waist_garment: Garment? = none) -> List<Int> {
   require 0 <= at < @current.entries.size
   spec was = (old self).current.entries[at].now
-  spec heard = shorthand.read(line, plate: plate)
-  claim @current.entries[at].now
-    == (old self).reading_of(line, plate: plate, replaced: was, freed: (old self).moves_of(result))
+  spec heard = shorthand.read(line, waist_garment: waist_garment)
+  claim @current.entries[at].now == (old self).reading_of(
+    line,
+    waist_garment: waist_garment,
+    replaced: was,
+    freed: (old self).moves_of(result),
+  )
   claim if result.is_empty() { differs_only_at(old self, self, at) }
 
   // No other entry changes but a mirror that matched, and those that do are the ones returned.
@@ -242,7 +250,7 @@ pub fn Ledger.correct(edit self, at: Int, line: Str, plate: Garment? = none) -> 
 
   // New words that are unread keep the garment that their "waist" had.
   claim if heard is :unread(_) and was != :unread(line) {
-    @current.entries[at].waist() == if shorthand.says_waist(line) { plate } else { none }
+    @current.entries[at].waist_garment() == if waist.is_in(line) { waist_garment } else { none }
   }
 
   // Entering what Correct brings up leaves an alteration as it is, whatever the cloth is by now.
@@ -250,10 +258,15 @@ pub fn Ledger.correct(edit self, at: Int, line: Str, plate: Garment? = none) -> 
     @current == old @current
   }
 
-  followers = following.followers(@current, at, shorthand.read(line, plate: plate))
+  followers = following.followers(@current, at, shorthand.read(line, waist_garment: waist_garment))
   freed = @moves_of(followers)
-  reading = @reading_of(line, plate: plate, replaced: @current.entries[at].now, freed: freed)
-  @revise(at, reading, plate: plate_to_keep(line, plate))
+  reading = @reading_of(
+    line,
+    waist_garment: waist_garment,
+    replaced: @current.entries[at].now,
+    freed: freed,
+  )
+  @revise(at, reading, waist_garment: waist.garment_to_keep(line, waist_garment))
   if followers.is_empty() { return [] }
   swapped = mirror.calls_for(calls_in(@current.entries[at].now.moves()))
   spec corrected = @current.entries

@@ -20,21 +20,21 @@ pub data Preview {
 pub fn of(
   take ledger: Ledger,
   line: Str,
-  plate: Garment? = none,
+  waist_garment: Garment? = none,
   corrected: Int? = none,
 ) -> Preview? {
   if line.is_blank() { return none }
 
   // The line is entered in this copy of the ledger, just as Enter would do it.
-  if corrected is some(at) { _ = ledger.correct(at, line, plate: plate) }
-  landed = corrected else ledger.take_down(line, none, plate: plate)
+  if corrected is some(at) { _ = ledger.correct(at, line, waist_garment: waist_garment) }
+  landed = corrected else ledger.take_down(line, none, waist_garment: waist_garment)
   match ledger.current.entries[landed].now {
     :alteration(listed) => of_alteration(ledger, listed)
     :note(_) => Preview {
       headline: "A note for the bench",
       detail: "It goes on the sheet as it’s typed.",
     }
-    else => of_unfinished(ledger, line, plate)
+    else => of_unfinished(ledger, line, waist_garment)
   }
 }
 
@@ -61,8 +61,8 @@ fn of_alteration(ledger: Ledger, listed: [Move]) -> Preview {
   }
 }
 
-fn of_unfinished(ledger: Ledger, line: Str, plate: Garment?) -> Preview? {
-  stumble = try shorthand.stumble_in(line, plate: plate)
+fn of_unfinished(ledger: Ledger, line: Str, waist_garment: Garment?) -> Preview? {
+  stumble = try shorthand.stumble_in(line, waist_garment: waist_garment)
   typed = line.trim().lower_ascii()
   begun = names_beginning(typed)
   if stumble is :no_direction(name, sides) | :no_amount(name, sides) {

@@ -8,6 +8,7 @@ import ./sharing
 import ./shortage { Shortage }
 import ./shorthand
 import ./single_keys { Key }
+import ./waist
 
 pub view Offers(at: Int, short: Shortage) {
   <div class="settling">
@@ -66,11 +67,13 @@ fn what_next(short: Shortage) -> Text {
   "Even with its neighbors there’s only {inches.show(most)}, so tell the cutter now."
 }
 
-pub view Unread(words: Str, waist: Garment?) {
-  live plate = if waist is none { desk.plate } else { waist }
+// `kept` is the waist garment that was saved with the words.
+pub view Unread(words: Str, kept: Garment?) {
+  live waist_garment = waist.garment_for(words, desk.plate, kept: kept)
 
-  // If it could be read with this plate, it may have been entered with none.
-  live stumble = shorthand.stumble_in(words, plate: @plate) else shorthand.stumble_in(words)
+  // If it could be read with this garment, it may have been entered with none.
+  live stumble =
+    shorthand.stumble_in(words, waist_garment: @waist_garment) else shorthand.stumble_in(words)
 
   <div class="settling">
     if @stumble is some(stumble) { <p>{stumble.explain()}</p> }

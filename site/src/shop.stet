@@ -49,8 +49,8 @@ pub fn change_ledger<R: Owned>(change: pure fn(edit Ledger) -> R) -> R? {
   change_book(it => it.change_ledger(id, seen, change))
 }
 
-pub fn take_down(id: Int, line: Str, today: time.Date?, plate: Garment?) -> Int {
-  change_book(it => it.take_down(id, line, today, plate: plate))
+pub fn take_down(id: Int, line: Str, today: time.Date?, waist_garment: Garment?) -> Int {
+  change_book(it => it.take_down(id, line, today, waist_garment: waist_garment))
 }
 
 pub fn open(id: Int) {

@@ -33,7 +33,7 @@ pub fn Name.code(self) -> Text {
 // How far a phrase could be read.
 pub type Stumble =
   | no_seam
-  | no_plate
+  | no_waist_garment
   | no_direction(Name, Sides)
   | no_amount(Name, Sides)
   | one_sided_center(Seam)
@@ -68,8 +68,8 @@ const whole_names = names.map(name => (name.title().lower_ascii(), name))
 
 const codes = names.map(name => (name.code(), name))
 
-// `plate` is the garment that's showing, to which "waist" alone belongs.
-pub fn read(line: Str, plate: Garment? = none) -> Heard {
+// "waist" alone is read as the waist of `waist_garment`, which waist.stet chooses.
+pub fn read(line: Str, waist_garment: Garment? = none) -> Heard {
   // No line is refused or dropped, and one that can't be read is kept word for word.
   claim if result is :unread(words) { words == line }
 
@@ -87,7 +87,7 @@ pub fn read(line: Str, plate: Garment? = none) -> Heard {
   claim if result is :alteration(listed) { can_be_called(listed) }
 
   if note_in(line) is some(words) { return :note(words) }
-  :alteration(read_calls(line, plate) catch _ { return :unread(line) })
+  :alteration(read_calls(line, waist_garment) catch _ { return :unread(line) })
 }
 
 spec fn is_note(line: Str) -> Bool {
@@ -96,27 +96,9 @@ spec fn is_note(line: Str) -> Bool {
 }
 
 // Why a line isn't an alteration, if it isn't.
-pub fn stumble_in(line: Str, plate: Garment? = none) -> Stumble? {
-  _ = read_calls(line, plate) catch stumble { return stumble }
+pub fn stumble_in(line: Str, waist_garment: Garment? = none) -> Stumble? {
+  _ = read_calls(line, waist_garment) catch stumble { return stumble }
   none
-}
-
-// Whether a line says "waist" alone, before anything that can't be read.
-pub fn needs_plate(line: Str) -> Bool { stumble_in(line) == :no_plate }
-
-// Whether a line says "waist" alone anywhere, even after something that can't be read.
-pub fn says_waist(line: Str) -> Bool {
-  var rest = line.lower_ascii()
-  for name in ["waistcoat waist", "coat waist", "trouser waist", "waistcoat"] {
-    rest = rest.replace(name, " ")
-  }
-
-  rest.contains("waist")
-}
-
-// Whether a line's first call gets to "waist" only after words that can't be read.
-pub fn is_remark_on_waist(line: Str) -> Bool {
-  says_waist(line.cut(',').0) and not needs_plate(line)
 }
 
 fn note_in(line: Str) -> Str? {
@@ -124,7 +106,7 @@ fn note_in(line: Str) -> Str? {
   if first.lower_ascii() is "note" | "note:" { rest.trim() } else { none }
 }
 
-fn read_calls(line: Str, plate: Garment?) -> List<Call> {
+fn read_calls(line: Str, waist_garment: Garment?) -> List<Call> {
   claim every listed: List<Call> {
     if can_be_called(listed) and spells(line, listed) { succeeds and result == listed }
   }
@@ -139,13 +121,13 @@ fn read_calls(line: Str, plate: Garment?) -> List<Call> {
       if can_be_called(listed) and spells(line, listed) { found == listed[..found.size] }
     }
 
-    found.push(read_call(phrase, plate))
+    found.push(read_call(phrase, waist_garment))
   }
 
   found
 }
 
-fn read_call(phrase: Str, plate: Garment?) -> Call {
+fn read_call(phrase: Str, waist_garment: Garment?) -> Call {
   claim every call: Call {
     if is_callable(call) and phrase.trim() == spelled_call(call) { succeeds and result == call }
   }
@@ -157,7 +139,7 @@ fn read_call(phrase: Str, plate: Garment?) -> Call {
 
   // A cutter says "left side seam" as readily as "side seam, left".
   leading_side = eat_side_word(edit rest)
-  var name = eat_name(edit rest) else eat_waist(edit rest, plate)
+  var name = eat_name(edit rest) else eat_waist(edit rest, waist_garment)
   sides = leading_side else eat_side(edit rest) else Sides.both
   if sides != :both {
     if name is :seam(seam) and seam.is_center() { fail Stumble.one_sided_center(seam) }
@@ -214,12 +196,12 @@ fn eat_name(edit rest: Str) -> Name? {
   name
 }
 
-fn eat_waist(edit rest: Str, plate: Garment?) -> Name {
+fn eat_waist(edit rest: Str, waist_garment: Garment?) -> Name {
   after = rest.strip_prefix("waist") else fail Stumble.no_seam
 
   // "waistcoat" isn't the waist.
   if after.starts_with("c") { fail Stumble.no_seam }
-  garment = plate else fail Stumble.no_plate
+  garment = waist_garment else fail Stumble.no_waist_garment
   rest = without_plural(after)
   :girth(garment.waist())
 }
@@ -259,7 +241,9 @@ fn eat<T: Copy>(edit rest: Str, words: [(Text, T)]) -> T? {
 // Writes a reading as a line that makes the same calls.
 pub fn spell(reading: Reading) -> Text {
   claim if reading is :alteration(listed) and can_be_called(calls_in(listed)) {
-    every plate: Garment? { read(result, plate: plate) == :alteration(calls_in(listed)) }
+    every waist_garment: Garment? {
+      read(result, waist_garment: waist_garment) == :alteration(calls_in(listed))
+    }
   }
 
   claim if reading is :note(words) and not words.trim().is_empty() {
@@ -276,10 +260,10 @@ pub fn spell(reading: Reading) -> Text {
   }
 }
 
-// An entry's first words, with the garment named if they left that to the plate.
+// An entry's first words, with the garment named if they said "waist" alone.
 pub fn first_line(entry: Entry) -> Text {
-  if entry.plate is not none
-      and read(entry.first_words, plate: entry.plate) is :alteration(listed) {
+  if entry.first_waist_garment is not none
+      and read(entry.first_words, waist_garment: entry.first_waist_garment) is :alteration(listed) {
     return spell_calls(listed)
   }
 
@@ -287,8 +271,11 @@ pub fn first_line(entry: Entry) -> Text {
 }
 
 // Correcting an entry, and pressing Enter on what comes up, leaves its meaning as it was.
-pub proof fn respelling_changes_nothing(ledger: Ledger, line: Str, plate: Garment?) {
-  claim read(spell(ledger.reading_of(line, plate: plate)), plate: plate) == read(line, plate: plate)
+pub proof fn respelling_changes_nothing(ledger: Ledger, line: Str, waist_garment: Garment?) {
+  claim read(
+    spell(ledger.reading_of(line, waist_garment: waist_garment)),
+    waist_garment: waist_garment,
+  ) == read(line, waist_garment: waist_garment)
 }
 
 pub fn spell_calls(listed: [Call]) -> Text {
@@ -321,7 +308,7 @@ fn spell_call(call: Call) -> Text {
 pub fn Stumble.explain(self) -> Text {
   match self {
     :no_seam => "No seam could be made out."
-    :no_plate => "Which waist? Name its garment, or enter it while that plate is showing."
+    :no_waist_garment => "Which waist? Name its garment, or enter it while that plate is showing."
     :no_direction(name, _) => "{name.title()}, but out or in?"
     :no_amount(name, _) => "{name.title()}, but by how much? It takes from 1/16 to 4 inches."
     :one_sided_center(seam) => "{seam.label} is on the center, so it has no left or right."

@@ -146,7 +146,7 @@ test "a line that could be read before girths and spoken order reads as it did" 
       for amount in ["e", "h", "1 1/2"] {
         line = [before, name, after, way, amount].join(gap)
         move = first_reader.read_move(line) else continue
-        expect read(line, plate: :coat) == :alteration([:seam(move)])
+        expect read(line, waist_garment: :coat) == :alteration([:seam(move)])
         count += 1
       }
     }
@@ -177,17 +177,17 @@ expect stumble_in("seat r o 1") == :one_sided_body(:seat)
 expect stumble_in("take in the chest 1/16") == :odd_amount(:coat_chest)
 expect names.all(name => names.count(other => other.code() == name.code()) == 1)
 
-test "the waist alone is that of the plate, and is unread with none" {
+test "the waist alone is that of the garment that's given, and is unread with none" {
   line = each("waist in 1", "take in the waists 1", "waisti1")
-  expect Garment.all.map(plate => read(line, plate: plate)) == [
+  expect Garment.all.map(garment => read(line, waist_garment: garment)) == [
     round(:coat_waist, :both, -16),
     round(:waistcoat_waist, :both, -16),
     round(:trouser_waist, :both, -16),
   ]
-  expect read(line) == :unread(line) and needs_plate("ssoq, {line}")
+  expect read(line) == :unread(line) and stumble_in("ssoq, {line}") == :no_waist_garment
 }
 
-expect stumble_in("waistcoat in 1", plate: :coat) == :no_seam
+expect stumble_in("waistcoat in 1", waist_garment: :coat) == :no_seam
 
 // README.md gives these as limits.
 expect read("take in the cuffs 1/2") == read("cu up 1/2")

@@ -6,52 +6,42 @@ import ./report
 import ./seams { Garment, Place }
 import ./shop
 import ./shorthand
+import ./waist
+
+// What was open when a line or a correction was begun. A correction may also begin with words that
+// were saved with a waist garment.
+pub data Start { job: Int, plate: Garment?, waist_garment: Garment? = none }
 
 // `set_aside` is whatever was half typed when the correction began, and `offered` took its place.
-// `waist` is the garment that "waist" alone had in those words.
 pub data Correction {
-  job: Int,
+  start: Start,
   sewn_before: Int,
   at: Int,
   first_words: Text,
   set_aside: Text,
   offered: Text,
-  waist: Garment?,
-  plate_before: Garment?,
 }
 
 pub var line = ""
 pub var correction: Correction? = none
 
-// What was open when the line got its first word.
-data Start { job: Int, plate: Garment? }
-
-var start = Start { job: 0, plate: none }
+var line_start = Start { job: 0, plate: none }
+live start = @correction?.start else @line_start
 
 // The plate that the line's own words have turned to.
 var turned_to: Garment? = none
 
-// A line belongs to that job, even if another has been opened since.
+// A line belongs to the job where it was begun, even if another has been opened since.
 live job_id = if @correction is none and not @line.is_blank() { @start.job } else { shop.open_id }
 pub live job = shop.job_for(@job_id)
 
-live plate_before = if @correction is some(correction) {
-  correction.plate_before
-} else {
-  @start.plate
-}
-
-// The garment that "waist" alone means in the line. A remark such as "slack at the waist" turns the
-// plate by chance, so that turn doesn't count.
-live waist: Garment? = if @correction?.waist is some(kept) {
-  kept
-} else if @turned_to is some(garment)
-    and desk.plate == garment
-    and shorthand.is_remark_on_waist(@line) {
-  @plate_before
-} else {
-  desk.plate
-}
+live waist_garment = waist.garment_for(
+  @line,
+  desk.plate,
+  kept: @start.waist_garment,
+  plate_before: @start.plate,
+  turned_to: @turned_to,
+)
 
 // The single keys only work while there's nothing that they could be a part of.
 pub live is_idle = @line.is_empty() and @correction is none
@@ -59,7 +49,7 @@ pub live is_idle = @line.is_empty() and @correction is none
 pub live is_unfinished = not @line.is_blank() or @correction is not none
 
 pub live foreseen =
-  preview.of(@job.ledger, @line, plate: @waist, corrected: @correction?.position())
+  preview.of(@job.ledger, @line, waist_garment: @waist_garment, corrected: @correction?.position())
 
 fn sewn_count() -> Int { shop.job.ledger.past.sum(fitting => fitting.entries.size) }
 
@@ -67,8 +57,8 @@ fn sewn_count() -> Int { shop.job.ledger.past.sum(fitting => fitting.entries.siz
 // its fitting has been closed meanwhile in another tab, or the whole book replaced.
 pub fn Correction.position(self) -> Int? {
   at = @at + @sewn_before - sewn_count()
-  is_there =
-    @job == shop.job.id and shop.job.ledger.current.entries.get(at)?.first_words == @first_words
+  is_there = @start.job == shop.job.id
+    and shop.job.ledger.current.entries.get(at)?.first_words == @first_words
   if is_there { at } else { none }
 }
 
@@ -76,16 +66,14 @@ pub fn Correction.number(self) -> Int { (@position() else @at) + 1 }
 
 pub fn begin_line() {
   @turned_to = none
-  if @correction is none { @start = Start { job: shop.open_id, plate: desk.plate } }
+  if @correction is none { @line_start = Start { job: shop.open_id, plate: desk.plate } }
 }
 
 pub fn set_line(text: Str) {
   if @line.is_blank() { begin_line() }
   @line = text
   desk.say("")
-
-  // A turn would change which waist is meant, and "th" may be the start of "the waist".
-  if shorthand.needs_plate(text) or text.lower_ascii().ends_with("th") { return }
+  if not waist.lets_plate_turn(text) { return }
   place = @foreseen?.places.last() else return
   @turned_to = place.seam.garment
   desk.follow(place.seam.garment)
@@ -115,7 +103,7 @@ pub fn enter() {
 }
 
 fn take_down(typed: Str) {
-  at = shop.take_down(@job_id, typed, locale.local_date(Clock.now()), @waist)
+  at = shop.take_down(@job_id, typed, locale.local_date(Clock.now()), @waist_garment)
   if @job.id == shop.job.id {
     desk.show_changed(at, report.of_entry(@job.ledger, at))
   } else {
@@ -127,16 +115,17 @@ fn take_down(typed: Str) {
 
 // A remark may begin like a seam, and the turn that it made would misplace the next "waist".
 fn turn_back_if_unread(at: Int) {
-  if @job.ledger.current.entries[at].now is :unread(_) and @plate_before is some(garment) {
+  if @job.ledger.current.entries[at].now is :unread(_) and @start.plate is some(garment) {
     desk.follow(garment)
   }
 }
 
 fn correct(correction: Correction, typed: Str) {
-  plate = @waist
+  garment = @waist_garment
   if correction.position() is some(at) {
     was = @job.ledger.current.entries[at].now.moves()
-    if shop.change_ledger(ledger => ledger.correct(at, typed, plate: plate)) is some(followed) {
+    if shop.change_ledger(ledger => ledger.correct(at, typed, waist_garment: garment))
+        is some(followed) {
       desk.show_changed(at, report.of_correction(@job.ledger, at, was, followed))
       return turn_back_if_unread(at)
     }
@@ -156,14 +145,16 @@ pub fn begin_correction(at: Int) {
   }
 
   @correction = Correction {
-    job: shop.job.id,
+    start: Start {
+      job: shop.job.id,
+      plate: desk.plate,
+      waist_garment: waist.garment_to_keep(offered, entry.waist_garment()),
+    },
     sewn_before: sewn_count(),
     at,
     first_words: entry.first_words,
     set_aside: @line,
     offered,
-    waist: if shorthand.says_waist(offered) { entry.waist() } else { none },
-    plate_before: desk.plate,
   }
 
   set_line(offered)

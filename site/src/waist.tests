@@ -5,7 +5,6 @@ import ./driving {
   call, call_by_keys, choose, entries, finish_fitting, girths, open_fresh, press_each, rows, status,
   turn_to,
 }
-import ./seams { Garment }
 
 with test_tabs
 
