@@ -22,25 +22,38 @@ pub fn Reading.describe(self) -> Text {
   }
 }
 
-type Plates = List<Garment?> where not it.is_empty()
+type Garments = List<Garment?> where not it.is_empty()
 
+// A line's waist garment is kept if it said "waist" alone. From the first line that did, every
+// change adds one to `later_waist_garments`. They aren't stored with each reading, since that would
+// make every entry larger or every save slower.
 pub type Entry {
   pub readonly first_words: Text,  // This is the line as it was first typed.
   pub readonly now: Reading,
   pub readonly mirrors: Int?,  // This is the position of the entry that it was mirrored from.
-  // This was showing, if the line said "waist" alone.
   pub readonly first_waist_garment: Garment? = none,
-  earlier: List<Reading>,        // Undo goes back through these.
-  later_plates: Plates? = none,  // From the first "waist" on, each change adds its line's `plate`.
+  earlier: List<Reading>,  // Undo goes back through these.
+  later_waist_garments: Garments? = none,
 }
   // Whatever is done to an entry, its first words are kept.
-  claim every method { @first_words == old @first_words }
+  claim every method {
+    @first_words == old @first_words and @first_waist_garment == old @first_waist_garment
+  }
+  // No method can leave a reading with another's garment, by changing one list without the other.
+  claim every method { keeps_in_step(old self, self) }
+
+// Once there are later garments, they grow and shrink with the readings, down to none.
+spec fn keeps_in_step(was: Entry, now: Entry) -> Bool {
+  (before, after) = (was.later_waist_garments?.size else 0, now.later_waist_garments?.size else 0)
+  (before == 0 and after == 0) or after - before == now.earlier.size - was.earlier.size
+}
 
 Reading is Json
 
 pub Entry is Json {
   first_words as "called"
   first_waist_garment as "plate"
+  later_waist_garments as "later_plates"
 }
 
 pub fn Entry.new(
@@ -61,13 +74,12 @@ pub fn Entry.new(
   }
 }
 
-// The garment that "waist" alone has in an entry's unread words, or in its first if it's struck
-// out.
+// The one that's kept with an entry's unread words, or with its first if it's struck out.
 pub fn Entry.waist_garment(self) -> Garment? {
   match @now {
-    :unread(_) if @later_plates is some(plates) => plates[plates.size - 1]
+    :unread(_) if @later_waist_garments is some(later) => later[later.size - 1]
 
-    // An older book has no plate for its corrections.
+    // An older book has none for its corrections.
     :unread(words) if words == @first_words => @first_waist_garment
     :struck => @first_waist_garment
     else => none
@@ -82,19 +94,22 @@ pub fn Entry.revise(edit self, take reading: Reading, waist_garment: Garment? = 
   @earlier.push(replace(edit @now, reading))
 
   // Most entries never say "waist", and the browser's room for the book is limited.
-  if waist_garment is none and @first_waist_garment is none and @later_plates is none { return }
-  var plates: List<Garment?> = @later_plates else []
-  plates.push(waist_garment)
-  @later_plates = plates
+  if waist_garment is none and @first_waist_garment is none and @later_waist_garments is none {
+    return
+  }
+
+  var later: List<Garment?> = @later_waist_garments else []
+  later.push(waist_garment)
+  @later_waist_garments = later
 }
 
 pub fn Entry.can_undo(self) -> Bool { not @earlier.is_empty() }
 
 pub fn Entry.undo(edit self) {
   @now = @earlier.pop() else return
-  var plates: List<Garment?> = @later_plates else return
-  _ = plates.pop()
-  @later_plates = Plates.of(plates)
+  var later: List<Garment?> = @later_waist_garments else return
+  _ = later.pop()
+  @later_waist_garments = Garments.of(later)
 }
 
 // The entry as it is once it and its mirror have both moved `count` places down the list.
@@ -108,7 +123,7 @@ pub spec fn is_moved(was: Entry, now: Entry, count: Int) -> Bool {
     and now.first_waist_garment == was.first_waist_garment
     and now.now == was.now
     and now.earlier == was.earlier
-    and now.later_plates == was.later_plates
+    and now.later_waist_garments == was.later_waist_garments
     and match (was.mirrors, now.mirrors) {
       (some(from), some(to)) => to == from + count
       else => now.mirrors == was.mirrors

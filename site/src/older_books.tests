@@ -1,6 +1,6 @@
 // Books that earlier versions of the page saved.
 import test_tabs { css }
-import ./driving { entries, girths, open_fresh, press_each }
+import ./driving { entries, girths, open_fresh, press_each, turn_to }
 
 with test_tabs
 
@@ -43,4 +43,21 @@ test "an entry that never says waist is saved in no more room than it was in an 
   tab.press("up")
   tab.press("|")
   expect tab.stored(:unsent, "book")?.contains(`"amount":4}]}]},{"called":"waist in 1"`) == true
+}
+
+// An entry whose corrections said "waist" on the waistcoat's plate and then on the coat's.
+const corrected_waist = """
+  "called":"hm","now":\{"unread":"waist in"},"earlier":["struck",\{"unread":"hm"},
+  \{"unread":"waist out"},"struck"],"later_plates":["waistcoat",null,"coat"]
+  """
+
+test "a saved correction's garment is read from the name that it was saved under" {
+  tab = open_fresh()
+  unread = `"called":"waist in 1","now":{"unread":"waist in 1"},"earlier":["struck"]`
+  tab.store(:unsent, "book", older_book.replace(unread, corrected_waist))
+  tab.reload()
+  turn_to(tab, "Trousers")
+  expect tab.has_text(css(".settling p"), "Coat waist, but")
+  press_each(tab, "\\\\")
+  expect tab.has_text(css(".settling p"), "Waistcoat waist, but")
 }
