@@ -1,6 +1,5 @@
-// Which garment "waist" means when a line says it alone, and not as in "coat waist". All the other
-// files call that the line's *waist garment*, and only carry it from here to the reader or the
-// book.
+// Which garment "waist" means when a line says it alone, and not as in "coat waist". That's the
+// line's *waist garment*. Other files only carry it from here to the reader and the book.
 import ./seams { Garment }
 import ./shorthand
 
@@ -17,8 +16,8 @@ pub fn garment_for(
   if kept is not none { return kept }
   if turned_to is none or turned_to != showing { return showing }
 
-  // The line has turned the plate. It's meant in "tb o e, waist in 1", which names a seam first.
-  // But it's only by chance in a remark such as "slack at the waist", which begins like a sleeve.
+  // The line has turned the plate. That counts in "tb o e, waist in 1", which names a seam first.
+  // It doesn't in a remark such as "slack at the waist", which only begins like a sleeve.
   is_remark = is_in(line.cut(',').0) and not is_reached_in(line)
   if is_remark { plate_before } else { showing }
 }
@@ -35,9 +34,8 @@ pub fn lets_plate_turn(line: Str) -> Bool {
 }
 
 // These aren't "waist" alone. The waistcoat's waist comes first, since the coat's is a part of it.
-const longer_names = [Garment.waistcoat, :coat, :trousers].map(
-  garment => garment.waist().title.lower_ascii()
-) + [Garment.waistcoat.label.lower_ascii()]
+const named_waists = [Garment.waistcoat, :coat, :trousers].map(garment => garment.waist().title)
+const longer_names = (named_waists + [Garment.waistcoat.label]).map(name => name.lower_ascii())
 
 // Whether a line says "waist" alone, anywhere.
 pub fn is_in(line: Str) -> Bool {
